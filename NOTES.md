@@ -1,0 +1,29 @@
+# Notes
+
+## Open questions
+- **Should trainees be told which trees are protected?** They are, as paint on the trunk would tell them. They can still tick one, and the plan then fails. If spotting such trees is meant to be part of the test, they would have to be hidden until closing.
+- **Does a trainee who joins and does nothing count as keeping every tree?** No, since that would make the class look more divided than it was. A plan counts in the class's results if it cuts a tree, or if its trainee says that it's finished.
+- **May classmates see each other's plans after closing?** Not by name. They see counts and unnamed totals. In a class of two, those still tell each trainee what the other did.
+- **Does an exercise close at a set time?** No. Its forester closes it, since a day in the woods seldom keeps to a timetable.
+
+## Rules that always hold
+1. Every tree counts as either cut or kept. A tree that isn't ticked is kept.
+2. A plan that cuts a protected tree fails, whatever else it achieves.
+3. Until an exercise closes, a trainee learns nothing of the forester's choices or of their classmates'.
+4. Once an exercise has closed, nothing in it changes: no plan, tree or target. Nobody joins or leaves it, and it never reopens.
+5. Nobody can change someone else's plan. A forester can only remove a trainee, plan and all, before closing.
+6. The whole class is judged on the same trees and targets, which can only change in a draft. An exercise that has a trainee can't go back to being a draft.
+7. Only a forester can start an exercise, and only they can change it.
+8. A plan only marks trees that are in its plot.
+
+### Who may see and do what
+| Who | May see | May do |
+|-|-|-|
+| A visitor | Nothing | Create a trainee's account, and sign in |
+| Anyone with an account | The exercises that they run or have joined, and no others | Join an open exercise with its code |
+| A trainee in an exercise | Its trees, its targets and their own plan. After closing, also the forester's plan and notes, and the class's counts | Tick trees, write notes and say that they've finished, until it closes |
+| The forester of an exercise | All of that, its code, and each trainee's plan and notes by name | Enter the trees, set the targets, mark a plan of their own, open it, remove a trainee, close it and copy it |
+| Any forester | Everyone's name and email address | Start exercises, and invite or disable trainees |
+| An admin | What a forester does, and nothing more of other people's exercises | What a forester does, and give out roles |
+
+## Other rules
