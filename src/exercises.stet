@@ -1,4 +1,5 @@
-// Starting an exercise, and finding it again.
+// Starting an exercise, describing it and finding it again.
+import calls { Edit, Seen }
 import server/backend { Staff, Tx, User }
 import ../share/plot { Details }
 import ./access { Viewer }
@@ -19,8 +20,30 @@ export query list(user: User, db: State) -> List<Exercise> {
   access.exercise_ids(db, user).map(id => shown(db, access.viewer(db, user, id)))
 }
 
+export query one(user: User, db: State, id: Text) -> Exercise {
+  shown(db, access.viewer(db, user, id))
+}
+
 export mutation add(forester: Staff, edit db: State, edit tx: Tx, details: Details) -> Text {
   id = tx.new_id()
   db.exercises.insert(id, state.Exercise { forester_id: forester.id, details })
   id
+}
+
+export mutation set_details(
+  user: User,
+  edit db: State,
+  id: Text,
+  change: Edit<Details>,
+) -> Details {
+  var exercise = access.viewer(db, user, id).exercise
+  exercise.details = change.over(exercise.details)
+  db.exercises.put(id, exercise)
+  exercise.details
+}
+
+export mutation delete(user: User, edit db: State, seen: Seen<Exercise>) {
+  id = seen.value.id
+  seen.check_unchanged(shown(db, access.viewer(db, user, id)))
+  db.exercises.remove(id)
 }

@@ -1,6 +1,6 @@
 import test_tabs { css }
 import server/scenarios { anonymous }
-import ./account { joined }
+import ./account { joined, signed_in }
 import ./classroom { forester, oak_bank }
 import ./main { play }
 
@@ -17,6 +17,8 @@ test "a forester starts an exercise, once its area makes sense" with test_tabs {
     expect tab.is_visible("Enter an area from 0.01 to 100.")
     tab.type("Area (ac)", "1.25")
     tab.click("Create")
+    expect tab.texts(css("hgroup")) == ["Oak Bank 1.25 ac · led by fran"]
+    tab.click("Practice Stand")
     expect tab.texts(css(".exercises li")) == ["Oak Bank 1.25 ac · led by fran"]
   })
 }
@@ -27,5 +29,37 @@ test "a trainee can't start an exercise, and nor can a visitor" with test_tabs {
     expect not ann.open_tab("/").is_visible("New exercise")
     expect ann.send(Server.exercises.add(oak_bank())) fails e and e.kind is :forbidden
     expect anonymous().send(Server.exercises.add(oak_bank())) fails e and e.kind is :signed_out
+  })
+}
+
+test "a forester rewrites the brief, and then deletes the draft" with test_tabs {
+  play(() => {
+    fran = forester()
+    tab = fran.open_tab("/exercises/{fran.send(Server.exercises.add(oak_bank()))}/plot")
+    tab.click("More")
+    tab.click("Edit the details")
+    tab.type("Brief for the class", "Favor the beech.")
+    tab.click("Save")
+    expect tab.is_visible("Favor the beech.")
+
+    tab.click("More")
+    tab.click("Delete this draft")
+    tab.click("Delete")
+    expect tab.address() == "/" and fran.send(Server.exercises.list()).is_empty()
+  })
+}
+
+test "neither another forester nor an admin can see or change an exercise" {
+  play(() => {
+    fran = forester()
+    id = fran.send(Server.exercises.add(oak_bank()))
+    seen = Seen.of(fran.send(Server.exercises.one(id)))
+    renaming = Edit.of(oak_bank(), Details { ..oak_bank(), title: "Mine" })
+    for other in [forester("gus"), signed_in("admin")] {
+      expect other.send(Server.exercises.list()).is_empty()
+      expect other.send(Server.exercises.one(id)) fails e and e.kind is :not_found
+      expect other.send(Server.exercises.set_details(id, renaming)) fails e and e.kind is :not_found
+      expect other.send(Server.exercises.delete(seen)) fails e and e.kind is :not_found
+    }
   })
 }

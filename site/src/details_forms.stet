@@ -1,8 +1,9 @@
 // The forms for an exercise's title, brief, area and units.
 import editing { Draft }
+import router
 import widgets/dialog
 import ../../share/plot { Currency, Details, Units }
-import ../../src/exercises
+import ../../src/exercises { Exercise }
 import ./layout { Field }
 
 pub view NewExerciseDialog(on.close) {
@@ -16,8 +17,8 @@ pub view NewExerciseDialog(on.close) {
       edits={edit @draft}
       key="new"
       on.submit={
-        _ = await Server.exercises.add(form)
-        on.close()
+        id = await Server.exercises.add(form)
+        router.push("/exercises/{id}/plot")
       }
     >
       <h2>"New exercise"</h2>
@@ -25,6 +26,29 @@ pub view NewExerciseDialog(on.close) {
       <footer>
         <button type="button" on.click={on.close()}>"Cancel"</button>
         <button class="primary">"Create"</button>
+      </footer>
+    </form>
+  </dialog.AlertDialog>
+}
+
+pub view DetailsDialog(exercise: Exercise, on.close) {
+  var draft = Draft.of(exercise.details)
+
+  <dialog.AlertDialog aria-label="Details" on.close={on.close()}>
+    <form
+      edits={edit @draft}
+      key={exercise.id}
+      on.submit={
+        await Server.exercises.set_details(exercise.id, form)
+        on.close()
+      }
+    >
+      <h2>"Details"</h2>
+      <DetailsFields details={edit @draft}/>
+      <p class="muted">"Changing the units doesn't convert the numbers that you've entered."</p>
+      <footer>
+        <button type="button" on.click={on.close()}>"Cancel"</button>
+        <button class="primary">"Save"</button>
       </footer>
     </form>
   </dialog.AlertDialog>

@@ -33,7 +33,7 @@ view ExerciseCard(exercise: Exercise) {
   live details = exercise.details
 
   <li class="card">
-    <h2>{@details.title}</h2>
+    <h2><a href="/exercises/{exercise.id}/plot">{@details.title}</a></h2>
     <p class="muted">"{@details.area} {@details.units.area} · led by {exercise.forester}"</p>
   </li>
 }

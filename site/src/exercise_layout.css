@@ -1,0 +1,23 @@
+.sections {
+  display: flex;
+  gap: clamp(1rem, 4vw, 1.75rem);
+  overflow-x: auto;
+  box-shadow: inset 0 -1px var(--border);
+}
+
+.sections a {
+  padding-block: 0.6rem;
+  border-bottom: 2px solid transparent;
+  color: var(--muted-foreground);
+  font-weight: 500;
+  text-decoration: none;
+  white-space: nowrap;
+  outline-offset: -2px;
+}
+
+.sections a:hover { color: var(--foreground) }
+.sections a[aria-current] { border-color: var(--primary-text); color: var(--foreground) }
+
+@media print {
+  .sections { display: none }
+}

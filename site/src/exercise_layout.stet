@@ -1,0 +1,58 @@
+// The heading and the links that go around each of an exercise's screens.
+import calls
+import icons { Icon }
+import router
+import widgets/dialog
+import widgets/menus
+import ../../src/exercises { Exercise }
+import ./details_forms { DetailsDialog }
+import ./layout { Shell }
+
+pub view ExerciseLayout(id: Text, children: view()) at "/exercises/{id}" in Shell {
+  live exercise = await Server.exercises.one(id)
+  live details = @exercise.details
+
+  <title>{@details.title}</title>
+  <header>
+    <hgroup>
+      <h1>{@details.title}</h1>
+      <p>"{@details.area} {@details.units.area} · led by {@exercise.forester}"</p>
+    </hgroup>
+    <ExerciseMenu exercise={@exercise}/>
+  </header>
+  <nav class="sections" aria-label="This exercise">
+    <SectionLink id={id} section="plot" label="Plot"/>
+  </nav>
+  children()
+}
+
+view SectionLink(id: Str, section: Str, label: Str) {
+  live is_current = router.segments().get(2) == section
+
+  <a href="/exercises/{id}/{section}" aria-current={if @is_current { "page" }}>
+    {label}
+  </a>
+}
+
+view ExerciseMenu(exercise: Exercise) {
+  live decision = calls.deciding_on(exercise)
+  var is_editing = false
+
+  fn delete() {
+    question = "Delete {exercise.details.title}?"
+    detail = "Its trees, its targets and your marking go with it."
+    if await dialog.confirm(question, detail: detail, accept: "Delete", is_destructive: true) {
+      await Server.exercises.delete(@decision.seen)
+      router.replace("/")
+    }
+  }
+
+  <menus.Menu class="icon" aria-label="More">
+    view label() { <Icon name={icons.ellipsis}/> }
+    <menus.MenuItem on.click={@is_editing = true}>"Edit the details"</menus.MenuItem>
+    <menus.MenuItem on.click={await delete()}>"Delete this draft"</menus.MenuItem>
+  </menus.Menu>
+  if @is_editing {
+    <DetailsDialog exercise={exercise} on.close={@is_editing = false}/>
+  }
+}
