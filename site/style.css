@@ -5,6 +5,12 @@
 
 :root {
   --font-heading: "Iowan Old Style", "Palatino Linotype", Palatino, Georgia, serif;
+
+  /* These follow a forester's paint: orange for a tree to cut, and blue for one to leave. */
+  --cut: light-dark(#c2500f, #f59a5b);
+  --cut-soft: light-dark(#fdeee2, #3d2616);
+  --protected: light-dark(#1d5fb0, #8dbbf5);
+  --protected-soft: light-dark(#e6effb, #1a2b42);
 }
 
 .short-form { max-width: 28rem }
@@ -18,3 +24,7 @@
 .sign-in-again::backdrop { background: var(--background) }
 fieldset[name=code] { display: contents }
 .brief { max-width: 46rem; white-space: pre-line; overflow-wrap: anywhere }
+.brief:empty { display: none }
+
+.tree-number { font-weight: 700; font-variant-numeric: tabular-nums }
+.badge.protected { background: var(--protected-soft); color: var(--protected) }

@@ -2,6 +2,7 @@
 // test the user themselves.
 import calls
 import server/backend { User }
+import ../share/tree { Tree, TreeNumber }
 import ./state { Exercise, State }
 
 // A user's place in one exercise. Only this module can make one, so an export can't skip the check.
@@ -19,4 +20,14 @@ pub fn viewer(db: State, user: User, id: Str) -> Viewer {
 // The ids of the exercises that the user takes part in, newest first.
 pub fn exercise_ids(db: State, user: User) -> List<Text> {
   db.exercises.all_with_key(it => it.forester, user.id).reversed().keys()
+}
+
+// In the order of their numbers.
+pub fn trees(db: State, viewer: Viewer) -> List<Tree> {
+  db.trees.all().under(viewer.exercise_id).values()
+}
+
+pub fn tree(db: State, viewer: Viewer, number: TreeNumber) -> Tree {
+  db.trees.get((viewer.exercise_id, number))
+    else fail calls.invalid("The plot has no tree {number}.")
 }

@@ -1,17 +1,23 @@
 import server/access_test { Customer }
-import server/scenarios { anonymous }
+import server/scenarios { TestClient, anonymous }
 import server/two_worlds
 import ./account { joined, signed_in }
+import ../share/oak_bank
+import ../share/plot { Details }
+import ./classroom { forester }
 import ./main { play }
 import ./people { invited }
+import ./exercises
+import ./trees
 
-// This fails if a user can see or change what's another's, or use what's only for staff. It finds
-// each export by itself. What the app is meant to share is listed here.
-test "each route keeps users apart" with scenarios {
+// This fails if one class can see or change what's another's, or anyone can use what's above their
+// role. It finds each export by itself. What the app is meant to share is listed here.
+test "each route keeps classes apart" with scenarios {
   set_time_limit(5m)
-  access_test.run(play, set_up_users, [
+  access_test.run(play, set_up_class, [
     :shared("/_calls/account/join"),
     :shared("/_calls/reset/*"),
+    :shared("/_calls/people/*"),  // Foresters look after all the accounts.
   ])
 }
 
@@ -32,23 +38,40 @@ test "only staff can tell what a member's email address is" with scenarios {
 }
 
 // List what a lower role may use after `except`, so that a route that's added later is refused too.
-const only_for_admins = """
+const not_for_foresters = """
   /_calls/people/* except /_calls/people/list /_calls/people/invite /_calls/people/withdraw
   /_calls/people/set_disabled
   """
 
-// This is called for each of two users, on one server. If the test can't make an export work, it
-// prints a line to add here, and a release waits for that.
-fn set_up_users(name: Str) -> Customer {
-  (user, signed_out, admin) = (joined(name), joined("old-{name}"), signed_in("admin"))
+const not_for_trainees = """
+  /_calls/* except /_calls/account/* /_calls/reset/* /_calls/session /_calls/sign_out
+  /_calls/exercises/list
+  """
+
+// This is called for each of two classes, on one server. If the test can't make an export work, it
+// prints a line to add here.
+fn set_up_class(name: Str) -> Customer {
+  (teacher, trainee) = (forester(name), joined("trainee-{name}"))
+  (signed_out, admin) = (joined("old-{name}"), signed_in("admin"))
   expect signed_out.post("/_calls/sign_out", "").status() == 204
-  ((clerk, _), (leaver, leaver_id)) =
-    (invited("clerk-{name}", :forester), invited("left-{name}", :forester))
+  (leaver, leaver_id) = invited("left-{name}", :forester)
+  _ = named_draft(teacher, name)
   Customer {
-    people: [user],
-    staff: [copy admin, copy clerk],  // They may see every user's data.
-    staff_only: ["/_calls/people/*", "/_calls/exercises/add"],
-    refused: [(signed_out, "/_calls/account/my_name"), (clerk, only_for_admins)],
+    people: [copy teacher, copy trainee],
+    staff: [copy admin],
+    staff_only: ["/_calls/people/set_role"],
+    refused: [
+      (signed_out, "/_calls/account/my_name"),
+      (teacher, not_for_foresters),
+      (trainee, not_for_trainees),
+    ],
     leavers: [(leaver, admin.new_call(Server.people.set_disabled(leaver_id, true)))],
   }
+}
+
+// The test knows a leak by the class's name, so each text has that in it.
+fn named_draft(teacher: TestClient, name: Str) -> Text {
+  id = teacher.send(Server.exercises.add(Details { ..oak_bank.details(), title: "{name} wood" }))
+  teacher.send(Server.trees.add(id, oak_bank.measured(1, "{name} oak", 50, 500, 4)))
+  id
 }

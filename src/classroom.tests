@@ -1,10 +1,15 @@
 // What the scenes share: Fran the forester, and her exercise at Oak Bank.
 import server/scenarios { TestClient }
-import ../share/plot { Details }
+import ../share/oak_bank
+import ./exercises
 import ./people { invited }
+import ./trees
 
 pub fn forester(name: Str = "fran") -> TestClient { invited(name, :forester).0 }
 
-pub fn oak_bank() -> Details {
-  Details { title: "Oak Bank", brief: "Favor the oak.", area: 0.05, units: :metric, currency: :usd }
+// Returns the id of a new draft that has Oak Bank's trees.
+pub fn drafted(owner: TestClient) -> Text {
+  id = owner.send(Server.exercises.add(oak_bank.details()))
+  for tree in oak_bank.stand() { owner.send(Server.trees.add(id, tree)) }
+  id
 }

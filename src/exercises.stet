@@ -45,5 +45,6 @@ export mutation set_details(
 export mutation delete(user: User, edit db: State, seen: Seen<Exercise>) {
   id = seen.value.id
   seen.check_unchanged(shown(db, access.viewer(db, user, id)))
+  for key in db.trees.all().under(id).keys() { db.trees.remove(key) }
   db.exercises.remove(id)
 }

@@ -1,7 +1,8 @@
 import test_tabs { css }
 import server/scenarios { anonymous }
 import ./account { joined, signed_in }
-import ./classroom { forester, oak_bank }
+import ../share/oak_bank
+import ./classroom { forester }
 import ./main { play }
 
 with scenarios
@@ -27,15 +28,16 @@ test "a trainee can't start an exercise, and nor can a visitor" with test_tabs {
   play(() => {
     ann = joined("ann")
     expect not ann.open_tab("/").is_visible("New exercise")
-    expect ann.send(Server.exercises.add(oak_bank())) fails e and e.kind is :forbidden
-    expect anonymous().send(Server.exercises.add(oak_bank())) fails e and e.kind is :signed_out
+    expect ann.send(Server.exercises.add(oak_bank.details())) fails e and e.kind is :forbidden
+    expect anonymous().send(Server.exercises.add(oak_bank.details())) fails e
+      and e.kind is :signed_out
   })
 }
 
 test "a forester rewrites the brief, and then deletes the draft" with test_tabs {
   play(() => {
     fran = forester()
-    tab = fran.open_tab("/exercises/{fran.send(Server.exercises.add(oak_bank()))}/plot")
+    tab = fran.open_tab("/exercises/{fran.send(Server.exercises.add(oak_bank.details()))}/plot")
     tab.click("More")
     tab.click("Edit the details")
     tab.type("Brief for the class", "Favor the beech.")
@@ -52,9 +54,9 @@ test "a forester rewrites the brief, and then deletes the draft" with test_tabs 
 test "neither another forester nor an admin can see or change an exercise" {
   play(() => {
     fran = forester()
-    id = fran.send(Server.exercises.add(oak_bank()))
+    id = fran.send(Server.exercises.add(oak_bank.details()))
     seen = Seen.of(fran.send(Server.exercises.one(id)))
-    renaming = Edit.of(oak_bank(), Details { ..oak_bank(), title: "Mine" })
+    renaming = Edit.of(oak_bank.details(), Details { ..oak_bank.details(), title: "Mine" })
     for other in [forester("gus"), signed_in("admin")] {
       expect other.send(Server.exercises.list()).is_empty()
       expect other.send(Server.exercises.one(id)) fails e and e.kind is :not_found

@@ -6,6 +6,7 @@ import server/members
 import server/saved_state
 import server/store
 import ../share/plot { Details }
+import ../share/tree { Tree }
 import ./roles { Role }
 
 pub type UserName = Text
@@ -24,6 +25,7 @@ pub type State {
   // By user id. Show these to others, and not email addresses.
   pub names: store.Table<Text, UserName> = store.Table(),
   pub exercises: store.Table<Text, Exercise, store.InMemory, ExerciseIndexes> = store.Table(),
+  pub trees: store.Table<(Text, Int), Tree> = store.Table(),  // by exercise and number
 }
 
 pub State is store.Tables

@@ -1,11 +1,11 @@
 // These tests break each rule in state_rules.stet on purpose. The mutations never do, so nothing
 // else would notice if a rule were weakened or removed.
-import ./classroom { oak_bank }
+import ../share/oak_bank
 
 // Fran runs the exercise "oak".
 fn sample_state() -> State {
   var sample = State {}
-  sample.exercises.insert("oak", Exercise { forester_id: "fran", details: oak_bank() })
+  sample.exercises.insert("oak", Exercise { forester_id: "fran", details: oak_bank.details() })
   sample
 }
 
@@ -29,7 +29,7 @@ test "only a forester can set someone else's name" {
 }
 
 test "only a forester can start an exercise, and only in their own name" {
-  exercise = Exercise { forester_id: "gus", details: oak_bank() }
+  exercise = Exercise { forester_id: "gus", details: oak_bank.details() }
   expect is_allowed("gus", db => db.exercises.put("elm", exercise))
   expect not is_allowed("gus", role: :trainee, db => db.exercises.put("elm", exercise))
   expect not is_allowed("fran", db => db.exercises.put("elm", exercise))
@@ -40,4 +40,11 @@ test "only its forester can change an exercise" {
   may_rename = is_allowed(user_id, db => change_exercise(edit db, it => it.details.title = "Elm"))
   expect may_rename == (user_id == "fran")
   expect not is_allowed(user_id, db => change_exercise(edit db, it => it.forester_id = "gus"))
+}
+
+test "only an exercise's forester can change its trees" {
+  yew = oak_bank.measured(9, "Yew", 20, 0, 5)
+  expect is_allowed("fran", db => db.trees.put(("oak", 9), yew))
+  expect not is_allowed("gus", db => db.trees.put(("oak", 9), yew))
+  expect not is_allowed("fran", db => db.trees.put(("elm", 9), yew))
 }

@@ -10,7 +10,7 @@ pub State is saved_state.Stored {
 
   fn rules(before: State, after: State, edit tx: saved_state.Tx) {
     // A new table won't compile until it's listed here.
-    State { names, exercises } = after
+    State { names, exercises, trees } = after
     is_forester = tx.role >= Role.forester.rank()
 
     only_own_name = names.all_changes(before.names, (user_id, _, _) => user_id == tx.user_id)
@@ -28,5 +28,12 @@ pub State is saved_state.Stored {
       started_by_forester and only_own_exercises,
     )
     proved require kept_foresters
+
+    only_own_trees = trees.all_changes(before.trees, ((id, _), _, _) => {
+      (before.exercises.get(id) else exercises.get(id))?.forester_id == tx.user_id
+    })
+
+    kept_trees = tx.keeps_rule("only an exercise's forester can change its trees", only_own_trees)
+    proved require kept_trees
   }
 }

@@ -1,9 +1,68 @@
-// Where a forester describes the plot.
+// Where a forester enters the plot's trees.
+import calls
+import icons { Icon }
+import extra/data_table { DataTable }
+import widgets/dialog
+import ../../share/plot { Details }
+import ../../share/tree { Tree, TreeNumber }
 import ../../src/exercises
+import ../../src/trees
 import ./exercise_layout { ExerciseLayout }
+import ./tree_forms { NewTreeDialog, TreeDialog }
+import ./tree_table { TreeCell, tree_columns }
 
 view PlotScreen(id: Text) at "/exercises/{id}/plot" in ExerciseLayout {
   live exercise = await Server.exercises.one(id)
+  live stand = await Server.trees.list(id)
+  var is_adding = false
 
   <p class="brief">{@exercise.details.brief}</p>
+  <header>
+    <h2>{@stand.size.with_noun("tree", "trees")}</h2>
+    <button on.click={@is_adding = true}><Icon name={icons.plus}/>"Add trees"</button>
+  </header>
+  if @stand.is_empty() {
+    <p class="empty">"Add each numbered tree, with what you measured in the plot."</p>
+  } else {
+    <TreeTable id={id} stand={@stand} plot={@exercise.details}/>
+  }
+  if @is_adding {
+    <NewTreeDialog id={id} stand={@stand} on.close={@is_adding = false}/>
+  }
+}
+
+view TreeTable(id: Text, stand: List<Tree>, plot: Details) {
+  live columns = tree_columns() + [data_table.actions_column("Change", width: 96)]
+  live table = data_table.table(stand, tree => "{tree.number}", @columns)
+  var edited: TreeNumber? = none
+
+  <DataTable table={@table} label="Trees">
+    view cell(tree, field) {
+      if field == "actions" {
+        <TreeButtons id={id} tree={tree} on.edit={@edited = tree.number}/>
+      } else {
+        <TreeCell tree={tree} field={field} plot={plot}/>
+      }
+    }
+  </DataTable>
+  if stand.first_where(it => it.number == @edited) is some(tree) {
+    <TreeDialog id={id} stand={stand} tree={tree} on.close={@edited = none}/>
+  }
+}
+
+view TreeButtons(id: Text, tree: Tree, on.edit) {
+  live decision = calls.deciding_on(tree)
+
+  fn delete() {
+    if await dialog.confirm("Delete tree {tree.number}?", accept: "Delete", is_destructive: true) {
+      await Server.trees.delete(id, @decision.seen)
+    }
+  }
+
+  <button class="icon ghost small" aria-label="Edit tree {tree.number}" on.click={on.edit()}>
+    <Icon name={icons.pencil}/>
+  </button>
+  <button class="icon ghost small" aria-label="Delete tree {tree.number}" on.click={await delete()}>
+    <Icon name={icons.trash_2}/>
+  </button>
 }

@@ -1,0 +1,65 @@
+// Entering and correcting a plot's trees.
+import calls { Edit, Seen }
+import unicode
+import server/backend { User }
+import ../share/tree { Species, Tree, TreeNumber, max_trees, species_in }
+import ./access { Viewer }
+import ./state { State }
+
+export query list(user: User, db: State, id: Text) -> List<Tree> {
+  access.trees(db, access.viewer(db, user, id))
+}
+
+// allow(mass-assignment): a forester sets every field of a tree.
+export mutation add(user: User, edit db: State, id: Text, tree: Tree) {
+  forester = access.viewer(db, user, id)
+  trees = access.trees(db, forester)
+  if trees.size >= max_trees {
+    fail calls.invalid("A plot can have up to {max_trees.with_commas()} trees.")
+  }
+
+  check_is_free(db, id, tree.number)
+  db.trees.insert((id, tree.number), respelled(tree, species_in(trees)))
+}
+
+// allow(mass-assignment): a forester sets every field of a tree.
+export mutation update(
+  user: User,
+  edit db: State,
+  id: Text,
+  old_number: TreeNumber,
+  change: Edit<Tree>,
+) -> Tree {
+  forester = access.viewer(db, user, id)
+  others = access.trees(db, forester).filter(other => other.number != old_number)
+  tree = respelled(change.over(access.tree(db, forester, old_number)), species_in(others))
+  if tree.number != old_number {
+    check_is_free(db, id, tree.number)
+    db.trees.remove((id, old_number))
+  }
+
+  db.trees.put((id, tree.number), tree)
+  tree
+}
+
+// allow(mass-assignment): the tree is only compared.
+export mutation delete(user: User, edit db: State, id: Text, seen: Seen<Tree>) {
+  forester = access.viewer(db, user, id)
+  number = seen.value.number
+  seen.check_unchanged(access.tree(db, forester, number))
+  db.trees.remove((id, number))
+}
+
+fn check_is_free(db: State, id: Str, number: TreeNumber) {
+  if db.trees.has((id, number)) { fail calls.invalid("The plot already has a tree {number}.") }
+}
+
+// Spells a species as the plot already does, so that "oak" isn't counted apart from "Oak".
+fn respelled(tree: Tree, known: [Species]) -> Tree {
+  name_key = unicode.name_key(tree.species)
+  species = known.first_where(it => unicode.name_key(it) == name_key)
+    else Species.of(unicode.trim(tree.species))
+    else fail calls.invalid("Enter a species for tree {tree.number}.")
+
+  Tree { ..tree, species }
+}

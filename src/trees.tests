@@ -1,0 +1,82 @@
+import test_tabs { BrowserTab, css, role }
+import server/scenarios
+import ../share/oak_bank { measured }
+import ./classroom { drafted, forester }
+import ./main { play }
+
+with scenarios
+
+fn enter_tree(tab: BrowserTab, species: Str, diameter: Str) {
+  tab.type(css("#species"), species)
+  tab.type(role(:field, "Diameter"), diameter)
+  tab.type("Timber value", "80")
+  tab.type("Wildlife points", "6")
+  tab.click("Add this tree")
+}
+
+test "the plot lists each tree as it was measured" with test_tabs {
+  play(() => {
+    fran = forester()
+    tab = fran.open_tab("/exercises/{drafted(fran)}/plot")
+    expect tab.is_visible("5 trees")
+    expect tab.texts(css("tbody tr")) == [
+      "1 Oak 50 cm $500 4",
+      "2 Beech 40 cm $240 2",
+      "3 Beech 30 cm $99.50 1",
+      "4 Birch 10 cm $10.50 3",
+      "7 Oak Protected 70 cm $150 10",
+    ]
+  })
+}
+
+test "trees are entered one after another, and a species keeps one spelling" with test_tabs {
+  play(() => {
+    fran = forester()
+    id = drafted(fran)
+    tab = fran.open_tab("/exercises/{id}/plot")
+    tab.click("Add trees")
+    tab.click("Protected: cutting it fails a plan")
+    enter_tree(tab, " beech ", "33.5")
+    enter_tree(tab, "Yew ", "0")
+    expect tab.is_visible("Enter a diameter from 1 to 999.")
+    enter_tree(tab, "Yew ", "21")
+    expect fran.send(Server.trees.list(id))[5..] == [
+      Tree { ..measured(8, "Beech", 33.5, 80, 6), is_protected: true },
+      measured(9, "Yew", 21, 80, 6),
+    ]
+  })
+}
+
+test "a tree is renumbered, but not to a number that's taken, and then deleted" with test_tabs {
+  play(() => {
+    fran = forester()
+    tab = fran.open_tab("/exercises/{drafted(fran)}/plot")
+    tab.click("Edit tree 2")
+    tab.type("Number", "7")
+    tab.click("Save")
+    expect tab.is_visible("The plot already has a tree 7.")
+    tab.type("Number", "5")
+    tab.click("Save")
+    expect tab.texts(css(".tree-number")) == ["1", "3", "4", "5", "7"]
+    tab.click("Delete tree 5")
+    tab.click("Delete")
+    expect tab.texts(css(".tree-number")) == ["1", "3", "4", "7"]
+  })
+}
+
+test "a screen that's out of date can't overwrite a tree or delete it" {
+  play(() => {
+    fran = forester()
+    (id, birch) = (drafted(fran), measured(4, "Birch", 10, 10.50, 3))
+    _ = fran.send(Server.trees.update(id, 4, Edit.of(birch, Tree { ..birch, is_protected: true })))
+    expect fran.send(Server.trees.update(id, 4, Edit.of(birch, Tree {
+      ..birch,
+      diameter: 11,
+    }))) fails e and e.code == "changed_elsewhere"
+
+    expect fran.send(Server.trees.delete(id, Seen.of(birch))) fails e
+      and e.code == "changed_elsewhere"
+    expect fran.send(Server.trees.add(id, birch)) fails e
+      and e.message == "The plot already has a tree 4."
+  })
+}
