@@ -30,3 +30,4 @@
 - A plot has up to 1,000 trees, each with its own number. A species is spelled as it first was in that plot, whatever its capitals.
 - Worth to wildlife is from 0 to 100 points, on whatever scale the forester teaches. Being protected is separate from that.
 - Changing an exercise's units or currency doesn't convert its numbers.
+- An import adds all of its trees or none, and never replaces a tree.

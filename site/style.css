@@ -28,3 +28,6 @@ fieldset[name=code] { display: contents }
 
 .tree-number { font-weight: 700; font-variant-numeric: tabular-nums }
 .badge.protected { background: var(--protected-soft); color: var(--protected) }
+
+dialog.roomy { width: 40rem }
+textarea.tally { height: 11rem; field-sizing: fixed; font: 0.85rem/1.5 ui-monospace, monospace; white-space: pre }

@@ -4,6 +4,7 @@ import server/two_worlds
 import ./account { joined, signed_in }
 import ../share/oak_bank
 import ../share/plot { Details }
+import ../share/tree { Tree }
 import ./classroom { forester }
 import ./main { play }
 import ./people { invited }
@@ -72,6 +73,8 @@ fn set_up_class(name: Str) -> Customer {
 // The test knows a leak by the class's name, so each text has that in it.
 fn named_draft(teacher: TestClient, name: Str) -> Text {
   id = teacher.send(Server.exercises.add(Details { ..oak_bank.details(), title: "{name} wood" }))
-  teacher.send(Server.trees.add(id, oak_bank.measured(1, "{name} oak", 50, 500, 4)))
+  oak = Tree { ..oak_bank.measured(1, "{name} oak", 50, 500, 4), east: 3, north: 4 }
+  teacher.send(Server.trees.add_all(id, [copy oak, Tree { ..oak, number: 2 }]))
+  _ = teacher.send(Server.trees.update(id, 1, calls.Edit.of(oak, oak)))
   id
 }

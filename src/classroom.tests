@@ -10,6 +10,6 @@ pub fn forester(name: Str = "fran") -> TestClient { invited(name, :forester).0 }
 // Returns the id of a new draft that has Oak Bank's trees.
 pub fn drafted(owner: TestClient) -> Text {
   id = owner.send(Server.exercises.add(oak_bank.details()))
-  for tree in oak_bank.stand() { owner.send(Server.trees.add(id, tree)) }
+  owner.send(Server.trees.add_all(id, oak_bank.stand()))
   id
 }

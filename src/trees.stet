@@ -12,14 +12,25 @@ export query list(user: User, db: State, id: Text) -> List<Tree> {
 
 // allow(mass-assignment): a forester sets every field of a tree.
 export mutation add(user: User, edit db: State, id: Text, tree: Tree) {
-  forester = access.viewer(db, user, id)
-  trees = access.trees(db, forester)
-  if trees.size >= max_trees {
+  add_trees(edit db, access.viewer(db, user, id), [tree])
+}
+
+// allow(mass-assignment): a forester sets every field of a tree.
+export mutation add_all(user: User, edit db: State, id: Text, trees: List<Tree>) {
+  add_trees(edit db, access.viewer(db, user, id), trees)
+}
+
+fn add_trees(edit db: State, forester: Viewer, trees: [Tree]) {
+  stand = access.trees(db, forester)
+  if stand.size + trees.size > max_trees {
     fail calls.invalid("A plot can have up to {max_trees.with_commas()} trees.")
   }
 
-  check_is_free(db, id, tree.number)
-  db.trees.insert((id, tree.number), respelled(tree, species_in(trees)))
+  var known = spellings(stand)
+  for tree in trees {
+    check_is_free(db, forester.exercise_id, tree.number)
+    db.trees.insert((forester.exercise_id, tree.number), respelled(tree, edit known))
+  }
 }
 
 // allow(mass-assignment): a forester sets every field of a tree.
@@ -31,8 +42,8 @@ export mutation update(
   change: Edit<Tree>,
 ) -> Tree {
   forester = access.viewer(db, user, id)
-  others = access.trees(db, forester).filter(other => other.number != old_number)
-  tree = respelled(change.over(access.tree(db, forester, old_number)), species_in(others))
+  var known = spellings(access.trees(db, forester).filter(other => other.number != old_number))
+  tree = respelled(change.over(access.tree(db, forester, old_number)), edit known)
   if tree.number != old_number {
     check_is_free(db, id, tree.number)
     db.trees.remove((id, old_number))
@@ -54,12 +65,15 @@ fn check_is_free(db: State, id: Str, number: TreeNumber) {
   if db.trees.has((id, number)) { fail calls.invalid("The plot already has a tree {number}.") }
 }
 
+// How the plot spells each species, by a key that ignores capitals and spaces.
+fn spellings(stand: [Tree]) -> Map<Text, Species> {
+  Map.of(species_in(stand), species => (unicode.name_key(species), copy species))
+}
+
 // Spells a species as the plot already does, so that "oak" isn't counted apart from "Oak".
-fn respelled(tree: Tree, known: [Species]) -> Tree {
-  name_key = unicode.name_key(tree.species)
-  species = known.first_where(it => unicode.name_key(it) == name_key)
-    else Species.of(unicode.trim(tree.species))
+fn respelled(tree: Tree, edit known: Map<Text, Species>) -> Tree {
+  trimmed = Species.of(unicode.trim(tree.species))
     else fail calls.invalid("Enter a species for tree {tree.number}.")
 
-  Tree { ..tree, species }
+  Tree { ..tree, species: known.get_or_insert(unicode.name_key(trimmed), trimmed) }
 }

@@ -8,6 +8,7 @@ import ../../share/tree { Tree, TreeNumber }
 import ../../src/exercises
 import ../../src/trees
 import ./exercise_layout { ExerciseLayout }
+import ./import_dialog { ImportDialog }
 import ./tree_forms { NewTreeDialog, TreeDialog }
 import ./tree_table { TreeCell, tree_columns }
 
@@ -15,17 +16,20 @@ view PlotScreen(id: Text) at "/exercises/{id}/plot" in ExerciseLayout {
   live exercise = await Server.exercises.one(id)
   live stand = await Server.trees.list(id)
   var is_adding = false
+  var is_importing = false
 
   <p class="brief">{@exercise.details.brief}</p>
   <header>
     <h2>{@stand.size.with_noun("tree", "trees")}</h2>
+    <button on.click={@is_importing = true}><Icon name={icons.upload}/>"Import"</button>
     <button on.click={@is_adding = true}><Icon name={icons.plus}/>"Add trees"</button>
   </header>
   if @stand.is_empty() {
-    <p class="empty">"Add each numbered tree, with what you measured in the plot."</p>
+    <p class="empty">"Add the numbered trees one by one, or import them from a spreadsheet."</p>
   } else {
     <TreeTable id={id} stand={@stand} plot={@exercise.details}/>
   }
+  if @is_importing { <ImportDialog id={id} on.close={@is_importing = false}/> }
   if @is_adding {
     <NewTreeDialog id={id} stand={@stand} on.close={@is_adding = false}/>
   }

@@ -1,0 +1,131 @@
+// Reads a plot's trees from a CSV file, or from cells that were copied out of a spreadsheet.
+import csv
+import ./plot { Hundredths }
+import ./tree { Diameter, Distance, Species, Tenths, TimberValue, Tree, TreeNumber, WildlifeWorth }
+
+pub data Unreadable { reason: Text }
+
+// A column is known by the first word of its heading, so "DBH (cm)" holds diameters.
+table Column | headings: Str              | expected: Str {
+  number     | "number no nr tree tag id" | "a whole number from 1 to 9999"
+  species    | "species"                  | "a name of up to 40 characters"
+  diameter   | "diameter dbh"             | "from 1 to 999, with at most one decimal"
+  value      | "value timber"             | "from 0 to 1000000, with at most two decimals"
+  wildlife   | "wildlife habitat"         | "a whole number from 0 to 100"
+  protected  | "protected"                | "yes, no or blank"
+  east       | "east x"                   | "from -5000 to 5000, with at most two decimals"
+  north      | "north y"                  | "from -5000 to 5000, with at most two decimals"
+}
+
+const required: [Column] = [:number, :species, :diameter, :value, :wildlife]
+
+type Row { line: Int, cells: Map<Column, Text> }
+
+// Returns every tree or none, so that a mistake can't leave a plot short of trees unnoticed.
+pub fn read_trees(text: Str) -> List<Tree> fails Unreadable {
+  rows = read_rows(text) catch csv.ParseError(e) {
+    fail Unreadable { reason: "Line {e.line} can't be read: {e.kind.message()}." }
+  }
+
+  if rows.is_empty() {
+    fail Unreadable { reason: "There are no trees under the headings." }
+  }
+
+  var trees = List<Tree>(), numbers = Set<Int>()
+  for row in rows {
+    tree = row.tree()
+    if not numbers.add(tree.number) {
+      fail Unreadable { reason: "Line {row.line} has tree {tree.number} for a second time." }
+    }
+
+    trees.push(tree)
+  }
+
+  trees
+}
+
+fn read_rows(text: Str) -> List<Row> {
+  separator = csv.guess_separator(text)
+  repaired = csv.repair(text, separator, csv.Leniency { quotes: :allow_bare })
+  var reader = csv.reader(repaired, separator), rows = List<Row>()
+  _ = reader.next()
+  (positions, heading_count) = (find_columns(reader.row), reader.row.size)
+  while reader.next() {
+    if reader.row.all(cell => cell.is_blank()) { continue }
+
+    // A stray or missing separator would shift the later cells into the wrong columns.
+    if reader.row.size != heading_count {
+      fail Unreadable { reason: "Line {reader.line} doesn't have one cell for each heading." }
+    }
+
+    var cells = Map<Column, Text>()
+    for column, position in positions { cells[column] = reader.row[position].trim() }
+    rows.push(Row { line: reader.line, cells })
+  }
+
+  rows
+}
+
+fn find_columns(headings: [Text]) -> Map<Column, Int> {
+  var positions = Map<Column, Int>()
+  for position, heading in headings {
+    column = column_headed(heading) else continue
+    if positions.has(column) {
+      fail Unreadable { reason: "Two columns could be “{column.name}”. Remove one of them." }
+    }
+
+    positions[column] = position
+  }
+
+  if required.first_where(column => not positions.has(column)) is some(missing) {
+    fail Unreadable { reason: "The first row needs a heading called “{missing.name}”." }
+  }
+
+  positions
+}
+
+const letters = ascii_set_where(c => c is 'a'..='z')
+
+fn column_headed(heading: Str) -> Column? {
+  lowered = heading.trim().lower_ascii()
+  name = lowered.strip_prefix("tree ") else lowered
+  first_word = name.first_bytes(name.bytes.skip(0, letters))
+  Column.all.first_where(column => column.headings.split(' ').any(it => it == first_word))
+}
+
+fn Row.tree(self) -> Tree {
+  Tree {
+    number: @cell(:number, text => TreeNumber.of(try text.to_int())),
+    species: @cell(:species, text => Species.of(text)),
+    diameter: @cell(:diameter, text => Diameter.of(try Tenths.read(try with_point(text)))),
+    timber_value: @cell(:value, text => TimberValue.of(try Hundredths.read(try with_point(text)))),
+    wildlife: @cell(:wildlife, text => WildlifeWorth.of(try text.to_int())),
+    is_protected: @cell(:protected, text => yes_or_no(text.lower_ascii())),
+    east: @distance(:east),
+    north: @distance(:north),
+  }
+}
+
+fn Row.distance(self, column: Column) -> Distance? {
+  if (@cells.get(column) else "").is_empty() { return none }
+  some(@cell(column, text => Distance.of(try Hundredths.read(try with_point(text)))))
+}
+
+fn Row.cell<T: Owned>(self, column: Column, parse: fn(Str) -> T?) -> T {
+  text = @cells.get(column) else ""
+  parse(text) else fail Unreadable {
+    reason: "Line {@line} has “{text}” for {column.name}, which should be {column.expected}.",
+  }
+}
+
+// Accepts a decimal comma. "1,200" and "1.200" are refused, since each could be either number.
+fn with_point(number: Str) -> Text? {
+  respelled = number.replace(",", ".")
+  if respelled.cut('.').1?.size == 3 { none } else { respelled }
+}
+
+table yes_or_no(word: Str) -> Bool? {
+  "yes" or "y" or "x" or "true" or "1" => true
+  "no" or "n" or "" or "false" or "0"  => false
+  else                                 => none
+}

@@ -1,0 +1,48 @@
+import ./oak_bank { measured }
+
+const headings = "number,species,diameter,value,wildlife,protected"
+
+fn refusal(text: Str) -> Text {
+  _ = read_trees(text) catch e { return e.reason }
+  "none"
+}
+
+test "columns are found by their headings, in any order, and others are ignored" {
+  pasted = "Tree species\tHeight\tTree no.\tDBH (cm)\tHabitat\tTimber $\tX\tY\r\nOak\t20\t12\t41.5\t3\t90\t-2.25\t7\r\n\t\t\r\n"
+  expect read_trees(pasted) == [Tree { ..measured(12, "Oak", 41.5, 90, 3), east: -2.25, north: 7 }]
+}
+
+test "a European sheet has semicolons and decimal commas" {
+  sheet = "\u{feff}Nr;Species;Diameter;Value;Wildlife;Protected\n1;Chêne;41,5;90,25;3;X"
+  expect read_trees(sheet) == [Tree { ..measured(1, "Chêne", 41.5, 90.25, 3), is_protected: true }]
+}
+
+test "a number that could be read two ways is refused" {
+  value = each("1,200", "1.200")
+  expect refusal("{headings}\n1,Oak,40,\"{value}\",3,")
+    .starts_with("Line 2 has “{value}” for value")
+}
+
+test "each mistake is explained, with its line" {
+  expect refusal("") == "The first row needs a heading called “number”."
+  expect refusal(headings) == "There are no trees under the headings."
+  expect refusal("{headings},dbh") == "Two columns could be “diameter”. Remove one of them."
+  expect refusal("{headings}\n1,Oak,40,90,3,\n\n1,Ash,30,20,1,")
+    == "Line 4 has tree 1 for a second time."
+  expect refusal("{headings}\n1,Oak,40,5,90,1,") == "Line 2 doesn't have one cell for each heading."
+  expect refusal("{headings}\n1,Oak,40,90,3,maybe")
+    == "Line 2 has “maybe” for protected, which should be yes, no or blank."
+  expect refusal("{headings}\n1,\"Oak,40,90,3,").starts_with("Line 2 can't be read")
+}
+
+test "any measurements read back" (
+  number: TreeNumber,
+  diameter: Diameter,
+  value: TimberValue,
+  wildlife: WildlifeWorth,
+) {
+  sheet = "{headings}\n{number},Oak,{diameter},{value},{wildlife},no"
+  expect read_trees(sheet) == [measured(number, "Oak", diameter, value, wildlife)]
+}
+
+test "no text causes a panic" (text: Text) { _ = refusal(each(copy text, "{headings}\n{text}")) }
