@@ -31,3 +31,4 @@
 - Worth to wildlife is from 0 to 100 points, on whatever scale the forester teaches. Being protected is separate from that.
 - Changing an exercise's units or currency doesn't convert its numbers.
 - An import adds all of its trees or none, and never replaces a tree.
+- A plan passes if it meets every target. A target's limits are included, and are compared exactly, with no rounding.

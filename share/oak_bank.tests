@@ -1,5 +1,6 @@
 // A plot that's small enough to work out by hand, for all the tests.
 import ./plot { Details }
+import ./targets { Span, Target }
 import ./tree { Diameter, Species, TimberValue, Tree, TreeNumber, WildlifeWorth }
 
 pub fn details() -> Details {
@@ -26,4 +27,9 @@ pub fn stand() -> List<Tree> {
     measured(4, "Birch", 10, 10.50, 3),
     Tree { ..measured(7, "Oak", 70, 150, 10), is_protected: true },
   ]
+}
+
+// Cutting trees 2 and 3 meets them all. Cutting tree 1 loses too much wildlife worth.
+pub fn targets() -> List<Target> {
+  [:cut_basal_area(Span { least: 20, most: 30 }), :earn(300), :keep_wildlife(85)]
 }

@@ -24,9 +24,9 @@ export query one(user: User, db: State, id: Text) -> Exercise {
   shown(db, access.viewer(db, user, id))
 }
 
-export mutation add(forester: Staff, edit db: State, edit tx: Tx, details: Details) -> Text {
+export mutation add(_: Staff, edit db: State, edit tx: Tx, details: Details) -> Text {
   id = tx.new_id()
-  db.exercises.insert(id, state.Exercise { forester_id: forester.id, details })
+  db.exercises.insert(id, state.Exercise { forester_id: tx.user_id, details })
   id
 }
 

@@ -1,0 +1,89 @@
+// What a plan does to a plot, and how it's judged. The page and the server both use this, so a
+// trainee's screen agrees with their forester's.
+import ./plot { Hundredths }
+import ./targets { Target }
+import ./tree { Diameter, Tree }
+
+pub data Thinning { cut: List<Tree>, kept: List<Tree> }
+
+pub fn Thinning.new(stand: [Tree], ticked: Set<Int>) -> Thinning {
+  // Every tree counts as either cut or kept, and none as both.
+  claim result.cut.size + result.kept.size == stand.size
+  claim every tree in stand { result.cut.has(tree) == ticked.has(tree.number) }
+  claim every tree in stand { result.cut.has(tree) != result.kept.has(tree) }
+
+  Thinning {
+    cut: stand.filter(tree => ticked.has(tree.number)),
+    kept: stand.filter(tree => not ticked.has(tree.number)),
+  }
+}
+
+// ## Totals
+
+// This is in proportion to basal area, which is that of the trunks' cross sections. Leaving out π
+// keeps it whole, so a share of it can be compared with a target exactly.
+pub fn squared_diameters(trees: [Tree]) -> Int {
+  trees.sum(tree => tree.diameter.units * tree.diameter.units)
+}
+
+pub fn timber_value(trees: [Tree]) -> Hundredths {
+  Hundredths.units(trees.sum(tree => tree.timber_value.units))
+}
+
+pub fn wildlife_worth(trees: [Tree]) -> Int { trees.sum(tree => tree.wildlife) }
+
+pub fn count_large(trees: [Tree], diameter: Diameter) -> Int {
+  trees.count(tree => tree.diameter >= diameter)
+}
+
+pub fn count_species(trees: [Tree], species: Str) -> Int {
+  trees.count(tree => tree.species == species)
+}
+
+// ## Judging
+
+pub fn Thinning.meets(self, target: Target) -> Bool {
+  match target {
+    :cut_basal_area(span) => {
+      (cut, kept) = (squared_diameters(@cut), squared_diameters(@kept))
+      is_at_least(span.least, cut, kept) and is_at_least(100 - span.most, kept, cut)
+    }
+    :earn(income) => timber_value(@cut) >= income
+    :keep_value(percent) =>
+      is_at_least(percent, timber_value(@kept).units, timber_value(@cut).units)
+    :keep_wildlife(percent) => is_at_least(percent, wildlife_worth(@kept), wildlife_worth(@cut))
+    :keep_large(large) => count_large(@kept, large.diameter) >= large.count
+    :keep_species(wanted) => count_species(@kept, wanted.species) >= wanted.count
+    :keep_every_species => {
+      remaining = Set.of(@kept.map(tree => tree.species))
+      @cut.all(tree => remaining.has(tree.species))
+    }
+  }
+}
+
+// Whether `part` is at least that percentage of itself and the rest together.
+fn is_at_least(percent: Int, part: Int, rest: Int) -> Bool { 100 * part >= percent * (part + rest) }
+
+pub type Verdict = meets_targets | misses_targets | cuts_protected
+
+pub fn verdict(stand: [Tree], ticked: Set<Int>, targets: [Target]) -> Verdict {
+  // Cutting a protected tree fails the plan, whatever else it achieves.
+  claim (result is :cuts_protected)
+    == any tree in stand { tree.is_protected and ticked.has(tree.number) }
+
+  // A plan that passes leaves every protected tree standing.
+  claim if result is :meets_targets {
+    every tree in stand {
+      if tree.is_protected { Thinning(stand, ticked).kept.has(tree) }
+    }
+  }
+
+  // Any other plan passes just if it meets each target.
+  claim if result is not :cuts_protected {
+    (result is :meets_targets) == every target in targets { Thinning(stand, ticked).meets(target) }
+  }
+
+  thinning = Thinning(stand, ticked)
+  if thinning.cut.any(tree => tree.is_protected) { return :cuts_protected }
+  if targets.all(target => thinning.meets(target)) { :meets_targets } else { :misses_targets }
+}

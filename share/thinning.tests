@@ -1,0 +1,52 @@
+import ./oak_bank
+import ./targets { LargeTrees, Span, SpeciesTrees }
+
+fn cutting(numbers: [Int]) -> Thinning { Thinning(oak_bank.stand(), Set.of(numbers)) }
+
+test "a tree that isn't ticked is kept, and a tick that has no tree is ignored" {
+  thinning = cutting([3, 1, 99])
+  expect thinning.cut.map(tree => Int(tree.number)) == [1, 3]
+  expect thinning.kept.map(tree => Int(tree.number)) == [2, 4, 7]
+}
+
+test "basal area goes by the square of the diameter, and both limits are allowed" {
+  expect cutting([2, 3]).meets(:cut_basal_area(Span { least: 25, most: 25 }))
+  expect not cutting([2, 3]).meets(:cut_basal_area(Span { least: 26, most: 40 }))
+  expect not cutting([2, 3]).meets(:cut_basal_area(Span { least: 10, most: 24 }))
+}
+
+test "income counts the trees that are cut, to the cent" {
+  expect cutting([2, 3]).meets(:earn(339.50))
+  expect not cutting([2, 3]).meets(:earn(339.51))
+}
+
+test "shares of timber value and of wildlife worth count the trees that are kept" {
+  expect cutting([2]).meets(:keep_value(76)) and not cutting([2]).meets(:keep_value(77))
+  expect cutting([2]).meets(:keep_wildlife(90)) and not cutting([2]).meets(:keep_wildlife(91))
+}
+
+test "a tree of just the named diameter is large" {
+  expect cutting([1]).meets(:keep_large(LargeTrees { count: 2, diameter: 40 }))
+  expect not cutting([1]).meets(:keep_large(LargeTrees { count: 2, diameter: 40.1 }))
+}
+
+test "a species is kept while enough of its trees are" {
+  expect cutting([2]).meets(:keep_species(SpeciesTrees { count: 1, species: "Beech" }))
+  expect not cutting([2]).meets(:keep_species(SpeciesTrees { count: 2, species: "Beech" }))
+  expect cutting([1, 2]).meets(:keep_every_species)
+  expect not cutting([4]).meets(:keep_every_species)
+}
+
+test "a plan passes only if it meets every target" {
+  expect verdict(oak_bank.stand(), Set.of([2, 3]), oak_bank.targets()) is :meets_targets
+  expect verdict(oak_bank.stand(), Set.of([1]), oak_bank.targets()) is :misses_targets
+}
+
+test "cutting a protected tree fails a plan that meets every target" {
+  expect cutting([7]).meets(:earn(100))
+  expect verdict(oak_bank.stand(), Set.of([7]), [:earn(100)]) is :cuts_protected
+}
+
+test "nothing is lost from a plot that had no wildlife worth" {
+  expect Thinning([oak_bank.measured(1, "Ash", 20, 0, 0)], Set.of([1])).meets(:keep_wildlife(100))
+}
