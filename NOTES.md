@@ -32,3 +32,4 @@
 - Changing an exercise's units or currency doesn't convert its numbers.
 - An import adds all of its trees or none, and never replaces a tree.
 - A plan passes if it meets every target. A target's limits are included, and are compared exactly, with no rounding.
+- An exercise has up to 20 targets, and one on each subject. Each species and each large-tree diameter is a subject of its own.

@@ -1,6 +1,6 @@
 // A plot that's small enough to work out by hand, for all the tests.
 import ./plot { Details }
-import ./targets { Span, Target }
+import ./target { Span, Target }
 import ./tree { Diameter, Species, TimberValue, Tree, TreeNumber, WildlifeWorth }
 
 pub fn details() -> Details {

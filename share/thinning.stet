@@ -1,7 +1,7 @@
 // What a plan does to a plot, and how it's judged. The page and the server both use this, so a
 // trainee's screen agrees with their forester's.
 import ./plot { Hundredths }
-import ./targets { Target }
+import ./target { Target }
 import ./tree { Diameter, Tree }
 
 pub data Thinning { cut: List<Tree>, kept: List<Tree> }

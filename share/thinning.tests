@@ -1,5 +1,5 @@
 import ./oak_bank
-import ./targets { LargeTrees, Span, SpeciesTrees }
+import ./target { LargeTrees, Span, SpeciesTrees }
 
 fn cutting(numbers: [Int]) -> Thinning { Thinning(oak_bank.stand(), Set.of(numbers)) }
 

@@ -31,3 +31,9 @@ fieldset[name=code] { display: contents }
 
 dialog.roomy { width: 40rem }
 textarea.tally { height: 11rem; field-sizing: fixed; font: 0.85rem/1.5 ui-monospace, monospace; white-space: pre }
+
+.with-sidebar { display: grid; grid-template-columns: minmax(0, 1fr); gap: 2rem; align-items: start }
+
+@media (min-width: 60rem) {
+  .with-sidebar { grid-template-columns: minmax(0, 1fr) 22rem }
+}

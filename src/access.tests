@@ -10,6 +10,7 @@ import ./main { play }
 import ./people { invited }
 import ./exercises
 import ./trees
+import ./targets
 
 // This fails if one class can see or change what's another's, or anyone can use what's above their
 // role. It finds each export by itself. What the app is meant to share is listed here.
@@ -76,5 +77,6 @@ fn named_draft(teacher: TestClient, name: Str) -> Text {
   oak = Tree { ..oak_bank.measured(1, "{name} oak", 50, 500, 4), east: 3, north: 4 }
   teacher.send(Server.trees.add_all(id, [copy oak, Tree { ..oak, number: 2 }]))
   _ = teacher.send(Server.trees.update(id, 1, calls.Edit.of(oak, oak)))
+  teacher.send(Server.targets.set(id, :earn(300)))
   id
 }

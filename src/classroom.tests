@@ -4,6 +4,7 @@ import ../share/oak_bank
 import ./exercises
 import ./people { invited }
 import ./trees
+import ./targets
 
 pub fn forester(name: Str = "fran") -> TestClient { invited(name, :forester).0 }
 
@@ -11,5 +12,6 @@ pub fn forester(name: Str = "fran") -> TestClient { invited(name, :forester).0 }
 pub fn drafted(owner: TestClient) -> Text {
   id = owner.send(Server.exercises.add(oak_bank.details()))
   owner.send(Server.trees.add_all(id, oak_bank.stand()))
+  for target in oak_bank.targets() { owner.send(Server.targets.set(id, target)) }
   id
 }

@@ -2,16 +2,18 @@
 import calls { Edit, Seen }
 import server/backend { Staff, Tx, User }
 import ../share/plot { Details }
+import ../share/target { Target }
 import ./access { Viewer }
 import ./account
 import ./state { State }
 
-pub data Exercise { key id: Text, details: Details, forester: Text }
+pub data Exercise { key id: Text, details: Details, targets: List<Target>, forester: Text }
 
 fn shown(db: State, viewer: Viewer) -> Exercise {
   Exercise {
     id: viewer.exercise_id,
     details: viewer.exercise.details,
+    targets: viewer.exercise.targets,
     forester: account.name_of(db, viewer.exercise.forester_id),
   }
 }

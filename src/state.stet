@@ -6,6 +6,7 @@ import server/members
 import server/saved_state
 import server/store
 import ../share/plot { Details }
+import ../share/target { Target }
 import ../share/tree { Tree }
 import ./roles { Role }
 
@@ -13,7 +14,7 @@ pub type UserName = Text
   where not it.is_blank() and it.char_count() <= 100, "Enter a name of up to 100 characters."
 
 // One class's visit to one plot.
-pub data Exercise { forester_id: Text, details: Details }
+pub data Exercise { forester_id: Text, details: Details, targets: List<Target> = [] }
 
 pub data ExerciseIndexes { forester: store.Index<Text> }
 

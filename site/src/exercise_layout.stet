@@ -22,6 +22,7 @@ pub view ExerciseLayout(id: Text, children: view()) at "/exercises/{id}" in Shel
   </header>
   <nav class="sections" aria-label="This exercise">
     <SectionLink id={id} section="plot" label="Plot"/>
+    <SectionLink id={id} section="targets" label="Targets"/>
   </nav>
   children()
 }

@@ -1,7 +1,9 @@
 // How numbers are written on the screens.
 import locale
+import math
 import ../../share/plot { Details, Hundredths }
-import ../../share/tree { Tenths }
+import ../../share/thinning { squared_diameters }
+import ../../share/tree { Tenths, Tree }
 
 // Cents are only shown where there are some.
 pub fn money(amount: Hundredths, plot: Details) -> Text {
@@ -10,4 +12,13 @@ pub fn money(amount: Hundredths, plot: Details) -> Text {
 
 pub fn diameter(size: Tenths, plot: Details) -> Text {
   "{locale.number(size)} {plot.units.diameter}"
+}
+
+// The trunks' cross sections, for each hectare or acre.
+pub fn basal_area(trees: [Tree], plot: Details) -> Text {
+  // Diameters are counted in tenths, of which a meter has 1,000 and a foot 120.
+  tenths = if plot.units is :metric { 1_000.0 } else { 120.0 }
+  total = math.pi / 4.0 * F64(squared_diameters(trees)) / (tenths * tenths)
+  density = total / (F64(plot.area.units) / 100.0)
+  "{locale.number(density, decimals: 1)} {plot.units.distance}²/{plot.units.area}"
 }

@@ -1,0 +1,54 @@
+// Where a forester says what a good thinning has to achieve.
+import calls
+import icons { Icon }
+import ../../share/plot { Details }
+import ../../share/target { Target }
+import ../../src/exercises
+import ../../src/targets
+import ../../src/trees
+import ./exercise_layout { ExerciseLayout }
+import ./target_form { TargetForm }
+import ./target_words { describe }
+
+view TargetsScreen(id: Text) at "/exercises/{id}/targets" in ExerciseLayout {
+  live exercise = await Server.exercises.one(id)
+  live stand = await Server.trees.list(id)
+  live protected = @stand.count(tree => tree.is_protected)
+
+  <div class="with-sidebar">
+    <div class="stack">
+      <h2>"To pass, a plan has to"</h2>
+      <ul class="list targets">
+        <li>
+          <Icon name={icons.shield}/>
+          <div>
+            "Leave every protected tree standing"
+            <small>"This always applies. The plot has {@protected}."</small>
+          </div>
+        </li>
+        for target in @exercise.targets key target.subject() {
+          <TargetRow id={id} target={target} plot={@exercise.details}/>
+        }
+      </ul>
+      if @exercise.targets.is_empty() { <p class="empty">"There are no targets yet."</p> }
+    </div>
+    <TargetForm id={id} stand={@stand} plot={@exercise.details}/>
+  </div>
+}
+
+view TargetRow(id: Text, target: Target, plot: Details) {
+  live decision = calls.deciding_on(target)
+  live sentence = describe(target, plot)
+
+  <li>
+    <Icon name={icons.target}/>
+    <div>{@sentence}</div>
+    <button
+      class="icon ghost small"
+      aria-label="Remove: {@sentence}"
+      on.click={await Server.targets.remove(id, @decision.seen)}
+    >
+      <Icon name={icons.trash_2}/>
+    </button>
+  </li>
+}
