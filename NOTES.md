@@ -33,3 +33,5 @@
 - An import adds all of its trees or none, and never replaces a tree.
 - A plan passes if it meets every target. A target's limits are included, and are compared exactly, with no rounding.
 - An exercise has up to 20 targets, and one on each subject. Each species and each large-tree diameter is a subject of its own.
+- An exercise needs a tree and a target before it opens. Only a draft can be deleted.
+- A forester who is demoted still runs the exercises that they started. Nobody else can close them, so do that before disabling the account.

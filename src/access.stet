@@ -2,25 +2,66 @@
 // test the user themselves.
 import calls
 import server/backend { User }
+import ../share/stage { Stage }
 import ../share/tree { Tree, TreeNumber }
 import ./state { Exercise, State }
 
+pub type Action =
+  | see      // Read the plot, the targets and one's own plan.
+  | prepare  // Change a draft, delete it or open it.
+  | lead     // Manage an open exercise, or close it.
+
+// Returns why someone who is part of an exercise may not do this. The first row that matches wins.
+table refusal(action: Action, is_forester: Bool, stage: Stage) -> Str? {
+  :see     | _     | _       => none
+  _        | false | _       => "Only this exercise's forester can do that."
+  _        | _     | :closed => "This exercise has closed, so it can't be changed."
+  :prepare | _     | :open   => "This exercise is already open, so its plot and targets are fixed."
+  :lead    | _     | :draft  => "This exercise isn't open yet."
+  _        | _     | _       => none
+}
+
 // A user's place in one exercise. Only this module can make one, so an export can't skip the check.
-pub check Viewer { pub readonly exercise_id: Text, pub readonly exercise: Exercise }
+pub check Viewer {
+  pub readonly user_id: Text,
+  pub readonly exercise_id: Text,
+  pub readonly exercise: Exercise,
+}
+
+pub fn Viewer.is_forester(self) -> Bool { @user_id == @exercise.forester_id }
 
 // An outsider is told the same whether or not the exercise exists.
 const no_such_exercise = "That exercise doesn't exist, or you aren't part of it."
 
-pub fn viewer(db: State, user: User, id: Str) -> Viewer {
+pub fn viewer(db: State, user: User, id: Str, action: Action) -> Viewer {
+  claim if succeeds {
+    result.user_id == user.id
+      and result.exercise_id == id
+      and db.exercises.row(id) == result.exercise
+  }
+
+  claim if succeeds {
+    result.exercise.forester_id == user.id or db.plans.row((id, user.id)) is not none
+  }
+
   exercise = db.exercises.get(id) else fail calls.not_found(no_such_exercise)
-  if exercise.forester_id != user.id { fail calls.not_found(no_such_exercise) }
-  Viewer { exercise_id: id, exercise }
+  is_forester = exercise.forester_id == user.id
+  if not is_forester and not db.plans.has((id, user.id)) { fail calls.not_found(no_such_exercise) }
+  if refusal(action, is_forester, exercise.stage) is some(reason) { fail calls.forbidden(reason) }
+  Viewer { user_id: user.id, exercise_id: id, exercise }
 }
 
-// The ids of the exercises that the user takes part in, newest first.
+// The ids of the exercises that the user runs or has joined, newest first.
 pub fn exercise_ids(db: State, user: User) -> List<Text> {
-  db.exercises.all_with_key(it => it.forester, user.id).reversed().keys()
+  db.plans.all_with_key(it => it.author, user.id).reversed().keys().map(key => key.0)
 }
+
+// Only the forester decides who is given the code.
+pub fn code(viewer: Viewer) -> Text? {
+  if viewer.is_forester() { viewer.exercise.code } else { none }
+}
+
+// ## Trees
 
 // In the order of their numbers.
 pub fn trees(db: State, viewer: Viewer) -> List<Tree> {

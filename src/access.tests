@@ -5,12 +5,13 @@ import ./account { joined, signed_in }
 import ../share/oak_bank
 import ../share/plot { Details }
 import ../share/tree { Tree }
-import ./classroom { forester }
+import ./classroom { code_of, forester }
 import ./main { play }
 import ./people { invited }
 import ./exercises
 import ./trees
 import ./targets
+import ./stages
 
 // This fails if one class can see or change what's another's, or anyone can use what's above their
 // role. It finds each export by itself. What the app is meant to share is listed here.
@@ -19,7 +20,8 @@ test "each route keeps classes apart" with scenarios {
   access_test.run(play, set_up_class, [
     :shared("/_calls/account/join"),
     :shared("/_calls/reset/*"),
-    :shared("/_calls/people/*"),  // Foresters look after all the accounts.
+    :shared("/_calls/people/*"),     // Foresters look after all the accounts.
+    :shared("/_calls/stages/join"),  // A code works for whoever has it.
   ])
 }
 
@@ -47,7 +49,7 @@ const not_for_foresters = """
 
 const not_for_trainees = """
   /_calls/* except /_calls/account/* /_calls/reset/* /_calls/session /_calls/sign_out
-  /_calls/exercises/list
+  /_calls/exercises/list /_calls/exercises/one /_calls/trees/list /_calls/stages/join
   """
 
 // This is called for each of two classes, on one server. If the test can't make an export work, it
@@ -57,7 +59,13 @@ fn set_up_class(name: Str) -> Customer {
   (signed_out, admin) = (joined("old-{name}"), signed_in("admin"))
   expect signed_out.post("/_calls/sign_out", "").status() == 204
   (leaver, leaver_id) = invited("left-{name}", :forester)
-  _ = named_draft(teacher, name)
+  (_, waiting, running) =
+    (named_draft(teacher, name), named_draft(teacher, name), named_draft(teacher, name))
+  for id in [waiting, copy running] { teacher.send(Server.stages.open(id)) }
+  for member in [copy trainee, copy leaver] {
+    _ = member.send(Server.stages.join(code_of(teacher, running)))
+  }
+
   Customer {
     people: [copy teacher, copy trainee],
     staff: [copy admin],
@@ -74,7 +82,7 @@ fn set_up_class(name: Str) -> Customer {
 // The test knows a leak by the class's name, so each text has that in it.
 fn named_draft(teacher: TestClient, name: Str) -> Text {
   id = teacher.send(Server.exercises.add(Details { ..oak_bank.details(), title: "{name} wood" }))
-  oak = Tree { ..oak_bank.measured(1, "{name} oak", 50, 500, 4), east: 3, north: 4 }
+  oak = oak_bank.measured(1, "{name} oak", 50, 500, 4)
   teacher.send(Server.trees.add_all(id, [copy oak, Tree { ..oak, number: 2 }]))
   _ = teacher.send(Server.trees.update(id, 1, calls.Edit.of(oak, oak)))
   teacher.send(Server.targets.set(id, :earn(300)))

@@ -1,10 +1,13 @@
 // What the scenes share: Fran the forester, and her exercise at Oak Bank.
+import calls { ExportCall }
 import server/scenarios { TestClient }
 import ../share/oak_bank
+import ./account { joined }
 import ./exercises
 import ./people { invited }
 import ./trees
 import ./targets
+import ./stages
 
 pub fn forester(name: Str = "fran") -> TestClient { invited(name, :forester).0 }
 
@@ -14,4 +17,27 @@ pub fn drafted(owner: TestClient) -> Text {
   owner.send(Server.trees.add_all(id, oak_bank.stand()))
   for target in oak_bank.targets() { owner.send(Server.targets.set(id, target)) }
   id
+}
+
+pub fn opened(owner: TestClient) -> Text {
+  id = drafted(owner)
+  owner.send(Server.stages.open(id))
+  id
+}
+
+pub fn code_of(owner: TestClient, id: Str) -> Text {
+  owner.send(Server.exercises.one(id)).code else panic("it's still a draft")
+}
+
+// Returns someone who has made an account and joined the exercise.
+pub fn trainee(name: Str, owner: TestClient, id: Str) -> TestClient {
+  newcomer = joined(name)
+  _ = newcomer.send(Server.stages.join(code_of(owner, id)))
+  newcomer
+}
+
+// Returns what the user is told when their call is refused.
+pub fn refusal<T: Owned>(user: TestClient, call: ExportCall<T>) -> Text {
+  _ = user.send(call) catch e { return e.message }
+  "It wasn't refused."
 }

@@ -1,34 +1,54 @@
 // Starting an exercise, describing it and finding it again.
 import calls { Edit, Seen }
 import server/backend { Staff, Tx, User }
+import server/private_rows { Private }
 import ../share/plot { Details }
+import ../share/stage { Stage }
 import ../share/target { Target }
 import ./access { Viewer }
 import ./account
-import ./state { State }
+import ./state { Plan, State }
 
-pub data Exercise { key id: Text, details: Details, targets: List<Target>, forester: Text }
+pub data Exercise {
+  key id: Text,
+  details: Details,
+  targets: List<Target>,
+  stage: Stage,
+  closed_at: Moment?,
+  forester: Text,
+  is_mine: Bool,  // Whether the user is its forester.
+  code: Text?,
+  tree_count: Int,
+  trainee_count: Int,
+}
 
 fn shown(db: State, viewer: Viewer) -> Exercise {
   Exercise {
     id: viewer.exercise_id,
     details: viewer.exercise.details,
     targets: viewer.exercise.targets,
+    stage: viewer.exercise.stage,
+    closed_at: viewer.exercise.closed_at,
     forester: account.name_of(db, viewer.exercise.forester_id),
+    is_mine: viewer.is_forester(),
+    code: access.code(viewer),
+    tree_count: db.trees.count_under(viewer.exercise_id),
+    trainee_count: db.trainee_count(viewer.exercise_id),
   }
 }
 
 export query list(user: User, db: State) -> List<Exercise> {
-  access.exercise_ids(db, user).map(id => shown(db, access.viewer(db, user, id)))
+  access.exercise_ids(db, user).map(id => shown(db, access.viewer(db, user, id, :see)))
 }
 
 export query one(user: User, db: State, id: Text) -> Exercise {
-  shown(db, access.viewer(db, user, id))
+  shown(db, access.viewer(db, user, id, :see))
 }
 
 export mutation add(_: Staff, edit db: State, edit tx: Tx, details: Details) -> Text {
   id = tx.new_id()
   db.exercises.insert(id, state.Exercise { forester_id: tx.user_id, details })
+  db.plans.insert((id, tx.user_id), Private(tx.user_id, Plan {}))
   id
 }
 
@@ -38,7 +58,7 @@ export mutation set_details(
   id: Text,
   change: Edit<Details>,
 ) -> Details {
-  var exercise = access.viewer(db, user, id).exercise
+  var exercise = access.viewer(db, user, id, :prepare).exercise
   exercise.details = change.over(exercise.details)
   db.exercises.put(id, exercise)
   exercise.details
@@ -46,7 +66,8 @@ export mutation set_details(
 
 export mutation delete(user: User, edit db: State, seen: Seen<Exercise>) {
   id = seen.value.id
-  seen.check_unchanged(shown(db, access.viewer(db, user, id)))
-  for key in db.trees.all().under(id).keys() { db.trees.remove(key) }
+  seen.check_unchanged(shown(db, access.viewer(db, user, id, :prepare)))
+  for key in db.trees.all().under(id).keys() { db.trees.remove((id, key.1)) }
+  db.plans.remove((id, user.id))
   db.exercises.remove(id)
 }

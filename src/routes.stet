@@ -6,6 +6,7 @@ import ./account_mail
 import ./exercises
 import ./people
 import ./reset
+import ./stages
 import ./state { database }
 import ./targets
 import ./trees
@@ -23,6 +24,7 @@ pub fn add(edit router: backend.Router) {
   exercises.add_routes(edit router)
   people.add_routes(edit router)
   reset.add_routes(edit router)
+  stages.add_routes(edit router)
   targets.add_routes(edit router)
   trees.add_routes(edit router)
   backend.add_sign_out(edit router, database)

@@ -3,9 +3,11 @@
 part state_rules
 
 import server/members
+import server/private_rows { Private }
 import server/saved_state
 import server/store
 import ../share/plot { Details }
+import ../share/stage { Stage }
 import ../share/target { Target }
 import ../share/tree { Tree }
 import ./roles { Role }
@@ -14,12 +16,30 @@ pub type UserName = Text
   where not it.is_blank() and it.char_count() <= 100, "Enter a name of up to 100 characters."
 
 // One class's visit to one plot.
-pub data Exercise { forester_id: Text, details: Details, targets: List<Target> = [] }
+pub data Exercise {
+  forester_id: Text,
+  details: Details,
+  targets: List<Target> = [],
+  stage: Stage = :draft,
+  code: Text? = none,  // Trainees join with this.
+  closed_at: Moment? = none,
+}
 
-pub data ExerciseIndexes { forester: store.Index<Text> }
+pub data ExerciseIndexes { code: store.Index<Text> }
 
 pub ExerciseIndexes is store.Indexes<Text, Exercise> {
-  fn add_keys(edit self, _id: Text, exercise: Exercise) { @forester.add(exercise.forester_id) }
+  fn add_keys(edit self, _id: Text, exercise: Exercise) {
+    if exercise.code is some(code) { @code.add_unique(code) }
+  }
+}
+
+// One person's choices. Any tree whose number isn't in `cut` is kept.
+pub data Plan { cut: Set<Int> = Set() }
+
+pub data PlanIndexes { author: store.Index<Text> }
+
+pub PlanIndexes is store.Indexes<(Text, Text), Private<Plan>> {
+  fn add_keys(edit self, key: (Text, Text), _plan: Private<Plan>) { @author.add(key.1) }
 }
 
 pub type State {
@@ -27,9 +47,15 @@ pub type State {
   pub names: store.Table<Text, UserName> = store.Table(),
   pub exercises: store.Table<Text, Exercise, store.InMemory, ExerciseIndexes> = store.Table(),
   pub trees: store.Table<(Text, Int), Tree> = store.Table(),  // by exercise and number
+
+  // By exercise and author. Everyone who is part of an exercise has one, including its forester.
+  pub plans: store.Table<(Text, Text), Private<Plan>, store.InMemory, PlanIndexes> = store.Table(),
 }
 
 pub State is store.Tables
+
+// One of an exercise's plans is its forester's.
+pub fn State.trainee_count(self, id: Str) -> Int { @plans.count_under(id) - 1 }
 
 pub const database = saved_state.Database<State>.new()
 

@@ -2,16 +2,32 @@
 // else would notice if a rule were weakened or removed.
 import ../share/oak_bank
 
-// Fran runs the exercise "oak".
-fn sample_state() -> State {
+// Fran runs the exercise "oak", which Ann has joined. Both would cut tree 1.
+fn sample_state(stage: Stage) -> State {
   var sample = State {}
-  sample.exercises.insert("oak", Exercise { forester_id: "fran", details: oak_bank.details() })
+  sample.exercises.insert("oak", Exercise {
+    forester_id: "fran",
+    details: oak_bank.details(),
+    stage,
+  })
+
+  for tree in oak_bank.stand() { sample.trees.insert(("oak", tree.number), tree) }
+  for author_id in ["fran", "ann"] { put_plan(edit sample, author_id, [1]) }
   sample
 }
 
+fn put_plan(edit db: State, author_id: Str, cut: [Int]) {
+  db.plans.put(("oak", author_id), Private(author_id, Plan { cut: Set.of(cut) }))
+}
+
 // Returns whether the rules let `user_id` make this edit to the sample.
-fn is_allowed(user_id: Str, role: Role = :forester, make_edit: fn(edit State)) -> Bool {
-  before = sample_state()
+fn is_allowed(
+  user_id: Str,
+  role: Role = :forester,
+  stage: Stage = :draft,
+  make_edit: fn(edit State),
+) -> Bool {
+  before = sample_state(stage)
   var after = copy before, tx = saved_state.fake_tx(user_id, Moment.epoch(), role.rank())
   make_edit(edit after)
   saved_state.run_rules(before, after, edit tx)
@@ -42,9 +58,50 @@ test "only its forester can change an exercise" {
   expect not is_allowed(user_id, db => change_exercise(edit db, it => it.forester_id = "gus"))
 }
 
-test "only an exercise's forester can change its trees" {
-  yew = oak_bank.measured(9, "Yew", 20, 0, 5)
-  expect is_allowed("fran", db => db.trees.put(("oak", 9), yew))
+test "trees only change in a draft, by its forester" {
+  (stage, yew) = (each(Stage.draft, :open, :closed), oak_bank.measured(9, "Yew", 20, 0, 5))
+  expect is_allowed("fran", stage: stage, db => db.trees.put(("oak", 9), yew)) == (stage is :draft)
+  expect is_allowed("fran", stage: stage, db => db.trees.remove(("oak", 2))) == (stage is :draft)
   expect not is_allowed("gus", db => db.trees.put(("oak", 9), yew))
-  expect not is_allowed("fran", db => db.trees.put(("elm", 9), yew))
+}
+
+test "each tree and each plan belongs to an exercise" {
+  expect not is_allowed("fran", db => db.trees.put(("elm", 1), oak_bank.stand()[0]))
+  expect not is_allowed("ann", db => db.plans.put(("elm", "ann"), Private("ann", Plan {})))
+  expect not is_allowed("fran", db => db.exercises.remove("oak"))
+}
+
+test "a whole class has the same targets" {
+  stage = each(Stage.draft, :open)
+  may_retarget = is_allowed(
+    "fran",
+    stage: stage,
+    db => change_exercise(edit db, it => it.targets.push(:earn(1))),
+  )
+  may_resize =
+    is_allowed("fran", stage: stage, db => change_exercise(edit db, it => it.details.area = 9))
+  expect may_retarget == (stage is :draft) and may_resize == (stage is :draft)
+  expect not is_allowed(
+    "fran",
+    stage: :open,
+    db => change_exercise(edit db, it => it.stage = :draft),
+  )
+  expect not is_allowed("fran", stage: :open, db => db.exercises.remove("oak"))
+}
+
+test "a closed exercise and its plans never change" {
+  stage = each(Stage.open, :closed)
+  expect is_allowed("ann", stage: stage, db => put_plan(edit db, "ann", [2])) == (stage is :open)
+  expect is_allowed("bo", stage: stage, db => put_plan(edit db, "bo", [])) == (stage is :open)
+  expect is_allowed("fran", stage: stage, db => db.plans.remove(("oak", "ann"))) == (stage is :open)
+  expect not is_allowed(
+    "fran",
+    stage: :closed,
+    db => change_exercise(edit db, it => it.stage = :open),
+  )
+}
+
+test "only its author can change a plan, and only the forester remove it" {
+  expect not is_allowed(each("fran", "bo"), stage: :open, db => put_plan(edit db, "ann", [2]))
+  expect not is_allowed("ann", stage: :open, db => db.plans.remove(("oak", "fran")))
 }

@@ -7,7 +7,7 @@ import ./state { State }
 
 // This replaces any target on the same subject.
 export mutation set(user: User, edit db: State, id: Text, target: Target) {
-  var exercise = access.viewer(db, user, id).exercise
+  var exercise = access.viewer(db, user, id, :prepare).exercise
   if exercise.targets.find_where(it => it.subject() == target.subject()) is some(position) {
     exercise.targets[position] = target
   } else if exercise.targets.size < max_targets {
@@ -20,7 +20,7 @@ export mutation set(user: User, edit db: State, id: Text, target: Target) {
 }
 
 export mutation remove(user: User, edit db: State, id: Text, seen: Seen<Target>) {
-  var exercise = access.viewer(db, user, id).exercise
+  var exercise = access.viewer(db, user, id, :prepare).exercise
   position = exercise.targets.find_where(it => it.subject() == seen.value.subject()) else return
   seen.check_unchanged(exercise.targets.remove(position))
   db.exercises.put(id, exercise)

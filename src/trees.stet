@@ -7,29 +7,29 @@ import ./access { Viewer }
 import ./state { State }
 
 export query list(user: User, db: State, id: Text) -> List<Tree> {
-  access.trees(db, access.viewer(db, user, id))
+  access.trees(db, access.viewer(db, user, id, :see))
 }
 
 // allow(mass-assignment): a forester sets every field of a tree.
 export mutation add(user: User, edit db: State, id: Text, tree: Tree) {
-  add_trees(edit db, access.viewer(db, user, id), [tree])
+  add_trees(edit db, user, id, [tree])
 }
 
 // allow(mass-assignment): a forester sets every field of a tree.
 export mutation add_all(user: User, edit db: State, id: Text, trees: List<Tree>) {
-  add_trees(edit db, access.viewer(db, user, id), trees)
+  add_trees(edit db, user, id, trees)
 }
 
-fn add_trees(edit db: State, forester: Viewer, trees: [Tree]) {
-  stand = access.trees(db, forester)
+fn add_trees(edit db: State, user: User, id: Str, trees: [Tree]) {
+  stand = access.trees(db, access.viewer(db, user, id, :prepare))
   if stand.size + trees.size > max_trees {
     fail calls.invalid("A plot can have up to {max_trees.with_commas()} trees.")
   }
 
   var known = spellings(stand)
   for tree in trees {
-    check_is_free(db, forester.exercise_id, tree.number)
-    db.trees.insert((forester.exercise_id, tree.number), respelled(tree, edit known))
+    check_is_free(db, id, tree.number)
+    db.trees.insert((id, tree.number), respelled(tree, edit known))
   }
 }
 
@@ -41,7 +41,7 @@ export mutation update(
   old_number: TreeNumber,
   change: Edit<Tree>,
 ) -> Tree {
-  forester = access.viewer(db, user, id)
+  forester = access.viewer(db, user, id, :prepare)
   var known = spellings(access.trees(db, forester).filter(other => other.number != old_number))
   tree = respelled(change.over(access.tree(db, forester, old_number)), edit known)
   if tree.number != old_number {
@@ -55,7 +55,7 @@ export mutation update(
 
 // allow(mass-assignment): the tree is only compared.
 export mutation delete(user: User, edit db: State, id: Text, seen: Seen<Tree>) {
-  forester = access.viewer(db, user, id)
+  forester = access.viewer(db, user, id, :prepare)
   number = seen.value.number
   seen.check_unchanged(access.tree(db, forester, number))
   db.trees.remove((id, number))

@@ -1,0 +1,54 @@
+// Opening an exercise to a class, joining it and closing it.
+import calls
+import server/backend { After, Tx, User }
+import server/private_rows { Private }
+import ./access
+import ./class_code
+import ./state { Exercise, Plan, State }
+
+// A transaction can't draw random numbers, so the code is chosen first.
+export mutation open(_user: User, id: Text) -> After<Opening, ()> {
+  After(Opening { id, code: class_code.random() })
+}
+
+data Opening { id: Text, code: Text }
+
+Opening is backend.Change {
+  fn save(self, user: User, edit db: State, edit _tx: Tx) {
+    exercise = access.viewer(db, user, @id, :prepare).exercise
+    if db.trees.count_under(@id) == 0 { fail calls.invalid("Add the plot's trees first.") }
+    if exercise.targets.is_empty() { fail calls.invalid("Set at least one target first.") }
+    db.exercises.put(@id, Exercise { ..exercise, stage: :open, code: @code })
+  }
+}
+
+// For a forester who spots a mistake just after opening. The code stops working.
+export mutation return_to_draft(user: User, edit db: State, id: Text) {
+  exercise = access.viewer(db, user, id, :lead).exercise
+  if db.trainee_count(id) > 0 {
+    fail calls.invalid("A trainee has joined, so this can't go back to being a draft.")
+  }
+
+  db.exercises.put(id, Exercise { ..exercise, stage: :draft, code: none })
+}
+
+export mutation close(user: User, edit db: State, edit tx: Tx, id: Text) {
+  exercise = access.viewer(db, user, id, :lead).exercise
+  db.exercises.put(id, Exercise { ..exercise, stage: :closed, closed_at: tx.now })
+}
+
+// Returns the exercise's id. Joining for a second time leaves the plan as it was.
+export mutation join(user: User, edit db: State, code: Text) -> Text {
+  (id, exercise) = db.exercises.find(it => it.code, class_code.tidy(code)) else fail calls.invalid(
+    "No exercise has that code. Check it with your forester.",
+    field: "code",
+  )
+
+  if db.plans.has((id, user.id)) { return id }
+  if exercise.stage is not :open {
+    fail calls.invalid("That exercise has already closed.", field: "code")
+  }
+
+  db.plans.insert((id, user.id), Private(user.id, Plan {}))
+  id
+}
