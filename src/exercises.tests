@@ -18,9 +18,9 @@ test "a forester starts an exercise, once its area makes sense" with test_tabs {
     expect tab.is_visible("Enter an area from 0.01 to 100.")
     tab.type("Area (ac)", "1.25")
     tab.click("Create")
-    expect tab.texts(css("hgroup")) == ["Oak Bank 1.25 ac · led by fran"]
+    expect tab.texts(css("hgroup")) == ["Oak Bank 0 trees on 1.25 ac · led by fran Draft"]
     tab.click("Practice Stand")
-    expect tab.texts(css(".exercises li")) == ["Oak Bank 1.25 ac · led by fran"]
+    expect tab.texts(css(".exercises li")) == ["Oak Bank Draft 0 trees on 1.25 ac · led by fran"]
   })
 }
 

@@ -1,5 +1,6 @@
 import calls { Edit, Seen }
-import server/scenarios { TestClient }
+import test_tabs { css }
+import server/scenarios { TestClient, becomes_true, wait }
 import ../share/oak_bank
 import ./account { joined }
 import ./classroom { code_of, drafted, forester, opened, refusal, trainee }
@@ -97,5 +98,33 @@ test "a trainee can't change an exercise or close it, even if they're a forester
     expect refusals_to_prepare(gus, id) == [not_yours]
     expect refusal(gus, Server.stages.close(id)) == not_yours
     expect refusal(gus, Server.stages.return_to_draft(id)) == not_yours
+  })
+}
+
+test "a forester opens an exercise, a trainee joins it, and both see it close" with test_tabs {
+  play(() => {
+    fran = forester()
+    laptop = fran.open_tab("/exercises/{drafted(fran)}/class")
+    laptop.click("Open the exercise")
+    laptop.click("Back to draft")
+    laptop.click("Open the exercise")
+    laptop.click("Copy the code")
+    code = copy laptop.texts(css(".code"))[0]
+    expect laptop.copied() == code
+
+    phone = joined("ann").open_tab("/")
+    phone.type("Class code", "AAAA-AAAA")
+    phone.click("Join")
+    expect phone.is_visible("No exercise has that code. Check it with your forester.")
+    phone.type("Class code", code)
+    phone.click("Join")
+    expect phone.texts(css("h1")) == ["Oak Bank"] and phone.is_visible("Open")
+    expect laptop.is_visible("Class") and not phone.is_visible("Class")
+
+    wait(2s)
+    expect not laptop.is_visible("Back to draft")
+    laptop.click("Close the exercise")
+    laptop.click("Close it")
+    expect becomes_true(2s, () => phone.is_visible("Closed Mar 1, 2027"))
   })
 }

@@ -1,6 +1,7 @@
 // The heading and the links that go around each of an exercise's screens.
 import calls
 import icons { Icon }
+import locale
 import router
 import widgets/dialog
 import widgets/menus
@@ -16,15 +17,31 @@ pub view ExerciseLayout(id: Text, children: view()) at "/exercises/{id}" in Shel
   <header>
     <hgroup>
       <h1>{@details.title}</h1>
-      <p>"{@details.area} {@details.units.area} · led by {@exercise.forester}"</p>
+      <p>"{byline(@exercise)} " <StageBadge exercise={@exercise}/></p>
     </hgroup>
-    <ExerciseMenu exercise={@exercise}/>
+    if @exercise.stage is :draft { <ExerciseMenu exercise={@exercise}/> }
   </header>
   <nav class="sections" aria-label="This exercise">
     <SectionLink id={id} section="plot" label="Plot"/>
     <SectionLink id={id} section="targets" label="Targets"/>
+    if @exercise.is_mine { <SectionLink id={id} section="class" label="Class"/> }
   </nav>
   children()
+}
+
+pub fn byline(exercise: Exercise) -> Text {
+  area: Text = "{locale.number(exercise.details.area)} {exercise.details.units.area}"
+  "{exercise.tree_count.with_noun("tree", "trees")} on {area} · led by {exercise.forester}"
+}
+
+pub view StageBadge(exercise: Exercise) {
+  if exercise.closed_at is some(closed_at) {
+    <span class="badge">"Closed {locale.moment_date(closed_at)}"</span>
+  } else if exercise.stage is :open {
+    <span class="badge success">"Open"</span>
+  } else {
+    <span class="badge warning">"Draft"</span>
+  }
 }
 
 view SectionLink(id: Str, section: Str, label: Str) {

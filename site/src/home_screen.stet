@@ -1,9 +1,13 @@
-// The first screen lists the exercises that someone runs or has joined.
+// The first screen lists the exercises that someone runs or has joined, and takes a class's code.
 import icons { Icon }
+import router
+import ../../share/stage { Stage }
 import ../../src/account
 import ../../src/exercises { Exercise }
+import ../../src/stages
 import ./details_forms { NewExerciseDialog }
-import ./layout { Shell }
+import ./exercise_layout { StageBadge, byline }
+import ./layout { Field, Shell }
 
 view HomeScreen() at "/" in Shell {
   live mine = await Server.exercises.list()
@@ -20,20 +24,62 @@ view HomeScreen() at "/" in Shell {
       </button>
     }
   </header>
+  if not @is_forester { <JoinForm is_primary={true}/> }
   if @mine.is_empty() {
     <p class="empty">"You have no exercises yet."</p>
+  } else {
+    <ul class="exercises">
+      for exercise in @mine { <ExerciseCard exercise={exercise}/> }
+    </ul>
   }
-  <ul class="exercises">
-    for exercise in @mine { <ExerciseCard exercise={exercise}/> }
-  </ul>
+  if @is_forester { <JoinForm is_primary={false}/> }
   if @is_adding { <NewExerciseDialog on.close={@is_adding = false}/> }
 }
 
-view ExerciseCard(exercise: Exercise) {
-  live details = exercise.details
+view JoinForm(is_primary: Bool) {
+  <form
+    class="card join"
+    on.submit={
+      id = await Server.stages.join(form)
+      router.push("/exercises/{id}/plot")
+    }
+  >
+    <hgroup>
+      <h2>"Join a class"</h2>
+      <p>"Enter the code that its forester gave you."</p>
+    </hgroup>
+    <div class="entry">
+      <div>
+        <input
+          name="code"
+          aria-label="Class code"
+          placeholder="ABCD-2345"
+          autocapitalize="characters"
+          autocomplete="off"
+          required
+        />
+      </div>
+      <button class.primary={is_primary}>"Join"</button>
+    </div>
+  </form>
+}
 
+view ExerciseCard(exercise: Exercise) {
   <li class="card">
-    <h2><a href="/exercises/{exercise.id}/plot">{@details.title}</a></h2>
-    <p class="muted">"{@details.area} {@details.units.area} · led by {exercise.forester}"</p>
+    <div class="caption">
+      <h2>
+        <a href="/exercises/{exercise.id}/{first_section(exercise.stage, exercise.is_mine)}">
+          {exercise.details.title}
+        </a>
+      </h2>
+      <StageBadge exercise={exercise}/>
+      <p class="muted">{byline(exercise)}</p>
+    </div>
   </li>
+}
+
+// The screen that someone most likely wants.
+table first_section(stage: Stage, is_forester: Bool) -> Str {
+  :open | true => "class"
+  _     | _    => "plot"
 }

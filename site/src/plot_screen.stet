@@ -15,19 +15,22 @@ import ./tree_table { TreeCell, tree_columns }
 view PlotScreen(id: Text) at "/exercises/{id}/plot" in ExerciseLayout {
   live exercise = await Server.exercises.one(id)
   live stand = await Server.trees.list(id)
+  live is_draft = @exercise.stage is :draft
   var is_adding = false
   var is_importing = false
 
   <p class="brief">{@exercise.details.brief}</p>
   <header>
     <h2>{@stand.size.with_noun("tree", "trees")}</h2>
-    <button on.click={@is_importing = true}><Icon name={icons.upload}/>"Import"</button>
-    <button on.click={@is_adding = true}><Icon name={icons.plus}/>"Add trees"</button>
+    if @is_draft {
+      <button on.click={@is_importing = true}><Icon name={icons.upload}/>"Import"</button>
+      <button on.click={@is_adding = true}><Icon name={icons.plus}/>"Add trees"</button>
+    }
   </header>
   if @stand.is_empty() {
     <p class="empty">"Add the numbered trees one by one, or import them from a spreadsheet."</p>
   } else {
-    <TreeTable id={id} stand={@stand} plot={@exercise.details}/>
+    <TreeTable id={id} stand={@stand} plot={@exercise.details} is_draft={@is_draft}/>
   }
   if @is_importing { <ImportDialog id={id} on.close={@is_importing = false}/> }
   if @is_adding {
@@ -35,8 +38,13 @@ view PlotScreen(id: Text) at "/exercises/{id}/plot" in ExerciseLayout {
   }
 }
 
-view TreeTable(id: Text, stand: List<Tree>, plot: Details) {
-  live columns = tree_columns() + [data_table.actions_column("Change", width: 96)]
+view TreeTable(id: Text, stand: List<Tree>, plot: Details, is_draft: Bool) {
+  live columns = if is_draft {
+    tree_columns() + [data_table.actions_column("Change", width: 96)]
+  } else {
+    tree_columns()
+  }
+
   live table = data_table.table(stand, tree => "{tree.number}", @columns)
   var edited: TreeNumber? = none
 

@@ -13,6 +13,7 @@ import ./target_words { describe }
 view TargetsScreen(id: Text) at "/exercises/{id}/targets" in ExerciseLayout {
   live exercise = await Server.exercises.one(id)
   live stand = await Server.trees.list(id)
+  live is_draft = @exercise.stage is :draft
   live protected = @stand.count(tree => tree.is_protected)
 
   <div class="with-sidebar">
@@ -27,28 +28,32 @@ view TargetsScreen(id: Text) at "/exercises/{id}/targets" in ExerciseLayout {
           </div>
         </li>
         for target in @exercise.targets key target.subject() {
-          <TargetRow id={id} target={target} plot={@exercise.details}/>
+          <TargetRow id={id} target={target} plot={@exercise.details} is_draft={@is_draft}/>
         }
       </ul>
       if @exercise.targets.is_empty() { <p class="empty">"There are no targets yet."</p> }
     </div>
-    <TargetForm id={id} stand={@stand} plot={@exercise.details}/>
+    if @is_draft {
+      <TargetForm id={id} stand={@stand} plot={@exercise.details}/>
+    }
   </div>
 }
 
-view TargetRow(id: Text, target: Target, plot: Details) {
+view TargetRow(id: Text, target: Target, plot: Details, is_draft: Bool) {
   live decision = calls.deciding_on(target)
   live sentence = describe(target, plot)
 
   <li>
     <Icon name={icons.target}/>
     <div>{@sentence}</div>
-    <button
-      class="icon ghost small"
-      aria-label="Remove: {@sentence}"
-      on.click={await Server.targets.remove(id, @decision.seen)}
-    >
-      <Icon name={icons.trash_2}/>
-    </button>
+    if is_draft {
+      <button
+        class="icon ghost small"
+        aria-label="Remove: {@sentence}"
+        on.click={await Server.targets.remove(id, @decision.seen)}
+      >
+        <Icon name={icons.trash_2}/>
+      </button>
+    }
   </li>
 }

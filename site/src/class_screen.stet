@@ -1,0 +1,86 @@
+// Where a forester opens an exercise, gives out its code and closes it.
+import calls
+import icons { Icon }
+import widgets/dialog
+import widgets/toasts
+import ../../src/exercises { Exercise }
+import ../../src/stages
+import ./exercise_layout { ExerciseLayout }
+
+view ClassScreen(id: Text) at "/exercises/{id}/class" in ExerciseLayout {
+  live exercise = await Server.exercises.one(id)
+
+  match @exercise.stage {
+    :draft => <Preparations exercise={@exercise}/>
+    :open => <Invitation exercise={@exercise}/>
+    :closed => {}
+  }
+}
+
+view Preparations(exercise: Exercise) {
+  live has_trees = exercise.tree_count > 0
+  live has_targets = not exercise.targets.is_empty()
+
+  <div class="card stack preparations">
+    <h2>"Before the class arrives"</h2>
+    <ul class="list">
+      <Step is_done={@has_trees} href="/exercises/{exercise.id}/plot">"Enter the trees"</Step>
+      <Step is_done={@has_targets} href="/exercises/{exercise.id}/targets">"Set the targets"</Step>
+    </ul>
+    <p class="muted">
+      "Opening gives you a code for the class. It also fixes the trees and the targets, so that everyone is judged alike."
+    </p>
+    <button
+      class="primary"
+      disabled={not @has_trees or not @has_targets}
+      on.click={await Server.stages.open(exercise.id)}
+    >
+      "Open the exercise"
+    </button>
+  </div>
+}
+
+view Step(is_done: Bool, children: view(), ...a) {
+  <li>
+    <div><a ...>children()</a></div>
+    if is_done {
+      <span class="badge success">"Done"</span>
+    } else {
+      <span class="badge">"To do"</span>
+    }
+  </li>
+}
+
+view Invitation(exercise: Exercise) {
+  live code = exercise.code else ""
+
+  fn copy_code() {
+    if not await Clipboard.write(@code) { fail calls.invalid("This browser wouldn't copy it.") }
+    toasts.show("The code was copied.")
+  }
+
+  fn close() {
+    detail = "Every plan becomes final, and the class sees your marking and the counts. This can't be undone."
+    if await dialog.confirm("Close the exercise?", detail: detail, accept: "Close it") {
+      await Server.stages.close(exercise.id)
+    }
+  }
+
+  <div class="card invitation">
+    <div>
+      <p class="muted">"Trainees sign in here, and join with this code"</p>
+      <div class="row">
+        <strong class="code">{@code}</strong>
+        <button class="icon ghost" aria-label="Copy the code" on.click={await copy_code()}>
+          <Icon name={icons.clipboard_copy}/>
+        </button>
+      </div>
+    </div>
+    <div class="row">
+      if exercise.trainee_count == 0 {
+        <button on.click={await Server.stages.return_to_draft(exercise.id)}>"Back to draft"</button>
+      }
+      <button class="primary" on.click={await close()}>"Close the exercise"</button>
+    </div>
+  </div>
+}
