@@ -5,8 +5,10 @@ import server/private_rows { Private }
 import ../share/plot { Details }
 import ../share/stage { Stage }
 import ../share/target { Target }
+import ../share/tree { Tree }
 import ./access { Viewer }
 import ./account
+import ./sample
 import ./state { Plan, State }
 
 pub data Exercise {
@@ -46,8 +48,23 @@ export query one(user: User, db: State, id: Text) -> Exercise {
 }
 
 export mutation add(_: Staff, edit db: State, edit tx: Tx, details: Details) -> Text {
+  add_draft(edit db, edit tx, details, [], [])
+}
+
+export mutation add_sample(_: Staff, edit db: State, edit tx: Tx) -> Text {
+  add_draft(edit db, edit tx, sample.details, sample.targets, sample.trees())
+}
+
+fn add_draft(
+  edit db: State,
+  edit tx: Tx,
+  details: Details,
+  targets: [Target],
+  trees: [Tree],
+) -> Text {
   id = tx.new_id()
-  db.exercises.insert(id, state.Exercise { forester_id: tx.user_id, details })
+  db.exercises.insert(id, state.Exercise { forester_id: tx.user_id, details, targets })
+  for tree in trees { db.trees.insert((id, tree.number), tree) }
   db.plans.insert((id, tx.user_id), Private(tx.user_id, Plan {}))
   id
 }

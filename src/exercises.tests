@@ -65,3 +65,14 @@ test "neither another forester nor an admin can see or change an exercise" {
     }
   })
 }
+
+test "a forester loads the sample plot, which is ready to open" with test_tabs {
+  play(() => {
+    tab = forester().open_tab("/")
+    tab.click("Try a sample plot")
+    expect tab.is_visible("62 trees")
+    tab.click("Class")
+    expect tab.is_enabled("Open the exercise")
+    expect joined("ann").send(Server.exercises.add_sample()) fails e and e.kind is :forbidden
+  })
+}

@@ -14,10 +14,16 @@ view HomeScreen() at "/" in Shell {
   live is_forester = await Server.account.is_forester()
   var is_adding = false
 
+  fn load_sample() {
+    id = await Server.exercises.add_sample()
+    router.push("/exercises/{id}/plot")
+  }
+
   <title>"Your exercises"</title>
   <header>
     <h1>"Your exercises"</h1>
     if @is_forester {
+      <button on.click={await load_sample()}>"Try a sample plot"</button>
       <button class="primary" on.click={@is_adding = true}>
         <Icon name={icons.plus}/>
         "New exercise"
