@@ -2,18 +2,22 @@
 // test the user themselves.
 import calls
 import server/backend { User }
+import server/private_rows { Private }
 import ../share/stage { Stage }
 import ../share/tree { Tree, TreeNumber }
-import ./state { Exercise, State }
+import ./state { Exercise, Plan, State }
 
 pub type Action =
   | see      // Read the plot, the targets and one's own plan.
+  | mark     // Change one's own plan.
   | prepare  // Change a draft, delete it or open it.
   | lead     // Manage an open exercise, or close it.
 
 // Returns why someone who is part of an exercise may not do this. The first row that matches wins.
 table refusal(action: Action, is_forester: Bool, stage: Stage) -> Str? {
   :see     | _     | _       => none
+  :mark    | _     | :closed => "This exercise has closed, so your plan can't be changed."
+  :mark    | _     | _       => none
   _        | false | _       => "Only this exercise's forester can do that."
   _        | _     | :closed => "This exercise has closed, so it can't be changed."
   :prepare | _     | :open   => "This exercise is already open, so its plot and targets are fixed."
@@ -71,4 +75,24 @@ pub fn trees(db: State, viewer: Viewer) -> List<Tree> {
 pub fn tree(db: State, viewer: Viewer, number: TreeNumber) -> Tree {
   db.trees.get((viewer.exercise_id, number))
     else fail calls.invalid("The plot has no tree {number}.")
+}
+
+// ## Plans
+
+const no_such_plan = "That plan doesn't exist, or isn't yours to see."
+
+pub fn plan(db: State, viewer: Viewer, author_id: Str) -> Plan {
+  spec is_peeking = viewer.user_id != viewer.exercise.forester_id and author_id != viewer.user_id
+
+  // Until the exercise closes, a trainee can read no plan but their own.
+  claim if is_peeking and viewer.exercise.stage is not :closed { fails }
+
+  // They can never read a classmate's.
+  claim if is_peeking and author_id != viewer.exercise.forester_id { fails }
+
+  is_revealed = author_id == viewer.exercise.forester_id and viewer.exercise.stage is :closed
+  may_read = viewer.is_forester() or author_id == viewer.user_id or is_revealed
+  if not may_read { fail calls.not_found(no_such_plan) }
+  stored = db.plans.get((viewer.exercise_id, author_id)) else fail calls.not_found(no_such_plan)
+  stored.read(private_rows.read_as(author_id)) else fail calls.not_found(no_such_plan)
 }

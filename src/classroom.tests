@@ -2,12 +2,14 @@
 import calls { ExportCall }
 import server/scenarios { TestClient }
 import ../share/oak_bank
+import ../share/tree { TreeNumber }
 import ./account { joined }
 import ./exercises
 import ./people { invited }
 import ./trees
 import ./targets
 import ./stages
+import ./plans
 
 pub fn forester(name: Str = "fran") -> TestClient { invited(name, :forester).0 }
 
@@ -34,6 +36,14 @@ pub fn trainee(name: Str, owner: TestClient, id: Str) -> TestClient {
   newcomer = joined(name)
   _ = newcomer.send(Server.stages.join(code_of(owner, id)))
   newcomer
+}
+
+pub fn cut(user: TestClient, id: Str, numbers: [TreeNumber]) {
+  for number in numbers { user.send(Server.plans.set_cut(id, number, true)) }
+}
+
+pub fn cut_by(user: TestClient, id: Str) -> List<Int> {
+  user.send(Server.plans.mine(id)).cut.keys().sorted()
 }
 
 // Returns what the user is told when their call is refused.

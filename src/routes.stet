@@ -5,6 +5,7 @@ import ./account
 import ./account_mail
 import ./exercises
 import ./people
+import ./plans
 import ./reset
 import ./stages
 import ./state { database }
@@ -23,6 +24,7 @@ pub fn add(edit router: backend.Router) {
   account.add_routes(edit router)
   exercises.add_routes(edit router)
   people.add_routes(edit router)
+  plans.add_routes(edit router)
   reset.add_routes(edit router)
   stages.add_routes(edit router)
   targets.add_routes(edit router)

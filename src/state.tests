@@ -105,3 +105,8 @@ test "only its author can change a plan, and only the forester remove it" {
   expect not is_allowed(each("fran", "bo"), stage: :open, db => put_plan(edit db, "ann", [2]))
   expect not is_allowed("ann", stage: :open, db => db.plans.remove(("oak", "fran")))
 }
+
+test "a plan only marks trees that are in its plot" {
+  expect not is_allowed("ann", stage: :open, db => put_plan(edit db, "ann", [5]))
+  expect not is_allowed("fran", db => db.trees.remove(("oak", 1)))
+}

@@ -87,5 +87,25 @@ pub State is saved_state.Stored {
       "each tree and each plan belongs to an exercise",
       has_exercise and leaves_nothing,
     )
+
+    marks_real_trees = plans.all_changes(before.plans, ((id, _), _, row) => {
+      stored = row else return true
+      after.has_trees_of(id, stored)
+    })
+
+    leaves_no_mark = trees.all_changes(before.trees, ((id, _), _, tree) => {
+      tree is not none
+        or plans.all().under(id).values().all(stored => after.has_trees_of(id, stored))
+    })
+
+    checks.guard_rule(
+      "a plan only marks trees that are in its plot",
+      marks_real_trees and leaves_no_mark,
+    )
   }
+}
+
+fn State.has_trees_of(self, id: Str, stored: Private<Plan>) -> Bool {
+  plan = stored.read(private_rows.read_as(stored.owner)) else return false
+  plan.cut.all(number => @trees.has((id, number)))
 }

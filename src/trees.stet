@@ -4,6 +4,7 @@ import unicode
 import server/backend { User }
 import ../share/tree { Species, Tree, TreeNumber, max_trees, species_in }
 import ./access { Viewer }
+import ./plans
 import ./state { State }
 
 export query list(user: User, db: State, id: Text) -> List<Tree> {
@@ -47,6 +48,7 @@ export mutation update(
   if tree.number != old_number {
     check_is_free(db, id, tree.number)
     db.trees.remove((id, old_number))
+    plans.follow_tree(edit db, forester, old_number, tree.number)
   }
 
   db.trees.put((id, tree.number), tree)
@@ -59,6 +61,7 @@ export mutation delete(user: User, edit db: State, id: Text, seen: Seen<Tree>) {
   number = seen.value.number
   seen.check_unchanged(access.tree(db, forester, number))
   db.trees.remove((id, number))
+  plans.follow_tree(edit db, forester, number, none)
 }
 
 fn check_is_free(db: State, id: Str, number: TreeNumber) {

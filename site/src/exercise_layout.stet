@@ -22,8 +22,11 @@ pub view ExerciseLayout(id: Text, children: view()) at "/exercises/{id}" in Shel
     if @exercise.stage is :draft { <ExerciseMenu exercise={@exercise}/> }
   </header>
   <nav class="sections" aria-label="This exercise">
-    <SectionLink id={id} section="plot" label="Plot"/>
-    <SectionLink id={id} section="targets" label="Targets"/>
+    if @exercise.is_mine {
+      <SectionLink id={id} section="plot" label="Plot"/>
+      <SectionLink id={id} section="targets" label="Targets"/>
+    }
+    <SectionLink id={id} section="plan" label="My plan"/>
     if @exercise.is_mine { <SectionLink id={id} section="class" label="Class"/> }
   </nav>
   children()

@@ -22,3 +22,7 @@ pub fn basal_area(trees: [Tree], plot: Details) -> Text {
   density = total / (F64(plot.area.units) / 100.0)
   "{locale.number(density, decimals: 1)} {plot.units.distance}²/{plot.units.area}"
 }
+
+pub fn measurements(tree: Tree, plot: Details) -> Text {
+  "{diameter(tree.diameter, plot)} · {money(tree.timber_value, plot)} · wildlife {tree.wildlife}"
+}

@@ -47,7 +47,7 @@ view JoinForm(is_primary: Bool) {
     class="card join"
     on.submit={
       id = await Server.stages.join(form)
-      router.push("/exercises/{id}/plot")
+      router.push("/exercises/{id}/plan")
     }
   >
     <hgroup>
@@ -86,6 +86,7 @@ view ExerciseCard(exercise: Exercise) {
 
 // The screen that someone most likely wants.
 table first_section(stage: Stage, is_forester: Bool) -> Str {
-  :open | true => "class"
-  _     | _    => "plot"
+  :draft | _    => "plot"
+  :open  | true => "class"
+  _      | _    => "plan"
 }

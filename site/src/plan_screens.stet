@@ -1,0 +1,41 @@
+// Where someone walks the plot and ticks the trees that they would cut.
+import ../../share/stage { Stage }
+import ../../src/exercises
+import ../../src/plans { Plan }
+import ../../src/trees
+import ./exercise_layout { ExerciseLayout }
+import ./tick_list { TickList }
+
+view OwnPlanScreen(id: Text) at "/exercises/{id}/plan" in ExerciseLayout {
+  live exercise = await Server.exercises.one(id)
+  live stand = await Server.trees.list(id)
+  live saved = await Server.plans.mine(id)
+
+  // A tick shows at once, and goes back if it can't be saved.
+  live unsaved = Server.plans.set_cut.pending.filter(call => call.args.id == id)
+  live plan = with_ticks(@saved, @unsaved.map(call => (Int(call.args.number), call.args.is_cut)))
+
+  <p class="brief">{@exercise.details.brief}</p>
+  <p class="muted">{advice(@exercise.stage, @exercise.is_mine)}</p>
+  <TickList
+    stand={@stand}
+    plan={@plan}
+    plot={@exercise.details}
+    is_locked={@exercise.stage is :closed}
+    on.tick={Server.plans.set_cut(id, value.number, value.is_cut)}
+  />
+}
+
+fn with_ticks(take plan: Plan, ticks: [(Int, Bool)]) -> Plan {
+  for (number, is_cut) in ticks {
+    if is_cut { plan.cut.add(number) } else { plan.cut.swap_remove(number) }
+  }
+
+  plan
+}
+
+table advice(stage: Stage, is_forester: Bool) -> Str {
+  :closed | _     => "The exercise has closed, so this plan is final."
+  _       | true  => "Tick the trees that you would cut. The class sees your choices after closing."
+  _       | false => "Tick the trees that you would cut. The rest are kept."
+}

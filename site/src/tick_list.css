@@ -1,0 +1,15 @@
+.tools { display: grid; grid-template-columns: minmax(0, 1fr) auto auto; gap: 0.5rem; align-items: center }
+.tools > :global(*) { min-width: 0; max-width: 100% }
+
+.tiles { display: grid; gap: 0.375rem; margin: 0; padding: 0; list-style: none }
+
+.tile { border: 1px solid var(--border); border-radius: var(--radius); background: var(--card) }
+.tile label { display: flex; align-items: center; gap: 0.75rem; width: 100%; padding: 0.5rem 0.75rem }
+.tile input { width: 1.5rem; height: 1.5rem; margin: 0; --primary: var(--cut); --ring: var(--cut) }
+.facts { flex: 1; min-width: 0; overflow-wrap: anywhere }
+.choice { color: var(--muted-foreground); font-weight: 500 }
+
+.tile.cut { border-color: var(--cut); background: var(--cut-soft) }
+.tile.cut .choice { color: var(--cut); font-weight: 700 }
+.tile.cut .tag { background: var(--cut); color: var(--background) }
+.tile.forbidden { --cut: var(--destructive); --cut-soft: var(--destructive-soft) }

@@ -1,0 +1,69 @@
+// The plot's trees as tiles, which are large enough to tick with a cold thumb.
+import extra/data_table { Query }
+import ../../share/plot { Details }
+import ../../share/tree { Tree, TreeNumber }
+import ../../src/plans { Plan }
+import ./figures
+import ./tree_table { ProtectedBadge, tree_columns }
+
+pub data Tick { number: TreeNumber, is_cut: Bool }
+
+pub view TickList(stand: List<Tree>, plan: Plan, plot: Details, is_locked: Bool, on.tick: Tick) {
+  var query = Query { page_size: 100 }
+  var shows_only_cut = false
+  live listed = stand.filter(tree => not @shows_only_cut or plan.cut.has(tree.number))
+  live columns = tree_columns()
+  live table =
+    data_table.table(@listed, tree => "{tree.number}", @columns, @query, on.query: @query = value)
+
+  <div class="stack">
+    <div class="tools">
+      <data_table.Search table={@table} label="Find a tree"/>
+      <select aria-label="Order" value={edit @query.sort}>
+        <option value="">"By number"</option>
+        <option value="-diameter">"By size"</option>
+        <option value="-timber_value">"By value"</option>
+        <option value="-wildlife">"By wildlife"</option>
+      </select>
+      <label><input type="checkbox" role="switch" checked={edit @shows_only_cut}/>"Cut only"</label>
+    </div>
+    if @table.page.is_empty() { <p class="empty">"There are no trees to show."</p> }
+    <ul class="tiles">
+      for row in @table.page key row.id {
+        <Tile
+          tree={row.record}
+          plot={plot}
+          is_cut={plan.cut.has(row.record.number)}
+          is_locked={is_locked}
+          on.tick={on.tick(value)}
+        />
+      }
+    </ul>
+    if @table.page_count > 1 { <data_table.Footer table={@table}/> }
+  </div>
+}
+
+view Tile(tree: Tree, plot: Details, is_cut: Bool, is_locked: Bool, on.tick: Tick) {
+  <li class="tile" class.cut={is_cut} class.forbidden={is_cut and tree.is_protected}>
+    <label>
+      <span class="tree-number tag">"{tree.number}"</span>
+      <div class="facts">
+        <div>
+          <strong>"{tree.species} "</strong>
+          if tree.is_protected { <ProtectedBadge/> }
+        </div>
+        <div class="muted">{figures.measurements(tree, plot)}</div>
+      </div>
+      <span class="choice">
+        if is_cut { "Cut" } else { "Keep" }
+      </span>
+      <input
+        type="checkbox"
+        aria-label="Cut tree {tree.number}"
+        checked={is_cut}
+        disabled={is_locked}
+        on.change={on.tick(Tick { number: tree.number, is_cut: checked })}
+      />
+    </label>
+  </li>
+}

@@ -1,0 +1,43 @@
+// Ticking the trees to cut, and reading a plan back.
+import server/backend { User }
+import server/private_rows { Private }
+import ../share/tree { TreeNumber }
+import ./access { Viewer }
+import ./state { State }
+
+pub data Plan { cut: Set<Int> }
+
+fn shown(plan: state.Plan) -> Plan { Plan { cut: plan.cut } }
+
+export query mine(user: User, db: State, id: Text) -> Plan {
+  shown(access.plan(db, access.viewer(db, user, id, :see), user.id))
+}
+
+// This takes one tree and not a whole plan, so that ticks from two devices don't undo each other.
+export mutation set_cut(user: User, edit db: State, id: Text, number: TreeNumber, is_cut: Bool) {
+  viewer = access.viewer(db, user, id, :mark)
+  _ = access.tree(db, viewer, number)
+  change_own(edit db, viewer, plan => {
+    if is_cut { plan.cut.add(number) } else { plan.cut.swap_remove(number) }
+  })
+}
+
+// A forester may mark a draft, and then renumber one of its trees, or delete it, which is `none`.
+pub fn follow_tree(
+  edit db: State,
+  forester: Viewer,
+  old_number: TreeNumber,
+  new_number: TreeNumber?,
+) {
+  change_own(edit db, forester, plan => {
+    was_cut = plan.cut.swap_remove(old_number)
+    number = new_number else return
+    if was_cut { plan.cut.add(number) }
+  })
+}
+
+fn change_own(edit db: State, viewer: Viewer, change: fn(edit state.Plan)) {
+  var plan = access.plan(db, viewer, viewer.user_id)
+  change(edit plan)
+  db.plans.put((viewer.exercise_id, viewer.user_id), Private(viewer.user_id, plan))
+}

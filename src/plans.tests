@@ -1,0 +1,77 @@
+import calls { Edit, Seen }
+import test_tabs { css }
+import server/scenarios { becomes_true }
+import ../share/oak_bank
+import ../share/tree { Tree }
+import ./account { joined }
+import ./classroom { code_of, cut, cut_by, drafted, forester, opened, refusal, trainee }
+import ./main { play }
+import ./stages
+import ./trees
+
+with scenarios
+
+test "a trainee ticks trees, unticks one, and finds them again" with test_tabs {
+  play(() => {
+    fran = forester()
+    id = opened(fran)
+    tab = trainee("ann", fran, id).open_tab("/exercises/{id}/plan")
+    for number in [1, 3, 7, 1] { tab.click("Cut tree {number}") }
+    tab.reload()
+    expect tab.texts(css(".tile label")) == [
+      "1 Oak 50 cm · $500 · wildlife 4 Keep",
+      "2 Beech 40 cm · $240 · wildlife 2 Keep",
+      "3 Beech 30 cm · $99.50 · wildlife 1 Cut",
+      "4 Birch 10 cm · $10.50 · wildlife 3 Keep",
+      "7 Oak Protected 70 cm · $150 · wildlife 10 Cut",
+    ]
+
+    tab.type("Order", "By value")
+    expect tab.texts(css(".tile .tag")) == ["1", "2", "7", "3", "4"]
+    tab.click("Cut only")
+    expect tab.texts(css(".tile .tag")) == ["7", "3"]
+    tab.type("Find a tree", "3")
+    expect becomes_true(1s, () => tab.texts(css(".tile .tag")) == ["3"])
+  })
+}
+
+test "each person has a plan of their own, which joining again doesn't clear" {
+  play(() => {
+    fran = forester()
+    id = opened(fran)
+    (ann, bo) = (trainee("ann", fran, id), trainee("bo", fran, id))
+    cut(fran, id, [1])
+    cut(ann, id, [2, 3, 2])
+    for user in [copy fran, copy ann] { _ = user.send(Server.stages.join(code_of(fran, id))) }
+    expect cut_by(fran, id) == [1] and cut_by(ann, id) == [2, 3] and cut_by(bo, id).is_empty()
+    expect refusal(ann, Server.plans.set_cut(id, 5, true)) == "The plot has no tree 5."
+    expect joined("mal").send(Server.plans.set_cut(id, 1, true)) fails e and e.kind is :not_found
+  })
+}
+
+test "nobody revises a plan after closing, not even the forester" with test_tabs {
+  play(() => {
+    fran = forester()
+    id = opened(fran)
+    author = each(trainee("ann", fran, id), copy fran)
+    cut(author, id, [2])
+    fran.send(Server.stages.close(id))
+    expect author.open_tab("/exercises/{id}/plan").is_disabled("Cut tree 2")
+    for call in [Server.plans.set_cut(id, 2, false), Server.plans.set_cut(id, 3, true)] {
+      expect refusal(author, call) == "This exercise has closed, so your plan can't be changed."
+    }
+
+    expect cut_by(author, id) == [2]
+  })
+}
+
+test "a forester's tick follows a tree that's renumbered, and goes with one that's deleted" {
+  play(() => {
+    fran = forester()
+    (id, stand) = (drafted(fran), oak_bank.stand())
+    cut(fran, id, [1, 2])
+    _ = fran.send(Server.trees.update(id, 1, Edit.of(stand[0], Tree { ..stand[0], number: 9 })))
+    fran.send(Server.trees.delete(id, Seen.of(stand[1])))
+    expect cut_by(fran, id) == [9]
+  })
+}
