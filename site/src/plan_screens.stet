@@ -4,7 +4,7 @@ import ../../src/exercises
 import ../../src/plans { Plan }
 import ../../src/trees
 import ./exercise_layout { ExerciseLayout }
-import ./tick_list { TickList }
+import ./plan_view { PlanView }
 
 view OwnPlanScreen(id: Text) at "/exercises/{id}/plan" in ExerciseLayout {
   live exercise = await Server.exercises.one(id)
@@ -15,15 +15,16 @@ view OwnPlanScreen(id: Text) at "/exercises/{id}/plan" in ExerciseLayout {
   live unsaved = Server.plans.set_cut.pending.filter(call => call.args.id == id)
   live plan = with_ticks(@saved, @unsaved.map(call => (Int(call.args.number), call.args.is_cut)))
 
-  <p class="brief">{@exercise.details.brief}</p>
-  <p class="muted">{advice(@exercise.stage, @exercise.is_mine)}</p>
-  <TickList
+  <PlanView
+    exercise={@exercise}
     stand={@stand}
     plan={@plan}
-    plot={@exercise.details}
     is_locked={@exercise.stage is :closed}
     on.tick={Server.plans.set_cut(id, value.number, value.is_cut)}
-  />
+  >
+    <p class="brief">{@exercise.details.brief}</p>
+    <p class="muted">{advice(@exercise.stage, @exercise.is_mine)}</p>
+  </PlanView>
 }
 
 fn with_ticks(take plan: Plan, ticks: [(Int, Bool)]) -> Plan {

@@ -1,0 +1,71 @@
+// A plan beside its outcome. A phone has no room for both, so there the outcome opens from a bar.
+import icons { Icon }
+import widgets/dialog
+import ../../share/target { Target }
+import ../../share/thinning { Thinning }
+import ../../share/tree { Tree }
+import ../../src/exercises { Exercise }
+import ../../src/plans { Plan }
+import ./scorecard { Scorecard, VerdictBadge }
+import ./tick_list { Tick, TickList }
+
+pub view PlanView(
+  exercise: Exercise,
+  stand: List<Tree>,
+  plan: Plan,
+  is_locked: Bool,
+  on.tick: Tick,
+  children: view(),
+) {
+  live outcome = Thinning(stand, plan.cut)
+  var is_sheet_open = false
+
+  <div class="plan">
+    <div class="stack">
+      children()
+      <TickList
+        stand={stand}
+        plan={plan}
+        plot={exercise.details}
+        is_locked={is_locked}
+        on.tick={on.tick(value)}
+      />
+    </div>
+    <aside class="card stack outcome" aria-label="Outcome">
+      <Summary stand={stand} plan={plan} targets={exercise.targets}/>
+      <Outcome exercise={exercise} outcome={@outcome}/>
+    </aside>
+    <div class="outcome-bar">
+      <Summary stand={stand} plan={plan} targets={exercise.targets}/>
+      <button on.click={@is_sheet_open = true}><Icon name={icons.trees}/>"Outcome"</button>
+    </div>
+  </div>
+  if @is_sheet_open {
+    <dialog.Sheet side={:bottom} aria-label="Outcome" on.close={@is_sheet_open = false}>
+      <div class="stack">
+        <div class="sheet-top">
+          <Summary stand={stand} plan={plan} targets={exercise.targets}/>
+          <button class="icon ghost" aria-label="Close" on.click={@is_sheet_open = false}>
+            <Icon name={icons.x}/>
+          </button>
+        </div>
+        <Outcome exercise={exercise} outcome={@outcome}/>
+      </div>
+    </dialog.Sheet>
+  }
+}
+
+view Summary(stand: List<Tree>, plan: Plan, targets: List<Target>) {
+  live outcome = Thinning(stand, plan.cut)
+  live verdict = thinning.verdict(stand, plan.cut, targets)
+  live met = targets.count(target => @outcome.meets(target))
+
+  <div class="summary" role="status">
+    <strong>"{@outcome.cut.size} cut, {@outcome.kept.size} kept"</strong>
+    <VerdictBadge verdict={@verdict} met={@met} target_count={targets.size}/>
+  </div>
+}
+
+view Outcome(exercise: Exercise, outcome: Thinning) {
+  <Scorecard thinning={outcome} targets={exercise.targets} plot={exercise.details}/>
+}

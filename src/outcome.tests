@@ -1,0 +1,72 @@
+// These read back what a trainee is shown of their plan. The answers come from oak_bank.tests.
+import test_tabs { BrowserTab, css }
+import server/scenarios
+import ../share/target { LargeTrees, SpeciesTrees, Target }
+import ./classroom { drafted, forester, trainee }
+import ./main { play }
+import ./targets
+import ./stages
+
+with scenarios, test_tabs
+
+// Opens the screen on which a trainee marks Oak Bank.
+fn marking(more_targets: [Target] = []) -> BrowserTab {
+  fran = forester()
+  id = drafted(fran)
+  for target in more_targets { fran.send(Server.targets.set(id, target)) }
+  fran.send(Server.stages.open(id))
+  trainee("ann", fran, id).open_tab("/exercises/{id}/plan")
+}
+
+fn tick(tab: BrowserTab, numbers: [Int]) {
+  for number in numbers { tab.click("Cut tree {number}") }
+}
+
+fn summary(tab: BrowserTab) -> Text { tab.texts(css(".outcome .summary")).join("") }
+
+test "the verdict follows each tick" {
+  play(() => {
+    tab = marking()
+    expect summary(tab) == "0 cut, 5 kept Meets 1 of 3 targets"
+    tick(tab, [1])
+    expect summary(tab) == "1 cut, 4 kept Meets 2 of 3 targets"
+    tick(tab, [1, 2, 3])
+    expect summary(tab) == "2 cut, 3 kept Meets every target"
+    tick(tab, [7])
+    expect summary(tab) == "3 cut, 2 kept Fails: cuts a protected tree"
+    expect tab.is_visible("Oak 7 must be left standing. No target makes up for that.")
+  })
+}
+
+test "each kind of target shows what the plan achieves" {
+  play(() => {
+    tab = marking(more_targets: [
+      :keep_value(70),
+      :keep_large(LargeTrees { count: 3, diameter: 40 }),
+      :keep_species(SpeciesTrees { count: 1, species: "Beech" }),
+      :keep_every_species,
+    ])
+    tick(tab, [2, 4])
+    expect tab.texts(css(".scorecard li")) == [
+      "Not met: Cut 20% to 30% of the basal area 17%",
+      "Not met: Harvest at least $300 of timber $250.50",
+      "Not met: Keep at least 85% of the wildlife points 75%",
+      "Met: Leave at least 70% of the timber value 74.9%",
+      "Not met: Keep at least 3 trees of 40 cm or more 2 of 3",
+      "Met: Keep at least 1 Beech 1 of 2",
+      "Not met: Keep some of every species 2 of 3",
+    ]
+  })
+}
+
+test "on a phone, the outcome opens from a bar" {
+  play(() => {
+    tab = marking()
+    tab.resize(360, 740)
+    tick(tab, [2, 3])
+    expect tab.texts(css(".summary")) == ["2 cut, 3 kept Meets every target"]
+    expect not tab.overflows_horizontally(css("html"))
+    tab.click("Outcome")
+    expect tab.texts(css(".scorecard strong")) == ["25%", "$339.50", "85%"]
+  })
+}
