@@ -36,3 +36,4 @@
 - An exercise needs a tree and a target before it opens. Only a draft can be deleted.
 - A forester who is demoted still runs the exercises that they started. Nobody else can close them, so do that before disabling the account.
 - A percentage is shown to one decimal. It's rounded down, or up if it's over a target's upper limit, so that a near miss never looks like a hit.
+- In the chart of sizes, a tree on the boundary between two classes is in the larger.

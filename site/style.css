@@ -37,3 +37,15 @@ textarea.tally { height: 11rem; field-sizing: fixed; font: 0.85rem/1.5 ui-monosp
 @media (min-width: 60rem) {
   .with-sidebar { grid-template-columns: minmax(0, 1fr) 22rem }
 }
+
+/* One entry in a drawing's legend. */
+.key { color: var(--muted-foreground); font-size: 0.8rem; white-space: nowrap }
+.key::before {
+  content: "";
+  display: inline-block;
+  width: 0.8em;
+  height: 0.8em;
+  margin-inline-end: 0.4em;
+  border-radius: 50%;
+  background: var(--swatch);
+}

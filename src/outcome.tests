@@ -70,3 +70,26 @@ test "on a phone, the outcome opens from a bar" {
     expect tab.texts(css(".scorecard strong")) == ["25%", "$339.50", "85%"]
   })
 }
+
+test "the chart and the totals compare the plot before and after" {
+  play(() => {
+    tab = marking()
+    tick(tab, [2, 3])
+    expect tab.texts(css(".size-chart li")) == [
+      "10–20 before 1 after 1",
+      "20–30 before 0 after 0",
+      "30–40 before 1 after 0",
+      "40–50 before 1 after 0",
+      "50–60 before 1 after 1",
+      "60–70 before 0 after 0",
+      "70–80 before 1 after 1",
+    ]
+    expect tab.attribute(css("li:nth-child(3) .before"), "style")?.contains(" 100") == true
+    expect tab.attribute(css("li:nth-child(3) .after"), "style")?.contains(" 0") == true
+    expect tab.texts(css(".totals > div")) == [
+      "Basal area 11.8 m²/ha from 15.7 m²/ha",
+      "Standing timber $660.50 from $1,000",
+      "Wildlife points 17 from 20",
+    ]
+  })
+}

@@ -7,6 +7,7 @@ import ../../share/tree { Tree }
 import ../../src/exercises { Exercise }
 import ../../src/plans { Plan }
 import ./scorecard { Scorecard, VerdictBadge }
+import ./size_chart { SizeChart, Totals }
 import ./tick_list { Tick, TickList }
 
 pub view PlanView(
@@ -68,4 +69,6 @@ view Summary(stand: List<Tree>, plan: Plan, targets: List<Target>) {
 
 view Outcome(exercise: Exercise, outcome: Thinning) {
   <Scorecard thinning={outcome} targets={exercise.targets} plot={exercise.details}/>
+  <SizeChart thinning={outcome} plot={exercise.details}/>
+  <Totals thinning={outcome} plot={exercise.details}/>
 }
