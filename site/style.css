@@ -11,6 +11,7 @@
   --cut-soft: light-dark(#fdeee2, #3d2616);
   --protected: light-dark(#1d5fb0, #8dbbf5);
   --protected-soft: light-dark(#e6effb, #1a2b42);
+  --sky: light-dark(#e1eef0, #1b2830);
 }
 
 .short-form { max-width: 28rem }
@@ -27,6 +28,10 @@ fieldset[name=code] { display: contents }
 .brief:empty { display: none }
 
 .tree-number { font-weight: 700; font-variant-numeric: tabular-nums }
+
+/* A tree's number, like the disc that's nailed to its trunk. */
+.tag { display: grid; flex: none; place-items: center; width: 2.5rem; height: 2.5rem; border-radius: 50%; background: var(--secondary); font-size: 1rem }
+
 .badge.protected { background: var(--protected-soft); color: var(--protected) }
 
 dialog.roomy { width: 40rem }
@@ -49,3 +54,12 @@ textarea.tally { height: 11rem; field-sizing: fixed; font: 0.85rem/1.5 ui-monosp
   border-radius: 50%;
   background: var(--swatch);
 }
+
+.species-0 { --swatch: #86b352 }
+.species-1 { --swatch: #3f7d3a }
+.species-2 { --swatch: #1f5f5b }
+.species-3 { --swatch: #d6cb5c }
+.species-4 { --swatch: #69aa9c }
+.species-5 { --swatch: #c98b96 }
+.species-6 { --swatch: #6b6a2c }
+.species-7 { --swatch: #8b78a6 }

@@ -1,5 +1,5 @@
 // These read back what a trainee is shown of their plan. The answers come from oak_bank.tests.
-import test_tabs { BrowserTab, css }
+import test_tabs { BrowserTab, css, role }
 import server/scenarios
 import ../share/target { LargeTrees, SpeciesTrees, Target }
 import ./classroom { drafted, forester, trainee }
@@ -91,5 +91,17 @@ test "the chart and the totals compare the plot before and after" {
       "Standing timber $660.50 from $1,000",
       "Wildlife points 17 from 20",
     ]
+  })
+}
+
+test "the woodland has a stump for each cut tree, and can be seen as it was" {
+  play(() => {
+    tab = marking()
+    tick(tab, [3])
+    expect tab.attribute(css(".felled"), "data-tree") == "3"
+    expect tab.name_of(css(".woodland")) == "A woodland of 4 trees"
+    tab.click(role(:button, "Before"))
+    expect tab.count(css(".felled")) == 0
+      and tab.name_of(css(".woodland")) == "A woodland of 5 trees"
   })
 }

@@ -9,6 +9,7 @@ import ../../src/plans { Plan }
 import ./scorecard { Scorecard, VerdictBadge }
 import ./size_chart { SizeChart, Totals }
 import ./tick_list { Tick, TickList }
+import ./woodland { BeforeAndAfter }
 
 pub view PlanView(
   exercise: Exercise,
@@ -18,7 +19,6 @@ pub view PlanView(
   on.tick: Tick,
   children: view(),
 ) {
-  live outcome = Thinning(stand, plan.cut)
   var is_sheet_open = false
 
   <div class="plan">
@@ -34,7 +34,7 @@ pub view PlanView(
     </div>
     <aside class="card stack outcome" aria-label="Outcome">
       <Summary stand={stand} plan={plan} targets={exercise.targets}/>
-      <Outcome exercise={exercise} outcome={@outcome}/>
+      <Outcome exercise={exercise} stand={stand} plan={plan}/>
     </aside>
     <div class="outcome-bar">
       <Summary stand={stand} plan={plan} targets={exercise.targets}/>
@@ -50,7 +50,7 @@ pub view PlanView(
             <Icon name={icons.x}/>
           </button>
         </div>
-        <Outcome exercise={exercise} outcome={@outcome}/>
+        <Outcome exercise={exercise} stand={stand} plan={plan}/>
       </div>
     </dialog.Sheet>
   }
@@ -67,8 +67,11 @@ view Summary(stand: List<Tree>, plan: Plan, targets: List<Target>) {
   </div>
 }
 
-view Outcome(exercise: Exercise, outcome: Thinning) {
-  <Scorecard thinning={outcome} targets={exercise.targets} plot={exercise.details}/>
-  <SizeChart thinning={outcome} plot={exercise.details}/>
-  <Totals thinning={outcome} plot={exercise.details}/>
+view Outcome(exercise: Exercise, stand: List<Tree>, plan: Plan) {
+  live outcome = Thinning(stand, plan.cut)
+
+  <BeforeAndAfter stand={stand} cut={plan.cut}/>
+  <Scorecard thinning={@outcome} targets={exercise.targets} plot={exercise.details}/>
+  <SizeChart thinning={@outcome} plot={exercise.details}/>
+  <Totals thinning={@outcome} plot={exercise.details}/>
 }

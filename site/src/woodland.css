@@ -1,0 +1,18 @@
+.framed { display: grid; justify-items: start; overflow: clip; border-radius: var(--radius); background: var(--sky) }
+.framed .segmented { z-index: 1; order: -1; margin: 0.375rem 0.375rem -1rem }
+
+.woodland { display: block; width: 100%; background: linear-gradient(var(--sky), light-dark(#f8f4e0, #27332f)) }
+.hills { fill: light-dark(#d5e2cc, #26382f) }
+.ground { fill: light-dark(#cdd29a, #353f27) }
+.trunk { fill: light-dark(#66503a, #937a5e) }
+.crown { fill: var(--swatch); stroke: rgb(0 0 0 / 0.18); stroke-width: 0.6 }
+.shade { fill: rgb(0 0 0 / 0.13) }
+
+.standing { transition: opacity 0.5s ease-in, rotate 0.5s ease-in }
+.felled .standing { opacity: 0; rotate: 70deg }
+.stump { fill: var(--cut); opacity: 0 }
+.felled .stump { opacity: 1 }
+
+@media (prefers-reduced-motion: reduce) {
+  .standing { transition: none }
+}
