@@ -37,3 +37,4 @@
 - A forester who is demoted still runs the exercises that they started. Nobody else can close them, so do that before disabling the account.
 - A percentage is shown to one decimal. It's rounded down, or up if it's over a target's upper limit, so that a near miss never looks like a hit.
 - In the chart of sizes, a tree on the boundary between two classes is in the larger.
+- The map shows the trees that have both an east and a north. The picture of the woodland guesses heights from diameters, and scatters the trees unless they all have positions.

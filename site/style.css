@@ -55,11 +55,11 @@ textarea.tally { height: 11rem; field-sizing: fixed; font: 0.85rem/1.5 ui-monosp
   background: var(--swatch);
 }
 
-.species-0 { --swatch: #86b352 }
-.species-1 { --swatch: #3f7d3a }
-.species-2 { --swatch: #1f5f5b }
-.species-3 { --swatch: #d6cb5c }
-.species-4 { --swatch: #69aa9c }
-.species-5 { --swatch: #c98b96 }
-.species-6 { --swatch: #6b6a2c }
-.species-7 { --swatch: #8b78a6 }
+.species-0 { --swatch: #86b352; --swatch-text: black }
+.species-1 { --swatch: #3f7d3a; --swatch-text: white }
+.species-2 { --swatch: #1f5f5b; --swatch-text: white }
+.species-3 { --swatch: #d6cb5c; --swatch-text: black }
+.species-4 { --swatch: #69aa9c; --swatch-text: black }
+.species-5 { --swatch: #c98b96; --swatch-text: black }
+.species-6 { --swatch: #6b6a2c; --swatch-text: white }
+.species-7 { --swatch: #8b78a6; --swatch-text: black }

@@ -1,11 +1,12 @@
 // These read back what a trainee is shown of their plan. The answers come from oak_bank.tests.
-import test_tabs { BrowserTab, css, role }
+import test_tabs { BrowserTab, css, role, wait }
 import server/scenarios
 import ../share/target { LargeTrees, SpeciesTrees, Target }
-import ./classroom { drafted, forester, trainee }
+import ./classroom { cut_by, drafted, forester, trainee }
 import ./main { play }
 import ./targets
 import ./stages
+import ./exercises
 
 with scenarios, test_tabs
 
@@ -103,5 +104,22 @@ test "the woodland has a stump for each cut tree, and can be seen as it was" {
     tab.click(role(:button, "Before"))
     expect tab.count(css(".felled")) == 0
       and tab.name_of(css(".woodland")) == "A woodland of 5 trees"
+  })
+}
+
+test "a tree is ticked on the map, if the plot has positions" {
+  play(() => {
+    expect not marking().is_visible("Map")
+
+    gus = forester("gus")
+    id = gus.send(Server.exercises.add_sample())
+    tab = gus.open_tab("/exercises/{id}/plan")
+    tab.click("Map")
+    for number in [18, 5, 18] {
+      tab.tap(css("[data-spot='{number}']"))
+      wait(1s)
+    }
+
+    expect tab.texts(css("svg .cut")) == ["5"] and cut_by(gus, id) == [5]
   })
 }

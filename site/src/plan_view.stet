@@ -1,15 +1,23 @@
 // A plan beside its outcome. A phone has no room for both, so there the outcome opens from a bar.
 import icons { Icon }
 import widgets/dialog
+import widgets/tabs
 import ../../share/target { Target }
 import ../../share/thinning { Thinning }
 import ../../share/tree { Tree }
 import ../../src/exercises { Exercise }
 import ../../src/plans { Plan }
+import ./map_layout { has_position }
+import ./plot_map { TickMap }
 import ./scorecard { Scorecard, VerdictBadge }
 import ./size_chart { SizeChart, Totals }
 import ./tick_list { Tick, TickList }
 import ./woodland { BeforeAndAfter }
+
+table Display | label: Str {
+  list        | "List"
+  map         | "Map"
+}
 
 pub view PlanView(
   exercise: Exercise,
@@ -19,18 +27,36 @@ pub view PlanView(
   on.tick: Tick,
   children: view(),
 ) {
+  var display = Display.list
   var is_sheet_open = false
 
   <div class="plan">
     <div class="stack">
       children()
-      <TickList
-        stand={stand}
-        plan={plan}
-        plot={exercise.details}
-        is_locked={is_locked}
-        on.tick={on.tick(value)}
-      />
+      if stand.any(has_position) {
+        <tabs.Tabs
+          id="trees"
+          aria-label="Show the trees as"
+          items={Display.all}
+          selected={@display}
+          on.select={@display = value}
+        >
+          view label(choice) { {choice.label} }
+        </tabs.Tabs>
+      }
+      <tabs.Panel id="trees">
+        if @display is :map {
+          <TickMap stand={stand} cut={plan.cut} is_locked={is_locked} on.tick={on.tick(value)}/>
+        } else {
+          <TickList
+            stand={stand}
+            plan={plan}
+            plot={exercise.details}
+            is_locked={is_locked}
+            on.tick={on.tick(value)}
+          />
+        }
+      </tabs.Panel>
     </div>
     <aside class="card stack outcome" aria-label="Outcome">
       <Summary stand={stand} plan={plan} targets={exercise.targets}/>

@@ -89,4 +89,9 @@ view TreeFields(edit tree: Draft<Tree>, stand: List<Tree>) {
     <input type="checkbox" checked={edit @tree.is_protected}/>
     "Protected: cutting it fails a plan"
   </label>
+  <div class="field-pair">
+    <Field label="East" placeholder="Optional" value={edit @tree.east}/>
+    <Field label="North" placeholder="Optional" value={edit @tree.north}/>
+  </div>
+  <small class="muted">"Its distances from a corner of the plot put the tree on a map."</small>
 }

@@ -1,0 +1,13 @@
+.plot-map { display: grid; gap: 0.5rem; margin: 0 }
+figcaption { display: flex; flex-wrap: wrap; gap: 0.125rem 0.875rem }
+svg { display: block; width: 100%; border-radius: var(--radius); background: light-dark(#eceed6, #23291c) }
+text { fill: var(--swatch-text, var(--foreground)); font-weight: 700; text-anchor: middle; dominant-baseline: central; user-select: none }
+
+.disc { fill: var(--swatch); stroke: rgb(0 0 0 / 0.25); stroke-width: 0.5 }
+.ring { fill: none; stroke: var(--protected); stroke-width: 2 }
+.tickable { cursor: pointer }
+
+.plot-map .cut { --swatch: var(--cut); --swatch-text: var(--cut) }
+.cut .disc { fill: var(--cut-soft); stroke: var(--cut); stroke-width: 1.5; stroke-dasharray: 3 2 }
+.key.cut::before { border: 1.5px dashed var(--cut); background: var(--cut-soft) }
+.key.protected::before { border: 2px solid var(--protected) }
