@@ -25,6 +25,7 @@
 .sign-in-again::backdrop { background: var(--background) }
 fieldset[name=code] { display: contents }
 .brief { max-width: 46rem; white-space: pre-line; overflow-wrap: anywhere }
+.note { font-style: italic; white-space: pre-line; overflow-wrap: anywhere }
 .brief:empty { display: none }
 
 .tree-number { font-weight: 700; font-variant-numeric: tabular-nums }

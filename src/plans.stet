@@ -1,13 +1,16 @@
-// Ticking the trees to cut, and reading a plan back.
+// Ticking the trees to cut, saying why, and reading a plan back.
+import calls { Edit }
 import server/backend { User }
 import server/private_rows { Private }
 import ../share/tree { TreeNumber }
 import ./access { Viewer }
 import ./state { State }
 
-pub data Plan { cut: Set<Int> }
+pub type Note = state.Note
 
-fn shown(plan: state.Plan) -> Plan { Plan { cut: plan.cut } }
+pub data Plan { cut: Set<Int>, notes: Map<Int, Note> }
+
+fn shown(plan: state.Plan) -> Plan { Plan { cut: plan.cut, notes: plan.notes } }
 
 export query mine(user: User, db: State, id: Text) -> Plan {
   shown(access.plan(db, access.viewer(db, user, id, :see), user.id))
@@ -22,6 +25,24 @@ export mutation set_cut(user: User, edit db: State, id: Text, number: TreeNumber
   })
 }
 
+// A blank note is removed.
+export mutation set_note(
+  user: User,
+  edit db: State,
+  id: Text,
+  number: TreeNumber,
+  change: Edit<Note>,
+) -> Note {
+  viewer = access.viewer(db, user, id, :mark)
+  _ = access.tree(db, viewer, number)
+  note = change.over(access.plan(db, viewer, user.id).notes.get(number) else "")
+  change_own(edit db, viewer, plan => {
+    if note.is_blank() { _ = plan.notes.swap_remove(number) } else { plan.notes[number] = note }
+  })
+
+  if note.is_blank() { "" } else { note }
+}
+
 // A forester may mark a draft, and then renumber one of its trees, or delete it, which is `none`.
 pub fn follow_tree(
   edit db: State,
@@ -30,9 +51,10 @@ pub fn follow_tree(
   new_number: TreeNumber?,
 ) {
   change_own(edit db, forester, plan => {
-    was_cut = plan.cut.swap_remove(old_number)
+    (was_cut, note) = (plan.cut.swap_remove(old_number), plan.notes.swap_remove(old_number))
     number = new_number else return
     if was_cut { plan.cut.add(number) }
+    if note is some(text) { plan.notes[number] = text }
   })
 }
 

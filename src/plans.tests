@@ -57,21 +57,43 @@ test "nobody revises a plan after closing, not even the forester" with test_tabs
     cut(author, id, [2])
     fran.send(Server.stages.close(id))
     expect author.open_tab("/exercises/{id}/plan").is_disabled("Cut tree 2")
-    for call in [Server.plans.set_cut(id, 2, false), Server.plans.set_cut(id, 3, true)] {
-      expect refusal(author, call) == "This exercise has closed, so your plan can't be changed."
-    }
-
+    too_late = "This exercise has closed, so your plan can't be changed."
+    expect refusal(author, Server.plans.set_cut(id, 2, false)) == too_late
+    expect refusal(author, Server.plans.set_cut(id, 3, true)) == too_late
+    expect refusal(author, Server.plans.set_note(id, 2, Edit.of("", "Forked"))) == too_late
     expect cut_by(author, id) == [2]
   })
 }
 
-test "a forester's tick follows a tree that's renumbered, and goes with one that's deleted" {
+test "a forester's marks follow a tree that's renumbered, and go with one that's deleted" {
   play(() => {
     fran = forester()
     (id, stand) = (drafted(fran), oak_bank.stand())
     cut(fran, id, [1, 2])
+    for number in [1, 2] {
+      _ = fran.send(Server.plans.set_note(id, number, Edit.of("", "Forked")))
+    }
+
     _ = fran.send(Server.trees.update(id, 1, Edit.of(stand[0], Tree { ..stand[0], number: 9 })))
     fran.send(Server.trees.delete(id, Seen.of(stand[1])))
-    expect cut_by(fran, id) == [9]
+    expect cut_by(fran, id) == [9] and fran.send(Server.plans.mine(id)).notes.keys() == [9]
+  })
+}
+
+test "a trainee writes a note on a tree, and then clears it" with test_tabs {
+  play(() => {
+    fran = forester()
+    id = opened(fran)
+    tab = trainee("ann", fran, id).open_tab("/exercises/{id}/plan")
+    tab.click("Note on tree 2")
+    expect tab.is_visible("Only you and fran can read this.")
+    tab.type("Why would you cut it, or keep it?", "It shades the oak.")
+    tab.click("Save")
+    expect tab.texts(css(".tile:nth-child(2) .note")) == ["It shades the oak."]
+
+    tab.click("Note on tree 2")
+    tab.type("Why would you cut it, or keep it?", " ")
+    tab.click("Save")
+    expect tab.count(css(".note")) == 0
   })
 }

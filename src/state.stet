@@ -33,8 +33,10 @@ pub ExerciseIndexes is store.Indexes<Text, Exercise> {
   }
 }
 
+pub type Note = Text where it.char_count() <= 300, "Keep the note to 300 characters."
+
 // One person's choices. Any tree whose number isn't in `cut` is kept.
-pub data Plan { cut: Set<Int> = Set() }
+pub data Plan { cut: Set<Int> = Set(), notes: Map<Int, Note> = Map() }
 
 pub data PlanIndexes { author: store.Index<Text> }
 

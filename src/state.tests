@@ -108,5 +108,7 @@ test "only its author can change a plan, and only the forester remove it" {
 
 test "a plan only marks trees that are in its plot" {
   expect not is_allowed("ann", stage: :open, db => put_plan(edit db, "ann", [5]))
+  stray_note = Plan { notes: Map.of([5], number => (number, Note("Forked"))) }
+  expect not is_allowed("ann", db => db.plans.put(("oak", "ann"), Private("ann", stray_note)))
   expect not is_allowed("fran", db => db.trees.remove(("oak", 1)))
 }

@@ -107,5 +107,5 @@ pub State is saved_state.Stored {
 
 fn State.has_trees_of(self, id: Str, stored: Private<Plan>) -> Bool {
   plan = stored.read(private_rows.read_as(stored.owner)) else return false
-  plan.cut.all(number => @trees.has((id, number)))
+  (plan.cut.keys() + plan.notes.keys()).all(number => @trees.has((id, number)))
 }

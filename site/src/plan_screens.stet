@@ -1,15 +1,18 @@
 // Where someone walks the plot and ticks the trees that they would cut.
 import ../../share/stage { Stage }
+import ../../share/tree { TreeNumber }
 import ../../src/exercises
 import ../../src/plans { Plan }
 import ../../src/trees
 import ./exercise_layout { ExerciseLayout }
+import ./note_dialog { NoteDialog }
 import ./plan_view { PlanView }
 
 view OwnPlanScreen(id: Text) at "/exercises/{id}/plan" in ExerciseLayout {
   live exercise = await Server.exercises.one(id)
   live stand = await Server.trees.list(id)
   live saved = await Server.plans.mine(id)
+  var noted: TreeNumber? = none
 
   // A tick shows at once, and goes back if it can't be saved.
   live unsaved = Server.plans.set_cut.pending.filter(call => call.args.id == id)
@@ -21,10 +24,19 @@ view OwnPlanScreen(id: Text) at "/exercises/{id}/plan" in ExerciseLayout {
     plan={@plan}
     is_locked={@exercise.stage is :closed}
     on.tick={Server.plans.set_cut(id, value.number, value.is_cut)}
+    on.note={@noted = value}
   >
     <p class="brief">{@exercise.details.brief}</p>
     <p class="muted">{advice(@exercise.stage, @exercise.is_mine)}</p>
   </PlanView>
+  if @noted is some(number) {
+    <NoteDialog
+      exercise={@exercise}
+      number={number}
+      note={@saved.notes.get(number) else ""}
+      on.close={@noted = none}
+    />
+  }
 }
 
 fn with_ticks(take plan: Plan, ticks: [(Int, Bool)]) -> Plan {

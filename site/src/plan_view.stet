@@ -4,7 +4,7 @@ import widgets/dialog
 import widgets/tabs
 import ../../share/target { Target }
 import ../../share/thinning { Thinning }
-import ../../share/tree { Tree }
+import ../../share/tree { Tree, TreeNumber }
 import ../../src/exercises { Exercise }
 import ../../src/plans { Plan }
 import ./map_layout { has_position }
@@ -25,6 +25,7 @@ pub view PlanView(
   plan: Plan,
   is_locked: Bool,
   on.tick: Tick,
+  on.note: TreeNumber,
   children: view(),
 ) {
   var display = Display.list
@@ -54,6 +55,7 @@ pub view PlanView(
             plot={exercise.details}
             is_locked={is_locked}
             on.tick={on.tick(value)}
+            on.note={on.note(value)}
           />
         }
       </tabs.Panel>

@@ -1,4 +1,5 @@
 // The plot's trees as tiles, which are large enough to tick with a cold thumb.
+import icons { Icon }
 import extra/data_table { Query }
 import ../../share/plot { Details }
 import ../../share/tree { Tree, TreeNumber }
@@ -8,7 +9,14 @@ import ./tree_table { ProtectedBadge, tree_columns }
 
 pub data Tick { number: TreeNumber, is_cut: Bool }
 
-pub view TickList(stand: List<Tree>, plan: Plan, plot: Details, is_locked: Bool, on.tick: Tick) {
+pub view TickList(
+  stand: List<Tree>,
+  plan: Plan,
+  plot: Details,
+  is_locked: Bool,
+  on.tick: Tick,
+  on.note: TreeNumber,
+) {
   var query = Query { page_size: 100 }
   var shows_only_cut = false
   live listed = stand.filter(tree => not @shows_only_cut or plan.cut.has(tree.number))
@@ -34,8 +42,10 @@ pub view TickList(stand: List<Tree>, plan: Plan, plot: Details, is_locked: Bool,
           tree={row.record}
           plot={plot}
           is_cut={plan.cut.has(row.record.number)}
+          note={plan.notes.get(row.record.number) else ""}
           is_locked={is_locked}
           on.tick={on.tick(value)}
+          on.note={on.note(value)}
         />
       }
     </ul>
@@ -43,7 +53,15 @@ pub view TickList(stand: List<Tree>, plan: Plan, plot: Details, is_locked: Bool,
   </div>
 }
 
-view Tile(tree: Tree, plot: Details, is_cut: Bool, is_locked: Bool, on.tick: Tick) {
+view Tile(
+  tree: Tree,
+  plot: Details,
+  is_cut: Bool,
+  note: Str,
+  is_locked: Bool,
+  on.tick: Tick,
+  on.note: TreeNumber,
+) {
   <li class="tile" class.cut={is_cut} class.forbidden={is_cut and tree.is_protected}>
     <label>
       <span class="tree-number tag">"{tree.number}"</span>
@@ -65,5 +83,15 @@ view Tile(tree: Tree, plot: Details, is_cut: Bool, is_locked: Bool, on.tick: Tic
         on.change={on.tick(Tick { number: tree.number, is_cut: checked })}
       />
     </label>
+    if not is_locked {
+      <button
+        class="icon ghost"
+        aria-label="Note on tree {tree.number}"
+        on.click={on.note(tree.number)}
+      >
+        <Icon name={icons.message_square_text}/>
+      </button>
+    }
+    if not note.is_empty() { <p class="note">{note}</p> }
   </li>
 }
