@@ -10,6 +10,7 @@ import ./trees
 import ./targets
 import ./stages
 import ./plans
+import ./roster
 
 pub fn forester(name: Str = "fran") -> TestClient { invited(name, :forester).0 }
 
@@ -36,6 +37,11 @@ pub fn trainee(name: Str, owner: TestClient, id: Str) -> TestClient {
   newcomer = joined(name)
   _ = newcomer.send(Server.stages.join(code_of(owner, id)))
   newcomer
+}
+
+pub fn trainee_id(name: Str, owner: TestClient, id: Str) -> Text {
+  owner.send(Server.roster.list(id)).first_where(it => it.name == name)?.id
+    else panic("they haven't joined")
 }
 
 pub fn cut(user: TestClient, id: Str, numbers: [TreeNumber]) {

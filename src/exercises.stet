@@ -17,6 +17,7 @@ pub data Exercise {
   targets: List<Target>,
   stage: Stage,
   closed_at: Moment?,
+  forester_id: Text,
   forester: Text,
   is_mine: Bool,  // Whether the user is its forester.
   code: Text?,
@@ -31,6 +32,7 @@ fn shown(db: State, viewer: Viewer) -> Exercise {
     targets: viewer.exercise.targets,
     stage: viewer.exercise.stage,
     closed_at: viewer.exercise.closed_at,
+    forester_id: viewer.exercise.forester_id,
     forester: account.name_of(db, viewer.exercise.forester_id),
     is_mine: viewer.is_forester(),
     code: access.code(viewer),

@@ -4,16 +4,24 @@ import server/backend { User }
 import server/private_rows { Private }
 import ../share/tree { TreeNumber }
 import ./access { Viewer }
+import ./account
 import ./state { State }
 
 pub type Note = state.Note
 
-pub data Plan { cut: Set<Int>, notes: Map<Int, Note> }
+pub data Plan { author: Text, cut: Set<Int>, notes: Map<Int, Note>, is_finished: Bool }
 
-fn shown(plan: state.Plan) -> Plan { Plan { cut: plan.cut, notes: plan.notes } }
+fn shown(db: State, viewer: Viewer, author_id: Str) -> Plan {
+  state.Plan { cut, notes, is_finished } = access.plan(db, viewer, author_id)
+  Plan { author: account.name_of(db, author_id), cut, notes, is_finished }
+}
 
 export query mine(user: User, db: State, id: Text) -> Plan {
-  shown(access.plan(db, access.viewer(db, user, id, :see), user.id))
+  shown(db, access.viewer(db, user, id, :see), user.id)
+}
+
+export query by_author(user: User, db: State, id: Text, author_id: Text) -> Plan {
+  shown(db, access.viewer(db, user, id, :see), author_id)
 }
 
 // This takes one tree and not a whole plan, so that ticks from two devices don't undo each other.
@@ -41,6 +49,12 @@ export mutation set_note(
   })
 
   if note.is_blank() { "" } else { note }
+}
+
+// This only tells the forester. The plan can still be changed until the exercise closes.
+export mutation set_finished(user: User, edit db: State, id: Text, is_finished: Bool) {
+  viewer = access.viewer(db, user, id, :mark)
+  change_own(edit db, viewer, plan => { plan.is_finished = is_finished })
 }
 
 // A forester may mark a draft, and then renumber one of its trees, or delete it, which is `none`.

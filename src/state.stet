@@ -36,7 +36,10 @@ pub ExerciseIndexes is store.Indexes<Text, Exercise> {
 pub type Note = Text where it.char_count() <= 300, "Keep the note to 300 characters."
 
 // One person's choices. Any tree whose number isn't in `cut` is kept.
-pub data Plan { cut: Set<Int> = Set(), notes: Map<Int, Note> = Map() }
+pub data Plan { cut: Set<Int> = Set(), notes: Map<Int, Note> = Map(), is_finished: Bool = false }
+
+// Someone who joins and does nothing hasn't decided to keep every tree, unless they say so.
+pub fn Plan.is_started(self) -> Bool { @is_finished or not @cut.is_empty() }
 
 pub data PlanIndexes { author: store.Index<Text> }
 
@@ -58,6 +61,11 @@ pub State is store.Tables
 
 // One of an exercise's plans is its forester's.
 pub fn State.trainee_count(self, id: Str) -> Int { @plans.count_under(id) - 1 }
+
+pub fn State.trainee_ids(self, id: Str) -> List<Text> {
+  forester_id = @exercises.get(id)?.forester_id
+  @plans.all().under(id).keys().map(key => key.1).filter(author_id => author_id != forester_id)
+}
 
 pub const database = saved_state.Database<State>.new()
 

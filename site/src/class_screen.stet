@@ -1,19 +1,29 @@
-// Where a forester opens an exercise, gives out its code and closes it.
+// Where a forester opens an exercise, gives out its code, follows the class and closes it.
 import calls
 import icons { Icon }
 import widgets/dialog
 import widgets/toasts
 import ../../src/exercises { Exercise }
+import ../../src/roster
 import ../../src/stages
 import ./exercise_layout { ExerciseLayout }
+import ./roster_table { RosterTable }
 
 view ClassScreen(id: Text) at "/exercises/{id}/class" in ExerciseLayout {
   live exercise = await Server.exercises.one(id)
+  live trainees = await Server.roster.list(id)
+  live finished = @trainees.count(trainee => trainee.status is :finished)
 
   match @exercise.stage {
     :draft => <Preparations exercise={@exercise}/>
-    :open => <Invitation exercise={@exercise}/>
+    :open => <Invitation exercise={@exercise} finished={@finished}/>
     :closed => {}
+  }
+  if not @trainees.is_empty() {
+    <h2>"{@finished} of {@trainees.size} finished"</h2>
+    <RosterTable exercise={@exercise} trainees={@trainees}/>
+  } else if @exercise.stage is not :draft {
+    <p class="empty">"Nobody has joined."</p>
   }
 }
 
@@ -51,7 +61,7 @@ view Step(is_done: Bool, children: view(), ...a) {
   </li>
 }
 
-view Invitation(exercise: Exercise) {
+view Invitation(exercise: Exercise, finished: Int) {
   live code = exercise.code else ""
 
   fn copy_code() {
@@ -60,7 +70,7 @@ view Invitation(exercise: Exercise) {
   }
 
   fn close() {
-    detail = "Every plan becomes final, and the class sees your marking and the counts. This can't be undone."
+    detail = "Finished so far: {finished} of {exercise.trainee_count}. Every plan becomes final, and the class sees your plan and the counts. This can't be undone."
     if await dialog.confirm("Close the exercise?", detail: detail, accept: "Close it") {
       await Server.stages.close(exercise.id)
     }

@@ -28,6 +28,14 @@ pub view ExerciseLayout(id: Text, children: view()) at "/exercises/{id}" in Shel
     }
     <SectionLink id={id} section="plan" label="My plan"/>
     if @exercise.is_mine { <SectionLink id={id} section="class" label="Class"/> }
+    if @exercise.stage is :closed and not @exercise.is_mine {
+      <a
+        href="/exercises/{id}/plans/{@exercise.forester_id}"
+        aria-current={if router.segments().get(2) == "plans" { "page" }}
+      >
+        "Forester's plan"
+      </a>
+    }
   </nav>
   children()
 }

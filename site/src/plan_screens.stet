@@ -1,4 +1,4 @@
-// Where someone walks the plot and ticks the trees that they would cut.
+// Where someone walks the plot and ticks the trees that they would cut, or reads another's plan.
 import ../../share/stage { Stage }
 import ../../share/tree { TreeNumber }
 import ../../src/exercises
@@ -28,6 +28,9 @@ view OwnPlanScreen(id: Text) at "/exercises/{id}/plan" in ExerciseLayout {
   >
     <p class="brief">{@exercise.details.brief}</p>
     <p class="muted">{advice(@exercise.stage, @exercise.is_mine)}</p>
+    if @exercise.stage is :open and not @exercise.is_mine {
+      <Finishing id={id} is_finished={@saved.is_finished}/>
+    }
   </PlanView>
   if @noted is some(number) {
     <NoteDialog
@@ -37,6 +40,33 @@ view OwnPlanScreen(id: Text) at "/exercises/{id}/plan" in ExerciseLayout {
       on.close={@noted = none}
     />
   }
+}
+
+view OtherPlanScreen(
+  id: Text,
+  author_id: Text,
+) at "/exercises/{id}/plans/{author_id}" in ExerciseLayout {
+  live exercise = await Server.exercises.one(id)
+  live stand = await Server.trees.list(id)
+  live plan = await Server.plans.by_author(id, author_id)
+
+  <PlanView exercise={@exercise} stand={@stand} plan={@plan} is_locked={true}>
+    <h2>"{@plan.author}'s plan"</h2>
+  </PlanView>
+}
+
+view Finishing(id: Text, is_finished: Bool) {
+  <div class="row">
+    <button
+      class.primary={not is_finished}
+      on.click={await Server.plans.set_finished(id, not is_finished)}
+    >
+      if is_finished { "I need more time" } else { "I've finished" }
+    </button>
+    <span role="status">
+      if is_finished { <span class="status success">"Marked as finished"</span> }
+    </span>
+  </div>
 }
 
 fn with_ticks(take plan: Plan, ticks: [(Int, Bool)]) -> Plan {
@@ -50,5 +80,5 @@ fn with_ticks(take plan: Plan, ticks: [(Int, Bool)]) -> Plan {
 table advice(stage: Stage, is_forester: Bool) -> Str {
   :closed | _     => "The exercise has closed, so this plan is final."
   _       | true  => "Tick the trees that you would cut. The class sees your choices after closing."
-  _       | false => "Tick the trees that you would cut. The rest are kept."
+  _       | false => "Tick the trees that you would cut. The rest are kept. You can change your mind until the exercise closes."
 }

@@ -1,0 +1,67 @@
+// What a forester sees of their class.
+import calls
+import fields
+import server/backend { After, Tx, User }
+import ../share/plot { Hundredths }
+import ../share/thinning { Thinning, Verdict, timber_value, wildlife_worth }
+import ./access
+import ./account
+import ./class_code
+import ./state { Exercise, Plan, State }
+
+pub type Status = not_started | marking | finished
+
+pub data Trainee {
+  key id: Text,
+  name: Text,
+  status: Status,
+  cut_count: Int,
+  income: Hundredths,
+  wildlife_kept: Int,
+  targets_met: Int,
+  verdict: Verdict,
+}
+
+pub Trainee is fields.Fields
+
+export query list(user: User, db: State, id: Text) -> List<Trainee> {
+  forester = access.viewer(db, user, id, :see_class)
+  (stand, targets) = (access.trees(db, forester), forester.exercise.targets)
+  db.trainee_ids(id).map(trainee_id => {
+    plan = access.plan(db, forester, trainee_id)
+    outcome = Thinning(stand, plan.cut)
+    Trainee {
+      id: trainee_id,
+      name: account.name_of(db, trainee_id),
+      status: status_of(plan),
+      cut_count: outcome.cut.size,
+      income: timber_value(outcome.cut),
+      wildlife_kept: wildlife_worth(outcome.kept),
+      targets_met: targets.count(target => outcome.meets(target)),
+      verdict: thinning.verdict(stand, plan.cut, targets),
+    }
+  })
+}
+
+fn status_of(plan: Plan) -> Status {
+  if plan.is_finished { :finished } else if plan.is_started() { :marking } else { :not_started }
+}
+
+// The code changes too, or whoever was removed could join again.
+export mutation remove(_user: User, id: Text, trainee_id: Text) -> After<Removal, ()> {
+  After(Removal { id, trainee_id, new_code: class_code.random() })
+}
+
+data Removal { id: Text, trainee_id: Text, new_code: Text }
+
+Removal is backend.Change {
+  fn save(self, user: User, edit db: State, edit _tx: Tx) {
+    exercise = access.viewer(db, user, @id, :lead).exercise
+    if not db.trainee_ids(@id).has(@trainee_id) {
+      fail calls.invalid("They aren't a trainee in this class.")
+    }
+
+    db.plans.remove((@id, @trainee_id))
+    db.exercises.put(@id, Exercise { ..exercise, code: @new_code })
+  }
+}
