@@ -38,3 +38,5 @@
 - A percentage is shown to one decimal. It's rounded down, or up if it's over a target's upper limit, so that a near miss never looks like a hit.
 - In the chart of sizes, a tree on the boundary between two classes is in the larger.
 - The map shows the trees that have both an east and a north. The picture of the woodland guesses heights from diameters, and scatters the trees unless they all have positions.
+- The tree that divided the class most is the one nearest an even split, and trees that tie go by number. The forester's plan isn't counted with the class's.
+- Saying that a plan is finished doesn't lock it. Removing a trainee deletes their plan and changes the class's code.

@@ -98,3 +98,19 @@ pub fn plan(db: State, viewer: Viewer, author_id: Str) -> Plan {
   stored = db.plans.get((viewer.exercise_id, author_id)) else fail calls.not_found(no_such_plan)
   stored.read(private_rows.read_as(author_id)) else fail calls.not_found(no_such_plan)
 }
+
+// The trees that each trainee would cut, with no names or notes. It leaves out those who never
+// started.
+pub fn class_choices(db: State, viewer: Viewer) -> List<Set<Int>> {
+  claim succeeds == (viewer.exercise.stage is :closed)
+
+  if viewer.exercise.stage is not :closed {
+    fail calls.forbidden("The results are hidden until the exercise closes.")
+  }
+
+  db.trainee_ids(viewer.exercise_id).filter_map(trainee_id => {
+    stored = try db.plans.get((viewer.exercise_id, trainee_id))
+    found = try stored.read(private_rows.read_as(trainee_id))
+    if found.is_started() { some(copy found.cut) } else { none }
+  })
+}

@@ -50,7 +50,7 @@ const not_for_foresters = """
 const not_for_trainees = """
   /_calls/* except /_calls/account/* /_calls/reset/* /_calls/session /_calls/sign_out
   /_calls/exercises/list /_calls/exercises/one /_calls/trees/list /_calls/stages/join
-  /_calls/plans/*
+  /_calls/plans/* /_calls/results/*
   """
 
 // This is called for each of two classes, on one server. If the test can't make an export work, it

@@ -18,7 +18,11 @@ import ./routes
 import ./state { database }
 
 // Nothing else can look inside a saved plan. This doesn't cover a copy that one of them returns.
-claim never uses private_rows.read_as except [access.plan, state.State.invariants]
+claim never uses private_rows.read_as except [
+  access.plan,
+  access.class_choices,
+  state.State.invariants,
+]
 
 fn main() {
   system.private_file_modes()  // so that this machine's other users can't read what it saves

@@ -7,6 +7,7 @@ import ./exercises
 import ./people
 import ./plans
 import ./reset
+import ./results
 import ./roster
 import ./stages
 import ./state { database }
@@ -27,6 +28,7 @@ pub fn add(edit router: backend.Router) {
   people.add_routes(edit router)
   plans.add_routes(edit router)
   reset.add_routes(edit router)
+  results.add_routes(edit router)
   roster.add_routes(edit router)
   stages.add_routes(edit router)
   targets.add_routes(edit router)

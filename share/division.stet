@@ -1,0 +1,31 @@
+// How a class divided over each tree.
+import ./tree { Tree }
+
+// How many of the class's plans cut a tree, and how many kept it.
+pub data Split { tree: Tree, cut: Size, kept: Size }
+
+// The larger the losing side, the more the tree divided the class.
+pub fn Split.minority(self) -> Size { min(@cut, @kept) }
+
+fn Split.new(tree: Tree, plans: [Set<Int>]) -> Split {
+  cut = plans.count(plan => plan.has(tree.number))
+  Split { tree, cut, kept: plans.size - cut }
+}
+
+// Each plan is the numbers of the trees that it cuts. Trees that tie stay in the stand's order.
+pub fn most_divided_first(stand: [Tree], plans: [Set<Int>]) -> List<Split> {
+  claim is_permutation(result, stand.map(tree => Split(tree, plans)))
+
+  // For every tree, each plan is counted once, as cutting it or as keeping it.
+  claim every split in result {
+    split.cut == plans.count(plan => plan.has(split.tree.number))
+      and split.cut + split.kept == plans.size
+  }
+
+  // No tree comes after one that was further from an even split.
+  claim every i in 1..result.size {
+    (result[i - 1].cut - result[i - 1].kept).abs() <= (result[i].cut - result[i].kept).abs()
+  }
+
+  stand.map(tree => Split(tree, plans)).sorted_by(split => -split.minority())
+}

@@ -1,0 +1,12 @@
+import ./oak_bank
+
+test "an even split comes first, and a tree that everyone cut ties with one that everyone kept" {
+  plans = [Set.of([1, 2, 4]), Set.of([1, 2, 4]), Set.of([1, 2]), Set.of([1, 7])]
+  expect most_divided_first(oak_bank.stand(), plans)
+      .map(it => Text("{it.tree.number}: {it.cut}-{it.kept}"))
+    == ["4: 2-2", "2: 3-1", "7: 1-3", "1: 4-0", "3: 0-4"]
+}
+
+test "with no plans, no tree is divided" {
+  expect most_divided_first(oak_bank.stand(), []).map(it => it.minority()) == [0, 0, 0, 0, 0]
+}
