@@ -116,10 +116,11 @@ test "a tree is ticked on the map, if the plot has positions" {
     tab = gus.open_tab("/exercises/{id}/plan")
     tab.click("Map")
     for number in [18, 5, 18] {
-      tab.tap(css("[data-spot='{number}']"))
+      tab.tap("Cut tree {number}")
       wait(1s)
     }
 
-    expect tab.texts(css("svg .cut")) == ["5"] and cut_by(gus, id) == [5]
+    tab.press_in("Cut tree 6", "space")
+    expect tab.texts(css("svg .cut")) == ["5", "6"] and cut_by(gus, id) == [5, 6]
   })
 }

@@ -1,6 +1,6 @@
 // The plot from above. Each screen draws its own marker for a tree, and its own legend.
 import extra/zoomable { Zoomable }
-import ../../share/tree { Tree, species_in }
+import ../../share/tree { Tree, TreeNumber, species_in }
 import ./map_layout { Spot }
 import ./scenery { color_of }
 import ./tick_list { Tick }
@@ -44,9 +44,13 @@ pub view Marker(spot: Spot, ...g) {
   </g>
 }
 
-// A tree is ticked by tapping it. With a keyboard, the list does the same job.
+// A tree is ticked by tapping it.
 pub view TickMap(stand: List<Tree>, cut: Set<Int>, is_locked: Bool, on.tick: Tick) {
   live all_species = species_in(stand)
+
+  fn flip(number: TreeNumber) {
+    if not is_locked { on.tick(Tick { number, is_cut: not cut.has(number) }) }
+  }
 
   <PlotMap stand={stand}>
     view marker(spot) {
@@ -56,8 +60,13 @@ pub view TickMap(stand: List<Tree>, cut: Set<Int>, is_locked: Bool, on.tick: Tic
         class="species-{color_of(spot.tree.species, @all_species)}"
         class.cut={is_cut}
         class.tickable={not is_locked}
-        data-spot="{number}"
-        on.click={if not is_locked { on.tick(Tick { number, is_cut: not is_cut }) }}
+        role="checkbox"
+        tabindex="0"
+        aria-label="Cut tree {number}"
+        aria-checked={is_cut}
+        aria-disabled={is_locked}
+        on.click={flip(number)}
+        on.keydown.space.prevent={flip(number)}
       />
     }
     for species in @all_species {
