@@ -20,6 +20,11 @@ export query mine(user: User, db: State, id: Text) -> Plan {
   shown(db, access.viewer(db, user, id, :see), user.id)
 }
 
+export query foresters(user: User, db: State, id: Text) -> Plan {
+  viewer = access.viewer(db, user, id, :see)
+  shown(db, viewer, viewer.exercise.forester_id)
+}
+
 export query by_author(user: User, db: State, id: Text, author_id: Text) -> Plan {
   shown(db, access.viewer(db, user, id, :see), author_id)
 }

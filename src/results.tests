@@ -1,4 +1,5 @@
 import calls { Edit }
+import test_tabs { css }
 import server/scenarios { TestClient }
 import ./account { joined }
 import ./classroom { cut, forester, opened, refusal, trainee }
@@ -8,7 +9,7 @@ import ./stages
 
 with scenarios
 
-data Class { id: Text, fran: TestClient, ann: TestClient, flo: TestClient }
+data Class { id: Text, fran: TestClient, ann: TestClient }
 
 // Ed decides to keep every tree, which counts. Flo never starts, which doesn't.
 fn marked_class() -> Class {
@@ -22,7 +23,8 @@ fn marked_class() -> Class {
   cut(trainee("cy", fran, id), id, [3, 7])
   cut(trainee("di", fran, id), id, [2, 3])
   trainee("ed", fran, id).send(Server.plans.set_finished(id, true))
-  Class { id, fran, ann, flo: trainee("flo", fran, id) }
+  _ = trainee("flo", fran, id)
+  Class { id, fran, ann }
 }
 
 fn closed_class() -> Class {
@@ -33,9 +35,10 @@ fn closed_class() -> Class {
 
 test "there are no results before closing, and never any for an outsider" {
   play(() => {
-    Class { id, fran, ann, .. } = marked_class()
+    Class { id, fran, ann } = marked_class()
     expect refusal(ann, Server.results.of_class(id))
       == "The results are hidden until the exercise closes."
+    expect ann.send(Server.plans.foresters(id)) fails e and e.kind is :not_found
     fran.send(Server.stages.close(id))
     expect joined("mal").send(Server.results.of_class(id)) fails e and e.kind is :not_found
   })
@@ -43,12 +46,50 @@ test "there are no results before closing, and never any for an outsider" {
 
 test "the results count each trainee who made a plan, and not the forester" {
   play(() => {
-    Class { id, fran, ann, .. } = closed_class()
+    Class { id, fran, ann } = closed_class()
     results = ann.send(Server.results.of_class(id))
     expect results == fran.send(Server.results.of_class(id))
     expect results.splits.map(it => Text("{it.tree.number}: {it.cut}-{it.kept}"))
       == ["2: 2-3", "1: 1-4", "3: 4-1", "7: 1-4", "4: 0-5"]
     expect results.targets.map(it => it.met_by) == [2, 3, 3]
     expect results.plans.map(it => it.income) == [0, 249.50, 339.50, 339.50, 599.50]
+  })
+}
+
+test "a trainee sees which trees divided the class, and what they and the forester chose"
+    with test_tabs {
+  play(() => {
+    tab = closed_class().ann.open_tab("/")
+    tab.click("Oak Bank")
+    expect tab.texts(css(".stats > div"))
+      == ["Plans 5", "Passed 2", "Cut a protected tree 1", "Trees all agreed on 1 of 5"]
+    expect tab.texts(css(".divided .tag")) == ["2", "1", "3", "7"]
+    expect tab.texts(css(".divided li:first-child > *")) == [
+      "2 Beech 40 cm · $240 · wildlife 2",
+      "2 cut 3 kept",
+      "The forester kept it. “It shelters the oak's stem.”",
+      "You cut it.",
+    ]
+    expect tab.attribute(css(".divided li:first-child .track > div"), "style")?.contains(" 40%")
+      == true
+    expect tab.texts(css("tbody tr")) == [
+      "2 Beech 40 cm $240 2 2 cut 3 kept Kept Cut",
+      "1 Oak 50 cm $500 4 1 cut 4 kept Cut Kept",
+      "3 Beech 30 cm $99.50 1 4 cut 1 kept Kept Cut",
+      "7 Oak Protected 70 cm $150 10 1 cut 4 kept Kept Kept",
+      "4 Birch 10 cm $10.50 3 0 cut 5 kept Cut Kept",
+    ]
+  })
+}
+
+test "a class of one agrees on everything, and a class of none has no results" with test_tabs {
+  play(() => {
+    fran = forester()
+    (alone, empty) = (opened(fran), opened(fran))
+    cut(trainee("ann", fran, alone), alone, [1])
+    for id in [copy alone, copy empty] { fran.send(Server.stages.close(id)) }
+    expect fran.open_tab("/exercises/{alone}/results").is_visible("The class agreed on every tree.")
+    expect fran.open_tab("/exercises/{empty}/results")
+      .is_visible("No trainee made a plan, so there's nothing to compare.")
   })
 }

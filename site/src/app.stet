@@ -10,6 +10,7 @@ import ./people_screen
 import ./plan_screens
 import ./plot_screen
 import ./reset_screens
+import ./results_screen
 import ./sign_in { SignInForm }
 import ./targets_screen
 

@@ -1,6 +1,7 @@
 // Where a forester opens an exercise, gives out its code, follows the class and closes it.
 import calls
 import icons { Icon }
+import router
 import widgets/dialog
 import widgets/toasts
 import ../../src/exercises { Exercise }
@@ -73,6 +74,7 @@ view Invitation(exercise: Exercise, finished: Int) {
     detail = "Finished so far: {finished} of {exercise.trainee_count}. Every plan becomes final, and the class sees your plan and the counts. This can't be undone."
     if await dialog.confirm("Close the exercise?", detail: detail, accept: "Close it") {
       await Server.stages.close(exercise.id)
+      router.push("/exercises/{exercise.id}/results")
     }
   }
 

@@ -36,6 +36,7 @@ pub view ExerciseLayout(id: Text, children: view()) at "/exercises/{id}" in Shel
         "Forester's plan"
       </a>
     }
+    if @exercise.stage is :closed { <SectionLink id={id} section="results" label="Results"/> }
   </nav>
   children()
 }

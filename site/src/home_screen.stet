@@ -86,7 +86,8 @@ view ExerciseCard(exercise: Exercise) {
 
 // The screen that someone most likely wants.
 table first_section(stage: Stage, is_forester: Bool) -> Str {
-  :draft | _    => "plot"
-  :open  | true => "class"
-  _      | _    => "plan"
+  :draft  | _    => "plot"
+  :open   | true => "class"
+  :closed | _    => "results"
+  _       | _    => "plan"
 }

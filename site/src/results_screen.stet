@@ -1,0 +1,46 @@
+// What the class talks over once the exercise has closed.
+import ../../src/exercises
+import ../../src/plans
+import ../../src/results { Results }
+import ./divided_trees { Choices, DividedTrees, SplitTable }
+import ./exercise_layout { ExerciseLayout }
+
+view ResultsScreen(id: Text) at "/exercises/{id}/results" in ExerciseLayout {
+  live exercise = await Server.exercises.one(id)
+  live class = await Server.results.of_class(id)
+  live own_plan = await Server.plans.mine(id)
+  live foresters_plan = await Server.plans.foresters(id)
+  live choices = Choices {
+    forester: @foresters_plan,
+    own: if @exercise.is_mine { none } else { @own_plan },
+  }
+
+  if @class.plans.is_empty() {
+    <p class="empty">"No trainee made a plan, so there's nothing to compare."</p>
+  } else {
+    <Headlines of={@class}/>
+    <section>
+      <h2>"The trees that divided the class most"</h2>
+      <DividedTrees splits={@class.splits} choices={@choices} plot={@exercise.details}/>
+    </section>
+    <section>
+      <h2>"Every tree"</h2>
+      <SplitTable splits={@class.splits} choices={@choices} plot={@exercise.details}/>
+    </section>
+  }
+}
+
+view Headlines(of: Results) {
+  <dl class="stats">
+    <div><dt>"Plans"</dt><dd>"{of.plans.size}"</dd></div>
+    <div><dt>"Passed"</dt><dd>"{of.plans.count(plan => plan.verdict is :meets_targets)}"</dd></div>
+    <div>
+      <dt>"Cut a protected tree"</dt>
+      <dd>"{of.plans.count(plan => plan.verdict is :cuts_protected)}"</dd>
+    </div>
+    <div>
+      <dt>"Trees all agreed on"</dt>
+      <dd>"{of.splits.count(split => split.minority() == 0)} of {of.splits.size}"</dd>
+    </div>
+  </dl>
+}
