@@ -40,3 +40,4 @@
 - The map shows the trees that have both an east and a north. The picture of the woodland guesses heights from diameters, and scatters the trees unless they all have positions.
 - The tree that divided the class most is the one nearest an even split, and trees that tie go by number. The forester's plan isn't counted with the class's.
 - Saying that a plan is finished doesn't lock it. Removing a trainee deletes their plan and changes the class's code.
+- On the class's map, a tree is shown as divided if at least a third of the plans are on each side.

@@ -6,6 +6,7 @@ import ./classroom { cut, forester, opened, refusal, trainee }
 import ./main { play }
 import ./plans
 import ./stages
+import ./exercises
 
 with scenarios
 
@@ -91,5 +92,48 @@ test "a class of one agrees on everything, and a class of none has no results" w
     expect fran.open_tab("/exercises/{alone}/results").is_visible("The class agreed on every tree.")
     expect fran.open_tab("/exercises/{empty}/results")
       .is_visible("No trainee made a plan, so there's nothing to compare.")
+  })
+}
+
+test "the charts show each target's passes, and each plan's income and wildlife" with test_tabs {
+  play(() => {
+    class = closed_class()
+    tab = class.ann.open_tab("/exercises/{class.id}/results")
+    expect tab.texts(css(".targets-met li")) == [
+      "Cut 20% to 30% of the basal area 2 of 5",
+      "Harvest at least $300 of timber 3 of 5",
+      "Keep at least 85% of the wildlife points 3 of 5",
+    ]
+    expect tab.texts(css(".dot")) == [
+      "Missed a target: $0, wildlife 20",
+      "Cut a protected tree: $249.50, wildlife 9",
+      "Passed: $339.50, wildlife 17",
+      "Passed: $339.50, wildlife 17",
+      "Missed a target: $599.50, wildlife 15",
+      "Forester: $510.50, wildlife 13",
+      "You: $339.50, wildlife 17",
+    ]
+    expect tab.texts(css(".axis")) == ["20 Wildlife points kept 9", "$0 Timber harvested $599.50"]
+    place = tab.attribute(css(".dot.dot-own"), "style") else ""
+    expect place.contains("left: 56%") and place.contains("bottom: 72%")
+  })
+}
+
+test "the map colors each tree by how far the class agreed" with test_tabs {
+  play(() => {
+    fran = forester()
+    id = fran.send(Server.exercises.add_sample())
+    fran.send(Server.stages.open(id))
+    cut(trainee("ann", fran, id), id, [1, 2, 3, 4])
+    cut(trainee("bo", fran, id), id, [1, 2, 3])
+    cut(trainee("cy", fran, id), id, [1, 2])
+    cut(trainee("di", fran, id), id, [1])
+    fran.send(Server.stages.close(id))
+    tab = fran.open_tab("/exercises/{id}/results")
+    for i, level in ["all_cut", "most_cut", "contested", "most_kept"] {
+      expect tab.texts(css("svg .level-{level}")) == ["{i + 1}"]
+    }
+
+    expect tab.count(css("svg .level-all_kept")) == 58
   })
 }

@@ -23,6 +23,7 @@ pub view PlotMap(stand: List<Tree>, marker: view(Spot), children: view()) {
     </Zoomable>
     <figcaption>
       children()
+      <span class="key protected">"Protected"</span>
       if @missing > 0 {
         <small>"Not shown: {@missing.with_noun("tree", "trees")} with no position."</small>
       }
@@ -73,6 +74,5 @@ pub view TickMap(stand: List<Tree>, cut: Set<Int>, is_locked: Bool, on.tick: Tic
       <span class="key species-{color_of(species, @all_species)}">{species}</span>
     }
     <span class="key cut">"Cut"</span>
-    <span class="key protected">"Protected"</span>
   </PlotMap>
 }

@@ -2,8 +2,10 @@
 import ../../src/exercises
 import ../../src/plans
 import ../../src/results { Results }
+import ./class_charts { ClassMap, TargetsMet, TradeOff }
 import ./divided_trees { Choices, DividedTrees, SplitTable }
 import ./exercise_layout { ExerciseLayout }
+import ./map_layout { has_position }
 
 view ResultsScreen(id: Text) at "/exercises/{id}/results" in ExerciseLayout {
   live exercise = await Server.exercises.one(id)
@@ -22,6 +24,22 @@ view ResultsScreen(id: Text) at "/exercises/{id}/results" in ExerciseLayout {
     <section>
       <h2>"The trees that divided the class most"</h2>
       <DividedTrees splits={@class.splits} choices={@choices} plot={@exercise.details}/>
+    </section>
+    <div class="columns">
+      if @class.splits.any(split => has_position(split.tree)) {
+        <section>
+          <h2>"Where the class disagreed"</h2>
+          <ClassMap splits={@class.splits}/>
+        </section>
+      }
+      <section>
+        <h2>"Income against wildlife"</h2>
+        <TradeOff class_results={@class} choices={@choices} plot={@exercise.details}/>
+      </section>
+    </div>
+    <section>
+      <h2>"Plans that met each target"</h2>
+      <TargetsMet class_results={@class} plot={@exercise.details}/>
     </section>
     <section>
       <h2>"Every tree"</h2>
