@@ -33,7 +33,7 @@ fieldset[name=code] { display: contents }
 /* A tree's number, like the disc that's nailed to its trunk. */
 .tag { display: grid; flex: none; place-items: center; width: 2.5rem; height: 2.5rem; border-radius: 50%; background: var(--secondary); font-size: 1rem }
 
-.badge.protected { background: var(--protected-soft); color: var(--protected) }
+.badge.protected { margin-inline: 0; background: var(--protected-soft); color: var(--protected) }
 
 dialog.roomy { width: 40rem }
 textarea.tally { height: 11rem; field-sizing: fixed; font: 0.85rem/1.5 ui-monospace, monospace; white-space: pre }
@@ -64,3 +64,9 @@ textarea.tally { height: 11rem; field-sizing: fixed; font: 0.85rem/1.5 ui-monosp
 .species-5 { --swatch: #c98b96; --swatch-text: black }
 .species-6 { --swatch: #6b6a2c; --swatch-text: white }
 .species-7 { --swatch: #8b78a6; --swatch-text: black }
+
+/* The links above the results already end in a line. */
+.stats > div { border-top: 0 }
+
+/* This keeps a focused control clear of the bar at the foot of a phone's screen. */
+html { scroll-padding-bottom: 6rem }

@@ -9,7 +9,7 @@ import ./account
 import ./class_code
 import ./state { Exercise, Plan, State }
 
-pub type Status = not_started | marking | finished
+pub type Status = not_started | unfinished | finished
 
 pub data Trainee {
   key id: Text,
@@ -44,7 +44,7 @@ export query list(user: User, db: State, id: Text) -> List<Trainee> {
 }
 
 fn status_of(plan: Plan) -> Status {
-  if plan.is_finished { :finished } else if plan.is_started() { :marking } else { :not_started }
+  if plan.is_finished { :finished } else if plan.is_started() { :unfinished } else { :not_started }
 }
 
 // The code changes too, or whoever was removed could join again.

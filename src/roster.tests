@@ -24,8 +24,8 @@ test "a forester follows the class, reads a plan, and is told who hasn't finishe
     wait(2s)
     expect tab.texts(css("tbody tr")) == [
       "ann Finished 2 $339.50 17 Meets every target",
-      "bo Marking 1 $500 16 Meets 2 of 3 targets",
-      "cy Marking 1 $150 10 Fails: cuts a protected tree",
+      "bo Unfinished 1 $500 16 Meets 2 of 3 targets",
+      "cy Unfinished 1 $150 10 Fails: cuts a protected tree",
       "di Not started 0 $0 20",
     ]
 

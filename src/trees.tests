@@ -8,8 +8,8 @@ with scenarios
 
 fn enter_tree(tab: BrowserTab, species: Str, diameter: Str) {
   tab.type(css("#species"), species)
-  tab.type(role(:field, "Diameter"), diameter)
-  tab.type("Timber value", "80")
+  tab.type("Diameter (cm)", diameter)
+  tab.type("Timber value (USD)", "80")
   tab.type("Wildlife points", "6")
   tab.click("Add this tree")
 }
@@ -51,14 +51,16 @@ test "a tree is renumbered, but not to a number that's taken, and then deleted" 
   play(() => {
     fran = forester()
     tab = fran.open_tab("/exercises/{drafted(fran)}/plot")
-    tab.click("Edit tree 2")
+    tab.click("Change tree 2")
+    tab.click("Edit this tree")
     tab.type("Number", "7")
     tab.click("Save")
     expect tab.is_visible("The plot already has a tree 7.")
     tab.type("Number", "5")
     tab.click("Save")
     expect tab.texts(css(".tree-number")) == ["1", "3", "4", "5", "7"]
-    tab.click("Delete tree 5")
+    tab.click("Change tree 5")
+    tab.click("Delete this tree")
     tab.click("Delete")
     expect tab.texts(css(".tree-number")) == ["1", "3", "4", "7"]
   })

@@ -7,6 +7,7 @@
 }
 
 .divided li { display: grid; align-content: start; gap: 0.375rem; margin: 0 }
+.divided p, .divided h3 { margin: 0 }
 .divided .split-bar { margin-block: 0.5rem; font-weight: 700 }
 .which { display: flex; align-items: center; gap: 0.75rem }
 

@@ -21,24 +21,32 @@ pub view ExerciseLayout(id: Text, children: view()) at "/exercises/{id}" in Shel
     </hgroup>
     if @exercise.stage is :draft { <ExerciseMenu exercise={@exercise}/> }
   </header>
+
+  // Until it closes, a trainee has only their own plan to go to.
+  if @exercise.is_mine or @exercise.stage is :closed { <Sections exercise={@exercise}/> }
+  children()
+}
+
+view Sections(exercise: Exercise) {
+  live id = exercise.id
+
   <nav class="sections" aria-label="This exercise">
-    if @exercise.is_mine {
-      <SectionLink id={id} section="plot" label="Plot"/>
-      <SectionLink id={id} section="targets" label="Targets"/>
-    }
-    <SectionLink id={id} section="plan" label="My plan"/>
-    if @exercise.is_mine { <SectionLink id={id} section="class" label="Class"/> }
-    if @exercise.stage is :closed and not @exercise.is_mine {
+    if exercise.is_mine {
+      <SectionLink id={@id} section="plot" label="Plot"/>
+      <SectionLink id={@id} section="targets" label="Targets"/>
+      <SectionLink id={@id} section="plan" label="My plan"/>
+      <SectionLink id={@id} section="class" label="Class"/>
+    } else {
+      <SectionLink id={@id} section="plan" label="My plan"/>
       <a
-        href="/exercises/{id}/plans/{@exercise.forester_id}"
+        href="/exercises/{@id}/plans/{exercise.forester_id}"
         aria-current={if router.segments().get(2) == "plans" { "page" }}
       >
         "Forester's plan"
       </a>
     }
-    if @exercise.stage is :closed { <SectionLink id={id} section="results" label="Results"/> }
+    if exercise.stage is :closed { <SectionLink id={@id} section="results" label="Results"/> }
   </nav>
-  children()
 }
 
 pub fn byline(exercise: Exercise) -> Text {

@@ -3,6 +3,7 @@ import calls
 import icons { Icon }
 import extra/data_table { DataTable }
 import widgets/dialog
+import widgets/menus
 import ../../share/plot { Details }
 import ../../share/tree { Tree, TreeNumber }
 import ../../src/exercises
@@ -34,13 +35,13 @@ view PlotScreen(id: Text) at "/exercises/{id}/plot" in ExerciseLayout {
   }
   if @is_importing { <ImportDialog id={id} on.close={@is_importing = false}/> }
   if @is_adding {
-    <NewTreeDialog id={id} stand={@stand} on.close={@is_adding = false}/>
+    <NewTreeDialog id={id} plot={@exercise.details} stand={@stand} on.close={@is_adding = false}/>
   }
 }
 
 view TreeTable(id: Text, stand: List<Tree>, plot: Details, is_draft: Bool) {
   live columns = if is_draft {
-    tree_columns() + [data_table.actions_column("Change", width: 96)]
+    tree_columns() + [data_table.actions_column("Change")]
   } else {
     tree_columns()
   }
@@ -51,18 +52,18 @@ view TreeTable(id: Text, stand: List<Tree>, plot: Details, is_draft: Bool) {
   <DataTable table={@table} label="Trees">
     view cell(tree, field) {
       if field == "actions" {
-        <TreeButtons id={id} tree={tree} on.edit={@edited = tree.number}/>
+        <TreeMenu id={id} tree={tree} on.edit={@edited = tree.number}/>
       } else {
         <TreeCell tree={tree} field={field} plot={plot}/>
       }
     }
   </DataTable>
   if stand.first_where(it => it.number == @edited) is some(tree) {
-    <TreeDialog id={id} stand={stand} tree={tree} on.close={@edited = none}/>
+    <TreeDialog id={id} plot={plot} stand={stand} tree={tree} on.close={@edited = none}/>
   }
 }
 
-view TreeButtons(id: Text, tree: Tree, on.edit) {
+view TreeMenu(id: Text, tree: Tree, on.edit) {
   live decision = calls.deciding_on(tree)
 
   fn delete() {
@@ -71,10 +72,9 @@ view TreeButtons(id: Text, tree: Tree, on.edit) {
     }
   }
 
-  <button class="icon ghost small" aria-label="Edit tree {tree.number}" on.click={on.edit()}>
-    <Icon name={icons.pencil}/>
-  </button>
-  <button class="icon ghost small" aria-label="Delete tree {tree.number}" on.click={await delete()}>
-    <Icon name={icons.trash_2}/>
-  </button>
+  <menus.Menu class="icon ghost small" aria-label="Change tree {tree.number}">
+    view label() { <Icon name={icons.ellipsis}/> }
+    <menus.MenuItem on.click={on.edit()}>"Edit this tree"</menus.MenuItem>
+    <menus.MenuItem on.click={await delete()}>"Delete this tree"</menus.MenuItem>
+  </menus.Menu>
 }

@@ -49,7 +49,7 @@ view TraineeCell(exercise: Exercise, trainee: Trainee, field: Str) {
 view StatusDot(status: Status) {
   match status {
     :not_started => <span class="status">"Not started"</span>
-    :marking => <span class="status warning">"Marking"</span>
+    :unfinished => <span class="status warning">"Unfinished"</span>
     :finished => <span class="status success">"Finished"</span>
   }
 }

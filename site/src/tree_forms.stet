@@ -4,12 +4,13 @@ import text_search
 import widgets/combobox
 import widgets/dialog
 import widgets/toasts
+import ../../share/plot { Details }
 import ../../share/tree { Tree, TreeNumber, species_in }
 import ../../src/trees
 import ./layout { Field }
 
 // This stays open and moves on to the next number, for a forester who is copying a tally sheet.
-pub view NewTreeDialog(id: Text, stand: List<Tree>, on.close) {
+pub view NewTreeDialog(id: Text, plot: Details, stand: List<Tree>, on.close) {
   live next_number = TreeNumber.of((stand.last()?.number else 0) + 1)
   var draft = Draft<Tree>.blank().preset((edit new) => {
     if @next_number is some(number) { new.number.set(number) }
@@ -27,7 +28,7 @@ pub view NewTreeDialog(id: Text, stand: List<Tree>, on.close) {
       }
     >
       <h2>"Add trees"</h2>
-      <TreeFields tree={edit @draft} stand={stand}/>
+      <TreeFields tree={edit @draft} plot={plot} stand={stand}/>
       <footer>
         <button type="button" on.click={on.close()}>"Done"</button>
         <button class="primary">"Add this tree"</button>
@@ -36,7 +37,7 @@ pub view NewTreeDialog(id: Text, stand: List<Tree>, on.close) {
   </dialog.AlertDialog>
 }
 
-pub view TreeDialog(id: Text, stand: List<Tree>, tree: Tree, on.close) {
+pub view TreeDialog(id: Text, plot: Details, stand: List<Tree>, tree: Tree, on.close) {
   var draft = Draft.of(tree)
 
   <dialog.AlertDialog aria-label="Tree {tree.number}" on.close={on.close()}>
@@ -49,7 +50,7 @@ pub view TreeDialog(id: Text, stand: List<Tree>, tree: Tree, on.close) {
       }
     >
       <h2>"Tree {tree.number}"</h2>
-      <TreeFields tree={edit @draft} stand={stand}/>
+      <TreeFields tree={edit @draft} plot={plot} stand={stand}/>
       <footer>
         <button type="button" on.click={on.close()}>"Cancel"</button>
         <button class="primary">"Save"</button>
@@ -58,7 +59,7 @@ pub view TreeDialog(id: Text, stand: List<Tree>, tree: Tree, on.close) {
   </dialog.AlertDialog>
 }
 
-view TreeFields(edit tree: Draft<Tree>, stand: List<Tree>) {
+view TreeFields(edit tree: Draft<Tree>, plot: Details, stand: List<Tree>) {
   live typed = @tree.species.text()
   live matches = species_in(stand).filter(species => text_search.contains(species, @typed))
 
@@ -81,8 +82,18 @@ view TreeFields(edit tree: Draft<Tree>, stand: List<Tree>) {
         </combobox.Combobox>
       </label>
     </div>
-    <Field label="Diameter" inputmode="decimal" value={edit @tree.diameter} required/>
-    <Field label="Timber value" inputmode="decimal" value={edit @tree.timber_value} required/>
+    <Field
+      label="Diameter ({plot.units.diameter})"
+      inputmode="decimal"
+      value={edit @tree.diameter}
+      required
+    />
+    <Field
+      label="Timber value ({plot.currency.code})"
+      inputmode="decimal"
+      value={edit @tree.timber_value}
+      required
+    />
     <Field label="Wildlife points" inputmode="numeric" value={edit @tree.wildlife} required/>
   </div>
   <label>
@@ -90,8 +101,8 @@ view TreeFields(edit tree: Draft<Tree>, stand: List<Tree>) {
     "Protected: cutting it fails a plan"
   </label>
   <div class="field-pair">
-    <Field label="East" placeholder="Optional" value={edit @tree.east}/>
-    <Field label="North" placeholder="Optional" value={edit @tree.north}/>
+    <Field label="East ({plot.units.distance})" placeholder="Optional" value={edit @tree.east}/>
+    <Field label="North ({plot.units.distance})" placeholder="Optional" value={edit @tree.north}/>
   </div>
   <small class="muted">"Its distances from a corner of the plot put the tree on a map."</small>
 }
