@@ -3,7 +3,7 @@ import test_tabs { css }
 import server/scenarios { TestClient, becomes_true, wait }
 import ../share/oak_bank
 import ./account { joined }
-import ./classroom { code_of, drafted, forester, opened, refusal, trainee }
+import ./classroom { code_of, cut, drafted, forester, opened, refusal, trainee }
 import ./main { play }
 import ./exercises
 import ./trees
@@ -126,5 +126,19 @@ test "a forester opens an exercise, a trainee joins it, and both see it close" w
     laptop.click("Close the exercise")
     laptop.click("Close it")
     expect becomes_true(2s, () => phone.is_visible("Closed Mar 1, 2027"))
+  })
+}
+
+test "a forester is reminded to mark a plan of their own" with test_tabs {
+  play(() => {
+    fran = forester()
+    id = drafted(fran)
+    tab = fran.open_tab("/exercises/{id}/class")
+    expect tab.texts(css(".preparations .badge")) == ["Done", "Done", "To do"]
+    tab.click("Open the exercise")
+    reminder = "Your own plan doesn't pass yet. The class will see it after closing."
+    expect tab.is_visible(reminder)
+    cut(fran, id, [2, 3])
+    expect becomes_true(2s, () => not tab.is_visible(reminder))
   })
 }

@@ -4,21 +4,33 @@ import icons { Icon }
 import router
 import widgets/dialog
 import widgets/toasts
+import ../../share/thinning
 import ../../src/exercises { Exercise }
+import ../../src/plans
 import ../../src/roster
 import ../../src/stages
+import ../../src/trees
 import ./exercise_layout { ExerciseLayout }
 import ./roster_table { RosterTable }
 
 view ClassScreen(id: Text) at "/exercises/{id}/class" in ExerciseLayout {
   live exercise = await Server.exercises.one(id)
   live trainees = await Server.roster.list(id)
+  live stand = await Server.trees.list(id)
+  live plan = await Server.plans.mine(id)
+  live has_passing_plan = not @exercise.targets.is_empty()
+    and thinning.verdict(@stand, @plan.cut, @exercise.targets) is :meets_targets
   live finished = @trainees.count(trainee => trainee.status is :finished)
 
   match @exercise.stage {
-    :draft => <Preparations exercise={@exercise}/>
+    :draft => <Preparations exercise={@exercise} has_passing_plan={@has_passing_plan}/>
     :open => <Invitation exercise={@exercise} finished={@finished}/>
     :closed => {}
+  }
+  if @exercise.stage is :open and not @has_passing_plan {
+    <p class="alert warning">
+      "Your own plan doesn't pass yet. The class will see it after closing."
+    </p>
   }
   if not @trainees.is_empty() {
     <h2>"{@finished} of {@trainees.size} finished"</h2>
@@ -28,7 +40,7 @@ view ClassScreen(id: Text) at "/exercises/{id}/class" in ExerciseLayout {
   }
 }
 
-view Preparations(exercise: Exercise) {
+view Preparations(exercise: Exercise, has_passing_plan: Bool) {
   live has_trees = exercise.tree_count > 0
   live has_targets = not exercise.targets.is_empty()
 
@@ -37,9 +49,12 @@ view Preparations(exercise: Exercise) {
     <ul class="list">
       <Step is_done={@has_trees} href="/exercises/{exercise.id}/plot">"Enter the trees"</Step>
       <Step is_done={@has_targets} href="/exercises/{exercise.id}/targets">"Set the targets"</Step>
+      <Step is_done={has_passing_plan} href="/exercises/{exercise.id}/plan">
+        "Mark a plan of your own that passes"
+      </Step>
     </ul>
     <p class="muted">
-      "Opening gives you a code for the class. It also fixes the trees and the targets, so that everyone is judged alike."
+      "Opening gives you a code for the class. It also fixes the trees and the targets, so that everyone is judged alike. Your own plan can wait until closing."
     </p>
     <button
       class="primary"
