@@ -41,3 +41,4 @@
 - The tree that divided the class most is the one nearest an even split, and trees that tie go by number. The forester's plan isn't counted with the class's.
 - Saying that a plan is finished doesn't lock it. Removing a trainee deletes their plan and changes the class's code.
 - On the class's map, a tree is shown as divided if at least a third of the plans are on each side.
+- A copy of an exercise starts with its forester's plan, so a trainee from the earlier class has already seen that, unless the forester changes it.

@@ -11,20 +11,21 @@ pub type Action =
   | see        // Read the plot, the targets and one's own plan.
   | mark       // Change one's own plan.
   | see_class  // Read the list of trainees.
+  | reuse      // Copy it for another class.
   | prepare    // Change a draft, delete it or open it.
   | lead       // Manage an open exercise, or close it.
 
 // Returns why someone who is part of an exercise may not do this. The first row that matches wins.
 table refusal(action: Action, is_forester: Bool, stage: Stage) -> Str? {
-  :see       | _     | _       => none
-  :mark      | _     | :closed => "This exercise has closed, so your plan can't be changed."
-  :mark      | _     | _       => none
-  _          | false | _       => "Only this exercise's forester can do that."
-  :see_class | _     | _       => none
-  _          | _     | :closed => "This exercise has closed, so it can't be changed."
-  :prepare   | _     | :open   => "This exercise is already open, so its plot and targets are fixed."
-  :lead      | _     | :draft  => "This exercise isn't open yet."
-  _          | _     | _       => none
+  :see                 | _     | _       => none
+  :mark                | _     | :closed => "This exercise has closed, so your plan can't be changed."
+  :mark                | _     | _       => none
+  _                    | false | _       => "Only this exercise's forester can do that."
+  :see_class or :reuse | _     | _       => none
+  _                    | _     | :closed => "This exercise has closed, so it can't be changed."
+  :prepare             | _     | :open   => "This exercise is already open, so its plot and targets are fixed."
+  :lead                | _     | :draft  => "This exercise isn't open yet."
+  _                    | _     | _       => none
 }
 
 // A user's place in one exercise. Only this module can make one, so an export can't skip the check.

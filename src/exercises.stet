@@ -8,6 +8,7 @@ import ../share/target { Target }
 import ../share/tree { Tree }
 import ./access { Viewer }
 import ./account
+import ./roles
 import ./sample
 import ./state { Plan, State }
 
@@ -57,17 +58,27 @@ export mutation add_sample(_: Staff, edit db: State, edit tx: Tx) -> Text {
   add_draft(edit db, edit tx, sample.details, sample.targets, sample.trees())
 }
 
+// The new draft has the same trees and targets, and the forester's own plan, but no trainees.
+export mutation add_copy(user: User, edit db: State, edit tx: Tx, id: Text) -> Text {
+  forester = access.viewer(db, user, id, :reuse)
+  roles.check_at_least(tx.role, :forester)
+  (trees, plan) = (access.trees(db, forester), access.plan(db, forester, user.id))
+  state.Exercise { details, targets, .. } = forester.exercise
+  add_draft(edit db, edit tx, details, targets, trees, plan: plan)
+}
+
 fn add_draft(
   edit db: State,
   edit tx: Tx,
   details: Details,
   targets: [Target],
   trees: [Tree],
+  plan: Plan = Plan {},
 ) -> Text {
   id = tx.new_id()
   db.exercises.insert(id, state.Exercise { forester_id: tx.user_id, details, targets })
   for tree in trees { db.trees.insert((id, tree.number), tree) }
-  db.plans.insert((id, tx.user_id), Private(tx.user_id, Plan {}))
+  db.plans.insert((id, tx.user_id), Private(tx.user_id, plan))
   id
 }
 

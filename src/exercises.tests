@@ -2,8 +2,10 @@ import test_tabs { css }
 import server/scenarios { anonymous }
 import ./account { joined, signed_in }
 import ../share/oak_bank
-import ./classroom { forester }
+import ./classroom { cut, cut_by, forester, opened, refusal, trainee }
 import ./main { play }
+import ./stages
+import ./trees
 
 with scenarios
 
@@ -74,5 +76,27 @@ test "a forester loads the sample plot, which is ready to open" with test_tabs {
     tab.click("Class")
     expect tab.is_enabled("Open the exercise")
     expect joined("ann").send(Server.exercises.add_sample()) fails e and e.kind is :forbidden
+  })
+}
+
+test "a copy has the plot, the targets and the forester's plan, but not the class" with test_tabs {
+  play(() => {
+    fran = forester()
+    id = opened(fran)
+    ann = trainee("ann", fran, id)
+    cut(fran, id, [2, 3])
+    fran.send(Server.stages.close(id))
+    tab = fran.open_tab("/exercises/{id}/results")
+    tab.click("More")
+    tab.click("Copy for another class")
+    expect tab.is_enabled("Open the exercise")
+
+    [newest, original] = fran.send(Server.exercises.list()) else panic("there should be two")
+    expect newest.targets == oak_bank.targets() and newest.trainee_count == 0
+    expect fran.send(Server.trees.list(newest.id)) == oak_bank.stand()
+    expect cut_by(fran, newest.id) == [2, 3]
+    expect original.stage is :closed and ann.send(Server.exercises.list()).size == 1
+    expect refusal(ann, Server.exercises.add_copy(id))
+      == "Only this exercise's forester can do that."
   })
 }

@@ -5,6 +5,7 @@ import locale
 import router
 import widgets/dialog
 import widgets/menus
+import widgets/toasts
 import ../../src/exercises { Exercise }
 import ./details_forms { DetailsDialog }
 import ./layout { Shell }
@@ -19,7 +20,7 @@ pub view ExerciseLayout(id: Text, children: view()) at "/exercises/{id}" in Shel
       <h1>{@details.title}</h1>
       <p>"{byline(@exercise)} " <StageBadge exercise={@exercise}/></p>
     </hgroup>
-    if @exercise.stage is :draft { <ExerciseMenu exercise={@exercise}/> }
+    if @exercise.is_mine { <ExerciseMenu exercise={@exercise}/> }
   </header>
 
   // Until it closes, a trainee has only their own plan to go to.
@@ -76,6 +77,12 @@ view ExerciseMenu(exercise: Exercise) {
   live decision = calls.deciding_on(exercise)
   var is_editing = false
 
+  fn reuse() {
+    id = await Server.exercises.add_copy(exercise.id)
+    toasts.show("This is the copy. Open it when your next class is ready.")
+    router.push("/exercises/{id}/class")
+  }
+
   fn delete() {
     question = "Delete {exercise.details.title}?"
     detail = "Its trees, its targets and your marking go with it."
@@ -87,8 +94,11 @@ view ExerciseMenu(exercise: Exercise) {
 
   <menus.Menu class="icon" aria-label="More">
     view label() { <Icon name={icons.ellipsis}/> }
-    <menus.MenuItem on.click={@is_editing = true}>"Edit the details"</menus.MenuItem>
-    <menus.MenuItem on.click={await delete()}>"Delete this draft"</menus.MenuItem>
+    <menus.MenuItem on.click={await reuse()}>"Copy for another class"</menus.MenuItem>
+    if exercise.stage is :draft {
+      <menus.MenuItem on.click={@is_editing = true}>"Edit the details"</menus.MenuItem>
+      <menus.MenuItem on.click={await delete()}>"Delete this draft"</menus.MenuItem>
+    }
   </menus.Menu>
   if @is_editing {
     <DetailsDialog exercise={exercise} on.close={@is_editing = false}/>
