@@ -137,3 +137,12 @@ test "the map colors each tree by how far the class agreed" with test_tabs {
     expect tab.count(css("svg .level-all_kept")) == 58
   })
 }
+
+test "the counts can be downloaded" with test_tabs {
+  play(() => {
+    class = closed_class()
+    tab = class.fran.open_tab("/exercises/{class.id}/results")
+    tab.click("Download")
+    expect tab.downloads()[0].body.utf8_lossy().lines()[1] == "1,Oak,50.0,500.00,4,no,,,1,4,cut"
+  })
+}

@@ -1,11 +1,14 @@
 // How the class split over each tree, beside what the forester and the reader chose.
+import browser
 import fields
+import icons { Icon }
 import extra/data_table { Column, DataTable }
 import ../../share/division { Split }
 import ../../share/plot { Details }
 import ../../share/tree { Tree }
 import ../../src/plans { Plan }
 import ./figures
+import ./results_sheet
 import ./tree_table { ProtectedBadge, TreeCell, tree_columns }
 
 // `own` is none if the reader is the forester.
@@ -87,6 +90,16 @@ pub view SplitTable(splits: List<Split>, choices: Choices, plot: Details) {
   live table = data_table.table(@rows, row => "{row.tree.number}", @columns)
 
   <DataTable table={@table} label="Every tree">
+    view buttons() {
+      <button
+        on.click={Files.download(
+          File([results_sheet.write(splits, choices.forester.cut)], "results.csv")
+        )}
+      >
+        <Icon name={icons.download}/>
+        "Download"
+      </button>
+    }
     view cell(row, field) {
       match field {
         "cut" => <SplitBar cut={row.cut} kept={row.kept}/>

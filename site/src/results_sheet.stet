@@ -1,0 +1,37 @@
+// The class's counts as a CSV file. Its first columns are those that an import reads.
+import csv
+import ../../share/division { Split }
+import ../../share/tree { Distance }
+
+const headings: List<Text> = [
+  "number", "species", "diameter", "value", "wildlife", "protected", "east", "north",
+  "class cut", "class kept", "forester",
+]
+
+pub fn write(splits: [Split], cut_by_forester: Set<Int>) -> Text {
+  var sheet = csv.Writer.for_people(',', [:general, :words])
+  sheet.write_row(headings)
+  for split in splits.sorted_by(it => it.tree.number) {
+    tree = split.tree
+    sheet.write_row([
+      "{tree.number}",
+      tree.species,
+      "{tree.diameter}",
+      "{tree.timber_value}",
+      "{tree.wildlife}",
+      if tree.is_protected { "yes" } else { "no" },
+      distance_cell(tree.east),
+      distance_cell(tree.north),
+      "{split.cut}",
+      "{split.kept}",
+      if cut_by_forester.has(tree.number) { "cut" } else { "kept" },
+    ])
+  }
+
+  // Without this mark, Excel misreads accents.
+  "\u{feff}{sheet.take_text()}"
+}
+
+fn distance_cell(distance: Distance?) -> Text {
+  if distance is some(known) { "{known}" } else { "" }
+}
