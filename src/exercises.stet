@@ -42,8 +42,19 @@ fn shown(db: State, viewer: Viewer) -> Exercise {
   }
 }
 
-export query list(user: User, db: State) -> List<Exercise> {
-  access.exercise_ids(db, user).map(id => shown(db, access.viewer(db, user, id, :see)))
+pub data Listed { exercise: Exercise, first_trees: List<Tree> }
+
+// That's enough for a small picture of the plot.
+const trees_listed = 30
+
+export query list(user: User, db: State) -> List<Listed> {
+  access.exercise_ids(db, user).map(id => {
+    viewer = access.viewer(db, user, id, :see)
+    Listed {
+      exercise: shown(db, viewer),
+      first_trees: access.trees(db, viewer, limit: trees_listed),
+    }
+  })
 }
 
 export query one(user: User, db: State, id: Text) -> Exercise {

@@ -91,7 +91,8 @@ test "a copy has the plot, the targets and the forester's plan, but not the clas
     tab.click("Copy for another class")
     expect tab.is_enabled("Open the exercise")
 
-    [newest, original] = fran.send(Server.exercises.list()) else panic("there should be two")
+    [newest, original] =
+      fran.send(Server.exercises.list()).map(it => it.exercise) else panic("there should be two")
     expect newest.targets == oak_bank.targets() and newest.trainee_count == 0
     expect fran.send(Server.trees.list(newest.id)) == oak_bank.stand()
     expect cut_by(fran, newest.id) == [2, 3]

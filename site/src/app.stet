@@ -11,8 +11,8 @@ import ./plan_screens
 import ./plot_screen
 import ./reset_screens
 import ./results_screen
-import ./sign_in { SignInForm }
 import ./targets_screen
+import ./welcome { Welcome }
 
 // The page's settings, which an ordinary app leaves as they are.
 const config = site.Config {}
@@ -22,7 +22,7 @@ const config = site.Config {}
 view ErrorPage(error: CallError) at else in Layout {
   // If a session has just ended, the layout is already offering a sign-in.
   if error.kind is :signed_out and not Server.session_ended {
-    <main class="flow"><SignInForm/></main>
+    <Welcome/>
   } else {
     <div class="empty">
       <h1>{error.message}</h1>

@@ -15,6 +15,6 @@
 /* The link covers its whole card. */
 .caption a::after { content: ""; position: absolute; inset: 0 }
 
-.join { display: flex; flex-flow: row wrap; align-items: center; justify-content: space-between; background: var(--muted) }
+.join { max-width: none; margin-block: 1.5rem; display: flex; flex-flow: row wrap; align-items: center; justify-content: space-between; background: var(--muted) }
 .entry { display: flex; align-items: start; gap: 0.5rem; max-width: 18rem }
 .entry input { font-family: ui-monospace, monospace; text-transform: uppercase }

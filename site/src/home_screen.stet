@@ -2,12 +2,14 @@
 import icons { Icon }
 import router
 import ../../share/stage { Stage }
+import ../../share/tree { Tree }
 import ../../src/account
 import ../../src/exercises { Exercise }
 import ../../src/stages
 import ./details_forms { NewExerciseDialog }
 import ./exercise_layout { StageBadge, byline }
 import ./layout { Field, Shell }
+import ./woodland { Woodland }
 
 view HomeScreen() at "/" in Shell {
   live mine = await Server.exercises.list()
@@ -32,10 +34,18 @@ view HomeScreen() at "/" in Shell {
   </header>
   if not @is_forester { <JoinForm is_primary={true}/> }
   if @mine.is_empty() {
-    <p class="empty">"You have no exercises yet."</p>
+    <p class="empty">
+      if @is_forester {
+        "Start an exercise with a plot that you've measured, or try the sample first."
+      } else {
+        "The exercises that you join will be listed here."
+      }
+    </p>
   } else {
     <ul class="exercises">
-      for exercise in @mine { <ExerciseCard exercise={exercise}/> }
+      for listed in @mine key listed.exercise.id {
+        <ExerciseCard exercise={listed.exercise} stand={listed.first_trees}/>
+      }
     </ul>
   }
   if @is_forester { <JoinForm is_primary={false}/> }
@@ -70,8 +80,9 @@ view JoinForm(is_primary: Bool) {
   </form>
 }
 
-view ExerciseCard(exercise: Exercise) {
+view ExerciseCard(exercise: Exercise, stand: List<Tree>) {
   <li class="card">
+    <div aria-hidden="true"><Woodland stand={stand}/></div>
     <div class="caption">
       <h2>
         <a href="/exercises/{exercise.id}/{first_section(exercise.stage, exercise.is_mine)}">
