@@ -33,7 +33,7 @@
 - An import adds all of its trees or none, and never replaces a tree.
 - A plan passes if it meets every target. A target's limits are included, and are compared exactly, with no rounding.
 - An exercise has up to 20 targets, and one on each subject. Each species and each large-tree diameter is a subject of its own.
-- An exercise needs a tree and a target before it opens. Only a draft can be deleted.
+- An exercise needs a tree and a target before it opens, and no target may ask for more than the plot has, or need a protected tree to be cut. Only a draft can be deleted.
 - A forester who is demoted still runs the exercises that they started. Nobody else can close them, so do that before disabling the account.
 - A percentage is shown to one decimal. It's rounded down, or up if it's over a target's upper limit, so that a near miss never looks like a hit.
 - In the chart of sizes, a tree on the boundary between two classes is in the larger.

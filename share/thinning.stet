@@ -1,7 +1,7 @@
 // What a plan does to a plot, and how it's judged. The page and the server both use this, so a
 // trainee's screen agrees with their forester's.
 import ./plot { Hundredths }
-import ./target { Target }
+import ./target { Span, Target }
 import ./tree { Diameter, Tree }
 
 pub data Thinning { cut: List<Tree>, kept: List<Tree> }
@@ -86,4 +86,16 @@ pub fn verdict(stand: [Tree], ticked: Set<Int>, targets: [Target]) -> Verdict {
   thinning = Thinning(stand, ticked)
   if thinning.cut.any(tree => tree.is_protected) { return :cuts_protected }
   if targets.all(target => thinning.meets(target)) { :meets_targets } else { :misses_targets }
+}
+
+// This is false if the plot hasn't enough of what the target asks for. If it's true, the target may
+// still be too narrow to hit, or clash with another.
+pub fn is_within_reach(stand: [Tree], target: Target) -> Bool {
+  unprotected = stand.filter(tree => not tree.is_protected)
+  heaviest = Thinning(stand, Set.of(unprotected.map(tree => Int(tree.number))))
+  match target {
+    :cut_basal_area(span) => heaviest.meets(:cut_basal_area(Span { ..span, most: 100 }))
+    :earn(_) => heaviest.meets(target)
+    else => Thinning(stand, Set()).meets(target)
+  }
 }

@@ -1,5 +1,5 @@
 import ./oak_bank
-import ./target { LargeTrees, Span, SpeciesTrees }
+import ./target { LargeTrees, SpeciesTrees }
 
 fn cutting(numbers: [Int]) -> Thinning { Thinning(oak_bank.stand(), Set.of(numbers)) }
 
@@ -49,4 +49,12 @@ test "cutting a protected tree fails a plan that meets every target" {
 
 test "nothing is lost from a plot that had no wildlife worth" {
   expect Thinning([oak_bank.measured(1, "Ash", 20, 0, 0)], Set.of([1])).meets(:keep_wildlife(100))
+}
+
+test "a target is out of reach if it needs protected trees, or trees that aren't there" {
+  stand = oak_bank.stand()
+  expect is_within_reach(stand, :earn(850)) and not is_within_reach(stand, :earn(850.01))
+  expect is_within_reach(stand, :cut_basal_area(Span { least: 51, most: 60 }))
+  expect not is_within_reach(stand, :cut_basal_area(Span { least: 52, most: 60 }))
+  expect not is_within_reach(stand, :keep_species(SpeciesTrees { count: 1, species: "Ash" }))
 }

@@ -2,6 +2,7 @@
 import calls
 import server/backend { After, Tx, User }
 import server/private_rows { Private }
+import ../share/thinning { is_within_reach }
 import ./access
 import ./class_code
 import ./state { Exercise, Plan, State }
@@ -15,9 +16,14 @@ data Opening { id: Text, code: Text }
 
 Opening is backend.Change {
   fn save(self, user: User, edit db: State, edit _tx: Tx) {
-    exercise = access.viewer(db, user, @id, :prepare).exercise
-    if db.trees.count_under(@id) == 0 { fail calls.invalid("Add the plot's trees first.") }
+    forester = access.viewer(db, user, @id, :prepare)
+    (exercise, stand) = (forester.exercise, access.trees(db, forester))
+    if stand.is_empty() { fail calls.invalid("Add the plot's trees first.") }
     if exercise.targets.is_empty() { fail calls.invalid("Set at least one target first.") }
+    if not exercise.targets.all(target => is_within_reach(stand, target)) {
+      fail calls.invalid("One of the targets is out of any plan's reach. Change it first.")
+    }
+
     db.exercises.put(@id, Exercise { ..exercise, stage: :open, code: @code })
   }
 }

@@ -11,13 +11,15 @@ import ./targets
 
 with scenarios
 
-test "an exercise can't open without trees and a target" {
+test "an exercise can't open without trees and a target that's within reach" {
   play(() => {
     fran = forester()
     id = fran.send(Server.exercises.add(oak_bank.details()))
     expect refusal(fran, Server.stages.open(id)) == "Add the plot's trees first."
     fran.send(Server.trees.add_all(id, oak_bank.stand()))
     expect refusal(fran, Server.stages.open(id)) == "Set at least one target first."
+    fran.send(Server.targets.set(id, :earn(900)))
+    expect refusal(fran, Server.stages.open(id)).starts_with("One of the targets is out of")
     expect refusal(fran, Server.stages.close(id)) == "This exercise isn't open yet."
   })
 }

@@ -87,3 +87,13 @@ test "a target that has changed isn't removed, and an exercise has 20 at most" {
       and e.message == "An exercise can have up to 20 targets."
   })
 }
+
+test "a target that no plan can meet is pointed out" with test_tabs {
+  play(() => {
+    fran = forester()
+    tab = fran.open_tab("/exercises/{drafted(fran)}/targets")
+    set_by_form(tab, "Income from the harvest", [("Least income (USD)", "900")])
+    expect tab.texts(css("li", showing: "No plan"))
+      == ["Harvest at least $900 of timber No plan can meet this in this plot."]
+  })
+}

@@ -9,6 +9,7 @@ import ./target_words { describe }
 
 pub view VerdictBadge(verdict: Verdict, met: Int, target_count: Int) {
   match verdict {
+    :meets_targets if target_count == 0 => <div class="badge">"No targets yet"</div>
     :meets_targets => <div class="badge success">"Meets every target"</div>
     :cuts_protected => <div class="badge danger">"Fails: cuts a protected tree"</div>
     :misses_targets => {

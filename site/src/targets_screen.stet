@@ -3,6 +3,8 @@ import calls
 import icons { Icon }
 import ../../share/plot { Details }
 import ../../share/target { Target }
+import ../../share/thinning { is_within_reach }
+import ../../share/tree { Tree }
 import ../../src/exercises
 import ../../src/targets
 import ../../src/trees
@@ -28,7 +30,13 @@ view TargetsScreen(id: Text) at "/exercises/{id}/targets" in ExerciseLayout {
           </div>
         </li>
         for target in @exercise.targets key target.subject() {
-          <TargetRow id={id} target={target} plot={@exercise.details} is_draft={@is_draft}/>
+          <TargetRow
+            id={id}
+            target={target}
+            stand={@stand}
+            plot={@exercise.details}
+            is_draft={@is_draft}
+          />
         }
       </ul>
       if @exercise.targets.is_empty() { <p class="empty">"There are no targets yet."</p> }
@@ -39,13 +47,18 @@ view TargetsScreen(id: Text) at "/exercises/{id}/targets" in ExerciseLayout {
   </div>
 }
 
-view TargetRow(id: Text, target: Target, plot: Details, is_draft: Bool) {
+view TargetRow(id: Text, target: Target, stand: List<Tree>, plot: Details, is_draft: Bool) {
   live decision = calls.deciding_on(target)
   live sentence = describe(target, plot)
 
   <li>
     <Icon name={icons.target}/>
-    <div>{@sentence}</div>
+    <div>
+      {@sentence}
+      if not is_within_reach(stand, target) {
+        <small class="danger">"No plan can meet this in this plot."</small>
+      }
+    </div>
     if is_draft {
       <button
         class="icon ghost small"
