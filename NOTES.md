@@ -42,3 +42,4 @@
 - Saying that a plan is finished doesn't lock it. Removing a trainee deletes their plan and changes the class's code.
 - On the class's map, a tree is shown as divided if at least a third of the plans are on each side.
 - A copy of an exercise starts with its forester's plan, so a trainee from the earlier class has already seen that, unless the forester changes it.
+- With no signal, an open page still takes ticks, and keeps them on the device. It then asks the person to save them, and they only count if that's done before closing. Notes need a signal.

@@ -7,25 +7,24 @@ import ../../src/trees
 import ./exercise_layout { ExerciseLayout }
 import ./note_dialog { NoteDialog }
 import ./plan_view { PlanView }
+import ./ticking { UnsavedTicks }
 
 view OwnPlanScreen(id: Text) at "/exercises/{id}/plan" in ExerciseLayout {
   live exercise = await Server.exercises.one(id)
   live stand = await Server.trees.list(id)
   live saved = await Server.plans.mine(id)
+  live plan = ticking.with_unsaved(@saved, @exercise)
   var noted: TreeNumber? = none
-
-  // A tick shows at once, and goes back if it can't be saved.
-  live unsaved = Server.plans.set_cut.pending.filter(call => call.args.id == id)
-  live plan = with_ticks(@saved, @unsaved.map(call => (Int(call.args.number), call.args.is_cut)))
 
   <PlanView
     exercise={@exercise}
     stand={@stand}
     plan={@plan}
     is_locked={@exercise.stage is :closed}
-    on.tick={Server.plans.set_cut(id, value.number, value.is_cut)}
+    on.tick={ticking.set_cut(id, value.number, value.is_cut)}
     on.note={@noted = value}
   >
+    <UnsavedTicks exercise={@exercise} saved={@saved}/>
     <p class="brief">{@exercise.details.brief}</p>
     <p class="muted">{advice(@exercise.stage, @exercise.is_mine)}</p>
     if @exercise.stage is :open and not @exercise.is_mine {
@@ -67,14 +66,6 @@ view Finishing(id: Text, is_finished: Bool) {
       if is_finished { <span class="status success">"Marked as finished"</span> }
     </span>
   </div>
-}
-
-fn with_ticks(take plan: Plan, ticks: [(Int, Bool)]) -> Plan {
-  for (number, is_cut) in ticks {
-    if is_cut { plan.cut.add(number) } else { plan.cut.swap_remove(number) }
-  }
-
-  plan
 }
 
 table advice(stage: Stage, is_forester: Bool) -> Str {

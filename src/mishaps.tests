@@ -1,0 +1,154 @@
+// What goes wrong on a day in the woods: a bad signal, people acting at once, and a server that
+// crashes.
+import tasks
+import test_tabs { css }
+import server/scenarios { TestClient, kill, start, wait }
+import ./account { joined }
+import ./classroom { code_of, cut, cut_by, forester, opened, refusal, trainee }
+import ./main { play }
+import ./plans
+import ./results
+import ./stages
+
+with scenarios
+
+const too_late = "This exercise has closed, so your plan can't be changed."
+
+// Returns Fran, her trainee Ann, and the id of their exercise.
+fn class_of_one() -> (TestClient, TestClient, Text) {
+  fran = forester()
+  id = opened(fran)
+  ann = trainee("ann", fran, id)
+  (fran, ann, id)
+}
+
+test "the last tick on a tree stands, whatever the network does to an earlier one" with test_tabs {
+  play(() => {
+    (_, ann, id) = class_of_one()
+    tab = ann.open_tab("/exercises/{id}/plan")
+    tab.set_network(each(:lost_request(1), :lost_reply(1), :late_request(5s), :repeat(5s)))
+    for number in [1, 1, 2] { tab.click("Cut tree {number}") }
+    wait(45s)
+    expect cut_by(ann, id) == [2] and tab.texts(css(".tile.cut .tag")) == ["2"]
+    expect tab.count(css(".unsaved")) == 0
+  })
+}
+
+test "ticks made with no signal outlast a reload, and are saved when there is one" with test_tabs {
+  play(() => {
+    (_, ann, id) = class_of_one()
+    cut(ann, id, [1])
+    tab = ann.open_tab("/exercises/{id}/plan")
+    tab.set_network(:offline)
+    for number in [1, 2, 3, 4, 4] { tab.click("Cut tree {number}") }
+    wait(2m)
+    expect tab.is_visible("Meets every target") and cut_by(ann, id) == [1]
+
+    tab.set_network(:ok)
+    wait(30s)
+    tab.reload()
+    expect tab.is_visible("3 changes couldn't be saved. Try again when you have a signal.")
+    tab.click("Save now")
+    expect cut_by(ann, id) == [2, 3] and tab.count(css(".unsaved")) == 0
+  })
+}
+
+test "a trainee who had no signal at closing is shown the plan that counted" with test_tabs {
+  play(() => {
+    (fran, ann, id) = class_of_one()
+    tab = ann.open_tab("/exercises/{id}/plan")
+    tab.set_network(:offline)
+    tab.click("Cut tree 1")
+    wait(2m)
+    fran.send(Server.stages.close(id))
+    tab.set_network(:ok)
+    wait(1m)
+    expect not tab.is_checked("Cut tree 1")
+    expect tab.is_visible(
+      "This plan leaves out 1 change that didn't reach the server before closing."
+    )
+  })
+}
+
+test "a tick that closing overtakes is refused, and goes back" with test_tabs {
+  play(() => {
+    (fran, ann, id) = class_of_one()
+    tab = ann.open_tab("/exercises/{id}/plan")
+    tab.set_network(:late_request(1s))
+    tab.click("Cut tree 1")
+    fran.send(Server.stages.close(id))
+    wait(3s)
+    expect tab.has_text(css("body"), too_late) and not tab.is_checked("Cut tree 1")
+  })
+}
+
+test "when ticks race with closing, the results count just those that were accepted" {
+  play(() => {
+    (fran, ann, id) = class_of_one()
+    class = [ann, trainee("bo", fran, id), trainee("cy", fran, id)]
+    replies = simulate(only: [], () => tasks.map_index(4, i => {
+      if i == 3 {
+        fran.post_call(Server.stages.close(id))
+      } else {
+        class[i].post_call(Server.plans.set_cut(id, 1, true))
+      }
+    }))
+
+    accepted = replies[..3].count(reply => reply.status() == 200)
+    expect fran.send(Server.results.of_class(id)).splits.sum(split => split.cut) == accepted
+  })
+}
+
+test "ticks from several devices at once are all saved" {
+  play(() => {
+    (_, ann, id) = class_of_one()
+    _ = simulate(
+      only: [],
+      () => tasks.map_index(4, i => ann.post_call(Server.plans.set_cut(id, i + 1, true))),
+    )
+    expect cut_by(ann, id) == [1, 2, 3, 4]
+  })
+}
+
+test "of a trainee joining and the forester going back to a draft, just one succeeds" {
+  play(() => {
+    (fran, ann) = (forester(), joined("ann"))
+    id = opened(fran)
+    code = code_of(fran, id)
+    replies = simulate(only: [], () => tasks.map_index(2, i => {
+      if i == 0 {
+        ann.post_call(Server.stages.join(code))
+      } else {
+        fran.post_call(Server.stages.return_to_draft(id))
+      }
+    }))
+
+    expect replies.map(reply => reply.status()).sorted() == [200, 400]
+  })
+}
+
+test "an exercise stays open for weeks, and stays closed after a restart" {
+  play(() => {
+    (fran, ann, id) = class_of_one()
+    cut(ann, id, [2])
+    wait(21 * 24h)
+    cut(ann, id, [3])
+    fran.send(Server.stages.close(id))
+    kill()
+    start([])
+    expect cut_by(ann, id) == [2, 3]
+    expect refusal(ann, Server.plans.set_cut(id, 1, true)) == too_late
+  })
+}
+
+test "if the server crashes while closing, nobody can both see the results and revise" {
+  play(() => {
+    (fran, ann, id) = class_of_one()
+    is_confirmed = simulate(() => not (fran.send(Server.stages.close(id)) fails _))
+    sees_results = ann.post_call(Server.results.of_class(id)).status() == 200
+    if is_confirmed { expect sees_results }
+    if sees_results {
+      expect refusal(ann, Server.plans.set_cut(id, 1, true)) == too_late
+    }
+  })
+}
