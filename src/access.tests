@@ -1,4 +1,5 @@
 import server/access_test { Customer }
+import server/request_search
 import server/scenarios { TestClient, anonymous }
 import server/two_worlds
 import ./account { joined, signed_in }
@@ -12,6 +13,9 @@ import ./exercises
 import ./trees
 import ./targets
 import ./stages
+import ./results
+import ./roster
+import ./plans
 
 // This fails if one class can see or change what's another's, or anyone can use what's above their
 // role. It finds each export by itself. What the app is meant to share is listed here.
@@ -26,9 +30,9 @@ test "each route keeps classes apart" with scenarios {
 }
 
 // The test above lets a `:shared` route send anything. This one plays a scene twice, changing only
-// a secret, and fails if any route then sends an outsider something different. Copy it for each
-// thing that your app hides, such as a private title or a bid.
-test "only staff can tell what a member's email address is" with scenarios {
+// a secret, and fails if any route then sends an outsider something different. secrets.tests
+// does the same for plans.
+test "only foresters can tell what someone's email address is" with scenarios {
   set_time_limit(5m)
   two_worlds.run(play, worlds => {
     (admin, (bo, _)) = (signed_in("admin"), invited("bo"))
@@ -39,6 +43,11 @@ test "only staff can tell what a member's email address is" with scenarios {
       () => admin.post_call(Server.people.invite("Ann", "amy@example.com", :trainee)),
     )
   })
+}
+
+test "no request breaks a rule or causes a panic" (seed: request_search.Seed) with scenarios {
+  set_time_limit(10m)
+  request_search.run(play, seed, set_up_class)
 }
 
 // List what a lower role may use after `except`, so that a route that's added later is refused too.
@@ -60,13 +69,20 @@ fn set_up_class(name: Str) -> Customer {
   (signed_out, admin) = (joined("old-{name}"), signed_in("admin"))
   expect signed_out.post("/_calls/sign_out", "").status() == 204
   (leaver, leaver_id) = invited("left-{name}", :forester)
-  (_, waiting, running) =
-    (named_draft(teacher, name), named_draft(teacher, name), named_draft(teacher, name))
-  for id in [waiting, copy running] { teacher.send(Server.stages.open(id)) }
-  for member in [copy trainee, copy leaver] {
-    _ = member.send(Server.stages.join(code_of(teacher, running)))
+  for is_over in [true, false] {
+    id = named_draft(teacher, name)
+    teacher.send(Server.stages.open(id))
+    take_part(trainee, code_of(teacher, id), name)
+    _ = leaver.send(Server.stages.join(code_of(teacher, id)))
+    if is_over {
+      teacher.send(Server.stages.close(id))
+      _ = trainee.send(Server.results.of_class(id))
+      _ = teacher.send(Server.roster.list(id))
+    }
   }
 
+  teacher.send(Server.stages.open(named_draft(teacher, name)))
+  _ = named_draft(teacher, name)
   Customer {
     people: [copy teacher, copy trainee],
     staff: [copy admin],
@@ -86,6 +102,13 @@ fn named_draft(teacher: TestClient, name: Str) -> Text {
   oak = oak_bank.measured(1, "{name} oak", 50, 500, 4)
   teacher.send(Server.trees.add_all(id, [copy oak, Tree { ..oak, number: 2 }]))
   _ = teacher.send(Server.trees.update(id, 1, calls.Edit.of(oak, oak)))
+  teacher.send(Server.trees.delete(id, calls.Seen.of(Tree { ..oak, number: 2 })))
   teacher.send(Server.targets.set(id, :earn(300)))
   id
+}
+
+fn take_part(member: TestClient, code: Str, name: Str) {
+  id = member.send(Server.stages.join(code))
+  member.send(Server.plans.set_cut(id, 1, true))
+  _ = member.send(Server.plans.set_note(id, 1, calls.Edit.of("", "{name} note")))
 }

@@ -1,0 +1,59 @@
+// Each of these plays a scene twice, changing only someone's choices. The outsiders then call every
+// route, and the test fails if they're sent anything different.
+import calls { Edit, Seen }
+import server/scenarios { TestClient, anonymous }
+import server/two_worlds
+import ./classroom { code_of, cut, forester, opened, refusal, trainee }
+import ./exercises
+import ./main { play }
+import ./plans
+import ./stages
+
+with scenarios
+
+// two_worlds can't make up arguments for these by itself.
+fn try_other_calls(outsider: TestClient, id: Str, code: Str) {
+  _ = outsider.send(Server.stages.join(code))
+  _ = refusal(outsider, Server.exercises.delete(Seen.of(outsider.send(Server.exercises.one(id)))))
+}
+
+test "before closing, a trainee can't tell whether the forester or a classmate has marked a tree" {
+  set_time_limit(5m)
+  is_forester = each(true, false)
+  two_worlds.run(play, worlds => {
+    fran = forester()
+    id = opened(fran)
+    (ann, bo) = (trainee("ann", fran, id), trainee("bo", fran, id))
+    author = if is_forester { copy fran } else { bo }
+    _ = worlds.secretly(owner: author, outsiders: [copy ann, anonymous()], () => {
+      cut(author, id, [2, 7])
+      _ = author.send(Server.plans.set_note(id, 2, Edit.of("", "Forked")))
+      author.post_call(Server.plans.set_finished(id, true))
+    })
+
+    try_other_calls(ann, id, code_of(fran, id))
+  })
+}
+
+test "after closing, a trainee can't tell which classmate made which plan" {
+  set_time_limit(5m)
+  two_worlds.run(play, worlds => {
+    fran = forester()
+    id = opened(fran)
+    (ann, bo, cy) = (trainee("ann", fran, id), trainee("bo", fran, id), trainee("cy", fran, id))
+    _ = worlds.secretly_either(
+      owner: fran,
+      outsiders: [copy ann],
+      () => {
+        cut(bo, id, [1])
+        cy.post_call(Server.plans.set_cut(id, 7, true))
+      },
+      () => {
+        cut(cy, id, [1])
+        bo.post_call(Server.plans.set_cut(id, 7, true))
+      },
+    )
+    fran.send(Server.stages.close(id))
+    try_other_calls(ann, id, code_of(fran, id))
+  })
+}
