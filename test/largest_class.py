@@ -1,0 +1,119 @@
+#!/usr/bin/env python3
+"""Has a class mark the largest plot, all at once, on the built server, and checks the results."""
+import json
+import os
+import random
+import re
+import subprocess
+import tempfile
+import time
+import urllib.request
+import uuid
+from concurrent.futures import ThreadPoolExecutor
+from pathlib import Path
+
+TREES, TARGETS, TRAINEES, TICKS = 1000, 20, 30, 150
+PASSWORD = "a-long-password-for-tests"
+
+
+def wait_for(log, pattern):
+    for _ in range(600):
+        if found := re.search(pattern, log.read_text()):
+            return found[1]
+        time.sleep(0.05)
+    raise SystemExit(f"The server never logged {pattern}:\n{log.read_text()}")
+
+
+class User:
+    def __init__(self, port):
+        self.site = f"http://127.0.0.1:{port}"
+        self.cookie = ""
+
+    def call(self, export, **arguments):
+        headers = {
+            "Content-Type": "application/json",
+            "Cookie": self.cookie,
+            "Idempotency-Key": str(uuid.uuid4()),
+            "Origin": self.site,
+        }
+        body = json.dumps(arguments).encode()
+        request = urllib.request.Request(f"{self.site}/_calls/{export}", body, headers)
+        try:
+            with urllib.request.urlopen(request, timeout=60) as reply:
+                if cookies := reply.headers.get_all("Set-Cookie"):
+                    self.cookie = "; ".join(cookie.split(";")[0] for cookie in cookies)
+                return json.loads(reply.read() or "null")
+        except urllib.error.HTTPError as error:
+            raise SystemExit(f"{export} got {error.code}: {error.read().decode()}")
+
+
+def sign_up(port, log, name):
+    user = User(port)
+    details = {"name": name, "email": f"{name}@example.com", "password": PASSWORD}
+    user.call("account/join", **details)
+    code = wait_for(log, rf"{name}@example\.com.*\n.* mail: +([\w-]+)\n")
+    user.call("account/join", **details, code=code)
+    return user
+
+
+def open_largest_plot(forester):
+    details = {"title": "Large", "brief": "", "area": 2, "units": "metric", "currency": "usd"}
+    exercise = forester.call("exercises/add", details=details)
+    trees = [
+        {"number": n, "species": f"Species {n % TARGETS}", "diameter": 999,
+         "timber_value": 1_000_000, "wildlife": 100, "is_protected": n == 1}
+        for n in range(1, TREES + 1)
+    ]
+    forester.call("trees/add_all", id=exercise, trees=trees)
+    for n in range(TARGETS):
+        target = {"keep_species": {"count": 1, "species": f"Species {n}"}}
+        forester.call("targets/set", id=exercise, target=target)
+    forester.call("stages/open", id=exercise)
+    return exercise
+
+
+def run_class(port, log):
+    forester = User(port)
+    forester.call("account/sign_in", email="admin@example.com", password=PASSWORD)
+    exercise = open_largest_plot(forester)
+    code = forester.call("exercises/one", id=exercise)["code"]
+    trainees = [sign_up(port, log, f"trainee{n}") for n in range(TRAINEES)]
+    plans = [set(random.Random(n).sample(range(1, TREES + 1), TICKS)) for n in range(TRAINEES)]
+
+    def mark(trainee, plan):
+        trainee.call("stages/join", code=code)
+        for number in plan:
+            trainee.call("plans/set_cut", id=exercise, number=number, is_cut=True)
+
+    with ThreadPoolExecutor(TRAINEES) as pool:
+        list(pool.map(mark, trainees, plans))
+    forester.call("stages/close", id=exercise)
+
+    started = time.monotonic()
+    splits = trainees[0].call("results/of_class", id=exercise)["splits"]
+    roster = forester.call("roster/list", id=exercise)
+    print(f"The results and the roster took {time.monotonic() - started:.3f} s.")
+
+    counts = [(n, sum(n in plan for plan in plans)) for n in range(1, TREES + 1)]
+    counts.sort(key=lambda count: abs(2 * count[1] - TRAINEES))
+    assert [(split["tree"]["number"], split["cut"]) for split in splits] == counts
+    failed = {row["name"] for row in roster if row["verdict"] == "cuts_protected"}
+    assert failed == {f"trainee{n}" for n, plan in enumerate(plans) if 1 in plan}
+
+
+def main():
+    with tempfile.TemporaryDirectory() as folder:
+        log = Path(folder, "log")
+        settings = {"SMTP": "log", "DATA": f"{folder}/data",
+                    "ADMIN_EMAIL": "admin@example.com", "ADMIN_PASSWORD": PASSWORD}
+        with log.open("w") as output:
+            server = subprocess.Popen(
+                os.environ["PROGRAM"], env=os.environ | settings, stdout=output, stderr=output)
+        try:
+            run_class(wait_for(log, r"ready (\d+)"), log)
+        finally:
+            server.terminate()
+            server.wait()
+
+
+main()
