@@ -24,21 +24,42 @@
 .sign-in-again > .row { order: -1 }
 .sign-in-again::backdrop { background: var(--background) }
 fieldset[name=code] { display: contents }
+
 .brief { max-width: 46rem; white-space: pre-line; overflow-wrap: anywhere }
-.note { font-style: italic; white-space: pre-line; overflow-wrap: anywhere }
 .brief:empty { display: none }
+.note { font-style: italic; white-space: pre-line; overflow-wrap: anywhere }
 
 .tree-number { font-weight: 700; font-variant-numeric: tabular-nums }
 
 /* A tree's number, like the disc that's nailed to its trunk. */
-.tag { display: grid; flex: none; place-items: center; width: 2.5rem; height: 2.5rem; border-radius: 50%; background: var(--secondary); font-size: 1rem }
+.tag {
+  display: grid;
+  flex: none;
+  place-items: center;
+  width: 2.5rem;
+  height: 2.5rem;
+  border-radius: 50%;
+  background: var(--secondary);
+  font-size: 1rem;
+}
 
 .badge.protected { margin-inline: 0; background: var(--protected-soft); color: var(--protected) }
 
 dialog.roomy { width: 40rem }
-textarea.tally { height: 11rem; field-sizing: fixed; font: 0.85rem/1.5 ui-monospace, monospace; white-space: pre }
 
-.with-sidebar { display: grid; grid-template-columns: minmax(0, 1fr); gap: 2rem; align-items: start }
+textarea.tally {
+  height: 11rem;
+  field-sizing: fixed;
+  font: 0.85rem/1.5 ui-monospace, monospace;
+  white-space: pre;
+}
+
+.with-sidebar {
+  display: grid;
+  grid-template-columns: minmax(0, 1fr);
+  gap: 2rem;
+  align-items: start;
+}
 
 @media (min-width: 60rem) {
   .with-sidebar { grid-template-columns: minmax(0, 1fr) 22rem }
@@ -70,3 +91,8 @@ textarea.tally { height: 11rem; field-sizing: fixed; font: 0.85rem/1.5 ui-monosp
 
 /* This keeps a focused control clear of the bar at the foot of a phone's screen. */
 html { scroll-padding-bottom: 6rem }
+
+/* A notice goes above that bar, and not over it. */
+@media (max-width: 60rem) {
+  :root:has(.outcome-bar) #notices { translate: 0 -4.5rem }
+}

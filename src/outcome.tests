@@ -124,3 +124,19 @@ test "a tree is ticked on the map, if the plot has positions" {
     expect tab.texts(css("svg .cut")) == ["5", "6"] and cut_by(gus, id) == [5, 6]
   })
 }
+
+test "dragging a zoomed map doesn't tick the tree that it was held by" {
+  play(() => {
+    gus = forester("gus")
+    id = gus.send(Server.exercises.add_sample())
+    tab = gus.open_tab("/exercises/{id}/plan")
+    tab.click("Map")
+    tab.click("Zoom in")
+    wait(1s)
+    tab.drag("Cut tree 39", "Cut tree 37")
+    wait(1s)
+    expect cut_by(gus, id).is_empty()
+  })
+}
+
+test "a trainee's screen survives random clicks" { play(() => marking().run_random_steps(60)) }

@@ -9,4 +9,7 @@
   background: var(--selected);
 }
 
-.code { font: 700 clamp(1.75rem, 6vw, 2.75rem) / 1.2 ui-monospace, monospace; letter-spacing: 0.06em }
+.code {
+  font: 700 clamp(1.75rem, 6vw, 2.75rem) / 1.2 ui-monospace, monospace;
+  letter-spacing: 0.06em;
+}

@@ -14,6 +14,13 @@
 .was-cut { color: var(--cut) }
 .was-kept { color: var(--primary-text) }
 
-.split-bar { display: grid; grid-template-columns: 2.9em minmax(2rem, 1fr) 3.5em; align-items: center; gap: 0.375rem; white-space: nowrap }
+.split-bar {
+  display: grid;
+  grid-template-columns: 2.9em minmax(2rem, 1fr) 3.5em;
+  align-items: center;
+  gap: 0.375rem;
+  white-space: nowrap;
+}
+
 .track { overflow: hidden; height: 0.625rem; border-radius: 1rem; background: var(--chart-1) }
 .track > div { height: 100%; background: var(--cut); box-shadow: 2px 0 var(--card) }

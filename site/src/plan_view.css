@@ -18,8 +18,22 @@
 }
 
 @media (min-width: 60rem) {
-  .plan { display: grid; grid-template-columns: minmax(0, 5fr) minmax(0, 7fr); gap: 2rem; align-items: start }
-  .outcome { position: sticky; top: 4rem; display: grid; gap: 1.125rem; max-height: calc(100dvh - 5rem); overflow-y: auto }
+  .plan {
+    display: grid;
+    grid-template-columns: minmax(0, 5fr) minmax(0, 7fr);
+    gap: 2rem;
+    align-items: start;
+  }
+
+  .outcome {
+    position: sticky;
+    top: 4rem;
+    display: grid;
+    gap: 1.125rem;
+    max-height: calc(100dvh - 5rem);
+    overflow-y: auto;
+  }
+
   .outcome .summary { justify-content: space-between }
   .outcome .summary strong { font-size: 1.15rem }
   .outcome-bar { display: none }

@@ -28,37 +28,15 @@ pub view PlanView(
   on.note: TreeNumber,
   children: view(),
 ) {
-  var display = Display.list
   var is_sheet_open = false
 
   <div class="plan">
     <div class="stack">
       children()
-      if stand.any(has_position) {
-        <tabs.Tabs
-          id="trees"
-          aria-label="Show the trees as"
-          items={Display.all}
-          selected={@display}
-          on.select={@display = value}
-        >
-          view label(choice) { {choice.label} }
-        </tabs.Tabs>
-      }
-      <tabs.Panel id="trees">
-        if @display is :map {
-          <TickMap stand={stand} cut={plan.cut} is_locked={is_locked} on.tick={on.tick(value)}/>
-        } else {
-          <TickList
-            stand={stand}
-            plan={plan}
-            plot={exercise.details}
-            is_locked={is_locked}
-            on.tick={on.tick(value)}
-            on.note={on.note(value)}
-          />
-        }
-      </tabs.Panel>
+      <ListOrMap has_map={stand.any(has_position)}>
+        view map() { <TickMap stand={stand} cut={plan.cut} is_locked={is_locked} on.tick={on.tick(value)}/> }
+        <TickList stand={stand} plan={plan} plot={exercise.details} is_locked={is_locked} on.tick={on.tick(value)} on.note={on.note(value)}/>
+      </ListOrMap>
     </div>
     <aside class="card stack outcome" aria-label="Outcome">
       <Summary stand={stand} plan={plan} targets={exercise.targets}/>
@@ -81,6 +59,19 @@ pub view PlanView(
         <Outcome exercise={exercise} stand={stand} plan={plan}/>
       </div>
     </dialog.Sheet>
+  }
+}
+
+view ListOrMap(has_map: Bool, map: view(), children: view()) {
+  var display = Display.list
+
+  if has_map {
+    <tabs.Tabs id="trees" aria-label="Show the trees as" items={Display.all} selected={@display} on.select={@display = value}>
+      view label(choice) { {choice.label} }
+    </tabs.Tabs>
+    <tabs.Panel id="trees">if @display is :map { map() } else { children() }</tabs.Panel>
+  } else {
+    children()
   }
 }
 

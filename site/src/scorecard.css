@@ -7,12 +7,32 @@
   list-style: none;
 }
 
-li { --tone: var(--warning); display: grid; grid-template: 1fr auto / auto 1fr auto; gap: 0.4rem 0.5rem }
+li {
+  --tone: var(--warning);
+  display: grid;
+  grid-template: 1fr auto / auto 1fr auto;
+  gap: 0.4rem 0.5rem;
+}
+
 li.met { --tone: var(--success) }
 .mark, strong { color: var(--tone); font-variant-numeric: tabular-nums; white-space: nowrap }
 
-.gauge { position: relative; grid-column: 2 / -1; height: 6px; margin-right: 6px; border-radius: 3px; background: var(--accent) }
-.zone { position: absolute; height: 100%; border-radius: 3px; background: var(--success-mark); opacity: 0.45 }
+.gauge {
+  position: relative;
+  grid-column: 2 / -1;
+  height: 6px;
+  margin-right: 6px;
+  border-radius: 3px;
+  background: var(--accent);
+}
+
+.zone {
+  position: absolute;
+  height: 100%;
+  border-radius: 3px;
+  background: var(--success-mark);
+  opacity: 0.45;
+}
 
 .needle {
   position: absolute;

@@ -1,10 +1,32 @@
-.tools { display: grid; grid-template-columns: minmax(0, 1fr) auto auto; gap: 0.5rem; align-items: center }
+.tools {
+  display: grid;
+  grid-template-columns: minmax(0, 1fr) auto auto;
+  gap: 0.5rem;
+  align-items: center;
+}
+
 .tools > :global(*) { min-width: 0; max-width: 100% }
 
 .tiles { display: grid; gap: 0.375rem; margin: 0; padding: 0; list-style: none }
 
-.tile { display: grid; grid-template-columns: minmax(0, 1fr) auto; align-items: center; border: 1px solid var(--border); border-radius: var(--radius); background: var(--card) }
-.tile label { display: flex; align-items: center; gap: 0.75rem; width: 100%; padding: 0.5rem 0.75rem; color: inherit }
+.tile {
+  display: grid;
+  grid-template-columns: minmax(0, 1fr) auto;
+  align-items: center;
+  border: 1px solid var(--border);
+  border-radius: var(--radius);
+  background: var(--card);
+}
+
+.tile label {
+  display: flex;
+  align-items: center;
+  gap: 0.75rem;
+  width: 100%;
+  padding: 0.5rem 0.75rem;
+  color: inherit;
+}
+
 .tile input { width: 1.5rem; height: 1.5rem; margin: 0; --primary: var(--cut); --ring: var(--cut) }
 .tile button { margin-inline-end: 0.25rem; color: var(--muted-foreground) }
 .tile .note { grid-column: 1 / -1; padding: 0 0.75rem 0.5rem 4rem }

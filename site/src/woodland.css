@@ -1,7 +1,19 @@
-.framed { display: grid; justify-items: start; overflow: clip; border-radius: var(--radius); background: var(--sky) }
+.framed {
+  display: grid;
+  justify-items: start;
+  overflow: clip;
+  border-radius: var(--radius);
+  background: var(--sky);
+}
+
 .framed .segmented { z-index: 1; order: -1; margin: 0.375rem 0.375rem -1rem }
 
-.woodland { display: block; width: 100%; background: linear-gradient(var(--sky), light-dark(#f8f4e0, #27332f)) }
+.woodland {
+  display: block;
+  width: 100%;
+  background: linear-gradient(var(--sky), light-dark(#f8f4e0, #27332f));
+}
+
 .hills { fill: light-dark(#d5e2cc, #26382f) }
 .ground { fill: light-dark(#cdd29a, #353f27) }
 .trunk { fill: light-dark(#66503a, #937a5e) }
