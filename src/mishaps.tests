@@ -48,7 +48,9 @@ test "ticks made with no signal outlast a reload, and are saved when there is on
     wait(30s)
     tab.reload()
     expect tab.is_visible("3 changes couldn't be saved. Try again when you have a signal.")
+    expect tab.is_disabled("I've finished")
     tab.click("Save now")
+    expect tab.is_enabled("I've finished")
     expect cut_by(ann, id) == [2, 3] and tab.count(css(".unsaved")) == 0
   })
 }

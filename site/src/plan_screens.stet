@@ -2,7 +2,7 @@
 import ../../share/stage { Stage }
 import ../../share/tree { TreeNumber }
 import ../../src/exercises
-import ../../src/plans { Plan }
+import ../../src/plans
 import ../../src/trees
 import ./exercise_layout { ExerciseLayout }
 import ./note_dialog { NoteDialog }
@@ -28,7 +28,11 @@ view OwnPlanScreen(id: Text) at "/exercises/{id}/plan" in ExerciseLayout {
     <p class="brief">{@exercise.details.brief}</p>
     <p class="muted">{advice(@exercise.stage, @exercise.is_mine)}</p>
     if @exercise.stage is :open and not @exercise.is_mine {
-      <Finishing id={id} is_finished={@saved.is_finished}/>
+      <Finishing
+        id={id}
+        is_finished={@saved.is_finished}
+        has_unsaved={ticking.is_stuck(@exercise, @saved)}
+      />
     }
   </PlanView>
   if @noted is some(number) {
@@ -54,10 +58,12 @@ view OtherPlanScreen(
   </PlanView>
 }
 
-view Finishing(id: Text, is_finished: Bool) {
+// A forester closes once everyone has finished, which would lose any ticks that aren't saved.
+view Finishing(id: Text, is_finished: Bool, has_unsaved: Bool) {
   <div class="row">
     <button
       class.primary={not is_finished}
+      disabled={has_unsaved and not is_finished}
       on.click={await Server.plans.set_finished(id, not is_finished)}
     >
       if is_finished { "I need more time" } else { "I've finished" }

@@ -34,8 +34,17 @@ pub view PlanView(
     <div class="stack">
       children()
       <ListOrMap has_map={stand.any(has_position)}>
-        view map() { <TickMap stand={stand} cut={plan.cut} is_locked={is_locked} on.tick={on.tick(value)}/> }
-        <TickList stand={stand} plan={plan} plot={exercise.details} is_locked={is_locked} on.tick={on.tick(value)} on.note={on.note(value)}/>
+        view map() {
+          <TickMap stand={stand} cut={plan.cut} is_locked={is_locked} on.tick={on.tick(value)}/>
+        }
+        <TickList
+          stand={stand}
+          plan={plan}
+          plot={exercise.details}
+          is_locked={is_locked}
+          on.tick={on.tick(value)}
+          on.note={on.note(value)}
+        />
       </ListOrMap>
     </div>
     <aside class="card stack outcome" aria-label="Outcome">
@@ -66,10 +75,18 @@ view ListOrMap(has_map: Bool, map: view(), children: view()) {
   var display = Display.list
 
   if has_map {
-    <tabs.Tabs id="trees" aria-label="Show the trees as" items={Display.all} selected={@display} on.select={@display = value}>
+    <tabs.Tabs
+      id="trees"
+      aria-label="Show the trees as"
+      items={Display.all}
+      selected={@display}
+      on.select={@display = value}
+    >
       view label(choice) { {choice.label} }
     </tabs.Tabs>
-    <tabs.Panel id="trees">if @display is :map { map() } else { children() }</tabs.Panel>
+    <tabs.Panel id="trees">
+      if @display is :map { map() } else { children() }
+    </tabs.Panel>
   } else {
     children()
   }

@@ -51,15 +51,22 @@ pub fn with_unsaved(take plan: Plan, exercise: Exercise) -> Plan {
   plan
 }
 
-// These are only sent again when the person asks, since they may have marked on another device
-// since.
-pub view UnsavedTicks(exercise: Exercise, saved: Plan) {
-  live stuck = @unsaved.value.filter(tick => {
+fn stuck_ticks(exercise: Exercise, saved: Plan) -> List<UnsavedTick> {
+  @unsaved.value.filter(tick => {
     tick.exercise_id == exercise.id
       and tick.is_cut != saved.cut.has(tick.number)
       and not send.running_for(tick.serial)
   })
+}
 
+pub fn is_stuck(exercise: Exercise, saved: Plan) -> Bool {
+  not stuck_ticks(exercise, saved).is_empty()
+}
+
+// These are only sent again when the person asks, since they may have marked on another device
+// since.
+pub view UnsavedTicks(exercise: Exercise, saved: Plan) {
+  live stuck = stuck_ticks(exercise, saved)
   live changes = @stuck.size.with_noun("change", "changes")
 
   if not @stuck.is_empty() {
