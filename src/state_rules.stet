@@ -10,99 +10,125 @@ pub State is saved_state.Stored {
 
   fn rules(before: State, after: State, edit tx: saved_state.Tx) {
     // A new table won't compile until it's listed here.
-    State { names, exercises, trees, plans } = after
+    State { names, exercises: _, trees: _, plans: _ } = after
     is_forester = tx.role >= Role.forester.rank()
 
     only_own_name = names.all_changes(before.names, (user_id, _, _) => user_id == tx.user_id)
     tx.guard_rule("only a forester can set someone else's name", only_own_name or is_forester)
 
-    only_own_exercises =
-      exercises.all_old_rows(before.exercises, it => it.forester_id == tx.user_id)
-    started_by_forester = exercises.all_new_values(
-      before.exercises,
-      exercise => exercise.forester_id,
-      id => id == tx.user_id and is_forester,
-    )
     kept_foresters = tx.keeps_rule(
       "only a forester can start an exercise, and only they can change it",
-      started_by_forester and only_own_exercises,
+      changes_own_exercises(before, after, tx.user_id, is_forester),
     )
     proved require kept_foresters
 
-    closed_is_final = exercises.all_old_rows(before.exercises, it => it.stage is not :closed)
-      and plans.all_changes(
-        before.plans,
-        ((id, _), _, _) => before.exercises.get(id)?.stage != :closed,
-      )
-    kept_closed = tx.keeps_rule("a closed exercise and its plans never change", closed_is_final)
+    kept_closed = tx.keeps_rule(
+      "a closed exercise and its plans never change",
+      leaves_closed_alone(before, after),
+    )
     proved require kept_closed
 
-    only_draft_trees = trees.all_changes(before.trees, ((id, _), _, _) => {
-      exercise = before.exercises.get(id) else return true
-      exercise.forester_id == tx.user_id and exercise.stage is :draft
-    })
-
-    kept_trees = tx.keeps_rule("trees only change in a draft, by its forester", only_draft_trees)
+    kept_trees = tx.keeps_rule(
+      "trees only change in a draft, by its forester",
+      changes_own_draft_trees(before, after, tx.user_id),
+    )
     proved require kept_trees
 
-    only_draft_targets = exercises.all_changes(before.exercises, (id, old_row, new_row) => {
-      was = old_row else return true
-      if was.stage is :draft { return true }
-      now = new_row else return false
-      now.details == was.details
-        and now.targets == was.targets
-        and (now.stage is not :draft or after.trainee_count(id) <= 0)
-    })
-
-    kept_targets = tx.keeps_rule("a whole class has the same targets", only_draft_targets)
+    kept_targets = tx.keeps_rule("a whole class has the same targets", keeps_targets(before, after))
     proved require kept_targets
-
-    only_own_plan = plans.all_changes(before.plans, ((id, author_id), _, new_row) => {
-      match new_row {
-        some(plan) => author_id == tx.user_id and plan.owner == author_id
-        none => before.exercises.get(id)?.forester_id == tx.user_id
-      }
-    })
 
     kept_plans = tx.keeps_rule(
       "only its author can change a plan, and only the forester remove it",
-      only_own_plan,
+      changes_own_plans(before, after, tx.user_id),
     )
     proved require kept_plans
   }
 
   // A release also tests these on the rows that it starts with.
   fn invariants(before: State, after: State, edit checks: saved_state.Checks) {
-    State { exercises, trees, plans, .. } = after
-
-    has_exercise = trees.all_changes(
-      before.trees,
-      ((id, _), _, tree) => tree is none or exercises.has(id),
-    ) and plans.all_changes(before.plans, ((id, _), _, plan) => plan is none or exercises.has(id))
-    leaves_nothing = exercises.all_changes(before.exercises, (id, _, exercise) => {
-      exercise is not none or trees.count_under(id) + plans.count_under(id) == 0
-    })
-
     checks.guard_rule(
       "each tree and each plan belongs to an exercise",
-      has_exercise and leaves_nothing,
+      leaves_no_orphans(before, after),
     )
-
-    marks_real_trees = plans.all_changes(before.plans, ((id, _), _, row) => {
-      stored = row else return true
-      after.has_trees_of(id, stored)
-    })
-
-    leaves_no_mark = trees.all_changes(before.trees, ((id, _), _, tree) => {
-      tree is not none
-        or plans.all().under(id).values().all(stored => after.has_trees_of(id, stored))
-    })
-
     checks.guard_rule(
       "a plan only marks trees that are in its plot",
-      marks_real_trees and leaves_no_mark,
+      marks_real_trees(before, after),
     )
   }
+}
+
+fn changes_own_exercises(before: State, after: State, user_id: Str, is_forester: Bool) -> Bool {
+  only_own = after.exercises.all_old_rows(before.exercises, it => it.forester_id == user_id)
+  may_start = after.exercises.all_new_values(
+    before.exercises,
+    exercise => exercise.forester_id,
+    id => id == user_id and is_forester,
+  )
+  only_own and may_start
+}
+
+fn leaves_closed_alone(before: State, after: State) -> Bool {
+  plans_are_final = after.plans.all_changes(
+    before.plans,
+    ((id, _), _, _) => before.exercises.get(id)?.stage != :closed,
+  )
+  plans_are_final and after.exercises.all_old_rows(before.exercises, it => it.stage is not :closed)
+}
+
+fn changes_own_draft_trees(before: State, after: State, user_id: Str) -> Bool {
+  after.trees.all_changes(before.trees, ((id, _), _, _) => {
+    exercise = before.exercises.get(id) else return true  // A copy starts out with trees.
+    exercise.forester_id == user_id and exercise.stage is :draft
+  })
+}
+
+// Once it's open, an exercise keeps its details and targets. It can only be a draft again while it
+// has no plan besides its forester's.
+fn keeps_targets(before: State, after: State) -> Bool {
+  after.exercises.all_changes(before.exercises, (id, old_row, new_row) => {
+    was = old_row else return true
+    if was.stage is :draft { return true }
+    now = new_row else return false
+    now.details == was.details
+      and now.targets == was.targets
+      and (now.stage is not :draft or after.plans.count_under(id) <= 1)
+  })
+}
+
+fn changes_own_plans(before: State, after: State, user_id: Str) -> Bool {
+  after.plans.all_changes(before.plans, ((id, author_id), _, new_row) => {
+    match new_row {
+      some(plan) => author_id == user_id and plan.owner == author_id
+      none => before.exercises.get(id)?.forester_id == user_id
+    }
+  })
+}
+
+fn leaves_no_orphans(before: State, after: State) -> Bool {
+  State { exercises, trees, plans, .. } = after
+  trees_belong =
+    trees.all_changes(before.trees, ((id, _), _, tree) => tree is none or exercises.has(id))
+  plans_belong =
+    plans.all_changes(before.plans, ((id, _), _, plan) => plan is none or exercises.has(id))
+  leaves_nothing = exercises.all_changes(before.exercises, (id, _, exercise) => {
+    exercise is not none or trees.count_under(id) + plans.count_under(id) == 0
+  })
+
+  trees_belong and plans_belong and leaves_nothing
+}
+
+fn marks_real_trees(before: State, after: State) -> Bool {
+  State { trees, plans, .. } = after
+  new_marks_fit = plans.all_changes(before.plans, ((id, _), _, row) => {
+    stored = row else return true
+    after.has_trees_of(id, stored)
+  })
+
+  leaves_no_mark = trees.all_changes(before.trees, ((id, _), _, tree) => {
+    tree is not none or plans.all().under(id).values().all(stored => after.has_trees_of(id, stored))
+  })
+
+  new_marks_fit and leaves_no_mark
 }
 
 fn State.has_trees_of(self, id: Str, stored: Private<Plan>) -> Bool {
