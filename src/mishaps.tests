@@ -55,6 +55,21 @@ test "ticks made with no signal outlast a reload, and are saved when there is on
   })
 }
 
+test "an unsaved tick doesn't show in another exercise" with test_tabs {
+  play(() => {
+    (fran, ann, id) = class_of_one()
+    other_id = ann.send(Server.stages.join(code_of(fran, opened(fran))))
+    tab = ann.open_tab("/exercises/{id}/plan")
+    tab.set_network(:offline)
+    tab.click("Cut tree 1")
+    wait(2m)
+    tab.set_network(:ok)
+    wait(30s)
+    tab.visit("/exercises/{other_id}/plan")
+    expect not tab.is_checked("Cut tree 1") and tab.count(css(".unsaved")) == 0
+  })
+}
+
 test "a trainee who had no signal at closing is shown the plan that counted" with test_tabs {
   play(() => {
     (fran, ann, id) = class_of_one()

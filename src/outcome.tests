@@ -25,6 +25,8 @@ fn tick(tab: BrowserTab, numbers: [Int]) {
 
 fn summary(tab: BrowserTab) -> Text { tab.texts(css(".outcome .summary")).join("") }
 
+fn style_of(tab: BrowserTab, selector: Str) -> Text? { tab.attribute(css(selector), "style") }
+
 test "the verdict follows each tick" {
   play(() => {
     tab = marking()
@@ -85,8 +87,8 @@ test "the chart and the totals compare the plot before and after" {
       "60–70 before 0 after 0",
       "70–80 before 1 after 1",
     ]
-    expect tab.attribute(css("li:nth-child(3) .before"), "style")?.contains(" 100") == true
-    expect tab.attribute(css("li:nth-child(3) .after"), "style")?.contains(" 0") == true
+    expect style_of(tab, "li:nth-child(3) .before") == "height: 100%;"
+    expect style_of(tab, "li:nth-child(3) .after") == "height: 0%;"
     expect tab.texts(css(".totals > div")) == [
       "Basal area 11.8 m²/ha from 15.7 m²/ha",
       "Standing timber $660.50 from $1,000",
@@ -115,6 +117,7 @@ test "a tree is ticked on the map, if the plot has positions" {
     id = gus.send(Server.exercises.add_sample())
     tab = gus.open_tab("/exercises/{id}/plan")
     tab.click("Map")
+    expect tab.texts(css(".ring ~ text")) == ["48", "45", "22"]
     for number in [18, 5, 18] {
       tab.tap("Cut tree {number}")
       wait(1s)
@@ -140,3 +143,14 @@ test "dragging a zoomed map doesn't tick the tree that it was held by" {
 }
 
 test "a trainee's screen survives random clicks" { play(() => marking().run_random_steps(60)) }
+
+test "a gauge has its target's range, and a needle where the plan is" {
+  play(() => {
+    tab = marking()
+    tick(tab, [1])
+    expect style_of(tab, "li:nth-child(1) .zone") == "left: 20%; width: 10%;"
+    expect style_of(tab, "li:nth-child(1) .needle") == "left: 25%;"
+    expect style_of(tab, "li:nth-child(2) .zone") == "left: 30%; width: 70%;"
+    expect style_of(tab, "li:nth-child(2) .needle") == "left: 50%;"
+  })
+}

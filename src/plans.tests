@@ -98,3 +98,16 @@ test "a trainee writes a note on a tree, and then clears it" with test_tabs {
     expect tab.count(css(".note")) == 0
   })
 }
+
+test "a trainee who has finished can still revise, and can ask for more time" with test_tabs {
+  play(() => {
+    fran = forester()
+    id = opened(fran)
+    ann = trainee("ann", fran, id)
+    tab = ann.open_tab("/exercises/{id}/plan")
+    tab.click("I've finished")
+    tab.click("Cut tree 1")
+    tab.click("I need more time")
+    expect cut_by(ann, id) == [1] and not ann.send(Server.plans.mine(id)).is_finished
+  })
+}

@@ -144,3 +144,16 @@ test "a forester is reminded to mark a plan of their own" with test_tabs {
     expect becomes_true(2s, () => not tab.is_visible(reminder))
   })
 }
+
+test "the controls that change a draft go when it opens" with test_tabs {
+  play(() => {
+    fran = forester()
+    id = drafted(fran)
+    (section, control) =
+      each(("plot", "Import"), ("plot", "Change tree 1"), ("targets", "Set target"))
+    tab = fran.open_tab("/exercises/{id}/{section}")
+    expect tab.is_visible(control)
+    fran.send(Server.stages.open(id))
+    expect becomes_true(2s, () => not tab.is_visible(control))
+  })
+}
