@@ -94,5 +94,5 @@ html { scroll-padding-bottom: 6rem }
 
 /* A notice goes above that bar, and not over it. */
 @media (max-width: 60rem) {
-  :root:has(.outcome-bar) #notices { translate: 0 -4.5rem }
+  #notices { translate: 0 -4.5rem }
 }
