@@ -22,7 +22,7 @@ Anyone can create a trainee's account, with a code that's mailed to them, and `s
 | No call can change a closed exercise, its trees or its plans, or reopen it | That a tick is saved before then, through races, lost replies and restarts |
 | Trees and targets only change in a draft, and an open exercise that has a trainee can't be a draft again | That joining takes the code |
 | Only a forester can start an exercise, and only they can change it. Only its author can change a plan, and only the forester can remove one | Accounts and roles |
-| Two functions are the only way for a call to read a saved plan. One refuses a trainee a classmate's plan, and the forester's until closing. The other gives out the class's choices only after closing | That those who may read a plan can. That no reply gives a choice away indirectly, or tells whose plan is whose |
+| Besides the check at each save, only two functions can read a saved plan. One refuses a trainee a classmate's plan, and the forester's until closing. The other gives out the class's choices only after closing | That those who may read a plan can. That no reply gives a choice away indirectly, or tells whose plan is whose |
 | For each tree, the results count each plan once, as cutting it or keeping it, and list the trees nearest an even split first | Choosing which plans count |
 
 That a plan only marks trees in its plot is checked at every save. Nothing about what the page draws is proved, so page tests read it back and compare it with answers that were worked out by hand. A script runs a class of 30 through a plot of 1,000 trees on the built server.
