@@ -42,7 +42,35 @@ pub fn count_species(trees: [Tree], species: Str) -> Int {
 
 // ## Judging
 
+// What each target asks, with its limits included and nothing rounded. This uses none of the
+// functions above, so that a slip in one of them can't change what a target means.
+pub spec fn is_met(target: Target, cut: [Tree], kept: [Tree]) -> Bool {
+  match target {
+    :cut_basal_area(span) => {
+      area_cut = cut.sum(tree => tree.diameter.units * tree.diameter.units)
+      area = area_cut + kept.sum(tree => tree.diameter.units * tree.diameter.units)
+      span.least * area <= 100 * area_cut <= span.most * area
+    }
+    :earn(income) => cut.sum(tree => tree.timber_value.units) >= income.units
+    :keep_value(percent) => {
+      value_kept = kept.sum(tree => tree.timber_value.units)
+      100 * value_kept >= percent * (value_kept + cut.sum(tree => tree.timber_value.units))
+    }
+    :keep_wildlife(percent) => {
+      points_kept = kept.sum(tree => tree.wildlife)
+      100 * points_kept >= percent * (points_kept + cut.sum(tree => tree.wildlife))
+    }
+    :keep_large(large) => kept.count(tree => tree.diameter >= large.diameter) >= large.count
+    :keep_species(wanted) => kept.count(tree => tree.species == wanted.species) >= wanted.count
+    :keep_every_species => every felled in cut {
+      any tree in kept { tree.species == felled.species }
+    }
+  }
+}
+
 pub fn Thinning.meets(self, target: Target) -> Bool {
+  claim result == is_met(target, @cut, @kept)
+
   match target {
     :cut_basal_area(span) => {
       (cut, kept) = (squared_diameters(@cut), squared_diameters(@kept))
@@ -67,6 +95,9 @@ fn is_at_least(percent: Int, part: Int, rest: Int) -> Bool { 100 * part >= perce
 pub type Verdict = meets_targets | misses_targets | cuts_protected
 
 pub fn verdict(stand: [Tree], ticked: Set<Int>, targets: [Target]) -> Verdict {
+  spec cut = stand.filter(tree => ticked.has(tree.number))
+  spec kept = stand.filter(tree => not ticked.has(tree.number))
+
   // Cutting a protected tree fails the plan, whatever else it achieves.
   claim (result is :cuts_protected)
     == any tree in stand { tree.is_protected and ticked.has(tree.number) }
@@ -80,7 +111,7 @@ pub fn verdict(stand: [Tree], ticked: Set<Int>, targets: [Target]) -> Verdict {
 
   // Any other plan passes just if it meets each target.
   claim if result is not :cuts_protected {
-    (result is :meets_targets) == every target in targets { Thinning(stand, ticked).meets(target) }
+    (result is :meets_targets) == every target in targets { is_met(target, cut, kept) }
   }
 
   thinning = Thinning(stand, ticked)

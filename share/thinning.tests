@@ -1,5 +1,6 @@
 import ./oak_bank
 import ./target { LargeTrees, SpeciesTrees }
+import ./tree { TimberValue }
 
 fn cutting(numbers: [Int]) -> Thinning { Thinning(oak_bank.stand(), Set.of(numbers)) }
 
@@ -57,4 +58,28 @@ test "a target is out of reach if it needs protected trees, or trees that aren't
   expect is_within_reach(stand, :cut_basal_area(Span { least: 51, most: 60 }))
   expect not is_within_reach(stand, :cut_basal_area(Span { least: 52, most: 60 }))
   expect not is_within_reach(stand, :keep_species(SpeciesTrees { count: 1, species: "Ash" }))
+}
+
+test "a share that's exactly at its limit meets it, and one that's a cent short doesn't" {
+  (ash, elm) = (oak_bank.measured(1, "Ash", 20, 500_000, 0), oak_bank.measured(2, "Elm", 20, 0, 0))
+  kept_value: TimberValue = each(500_000, 499_999.99)
+  thinning = Thinning([ash, Tree { ..elm, timber_value: kept_value }], Set.of([1]))
+  expect thinning.meets(:keep_value(50)) == (kept_value == 500_000)
+}
+
+type SmallPlot = List<Tree> where it.size <= 5
+
+// A forester is harmed if they can't open an exercise that a trainee could have passed.
+test "a target is only out of reach if no plan could pass it" (drawn: SmallPlot, target: Target) {
+  stand = List.filled_by(drawn.size, i => Tree { ..drawn[i], number: i + 1 })
+  plans = List.filled_by(1 << stand.size, bits => {
+    Set.of(stand.map(tree => Int(tree.number)).filter(number => (bits >> (number - 1)) % 2 == 1))
+  })
+
+  can_pass = plans.any(ticked => verdict(stand, ticked, [target]) is :meets_targets)
+  if target is :cut_basal_area(_) {
+    expect is_within_reach(stand, target) or not can_pass  // A span can be too narrow to hit.
+  } else {
+    expect is_within_reach(stand, target) == can_pass
+  }
 }
