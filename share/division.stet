@@ -12,9 +12,10 @@ fn Split.new(tree: Tree, plans: [Set<Int>]) -> Split {
   Split { tree, cut, kept: plans.size - cut }
 }
 
-// Each plan is the numbers of the trees that it cuts. Trees that tie stay in the stand's order.
+// Each plan is the numbers of the trees that it cuts.
 pub fn most_divided_first(stand: [Tree], plans: [Set<Int>]) -> List<Split> {
   claim is_permutation(result, stand.map(tree => Split(tree, plans)))
+  claim is_permutation(result.map(split => split.tree), stand)
 
   // For every tree, each plan is counted once, as cutting it or as keeping it.
   claim every split in result {
@@ -27,5 +28,13 @@ pub fn most_divided_first(stand: [Tree], plans: [Set<Int>]) -> List<Split> {
     (result[i - 1].cut - result[i - 1].kept).abs() <= (result[i].cut - result[i].kept).abs()
   }
 
-  stand.map(tree => Split(tree, plans)).sorted_by(split => -split.minority())
+  // Trees that tie go by number.
+  claim every i in 1..result.size {
+    (first, next) = (result[i - 1], result[i])
+    if (first.cut - first.kept).abs() == (next.cut - next.kept).abs() {
+      first.tree.number <= next.tree.number
+    }
+  }
+
+  stand.map(tree => Split(tree, plans)).sorted_by(split => (-split.minority(), split.tree.number))
 }

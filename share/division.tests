@@ -10,3 +10,8 @@ test "an even split comes first, and a tree that everyone cut ties with one that
 test "with no plans, no tree is divided" {
   expect most_divided_first(oak_bank.stand(), []).map(it => it.minority()) == [0, 0, 0, 0, 0]
 }
+
+test "trees that tie go by number, whatever order they came in" {
+  splits = most_divided_first(oak_bank.stand().reversed(), [Set.of([3, 7]), Set.of([2])])
+  expect splits.map(it => Int(it.tree.number)) == [2, 3, 7, 1, 4]
+}
