@@ -51,6 +51,15 @@ pub fn viewer(db: State, user: User, id: Str, action: Action) -> Viewer {
     result.exercise.forester_id == user.id or db.plans.row((id, user.id)) is not none
   }
 
+  // Who may do each thing, and when. Whoever may is never refused.
+  claim succeeds == match action {
+    :see => db.is_part_of(id, user.id)
+    :mark => db.is_part_of(id, user.id) and db.stage_of(id) != :closed
+    :see_class | :reuse => db.is_forester_of(id, user.id)
+    :prepare => db.is_forester_of(id, user.id) and db.stage_of(id) == :draft
+    :lead => db.is_forester_of(id, user.id) and db.stage_of(id) == :open
+  }
+
   exercise = db.exercises.get(id) else fail calls.not_found(no_such_exercise)
   is_forester = exercise.forester_id == user.id
   if not is_forester and not db.plans.has((id, user.id)) { fail calls.not_found(no_such_exercise) }
@@ -65,6 +74,12 @@ pub fn exercise_ids(db: State, user: User) -> List<Text> {
 
 // Only the forester decides who is given the code.
 pub fn code(viewer: Viewer) -> Text? {
+  claim if viewer.user_id == viewer.exercise.forester_id {
+    result == viewer.exercise.code
+  } else {
+    result is none
+  }
+
   if viewer.is_forester() { viewer.exercise.code } else { none }
 }
 
@@ -92,6 +107,18 @@ pub fn plan(db: State, viewer: Viewer, author_id: Str) -> Plan {
 
   // They can never read a classmate's.
   claim if is_peeking and author_id != viewer.exercise.forester_id { fails }
+
+  // What it returns is that author's plan in this exercise, and nobody else's.
+  claim if succeeds {
+    identical(some(result), db.saved_plan(viewer.exercise_id, author_id))
+  }
+
+  // It refuses no other plan that's there.
+  spec is_hidden = is_peeking
+    and (viewer.exercise.stage is not :closed or author_id != viewer.exercise.forester_id)
+  claim if fails {
+    is_hidden or db.saved_plan(viewer.exercise_id, author_id) is none
+  }
 
   is_revealed = author_id == viewer.exercise.forester_id and viewer.exercise.stage is :closed
   may_read = viewer.is_forester() or author_id == viewer.user_id or is_revealed

@@ -48,6 +48,13 @@ pub data Listed { exercise: Exercise, first_trees: List<Tree> }
 const trees_listed = 30
 
 export query list(user: User, db: State) -> List<Listed> {
+  claim if succeeds {
+    every listed in result {
+      db.is_part_of(listed.exercise.id, user.id)
+        and (listed.exercise.code is none or db.is_forester_of(listed.exercise.id, user.id))
+    }
+  }
+
   access.exercise_ids(db, user).map(id => {
     viewer = access.viewer(db, user, id, :see)
     Listed {
@@ -58,6 +65,11 @@ export query list(user: User, db: State) -> List<Listed> {
 }
 
 export query one(user: User, db: State, id: Text) -> Exercise {
+  claim succeeds == db.is_part_of(id, user.id)
+  claim if succeeds {
+    result.code == if db.is_forester_of(id, user.id) { db.exercises.row(id)?.code } else { none }
+  }
+
   shown(db, access.viewer(db, user, id, :see))
 }
 

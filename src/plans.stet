@@ -16,16 +16,38 @@ fn shown(db: State, viewer: Viewer, author_id: Str) -> Plan {
   Plan { author: account.name_of(db, author_id), cut, notes, is_finished }
 }
 
+spec fn Plan.is_copy_of(self, saved: state.Plan?) -> Bool {
+  saved is some(plan)
+    and identical(@cut, plan.cut)
+    and identical(@notes, plan.notes)
+    and @is_finished == plan.is_finished
+}
+
 export query mine(user: User, db: State, id: Text) -> Plan {
+  claim succeeds == (db.is_part_of(id, user.id) and db.saved_plan(id, user.id) is not none)
+  claim if succeeds { result.is_copy_of(db.saved_plan(id, user.id)) }
+
   shown(db, access.viewer(db, user, id, :see), user.id)
 }
 
 export query foresters(user: User, db: State, id: Text) -> Plan {
+  spec saved = db.saved_plan(id, db.exercises.row(id)?.forester_id else "")
+  spec may_read =
+    db.is_forester_of(id, user.id) or (db.is_part_of(id, user.id) and db.stage_of(id) == :closed)
+  claim succeeds == (may_read and saved is not none)
+  claim if succeeds { result.is_copy_of(saved) }
+
   viewer = access.viewer(db, user, id, :see)
   shown(db, viewer, viewer.exercise.forester_id)
 }
 
 export query by_author(user: User, db: State, id: Text, author_id: Text) -> Plan {
+  spec is_revealed = db.is_forester_of(id, author_id) and db.stage_of(id) == :closed
+  spec may_read = db.is_forester_of(id, user.id)
+    or (db.is_part_of(id, user.id) and (author_id == user.id or is_revealed))
+  claim succeeds == (may_read and db.saved_plan(id, author_id) is not none)
+  claim if succeeds { result.is_copy_of(db.saved_plan(id, author_id)) }
+
   shown(db, access.viewer(db, user, id, :see), author_id)
 }
 

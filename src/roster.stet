@@ -25,6 +25,8 @@ pub data Trainee {
 pub Trainee is fields.Fields
 
 export query list(user: User, db: State, id: Text) -> List<Trainee> {
+  claim if succeeds { db.is_forester_of(id, user.id) }
+
   forester = access.viewer(db, user, id, :see_class)
   (stand, targets) = (access.trees(db, forester), forester.exercise.targets)
   db.trainee_ids(id).map(trainee_id => {

@@ -59,6 +59,23 @@ pub type State {
 
 pub State is store.Tables
 
+// What someone has chosen in an exercise. Only a claim can call this, so it can't leak a plan.
+pub spec fn State.saved_plan(self, id: Text, author_id: Text) -> Plan? {
+  stored = try @plans.row((id, author_id))
+  stored.read(private_rows.read_as(author_id))
+}
+
+pub spec fn State.is_forester_of(self, id: Text, user_id: Text) -> Bool {
+  @exercises.row(id)?.forester_id == user_id
+}
+
+pub spec fn State.is_part_of(self, id: Text, user_id: Text) -> Bool {
+  @is_forester_of(id, user_id)
+    or (@exercises.row(id) is not none and @plans.row((id, user_id)) is not none)
+}
+
+pub spec fn State.stage_of(self, id: Text) -> Stage? { @exercises.row(id)?.stage }
+
 // One of an exercise's plans is its forester's.
 pub fn State.trainee_count(self, id: Str) -> Int { @plans.count_under(id) - 1 }
 
