@@ -12,9 +12,10 @@
 3. Until an exercise closes, a trainee learns nothing of the forester's choices or of their classmates'.
 4. Once an exercise has closed, nothing in it changes: no plan, tree or target. Nobody joins or leaves it, and it never reopens.
 5. Nobody can change someone else's plan. A forester can only remove a trainee, plan and all, before closing.
-6. The whole class is judged on the same trees and targets, which can only change in a draft. An exercise that has a trainee can't go back to being a draft.
+6. The whole class is judged on the same trees and targets, which can only change in a draft. So a draft never has a trainee: nobody can join one, and an exercise that has a trainee can't go back to being one.
 7. Only a forester can start an exercise, and only they can change it.
 8. A plan only marks trees that are in its plot.
+9. Each exercise has its forester's plan, even if that's empty.
 
 ### Who may see and do what
 | Who | May see | May do |

@@ -45,6 +45,13 @@ export mutation close(user: User, edit db: State, edit tx: Tx, id: Text) {
 
 // Returns the exercise's id. Joining for a second time leaves the plan as it was.
 export mutation join(user: User, edit db: State, code: Text) -> Text {
+  // It takes the exercise's code, and a newcomer only gets in while the exercise is open.
+  claim if succeeds {
+    (old db).exercises.row(result)?.code == class_code.tidy(code)
+      and ((old db).is_part_of(result, user.id) or (old db).stage_of(result) == :open)
+      and db.is_part_of(result, user.id)
+  }
+
   (id, exercise) = db.exercises.find(it => it.code, class_code.tidy(code)) else fail calls.invalid(
     "No exercise has that code. Check it with your forester.",
     field: "code",

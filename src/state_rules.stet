@@ -42,6 +42,15 @@ pub State is saved_state.Stored {
       changes_own_plans(before, after, tx.user_id),
     )
     proved require kept_plans
+
+    kept_joining =
+      tx.keeps_rule("a trainee only joins an exercise that's open", joins_only_open(before, after))
+    proved require kept_joining
+
+    // No mutation relies on `invariants` to stop it.
+    if not tx.skips_proof {
+      proved require if before.is_valid() { after.is_valid() }
+    }
   }
 
   // A release also tests these on the rows that it starts with.
@@ -54,8 +63,30 @@ pub State is saved_state.Stored {
       "a plan only marks trees that are in its plot",
       marks_real_trees(before, after),
     )
+    checks.guard_rule("each exercise has its forester's plan", has_foresters_plans(before, after))
+    checks.guard_rule("a draft has no trainees", keeps_drafts_empty(before, after))
   }
 }
+
+// What's true of the rows at all times.
+pub spec fn State.is_valid(self) -> Bool { @foresters_have_plans() and @drafts_have_no_trainees() }
+
+spec fn State.foresters_have_plans(self) -> Bool {
+  every id: Text {
+    if @exercises.row(id) is some(exercise) { @plans.row((id, exercise.forester_id)) is not none }
+  }
+}
+
+spec fn State.drafts_have_no_trainees(self) -> Bool {
+  every key: (Text, Text) {
+    if @plans.row(key) is not none {
+      @exercises.row(key.0) is some(exercise)
+        and (exercise.stage is not :draft or exercise.forester_id == key.1)
+    }
+  }
+}
+
+pub proof fn new_state_is_valid() { claim State {}.is_valid() }
 
 fn changes_own_exercises(before: State, after: State, user_id: Str, is_forester: Bool) -> Bool {
   only_own = after.exercises.all_old_rows(before.exercises, it => it.forester_id == user_id)
@@ -102,6 +133,41 @@ fn changes_own_plans(before: State, after: State, user_id: Str) -> Bool {
       none => before.exercises.get(id)?.forester_id == user_id
     }
   })
+}
+
+fn joins_only_open(before: State, after: State) -> Bool {
+  after.plans.all_changes(before.plans, ((id, author_id), old_row, _) => {
+    old_row is not none
+      or after.exercises.get(id)?.forester_id == author_id
+      or before.exercises.get(id)?.stage == :open
+  })
+}
+
+// `trainee_count` and `keeps_targets` both take one of an exercise's plans to be its forester's.
+fn has_foresters_plans(before: State, after: State) -> Bool {
+  after.exercises.all_changes(before.exercises, (id, _, _) => after.has_foresters_plan(id))
+    and after.plans.all_changes(before.plans, ((id, _), _, plan) => {
+      plan is not none or after.has_foresters_plan(id)
+    })
+}
+
+fn State.has_foresters_plan(self, id: Str) -> Bool {
+  exercise = @exercises.get(id) else return true
+  @plans.has((id, exercise.forester_id))
+}
+
+fn keeps_drafts_empty(before: State, after: State) -> Bool {
+  State { exercises, plans, .. } = after
+  plans_fit = plans.all_changes(before.plans, ((id, author_id), _, plan) => {
+    exercise = exercises.get(id) else return true
+    plan is none or exercise.stage is not :draft or exercise.forester_id == author_id
+  })
+
+  drafts_fit = exercises.all_changes(before.exercises, (id, _, exercise) => {
+    exercise?.stage != :draft or plans.count_under(id) <= 1
+  })
+
+  plans_fit and drafts_fit
 }
 
 fn leaves_no_orphans(before: State, after: State) -> Bool {
