@@ -4,7 +4,7 @@ import calls
 import server/backend { User }
 import server/private_rows { Private }
 import ../share/stage { Stage }
-import ../share/tree { Tree, TreeNumber, max_trees }
+import ../share/tree { Tree, TreeNumber }
 import ./state { Exercise, Plan, State }
 
 pub type Action =
@@ -86,8 +86,14 @@ pub fn code(viewer: Viewer) -> Text? {
 // ## Trees
 
 // In the order of their numbers.
-pub fn trees(db: State, viewer: Viewer, limit: Size = max_trees) -> List<Tree> {
-  db.trees.all().under(viewer.exercise_id).limit(limit).values()
+pub fn trees(db: State, viewer: Viewer) -> List<Tree> {
+  claim if db.is_valid() { db.is_stand_of(viewer.exercise_id, result) }
+
+  db.trees.all().under(viewer.exercise_id).values()
+}
+
+pub fn first_trees(db: State, viewer: Viewer, count: Size) -> List<Tree> {
+  db.trees.all().under(viewer.exercise_id).limit(count).values()
 }
 
 pub fn tree(db: State, viewer: Viewer, number: TreeNumber) -> Tree {

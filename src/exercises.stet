@@ -59,7 +59,7 @@ export query list(user: User, db: State) -> List<Listed> {
     viewer = access.viewer(db, user, id, :see)
     Listed {
       exercise: shown(db, viewer),
-      first_trees: access.trees(db, viewer, limit: trees_listed),
+      first_trees: access.first_trees(db, viewer, trees_listed),
     }
   })
 }
@@ -100,7 +100,15 @@ fn add_draft(
 ) -> Text {
   id = tx.new_id()
   db.exercises.insert(id, state.Exercise { forester_id: tx.user_id, details, targets })
-  for tree in trees { db.trees.insert((id, tree.number), tree) }
+  for done, tree in trees {
+    invariant every added in trees[..done] { db.trees.row((id, added.number)) is not none }
+    invariant every key: (Text, Int) {
+      db.trees.row(key) == (old db).trees.row(key) or db.trees.row(key)?.number == key.1
+    }
+
+    db.trees.insert((id, tree.number), tree)
+  }
+
   db.plans.insert((id, tx.user_id), Private(tx.user_id, plan))
   id
 }
@@ -120,7 +128,15 @@ export mutation set_details(
 export mutation delete(user: User, edit db: State, seen: Seen<Exercise>) {
   id = seen.value.id
   seen.check_unchanged(shown(db, access.viewer(db, user, id, :prepare)))
-  for key in db.trees.all().under(id).keys() { db.trees.remove((id, key.1)) }
+  for key in db.trees.all().under(id).keys() {
+    invariant every other: (Text, Int) {
+      db.trees.row(other) == (old db).trees.row(other)
+        or (other.0 == id and db.trees.row(other) is none)
+    }
+
+    db.trees.remove((id, key.1))
+  }
+
   db.plans.remove((id, user.id))
   db.exercises.remove(id)
 }

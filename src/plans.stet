@@ -51,8 +51,25 @@ export query by_author(user: User, db: State, id: Text, author_id: Text) -> Plan
   shown(db, access.viewer(db, user, id, :see), author_id)
 }
 
+spec fn may_mark(db: State, id: Text, user_id: Text) -> Bool {
+  db.saved_plan(id, user_id) is not none and db.stage_of(id) is some(:draft | :open)
+}
+
 // This takes one tree and not a whole plan, so that ticks from two devices don't undo each other.
 export mutation set_cut(user: User, edit db: State, id: Text, number: TreeNumber, is_cut: Bool) {
+  claim succeeds == (may_mark(old db, id, user.id) and (old db).trees.row((id, number)) is not none)
+
+  // That tree is now cut or kept, as was asked, and the rest of the plan is as it was.
+  claim if succeeds {
+    (old db).saved_plan(id, user.id) is some(before)
+      and db.saved_plan(id, user.id) is some(after)
+      and identical(after, state.Plan { ..before, cut: after.cut })
+      and after.cut.has(number) == is_cut
+      and every other: Int {
+        other == number or after.cut.has(other) == before.cut.has(other)
+      }
+  }
+
   viewer = access.viewer(db, user, id, :mark)
   _ = access.tree(db, viewer, number)
   change_own(edit db, viewer, plan => {
@@ -68,6 +85,13 @@ export mutation set_note(
   number: TreeNumber,
   change: Edit<Note>,
 ) -> Note {
+  // A note changes no tick, and so no result.
+  claim if succeeds {
+    (old db).saved_plan(id, user.id) is some(before)
+      and db.saved_plan(id, user.id) is some(after)
+      and identical(after, state.Plan { ..before, notes: after.notes })
+  }
+
   viewer = access.viewer(db, user, id, :mark)
   _ = access.tree(db, viewer, number)
   note = change.over(access.plan(db, viewer, user.id).notes.get(number) else "")
@@ -80,6 +104,12 @@ export mutation set_note(
 
 // This only tells the forester. The plan can still be changed until the exercise closes.
 export mutation set_finished(user: User, edit db: State, id: Text, is_finished: Bool) {
+  claim succeeds == may_mark(old db, id, user.id)
+  claim if succeeds {
+    (old db).saved_plan(id, user.id) is some(before)
+      and identical(db.saved_plan(id, user.id), some(state.Plan { ..before, is_finished }))
+  }
+
   viewer = access.viewer(db, user, id, :mark)
   change_own(edit db, viewer, plan => { plan.is_finished = is_finished })
 }
@@ -91,6 +121,16 @@ pub fn follow_tree(
   old_number: TreeNumber,
   new_number: TreeNumber?,
 ) {
+  // It leaves no mark on the old number, and adds none except on the new one.
+  claim if succeeds {
+    (old db).saved_plan(forester.exercise_id, forester.user_id) is some(before)
+      and db.saved_plan(forester.exercise_id, forester.user_id) is some(after)
+      and every number: Int {
+        number == new_number
+          or after.marks(number) == (number != old_number and before.marks(number))
+      }
+  }
+
   change_own(edit db, forester, plan => {
     (was_cut, note) = (plan.cut.swap_remove(old_number), plan.notes.swap_remove(old_number))
     number = new_number else return

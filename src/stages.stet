@@ -39,6 +39,11 @@ export mutation return_to_draft(user: User, edit db: State, id: Text) {
 }
 
 export mutation close(user: User, edit db: State, edit tx: Tx, id: Text) {
+  claim succeeds == ((old db).is_forester_of(id, user.id) and (old db).stage_of(id) == :open)
+  claim if succeeds {
+    db.stage_of(id) == :closed and identical(db.plans, old db.plans)
+  }
+
   exercise = access.viewer(db, user, id, :lead).exercise
   db.exercises.put(id, Exercise { ..exercise, stage: :closed, closed_at: tx.now })
 }

@@ -41,6 +41,8 @@ pub data Plan { cut: Set<Int> = Set(), notes: Map<Int, Note> = Map(), is_finishe
 // Someone who joins and does nothing hasn't decided to keep every tree, unless they say so.
 pub fn Plan.is_started(self) -> Bool { @is_finished or not @cut.is_empty() }
 
+pub spec fn Plan.marks(self, number: Int) -> Bool { @cut.has(number) or @notes.has(number) }
+
 pub data PlanIndexes { author: store.Index<Text> }
 
 pub PlanIndexes is store.Indexes<(Text, Text), Private<Plan>> {
@@ -75,6 +77,15 @@ pub spec fn State.is_part_of(self, id: Text, user_id: Text) -> Bool {
 }
 
 pub spec fn State.stage_of(self, id: Text) -> Stage? { @exercises.row(id)?.stage }
+
+// Whether `stand` has each of the exercise's trees once, and no others.
+pub spec fn State.is_stand_of(self, id: Text, stand: [Tree]) -> Bool {
+  stand.size == @trees.count_in(:under(id))
+    and every tree in stand { @trees.row((id, tree.number)) == tree }
+    and every number: Int {
+      if @trees.row((id, number)) is some(tree) { stand.has(tree) }
+    }
+}
 
 // One of an exercise's plans is its forester's.
 pub fn State.trainee_count(self, id: Str) -> Int { @plans.count_under(id) - 1 }

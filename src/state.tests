@@ -168,3 +168,7 @@ test "a plan only marks trees that are in its plot" {
   )
   expect not is_allowed("fran", db => db.trees.remove(("oak", 1)))
 }
+
+test "each tree is saved under its own number" {
+  expect not is_allowed("fran", db => db.trees.put(("oak", 9), oak_bank.stand()[0]))
+}

@@ -65,11 +65,23 @@ pub State is saved_state.Stored {
     )
     checks.guard_rule("each exercise has its forester's plan", has_foresters_plans(before, after))
     checks.guard_rule("a draft has no trainees", keeps_drafts_empty(before, after))
+    checks.guard_rule(
+      "each tree is saved under its own number",
+      after.trees.all_changes(
+        before.trees,
+        (key, _, tree) => tree is none or tree?.number == key.1,
+      ),
+    )
   }
 }
 
 // What's true of the rows at all times.
-pub spec fn State.is_valid(self) -> Bool { @foresters_have_plans() and @drafts_have_no_trainees() }
+pub spec fn State.is_valid(self) -> Bool {
+  @foresters_have_plans()
+    and @drafts_have_no_trainees()
+    and @trees_match_keys()
+    and @plans_mark_real_trees()
+}
 
 spec fn State.foresters_have_plans(self) -> Bool {
   every id: Text {
@@ -82,6 +94,22 @@ spec fn State.drafts_have_no_trainees(self) -> Bool {
     if @plans.row(key) is not none {
       @exercises.row(key.0) is some(exercise)
         and (exercise.stage is not :draft or exercise.forester_id == key.1)
+    }
+  }
+}
+
+spec fn State.trees_match_keys(self) -> Bool {
+  every key: (Text, Int) {
+    if @trees.row(key) is some(tree) { tree.number == key.1 }
+  }
+}
+
+spec fn State.plans_mark_real_trees(self) -> Bool {
+  every key: (Text, Text) {
+    if @saved_plan(key.0, key.1) is some(plan) {
+      every number: Int {
+        if plan.marks(number) { @trees.row((key.0, number)) is not none }
+      }
     }
   }
 }

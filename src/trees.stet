@@ -42,6 +42,8 @@ export mutation update(
   old_number: TreeNumber,
   change: Edit<Tree>,
 ) -> Tree {
+  claim if succeeds and (old db).is_valid() { db.is_valid() }
+
   forester = access.viewer(db, user, id, :prepare)
   var known = spellings(access.trees(db, forester).filter(other => other.number != old_number))
   tree = respelled(change.over(access.tree(db, forester, old_number)), edit known)
