@@ -137,6 +137,7 @@ pub fn plan(db: State, viewer: Viewer, author_id: Str) -> Plan {
 // started.
 pub fn class_choices(db: State, viewer: Viewer) -> List<Set<Int>> {
   claim succeeds == (viewer.exercise.stage is :closed)
+  claim if succeeds { identical(result, db.counted_choices(viewer.exercise_id)) }
 
   if viewer.exercise.stage is not :closed {
     fail calls.forbidden("The results are hidden until the exercise closes.")

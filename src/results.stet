@@ -12,6 +12,37 @@ pub data TargetCount { target: Target, met_by: Int }
 pub data Results { splits: List<Split>, plans: List<PlanTotals>, targets: List<TargetCount> }
 
 export query of_class(user: User, db: State, id: Text) -> Results {
+  spec counted = db.counted_choices(id)
+  claim succeeds == (db.is_part_of(id, user.id) and db.stage_of(id) == :closed)
+
+  // It lists every tree in the plot, and each plan that counts has either cut it or kept it.
+  claim if succeeds and db.is_valid() { db.is_stand_of(id, result.splits.map(split => split.tree)) }
+  claim if succeeds {
+    every split in result.splits {
+      split.cut == counted.count(ticked => ticked.has(split.tree.number))
+        and split.cut + split.kept == counted.size
+    }
+  }
+
+  // The order is the one that division.stet has proved.
+  spec plot = db.trees.all().under(id).values()
+  claim if succeeds { result.splits == division.most_divided_first(plot, counted) }
+
+  // As many plans get each verdict, and meet each target, as it says.
+  spec asked = db.exercises.row(id)?.targets else []
+  claim if succeeds {
+    every verdict: Verdict {
+      result.plans.count(plan => plan.verdict == verdict)
+        == counted.count(ticked => thinning.verdict(plot, ticked, asked) == verdict)
+    }
+  }
+
+  claim if succeeds {
+    result.targets.map(count => count.target) == asked and every count in result.targets {
+      count.met_by == counted.count(ticked => Thinning(plot, ticked).meets(count.target))
+    }
+  }
+
   viewer = access.viewer(db, user, id, :see)
   class = access.class_choices(db, viewer)
   (stand, targets) = (access.trees(db, viewer), viewer.exercise.targets)
@@ -21,7 +52,19 @@ export query of_class(user: User, db: State, id: Text) -> Results {
     targets: targets.map(target => TargetCount { target, met_by: 0 }),
   }
 
-  for ticked in class {
+  for done, ticked in class {
+    invariant every verdict: Verdict {
+      results.plans.count(plan => plan.verdict == verdict)
+        == class[..done].count(earlier => thinning.verdict(stand, earlier, targets) == verdict)
+    }
+
+    invariant results.targets.size == targets.size
+    invariant every i, count in results.targets {
+      count.target == targets[i]
+        and count.met_by
+          == class[..done].count(earlier => Thinning(stand, earlier).meets(targets[i]))
+    }
+
     outcome = Thinning(stand, ticked)
     results.plans.push(PlanTotals {
       income: timber_value(outcome.cut),

@@ -91,8 +91,32 @@ pub spec fn State.is_stand_of(self, id: Text, stand: [Tree]) -> Bool {
 pub fn State.trainee_count(self, id: Str) -> Int { @plans.count_under(id) - 1 }
 
 pub fn State.trainee_ids(self, id: Str) -> List<Text> {
+  claim result.all_distinct(user_id => user_id)
+  claim every user_id: Text {
+    result.has(user_id)
+      == (@plans.row((id, user_id)) is not none and not @is_forester_of(id, user_id))
+  }
+
   forester_id = @exercises.get(id)?.forester_id
-  @plans.all().under(id).keys().map(key => key.1).filter(author_id => author_id != forester_id)
+  keys = @plans.keys_in(:under(id))
+  prove every key in keys { key.0 == id }
+  author_ids = keys.map(key => key.1)
+  prove author_ids.all_distinct(user_id => user_id)
+  prove every user_id: Text {
+    keys.has((id, user_id)) == (@plans.row((id, user_id)) is not none)
+  }
+
+  prove every user_id: Text { author_ids.has(user_id) == keys.has((id, user_id)) }
+  author_ids.filter(author_id => author_id != forester_id)
+}
+
+// The ticks of each plan that counts in the results, which is a trainee's that's finished or cuts
+// a tree. This doesn't call `is_started`, so that a slip there can't change the rule.
+pub spec fn State.counted_choices(self, id: Text) -> [Set<Int>] {
+  @trainee_ids(id).filter_map(trainee_id => {
+    plan = try @saved_plan(id, trainee_id)
+    if plan.is_finished or plan.cut.size > 0 { some(plan.cut) } else { none }
+  })
 }
 
 pub const database = saved_state.Database<State>.new()
