@@ -69,6 +69,9 @@ pub fn viewer(db: State, user: User, id: Str, action: Action) -> Viewer {
 
 // The ids of the exercises that the user runs or has joined, newest first.
 pub fn exercise_ids(db: State, user: User) -> List<Text> {
+  claim every id: Text { result.has(id) == (db.plans.row((id, user.id)) is not none) }
+  claim result.strictly_sorted((a, b) => a > b)
+
   db.plans.all_with_key(it => it.author, user.id).reversed().keys().map(key => key.0)
 }
 

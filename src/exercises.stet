@@ -42,16 +42,39 @@ fn shown(db: State, viewer: Viewer) -> Exercise {
   }
 }
 
+// All that a user is told about an exercise. None of it comes from inside a plan.
+spec fn Exercise.describes(self, db: State, id: Text, user_id: Text) -> Bool {
+  saved = db.exercises.row(id) else return false
+  @id == id
+    and identical((@details, @targets), (saved.details, saved.targets))
+    and (@stage, @closed_at, @forester_id) == (saved.stage, saved.closed_at, saved.forester_id)
+    and @forester == (db.names.row(saved.forester_id) else "")
+    and @is_mine == (saved.forester_id == user_id)
+    and @code == (if @is_mine { saved.code } else { none })
+    and @tree_count == db.trees.count_in(:under(id))
+    and @trainee_count == db.plans.count_in(:under(id)) - 1
+}
+
 pub data Listed { exercise: Exercise, first_trees: List<Tree> }
 
 // That's enough for a small picture of the plot.
 const trees_listed = 30
 
 export query list(user: User, db: State) -> List<Listed> {
+  spec ids = access.exercise_ids(db, user)
+  claim succeeds == every id in ids { db.exercises.row(id) is not none }
   claim if succeeds {
     every listed in result {
       db.is_part_of(listed.exercise.id, user.id)
         and (listed.exercise.code is none or db.is_forester_of(listed.exercise.id, user.id))
+    }
+  }
+
+  // It describes each of the user's exercises, and has its first trees.
+  claim if succeeds {
+    result.size == ids.size and every i, listed in result {
+      listed.exercise.describes(db, ids[i], user.id)
+        and identical(listed.first_trees, db.trees.all().under(ids[i]).limit(trees_listed).values())
     }
   }
 

@@ -85,11 +85,15 @@ export mutation set_note(
   number: TreeNumber,
   change: Edit<Note>,
 ) -> Note {
-  // A note changes no tick, and so no result.
+  // It saves the note that it returns, and changes no tick and no other note.
   claim if succeeds {
     (old db).saved_plan(id, user.id) is some(before)
       and db.saved_plan(id, user.id) is some(after)
       and identical(after, state.Plan { ..before, notes: after.notes })
+      and (after.notes.get(number) else "") == result
+      and every other: Int {
+        other == number or after.notes.get(other) == before.notes.get(other)
+      }
   }
 
   viewer = access.viewer(db, user, id, :mark)

@@ -4,6 +4,7 @@ import ../share/division { Split }
 import ../share/plot { Hundredths }
 import ../share/target { Target }
 import ../share/thinning { Thinning, Verdict, timber_value, wildlife_worth }
+import ../share/tree { Tree }
 import ./access
 import ./state { State }
 
@@ -45,7 +46,10 @@ export query of_class(user: User, db: State, id: Text) -> Results {
 
   viewer = access.viewer(db, user, id, :see)
   class = access.class_choices(db, viewer)
-  (stand, targets) = (access.trees(db, viewer), viewer.exercise.targets)
+  summed_up(access.trees(db, viewer), viewer.exercise.targets, class)
+}
+
+fn summed_up(stand: [Tree], targets: [Target], class: [Set<Int>]) -> Results {
   var results = Results {
     splits: division.most_divided_first(stand, class),
     plans: [],

@@ -91,7 +91,7 @@ pub spec fn State.is_stand_of(self, id: Text, stand: [Tree]) -> Bool {
 pub fn State.trainee_count(self, id: Str) -> Int { @plans.count_under(id) - 1 }
 
 pub fn State.trainee_ids(self, id: Str) -> List<Text> {
-  claim result.all_distinct(user_id => user_id)
+  claim result.strictly_sorted((a, b) => a < b)  // So nobody is listed twice.
   claim every user_id: Text {
     result.has(user_id)
       == (@plans.row((id, user_id)) is not none and not @is_forester_of(id, user_id))
@@ -101,7 +101,7 @@ pub fn State.trainee_ids(self, id: Str) -> List<Text> {
   keys = @plans.keys_in(:under(id))
   prove every key in keys { key.0 == id }
   author_ids = keys.map(key => key.1)
-  prove author_ids.all_distinct(user_id => user_id)
+  prove author_ids.strictly_sorted((a, b) => a < b)
   prove every user_id: Text {
     keys.has((id, user_id)) == (@plans.row((id, user_id)) is not none)
   }
