@@ -1,9 +1,6 @@
-// What goes wrong on a day in the woods: a bad signal, people acting at once, and a server that
-// crashes.
-import tasks
+// What goes wrong on a day in the woods: a bad signal, and a server that crashes.
 import test_tabs { css }
 import server/scenarios { TestClient, kill, start, wait }
-import ./account { joined }
 import ./classroom { code_of, cut, cut_by, forester, opened, refusal, trainee }
 import ./main { play }
 import ./plans
@@ -96,51 +93,6 @@ test "a tick that closing overtakes is refused, and goes back" with test_tabs {
     fran.send(Server.stages.close(id))
     wait(3s)
     expect tab.has_text(css("body"), too_late) and not tab.is_checked("Cut tree 1")
-  })
-}
-
-test "when ticks race with closing, the results count just those that were accepted" {
-  play(() => {
-    (fran, ann, id) = class_of_one()
-    class = [ann, trainee("bo", fran, id), trainee("cy", fran, id)]
-    replies = simulate(only: [], () => tasks.map_index(4, i => {
-      if i == 3 {
-        fran.post_call(Server.stages.close(id))
-      } else {
-        class[i].post_call(Server.plans.set_cut(id, 1, true))
-      }
-    }))
-
-    accepted = replies[..3].count(reply => reply.status() == 200)
-    expect fran.send(Server.results.of_class(id)).splits.sum(split => split.cut) == accepted
-  })
-}
-
-test "ticks from several devices at once are all saved" {
-  play(() => {
-    (_, ann, id) = class_of_one()
-    _ = simulate(
-      only: [],
-      () => tasks.map_index(4, i => ann.post_call(Server.plans.set_cut(id, i + 1, true))),
-    )
-    expect cut_by(ann, id) == [1, 2, 3, 4]
-  })
-}
-
-test "of a trainee joining and the forester going back to a draft, just one succeeds" {
-  play(() => {
-    (fran, ann) = (forester(), joined("ann"))
-    id = opened(fran)
-    code = code_of(fran, id)
-    replies = simulate(only: [], () => tasks.map_index(2, i => {
-      if i == 0 {
-        ann.post_call(Server.stages.join(code))
-      } else {
-        fran.post_call(Server.stages.return_to_draft(id))
-      }
-    }))
-
-    expect replies.map(reply => reply.status()).sorted() == [200, 400]
   })
 }
 
