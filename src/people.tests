@@ -1,6 +1,6 @@
 import test_tabs { open_tab }
-import server/scenarios { TestClient, anonymous, checkpoint }
-import ./account { mailed_code, signed_in }
+import server/scenarios { TestClient, anonymous, checkpoint, stored_rows }
+import ./account { joined, mailed_code, signed_in }
 import ./main { play }
 import ./people
 import ./reset
@@ -14,7 +14,7 @@ pub fn invited(name: Str, role: Role = :trainee) -> (TestClient, Text) {
   (signed_in(name), id_of(admin, name))
 }
 
-fn id_of(staff: TestClient, name: Str) -> Text {
+pub fn id_of(staff: TestClient, name: Str) -> Text {
   everyone = staff.send(Server.people.list())
   copy (everyone.first_where(it => it.email == "{name}@example.com") else panic("not listed")).id
 }
@@ -57,5 +57,39 @@ test "an admin can disable another, even the first, but not themselves" with sce
     ann.send(Server.people.set_disabled(id_of(ann, "admin"), true))
     expect first.send(Server.people.list()) fails e and e.kind is :signed_out
     expect ann.send(Server.people.set_disabled(ann_id, true)) fails e and e.kind is :forbidden
+  })
+}
+
+test "a forester withdraws an invitation, which ends its link and frees its address"
+    with scenarios, test_tabs {
+  play(() => {
+    ((fran, _), since) = (invited("fran", :forester), checkpoint())
+    fran.send(Server.people.invite("ann", "ann@example.com", :trainee))
+    link = mailed_code("ann", since)
+    expect stored_rows("names").size == 3
+
+    office = fran.open_tab("/people")
+    office.click("Delete ann@example.com")
+    expect not office.screen().contains("ann@example.com")
+    expect fran.send(Server.people.list()).size == 2 and stored_rows("names").size == 2
+    expect anonymous().send(Server.reset.set_password(link, "a-password")) fails e
+      and e.kind is :invalid
+    expect joined("ann").send(Server.account.my_name()) == "ann"
+  })
+}
+
+test "an invitation can't be withdrawn once it's accepted, or by a trainee, or by a forester's equal"
+    with scenarios {
+  play(() => {
+    ((fran, _), (ann, ann_id)) = (invited("fran", :forester), invited("ann"))
+    admin = signed_in("admin")
+    admin.send(Server.people.invite("gus", "gus@example.com", :forester))
+    admin.send(Server.people.invite("bo", "bo@example.com", :trainee))
+    everyone = admin.send(Server.people.list())
+
+    expect admin.send(Server.people.withdraw(ann_id)) fails e and e.kind is :invalid
+    expect fran.send(Server.people.withdraw(id_of(admin, "gus"))) fails e and e.kind is :forbidden
+    expect ann.send(Server.people.withdraw(id_of(admin, "bo"))) fails e and e.kind is :forbidden
+    expect admin.send(Server.people.list()) == everyone
   })
 }

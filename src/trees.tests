@@ -1,5 +1,5 @@
 import test_tabs { BrowserTab, css, role }
-import server/scenarios
+import server/scenarios { wait }
 import ../share/oak_bank { measured }
 import ./classroom { drafted, forester }
 import ./main { play }
@@ -63,6 +63,39 @@ test "a tree is renumbered, but not to a number that's taken, and then deleted" 
     tab.click("Delete this tree")
     tab.click("Delete")
     expect tab.texts(css(".tree-number")) == ["1", "3", "4", "7"]
+  })
+}
+
+fn move_tree(tab: BrowserTab, number: Int, east: Str, north: Str) {
+  tab.click("Change tree {number}")
+  tab.click("Edit this tree")
+  tab.type("East (m)", east)
+  tab.type("North (m)", north)
+  tab.click("Save")
+}
+
+test "a tree is given a position, moved, and taken off the map" with test_tabs {
+  play(() => {
+    fran = forester()
+    (id, beech) = (drafted(fran), copy oak_bank.stand()[1])
+    tab = fran.open_tab("/exercises/{id}/plot")
+    move_tree(tab, 2, "12.5", "-3")
+    expect fran.send(Server.trees.list(id))[1] == Tree { ..beech, east: 12.5, north: -3 }
+
+    move_tree(tab, 2, "0", "5000.01")
+    expect tab.is_visible("Enter a distance from -5000 to 5000.")
+    tab.type("North (m)", "5000")
+    tab.click("Save")
+    expect fran.send(Server.trees.list(id))[1] == Tree { ..beech, east: 0, north: 5_000 }
+
+    map = fran.open_tab("/exercises/{id}/plan", browser: "phone")
+    move_tree(tab, 3, "8", "4")
+    wait(2s)
+    map.click("Map")
+    expect map.texts(css(".disc ~ text")) == ["2", "3"]
+
+    for number in [2, 3] { move_tree(tab, number, "", "") }
+    expect fran.send(Server.trees.list(id)) == oak_bank.stand()
   })
 }
 
