@@ -8,7 +8,7 @@ import ../share/plot { Details }
 import ../share/tree { Tree }
 import ./classroom { code_of, forester }
 import ./main { play }
-import ./people { invited }
+import ./people { id_of, invited }
 import ./exercises
 import ./trees
 import ./targets
@@ -69,18 +69,22 @@ fn set_up_class(name: Str) -> Customer {
   (signed_out, admin) = (joined("old-{name}"), signed_in("admin"))
   expect signed_out.post("/_calls/sign_out", "").status() == 204
   (leaver, leaver_id) = invited("left-{name}", :forester)
-  for is_over in [true, false] {
-    id = named_draft(teacher, name)
+  (over, running) = (named_draft(teacher, name), named_draft(teacher, name))
+  for id in [copy over, copy running] {
     teacher.send(Server.stages.open(id))
     take_part(trainee, code_of(teacher, id), name)
     _ = leaver.send(Server.stages.join(code_of(teacher, id)))
-    if is_over {
-      teacher.send(Server.stages.close(id))
-      _ = trainee.send(Server.results.of_class(id))
-      _ = teacher.send(Server.roster.list(id))
-    }
   }
 
+  teacher.send(Server.stages.close(over))
+  _ = trainee.send(Server.results.of_class(over))
+  _ = teacher.send(Server.roster.list(over))
+  teacher.send(Server.roster.remove(running, leaver_id))
+  _ = leaver.send(Server.stages.join(code_of(teacher, running)))
+  teacher.send(Server.people.invite("guest-{name}", "guest-{name}@example.com", :trainee))
+  teacher.send(Server.people.withdraw(id_of(teacher, "guest-{name}")))
+  unwanted = teacher.send(Server.exercises.one(named_draft(teacher, name)))
+  teacher.send(Server.exercises.delete(calls.Seen.of(unwanted)))
   teacher.send(Server.stages.open(named_draft(teacher, name)))
   _ = named_draft(teacher, name)
   Customer {
@@ -101,7 +105,12 @@ fn named_draft(teacher: TestClient, name: Str) -> Text {
   id = teacher.send(Server.exercises.add(Details { ..oak_bank.details(), title: "{name} wood" }))
   oak = oak_bank.measured(1, "{name} oak", 50, 500, 4)
   teacher.send(Server.trees.add_all(id, [copy oak, Tree { ..oak, number: 2 }]))
-  _ = teacher.send(Server.trees.update(id, 1, calls.Edit.of(oak, oak)))
+  _ = teacher.send(Server.trees.update(id, 1, calls.Edit.of(oak, Tree {
+    ..oak,
+    east: 3,
+    north: 4,
+  })))
+
   teacher.send(Server.trees.delete(id, calls.Seen.of(Tree { ..oak, number: 2 })))
   teacher.send(Server.targets.set(id, :earn(300)))
   id
