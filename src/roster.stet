@@ -27,6 +27,17 @@ pub Trainee is fields.Fields
 export query list(user: User, db: State, id: Text) -> List<Trainee> {
   claim if succeeds { db.is_forester_of(id, user.id) }
 
+  // It lists each trainee, with the verdict on their own plan.
+  spec plot = db.trees.all().under(id).values()
+  spec asked = db.exercises.row(id)?.targets else []
+  claim if succeeds { result.map(trainee => trainee.id) == db.trainee_ids(id) }
+  claim if succeeds {
+    every trainee in result {
+      db.saved_plan(id, trainee.id) is some(saved)
+        and trainee.verdict == thinning.verdict(plot, saved.cut, asked)
+    }
+  }
+
   forester = access.viewer(db, user, id, :see_class)
   (stand, targets) = (access.trees(db, forester), forester.exercise.targets)
   db.trainee_ids(id).map(trainee_id => {
