@@ -2,8 +2,9 @@ import test_tabs { css }
 import server/scenarios { anonymous }
 import ./account { joined, signed_in }
 import ../share/oak_bank
-import ./classroom { cut, cut_by, forester, opened, refusal, trainee }
+import ./classroom { cut, cut_by, drafted, forester, opened, refusal, trainee }
 import ./main { play }
+import ./people { invited }
 import ./stages
 import ./trees
 
@@ -99,5 +100,28 @@ test "a copy has the plot, the targets and the forester's plan, but not the clas
     expect original.stage is :closed and ann.send(Server.exercises.list()).size == 1
     expect refusal(ann, Server.exercises.add_copy(id))
       == "Only this exercise's forester can do that."
+  })
+}
+
+test "a forester who is demoted still runs their exercise, but can't start another" {
+  play(() => {
+    (fran, fran_id) = invited("fran", :forester)
+    id = drafted(fran)
+    signed_in("admin").send(Server.people.set_role(fran_id, :trainee))
+    fran.send(Server.stages.open(id))
+    fran.send(Server.stages.close(id))
+    expect fran.send(Server.exercises.add(oak_bank.details())) fails e and e.kind is :forbidden
+    expect fran.send(Server.exercises.add_copy(id)) fails e and e.kind is :forbidden
+  })
+}
+
+test "changing the units or the currency converts no number" {
+  play(() => {
+    fran = forester()
+    (id, imperial) = (drafted(fran), Details { ..oak_bank.details(), units: :us, currency: :gbp })
+    _ = fran.send(Server.exercises.set_details(id, Edit.of(oak_bank.details(), imperial)))
+    exercise = fran.send(Server.exercises.one(id))
+    expect exercise.details == imperial and exercise.targets == oak_bank.targets()
+    expect fran.send(Server.trees.list(id)) == oak_bank.stand()
   })
 }

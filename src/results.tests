@@ -1,6 +1,7 @@
 import calls { Edit }
 import test_tabs { css }
 import server/scenarios { TestClient }
+import ../share/oak_bank
 import ./account { joined }
 import ./classroom { cut, forester, opened, refusal, trainee }
 import ./main { play }
@@ -54,6 +55,31 @@ test "the results count each trainee who made a plan, and not the forester" {
       == ["2: 2-3", "1: 1-4", "3: 4-1", "7: 1-4", "4: 0-5"]
     expect results.targets.map(it => it.met_by) == [2, 3, 3]
     expect results.plans.map(it => it.income) == [0, 249.50, 339.50, 339.50, 599.50]
+  })
+}
+
+// Each of these trees differs from the first in just one way, so their plans tie in the others.
+test "the results are the same in whatever order the class signed up" {
+  ash = oak_bank.measured(1, "Ash", 30, 100, 5)
+  stand = [
+    copy ash,
+    Tree { ..ash, number: 2, timber_value: 200 },
+    Tree { ..ash, number: 3, wildlife: 6 },
+    Tree { ..ash, number: 4, is_protected: true },
+  ]
+  class = [Set.of([1]), Set.of([each(2, 3, 4)])]
+  expect summed_up(stand, [:earn(1)], class) == summed_up(stand, [:earn(1)], class.reversed())
+}
+
+test "a plan with only a note, or whose ticks were all taken back, doesn't count" {
+  play(() => {
+    fran = forester()
+    id = opened(fran)
+    (ann, bo) = (trainee("ann", fran, id), trainee("bo", fran, id))
+    _ = ann.send(Server.plans.set_note(id, 2, Edit.of("", "Forked")))
+    for is_cut in [true, false] { bo.send(Server.plans.set_cut(id, 2, is_cut)) }
+    fran.send(Server.stages.close(id))
+    expect ann.send(Server.results.of_class(id)).plans.is_empty()
   })
 }
 
