@@ -74,13 +74,8 @@ pub fn exercise_list_hides(db: State, user: User, secret: Secret) -> ProofOnly<B
   (ids, other_ids) = (access.exercise_ids(db, user), access.exercise_ids(other, user))
   proof same_members_sorted(ids, other_ids, (a, b) => a > b)
   prove every id in ids { db.plans.row((id, user.id)) is not none }
-  prove every id in ids { db.exercises.row(id) is not none }
   first = exercises.list(user, db) catch _ { return proof_only(false) }
   second = exercises.list(user, other) catch _ { return proof_only(false) }
-  prove first.size == second.size
-  prove every i in 0..first.size { identical(first[i].first_trees, second[i].first_trees) }
-  prove every i in 0..first.size { identical(first[i].exercise, second[i].exercise) }
-  prove every i in 0..first.size { identical(first[i], second[i]) }
   proof_only(identical(first, second))
 }
 

@@ -50,6 +50,11 @@ export query of_class(user: User, db: State, id: Text) -> Results {
 }
 
 fn summed_up(stand: [Tree], targets: [Target], class: [Set<Int>]) -> Results {
+  claim every verdict: Verdict {
+    result.plans.count(plan => plan.verdict == verdict)
+      == class.count(ticked => thinning.verdict(stand, ticked, targets) == verdict)
+  }
+
   var results = Results {
     splits: division.most_divided_first(stand, class),
     plans: [],

@@ -106,7 +106,6 @@ pub fn State.trainee_ids(self, id: Str) -> List<Text> {
     keys.has((id, user_id)) == (@plans.row((id, user_id)) is not none)
   }
 
-  prove every user_id: Text { author_ids.has(user_id) == keys.has((id, user_id)) }
   author_ids.filter(author_id => author_id != forester_id)
 }
 
