@@ -18,19 +18,31 @@ Anyone can create a trainee's account, with a code that's mailed to them, and `s
 | Proved | Only tested |
 |-|-|
 | A plan divides the plot so that each tree is either cut or kept | The totals, charts and pictures that are made from that |
-| A plan that cuts a protected tree fails. Any other passes just if it meets every target | Measuring a plan against each kind of target |
-| No call can change a closed exercise, its trees or its plans, or reopen it | That a tick is saved before then, through races, lost replies and restarts |
-| Trees and targets only change in a draft, and an open exercise that has a trainee can't be a draft again | That joining takes the code |
-| Only a forester can start an exercise, and only they can change it. Only its author can change a plan, and only the forester can remove one | Accounts and roles |
-| Besides the check at each save, only two functions can read a saved plan. One refuses a trainee a classmate's plan, and the forester's until closing. The other gives out the class's choices only after closing | That those who may read a plan can. That no reply gives a choice away indirectly, or tells whose plan is whose |
-| For each tree, the results count each plan once, as cutting it or keeping it, and list the trees nearest an even split first | Choosing which plans count |
+| A plan that cuts a protected tree fails. Any other passes just if it meets every target. Each kind of target is measured exactly, with its limits included | The gauges, and refusing to open an exercise whose target is out of reach |
+| Until closing, a tick on any of the plot's trees is accepted, and changes only that tree in one's plan. A note or "I've finished" changes no tick | That a tick is saved through races, lost replies, restarts and a lost signal |
+| Its forester can always close an open exercise. No call can then change it, its trees or its plans, or reopen it | Closing during a crash |
+| Trees and targets only change in a draft, and a draft never has a trainee. Joining takes the code, and a newcomer only gets in while the exercise is open | That the right code is accepted, how a typed one is tidied, and that an old one stops working |
+| Only a forester can start an exercise, and only they can change it. Only its author can change a plan, and only the forester can remove one | That a forester's edits, imports and copies save what was asked for. Accounts, roles and invitations |
+| The check on who may see, mark, prepare, lead or copy an exercise lets in just those who may, at that stage. Only its forester can read its code or its list of trainees, which gives each the verdict on their own plan | That outsiders can't list an exercise's trees or copy it. The other figures in the list of trainees |
+| Asking for a plan gives that author's plan, and is refused only if it's hidden or isn't there. A trainee never gets a classmate's, and gets the forester's only after closing | That after closing, no reply tells whose plan is whose |
+| Until closing, replacing anyone else's plan changes no reply or refusal that a trainee gets when they read exercises, trees, plans, results or the list of trainees, or when they join, tick, write a note or finish | The same for every other route, and for any that's added later |
+| The results are given to everyone in the exercise after closing, and to nobody else. They count each trainee's plan that's finished or cuts a tree, once, and not the forester's | Each plan's income and wildlife points in the results |
+| The results list every tree with how many of those plans cut it and kept it, nearest an even split first and then by number. Their counts of each verdict and of each target's passes are right | The spreadsheet |
+| A plan only marks trees that are in its plot | That a forester's marks follow a tree that's renumbered |
 
-That a plan only marks trees in its plot is checked at every save. Nothing about what the page draws is proved, so page tests read it back and compare it with answers that were worked out by hand. A script runs a class of 30 through a plot of 1,000 trees on the built server.
+Where the proofs stop:
+- **They're about calls that return,** and not about panics or how long a reply takes. They take Stet's store and sign-in on trust.
+- **They cover this build's changes.** It's proved that a new server's rows are valid, and that every change keeps them so: no draft has a trainee, each plan belongs to an exercise and marks only its trees, each exercise has its forester's plan, and each tree is under its own number. Rows that another release saved are only checked, when the server starts.
+- **Two rules are only checked at run time,** at every save: that each tree belongs to an exercise, and that only a forester sets someone else's name. The proved rules in src/state_rules.stet are checked then too.
+- **The compiler checks that only two functions can look inside a saved plan,** besides those checks. It doesn't follow a copy that they return.
+- **Nothing about what the page draws is proved,** so page tests read it back and compare it with answers that were worked out by hand.
+
+With `--thorough`, each of five races runs for 128 seeds, which is a sample of its orders. A script runs a class of 30 through a plot of 1,000 trees on the built server.
 
 ## Reading the code
 
 - share/ has what both sides use. Start with thinning.stet, which judges a plan, and division.stet.
-- src/ is the server. state.stet is what's saved, state_rules.stet is how that may change, and access.stet says who may see and do what. Most of its .tests files open the real page against the real server.
+- src/ is the server. state.stet is what's saved, state_rules.stet is how that may change, access.stet says who may see and do what, and privacy.stet proves that choices stay hidden. Most of its .tests files open the real page against the real server.
 - site/ is the page, which starts in site/src/app.stet.
 - package.stet limits what the server and the page can access.
 
