@@ -68,7 +68,10 @@ fn set_up_class(name: Str) -> Customer {
   (teacher, trainee) = (forester(name), joined("trainee-{name}"))
   (signed_out, admin) = (joined("old-{name}"), signed_in("admin"))
   expect signed_out.post("/_calls/sign_out", "").status() == 204
-  (leaver, leaver_id) = invited("left-{name}", :forester)
+  teacher.send(Server.people.invite("guest-{name}", "guest-{name}@example.com", :trainee))
+  teacher.send(Server.people.withdraw(id_of(teacher, "guest-{name}")))
+  (leaver, leaver_id) = invited("left-{name}")
+  admin.send(Server.people.set_role(leaver_id, :forester))
   (over, running) = (named_draft(teacher, name), named_draft(teacher, name))
   for id in [copy over, copy running] {
     teacher.send(Server.stages.open(id))
@@ -81,8 +84,6 @@ fn set_up_class(name: Str) -> Customer {
   _ = teacher.send(Server.roster.list(over))
   teacher.send(Server.roster.remove(running, leaver_id))
   _ = leaver.send(Server.stages.join(code_of(teacher, running)))
-  teacher.send(Server.people.invite("guest-{name}", "guest-{name}@example.com", :trainee))
-  teacher.send(Server.people.withdraw(id_of(teacher, "guest-{name}")))
   unwanted = teacher.send(Server.exercises.one(named_draft(teacher, name)))
   teacher.send(Server.exercises.delete(calls.Seen.of(unwanted)))
   teacher.send(Server.stages.open(named_draft(teacher, name)))
