@@ -2,6 +2,7 @@
 import test_tabs { css }
 import server/scenarios { TestClient, kill, start, wait }
 import ./classroom { code_of, cut, cut_by, forester, opened, refusal, trainee }
+import ./exercises
 import ./main { play }
 import ./plans
 import ./results
@@ -49,6 +50,48 @@ test "ticks made with no signal outlast a reload, and are saved when there is on
     tab.click("Save now")
     expect tab.is_enabled("I've finished")
     expect cut_by(ann, id) == [2, 3] and tab.count(css(".unsaved")) == 0
+  })
+}
+
+test "a trainee isn't marked as finished while a tick that they made first is lost" with test_tabs {
+  play(() => {
+    (_, ann, id) = class_of_one()
+    tab = ann.open_tab("/exercises/{id}/plan")
+
+    // The page gives up on each call after 30 seconds, so the signal returns in time for just one.
+    tab.set_network(:offline)
+    tab.click("Cut tree 4")
+    wait(20s)
+    tab.click("I've finished")
+    wait(15s)
+    tab.set_network(:ok)
+    wait(30s)
+    expect cut_by(ann, id).is_empty()
+    expect not ann.send(Server.plans.mine(id)).is_finished
+
+    tab.click("Save now")
+    tab.click("I've finished")
+    expect cut_by(ann, id) == [4] and ann.send(Server.plans.mine(id)).is_finished
+  })
+}
+
+test "a forester is asked to save their own ticks before closing" with test_tabs {
+  play(() => {
+    (fran, _, id) = class_of_one()
+    tab = fran.open_tab("/exercises/{id}/plan")
+    cut(fran, id, [2, 3])
+    tab.set_network(:offline)
+    tab.click("Cut tree 4")
+    wait(2m)
+    tab.set_network(:ok)
+    wait(30s)
+    tab.click("Class")
+    expect tab.is_disabled("Close the exercise")
+
+    tab.click("Save now")
+    tab.click("Close the exercise")
+    tab.click("Close it")
+    expect cut_by(fran, id) == [2, 3, 4] and fran.send(Server.exercises.one(id)).stage is :closed
   })
 }
 
