@@ -107,8 +107,18 @@ export mutation set_note(
 }
 
 // This only tells the forester. The plan can still be changed until the exercise closes.
-export mutation set_finished(user: User, edit db: State, id: Text, is_finished: Bool) {
-  claim succeeds == may_mark(old db, id, user.id)
+// `ticked` is what the trainee's screen shows, which may include ticks that never arrived.
+export mutation set_finished(
+  user: User,
+  edit db: State,
+  id: Text,
+  is_finished: Bool,
+  ticked: Set<Int>,
+) {
+  // Nobody is said to have finished a plan other than the one that they saw.
+  spec is_as_seen = (old db).saved_plan(id, user.id) is some(saved)
+    and every number: Int { saved.cut.has(number) == ticked.has(number) }
+  claim succeeds == (may_mark(old db, id, user.id) and (is_as_seen or not is_finished))
   claim if succeeds {
     (old db).saved_plan(id, user.id) is some(before)
       and identical(db.saved_plan(id, user.id), some(state.Plan { ..before, is_finished }))

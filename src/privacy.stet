@@ -173,11 +173,12 @@ pub fn finishing_hides(
   secret: Secret,
   id: Text,
   is_finished: Bool,
+  ticked: Set<Int>,
 ) -> ProofOnly<Bool> fails nothing {
   claim result
 
   hides(db, user, secret, world => {
-    plans.set_finished(user, edit world, id, is_finished)
+    plans.set_finished(user, edit world, id, is_finished, ticked)
     plans.mine(user, world, id)
   })
 }

@@ -28,7 +28,7 @@ test "before closing, a trainee can't tell whether the forester or a classmate h
     _ = worlds.secretly(owner: author, outsiders: [copy ann, anonymous()], () => {
       cut(author, id, [2, 7])
       _ = author.send(Server.plans.set_note(id, 2, Edit.of("", "Forked")))
-      author.post_call(Server.plans.set_finished(id, true))
+      author.post_call(Server.plans.set_finished(id, true, Set.of([2, 7])))
     })
 
     try_other_calls(ann, id, code_of(fran, id))

@@ -2,7 +2,7 @@
 import ../../share/stage { Stage }
 import ../../share/tree { TreeNumber }
 import ../../src/exercises
-import ../../src/plans
+import ../../src/plans { Plan }
 import ../../src/trees
 import ./exercise_layout { ExerciseLayout }
 import ./note_dialog { NoteDialog }
@@ -28,11 +28,7 @@ view OwnPlanScreen(id: Text) at "/exercises/{id}/plan" in ExerciseLayout {
     <p class="brief">{@exercise.details.brief}</p>
     <p class="muted">{advice(@exercise.stage, @exercise.is_mine)}</p>
     if @exercise.stage is :open and not @exercise.is_mine {
-      <Finishing
-        id={id}
-        is_finished={@saved.is_finished}
-        has_unsaved={ticking.is_stuck(@exercise, @saved)}
-      />
+      <Finishing id={id} plan={@plan} has_unsaved={ticking.is_stuck(@exercise, @saved)}/>
     }
   </PlanView>
   if @noted is some(number) {
@@ -59,17 +55,19 @@ view OtherPlanScreen(
 }
 
 // A forester closes once everyone has finished, which would lose any ticks that aren't saved.
-view Finishing(id: Text, is_finished: Bool, has_unsaved: Bool) {
+view Finishing(id: Text, plan: Plan, has_unsaved: Bool) {
+  live is_finished = plan.is_finished
+
   <div class="row">
     <button
-      class.primary={not is_finished}
-      disabled={has_unsaved and not is_finished}
-      on.click={await Server.plans.set_finished(id, not is_finished)}
+      class.primary={not @is_finished}
+      disabled={has_unsaved and not @is_finished}
+      on.click={await Server.plans.set_finished(id, not @is_finished, plan.cut)}
     >
-      if is_finished { "I need more time" } else { "I've finished" }
+      if @is_finished { "I need more time" } else { "I've finished" }
     </button>
     <span role="status">
-      if is_finished { <span class="status success">"Marked as finished"</span> }
+      if @is_finished { <span class="status success">"Marked as finished"</span> }
     </span>
   </div>
 }
