@@ -19,7 +19,7 @@ Anyone can create a trainee's account, with a code that's mailed to them, and `s
 |-|-|
 | A plan divides the plot so that each tree is either cut or kept | The totals, charts and pictures that are made from that |
 | A plan that cuts a protected tree fails. Any other passes just if it meets every target. Each kind of target is measured exactly, with its limits included | The gauges, and refusing to open an exercise whose target is out of reach |
-| Until closing, a tick on any of the plot's trees is accepted, and changes only that tree in one's plan. A note or "I've finished" changes no tick | That a tick is saved through races, lost replies, restarts and a lost signal |
+| Until closing, a tick on any of the plot's trees is accepted, and changes only that tree in one's plan. A note or "I've finished" changes no tick, and finishing is refused unless the saved ticks are the ones that it names | That a tick is saved through races, lost replies, restarts and a lost signal, and that the page names the ticks that it shows |
 | Its forester can always close an open exercise. No call can then change it, its trees or its plans, or reopen it | Closing during a crash |
 | Trees and targets only change in a draft, and a draft never has a trainee. Joining takes the code, and a newcomer only gets in while the exercise is open | That the right code is accepted, how a typed one is tidied, and that an old one stops working |
 | Only a forester can start an exercise, and only they can change it. Only its author can change a plan, and only the forester can remove one | That a forester's edits, imports and copies save what was asked for. Accounts, roles and invitations |

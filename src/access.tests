@@ -87,7 +87,11 @@ fn set_up_class(name: Str) -> Customer {
   unwanted = teacher.send(Server.exercises.one(named_draft(teacher, name)))
   teacher.send(Server.exercises.delete(calls.Seen.of(unwanted)))
   teacher.send(Server.stages.open(named_draft(teacher, name)))
-  _ = named_draft(teacher, name)
+
+  // An edit that changes nothing is one that the test can send again.
+  draft = named_draft(teacher, name)
+  tree = copy teacher.send(Server.trees.list(draft))[1]
+  _ = teacher.send(Server.trees.update(draft, tree.number, calls.Edit.of(tree, tree)))
   Customer {
     people: [copy teacher, copy trainee],
     staff: [copy admin],
@@ -105,7 +109,11 @@ fn set_up_class(name: Str) -> Customer {
 fn named_draft(teacher: TestClient, name: Str) -> Text {
   id = teacher.send(Server.exercises.add(Details { ..oak_bank.details(), title: "{name} wood" }))
   oak = oak_bank.measured(1, "{name} oak", 50, 500, 4)
-  teacher.send(Server.trees.add_all(id, [copy oak, Tree { ..oak, number: 2 }]))
+  teacher.send(Server.trees.add_all(id, [
+    copy oak,
+    Tree { ..oak, number: 2 },
+    Tree { ..oak, number: 3 },
+  ]))
   _ = teacher.send(Server.trees.update(id, 1, calls.Edit.of(oak, Tree {
     ..oak,
     east: 3,
@@ -119,6 +127,8 @@ fn named_draft(teacher: TestClient, name: Str) -> Text {
 
 fn take_part(member: TestClient, code: Str, name: Str) {
   id = member.send(Server.stages.join(code))
-  member.send(Server.plans.set_cut(id, 1, true))
+  for number in [1, 3] { member.send(Server.plans.set_cut(id, number, true)) }
   _ = member.send(Server.plans.set_note(id, 1, calls.Edit.of("", "{name} note")))
+  member.send(Server.plans.finish(id, Set.of([1, 3])))
+  member.send(Server.plans.resume(id))
 }

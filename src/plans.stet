@@ -108,24 +108,34 @@ export mutation set_note(
 
 // This only tells the forester. The plan can still be changed until the exercise closes.
 // `ticked` is what the trainee's screen shows, which may include ticks that never arrived.
-export mutation set_finished(
-  user: User,
-  edit db: State,
-  id: Text,
-  is_finished: Bool,
-  ticked: Set<Int>,
-) {
+export mutation finish(user: User, edit db: State, id: Text, ticked: Set<Int>) {
   // Nobody is said to have finished a plan other than the one that they saw.
   spec is_as_seen = (old db).saved_plan(id, user.id) is some(saved)
     and every number: Int { saved.cut.has(number) == ticked.has(number) }
-  claim succeeds == (may_mark(old db, id, user.id) and (is_as_seen or not is_finished))
+  claim succeeds == (may_mark(old db, id, user.id) and is_as_seen)
   claim if succeeds {
     (old db).saved_plan(id, user.id) is some(before)
-      and identical(db.saved_plan(id, user.id), some(state.Plan { ..before, is_finished }))
+      and identical(db.saved_plan(id, user.id), some(state.Plan { ..before, is_finished: true }))
   }
 
   viewer = access.viewer(db, user, id, :mark)
-  change_own(edit db, viewer, plan => { plan.is_finished = is_finished })
+  if access.plan(db, viewer, user.id).cut != ticked {
+    fail calls.invalid("Your ticks weren't all saved. Check your plan, and then finish again.")
+  }
+
+  change_own(edit db, viewer, plan => { plan.is_finished = true })
+}
+
+// For a trainee who had finished, and needs more time.
+export mutation resume(user: User, edit db: State, id: Text) {
+  claim succeeds == may_mark(old db, id, user.id)
+  claim if succeeds {
+    (old db).saved_plan(id, user.id) is some(before)
+      and identical(db.saved_plan(id, user.id), some(state.Plan { ..before, is_finished: false }))
+  }
+
+  viewer = access.viewer(db, user, id, :mark)
+  change_own(edit db, viewer, plan => { plan.is_finished = false })
 }
 
 // A forester may mark a draft, and then renumber one of its trees, or delete it, which is `none`.

@@ -60,7 +60,8 @@ test "nobody revises a plan after closing, not even the forester" with test_tabs
     too_late = "This exercise has closed, so your plan can't be changed."
     expect refusal(author, Server.plans.set_cut(id, 2, false)) == too_late
     expect refusal(author, Server.plans.set_cut(id, 3, true)) == too_late
-    expect refusal(author, Server.plans.set_finished(id, true, Set.of([2]))) == too_late
+    expect refusal(author, Server.plans.finish(id, Set.of([2]))) == too_late
+    expect refusal(author, Server.plans.resume(id)) == too_late
     expect refusal(author, Server.plans.set_note(id, 2, Edit.of("", "Forked"))) == too_late
     expect cut_by(author, id) == [2]
   })

@@ -172,13 +172,22 @@ pub fn finishing_hides(
   user: User,
   secret: Secret,
   id: Text,
-  is_finished: Bool,
   ticked: Set<Int>,
 ) -> ProofOnly<Bool> fails nothing {
   claim result
 
   hides(db, user, secret, world => {
-    plans.set_finished(user, edit world, id, is_finished, ticked)
+    plans.finish(user, edit world, id, ticked)
+    plans.mine(user, world, id)
+  })
+}
+
+pub fn resuming_hides(db: State, user: User, secret: Secret, id: Text) -> ProofOnly<Bool>
+    fails nothing {
+  claim result
+
+  hides(db, user, secret, world => {
+    plans.resume(user, edit world, id)
     plans.mine(user, world, id)
   })
 }

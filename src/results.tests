@@ -24,7 +24,7 @@ fn marked_class() -> Class {
   cut(trainee("bo", fran, id), id, [1, 3])
   cut(trainee("cy", fran, id), id, [3, 7])
   cut(trainee("di", fran, id), id, [2, 3])
-  trainee("ed", fran, id).send(Server.plans.set_finished(id, true, Set()))
+  trainee("ed", fran, id).send(Server.plans.finish(id, Set()))
   _ = trainee("flo", fran, id)
   Class { id, fran, ann }
 }

@@ -14,6 +14,7 @@ with scenarios
 // two_worlds can't make up arguments for these by itself.
 fn try_other_calls(outsider: TestClient, id: Str, code: Str) {
   _ = outsider.send(Server.stages.join(code))
+  _ = refusal(outsider, Server.plans.finish(id, Set.of([2, 7])))
   _ = refusal(outsider, Server.exercises.delete(Seen.of(outsider.send(Server.exercises.one(id)))))
 }
 
@@ -28,7 +29,7 @@ test "before closing, a trainee can't tell whether the forester or a classmate h
     _ = worlds.secretly(owner: author, outsiders: [copy ann, anonymous()], () => {
       cut(author, id, [2, 7])
       _ = author.send(Server.plans.set_note(id, 2, Edit.of("", "Forked")))
-      author.post_call(Server.plans.set_finished(id, true, Set.of([2, 7])))
+      author.post_call(Server.plans.finish(id, Set.of([2, 7])))
     })
 
     try_other_calls(ann, id, code_of(fran, id))

@@ -12,6 +12,7 @@ import ../../src/stages
 import ../../src/trees
 import ./exercise_layout { ExerciseLayout }
 import ./roster_table { RosterTable }
+import ./ticking { UnsavedTicks }
 
 view ClassScreen(id: Text) at "/exercises/{id}/class" in ExerciseLayout {
   live exercise = await Server.exercises.one(id)
@@ -20,11 +21,13 @@ view ClassScreen(id: Text) at "/exercises/{id}/class" in ExerciseLayout {
   live plan = await Server.plans.mine(id)
   live has_passing_plan = not @exercise.targets.is_empty()
     and thinning.verdict(@stand, @plan.cut, @exercise.targets) is :meets_targets
+  live has_unsaved = ticking.with_unsaved(@plan, @exercise).cut != @plan.cut
   live finished = @trainees.count(trainee => trainee.status is :finished)
 
+  <UnsavedTicks exercise={@exercise} saved={@plan}/>
   match @exercise.stage {
     :draft => <Preparations exercise={@exercise} has_passing_plan={@has_passing_plan}/>
-    :open => <Invitation exercise={@exercise} finished={@finished}/>
+    :open => <Invitation exercise={@exercise} finished={@finished} has_unsaved={@has_unsaved}/>
     :closed => {}
   }
   if @exercise.stage is :open and not @has_passing_plan {
@@ -77,7 +80,8 @@ view Step(is_done: Bool, children: view(), ...a) {
   </li>
 }
 
-view Invitation(exercise: Exercise, finished: Int) {
+// Closing would lose any of the forester's own ticks that aren't saved.
+view Invitation(exercise: Exercise, finished: Int, has_unsaved: Bool) {
   live code = exercise.code else ""
 
   fn copy_code() {
@@ -107,7 +111,9 @@ view Invitation(exercise: Exercise, finished: Int) {
       if exercise.trainee_count == 0 {
         <button on.click={await Server.stages.return_to_draft(exercise.id)}>"Back to draft"</button>
       }
-      <button class="primary" on.click={await close()}>"Close the exercise"</button>
+      <button class="primary" disabled={has_unsaved} on.click={await close()}>
+        "Close the exercise"
+      </button>
     </div>
   </div>
 }

@@ -56,18 +56,24 @@ view OtherPlanScreen(
 
 // A forester closes once everyone has finished, which would lose any ticks that aren't saved.
 view Finishing(id: Text, plan: Plan, has_unsaved: Bool) {
-  live is_finished = plan.is_finished
+  fn switch() {
+    if plan.is_finished {
+      await Server.plans.resume(id)
+    } else {
+      await Server.plans.finish(id, plan.cut)
+    }
+  }
 
   <div class="row">
     <button
-      class.primary={not @is_finished}
-      disabled={has_unsaved and not @is_finished}
-      on.click={await Server.plans.set_finished(id, not @is_finished, plan.cut)}
+      class.primary={not plan.is_finished}
+      disabled={has_unsaved and not plan.is_finished}
+      on.click={await switch()}
     >
-      if @is_finished { "I need more time" } else { "I've finished" }
+      if plan.is_finished { "I need more time" } else { "I've finished" }
     </button>
     <span role="status">
-      if @is_finished { <span class="status success">"Marked as finished"</span> }
+      if plan.is_finished { <span class="status success">"Marked as finished"</span> }
     </span>
   </div>
 }
