@@ -95,6 +95,22 @@ test "a forester is asked to save their own ticks before closing" with test_tabs
   })
 }
 
+test "a tick that was taken back with no signal doesn't hide a later one" with test_tabs {
+  play(() => {
+    (_, ann, id) = class_of_one()
+    phone = ann.open_tab("/exercises/{id}/plan")
+    phone.set_network(:offline)
+    for number in [4, 4] { phone.click("Cut tree {number}") }
+    wait(2m)
+    phone.set_network(:ok)
+    wait(30s)
+
+    cut(ann, id, [4])
+    wait(5s)
+    expect phone.is_checked("Cut tree 4") and phone.count(css(".unsaved")) == 0
+  })
+}
+
 test "an unsaved tick doesn't show in another exercise" with test_tabs {
   play(() => {
     (fran, ann, id) = class_of_one()
