@@ -111,6 +111,37 @@ test "a tick that was taken back with no signal doesn't hide a later one" with t
   })
 }
 
+test "after any outage, a device keeps the ticks that weren't saved, and no others" with test_tabs {
+  set_time_limit(5m)
+  play(() => {
+    (_, ann, id) = class_of_one()
+    phone = ann.open_tab("/exercises/{id}/plan")
+
+    // The first tick may be saved without the page hearing of it. Any later ones are lost.
+    phone.set_network(each(:offline, :late_reply(10m)))
+    presses = each(1, 2, 3)
+    for _ in 0..presses {
+      phone.click("Cut tree 4")
+      phone.set_network(:offline)
+    }
+
+    wait(2m)
+    phone.set_network(:ok)
+    if each(false, true) { phone.reload() }
+    wait(1m)
+    is_cut = presses % 2 == 1
+    expect phone.is_checked("Cut tree 4") == is_cut
+    is_saved = cut_by(ann, id).has(4) == is_cut
+    expect phone.count(css(".unsaved")) == if is_saved { 0 } else { 1 }
+    if not is_saved { phone.click("Save now") }
+    expect cut_by(ann, id).has(4) == is_cut
+
+    ann.send(Server.plans.set_cut(id, 4, not is_cut))
+    wait(5s)
+    expect phone.is_checked("Cut tree 4") != is_cut and phone.count(css(".unsaved")) == 0
+  })
+}
+
 test "an unsaved tick doesn't show in another exercise" with test_tabs {
   play(() => {
     (fran, ann, id) = class_of_one()
