@@ -142,6 +142,27 @@ test "after any outage, a device keeps the ticks that weren't saved, and no othe
   })
 }
 
+test "a tab in the background doesn't forget a tick that another is sending" with test_tabs {
+  play(() => {
+    (_, ann, id) = class_of_one()
+    ann.open_tab("/exercises/{id}/plan").hide()
+    tab = ann.open_tab("/exercises/{id}/plan")
+
+    // The tick arrives late, and the signal has gone before it can be taken back.
+    tab.set_network(:lost_request(100))
+    for number in [4, 4] { tab.click("Cut tree {number}") }
+    wait(1s)
+    cut(ann, id, [4])
+    tab.set_network(:offline)
+    wait(2m)
+    tab.set_network(:ok)
+    wait(1m)
+    expect cut_by(ann, id) == [4] and not tab.is_checked("Cut tree 4")
+    tab.click("Save now")
+    expect cut_by(ann, id).is_empty()
+  })
+}
+
 test "an unsaved tick doesn't show in another exercise" with test_tabs {
   play(() => {
     (fran, ann, id) = class_of_one()

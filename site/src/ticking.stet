@@ -2,6 +2,7 @@
 // stays on the device until the server has saved it or refused it.
 import json { Json }
 import storage
+import tab
 import ../../share/tree { TreeNumber }
 import ../../src/exercises { Exercise }
 import ../../src/plans { Plan }
@@ -51,12 +52,17 @@ pub fn with_unsaved(take plan: Plan, exercise: Exercise) -> Plan {
   plan
 }
 
-fn stuck_ticks(exercise: Exercise, saved: Plan) -> List<UnsavedTick> {
+fn UnsavedTick.is_in(self, plan: Plan) -> Bool { @is_cut == plan.cut.has(@number) }
+
+// The ticks that are no longer being sent, and that the server never answered.
+fn unanswered_ticks(exercise: Exercise) -> List<UnsavedTick> {
   @unsaved.value.filter(tick => {
-    tick.exercise_id == exercise.id
-      and tick.is_cut != saved.cut.has(tick.number)
-      and not send.running_for(tick.serial)
+    tick.exercise_id == exercise.id and not send.running_for(tick.serial)
   })
+}
+
+fn stuck_ticks(exercise: Exercise, saved: Plan) -> List<UnsavedTick> {
+  unanswered_ticks(exercise).filter(tick => not tick.is_in(saved))
 }
 
 pub fn is_stuck(exercise: Exercise, saved: Plan) -> Bool {
@@ -68,6 +74,24 @@ pub fn is_stuck(exercise: Exercise, saved: Plan) -> Bool {
 pub view UnsavedTicks(exercise: Exercise, saved: Plan) {
   live stuck = stuck_ticks(exercise, saved)
   live changes = @stuck.size.with_noun("change", "changes")
+  live needless = unanswered_ticks(exercise).filter(tick => tick.is_in(saved))
+
+  // If these stayed, they would hide a later change from another device. `saved` may date from
+  // before the signal was lost, so this asks the server first. A hidden tab leaves them alone,
+  // since it can't tell which ones the tab in front is still sending.
+  task forget_needless {
+    run while tab.visible and not @needless.is_empty()
+
+    loop {
+      ticks = copy @needless
+      latest = await Server.plans.mine(exercise.id) catch _ { none }
+      for tick in ticks {
+        if latest is some(plan) and tick.is_in(plan) { forget(tick.serial) }
+      }
+
+      await sleep(5s)
+    }
+  }
 
   if not @stuck.is_empty() {
     <div class="unsaved" role="alert">
