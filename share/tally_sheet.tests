@@ -23,6 +23,12 @@ test "a number that could be read two ways is refused" {
     .starts_with("Line 2 has “{value}” for value")
 }
 
+test "ditto marks don't make a tree disappear" {
+  pasted = "No\tSpecies\tDBH\tValue\tWildlife\n1\tOak\t40\t90\t3\n2\t\"\t35\t60\t1\n3\t\"\t20\t5\t0"
+  expect refusal(pasted)
+    == "Line 3 has a quotation mark that runs on into the next tree. Remove it."
+}
+
 test "each mistake is explained, with its line" {
   expect refusal("") == "The first row needs a heading called “number”."
   expect refusal(headings) == "There are no trees under the headings."
