@@ -51,4 +51,37 @@ test "any measurements read back" (
   expect read_trees(sheet) == [measured(number, "Oak", diameter, value, wildlife)]
 }
 
+table Remark | text: Str {
+  blank      | ""
+  plain      | "forked"
+  ditto      | "\""
+  inches     | "6\" hollow"
+  quoted     | "\"The Major\""
+  opening    | "\"Old"
+  closing    | "Knobbley\""
+}
+
+test "whatever is written beside the trees, a sheet gives all of them or none" (
+  remarks: List<Remark>,
+) {
+  (separator, is_first) = (each(",", ";", "\t"), each(true, false))
+  var lines: List<Text> = [remarked(headings, "remarks", is_first)], stand = List<Tree>()
+  for i, remark in remarks {
+    number = TreeNumber.of(i + 1) else return
+    lines.push(remarked("{number},Oak,40,{number},3,no", remark.text, is_first))
+    stand.push(measured(number, "Oak", 40, Hundredths.units(100 * number), 3))
+  }
+
+  found = read_trees(lines.join("\n").replace(",", separator)) catch _ {
+    expect remarks.is_empty() or remarks.any(remark => remark.text.starts_with("\""))
+    return
+  }
+
+  expect found == stand
+}
+
+fn remarked(cells: Str, remark: Str, is_first: Bool) -> Text {
+  if is_first { "{remark},{cells}" } else { "{cells},{remark}" }
+}
+
 test "no text causes a panic" (text: Text) { _ = refusal(each(copy text, "{headings}\n{text}")) }
