@@ -49,6 +49,7 @@ fn read_rows(text: Str) -> List<Row> {
   repaired = csv.repair(text, separator, csv.Leniency { quotes: :allow_bare })
   var reader = csv.reader(repaired, separator), rows = List<Row>()
   _ = reader.next()
+  check_is_one_row(reader.row, reader.line, separator)
   (positions, heading_count) = (find_columns(reader.row), reader.row.size)
   while reader.next() {
     if reader.row.all(cell => cell.is_blank()) { continue }
@@ -58,12 +59,26 @@ fn read_rows(text: Str) -> List<Row> {
       fail Unreadable { reason: "Line {reader.line} doesn't have one cell for each heading." }
     }
 
+    check_is_one_row(reader.row, reader.line, separator)
     var cells = Map<Column, Text>()
     for column, position in positions { cells[column] = reader.row[position].trim() }
     rows.push(Row { line: reader.line, cells })
   }
 
   rows
+}
+
+// A quoted cell may have several lines. But two stray quotation marks, such as ditto marks, quote
+// all that's between them, which then has a whole row's separators.
+fn check_is_one_row(cells: [Text], line: Int, separator: u8) {
+  for cell in cells {
+    has_lines = cell.has('\n') or cell.has('\r')
+    if has_lines and cell.bytes.count(byte => byte == separator) >= cells.size - 1 {
+      fail Unreadable {
+        reason: "Line {line} has a quotation mark that runs on into the next tree. Remove it.",
+      }
+    }
+  }
 }
 
 fn find_columns(headings: [Text]) -> Map<Column, Int> {

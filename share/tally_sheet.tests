@@ -29,6 +29,11 @@ test "ditto marks don't make a tree disappear" {
     == "Line 3 has a quotation mark that runs on into the next tree. Remove it."
 }
 
+test "a remark may have several lines" {
+  sheet = "{headings},remarks\n1,Oak,40,90,3,,\"Forked, low down.\nLeans, a little.\""
+  expect read_trees(sheet) == [measured(1, "Oak", 40, 90, 3)]
+}
+
 test "each mistake is explained, with its line" {
   expect refusal("") == "The first row needs a heading called “number”."
   expect refusal(headings) == "There are no trees under the headings."
