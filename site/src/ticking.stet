@@ -86,6 +86,7 @@ pub view UnsavedTicks(exercise: Exercise, saved: Plan) {
       ticks = copy @needless
       latest = await Server.plans.mine(exercise.id) catch _ { none }
       for tick in ticks {
+        // allow(stops-itself): once they have all been forgotten, it has no more to do.
         if latest is some(plan) and tick.is_in(plan) { forget(tick.serial) }
       }
 
