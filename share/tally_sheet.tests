@@ -12,6 +12,16 @@ test "columns are found by their headings, in any order, and others are ignored"
   expect read_trees(pasted) == [Tree { ..measured(12, "Oak", 41.5, 90, 3), east: -2.25, north: 7 }]
 }
 
+test "a volume isn't imported as a value" {
+  expect refusal("No,Species,DBH,Timber volume (m3),Price,Wildlife\n1,Oak,40,1.5,90,3")
+    == "The first row needs a heading called “value”."
+}
+
+test "a column of protected trees isn't passed over" {
+  expect refusal("No,Species,DBH,Value,Wildlife,Is protected\n1,Oak,40,90,3,yes")
+    == "If “Is protected” says which trees are protected, call it “protected”. If not, remove it."
+}
+
 test "a European sheet has semicolons and decimal commas" {
   sheet = "\u{feff}Nr;Species;Diameter;Value;Wildlife;Protected\n1;Chêne;41,5;90,25;3;X"
   expect read_trees(sheet) == [Tree { ..measured(1, "Chêne", 41.5, 90.25, 3), is_protected: true }]
