@@ -12,6 +12,46 @@ test "columns are found by their headings, in any order, and others are ignored"
   expect read_trees(pasted) == [Tree { ..measured(12, "Oak", 41.5, 90, 3), east: -2.25, north: 7 }]
 }
 
+// Headings from foresters' sheets, each with the position in `headings` of the one that it's like.
+const synonyms: [(Str, Int)] = [
+  ("Tree", 0), ("Tree #", 0), ("Tag number", 0), ("tree_id", 0), ("Tree species", 1),
+  ("tree_species", 1), ("Species name", 1), ("DBH (in)", 2), ("Diameter at breast height, cm", 2),
+  ("Timber value (€)", 3), ("Value, USD", 3), ("Wildlife value", 4), ("Habitat points (0-20)", 4),
+  ("Protected? (y/n)", 5),
+]
+
+const lookalikes: [(Str, Int)] = [
+  ("Number of cavities", 0), ("No. of stems", 0), ("tree_height", 0), ("Species group", 1),
+  ("Diameter (mm)", 2), ("Diameter of crown", 2), ("Timber volume", 3), ("Timber (m³)", 3),
+  ("Value per m3", 3), ("Value to wildlife", 3), ("Habitat type", 4),
+]
+
+const oak_row = "1,Oak,40,90,3,yes"
+const oak = Tree { ..measured(1, "Oak", 40, 90, 3), is_protected: true }
+
+fn with_heading(heading: Str, position: Int) -> Text {
+  var cells = headings.split(',').list().map(cell => Text(cell))
+  cells[position] = "\"{heading}\""
+  "{cells.join(",")}\n{oak_row}"
+}
+
+test "a column is read under its usual names" {
+  (heading, position) = synonyms[each(0..synonyms.size)]
+  expect read_trees(with_heading(heading, position)) == [oak]
+}
+
+test "a column that holds something else is left out, and never stands in for a missing one" {
+  (heading, position) = lookalikes[each(0..lookalikes.size)]
+  expect refusal(with_heading(heading, position)).starts_with("The first row needs a heading")
+  expect read_trees("{heading},{headings}\n2,{oak_row}") == [oak]
+}
+
+test "a heading that speaks of protection is only left out if another says which trees have it" {
+  heading = each("Is protected", "Protect", "PROTECTION", "Legally protected", "Unprotected")
+  expect refusal(with_heading(heading, 5)).starts_with("If “{heading}” says which")
+  expect read_trees("{heading},{headings}\nno,{oak_row}") == [oak]
+}
+
 test "a volume isn't imported as a value" {
   expect refusal("No,Species,DBH,Timber volume (m3),Price,Wildlife\n1,Oak,40,1.5,90,3")
     == "The first row needs a heading called “value”."
