@@ -31,7 +31,7 @@
 - A plot has up to 1,000 trees, each with its own number. A species is spelled as it first was in that plot, whatever its capitals.
 - Worth to wildlife is from 0 to 100 points, on whatever scale the forester teaches. Being protected is separate from that.
 - Changing an exercise's units or currency doesn't convert its numbers.
-- An import adds all of its trees or none, and never replaces a tree.
+- An import adds all of its trees or none, and never replaces a tree. It leaves out a column whose heading it doesn't know, such as "Timber volume". But if that heading speaks of protection, and no other column says which trees are protected, the sheet is refused.
 - A plan passes if it meets every target. A target's limits are included, and are compared exactly, with no rounding.
 - An exercise has up to 20 targets, and one on each subject. Each species and each large-tree diameter is a subject of its own.
 - An exercise needs a tree and a target before it opens, and no target may ask for more than the plot has, or need a protected tree to be cut. Only a draft can be deleted.

@@ -5,7 +5,7 @@ import ./tree { Diameter, Distance, Species, Tenths, TimberValue, Tree, TreeNumb
 
 pub data Unreadable { reason: Text }
 
-// A column is known by the first word of its heading, so "DBH (cm)" holds diameters.
+// A heading has to begin with one of its column's `headings`, as "DBH (cm)" does.
 table Column | headings: Str              | expected: Str {
   number     | "number no nr tree tag id" | "a whole number from 1 to 9999"
   species    | "species"                  | "a name of up to 40 characters"
@@ -18,6 +18,16 @@ table Column | headings: Str              | expected: Str {
 }
 
 const required: [Column] = [:number, :species, :diameter, :value, :wildlife]
+
+// What else a required column's heading may say. "Timber volume" and "DBH (mm)" are other things.
+table Column.may_add(self, word: Str) -> Bool {
+  :number   | "number" or "no" or "nr" or "tag" or "id" => true
+  :species  | "name" or "code"                          => true
+  :diameter | "at" or "breast" or "height" or "dbh" or "cm" or "in" or "inches" => true
+  :value    | "value" or "worth" or "in" or "usd" or "eur" or "gbp" or "chf" => true
+  :wildlife | "value" or "worth" or "points" or "score" or "habitat" or "wildlife" => true
+  _         | _                                         => false
+}
 
 type Row { line: Int, cells: Map<Column, Text> }
 
@@ -96,16 +106,34 @@ fn find_columns(headings: [Text]) -> Map<Column, Int> {
     fail Unreadable { reason: "The first row needs a heading called “{missing.name}”." }
   }
 
+  // Passing over this column would leave every tree free to be cut.
+  if not positions.has(:protected)
+      and headings.first_where(it => it.lower_ascii().contains("protect")) is some(heading) {
+    fail Unreadable {
+      reason: "If “{heading}” says which trees are protected, call it “protected”. If not, remove it.",
+    }
+  }
+
   positions
 }
 
-const letters = ascii_set_where(c => c is 'a'..='z')
-
 fn column_headed(heading: Str) -> Column? {
-  lowered = heading.trim().lower_ascii()
-  name = lowered.strip_prefix("tree ") else lowered
-  first_word = name.first_bytes(name.bytes.skip(0, letters))
-  Column.all.first_where(column => column.headings.split(' ').any(it => it == first_word))
+  var words = words_in(heading)
+  if words.size > 1 and words[0] == "tree" { _ = words.remove(0) }
+  first = try words.first()
+  column = try Column.all.first_where(it => it.headings.split(' ').any(word => word == first))
+  is_understood = words[1..].all(word => column.may_add(word))
+  if is_understood or not required.has(column) { column } else { none }
+}
+
+// In lower case, with no digits or signs.
+fn words_in(heading: Str) -> List<Text> {
+  var spaced = ""
+  for byte in heading.lower_ascii().bytes {
+    spaced.push(if byte is 'a'..='z' { byte } else { ' ' })
+  }
+
+  spaced.words().list().map(word => Text(word))
 }
 
 fn Row.tree(self) -> Tree {
