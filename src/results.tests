@@ -1,6 +1,6 @@
 import calls { Edit }
 import test_tabs { css }
-import server/scenarios { TestClient }
+import server/scenarios { TestClient, wait }
 import ../share/oak_bank
 import ./account { joined }
 import ./classroom { cut, forester, opened, refusal, trainee }
@@ -142,6 +142,16 @@ test "the charts show each target's passes, and each plan's income and wildlife"
     expect tab.texts(css(".axis")) == ["20 Wildlife points kept 9", "$0 Timber harvested $599.50"]
     place = tab.attribute(css(".dot.dot-own"), "style") else ""
     expect place.contains("left: 56%") and place.contains("bottom: 72%")
+  })
+}
+
+test "each plan's figures in the chart can be read with a keyboard" with test_tabs {
+  play(() => {
+    class = closed_class()
+    tab = class.ann.open_tab("/exercises/{class.id}/results")
+    tab.press_in(css(".dot.dot-forester"), "tab")
+    wait(1s)
+    expect tab.texts(css("[role=tooltip]")) == ["You: $339.50, wildlife 17"]
   })
 }
 
