@@ -155,6 +155,15 @@ test "each plan's figures in the chart can be read with a keyboard" with test_ta
   })
 }
 
+test "a keyboard can reach every tooltip in an exercise" with test_tabs {
+  play(() => {
+    class = closed_class()
+    section = each("plot", "targets", "plan", "class", "results")
+    tab = class.fran.open_tab("/exercises/{class.id}/{section}")
+    expect tab.count(css("[data-tip]:not(a, button, [tabindex='0'])")) == 0
+  })
+}
+
 test "the map colors each tree by how far the class agreed" with test_tabs {
   play(() => {
     fran = forester()
