@@ -80,6 +80,7 @@ pub view TradeOff(class_results: Results, choices: Choices, plot: Details) {
           class="dot dot-{dot.kind.name}"
           style.left="{percent_along(dot.income.units, 0, @most_income)}%"
           style.bottom="{percent_along(dot.wildlife, @least_wildlife, @most_wildlife)}%"
+          tabindex="0"
           data-tip={markup.attribute_text(words)}
         >
           <span class="sr-only">{words}</span>
