@@ -52,6 +52,21 @@ test "a trainee who is removed loses their plan, and their code stops working" w
   })
 }
 
+test "the list of trainees keeps its pages as the class shrinks" with test_tabs {
+  set_time_limit(2m)
+  play(() => {
+    fran = forester()
+    id = opened(fran)
+    for number in 1..=26 { _ = trainee("t{number}", fran, id) }
+    tab = fran.open_tab("/exercises/{id}/class")
+    tab.type("Rows per page", "10")
+    tab.click("Remove t1")
+    tab.click("Remove them")
+    tab.click("Page 3")
+    expect tab.texts(css("tbody a")) == ["t22", "t23", "t24", "t25", "t26"]
+  })
+}
+
 test "only the forester sees the class, and nobody is removed after closing" {
   play(() => {
     fran = forester()
