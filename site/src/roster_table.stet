@@ -24,7 +24,7 @@ pub view RosterTable(exercise: Exercise, trainees: List<Trainee>) {
       <TraineeCell exercise={exercise} trainee={trainee} field={field}/>
     }
   </data_table.Table>
-  if trainees.size > 25 { <data_table.Footer table={@table}/> }
+  if @table.page_count > 1 { <data_table.Footer table={@table}/> }
 }
 
 view TraineeCell(exercise: Exercise, trainee: Trainee, field: Str) {
