@@ -29,7 +29,8 @@ class User:
         self.site = f"http://127.0.0.1:{port}"
         self.cookie = ""
 
-    def call(self, export, **arguments):
+    def try_call(self, export, **arguments):
+        """Returns the reply's status and its body."""
         headers = {
             "Content-Type": "application/json",
             "Cookie": self.cookie,
@@ -42,9 +43,15 @@ class User:
             with urllib.request.urlopen(request, timeout=60) as reply:
                 if cookies := reply.headers.get_all("Set-Cookie"):
                     self.cookie = "; ".join(cookie.split(";")[0] for cookie in cookies)
-                return json.loads(reply.read() or "null")
+                return reply.status, reply.read().decode()
         except urllib.error.HTTPError as error:
-            raise SystemExit(f"{export} got {error.code}: {error.read().decode()}")
+            return error.code, error.read().decode()
+
+    def call(self, export, **arguments):
+        status, body = self.try_call(export, **arguments)
+        if status >= 300:
+            raise SystemExit(f"{export} got {status}: {body}")
+        return json.loads(body or "null")
 
 
 def sign_up(port, log, name):
@@ -101,7 +108,7 @@ def run_class(port, log):
     assert failed == {f"trainee{n}" for n, plan in enumerate(plans) if 1 in plan}
 
 
-def main():
+def serve(scene):
     with tempfile.TemporaryDirectory() as folder:
         log = Path(folder, "log")
         settings = {"SMTP": "log", "DATA": f"{folder}/data",
@@ -110,10 +117,11 @@ def main():
             server = subprocess.Popen(
                 os.environ["PROGRAM"], env=os.environ | settings, stdout=output, stderr=output)
         try:
-            run_class(wait_for(log, r"ready (\d+)"), log)
+            scene(wait_for(log, r"ready (\d+)"), log)
         finally:
             server.terminate()
             server.wait()
 
 
-main()
+if __name__ == "__main__":
+    serve(run_class)
