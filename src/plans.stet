@@ -96,6 +96,14 @@ export mutation set_note(
       }
   }
 
+  // A plan's notes never grow past 100,000 bytes.
+  claim if succeeds {
+    (old db).saved_plan(id, user.id) is some(before)
+      and db.saved_plan(id, user.id) is some(after)
+      and after.notes.values().sum(note => note.size)
+        <= max(100_000, before.notes.values().sum(note => note.size))
+  }
+
   viewer = access.viewer(db, user, id, :mark)
   _ = access.tree(db, viewer, number)
   note = change.over(access.plan(db, viewer, user.id).notes.get(number) else "")
