@@ -40,6 +40,7 @@
 - In the chart of sizes, a tree on the boundary between two classes is in the larger.
 - The map shows the trees that have both an east and a north. The picture of the woodland guesses heights from diameters, and scatters the trees unless they all have positions.
 - The tree that divided the class most is the one nearest an even split, and trees that tie go by number. The forester's plan isn't counted with the class's.
+- A note has up to 300 characters, and a plan's notes come to 100,000 bytes at most. An account may make 50 calls a second, and a page that's over that waits.
 - Saying that a plan is finished doesn't lock it, and is refused unless the saved ticks are those on the screen. Removing a trainee deletes their plan and changes the class's code.
 - On the class's map, a tree is shown as divided if at least a third of the plans are on each side.
 - A copy of an exercise starts with its forester's plan, so a trainee from the earlier class has already seen that, unless the forester changes it.

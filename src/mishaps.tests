@@ -7,6 +7,7 @@ import ./main { play }
 import ./plans
 import ./results
 import ./stages
+import ./account
 
 with scenarios
 
@@ -160,6 +161,29 @@ test "a tab in the background doesn't forget a tick that another is sending" wit
     expect cut_by(ann, id) == [4] and not tab.is_checked("Cut tree 4")
     tab.click("Save now")
     expect cut_by(ann, id).is_empty()
+  })
+}
+
+// As "Save now" does if hundreds of ticks are waiting.
+fn use_up_calls(user: TestClient) {
+  for _ in 0..1_000 {
+    if user.post_call(Server.account.my_name()).status() == 429 { return }
+  }
+
+  panic("an account's calls are limited")
+}
+
+test "ticks that go over an account's limit on calls wait, and are all saved" with test_tabs {
+  play(() => {
+    (_, ann, id) = class_of_one()
+    tab = ann.open_tab("/exercises/{id}/plan")
+    for number in [1, 2, 3, 4] {
+      use_up_calls(ann)
+      tab.click("Cut tree {number}")
+    }
+
+    wait(10s)
+    expect cut_by(ann, id) == [1, 2, 3, 4] and tab.count(css(".unsaved")) == 0
   })
 }
 

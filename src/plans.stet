@@ -77,6 +77,12 @@ export mutation set_cut(user: User, edit db: State, id: Text, number: TreeNumber
   })
 }
 
+// Each tick saves its whole plan again, so this limits what a tick can cost. It's enough for a
+// sentence on every tree in the largest plot.
+const max_note_bytes = 100_000
+
+fn bytes_in(notes: Map<Int, Note>) -> Int { notes.values().sum(note => note.size) }
+
 // A blank note is removed.
 export mutation set_note(
   user: User,
@@ -106,11 +112,15 @@ export mutation set_note(
 
   viewer = access.viewer(db, user, id, :mark)
   _ = access.tree(db, viewer, number)
-  note = change.over(access.plan(db, viewer, user.id).notes.get(number) else "")
-  change_own(edit db, viewer, plan => {
-    if note.is_blank() { _ = plan.notes.swap_remove(number) } else { plan.notes[number] = note }
-  })
+  var notes = access.plan(db, viewer, user.id).notes
+  room = max(max_note_bytes, bytes_in(notes))  // An earlier release may have saved more.
+  note = change.over(notes.get(number) else "")
+  if note.is_blank() { _ = notes.swap_remove(number) } else { notes[number] = note }
+  if bytes_in(notes) > room {
+    fail calls.invalid("Your plan has no room for this note. Shorten it, or some of your others.")
+  }
 
+  change_own(edit db, viewer, plan => { plan.notes = notes })
   if note.is_blank() { "" } else { note }
 }
 

@@ -1,6 +1,6 @@
 import calls { Edit, Seen }
 import test_tabs { css }
-import server/scenarios { becomes_true }
+import server/scenarios { becomes_true, wait }
 import ../share/oak_bank
 import ../share/tree { Tree }
 import ./account { joined }
@@ -8,6 +8,7 @@ import ./classroom { code_of, cut, cut_by, drafted, forester, opened, refusal, t
 import ./main { play }
 import ./stages
 import ./trees
+import ./exercises
 
 with scenarios
 
@@ -97,6 +98,27 @@ test "a trainee writes a note on a tree, and then clears it" with test_tabs {
     tab.type("Why would you cut it, or keep it?", " ")
     tab.click("Save")
     expect tab.count(css(".note")) == 0
+  })
+}
+
+test "a plan has room for 100 letters on each of 1,000 trees, and can be revised when it's full" {
+  set_time_limit(5m)
+  play(() => {
+    fran = forester()
+    id = fran.send(Server.exercises.add(oak_bank.details()))
+    stand = List.filled_by(1_000, i => oak_bank.measured(i + 1, "Ash", 30, 20, 1))
+    fran.send(Server.trees.add_all(id, stand))
+    sentence: Note = "a".repeat(100)
+    for tree in stand {
+      _ = fran.send(Server.plans.set_note(id, tree.number, Edit.of("", sentence)))
+      wait(20ms)
+    }
+
+    longer = Edit<Note>.of(sentence, "{sentence}.")
+    expect refusal(fran, Server.plans.set_note(id, 1, longer)).starts_with("Your plan has no room")
+    cut(fran, id, [1])
+    _ = fran.send(Server.plans.set_note(id, 2, Edit.of(sentence, "")))
+    expect fran.send(Server.plans.set_note(id, 1, longer)) == "{sentence}."
   })
 }
 

@@ -14,9 +14,10 @@ import ./state { database }
 import ./targets
 import ./trees
 
-// To keep one user from filling the server, add `calls_per_tenant` (`stet doc OVERLOAD`).
 pub fn config() -> http.Config {
   http.Config {
+    // So that one account can't fill the disk. A page that's over this waits, and tries again.
+    calls_per_tenant_per_second: 50,
     logged_params: ["id"],  // The log shows each mutation's id, so it mustn't be a secret.
   }
 }
