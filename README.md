@@ -22,7 +22,7 @@ Anyone can create a trainee's account, with a code that's mailed to them, and `s
 | Until closing, a tick on any of the plot's trees is accepted, and changes only that tree in one's plan. A note or "I've finished" changes no tick, and finishing is refused unless the saved ticks are the ones that it names | That a tick is saved through races, lost replies, restarts and a lost signal, and that the page names the ticks that it shows |
 | Its forester can always close an open exercise. No call can then change it, its trees or its plans, or reopen it | Closing during a crash |
 | Trees and targets only change in a draft, and a draft never has a trainee. Joining takes the code, and a newcomer only gets in while the exercise is open | That the right code is accepted, how a typed one is tidied, and that an old one stops working |
-| Only a forester can start an exercise, and only they can change it. Only its author can change a plan, and only the forester can remove one | That a forester's edits, imports and copies save what was asked for. Accounts, roles and invitations |
+| Only a forester can start an exercise, and only they can change it. Only its author can change a plan, and only the forester can remove one. Removing a trainee deletes their plan and no other, and joining again or going back to a draft changes none | That a forester's edits, imports and copies save what was asked for. Accounts, roles and invitations |
 | The check on who may see, mark, prepare, lead or copy an exercise lets in just those who may, at that stage. Only its forester can read its code or its list of trainees, which gives each the verdict on their own plan | That outsiders can't list an exercise's trees or copy it. The other figures in the list of trainees |
 | Asking for a plan gives that author's plan, and is refused only if it's hidden or isn't there. A trainee never gets a classmate's, and gets the forester's only after closing | That after closing, no reply tells whose plan is whose |
 | Until closing, replacing anyone else's plan changes no reply or refusal that a trainee gets when they read exercises, trees, plans, results or the list of trainees, or when they join, tick, write a note or finish | The same for every other route, and for any that's added later |

@@ -69,6 +69,13 @@ data Removal { id: Text, trainee_id: Text, new_code: Text }
 
 Removal is backend.Change {
   fn save(self, user: User, edit db: State, edit _tx: Tx) {
+    // That trainee's plan goes, and nobody else's.
+    claim if succeeds {
+      db.plans.row((@id, @trainee_id)) is none and every key: (Text, Text) {
+        key == (@id, @trainee_id) or identical(db.plans.row(key), (old db).plans.row(key))
+      }
+    }
+
     exercise = access.viewer(db, user, @id, :lead).exercise
     if not db.trainee_ids(@id).has(@trainee_id) {
       fail calls.invalid("They aren't a trainee in this class.")

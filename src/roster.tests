@@ -1,6 +1,6 @@
 import test_tabs { css }
 import server/scenarios { wait }
-import ./classroom { code_of, cut, forester, opened, refusal, trainee, trainee_id }
+import ./classroom { code_of, cut, cut_by, forester, opened, refusal, trainee, trainee_id }
 import ./main { play }
 import ./plans
 import ./stages
@@ -49,6 +49,21 @@ test "a trainee who is removed loses their plan, and their code stops working" w
     expect tab.is_visible("Nobody has joined.")
     expect mal.send(Server.plans.set_cut(id, 1, true)) fails e and e.kind is :not_found
     expect refusal(mal, Server.stages.join(old_code)).starts_with("No exercise has that code.")
+  })
+}
+
+test "removing a trainee leaves their classmates' plans" with test_tabs {
+  play(() => {
+    fran = forester()
+    id = opened(fran)
+    (ann, _, cy) = (trainee("ann", fran, id), trainee("bo", fran, id), trainee("cy", fran, id))
+    cut(ann, id, [1])
+    cut(cy, id, [2])
+    tab = fran.open_tab("/exercises/{id}/class")
+    tab.click("Remove bo")
+    tab.click("Remove them")
+    expect tab.texts(css("tbody a")) == ["ann", "cy"]
+    expect cut_by(ann, id) == [1] and cut_by(cy, id) == [2]
   })
 }
 

@@ -30,6 +30,8 @@ Opening is backend.Change {
 
 // For a forester who spots a mistake just after opening. The code stops working.
 export mutation return_to_draft(user: User, edit db: State, id: Text) {
+  claim identical(db.plans, old db.plans)  // It doesn't make way by removing a trainee.
+
   exercise = access.viewer(db, user, id, :lead).exercise
   if db.trainee_count(id) > 0 {
     fail calls.invalid("A trainee has joined, so this can't go back to being a draft.")
@@ -55,6 +57,11 @@ export mutation join(user: User, edit db: State, code: Text) -> Text {
     (old db).exercises.row(result)?.code == class_code.tidy(code)
       and ((old db).is_part_of(result, user.id) or (old db).stage_of(result) == :open)
       and db.is_part_of(result, user.id)
+  }
+
+  // It changes no plan that's already there.
+  claim every key: (Text, Text) {
+    (old db).plans.row(key) is none or identical(db.plans.row(key), (old db).plans.row(key))
   }
 
   (id, exercise) = db.exercises.find(it => it.code, class_code.tidy(code)) else fail calls.invalid(
