@@ -6,7 +6,7 @@ import ./account { joined, signed_in }
 import ../share/oak_bank
 import ../share/plot { Details }
 import ../share/tree { Tree }
-import ./classroom { code_of, forester }
+import ./classroom { code_of, forester, opened, try_other_calls }
 import ./main { play }
 import ./people { id_of, invited }
 import ./exercises
@@ -36,12 +36,15 @@ test "only foresters can tell what someone's email address is" with scenarios {
   set_time_limit(5m)
   two_worlds.run(play, worlds => {
     (admin, (bo, _)) = (signed_in("admin"), invited("bo"))
+    id = opened(admin)
+    take_part(bo, code_of(admin, id), "bo")
     _ = worlds.secretly_either(
       owner: admin,
-      outsiders: [bo, anonymous()],
+      outsiders: [copy bo, anonymous()],
       () => admin.post_call(Server.people.invite("Ann", "ann@example.com", :trainee)),
       () => admin.post_call(Server.people.invite("Ann", "amy@example.com", :trainee)),
     )
+    try_other_calls(bo, id, code_of(admin, id))
   })
 }
 

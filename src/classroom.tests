@@ -1,5 +1,5 @@
 // What the scenes share: Fran the forester, and her exercise at Oak Bank.
-import calls { ExportCall }
+import calls { ExportCall, Seen }
 import server/scenarios { TestClient }
 import ../share/oak_bank
 import ../share/tree { TreeNumber }
@@ -56,4 +56,14 @@ pub fn cut_by(user: TestClient, id: Str) -> List<Int> {
 pub fn refusal<T: Owned>(user: TestClient, call: ExportCall<T>) -> Text {
   _ = user.send(call) catch e { return e.message }
   "It wasn't refused."
+}
+
+// two_worlds can't make up arguments for these by itself.
+pub fn try_other_calls(outsider: TestClient, id: Str, code: Str) {
+  _ = outsider.send(Server.stages.join(code))
+  for ticked in [Set.of([2, 7]), outsider.send(Server.plans.mine(id)).cut] {
+    _ = refusal(outsider, Server.plans.finish(id, ticked))
+  }
+
+  _ = refusal(outsider, Server.exercises.delete(Seen.of(outsider.send(Server.exercises.one(id)))))
 }

@@ -1,22 +1,14 @@
 // Each of these plays a scene twice, changing only someone's choices. The outsiders then call every
 // route, and the test fails if they're sent anything different.
-import calls { Edit, Seen }
-import server/scenarios { TestClient, anonymous }
+import calls { Edit }
+import server/scenarios { anonymous }
 import server/two_worlds
-import ./classroom { code_of, cut, forester, opened, refusal, trainee }
-import ./exercises
+import ./classroom { code_of, cut, forester, opened, trainee, try_other_calls }
 import ./main { play }
 import ./plans
 import ./stages
 
 with scenarios
-
-// two_worlds can't make up arguments for these by itself.
-fn try_other_calls(outsider: TestClient, id: Str, code: Str) {
-  _ = outsider.send(Server.stages.join(code))
-  _ = refusal(outsider, Server.plans.finish(id, Set.of([2, 7])))
-  _ = refusal(outsider, Server.exercises.delete(Seen.of(outsider.send(Server.exercises.one(id)))))
-}
 
 test "before closing, a trainee can't tell whether the forester or a classmate has marked a tree" {
   set_time_limit(5m)
