@@ -1,6 +1,10 @@
 # Notes
 
 ## Open questions
+- **Should a copy start with the forester's plan?** It does. So once the first class has closed, its trainees can read what the forester chose for a copy that's still open, and can pass it on or join that class too. That's a way around rule 3. Starting a copy unmarked would stop the app from repeating the answer, though the forester would probably mark the same trees again.
+- **Should an exercise only open once some plan is known to pass?** It opens without that. Each target is checked by itself, against what the plot has. So targets can clash, and a range of basal area can be so narrow that no plan hits it, or only one that cuts a protected tree. The forester is only warned that their own plan doesn't pass. Opening could wait until it does.
+- **Who closes an exercise whose forester has gone?** Nobody else can, not even an admin, so its class never sees the results. Letting an admin close it would also let them reveal the forester's plan.
+- **Should people be able to change their names?** They can't, so the first admin leads classes as "Admin". Two trainees may have the same name, and the forester's list then shows nothing else to tell them apart before removing one.
 - **Should trainees be told which trees are protected?** They are, as paint on the trunk would tell them. They can still tick one, and the plan then fails. If spotting such trees is meant to be part of the test, they would have to be hidden until closing.
 - **Does a trainee who joins and does nothing count as keeping every tree?** No, since that would make the class look more divided than it was. A plan counts in the class's results if it cuts a tree, or if its trainee says that it's finished.
 - **May classmates see each other's plans after closing?** Not by name. They see counts and unnamed totals. In a class of two, those still tell each trainee what the other did.
@@ -34,8 +38,8 @@
 - An import adds all of its trees or none, and never replaces a tree. It leaves out a column whose heading it doesn't know, such as "Timber volume". But if that heading speaks of protection, and no other column says which trees are protected, the sheet is refused.
 - A plan passes if it meets every target. A target's limits are included, and are compared exactly, with no rounding.
 - An exercise has up to 20 targets, and one on each subject. Each species and each large-tree diameter is a subject of its own.
-- An exercise needs a tree and a target before it opens, and no target may ask for more than the plot has, or need a protected tree to be cut. Only a draft can be deleted.
-- A forester who is demoted still runs the exercises that they started. Nobody else can close them, so do that before disabling the account.
+- An exercise needs a tree and a target before it opens, and no target may ask to keep more than the plot has, or to cut more than its unprotected trees. Only a draft can be deleted.
+- A forester who is demoted still runs the exercises that they started. One who is disabled can't, so they should close them first.
 - A percentage is shown to one decimal. It's rounded down, or up if it's over a target's upper limit, so that a near miss never looks like a hit.
 - In the chart of sizes, a tree on the boundary between two classes is in the larger.
 - The map shows the trees that have both an east and a north. The picture of the woodland guesses heights from diameters, and scatters the trees unless they all have positions.
@@ -43,5 +47,4 @@
 - A note has up to 300 characters, and a plan's notes come to 100,000 bytes at most. An account may make 50 calls a second, and a page that's over that waits.
 - Saying that a plan is finished doesn't lock it, and is refused unless the saved ticks are those on the screen. Removing a trainee deletes their plan and changes the class's code.
 - On the class's map, a tree is shown as divided if at least a third of the plans are on each side.
-- A copy of an exercise starts with its forester's plan, so a trainee from the earlier class has already seen that, unless the forester changes it.
 - With no signal, an open page still takes ticks, and keeps them on the device. It then asks the person to save them, and they only count if that's done before closing. A forester can't press Close on a device that has unsaved ticks of their own. Notes need a signal.

@@ -28,16 +28,17 @@ Anyone can create a trainee's account, with a code that's mailed to them, and `s
 | Until closing, replacing anyone else's plan changes no reply or refusal that a trainee gets when they read exercises, trees, plans, results or the list of trainees, or when they join, tick, write a note or finish | The same for every other route, and for any that's added later |
 | The results are given to everyone in the exercise after closing, and to nobody else. They count each trainee's plan that's finished or cuts a tree, once, and not the forester's | Each plan's income and wildlife points in the results |
 | The results list every tree with how many of those plans cut it and kept it, nearest an even split first and then by number. Their counts of each verdict and of each target's passes are right | The spreadsheet |
+| Writing a note never takes a plan's notes past 100,000 bytes | That a note which fits is accepted, and how much of the disk one trainee can take |
 | A plan only marks trees that are in its plot | That a forester's marks follow a tree that's renumbered |
 
 Where the proofs stop:
-- **They're about calls that return,** and not about panics or how long a reply takes. They take Stet's store and sign-in on trust.
+- **They're about calls that return,** and not about panics or how long a reply takes. They take Stet's store and sign-in on trust, and leave out the limit on calls, which can make one wait.
 - **They cover this build's changes.** It's proved that a new server's rows are valid, and that every change keeps them so: no draft has a trainee, each plan belongs to an exercise and marks only its trees, each exercise has its forester's plan, and each tree is under its own number. Rows that another release saved are only checked, when the server starts.
 - **Two rules are only checked at run time,** at every save: that each tree belongs to an exercise, and that only a forester sets someone else's name. The proved rules in src/state_rules.stet are checked then too.
 - **The compiler checks that only two functions can look inside a saved plan,** besides those checks. It doesn't follow a copy that they return.
 - **Nothing about what the page draws is proved,** so page tests read it back and compare it with answers that were worked out by hand.
 
-With `--thorough`, each of five races runs for 128 seeds, which is a sample of its orders. A script runs a class of 30 through a plot of 1,000 trees on the built server.
+With `--thorough`, each of five races runs for 128 seeds, which is a sample of its orders. A script runs a class of 30 through a plot of 1,000 trees on the built server, and another has one trainee write as much as they can.
 
 ## Reading the code
 
