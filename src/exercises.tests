@@ -1,10 +1,11 @@
 import test_tabs { css }
-import server/scenarios { anonymous }
+import server/scenarios { TestClient, anonymous }
 import ./account { joined, signed_in }
 import ../share/oak_bank
-import ./classroom { cut, cut_by, drafted, forester, opened, refusal, trainee }
+import ./classroom { code_of, cut, cut_by, drafted, forester, opened, refusal, trainee }
 import ./main { play }
 import ./people { invited }
+import ./plans
 import ./stages
 import ./trees
 
@@ -100,6 +101,31 @@ test "a copy has the plot, the targets and the forester's plan, but not the clas
     expect original.stage is :closed and ann.send(Server.exercises.list()).size == 1
     expect refusal(ann, Server.exercises.add_copy(id))
       == "Only this exercise's forester can do that."
+  })
+}
+
+// Returns the id of an open sample plot, in which the forester has three ticks and a note.
+fn marked_sample(fran: TestClient) -> Text {
+  id = fran.send(Server.exercises.add_sample())
+  cut(fran, id, [1, 2, 4])
+  _ = fran.send(Server.plans.set_note(id, 2, Edit.of("", "Forked")))
+  fran.send(Server.stages.open(id))
+  id
+}
+
+test "closing an exercise doesn't give away the forester's plan in its copy" {
+  play(() => {
+    fran = forester()
+    id = marked_sample(fran)
+    copy_id = fran.send(Server.exercises.add_copy(id))
+    fran.send(Server.stages.open(copy_id))
+    ann = trainee("ann", fran, id)
+    _ = ann.send(Server.stages.join(code_of(fran, copy_id)))
+    fran.send(Server.stages.close(id))
+
+    expect ann.send(Server.plans.foresters(id)).cut == Set.of([1, 2, 4])
+    hidden = fran.send(Server.plans.mine(copy_id))
+    expect hidden.cut.is_empty() and hidden.notes.is_empty()
   })
 }
 
