@@ -105,7 +105,27 @@ export mutation add_sample(_: Staff, edit db: State, edit tx: Tx) -> Text {
 }
 
 // The new draft has the same trees and targets, and the forester's own plan, but no trainees.
-export mutation add_copy(user: User, edit db: State, edit tx: Tx, id: Text) -> Text {
+export mutation add_copy(
+  user: User,
+  edit db: State,
+  edit tx: Tx,
+  id: Text,
+  brings_plan: Bool = false,
+) -> Text {
+  // The copy has none of the forester's ticks or notes, unless they asked for them.
+  claim if succeeds and not brings_plan {
+    db.saved_plan(result, tx.user_id) is some(plan) and every number: Int { not plan.marks(number) }
+  }
+
+  claim if succeeds and brings_plan {
+    identical(db.saved_plan(result, tx.user_id), (old db).saved_plan(id, user.id))
+  }
+
+  // No other plan is added or changed.
+  claim if succeeds {
+    db.plans.differs_only_at((old db).plans, (result, tx.user_id))
+  }
+
   forester = access.viewer(db, user, id, :reuse)
   roles.check_at_least(tx.role, :forester)
   (trees, plan) = (access.trees(db, forester), access.plan(db, forester, user.id))
