@@ -1,7 +1,6 @@
 # Notes
 
 ## Open questions
-- **Should a copy start with the forester's plan?** It does. So once the first class has closed, its trainees can read what the forester chose for a copy that's still open, and can pass it on or join that class too. That's a way around rule 3. Starting a copy unmarked would stop the app from repeating the answer, though the forester would probably mark the same trees again.
 - **Should an exercise only open once some plan is known to pass?** It opens without that. Each target is checked by itself, against what the plot has. So targets can clash, and a range of basal area can be so narrow that no plan hits it, or only one that cuts a protected tree. The forester is only warned that their own plan doesn't pass. Opening could wait until it does.
 - **Who closes an exercise whose forester has gone?** Nobody else can, not even an admin, so its class never sees the results. Letting an admin close it would also let them reveal the forester's plan.
 - **Should people be able to change their names?** They can't, so the first admin leads classes as "Admin". Two trainees may have the same name, and the forester's list then shows nothing else to tell them apart before removing one.
@@ -20,6 +19,7 @@
 7. Only a forester can start an exercise, and only they can change it.
 8. A plan only marks trees that are in its plot.
 9. Each exercise has its forester's plan, even if that's empty.
+10. A copy has none of its forester's ticks or notes unless they asked for them. If they did, whichever class closes first sees them.
 
 ### Who may see and do what
 | Who | May see | May do |
@@ -39,6 +39,7 @@
 - A plan passes if it meets every target. A target's limits are included, and are compared exactly, with no rounding.
 - An exercise has up to 20 targets, and one on each subject. Each species and each large-tree diameter is a subject of its own.
 - An exercise needs a tree and a target before it opens, and no target may ask to keep more than the plot has, or to cut more than its unprotected trees. Only a draft can be deleted.
+- Copying an exercise asks first, and its box "Bring my ticks and notes" always starts off. Either way the copy is a draft with the same details, trees and targets, and no trainees.
 - A forester who is demoted still runs the exercises that they started. One who is disabled can't, so they should close them first.
 - A percentage is shown to one decimal. It's rounded down, or up if it's over a target's upper limit, so that a near miss never looks like a hit.
 - In the chart of sizes, a tree on the boundary between two classes is in the larger.

@@ -104,7 +104,7 @@ export mutation add_sample(_: Staff, edit db: State, edit tx: Tx) -> Text {
   add_draft(edit db, edit tx, sample.details, sample.targets, sample.trees())
 }
 
-// The new draft has the same trees and targets, and the forester's own plan, but no trainees.
+// The new draft has the same details, trees and targets, but no trainees.
 export mutation add_copy(
   user: User,
   edit db: State,
@@ -128,7 +128,8 @@ export mutation add_copy(
 
   forester = access.viewer(db, user, id, :reuse)
   roles.check_at_least(tx.role, :forester)
-  (trees, plan) = (access.trees(db, forester), access.plan(db, forester, user.id))
+  trees = access.trees(db, forester)
+  plan = if brings_plan { access.plan(db, forester, user.id) } else { Plan {} }
   state.Exercise { details, targets, .. } = forester.exercise
   add_draft(edit db, edit tx, details, targets, trees, plan: plan)
 }

@@ -1,4 +1,4 @@
-import test_tabs { css }
+import test_tabs { BrowserTab, css }
 import server/scenarios { TestClient, anonymous }
 import ./account { joined, signed_in }
 import ../share/oak_bank
@@ -81,7 +81,15 @@ test "a forester loads the sample plot, which is ready to open" with test_tabs {
   })
 }
 
-test "a copy has the plot, the targets and the forester's plan, but not the class" with test_tabs {
+const bring_plan = "Bring my ticks and notes"
+
+fn start_copy(tab: BrowserTab) {
+  tab.click("More")
+  tab.click("Copy for another class")
+}
+
+test "a copy has the plot and the targets, with or without the plan, but not the class"
+    with test_tabs {
   play(() => {
     fran = forester()
     id = opened(fran)
@@ -89,15 +97,18 @@ test "a copy has the plot, the targets and the forester's plan, but not the clas
     cut(fran, id, [2, 3])
     fran.send(Server.stages.close(id))
     tab = fran.open_tab("/exercises/{id}/results")
-    tab.click("More")
-    tab.click("Copy for another class")
+    start_copy(tab)
+    brings_plan = each(false, true)
+    if brings_plan { tab.click(bring_plan) }
+    tab.click("Copy")
     expect tab.is_enabled("Open the exercise")
 
     [newest, original] =
       fran.send(Server.exercises.list()).map(it => it.exercise) else panic("there should be two")
+    expect newest.details == oak_bank.details()
     expect newest.targets == oak_bank.targets() and newest.trainee_count == 0
     expect fran.send(Server.trees.list(newest.id)) == oak_bank.stand()
-    expect cut_by(fran, newest.id) == [2, 3]
+    expect cut_by(fran, newest.id) == if brings_plan { [2, 3] } else { [] }
     expect original.stage is :closed and ann.send(Server.exercises.list()).size == 1
     expect refusal(ann, Server.exercises.add_copy(id))
       == "Only this exercise's forester can do that."
@@ -126,6 +137,67 @@ test "closing an exercise doesn't give away the forester's plan in its copy" {
     expect ann.send(Server.plans.foresters(id)).cut == Set.of([1, 2, 4])
     hidden = fran.send(Server.plans.mine(copy_id))
     expect hidden.cut.is_empty() and hidden.notes.is_empty()
+  })
+}
+
+test "a forester is asked each time whether to bring their ticks and notes" with test_tabs {
+  play(() => {
+    fran = forester()
+    id = marked_sample(fran)
+    original = fran.send(Server.plans.mine(id))
+    tab = fran.open_tab("/exercises/{id}/class")
+    start_copy(tab)
+    expect tab.is_visible("Whichever class closes first will see them.")
+    tab.click("Copy")
+    newest = copy fran.send(Server.exercises.list())[0].exercise
+    expect newest.stage is :draft and newest.tree_count == 62 and newest.targets.size == 6
+    tab.click("My plan")
+    expect tab.texts(css(".outcome .summary strong")) == ["0 cut, 62 kept"]
+    expect tab.count(css(".note")) == 0
+
+    tab.visit("/exercises/{id}/class")
+    start_copy(tab)
+    tab.click(bring_plan)
+    tab.click("Copy")
+    tab.click("My plan")
+    expect not tab.address().contains(id) and tab.texts(css(".tile.cut .tag")) == ["1", "2", "4"]
+    expect tab.texts(css(".tile:nth-child(2) .note")) == ["Forked"]
+
+    start_copy(tab)
+    expect not tab.is_checked(bring_plan)
+    tab.click("Cancel")
+    expect fran.send(Server.exercises.list()).size == 3
+    expect fran.send(Server.plans.mine(id)) == original
+  })
+}
+
+type Leaving = cancel | escape | reload | back | copy_then_back
+
+// The page puts back what was entered in most forms, which here would give a plan away.
+test "the box for bringing a plan starts off, however it was last left" with test_tabs {
+  play(() => {
+    fran = forester()
+    _ = opened(fran)
+    tab = fran.open_tab("/")
+    tab.click("Oak Bank")
+    start_copy(tab)
+    tab.click(bring_plan)
+    match each(Leaving.all) {
+      :cancel => tab.click("Cancel")
+      :escape => tab.press("escape")
+      :reload => tab.reload()
+      :back => {
+        tab.back()
+        tab.forward()
+      }
+      :copy_then_back => {
+        tab.click("Copy")
+        tab.back()
+      }
+    }
+
+    start_copy(tab)
+    expect not tab.is_checked(bring_plan)
   })
 }
 

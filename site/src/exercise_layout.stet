@@ -76,12 +76,7 @@ view SectionLink(id: Str, section: Str, label: Str) {
 view ExerciseMenu(exercise: Exercise) {
   live decision = calls.deciding_on(exercise)
   var is_editing = false
-
-  fn reuse() {
-    id = await Server.exercises.add_copy(exercise.id)
-    toasts.show("This is the copy. Open it when your next class is ready.")
-    router.push("/exercises/{id}/class")
-  }
+  var is_copying = false
 
   fn delete() {
     question = "Delete {exercise.details.title}?"
@@ -94,7 +89,7 @@ view ExerciseMenu(exercise: Exercise) {
 
   <menus.Menu class="icon" aria-label="More">
     view label() { <Icon name={icons.ellipsis}/> }
-    <menus.MenuItem on.click={await reuse()}>"Copy for another class"</menus.MenuItem>
+    <menus.MenuItem on.click={@is_copying = true}>"Copy for another class"</menus.MenuItem>
     if exercise.stage is :draft {
       <menus.MenuItem on.click={@is_editing = true}>"Edit the details"</menus.MenuItem>
       <menus.MenuItem on.click={await delete()}>"Delete this draft"</menus.MenuItem>
@@ -103,4 +98,31 @@ view ExerciseMenu(exercise: Exercise) {
   if @is_editing {
     <DetailsDialog exercise={exercise} on.close={@is_editing = false}/>
   }
+  if @is_copying { <CopyDialog id={exercise.id} on.close={@is_copying = false}/> }
+}
+
+view CopyDialog(id: Text, on.close) {
+  <dialog.AlertDialog aria-label="Copy for another class" on.close={on.close()}>
+    <form
+      on.submit={
+        copy_id = await Server.exercises.add_copy(id, form)
+        toasts.show("This is the copy. Open it when your next class is ready.")
+        router.push("/exercises/{copy_id}/class")
+      }
+    >
+      <h2>"Copy for another class"</h2>
+      <p>"The copy is a draft with the same details, trees and targets, and no trainees."</p>
+      <div>
+        <label>
+          <input name="brings_plan" type="checkbox" aria-describedby="who-sees-them"/>
+          "Bring my ticks and notes"
+        </label>
+        <small id="who-sees-them" class="muted">"Whichever class closes first will see them."</small>
+      </div>
+      <footer>
+        <button type="button" on.click={on.close()}>"Cancel"</button>
+        <button class="primary">"Copy"</button>
+      </footer>
+    </form>
+  </dialog.AlertDialog>
 }
