@@ -1,5 +1,5 @@
 // What goes wrong on a day in the woods: a bad signal, and a server that crashes.
-import test_tabs { css }
+import test_tabs { BrowserTab, css }
 import server/scenarios { TestClient, kill, start, wait }
 import ./classroom { code_of, cut, cut_by, forester, opened, refusal, trainee }
 import ./exercises
@@ -161,6 +161,43 @@ test "a tab in the background doesn't forget a tick that another is sending" wit
     expect cut_by(ann, id) == [4] and not tab.is_checked("Cut tree 4")
     tab.click("Save now")
     expect cut_by(ann, id).is_empty()
+  })
+}
+
+// Returns Ann and the id of her exercise, which is the sample plot.
+fn class_in_sample(fran: TestClient) -> (TestClient, Text) {
+  id = fran.send(Server.exercises.add_sample())
+  fran.send(Server.stages.open(id))
+  (trainee("ann", fran, id), id)
+}
+
+fn ticked_on(tab: BrowserTab) -> List<Text> { tab.texts(css(".tile.cut .tag")) }
+fn named_in_notice(tab: BrowserTab) -> List<Text> { tab.texts(css(".unsaved li")) }
+
+test "a trainee chooses between an old tick on their phone and a later one elsewhere"
+    with test_tabs {
+  play(() => {
+    (ann, id) = class_in_sample(forester())
+    earlier = ann.open_tab("/exercises/{id}/plan", browser: "phone")
+    earlier.set_network(:lost_reply(1))
+    earlier.click("Cut tree 5")
+    earlier.close()
+
+    laptop = ann.open_tab("/exercises/{id}/plan", browser: "laptop")
+    expect ticked_on(laptop) == ["5"]
+    for number in [5, 8] { laptop.click("Cut tree {number}") }
+
+    phone = ann.open_tab("/exercises/{id}/plan", browser: "phone")
+    expect named_in_notice(phone) == ["Tree 5 would be cut."]
+    button = each("Discard", "Save now")
+    meant: List<Int> = if button == "Discard" { [8] } else { [5, 8] }
+    phone.click(button)
+    expect ticked_on(phone) == meant.map(number => Text("{number}"))
+    expect phone.count(css(".unsaved")) == 0
+    phone.click("I've finished")
+    expect cut_by(ann, id) == meant and ann.send(Server.plans.mine(id)).is_finished
+    phone.reload()
+    expect phone.count(css(".unsaved")) == 0
   })
 }
 
