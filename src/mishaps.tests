@@ -1,6 +1,7 @@
 // What goes wrong on a day in the woods: a bad signal, and a server that crashes.
 import test_tabs { BrowserTab, css }
 import server/scenarios { TestClient, kill, start, wait }
+import ../share/tree { TreeNumber }
 import ./classroom { code_of, cut, cut_by, forester, opened, refusal, trainee }
 import ./exercises
 import ./main { play }
@@ -198,6 +199,86 @@ test "a trainee chooses between an old tick on their phone and a later one elsew
     expect cut_by(ann, id) == meant and ann.send(Server.plans.mine(id)).is_finished
     phone.reload()
     expect phone.count(css(".unsaved")) == 0
+  })
+}
+
+type Fate = never_made | never_arrived | saved_unheard
+
+// What became of a phone's tick on one tree, and whether another device then changed that tree.
+data History { was_cut: Bool, tick: Fate, is_changed_later: Bool }
+
+fn every_history() -> List<History> {
+  var histories = List<History>()
+  for tick in Fate.all {
+    for was_cut in [false, true] {
+      for is_changed_later in [false, true] {
+        histories.push(History { was_cut, tick, is_changed_later })
+      }
+    }
+  }
+
+  histories
+}
+
+fn act_out(history: History, ann: TestClient, id: Str, number: TreeNumber) {
+  if history.was_cut { cut(ann, id, [number]) }
+  if history.tick is not :never_made {
+    phone = ann.open_tab("/exercises/{id}/plan")
+
+    // The page first cancels the call that it last left unanswered, which mustn't take the fault.
+    phone.set_network(
+      if history.tick is :never_arrived { :lost_request(1) } else { :lost_reply(1) },
+      only: `"number":` + "{number},",
+    )
+    phone.click("Cut tree {number}")
+    phone.close()
+  }
+
+  if history.is_changed_later {
+    ann.send(Server.plans.set_cut(id, number, not cut_by(ann, id).has(number)))
+  }
+}
+
+type Answer = save | discard | discard_with_no_signal | discard_after_closing
+
+test "whatever became of its ticks, a phone names those in doubt and lets either plan stand"
+    with test_tabs {
+  set_time_limit(5m)
+  play(() => {
+    fran = forester()
+    (ann, id) = class_in_sample(fran)
+    histories = every_history()
+    for i, history in reverse histories { act_out(history, ann, id, i + 1) }
+
+    saved = ann.send(Server.plans.mine(id))
+    var wanted = List<Int>(), doubts = List<(Int, Str)>()
+    for i, history in histories {
+      is_saved_cut = saved.cut.has(i + 1)
+      is_cut = if history.tick is :never_made { is_saved_cut } else { not history.was_cut }
+      if is_cut { wanted.push(i + 1) }
+      if is_cut != is_saved_cut {
+        doubts.push((i + 1, if is_cut { "cut" } else { "kept" }))
+      }
+    }
+
+    expect doubts.size == 4
+    answer = each(Answer.all)
+    if answer is :discard_after_closing { fran.send(Server.stages.close(id)) }
+    phone = ann.open_tab("/exercises/{id}/plan")
+    would = if answer is :discard_after_closing { "would have been" } else { "would be" }
+    expect named_in_notice(phone) == doubts.map(it => Text("Tree {it.0} {would} {it.1}."))
+
+    if answer is :discard_with_no_signal { phone.set_network(:offline) }
+    phone.click(if answer is :save { "Save now" } else { "Discard" })
+    chosen = if answer is :save { wanted } else { saved.cut.keys().sorted() }
+    expect ticked_on(phone) == chosen.map(number => Text("{number}"))
+    expect phone.count(css(".unsaved")) == 0
+
+    phone.set_network(:ok)
+    wait(1m)
+    phone.reload()
+    expect phone.count(css(".unsaved")) == 0 and cut_by(ann, id) == chosen
+    if answer is not :save { expect ann.send(Server.plans.mine(id)) == saved }
   })
 }
 
