@@ -20,6 +20,7 @@
 8. A plan only marks trees that are in its plot.
 9. Each exercise has its forester's plan, even if that's empty.
 10. A copy has none of its forester's ticks or notes unless they asked for them. If they did, whichever class closes first sees them.
+11. Discarding unsaved ticks changes no saved plan.
 
 ### Who may see and do what
 | Who | May see | May do |
@@ -48,4 +49,5 @@
 - A note has up to 300 characters, and a plan's notes come to 100,000 bytes at most. An account may make 50 calls a second, and a page that's over that waits.
 - Saying that a plan is finished doesn't lock it, and is refused unless the saved ticks are those on the screen. Removing a trainee deletes their plan and changes the class's code.
 - On the class's map, a tree is shown as divided if at least a third of the plans are on each side.
-- With no signal, an open page still takes ticks, and keeps them on the device. It then asks the person to save them, and they only count if that's done before closing. A forester can't press Close on a device that has unsaved ticks of their own. Notes need a signal.
+- With no signal, an open page still takes ticks, and keeps them on the device. It then asks the person to save them or discard them, and they only count if they're saved before closing. A forester can't press Close on a device that has unsaved ticks of their own. Notes need a signal.
+- The notice about unsaved ticks names their trees in order of number, each with whether it would be cut or kept. Past ten trees it counts the rest. Discard forgets all the ticks that the notice counts and no others, needs no signal, and shows the saved plan. After closing, it's the only button, and just clears the notice.

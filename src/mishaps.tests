@@ -275,10 +275,78 @@ test "whatever became of its ticks, a phone names those in doubt and lets either
     expect phone.count(css(".unsaved")) == 0
 
     phone.set_network(:ok)
-    wait(1m)
+    wait(15s)
     phone.reload()
     expect phone.count(css(".unsaved")) == 0 and cut_by(ann, id) == chosen
     if answer is not :save { expect ann.send(Server.plans.mine(id)) == saved }
+  })
+}
+
+test "the notice names ten trees, and discarding leaves another exercise's ticks" with test_tabs {
+  set_time_limit(5m)
+  play(() => {
+    fran = forester()
+    (ann, id) = class_in_sample(fran)
+    other_id = ann.send(Server.stages.join(code_of(fran, opened(fran))))
+    other = ann.open_tab("/exercises/{other_id}/plan")
+    tab = ann.open_tab("/exercises/{id}/plan")
+    tab.set_network(:offline)
+    (count, rest) = each((10, ""), (11, "And 1 more."), (12, "And 2 more."))
+    for number in reverse 1..=count { tab.click("Cut tree {number}") }
+    other.click("Cut tree 3")
+    wait(45s)
+    var lines = List.filled_by(10, i => Text("Tree {i + 1} would be cut."))
+    if not rest.is_empty() { lines.push(rest) }
+    expect named_in_notice(tab) == lines
+
+    tab.click("Discard")
+    expect ticked_on(tab).is_empty() and tab.count(css(".unsaved")) == 0
+    tab.set_network(:ok)
+    wait(15s)
+    expect named_in_notice(other) == ["Tree 3 would be cut."]
+    other.click("Save now")
+    expect cut_by(ann, other_id) == [3] and cut_by(ann, id).is_empty()
+  })
+}
+
+test "discarding leaves the ticks that the notice doesn't count" with test_tabs {
+  set_time_limit(2m)
+  play(() => {
+    (_, ann, id) = class_of_one()
+    tab = ann.open_tab("/exercises/{id}/plan")
+    tab.set_network(:offline)
+    cut(ann, id, [1])
+
+    // The page hasn't heard that tree 1 is cut, so keeping it seems to need no saving.
+    for number in [1, 1, 2] { tab.click("Cut tree {number}") }
+    wait(45s)
+    tab.click("Cut tree 3")  // The page is still trying to send this one.
+    expect named_in_notice(tab) == ["Tree 2 would be cut."]
+    tab.click("Discard")
+    expect ticked_on(tab) == ["3"]
+
+    wait(45s)
+    tab.set_network(:ok)
+    wait(30s)
+    expect named_in_notice(tab) == ["Tree 1 would be kept.", "Tree 3 would be cut."]
+  })
+}
+
+test "a forester who discards their unsaved ticks can close" with test_tabs {
+  play(() => {
+    (fran, _, id) = class_of_one()
+    tab = fran.open_tab("/exercises/{id}/plan")
+    cut(fran, id, [2, 3])
+    tab.set_network(:offline)
+    tab.click("Cut tree 4")
+    wait(2m)
+    tab.set_network(:ok)
+    wait(30s)
+    tab.click("Class")
+    tab.click("Discard")
+    tab.click("Close the exercise")
+    tab.click("Close it")
+    expect cut_by(fran, id) == [2, 3] and fran.send(Server.exercises.one(id)).stage is :closed
   })
 }
 

@@ -98,7 +98,9 @@ view ExerciseMenu(exercise: Exercise) {
   if @is_editing {
     <DetailsDialog exercise={exercise} on.close={@is_editing = false}/>
   }
-  if @is_copying { <CopyDialog id={exercise.id} on.close={@is_copying = false}/> }
+  if @is_copying {
+    <CopyDialog id={exercise.id} on.close={@is_copying = false}/>
+  }
 }
 
 view CopyDialog(id: Text, on.close) {
@@ -117,7 +119,9 @@ view CopyDialog(id: Text, on.close) {
           <input name="brings_plan" type="checkbox" aria-describedby="who-sees-them"/>
           "Bring my ticks and notes"
         </label>
-        <small id="who-sees-them" class="muted">"Whichever class closes first will see them."</small>
+        <small id="who-sees-them" class="muted">
+          "Whichever class closes first will see them."
+        </small>
       </div>
       <footer>
         <button type="button" on.click={on.close()}>"Cancel"</button>

@@ -1,5 +1,5 @@
 // Sends ticks to the server. There's often no signal in the woods, so each tick shows at once, and
-// stays on the device until the server has saved it or refused it.
+// stays on the device until the server has saved it or refused it, or the person discards it.
 import json { Json }
 import storage
 import tab
@@ -30,15 +30,18 @@ action send(serial: Int, tick: UnsavedTick) {
 
   await Server.plans.set_cut(tick.exercise_id, tick.number, tick.is_cut) catch error {
     if error.kind is not :forbidden | :invalid | :not_found { return }
-    forget(serial)
+    forget([tick])
     fail error
   }
 
-  forget(serial)
+  forget([tick])
 }
 
-fn forget(serial: Int) {
-  @unsaved.change(ticks => ticks.retain(tick => tick.serial != serial))
+fn forget(unwanted: [UnsavedTick]) {
+  claim never uses Server  // So it needs no signal, and changes no saved plan.
+
+  serials = Set.of(unwanted.map(tick => tick.serial))
+  @unsaved.change(ticks => ticks.retain(tick => not serials.has(tick.serial)))
 }
 
 // Once the exercise has closed, only what was saved counts.
@@ -69,8 +72,8 @@ pub fn is_stuck(exercise: Exercise, saved: Plan) -> Bool {
   not stuck_ticks(exercise, saved).is_empty()
 }
 
-// These are only sent again when the person asks, since they may have marked on another device
-// since.
+// A tick that never arrived looks just like one that was saved unheard, and then undone on another
+// device. So the person says whether to send these again or to discard them.
 pub view UnsavedTicks(exercise: Exercise, saved: Plan) {
   live stuck = stuck_ticks(exercise, saved)
   live changes = @stuck.size.with_noun("change", "changes")
@@ -87,7 +90,7 @@ pub view UnsavedTicks(exercise: Exercise, saved: Plan) {
       latest = await Server.plans.mine(exercise.id) catch _ { none }
       for tick in ticks {
         // allow(stops-itself): once they have all been forgotten, it has no more to do.
-        if latest is some(plan) and tick.is_in(plan) { forget(tick.serial) }
+        if latest is some(plan) and tick.is_in(plan) { forget([tick]) }
       }
 
       await sleep(5s)
@@ -95,15 +98,36 @@ pub view UnsavedTicks(exercise: Exercise, saved: Plan) {
   }
 
   if not @stuck.is_empty() {
+    is_closed = exercise.stage is :closed
     <div class="unsaved" role="alert">
-      if exercise.stage is :closed {
-        "This plan leaves out {@changes} that didn't reach the server before closing."
+      if is_closed {
+        <div>"This plan leaves out {@changes} that didn't reach the server before closing."</div>
+        <NamedTrees ticks={@stuck} would="would have been"/>
       } else {
         <div>"{@changes} couldn't be saved. Try again when you have a signal."</div>
-        <button on.click={for tick in copy @stuck { send(tick.serial, tick) }}>
-          "Save now"
-        </button>
+        <NamedTrees ticks={@stuck} would="would be"/>
       }
+      <div class="row">
+        if not is_closed {
+          <button on.click={for tick in copy @stuck { send(tick.serial, tick) }}>
+            "Save now"
+          </button>
+        }
+        <button on.click={forget(@stuck)}>"Discard"</button>
+      </div>
     </div>
   }
+}
+
+const most_named = 10
+
+view NamedTrees(ticks: List<UnsavedTick>, would: Str) {
+  live named = ticks.sorted_by(tick => tick.number)[..min(ticks.size, most_named)]
+
+  <ul>
+    for tick in @named key tick.number {
+      <li>"Tree {tick.number} {would} {if tick.is_cut { "cut" } else { "kept" }}."</li>
+    }
+    if ticks.size > most_named { <li>"And {ticks.size - most_named} more."</li> }
+  </ul>
 }
