@@ -202,7 +202,7 @@ test "a trainee chooses between an old tick on their phone and a later one elsew
   })
 }
 
-type Fate = never_made | never_arrived | saved_unheard
+type Fate = saved_unheard | never_arrived | never_made
 
 // What became of a phone's tick on one tree, and whether another device then changed that tree.
 data History { was_cut: Bool, tick: Fate, is_changed_later: Bool }
@@ -279,6 +279,39 @@ test "whatever became of its ticks, a phone names those in doubt and lets either
     phone.reload()
     expect phone.count(css(".unsaved")) == 0 and cut_by(ann, id) == chosen
     if answer is not :save { expect ann.send(Server.plans.mine(id)) == saved }
+  })
+}
+
+fn press(tab: BrowserTab, controls: [Str]) {
+  for control in controls { tab.click(control) }
+}
+
+// Each of these has the phone show its old tick again, apart from the last.
+type Insisting = save | tick_afresh | tick_on_map | press_twice | save_then_take_back
+
+test "a reopened phone saves what it shows, though its last call was saved unheard" with test_tabs {
+  set_time_limit(5m)
+  play(() => {
+    (ann, id) = class_in_sample(forester())
+    was_cut = each(false, true)
+    act_out(History { was_cut, tick: :saved_unheard, is_changed_later: true }, ann, id, 4)
+    phone = ann.open_tab("/exercises/{id}/plan")
+    insisting = each(Insisting.all)
+    match insisting {
+      :save => phone.click("Save now")
+      :tick_afresh => press(phone, ["Discard", "Cut tree 4"])
+      :tick_on_map => press(phone, ["Discard", "Map", "Cut tree 4"])
+      :press_twice => press(phone, ["Cut tree 4", "Cut tree 4"])
+      :save_then_take_back => {
+        phone.set_network(:late_reply(1s))
+        press(phone, ["Save now", "Cut tree 4"])
+      }
+    }
+
+    wait(5s)
+    is_cut = was_cut == (insisting is :save_then_take_back)
+    expect phone.is_checked("Cut tree 4") == is_cut and cut_by(ann, id).has(4) == is_cut
+    expect phone.count(css(".unsaved")) == 0
   })
 }
 
