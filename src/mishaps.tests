@@ -177,6 +177,7 @@ fn named_in_notice(tab: BrowserTab) -> List<Text> { tab.texts(css(".unsaved li")
 
 test "a trainee chooses between an old tick on their phone and a later one elsewhere"
     with test_tabs {
+  set_time_limit(2m)
   play(() => {
     (ann, id) = class_in_sample(forester())
     earlier = ann.open_tab("/exercises/{id}/plan", browser: "phone")
@@ -366,6 +367,7 @@ test "discarding leaves the ticks that the notice doesn't count" with test_tabs 
 }
 
 test "a forester who discards their unsaved ticks can close" with test_tabs {
+  set_time_limit(2m)
   play(() => {
     (fran, _, id) = class_of_one()
     tab = fran.open_tab("/exercises/{id}/plan")

@@ -1,5 +1,6 @@
 // Sends ticks to the server. There's often no signal in the woods, so each tick shows at once, and
 // stays on the device until the server has saved it or refused it, or the person discards it.
+import calls { CallError }
 import json { Json }
 import storage
 import tab
@@ -28,13 +29,29 @@ pub fn set_cut(exercise_id: Text, number: TreeNumber, is_cut: Bool) {
 action send(serial: Int, tick: UnsavedTick) {
   skip if running for serial
 
-  await Server.plans.set_cut(tick.exercise_id, tick.number, tick.is_cut) catch error {
-    if error.kind is not :forbidden | :invalid | :not_found { return }
+  await save(tick) catch error {
+    if error.kind is not :forbidden | :invalid | :not_found or was_stopped_here(error) { return }
     forget([tick])
     fail error
   }
 
   forget([tick])
+}
+
+// If a closed page's last tick was saved unheard, the next page stops the first press that sends
+// one, in case it's a duplicate. The server is never asked, so there's no status.
+fn was_stopped_here(error: CallError) -> Bool { error.kind is :invalid and error.status is none }
+
+// A duplicate tick does no harm, so one that's stopped is sent again, unless a later one has taken
+// its place.
+fn save(tick: UnsavedTick) {
+  await Server.plans.set_cut(tick.exercise_id, tick.number, tick.is_cut) catch error {
+    if not was_stopped_here(error) { fail error }
+    await sleep(1ms)  // Until then, a call would count as part of that press.
+    if @unsaved.value.has(tick) {
+      await Server.plans.set_cut(tick.exercise_id, tick.number, tick.is_cut)
+    }
+  }
 }
 
 fn forget(unwanted: [UnsavedTick]) {
