@@ -1,12 +1,14 @@
 // These read back what a trainee is shown of their plan. The answers come from oak_bank.tests.
 import test_tabs { BrowserTab, css, role, wait }
 import server/scenarios
+import ../share/oak_bank
 import ../share/target { LargeTrees, SpeciesTrees, Target }
 import ./classroom { cut_by, drafted, forester, trainee }
 import ./main { play }
 import ./targets
 import ./stages
 import ./exercises
+import ./trees
 
 with scenarios, test_tabs
 
@@ -152,5 +154,26 @@ test "a gauge has its target's range, and a needle where the plan is" {
     expect style_of(tab, "li:nth-child(1) .needle") == "left: 25%;"
     expect style_of(tab, "li:nth-child(2) .zone") == "left: 30%; width: 70%;"
     expect style_of(tab, "li:nth-child(2) .needle") == "left: 50%;"
+  })
+}
+
+test "a draft has no verdict until it has a tree" {
+  play(() => {
+    fran = forester()
+    id = fran.send(Server.exercises.add(oak_bank.details()))
+    fran.send(Server.targets.set(id, :keep_wildlife(85)))
+    tab = fran.open_tab("/exercises/{id}/class")
+    expect tab.texts(css(".preparations .badge")) == ["To do", "Done", "To do"]
+    tab.click("My plan")
+    expect tab.count(css(".summary, .scorecard")) == 0
+    tab.click("Enter the trees")
+    expect tab.address() == "/exercises/{id}/plot"
+
+    fran.send(Server.trees.add(id, oak_bank.measured(1, "Oak", 50, 500, 4)))
+    tab.click("My plan")
+    expect summary(tab) == "0 cut, 1 kept Meets every target"
+    expect tab.texts(css(".scorecard li")) == ["Met: Keep at least 85% of the wildlife points 100%"]
+    tab.click("Class")
+    expect tab.texts(css(".preparations .badge")) == ["Done", "Done", "Done"]
   })
 }
