@@ -1,8 +1,9 @@
 // These read back what a trainee is shown of their plan. The answers come from oak_bank.tests.
+import calls { Seen }
 import test_tabs { BrowserTab, css, role, wait }
 import server/scenarios
 import ../share/oak_bank
-import ../share/target { LargeTrees, SpeciesTrees, Target }
+import ../share/target { LargeTrees, Span, SpeciesTrees, Target }
 import ./classroom { cut_by, drafted, forester, trainee }
 import ./main { play }
 import ./targets
@@ -175,5 +176,39 @@ test "a draft has no verdict until it has a tree" {
     expect tab.texts(css(".scorecard li")) == ["Met: Keep at least 85% of the wildlife points 100%"]
     tab.click("Class")
     expect tab.texts(css(".preparations .badge")) == ["Done", "Done", "Done"]
+  })
+}
+
+const one_of_each_kind: List<Target> = [
+  :cut_basal_area(Span { least: 20, most: 30 }),
+  :earn(300),
+  :keep_value(70),
+  :keep_wildlife(85),
+  :keep_large(LargeTrees { count: 1, diameter: 40 }),
+  :keep_species(SpeciesTrees { count: 1, species: "Oak" }),
+  :keep_every_species,
+]
+
+test "no screen judges a plan for a plot that has no trees, whatever its target" {
+  set_time_limit(5m)
+  play(() => {
+    (fran, oak) = (forester(), copy oak_bank.stand()[0])
+    id = fran.send(Server.exercises.add(oak_bank.details()))
+    fran.send(Server.trees.add(id, oak))
+    if one_of_each_kind.get(each(0..=one_of_each_kind.size)) is some(target) {
+      fran.send(Server.targets.set(id, target))
+    }
+
+    tab = fran.open_tab("/exercises/{id}/plan")
+    expect tab.count(css(".outcome .summary")) == 1
+    fran.send(Server.trees.delete(id, Seen.of(oak)))
+    fran_id = fran.send(Server.exercises.one(id)).forester_id
+    for section in ["plot", "targets", "plan", Text("plans/{fran_id}"), "class"] {
+      tab.visit("/exercises/{id}/{section}")
+      expect tab.is_visible("Oak Bank") and not tab.screen().contains("Meets")
+      expect tab.count(css(".summary, .scorecard, .gauge")) == 0
+    }
+
+    expect tab.texts(css(".preparations li")).last() == "Mark a plan of your own that passes To do"
   })
 }
