@@ -38,6 +38,7 @@
 - Changing an exercise's units or currency doesn't convert its numbers.
 - An import adds all of its trees or none, and never replaces a tree. It leaves out a column whose heading it doesn't know, such as "Timber volume". But if that heading speaks of protection, and no other column says which trees are protected, the sheet is refused.
 - A plan passes if it meets every target. A target's limits are included, and are compared exactly, with no rounding.
+- A plot with no trees has no verdict and no gauges. My plan points to entering the trees, and "Mark a plan of your own that passes" isn't done until there's one.
 - An exercise has up to 20 targets, and one on each subject. Each species and each large-tree diameter is a subject of its own.
 - An exercise needs a tree and a target before it opens, and no target may ask to keep more than the plot has, or to cut more than its unprotected trees. Only a draft can be deleted.
 - Copying an exercise asks first, and its box "Bring my ticks and notes" always starts off. Either way the copy is a draft with the same details, trees and targets, and no trainees.

@@ -19,7 +19,8 @@ view ClassScreen(id: Text) at "/exercises/{id}/class" in ExerciseLayout {
   live trainees = await Server.roster.list(id)
   live stand = await Server.trees.list(id)
   live plan = await Server.plans.mine(id)
-  live has_passing_plan = not @exercise.targets.is_empty()
+  live has_passing_plan = not @stand.is_empty()
+    and not @exercise.targets.is_empty()
     and thinning.verdict(@stand, @plan.cut, @exercise.targets) is :meets_targets
   live has_unsaved = ticking.with_unsaved(@plan, @exercise).cut != @plan.cut
   live finished = @trainees.count(trainee => trainee.status is :finished)

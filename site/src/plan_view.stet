@@ -30,6 +30,18 @@ pub view PlanView(
 ) {
   var is_sheet_open = false
 
+  // Only a draft can have no trees, and most targets would count as met in it.
+  if stand.is_empty() {
+    <div class="stack">
+      children()
+      <div class="empty">
+        <p>"This plot has no trees yet."</p>
+        <a class="button" href="/exercises/{exercise.id}/plot">"Enter the trees"</a>
+      </div>
+    </div>
+    return
+  }
+
   <div class="plan">
     <div class="stack">
       children()
