@@ -11,6 +11,9 @@ Open http://127.0.0.1:8081, sign in as that admin, and press **Try a sample plot
 Anyone can create a trainee's account, with a code that's mailed to them, and `stet run` prints the mail. An admin is a forester too, and makes others foresters under People. Admins can demote or disable each other. [NOTES.md](NOTES.md) says who may do what.
 
 ## Limits
+- **An exercise may open before any plan is known to pass.** Each target is only checked by itself, so targets can clash, or leave a range that no plan hits without cutting a protected tree. The forester is warned while their own plan doesn't pass.
+- **Only its forester closes an exercise, and by hand.** There's no closing time, and an admin can't do it for them. If they were disabled, they must be enabled again to do so.
+- **Even a class of two gets its counts.** Classmates are never named, but in so small a class the results tell each trainee what the other did.
 - **A phone can't tell a tick that never arrived from one that was saved without its hearing, and then undone on another device.** It says of both that they couldn't be saved, names up to ten of their trees, and lets the person choose "Save now" or "Discard" for them all. Discard only forgets them on that phone, so it doesn't take back a tick that the server has. With no signal, it shows the saved plan as the phone last heard of it.
 
 ## What's proved, and what's tested
