@@ -58,6 +58,20 @@ test "the results count each trainee who made a plan, and not the forester" {
   })
 }
 
+test "even a class of two gets its counts" {
+  play(() => {
+    fran = forester()
+    id = opened(fran)
+    ann = trainee("ann", fran, id)
+    cut(ann, id, [2, 3])
+    cut(trainee("bo", fran, id), id, [1, 3])
+    fran.send(Server.stages.close(id))
+    splits = ann.send(Server.results.of_class(id)).splits
+    expect splits.map(it => Text("{it.tree.number}: {it.cut}-{it.kept}"))
+      == ["1: 1-1", "2: 1-1", "3: 2-0", "4: 0-2", "7: 0-2"]
+  })
+}
+
 // Each of these trees differs from the first in just one way, so their plans tie in the others.
 test "the results are the same in whatever order the class signed up" {
   ash = oak_bank.measured(1, "Ash", 30, 100, 5)

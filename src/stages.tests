@@ -2,9 +2,10 @@ import calls { Edit, Seen }
 import test_tabs { css }
 import server/scenarios { TestClient, becomes_true, wait }
 import ../share/oak_bank
-import ./account { joined }
+import ./account { joined, signed_in }
 import ./classroom { code_of, cut, drafted, forester, opened, refusal, trainee }
 import ./main { play }
+import ./people { invited }
 import ./exercises
 import ./trees
 import ./targets
@@ -100,6 +101,21 @@ test "a trainee can't change an exercise or close it, even if they're a forester
     expect refusals_to_prepare(gus, id) == [not_yours]
     expect refusal(gus, Server.stages.close(id)) == not_yours
     expect refusal(gus, Server.stages.return_to_draft(id)) == not_yours
+  })
+}
+
+test "a disabled forester's exercise stays open until they're enabled, and close it" {
+  play(() => {
+    ((fran, fran_id), admin) = (invited("fran", :forester), signed_in("admin"))
+    id = opened(fran)
+    admin.send(Server.people.set_disabled(fran_id, true))
+    expect fran.send(Server.stages.close(id)) fails e and e.kind is :signed_out
+    expect admin.send(Server.stages.close(id)) fails e and e.kind is :not_found
+
+    admin.send(Server.people.set_disabled(fran_id, false))
+    returned = signed_in("fran")
+    returned.send(Server.stages.close(id))
+    expect returned.send(Server.exercises.one(id)).stage is :closed
   })
 }
 
