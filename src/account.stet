@@ -1,5 +1,5 @@
 // Joining, signing in, and a user's own account.
-import calls
+import calls { Edit }
 import server/backend { Password, Session, User }
 import ../share/joining { anyone_may_join }
 import ./account_mail
@@ -10,7 +10,20 @@ pub type UserName = state.UserName
 
 pub fn name_of(db: State, user_id: Str) -> Text { db.names.get(user_id) else "" }
 
-export query my_name(user: User, db: State) -> Text { name_of(db, user.id) }
+export query my_name(user: User, db: State) -> UserName {
+  db.names.get(user.id) else panic("each account is given a name as it's made")
+}
+
+export mutation set_name(user: User, edit db: State, change: Edit<UserName>) -> UserName {
+  // It changes the user's own name and nothing else, so no plan, and nobody else's name.
+  claim if succeeds { db.names.row(user.id) == result }
+  claim db.names.differs_only_at((old db).names, user.id)
+  claim identical(db, State { ..old db, names: db.names })
+
+  name = change.over(my_name(user, db))
+  db.names.put(user.id, name)
+  name
+}
 
 export query is_forester(user: User) -> Bool { user.role >= Role.forester.rank() }
 export query is_admin(user: User) -> Bool { user.role >= Role.admin.rank() }

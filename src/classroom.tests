@@ -1,5 +1,5 @@
 // What the scenes share: Fran the forester, and her exercise at Oak Bank.
-import calls { ExportCall, Seen }
+import calls { Edit, ExportCall, Seen }
 import server/scenarios { TestClient }
 import ../share/oak_bank
 import ../share/tree { TreeNumber }
@@ -66,4 +66,5 @@ pub fn try_other_calls(outsider: TestClient, id: Str, code: Str) {
   }
 
   _ = refusal(outsider, Server.exercises.delete(Seen.of(outsider.send(Server.exercises.one(id)))))
+  _ = outsider.send(Server.account.set_name(Edit.of(outsider.send(Server.account.my_name()), "Sam")))
 }

@@ -9,6 +9,7 @@ import server/backend { User }
 import server/private_rows { Private }
 import ../share/tree { TreeNumber }
 import ./access
+import ./account { UserName }
 import ./exercises
 import ./plans
 import ./results
@@ -200,4 +201,15 @@ pub fn joining_hides(db: State, user: User, secret: Secret, code: Text) -> Proof
     id = stages.join(user, edit world, code)
     (copy id, plans.mine(user, world, id))
   })
+}
+
+pub fn renaming_hides(
+  db: State,
+  user: User,
+  secret: Secret,
+  change: Edit<UserName>,
+) -> ProofOnly<Bool> fails nothing {
+  claim result
+
+  hides(db, user, secret, world => account.set_name(user, edit world, change))
 }

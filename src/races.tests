@@ -1,6 +1,6 @@
 // People acting at the same moment. A scene is too long for `simulate` to try it in many orders, so
 // each test takes a seed, and gets another order for each.
-import calls { Seen }
+import calls { Edit, Seen }
 import sim
 import tasks
 import server/scenarios { Reply }
@@ -133,5 +133,26 @@ test "of opening an exercise and deleting its only tree, just one succeeds" (_se
     } else {
       expect statuses == [400, 200] and exercise.tree_count == 0
     }
+  })
+}
+
+test "of two devices changing one name, just one succeeds, and a tick beside them is saved" (
+  _seed: sim.Seed,
+) {
+  set_time_limit(5m)
+  play(() => {
+    fran = forester()
+    id = opened(fran)
+    ann = trainee("ann", fran, id)
+    statuses = race(3, i => match i {
+      0 => ann.post_call(Server.account.set_name(Edit.of("ann", "Anna")))
+      1 => ann.post_call(Server.account.set_name(Edit.of("ann", "Annie")))
+      else => ann.post_call(Server.plans.set_cut(id, 1, true))
+    })
+
+    name = ann.send(Server.account.my_name())
+    expect (name == "Anna" and statuses == [200, 400, 200])
+      or (name == "Annie" and statuses == [400, 200, 200])
+    expect cut_by(ann, id) == [1]
   })
 }

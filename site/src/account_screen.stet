@@ -1,12 +1,15 @@
 // A user's own account.
-import ../../src/account
+import editing { Draft }
+import ../../src/account { UserName }
 import ./layout { Field, Shell }
 
 view AccountScreen() at "/account" in Shell {
+  live name = await Server.account.my_name()
   var is_changed = false
 
   <title>"Your account"</title>
   <h1>"Your account"</h1>
+  <NameForm name={@name}/>
   <form
     class="card short-form"
     on.submit={
@@ -33,6 +36,28 @@ view AccountScreen() at "/account" in Shell {
     <button class="primary">"Change password"</button>
     <p role="status">
       if @is_changed { "Your password has been changed." }
+    </p>
+  </form>
+}
+
+view NameForm(name: UserName) {
+  var draft = Draft.of(name)
+  var is_changed = false
+
+  <form
+    class="card short-form"
+    edits={edit @draft}
+    key="name"
+    on.submit={
+      @is_changed = false
+      await Server.account.set_name(form)
+      @is_changed = true
+    }
+  >
+    <Field label="Name" value={edit @draft} required autocomplete="name"/>
+    <button>"Change name"</button>
+    <p role="status">
+      if @is_changed { "Your name has been changed." }
     </p>
   </form>
 }
