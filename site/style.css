@@ -47,6 +47,10 @@ fieldset[name=code] { display: contents }
 
 dialog.roomy { width: 40rem }
 
+/* A long email address has nowhere else to break. */
+dialog h2, td.email { white-space: normal; overflow-wrap: anywhere }
+td.email { min-width: 12rem }
+
 textarea.tally {
   height: 11rem;
   field-sizing: fixed;

@@ -66,5 +66,7 @@ pub fn try_other_calls(outsider: TestClient, id: Str, code: Str) {
   }
 
   _ = refusal(outsider, Server.exercises.delete(Seen.of(outsider.send(Server.exercises.one(id)))))
-  _ = outsider.send(Server.account.set_name(Edit.of(outsider.send(Server.account.my_name()), "Sam")))
+  _ = outsider.send(
+    Server.account.set_name(Edit.of(outsider.send(Server.account.my_name()), "Sam"))
+  )
 }

@@ -6,6 +6,7 @@
 // by itself, but only tries one secret.
 import calls { Edit }
 import server/backend { User }
+import server/members { Members }
 import server/private_rows { Private }
 import ../share/tree { TreeNumber }
 import ./access
@@ -126,15 +127,20 @@ pub fn results_hide(db: State, user: User, secret: Secret, id: Text) -> ProofOnl
   hides(db, user, secret, world => results.of_class(user, world, id))
 }
 
-pub fn roster_hides(db: State, user: User, secret: Secret, id: Text) -> ProofOnly<Bool>
-    fails nothing {
+pub fn roster_hides(
+  db: State,
+  accounts: Members,
+  user: User,
+  secret: Secret,
+  id: Text,
+) -> ProofOnly<Bool> fails nothing {
   claim result
 
   if not secret.is_kept_from(db, user) { return proof_only(true) }
   (ids, other_ids) = (db.trainee_ids(id), secret.swapped_into(copy db).trainee_ids(id))
   prove every user_id: Text { ids.has(user_id) == other_ids.has(user_id) }
   proof same_members_sorted(ids, other_ids, (a, b) => a < b)
-  hides(db, user, secret, world => roster.list(user, world, id))
+  hides(db, user, secret, world => roster.trainees(user, world, accounts, id))
 }
 
 // ## Mutations

@@ -1,19 +1,21 @@
 // What a forester sees of their class.
 import calls
 import fields
-import server/backend { After, Tx, User }
+import server/backend { After, Request, Tx, User }
+import server/members { Members }
 import ../share/plot { Hundredths }
 import ../share/thinning { Thinning, Verdict, timber_value, wildlife_worth }
 import ./access
 import ./account
 import ./class_code
-import ./state { Exercise, Plan, State }
+import ./state { database, Exercise, Plan, State }
 
 pub type Status = not_started | unfinished | finished
 
 pub data Trainee {
   key id: Text,
   name: Text,
+  email: Text,
   status: Status,
   cut_count: Int,
   income: Hundredths,
@@ -24,7 +26,13 @@ pub data Trainee {
 
 pub Trainee is fields.Fields
 
-export query list(user: User, db: State, id: Text) -> List<Trainee> {
+// Email addresses are kept with the accounts, which a query that takes `db` can't read.
+export query list(user: User, request: Request, id: Text) -> List<Trainee> {
+  accounts = database.members()
+  database.read(request, db => trainees(user, db, accounts, id))
+}
+
+pub fn trainees(user: User, db: State, accounts: Members, id: Text) -> List<Trainee> {
   claim if succeeds { db.is_forester_of(id, user.id) }
 
   // It lists each trainee, with the verdict on their own plan.
@@ -38,6 +46,11 @@ export query list(user: User, db: State, id: Text) -> List<Trainee> {
     }
   }
 
+  // Each has their own email address, by which the forester chooses whom to remove.
+  claim if succeeds {
+    every trainee in result { accounts.get(trainee.id)?.name == trainee.email }
+  }
+
   forester = access.viewer(db, user, id, :see_class)
   (stand, targets) = (access.trees(db, forester), forester.exercise.targets)
   db.trainee_ids(id).map(trainee_id => {
@@ -46,6 +59,7 @@ export query list(user: User, db: State, id: Text) -> List<Trainee> {
     Trainee {
       id: trainee_id,
       name: account.name_of(db, trainee_id),
+      email: accounts.get(trainee_id)?.name else panic("a trainee's account is never removed"),
       status: status_of(plan),
       cut_count: outcome.cut.size,
       income: timber_value(outcome.cut),

@@ -1,7 +1,10 @@
-import test_tabs { css }
-import server/scenarios { wait }
+import calls { Edit }
+import test_tabs { css, in_row }
+import server/scenarios { TestClient, wait }
+import ./account { signed_in }
 import ./classroom { code_of, cut, cut_by, forester, opened, refusal, trainee, trainee_id }
 import ./main { play }
+import ./people { invited }
 import ./plans
 import ./stages
 import ./exercises
@@ -23,10 +26,10 @@ test "a forester follows the class, reads a plan, and is told who hasn't finishe
     ann.open_tab("/exercises/{id}/plan").click("I've finished")
     wait(2s)
     expect tab.texts(css("tbody tr")) == [
-      "ann Finished 2 $339.50 17 Meets every target",
-      "bo Unfinished 1 $500 16 Meets 2 of 3 targets",
-      "cy Unfinished 1 $150 10 Fails: cuts a protected tree",
-      "di Not started 0 $0 20",
+      "ann ann@example.com Finished 2 $339.50 17 Meets every target",
+      "bo bo@example.com Unfinished 1 $500 16 Meets 2 of 3 targets",
+      "cy cy@example.com Unfinished 1 $150 10 Fails: cuts a protected tree",
+      "di di@example.com Not started 0 $0 20",
     ]
 
     tab.click("Close the exercise")
@@ -64,6 +67,64 @@ test "removing a trainee leaves their classmates' plans" with test_tabs {
     tab.click("Remove them")
     expect tab.texts(css("tbody a")) == ["ann", "cy"]
     expect cut_by(ann, id) == [1] and cut_by(cy, id) == [2]
+  })
+}
+
+// Returns a trainee called Sam, whose address begins with `mailbox`.
+fn sam(mailbox: Str, fran: TestClient, id: Str) -> TestClient {
+  newcomer = trainee(mailbox, fran, id)
+  _ = newcomer.send(
+    Server.account.set_name(Edit.of(newcomer.send(Server.account.my_name()), "Sam"))
+  )
+  newcomer
+}
+
+test "a forester tells two Sams apart by their addresses, and removes the second" with test_tabs {
+  play(() => {
+    fran = forester()
+    id = opened(fran)
+    (first, second) = (sam("sam.a", fran, id), sam("sam.b", fran, id))
+    cut(first, id, [2, 3])
+    tab = fran.open_tab("/exercises/{id}/class")
+    expect tab.texts(css("tbody a")) == ["Sam", "Sam"]
+    expect tab.texts(css("tbody .email")) == ["sam.a@example.com", "sam.b@example.com"]
+    tab.click(in_row("sam.b@example.com", "Remove Sam"))
+    expect tab.is_visible("Remove Sam (sam.b@example.com)?")
+
+    // A new name moves his row while the question is open.
+    if each(false, true) {
+      _ = second.send(Server.account.set_name(Edit.of("Sam", "Al")))
+      wait(2s)
+    }
+
+    tab.click("Remove them")
+    expect tab.texts(css("tbody .email")) == ["sam.a@example.com"] and cut_by(first, id) == [2, 3]
+    expect second.send(Server.exercises.list()).is_empty()
+  })
+}
+
+test "a long address isn't cut off in the list, or in the question on a phone" with test_tabs {
+  play(() => {
+    fran = forester()
+    id = opened(fran)
+    cut(sam("s".repeat(60), fran, id), id, [7])
+    tab = fran.open_tab("/exercises/{id}/class")
+    expect tab.bounding_box(css("table")).width <= tab.bounding_box(css("main")).width
+    tab.resize(360, 740)
+    expect not tab.overflows_horizontally(css("html"))
+    tab.click("Remove Sam")
+    expect not tab.overflows_horizontally(css("dialog"))
+  })
+}
+
+test "a forester who is demoted still sees their own class's addresses, even after closing" {
+  play(() => {
+    (fran, fran_id) = invited("fran", :forester)
+    id = opened(fran)
+    _ = trainee("ann", fran, id)
+    signed_in("admin").send(Server.people.set_role(fran_id, :trainee))
+    fran.send(Server.stages.close(id))
+    expect fran.send(Server.roster.list(id)).map(it => it.email) == ["ann@example.com"]
   })
 }
 

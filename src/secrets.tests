@@ -1,8 +1,9 @@
-// Each of these plays a scene twice, changing only someone's choices. The outsiders then call every
-// route, and the test fails if they're sent anything different.
+// Each of these plays a scene twice, changing only someone's choices, or who they are. The
+// outsiders then call every route, and the test fails if they're sent anything different.
 import calls { Edit }
 import server/scenarios { anonymous }
 import server/two_worlds
+import ./account { joined }
 import ./classroom { code_of, cut, forester, opened, trainee, try_other_calls }
 import ./main { play }
 import ./plans
@@ -48,5 +49,26 @@ test "after closing, a trainee can't tell which classmate made which plan" {
     )
     fran.send(Server.stages.close(id))
     try_other_calls(ann, id, code_of(fran, id))
+  })
+}
+
+test "before or after closing, a trainee can't tell a classmate's name or email address" {
+  set_time_limit(5m)
+  is_closed = each(false, true)
+  two_worlds.run(play, worlds => {
+    fran = forester()
+    id = opened(fran)
+    (first_sam, code) = (trainee("sam.a", fran, id), code_of(fran, id))
+    (one, another) = (joined("sam.b"), joined("sam.c"))
+    _ = worlds.secretly_either(
+      owner: fran,
+      outsiders: [copy first_sam, anonymous()],
+      () => one.post_call(Server.plans.set_cut(one.send(Server.stages.join(code)), 1, true)),
+      () => another.post_call(
+        Server.plans.set_cut(another.send(Server.stages.join(code)), 1, true)
+      ),
+    )
+    if is_closed { fran.send(Server.stages.close(id)) }
+    try_other_calls(first_sam, id, code)
   })
 }

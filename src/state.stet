@@ -50,7 +50,7 @@ pub PlanIndexes is store.Indexes<(Text, Text), Private<Plan>> {
 }
 
 pub type State {
-  // By user id. Show these to others, and not email addresses.
+  // By user id. Only foresters are shown email addresses.
   pub names: store.Table<Text, UserName> = store.Table(),
   pub exercises: store.Table<Text, Exercise, store.InMemory, ExerciseIndexes> = store.Table(),
   pub trees: store.Table<(Text, Int), Tree> = store.Table(),  // by exercise and number

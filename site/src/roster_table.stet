@@ -10,6 +10,7 @@ import ./scorecard { VerdictBadge }
 pub view RosterTable(exercise: Exercise, trainees: List<Trainee>) {
   live columns = [
     data_table.column("name", "Trainee"),
+    data_table.column("email", "Email", cell_class: "email"),
     data_table.column("status", "Progress", cell_class: "card-top"),
     data_table.column("cut_count", "Trees cut"),
     data_table.column("income", "Harvest"),
@@ -30,6 +31,7 @@ pub view RosterTable(exercise: Exercise, trainees: List<Trainee>) {
 view TraineeCell(exercise: Exercise, trainee: Trainee, field: Str) {
   match field {
     "name" => <a href="/exercises/{exercise.id}/plans/{trainee.id}">{trainee.name}</a>
+    "email" => "{trainee.email}"
     "status" => <StatusDot status={trainee.status}/>
     "cut_count" => "{trainee.cut_count}"
     "income" => "{figures.money(trainee.income, exercise.details)}"
@@ -58,7 +60,7 @@ view RemoveButton(id: Text, trainee: Trainee) {
   fn remove() {
     detail = "Their plan is deleted, and the class gets a new code."
     if await dialog.confirm(
-      "Remove {trainee.name}?",
+      "Remove {trainee.name} ({trainee.email})?",
       detail: detail,
       accept: "Remove them",
       is_destructive: true,
