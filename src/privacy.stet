@@ -1,6 +1,7 @@
 // Proves that, until an exercise closes, what a trainee is sent doesn't depend on anyone else's
 // choices. Each function makes a call, replaces someone's plan with any other, and makes the call
-// again. Nothing runs this code, but `stet prove` proves it.
+// again. The last does the same with a classmate's name. Nothing runs this code, but `stet prove`
+// proves it.
 //
 // Add a function here for each new export that a trainee may call. secrets.tests finds new exports
 // by itself, but only tries one secret.
@@ -51,8 +52,14 @@ fn hides<T, E>(
   call: fn(edit State) -> T fails E,
 ) -> ProofOnly<Bool> {
   if not secret.is_kept_from(db, user) { return proof_only(true) }
-  var real = copy db, other = secret.swapped_into(copy db)
+  ends_alike(copy db, secret.swapped_into(copy db), call)
+}
 
+fn ends_alike<T, E>(
+  take real: State,
+  take other: State,
+  call: fn(edit State) -> T fails E,
+) -> ProofOnly<Bool> {
   // allow(lost-edit): only the replies matter.
   (first, second) = (outcome(() => call(edit real)), outcome(() => call(edit other)))
   proof_only(identical(first, second))
@@ -218,4 +225,37 @@ pub fn renaming_hides(
   claim result
 
   hides(db, user, secret, world => account.set_name(user, edit world, change))
+}
+
+// ## Names
+
+pub type Reading = exercise | plot | own_plan | foresters_plan | plan_by(Text) | class_results
+
+// Before closing or after, what a trainee reads of an exercise depends on no name but their own and
+// its forester's. Email addresses aren't in State, so none of these queries can read one.
+pub fn reading_hides_names(
+  db: State,
+  user: User,
+  id: Text,
+  reading: Reading,
+  classmate_id: Text,
+  other_name: UserName,
+) -> ProofOnly<Bool> fails nothing {
+  claim result
+
+  forester_id = db.exercises.get(id)?.forester_id
+  if user.id == forester_id or classmate_id == forester_id or classmate_id == user.id {
+    return proof_only(true)
+  }
+
+  var real = copy db, other = copy db
+  other.names.put(classmate_id, other_name)
+  match reading {
+    :exercise => ends_alike(real, other, world => exercises.one(user, world, id))
+    :plot => ends_alike(real, other, world => trees.list(user, world, id))
+    :own_plan => ends_alike(real, other, world => plans.mine(user, world, id))
+    :foresters_plan => ends_alike(real, other, world => plans.foresters(user, world, id))
+    :plan_by(author) => ends_alike(real, other, world => plans.by_author(user, world, id, author))
+    :class_results => ends_alike(real, other, world => results.of_class(user, world, id))
+  }
 }

@@ -28,6 +28,8 @@ pub Trainee is fields.Fields
 
 // Email addresses are kept with the accounts, which a query that takes `db` can't read.
 export query list(user: User, request: Request, id: Text) -> List<Trainee> {
+  claim if succeeds { trainees(user: user, id: id) returned result }
+
   accounts = database.members()
   database.read(request, db => trainees(user, db, accounts, id))
 }
@@ -59,7 +61,7 @@ pub fn trainees(user: User, db: State, accounts: Members, id: Text) -> List<Trai
     Trainee {
       id: trainee_id,
       name: account.name_of(db, trainee_id),
-      email: accounts.get(trainee_id)?.name else panic("a trainee's account is never removed"),
+      email: email_of(accounts, trainee_id),
       status: status_of(plan),
       cut_count: outcome.cut.size,
       income: timber_value(outcome.cut),
@@ -68,6 +70,10 @@ pub fn trainees(user: User, db: State, accounts: Members, id: Text) -> List<Trai
       verdict: thinning.verdict(stand, plan.cut, targets),
     }
   })
+}
+
+fn email_of(accounts: Members, trainee_id: Str) -> Text {
+  accounts.get(trainee_id)?.name else panic("a trainee's account is never removed")
 }
 
 fn status_of(plan: Plan) -> Status {
