@@ -94,6 +94,7 @@ def run_class(port, log):
 
     with ThreadPoolExecutor(TRAINEES) as pool:
         list(pool.map(mark, trainees, plans))
+    forester.call("plans/set_cut", id=exercise, number=TREES, is_cut=True)
     forester.call("stages/close", id=exercise)
 
     started = time.monotonic()
@@ -106,6 +107,12 @@ def run_class(port, log):
     assert [(split["tree"]["number"], split["cut"]) for split in splits] == counts
     failed = {row["name"] for row in roster if row["verdict"] == "cuts_protected"}
     assert failed == {f"trainee{n}" for n, plan in enumerate(plans) if 1 in plan}
+    assert all(row["email"] == f"{row['name']}@example.com" for row in roster)
+
+    for brings_plan, cut in (False, []), (True, [TREES]):
+        copy = forester.call("exercises/add_copy", id=exercise, brings_plan=brings_plan)
+        assert forester.call("exercises/one", id=copy)["tree_count"] == TREES
+        assert forester.call("plans/mine", id=copy)["cut"] == cut
 
 
 def serve(scene):
