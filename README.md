@@ -8,7 +8,7 @@ A web app for teaching how to thin a woodland, written in Stet. A forester enter
 
 Open http://127.0.0.1:8081, sign in as that admin, and press **Try a sample plot**. That needs Node 22.15 or later.
 
-Anyone can create a trainee's account, with a code that's mailed to them, and `stet run` prints the mail. An admin is a forester too, and makes others foresters under People. Admins can demote or disable each other. [NOTES.md](NOTES.md) says who may do what.
+Anyone can create a trainee's account, with a code that's mailed to them, and `stet run` prints the mail. An admin is a forester too, and makes others foresters under People. Admins can demote or disable each other. The first is called "Admin", and anyone can change their own name under Your account. [NOTES.md](NOTES.md) says who may do what.
 
 ## Limits
 - **An exercise may open before any plan is known to pass.** Each target is only checked by itself, so targets can clash, or leave a range that no plan hits without cutting a protected tree. The forester is warned while their own plan doesn't pass.
@@ -24,14 +24,17 @@ Anyone can create a trainee's account, with a code that's mailed to them, and `s
 | Proved | Only tested |
 |-|-|
 | A plan divides the plot so that each tree is either cut or kept | The totals, charts and pictures that are made from that |
-| A plan that cuts a protected tree fails. Any other passes just if it meets every target. Each kind of target is measured exactly, with its limits included | The gauges, and refusing to open an exercise whose target is out of reach |
-| Until closing, a tick on any of the plot's trees is accepted, and changes only that tree in one's plan. A note or "I've finished" changes no tick, and finishing is refused unless the saved ticks are the ones that it names | That a tick is saved through races, lost replies, restarts and a lost signal, and that the page names the ticks that it shows |
+| A plan that cuts a protected tree fails. Any other passes just if it meets every target. Each kind of target is measured exactly, with its limits included | The gauges, showing no verdict while a plot has no trees, and refusing to open an exercise whose target is out of reach |
+| Until closing, a tick on any of the plot's trees is accepted, and changes only that tree in one's plan. A note or "I've finished" changes no tick, and finishing is refused unless the saved ticks are the ones that it names | That a tick is saved through races, lost replies, restarts and a lost signal, and that the page names the ticks that it shows. Which trees the notice of unsaved ticks names, and which ticks Discard forgets |
 | Its forester can always close an open exercise. No call can then change it, its trees or its plans, or reopen it | Closing during a crash |
 | Trees and targets only change in a draft, and a draft never has a trainee. Joining takes the code, and a newcomer only gets in while the exercise is open | That the right code is accepted, how a typed one is tidied, and that an old one stops working |
-| Only a forester can start an exercise, and only they can change it. Only its author can change a plan, and only the forester can remove one. Removing a trainee deletes their plan and no other, and joining again or going back to a draft changes none | That a forester's edits, imports and copies save what was asked for. Accounts, roles and invitations |
-| The check on who may see, mark, prepare, lead or copy an exercise lets in just those who may, at that stage. Only its forester can read its code or its list of trainees, which gives each the verdict on their own plan | That outsiders can't list an exercise's trees or copy it. The other figures in the list of trainees |
+| Only a forester can start an exercise, and only they can change it. Only its author can change a plan, and only the forester can remove one. Removing a trainee deletes their plan and no other, and joining again or going back to a draft changes none | That a forester's edits and imports save what was asked for. Accounts, roles and invitations |
+| A copy has none of its forester's ticks or notes unless the call asks for them, and then has them all. Copying adds or changes no other plan | That the box starts off and is what's sent, and that the copy has the same details, trees and targets |
+| Changing a name changes nobody else's, and no exercise, tree or plan | That the name which was typed is accepted within the limits, and shows wherever the old one did |
+| The check on who may see, mark, prepare, lead or copy an exercise lets in just those who may, at that stage. Only its forester can read its code or its list of trainees, which gives each their own email address and the verdict on their own plan | That outsiders can't list an exercise's trees or copy it. The other figures in the list of trainees |
 | Asking for a plan gives that author's plan, and is refused only if it's hidden or isn't there. A trainee never gets a classmate's, and gets the forester's only after closing | That after closing, no reply tells whose plan is whose |
 | Until closing, replacing anyone else's plan changes no reply or refusal that a trainee gets when they read exercises, trees, plans, results or the list of trainees, or when they join, tick, write a note or finish | The same for every other route, and for any that's added later |
+| Before closing or after, no classmate's name makes any difference to what a trainee is sent when they read an exercise, its trees, a plan or the results | The same for every other route, and that none tells them a classmate's email address |
 | The results are given to everyone in the exercise after closing, and to nobody else. They count each trainee's plan that's finished or cuts a tree, once, and not the forester's | Each plan's income and wildlife points in the results |
 | The results list every tree with how many of those plans cut it and kept it, nearest an even split first and then by number. Their counts of each verdict and of each target's passes are right | The spreadsheet |
 | Writing a note never takes a plan's notes past 100,000 bytes | That a note which fits is accepted, and how much of the disk one trainee can take |
@@ -41,15 +44,15 @@ Where the proofs stop:
 - **They're about calls that return,** and not about panics or how long a reply takes. They take Stet's store and sign-in on trust, and leave out the limit on calls, which can make one wait.
 - **They cover this build's changes.** It's proved that a new server's rows are valid, and that every change keeps them so: no draft has a trainee, each plan belongs to an exercise and marks only its trees, each exercise has its forester's plan, and each tree is under its own number. Rows that another release saved are only checked, when the server starts.
 - **Two rules are only checked at run time,** at every save: that each tree belongs to an exercise, and that only a forester sets someone else's name. The proved rules in src/state_rules.stet are checked then too.
-- **The compiler checks that only two functions can look inside a saved plan,** besides those checks. It doesn't follow a copy that they return.
+- **The compiler checks that only two functions can look inside a saved plan,** besides those checks. It doesn't follow a copy that they return. It also checks that the function which forgets unsaved ticks never calls the server. That Discard does nothing more is only tested.
 - **Nothing about what the page draws is proved,** so page tests read it back and compare it with answers that were worked out by hand.
 
-With `--thorough`, each of five races runs for 128 seeds, which is a sample of its orders. A script runs a class of 30 through a plot of 1,000 trees on the built server, and another has one trainee write as much as they can.
+With `--thorough`, each of six races runs for 128 seeds, which is a sample of its orders. A script runs a class of 30 through a plot of 1,000 trees on the built server, and another has one trainee write as much as they can.
 
 ## Reading the code
 
 - share/ has what both sides use. Start with thinning.stet, which judges a plan, and division.stet.
-- src/ is the server. state.stet is what's saved, state_rules.stet is how that may change, access.stet says who may see and do what, and privacy.stet proves that choices stay hidden. Most of its .tests files open the real page against the real server.
+- src/ is the server. state.stet is what's saved, state_rules.stet is how that may change, access.stet says who may see and do what, and privacy.stet proves that choices and names stay hidden. Most of its .tests files open the real page against the real server.
 - site/ is the page, which starts in site/src/app.stet.
 - package.stet limits what the server and the page can access.
 
