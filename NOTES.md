@@ -13,7 +13,7 @@ There are none.
 7. Only a forester can start an exercise, and only they can change it.
 8. A plan only marks trees that are in its plot.
 9. Each exercise has its forester's plan, even if that's empty.
-10. A copy has none of its forester's ticks or notes unless they asked for them. If they did, whichever class closes first sees them.
+10. A copy has none of its forester's ticks or notes unless they asked for them. If they did, whichever class closes first sees them, and rule 3 can't stop it telling the other.
 11. Changing a name or discarding unsaved ticks changes no saved plan.
 12. An exercise never tells a trainee a classmate's name or email address.
 
