@@ -6,23 +6,25 @@ There are none.
 ## Rules that always hold
 1. Every tree counts as either cut or kept. A tree that isn't ticked is kept.
 2. A plan that cuts a protected tree fails, whatever else it achieves.
-3. Until an exercise closes, a trainee learns nothing of the forester's choices or of their classmates'.
+3. Until an exercise closes, a trainee learns nothing of the forester's choices or of their classmates', stars included.
 4. Once an exercise has closed, nothing in it changes: no plan, tree or target. Nobody joins or leaves it, and it never reopens. A person's name is no part of an exercise.
 5. Nobody can change someone else's plan. A forester can only remove a trainee, plan and all, before closing.
 6. The whole class is judged on the same trees and targets, which can only change in a draft. So a draft never has a trainee: nobody can join one, and an exercise that has a trainee can't go back to being one.
 7. Only a forester can start an exercise, and only they can change it.
 8. A plan only marks trees that are in its plot.
 9. Each exercise has its forester's plan, even if that's empty.
-10. A copy has none of its forester's ticks or notes unless they asked for them. If they did, whichever class closes first sees them, and rule 3 can't stop it telling the other.
-11. Changing a name or discarding unsaved ticks changes no saved plan.
+10. A copy has none of its forester's ticks, stars or notes unless they asked for them. If they did, whichever class closes first sees them, and rule 3 can't stop it telling the other.
+11. Changing a name or discarding unsaved ticks or stars changes no saved plan.
 12. An exercise never tells a trainee a classmate's name or email address.
+13. No plan ever has a tree both starred and cut.
+14. Only starred trees count toward the crop tree target, and stars change no other target.
 
 ### Who may see and do what
 | Who | May see | May do |
 |-|-|-|
 | A visitor | Nothing | Create a trainee's account, and sign in |
 | Anyone with an account | The exercises that they run or have joined, and no others | Join an open exercise with its code, and change their own name |
-| A trainee in an exercise | Its trees, its targets and their own plan. After closing, also the forester's plan and notes, and the class's counts | Tick trees, write notes and say that they've finished, until it closes |
+| A trainee in an exercise | Its trees, its targets and their own plan. After closing, also the forester's plan and notes, and the class's counts | Tick and star trees, write notes and say that they've finished, until it closes |
 | The forester of an exercise | All of that, its code, and each trainee's name, email address, plan and notes | Enter the trees, set the targets, mark a plan of their own, open it, remove a trainee, close it and copy it |
 | Any forester | Everyone's name and email address | Start exercises, and invite or disable trainees |
 | An admin | What a forester does, and nothing more of other people's exercises | What a forester does, and give out roles |
@@ -39,16 +41,28 @@ There are none.
 - An exercise has up to 20 targets, and one on each subject. Each species and each large-tree diameter is a subject of its own.
 - An exercise needs a tree and a target before it opens, and no target may ask to keep more than the plot has, or to cut more than its unprotected trees. Only a draft can be deleted.
 - An exercise may open before any plan is known to pass. Its forester is warned while their own plan doesn't.
-- Copying an exercise asks first, and its box "Bring my ticks and notes" always starts off. Either way the copy is a draft with the same details, trees and targets, and no trainees.
+- Copying an exercise asks first, and its box "Bring my ticks, stars and notes" always starts off. Either way the copy is a draft with the same details, trees and targets, and no trainees.
 - Only its forester closes an exercise, and by hand. One who is demoted still runs the exercises that they started. One who is disabled has to be enabled again to do so.
 - A percentage is shown to one decimal. It's rounded down, or up if it's over a target's upper limit, so that a near miss never looks like a hit.
 - In the chart of sizes, a tree on the boundary between two classes is in the larger.
 - The map shows the trees that have both an east and a north. The picture of the woodland guesses heights from diameters, and scatters the trees unless they all have positions.
-- A trainee who does nothing isn't counted. A plan counts in the results if it cuts a tree, or if its trainee says that it's finished.
+- A trainee who does nothing isn't counted. A plan counts in the results if it cuts or stars a tree, or if its trainee says that it's finished.
 - Classmates are never named, and even a class of two gets its counts.
 - The tree that divided the class most is the one nearest an even split, and trees that tie go by number. The forester's plan isn't counted with the class's.
 - A note has up to 300 characters, and a plan's notes come to 100,000 bytes at most. An account may make 50 calls a second, and a page that's over that waits.
-- Saying that a plan is finished doesn't lock it, and is refused unless the saved ticks are those on the screen. Removing a trainee deletes their plan and changes the class's code.
+- Saying that a plan is finished doesn't lock it, and is refused unless the saved ticks and stars are those on the screen. Removing a trainee deletes their plan and changes the class's code.
 - On the class's map, a tree is shown as divided if at least a third of the plans are on each side.
 - With no signal, an open page still takes ticks, and keeps them on the device. It then asks the person to save them or discard them, and they only count if they're saved before closing. A forester can't press Close on a device that has unsaved ticks of their own. Notes need a signal.
-- The notice about unsaved ticks names their trees in order of number, each with whether it would be cut or kept. Past ten trees it counts the rest. Discard forgets all the ticks that the notice counts and no others, needs no signal, and shows the saved plan. After closing, it's the only button, and just clears the notice.
+- The notice about unsaved ticks names their trees in order of number, each with whether it would be cut, kept or a crop tree. Past ten trees it counts the rest. Discard forgets all the ticks that the notice counts and no others, needs no signal, and shows the saved plan. After closing, it's the only button, and just clears the notice.
+
+### Crop trees
+- Anyone can star any tree in their own plan as a crop tree, in the list or on the map. Starring a cut tree unticks it, and ticking a crop tree takes its star away.
+- Each press saves the tree as that screen then shows it: cut, starred, or kept with no star. Whichever is saved last wins. So unstarring also undoes a tick that the device hadn't heard of, and unticking undoes such a star.
+- What's said above of unsaved ticks holds for stars too. A forester's stars follow a renumbered tree, and go with a deleted one.
+- Another tree, protected or not, competes with a crop tree if its diameter is at least half the crop tree's, and the distance between them is at most ten times the sum of their diameters.
+- A crop tree's release is the percentage of its competitors' basal area that the plan cuts, and is shown rounded down. One with no competitors is "already free", and has no release.
+- Every view of a plan lists its crop trees by number, each with its competitors, which of those are cut, and its release. The map joins each to its competitors, and the picture of the woodland marks them.
+- Unless every tree has a position, stars still work, but there are no competitors or releases and no crop tree counts. The plan says why.
+- An exercise has at most one crop tree target, with a count from 1 to 1,000, one species or any, a least timber value, and a whole percentage from 1 to 100. A crop tree counts if it has that species and value, its release is at least that percentage, and none of its competitors is starred. One that doesn't count is shown with every reason, and does the plan no other harm. A new sample plot has this target as its seventh.
+- An exercise with that target can't open, and says why, if a tree has no position or too few trees could count. Each tree is judged alone for that, with all of its unprotected competitors cut.
+- The results list every tree that a counted plan or the forester starred, even if no plan counts. Each has how many counted plans starred it, how many cut it, and whether the forester starred it. The most starred come first, and ties go by number. The spreadsheet's last two columns are "class crop" and "forester crop".
