@@ -130,6 +130,8 @@ fn named_draft(teacher: TestClient, name: Str) -> Text {
 
 fn take_part(member: TestClient, code: Str, name: Str) {
   id = member.send(Server.stages.join(code))
+  for number in [1, 3] { member.send(Server.plans.star(id, number)) }
+  member.send(Server.plans.finish(id, Set(), starred: Set.of([1, 3])))
   for number in [1, 3] { member.send(Server.plans.set_cut(id, number, true)) }
   _ = member.send(Server.plans.set_note(id, 1, calls.Edit.of("", "{name} note")))
   member.send(Server.plans.finish(id, Set.of([1, 3])))

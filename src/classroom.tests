@@ -52,6 +52,14 @@ pub fn cut_by(user: TestClient, id: Str) -> List<Int> {
   user.send(Server.plans.mine(id)).cut.keys().sorted()
 }
 
+pub fn star(user: TestClient, id: Str, numbers: [TreeNumber]) {
+  for number in numbers { user.send(Server.plans.star(id, number)) }
+}
+
+pub fn starred_by(user: TestClient, id: Str) -> List<Int> {
+  user.send(Server.plans.mine(id)).starred.keys().sorted()
+}
+
 // Returns what the user is told when their call is refused.
 pub fn refusal<T: Owned>(user: TestClient, call: ExportCall<T>) -> Text {
   _ = user.send(call) catch e { return e.message }
@@ -63,6 +71,7 @@ pub fn try_other_calls(outsider: TestClient, id: Str, code: Str) {
   _ = outsider.send(Server.stages.join(code))
   for ticked in [Set.of([2, 7]), outsider.send(Server.plans.mine(id)).cut] {
     _ = refusal(outsider, Server.plans.finish(id, ticked))
+    _ = refusal(outsider, Server.plans.finish(id, ticked, starred: Set.of([1])))
   }
 
   _ = refusal(outsider, Server.exercises.delete(Seen.of(outsider.send(Server.exercises.one(id)))))

@@ -112,7 +112,7 @@ export mutation add_copy(
   id: Text,
   brings_plan: Bool = false,
 ) -> Text {
-  // The copy has none of the forester's ticks or notes, unless they asked for them.
+  // The copy has none of the forester's ticks, stars or notes, unless they asked for them.
   claim if succeeds and not brings_plan {
     db.saved_plan(result, tx.user_id) is some(plan) and every number: Int { not plan.marks(number) }
   }

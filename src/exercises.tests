@@ -81,7 +81,7 @@ test "a forester loads the sample plot, which is ready to open" with test_tabs {
   })
 }
 
-const bring_plan = "Bring my ticks and notes"
+const bring_plan = "Bring my ticks, stars and notes"
 
 fn start_copy(tab: BrowserTab) {
   tab.click("More")

@@ -1,4 +1,4 @@
-// Ticking the trees to cut, saying why, and reading a plan back.
+// Ticking the trees to cut, starring the crop trees, saying why, and reading a plan back.
 import calls { Edit }
 import server/backend { User }
 import server/private_rows { Private }
@@ -9,16 +9,23 @@ import ./state { State }
 
 pub type Note = state.Note
 
-pub data Plan { author: Text, cut: Set<Int>, notes: Map<Int, Note>, is_finished: Bool }
+pub data Plan {
+  author: Text,
+  cut: Set<Int>,
+  starred: Set<Int>,
+  notes: Map<Int, Note>,
+  is_finished: Bool,
+}
 
 fn shown(db: State, viewer: Viewer, author_id: Str) -> Plan {
-  state.Plan { cut, notes, is_finished } = access.plan(db, viewer, author_id)
-  Plan { author: account.name_of(db, author_id), cut, notes, is_finished }
+  state.Plan { cut, starred, notes, is_finished } = access.plan(db, viewer, author_id)
+  Plan { author: account.name_of(db, author_id), cut, starred, notes, is_finished }
 }
 
 spec fn Plan.is_copy_of(self, saved: state.Plan?) -> Bool {
   saved is some(plan)
     and identical(@cut, plan.cut)
+    and identical(@starred, plan.starred)
     and identical(@notes, plan.notes)
     and @is_finished == plan.is_finished
 }
@@ -55,25 +62,56 @@ spec fn may_mark(db: State, id: Text, user_id: Text) -> Bool {
   db.saved_plan(id, user_id) is not none and db.stage_of(id) is some(:draft | :open)
 }
 
+// Whether the plans are alike apart from whether that tree is cut or starred.
+spec fn differ_only_at(before: state.Plan, after: state.Plan, number: Int) -> Bool {
+  identical(after, state.Plan { ..before, cut: after.cut, starred: after.starred })
+    and every other: Int {
+      other == number
+        or (after.cut.has(other) == before.cut.has(other)
+          and after.starred.has(other) == before.starred.has(other))
+    }
+}
+
 // This takes one tree and not a whole plan, so that ticks from two devices don't undo each other.
+// Cut or kept, the tree is left with no star, so this is also how one is unstarred.
 export mutation set_cut(user: User, edit db: State, id: Text, number: TreeNumber, is_cut: Bool) {
   claim succeeds == (may_mark(old db, id, user.id) and (old db).trees.row((id, number)) is not none)
 
-  // That tree is now cut or kept, as was asked, and the rest of the plan is as it was.
+  // That tree is now cut or kept, as was asked, with no star, and the rest of the plan is as it
+  // was.
   claim if succeeds {
     (old db).saved_plan(id, user.id) is some(before)
       and db.saved_plan(id, user.id) is some(after)
-      and identical(after, state.Plan { ..before, cut: after.cut })
       and after.cut.has(number) == is_cut
-      and every other: Int {
-        other == number or after.cut.has(other) == before.cut.has(other)
-      }
+      and not after.starred.has(number)
+      and differ_only_at(before, after, number)
   }
 
   viewer = access.viewer(db, user, id, :mark)
   _ = access.tree(db, viewer, number)
   change_own(edit db, viewer, plan => {
+    plan.starred.swap_remove(number)
     if is_cut { plan.cut.add(number) } else { plan.cut.swap_remove(number) }
+  })
+}
+
+export mutation star(user: User, edit db: State, id: Text, number: TreeNumber) {
+  claim succeeds == (may_mark(old db, id, user.id) and (old db).trees.row((id, number)) is not none)
+
+  // That tree is now starred and kept, and the rest of the plan is as it was.
+  claim if succeeds {
+    (old db).saved_plan(id, user.id) is some(before)
+      and db.saved_plan(id, user.id) is some(after)
+      and after.starred.has(number)
+      and not after.cut.has(number)
+      and differ_only_at(before, after, number)
+  }
+
+  viewer = access.viewer(db, user, id, :mark)
+  _ = access.tree(db, viewer, number)
+  change_own(edit db, viewer, plan => {
+    plan.cut.swap_remove(number)
+    plan.starred.add(number)
   })
 }
 
@@ -91,7 +129,7 @@ export mutation set_note(
   number: TreeNumber,
   change: Edit<Note>,
 ) -> Note {
-  // It saves the note that it returns, and changes no tick and no other note.
+  // It saves the note that it returns, and changes no tick, no star and no other note.
   claim if succeeds {
     (old db).saved_plan(id, user.id) is some(before)
       and db.saved_plan(id, user.id) is some(after)
@@ -125,11 +163,18 @@ export mutation set_note(
 }
 
 // This only tells the forester. The plan can still be changed until the exercise closes.
-// `ticked` is what the trainee's screen shows, which may include ticks that never arrived.
-export mutation finish(user: User, edit db: State, id: Text, ticked: Set<Int>) {
+// `ticked` and `starred` are what the trainee's screen shows, some of which may never have arrived.
+export mutation finish(
+  user: User,
+  edit db: State,
+  id: Text,
+  ticked: Set<Int>,
+  starred: Set<Int> = Set(),
+) {
   // Nobody is said to have finished a plan other than the one that they saw.
   spec is_as_seen = (old db).saved_plan(id, user.id) is some(saved)
     and every number: Int { saved.cut.has(number) == ticked.has(number) }
+    and every number: Int { saved.starred.has(number) == starred.has(number) }
   claim succeeds == (may_mark(old db, id, user.id) and is_as_seen)
   claim if succeeds {
     (old db).saved_plan(id, user.id) is some(before)
@@ -137,8 +182,11 @@ export mutation finish(user: User, edit db: State, id: Text, ticked: Set<Int>) {
   }
 
   viewer = access.viewer(db, user, id, :mark)
-  if access.plan(db, viewer, user.id).cut != ticked {
-    fail calls.invalid("Your ticks weren't all saved. Check your plan, and then finish again.")
+  current = access.plan(db, viewer, user.id)
+  if current.cut != ticked or current.starred != starred {
+    fail calls.invalid(
+      "Your ticks and stars weren't all saved. Check your plan, and then finish again."
+    )
   }
 
   change_own(edit db, viewer, plan => { plan.is_finished = true })
@@ -175,8 +223,10 @@ pub fn follow_tree(
 
   change_own(edit db, forester, plan => {
     (was_cut, note) = (plan.cut.swap_remove(old_number), plan.notes.swap_remove(old_number))
+    was_starred = plan.starred.swap_remove(old_number)
     number = new_number else return
     if was_cut { plan.cut.add(number) }
+    if was_starred { plan.starred.add(number) }
     if note is some(text) { plan.notes[number] = text }
   })
 }

@@ -168,6 +168,21 @@ pub fn ticking_hides(
   })
 }
 
+pub fn starring_hides(
+  db: State,
+  user: User,
+  secret: Secret,
+  id: Text,
+  number: TreeNumber,
+) -> ProofOnly<Bool> fails nothing {
+  claim result
+
+  hides(db, user, secret, world => {
+    plans.star(user, edit world, id, number)
+    plans.mine(user, world, id)
+  })
+}
+
 pub fn noting_hides(
   db: State,
   user: User,
@@ -187,11 +202,12 @@ pub fn finishing_hides(
   secret: Secret,
   id: Text,
   ticked: Set<Int>,
+  starred: Set<Int>,
 ) -> ProofOnly<Bool> fails nothing {
   claim result
 
   hides(db, user, secret, world => {
-    plans.finish(user, edit world, id, ticked)
+    plans.finish(user, edit world, id, ticked, starred: starred)
     plans.mine(user, world, id)
   })
 }

@@ -6,7 +6,7 @@ import tasks
 import server/scenarios { Reply }
 import ../share/oak_bank
 import ./account { joined }
-import ./classroom { code_of, cut_by, forester, opened, trainee, trainee_id }
+import ./classroom { code_of, cut_by, forester, opened, starred_by, trainee, trainee_id }
 import ./exercises
 import ./main { play }
 import ./plans
@@ -65,6 +65,26 @@ test "ticks from several devices at once are all saved" (_seed: sim.Seed) {
     expect race(4, i => ann.post_call(Server.plans.set_cut(id, i + 1, true)))
       == [200, 200, 200, 200]
     expect cut_by(ann, id) == [1, 2, 3, 4]
+  })
+}
+
+test "a tree that one device stars as another ticks it ends up as just one of those" (
+  _seed: sim.Seed,
+) {
+  set_time_limit(5m)
+  play(() => {
+    fran = forester()
+    id = opened(fran)
+    ann = trainee("ann", fran, id)
+    statuses = race(3, i => match i {
+      0 => ann.post_call(Server.plans.star(id, 1))
+      1 => ann.post_call(Server.plans.set_cut(id, 1, true))
+      else => ann.post_call(Server.plans.star(id, 2))
+    })
+
+    (ticked, starred) = (cut_by(ann, id), starred_by(ann, id))
+    expect statuses == [200, 200, 200]
+    expect (ticked == [1] and starred == [2]) or (ticked.is_empty() and starred == [1, 2])
   })
 }
 

@@ -4,7 +4,7 @@ import calls { Edit }
 import server/scenarios { anonymous }
 import server/two_worlds
 import ./account { joined }
-import ./classroom { code_of, cut, forester, opened, trainee, try_other_calls }
+import ./classroom { code_of, cut, forester, opened, star, trainee, try_other_calls }
 import ./main { play }
 import ./plans
 import ./stages
@@ -21,8 +21,9 @@ test "before closing, a trainee can't tell whether the forester or a classmate h
     author = if is_forester { copy fran } else { bo }
     _ = worlds.secretly(owner: author, outsiders: [copy ann, anonymous()], () => {
       cut(author, id, [2, 7])
+      star(author, id, [1])
       _ = author.send(Server.plans.set_note(id, 2, Edit.of("", "Forked")))
-      author.post_call(Server.plans.finish(id, Set.of([2, 7])))
+      author.post_call(Server.plans.finish(id, Set.of([2, 7]), starred: Set.of([1])))
     })
 
     try_other_calls(ann, id, code_of(fran, id))
@@ -40,10 +41,12 @@ test "after closing, a trainee can't tell which classmate made which plan" {
       outsiders: [copy ann],
       () => {
         cut(bo, id, [1])
+        star(bo, id, [2])
         cy.post_call(Server.plans.set_cut(id, 7, true))
       },
       () => {
         cut(cy, id, [1])
+        star(cy, id, [2])
         bo.post_call(Server.plans.set_cut(id, 7, true))
       },
     )

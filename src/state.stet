@@ -36,12 +36,21 @@ pub ExerciseIndexes is store.Indexes<Text, Exercise> {
 pub type Note = Text where it.char_count() <= 300, "Keep the note to 300 characters."
 
 // One person's choices. Any tree whose number isn't in `cut` is kept.
-pub data Plan { cut: Set<Int> = Set(), notes: Map<Int, Note> = Map(), is_finished: Bool = false }
+pub data Plan {
+  cut: Set<Int> = Set(),
+  notes: Map<Int, Note> = Map(),
+  is_finished: Bool = false,
+  starred: Set<Int> = Set(),  // The crop trees.
+}
 
 // Someone who joins and does nothing hasn't decided to keep every tree, unless they say so.
-pub fn Plan.is_started(self) -> Bool { @is_finished or not @cut.is_empty() }
+pub fn Plan.is_started(self) -> Bool {
+  @is_finished or not @cut.is_empty() or not @starred.is_empty()
+}
 
-pub spec fn Plan.marks(self, number: Int) -> Bool { @cut.has(number) or @notes.has(number) }
+pub spec fn Plan.marks(self, number: Int) -> Bool {
+  @cut.has(number) or @starred.has(number) or @notes.has(number)
+}
 
 pub data PlanIndexes { author: store.Index<Text> }
 
@@ -109,12 +118,16 @@ pub fn State.trainee_ids(self, id: Str) -> List<Text> {
   author_ids.filter(author_id => author_id != forester_id)
 }
 
-// The ticks of each plan that counts in the results, which is a trainee's that's finished or cuts
-// a tree. This doesn't call `is_started`, so that a slip there can't change the rule.
+// The ticks of each plan that counts in the results, which is a trainee's that's finished, or cuts
+// or stars a tree. This doesn't call `is_started`, so that a slip there can't change the rule.
 pub spec fn State.counted_choices(self, id: Text) -> [Set<Int>] {
   @trainee_ids(id).filter_map(trainee_id => {
     plan = try @saved_plan(id, trainee_id)
-    if plan.is_finished or plan.cut.size > 0 { some(plan.cut) } else { none }
+    if plan.is_finished or plan.cut.size > 0 or plan.starred.size > 0 {
+      some(plan.cut)
+    } else {
+      none
+    }
   })
 }
 

@@ -169,6 +169,18 @@ test "a plan only marks trees that are in its plot" {
   expect not is_allowed("fran", db => db.trees.remove(("oak", 1)))
 }
 
+fn star_for_ann(edit db: State, number: Int) {
+  db.plans.put(("oak", "ann"), Private("ann", Plan { cut: Set.of([1]), starred: Set.of([number]) }))
+}
+
+test "a plan only stars trees that are in its plot, and that it doesn't cut" {
+  expect is_allowed("ann", stage: :open, db => star_for_ann(edit db, 2))
+  expect broken_rule("ann", stage: :open, db => star_for_ann(edit db, 1))
+    == "no tree is both starred and cut"
+  expect broken_rule("ann", stage: :open, db => star_for_ann(edit db, 5))
+    == "a plan only marks trees that are in its plot"
+}
+
 test "each tree is saved under its own number" {
   expect not is_allowed("fran", db => db.trees.put(("oak", 9), oak_bank.stand()[0]))
 }

@@ -63,6 +63,7 @@ pub State is saved_state.Stored {
       "a plan only marks trees that are in its plot",
       marks_real_trees(before, after),
     )
+    checks.guard_rule("no tree is both starred and cut", cuts_no_starred_tree(before, after))
     checks.guard_rule("each exercise has its forester's plan", has_foresters_plans(before, after))
     checks.guard_rule("a draft has no trainees", keeps_drafts_empty(before, after))
     checks.guard_rule(
@@ -81,6 +82,7 @@ pub spec fn State.is_valid(self) -> Bool {
     and @drafts_have_no_trainees()
     and @trees_match_keys()
     and @plans_mark_real_trees()
+    and @plans_keep_starred_trees()
 }
 
 spec fn State.foresters_have_plans(self) -> Bool {
@@ -110,6 +112,14 @@ spec fn State.plans_mark_real_trees(self) -> Bool {
       every number: Int {
         if plan.marks(number) { @trees.row((key.0, number)) is not none }
       }
+    }
+  }
+}
+
+spec fn State.plans_keep_starred_trees(self) -> Bool {
+  every key: (Text, Text) {
+    if @saved_plan(key.0, key.1) is some(plan) {
+      every number: Int { not (plan.starred.has(number) and plan.cut.has(number)) }
     }
   }
 }
@@ -227,5 +237,15 @@ fn marks_real_trees(before: State, after: State) -> Bool {
 
 fn State.has_trees_of(self, id: Str, stored: Private<Plan>) -> Bool {
   plan = stored.read(private_rows.read_as(stored.owner)) else return false
-  (plan.cut.keys() + plan.notes.keys()).all(number => @trees.has((id, number)))
+  (plan.cut.keys() + plan.starred.keys() + plan.notes.keys()).all(
+    number => @trees.has((id, number))
+  )
+}
+
+fn cuts_no_starred_tree(before: State, after: State) -> Bool {
+  after.plans.all_changes(before.plans, (_, _, row) => {
+    stored = row else return true
+    plan = stored.read(private_rows.read_as(stored.owner)) else return false
+    plan.starred.keys().all(number => not plan.cut.has(number))
+  })
 }

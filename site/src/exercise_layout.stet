@@ -117,7 +117,7 @@ view CopyDialog(id: Text, on.close) {
       <div>
         <label>
           <input name="brings_plan" type="checkbox" aria-describedby="who-sees-them"/>
-          "Bring my ticks and notes"
+          "Bring my ticks, stars and notes"
         </label>
         <small id="who-sees-them" class="muted">
           "Whichever class closes first will see them."
