@@ -11,6 +11,9 @@
   --cut-soft: light-dark(#fdeee2, #3d2616);
   --protected: light-dark(#1d5fb0, #8dbbf5);
   --protected-soft: light-dark(#e6effb, #1a2b42);
+  --crop: light-dark(#7d6200, #f0cf55);
+  --crop-soft: light-dark(#fdf8dc, #363012);
+  --star: #ffd43b;
   --sky: light-dark(#e1eef0, #1b2830);
 }
 

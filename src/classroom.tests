@@ -28,6 +28,12 @@ pub fn opened(owner: TestClient) -> Text {
   id
 }
 
+pub fn opened_sample(owner: TestClient) -> Text {
+  id = owner.send(Server.exercises.add_sample())
+  owner.send(Server.stages.open(id))
+  id
+}
+
 pub fn code_of(owner: TestClient, id: Str) -> Text {
   owner.send(Server.exercises.one(id)).code else panic("it's still a draft")
 }

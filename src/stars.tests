@@ -1,10 +1,12 @@
 // Starring crop trees, which is treated as ticking is.
 import calls { Edit, Seen }
-import test_tabs
-import server/scenarios
+import test_tabs { BrowserTab, css }
+import server/scenarios { TestClient, wait }
 import ../share/tree { Tree }
 import ./account { joined }
-import ./classroom { cut, cut_by, forester, opened, refusal, star, starred_by, trainee }
+import ./classroom {
+  cut, cut_by, forester, opened, opened_sample, refusal, star, starred_by, trainee,
+}
 import ./exercises
 import ./main { play }
 import ./plans
@@ -88,5 +90,135 @@ test "stars follow a renumbered tree, go with a deleted one, and are only copied
     newest = copy fran.send(Server.exercises.list())[0].exercise
     expect newest.id != id and newest.targets == fran.send(Server.exercises.one(id)).targets
     expect starred_by(fran, newest.id) == if brings_plan { [105] } else { [] }
+  })
+}
+
+// Returns Fran, her trainee Ann, and the id of their exercise. Ann's saved plan cuts tree 2.
+fn class_of_one() -> (TestClient, TestClient, Text) {
+  fran = forester()
+  id = opened(fran)
+  ann = trainee("ann", fran, id)
+  cut(ann, id, [2])
+  (fran, ann, id)
+}
+
+fn choices_on(tab: BrowserTab) -> Text { tab.texts(css(".tile .choice")).join(" ") }
+
+// The page gives up on each press, and then the signal returns.
+fn press_with_no_signal(tab: BrowserTab, controls: [Str]) {
+  tab.set_network(:offline)
+  for control in controls { tab.click(control) }
+  wait(2m)
+  tab.set_network(:ok)
+  wait(30s)
+}
+
+test "a trainee stars trees in the list on a phone, and they're locked at closing" with test_tabs {
+  play(() => {
+    (fran, ann, id) = class_of_one()
+    tab = ann.open_tab("/exercises/{id}/plan")
+    tab.resize(360, 740)
+    for number in [1, 2, 3, 4, 7, 4] { tab.click("Star tree {number}") }
+    tab.click("Cut tree 3")
+    tab.click("I've finished")
+    tab.reload()
+    expect choices_on(tab) == "Crop Crop Cut Keep Crop" and tab.is_visible("Marked as finished")
+    expect tab.attribute("Star tree 1", "aria-pressed") == "true"
+    expect tab.bounding_box("Star tree 1").width >= 44.0
+      and not tab.overflows_horizontally(css("html"))
+
+    fran.send(Server.stages.close(id))
+    wait(2s)
+    expect tab.is_disabled("Star tree 1") and tab.is_disabled("Star tree 4")
+  })
+}
+
+test "stars wait on a phone with no signal, until they're saved or discarded" with test_tabs {
+  set_time_limit(2m)
+  play(() => {
+    fran = forester()
+    id = opened_sample(fran)
+    ann = trainee("ann", fran, id)
+    cut(ann, id, [2])
+    tab = ann.open_tab("/exercises/{id}/plan")
+    press_with_no_signal(tab, ["Star tree 5", "Star tree 2"])
+    tab.reload()
+    expect tab.texts(css(".unsaved li"))
+      == ["Tree 2 would be a crop tree.", "Tree 5 would be a crop tree."]
+    expect tab.is_disabled("I've finished") and tab.texts(css(".tile.crop .tag")) == ["2", "5"]
+    if each(true, false) {
+      tab.click("Discard")
+      expect tab.texts(css(".tile.cut .tag")) == ["2"] and tab.count(css(".tile.crop")) == 0
+      expect cut_by(ann, id) == [2] and starred_by(ann, id).is_empty()
+    } else {
+      tab.click("Save now")
+      expect tab.texts(css(".tile.crop .tag")) == ["2", "5"] and tab.count(css(".tile.cut")) == 0
+      expect cut_by(ann, id).is_empty() and starred_by(ann, id) == [2, 5]
+    }
+
+    expect tab.is_enabled("I've finished") and tab.count(css(".unsaved")) == 0
+  })
+}
+
+test "a cut tree that's starred and unstarred with no signal is kept, with no star" with test_tabs {
+  set_time_limit(2m)
+  play(() => {
+    (_, ann, id) = class_of_one()
+    star(ann, id, [1])
+    tab = ann.open_tab("/exercises/{id}/plan")
+    press_with_no_signal(tab, ["Star tree 2", "Star tree 2", "Star tree 1"])
+    expect tab.texts(css(".unsaved li"))
+      == ["Tree 1 would be kept, with no star.", "Tree 2 would be kept."]
+    tab.click("Save now")
+    expect cut_by(ann, id).is_empty() and starred_by(ann, id).is_empty()
+  })
+}
+
+test "the last star or tick on a tree stands, whatever the network does to an earlier one"
+    with test_tabs {
+  set_time_limit(5m)
+  play(() => {
+    (_, ann, id) = class_of_one()
+    tab = ann.open_tab("/exercises/{id}/plan")
+    tab.set_network(each(:lost_request(1), :lost_reply(1), :late_request(5s), :repeat(5s)))
+    ends_starred = each(true, false)
+    for verb in if ends_starred { ["Cut", "Star"] } else { ["Star", "Cut"] } {
+      tab.click("{verb} tree 1")
+    }
+
+    wait(45s)
+    expect starred_by(ann, id).has(1) == ends_starred and cut_by(ann, id).has(1) != ends_starred
+    expect tab.is_checked("Cut tree 1") != ends_starred and tab.count(css(".unsaved")) == 0
+  })
+}
+
+test "a reopened phone saves its star, though it was saved unheard and then undone" with test_tabs {
+  play(() => {
+    (_, ann, id) = class_of_one()
+    earlier = ann.open_tab("/exercises/{id}/plan")
+    earlier.set_network(:lost_reply(1))
+    earlier.click("Star tree 1")
+    earlier.close()
+    cut(ann, id, [1])
+    ann.open_tab("/exercises/{id}/plan").click("Save now")
+    wait(5s)
+    expect starred_by(ann, id) == [1] and cut_by(ann, id) == [2]
+  })
+}
+
+test "a forester's unsaved star holds up closing, and a trainee's is left out by it"
+    with test_tabs {
+  set_time_limit(2m)
+  play(() => {
+    (fran, ann, id) = class_of_one()
+    laptop = fran.open_tab("/exercises/{id}/plan", browser: "laptop")
+    phone = ann.open_tab("/exercises/{id}/plan", browser: "phone")
+    for tab in [laptop, phone] { press_with_no_signal(tab, ["Star tree 1"]) }
+    laptop.click("Class")
+    expect laptop.is_disabled("Close the exercise")
+    for control in ["Save now", "Close the exercise", "Close it"] { laptop.click(control) }
+    wait(2s)
+    expect starred_by(fran, id) == [1] and choices_on(phone) == "Keep Cut Keep Keep Keep"
+    expect phone.texts(css(".unsaved li")) == ["Tree 1 would have been a crop tree."]
   })
 }

@@ -22,7 +22,7 @@ view ClassScreen(id: Text) at "/exercises/{id}/class" in ExerciseLayout {
   live has_passing_plan = not @stand.is_empty()
     and not @exercise.targets.is_empty()
     and thinning.verdict(@stand, @plan.cut, @exercise.targets) is :meets_targets
-  live has_unsaved = ticking.with_unsaved(@plan, @exercise).cut != @plan.cut
+  live has_unsaved = ticking.with_unsaved(@plan, @exercise) != @plan
   live finished = @trainees.count(trainee => trainee.status is :finished)
 
   <UnsavedTicks exercise={@exercise} saved={@plan}/>

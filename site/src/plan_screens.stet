@@ -21,7 +21,7 @@ view OwnPlanScreen(id: Text) at "/exercises/{id}/plan" in ExerciseLayout {
     stand={@stand}
     plan={@plan}
     is_locked={@exercise.stage is :closed}
-    on.tick={ticking.set_cut(id, value.number, value.is_cut)}
+    on.tick={ticking.set_mark(id, value.number, value.mark)}
     on.note={@noted = value}
   >
     <UnsavedTicks exercise={@exercise} saved={@saved}/>
@@ -60,7 +60,7 @@ view Finishing(id: Text, plan: Plan, has_unsaved: Bool) {
     if plan.is_finished {
       await Server.plans.resume(id)
     } else {
-      await Server.plans.finish(id, plan.cut)
+      await Server.plans.finish(id, plan.cut, starred: plan.starred)
     }
   }
 
@@ -80,6 +80,6 @@ view Finishing(id: Text, plan: Plan, has_unsaved: Bool) {
 
 table advice(stage: Stage, is_forester: Bool) -> Str {
   :closed | _     => "The exercise has closed, so this plan is final."
-  _       | true  => "Tick the trees that you would cut. The class sees your choices after closing."
-  _       | false => "Tick the trees that you would cut. The rest are kept. You can change your mind until the exercise closes."
+  _       | true  => "Star your crop trees, and tick the trees that you would cut. The class sees your choices after closing."
+  _       | false => "Star your crop trees, and tick the trees that you would cut. The rest are kept. You can change your mind until the exercise closes."
 }

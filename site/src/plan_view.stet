@@ -8,10 +8,11 @@ import ../../share/tree { Tree, TreeNumber }
 import ../../src/exercises { Exercise }
 import ../../src/plans { Plan }
 import ./map_layout { has_position }
+import ./marks { Tick }
 import ./plot_map { TickMap }
 import ./scorecard { Scorecard, VerdictBadge }
 import ./size_chart { SizeChart, Totals }
-import ./tick_list { Tick, TickList }
+import ./tick_list { TickList }
 import ./woodland { BeforeAndAfter }
 
 table Display | label: Str {

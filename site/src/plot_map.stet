@@ -2,8 +2,8 @@
 import extra/zoomable { Zoomable }
 import ../../share/tree { Tree, TreeNumber, species_in }
 import ./map_layout { Spot }
+import ./marks { Tick }
 import ./scenery { color_of }
-import ./tick_list { Tick }
 
 // The zoom buttons sit in a strip below the trees.
 const strip = 46.0
@@ -50,7 +50,9 @@ pub view TickMap(stand: List<Tree>, cut: Set<Int>, is_locked: Bool, on.tick: Tic
   live all_species = species_in(stand)
 
   fn flip(number: TreeNumber) {
-    if not is_locked { on.tick(Tick { number, is_cut: not cut.has(number) }) }
+    if not is_locked {
+      on.tick(Tick { number, mark: if cut.has(number) { :kept } else { :cut } })
+    }
   }
 
   <PlotMap stand={stand}>

@@ -11,7 +11,7 @@
 
 .tile {
   display: grid;
-  grid-template-columns: minmax(0, 1fr) auto;
+  grid-template-columns: minmax(0, 1fr) auto auto;
   align-items: center;
   border: 1px solid var(--border);
   border-radius: var(--radius);
@@ -29,6 +29,8 @@
 
 .tile input { width: 1.5rem; height: 1.5rem; margin: 0; --primary: var(--cut); --ring: var(--cut) }
 .tile button { margin-inline-end: 0.25rem; color: var(--muted-foreground) }
+.tile .star { width: 2.75rem; height: 2.75rem; margin: 0 }
+.tile .star :global(svg) { width: 1.5rem; height: 1.5rem }
 .tile .note { grid-column: 1 / -1; padding: 0 0.75rem 0.5rem 4rem }
 .facts { flex: 1; min-width: 0; overflow-wrap: anywhere }
 .choice { color: var(--muted-foreground); font-weight: 500 }
@@ -37,3 +39,18 @@
 .tile.cut .choice { color: var(--cut); font-weight: 700 }
 .tile.cut .tag { background: var(--cut); color: var(--background) }
 .tile.forbidden { --cut: var(--destructive); --cut-soft: var(--destructive-soft) }
+
+.tile.crop { border-color: var(--crop); background: var(--crop-soft) }
+.tile.crop .choice { color: var(--crop); font-weight: 700 }
+.tile.crop .tag { background: var(--crop); color: var(--background) }
+.tile.crop .star { background: none; color: var(--crop); opacity: 1 }
+.tile.crop .star :global(svg) { fill: var(--star) }
+
+/* On a phone the word goes above its box, which leaves the measurements room beside the star. */
+@media (max-width: 30rem) {
+  .tile label { display: grid; grid-template-columns: auto minmax(0, 1fr) 2.25rem; gap: 0 0.5rem; padding-inline: 0.5rem 0.25rem }
+  .tile .tag, .facts { grid-row: span 2 }
+  .choice, .tile input { justify-self: center }
+  .choice { align-self: end; font-size: 0.8rem }
+  .tile input { align-self: start }
+}

@@ -5,9 +5,8 @@ import ../../share/plot { Details }
 import ../../share/tree { Tree, TreeNumber }
 import ../../src/plans { Plan }
 import ./figures
+import ./marks { Mark, Tick, mark_on }
 import ./tree_table { ProtectedBadge, tree_columns }
-
-pub data Tick { number: TreeNumber, is_cut: Bool }
 
 pub view TickList(
   stand: List<Tree>,
@@ -41,7 +40,7 @@ pub view TickList(
         <Tile
           tree={row.record}
           plot={plot}
-          is_cut={plan.cut.has(row.record.number)}
+          mark={mark_on(plan, row.record.number)}
           note={plan.notes.get(row.record.number) else ""}
           is_locked={is_locked}
           on.tick={on.tick(value)}
@@ -56,13 +55,20 @@ pub view TickList(
 view Tile(
   tree: Tree,
   plot: Details,
-  is_cut: Bool,
+  mark: Mark,
   note: Str,
   is_locked: Bool,
   on.tick: Tick,
   on.note: TreeNumber,
 ) {
-  <li class="tile" class.cut={is_cut} class.forbidden={is_cut and tree.is_protected}>
+  live is_cut = mark is :cut
+
+  <li
+    class="tile"
+    class.cut={@is_cut}
+    class.crop={mark is :crop}
+    class.forbidden={@is_cut and tree.is_protected}
+  >
     <label>
       <span class="tree-number tag">"{tree.number}"</span>
       <div class="facts">
@@ -72,17 +78,24 @@ view Tile(
         </div>
         <div class="muted">{figures.measurements(tree, plot)}</div>
       </div>
-      <span class="choice">
-        if is_cut { "Cut" } else { "Keep" }
-      </span>
+      <span class="choice">{mark.label}</span>
       <input
         type="checkbox"
         aria-label="Cut tree {tree.number}"
-        checked={is_cut}
+        checked={@is_cut}
         disabled={is_locked}
-        on.change={on.tick(Tick { number: tree.number, is_cut: checked })}
+        on.change={on.tick(Tick { number: tree.number, mark: if checked { :cut } else { :kept } })}
       />
     </label>
+    <button
+      class="icon ghost star"
+      aria-label="Star tree {tree.number}"
+      aria-pressed={mark is :crop}
+      disabled={is_locked}
+      on.click={on.tick(Tick { number: tree.number, mark: mark.after_pressing(:crop) })}
+    >
+      <Icon name={icons.star}/>
+    </button>
     if not is_locked {
       <button
         class="icon ghost"

@@ -1,5 +1,6 @@
 // Sends ticks to the server. There's often no signal in the woods, so each tick shows at once, and
 // stays on the device until the server has saved it or refused it, or the person discards it.
+// Starring a tree, or unstarring it, counts as a tick here.
 import calls { CallError }
 import json { Json }
 import storage
@@ -7,17 +8,29 @@ import tab
 import ../../share/tree { TreeNumber }
 import ../../src/exercises { Exercise }
 import ../../src/plans { Plan }
+import ./marks { Mark, mark_on }
 
 // `serial` tells a tick from a later one on the same tree.
-data UnsavedTick { serial: Int, exercise_id: Text, number: TreeNumber, is_cut: Bool }
+data UnsavedTick {
+  serial: Int,
+  exercise_id: Text,
+  number: TreeNumber,
+  is_cut: Bool,
+  is_crop: Bool = false,
+}
 
 UnsavedTick is Json
+
+fn UnsavedTick.mark(self) -> Mark {
+  if @is_cut { :cut } else if @is_crop { :crop } else { :kept }
+}
 
 // This has the latest tick for each tree, and no earlier ones.
 live unsaved = storage.slot("unsaved ticks", List<UnsavedTick>(), area: :unsent)
 
-pub fn set_cut(exercise_id: Text, number: TreeNumber, is_cut: Bool) {
-  tick = UnsavedTick { serial: Random.below(1 << 50), exercise_id, number, is_cut }
+pub fn set_mark(exercise_id: Text, number: TreeNumber, mark: Mark) {
+  (is_cut, is_crop) = (mark is :cut, mark is :crop)
+  tick = UnsavedTick { serial: Random.below(1 << 50), exercise_id, number, is_cut, is_crop }
   @unsaved.change(ticks => {
     ticks.retain(other => other.exercise_id != exercise_id or other.number != number)
     ticks.push(tick)
@@ -45,12 +58,18 @@ fn was_stopped_here(error: CallError) -> Bool { error.kind is :invalid and error
 // A duplicate tick does no harm, so one that's stopped is sent again, unless a later one has taken
 // its place.
 fn save(tick: UnsavedTick) {
-  await Server.plans.set_cut(tick.exercise_id, tick.number, tick.is_cut) catch error {
+  await call_server(tick) catch error {
     if not was_stopped_here(error) { fail error }
     await sleep(1ms)  // Until then, a call would count as part of that press.
-    if @unsaved.value.has(tick) {
-      await Server.plans.set_cut(tick.exercise_id, tick.number, tick.is_cut)
-    }
+    if @unsaved.value.has(tick) { await call_server(tick) }
+  }
+}
+
+fn call_server(tick: UnsavedTick) {
+  if tick.mark() is :crop {
+    await Server.plans.star(tick.exercise_id, tick.number)
+  } else {
+    await Server.plans.set_cut(tick.exercise_id, tick.number, tick.is_cut)
   }
 }
 
@@ -66,13 +85,18 @@ pub fn with_unsaved(take plan: Plan, exercise: Exercise) -> Plan {
   if exercise.stage is :closed { return plan }
   for tick in @unsaved.value {
     if tick.exercise_id != exercise.id { continue }
-    if tick.is_cut { plan.cut.add(tick.number) } else { plan.cut.swap_remove(tick.number) }
+    if tick.mark() is :cut { plan.cut.add(tick.number) } else { plan.cut.swap_remove(tick.number) }
+    if tick.mark() is :crop {
+      plan.starred.add(tick.number)
+    } else {
+      plan.starred.swap_remove(tick.number)
+    }
   }
 
   plan
 }
 
-fn UnsavedTick.is_in(self, plan: Plan) -> Bool { @is_cut == plan.cut.has(@number) }
+fn UnsavedTick.is_in(self, plan: Plan) -> Bool { @mark() == mark_on(plan, @number) }
 
 // The ticks that are no longer being sent, and that the server never answered.
 fn unanswered_ticks(exercise: Exercise) -> List<UnsavedTick> {
@@ -119,10 +143,10 @@ pub view UnsavedTicks(exercise: Exercise, saved: Plan) {
     <div class="unsaved" role="alert">
       if is_closed {
         <div>"This plan leaves out {@changes} that didn't reach the server before closing."</div>
-        <NamedTrees ticks={@stuck} would="would have been"/>
+        <NamedTrees ticks={@stuck} saved={saved} would="would have been"/>
       } else {
         <div>"{@changes} couldn't be saved. Try again when you have a signal."</div>
-        <NamedTrees ticks={@stuck} would="would be"/>
+        <NamedTrees ticks={@stuck} saved={saved} would="would be"/>
       }
       <div class="row">
         if not is_closed {
@@ -138,13 +162,20 @@ pub view UnsavedTicks(exercise: Exercise, saved: Plan) {
 
 const most_named = 10
 
-view NamedTrees(ticks: List<UnsavedTick>, would: Str) {
+view NamedTrees(ticks: List<UnsavedTick>, saved: Plan, would: Str) {
   live named = ticks.sorted_by(tick => tick.number)[..min(ticks.size, most_named)]
 
   <ul>
     for tick in @named key tick.number {
-      <li>"Tree {tick.number} {would} {if tick.is_cut { "cut" } else { "kept" }}."</li>
+      <li>"Tree {tick.number} {would} {fate(tick.mark(), saved.starred.has(tick.number))}."</li>
     }
     if ticks.size > most_named { <li>"And {ticks.size - most_named} more."</li> }
   </ul>
+}
+
+table fate(mark: Mark, was_starred: Bool) -> Str {
+  :cut  | _     => "cut"
+  :crop | _     => "a crop tree"
+  :kept | true  => "kept, with no star"
+  :kept | false => "kept"
 }
