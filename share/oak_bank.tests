@@ -1,7 +1,7 @@
 // A plot that's small enough to work out by hand, for all the tests.
 import ./plot { Details }
 import ./target { Span, Target }
-import ./tree { Diameter, Species, TimberValue, Tree, TreeNumber, WildlifeWorth }
+import ./tree { Diameter, Distance, Species, TimberValue, Tree, TreeNumber, WildlifeWorth }
 
 pub fn details() -> Details {
   Details { title: "Oak Bank", brief: "Favor the oak.", area: 0.05, units: :metric, currency: :usd }
@@ -15,6 +15,10 @@ pub fn measured(
   wildlife: WildlifeWorth,
 ) -> Tree {
   Tree { number, species, diameter, timber_value, wildlife, is_protected: false }
+}
+
+pub fn placed(number: TreeNumber, diameter: Diameter, east: Distance, north: Distance) -> Tree {
+  Tree { ..measured(number, "Ash", diameter, 0, 0), east, north }
 }
 
 // The squares of the diameters add up to 10,000, so these have 25%, 16%, 9%, 1% and 49% of the

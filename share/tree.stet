@@ -39,6 +39,8 @@ pub data Tree {
 pub Tree is Json
 pub Tree is fields.Fields
 
+pub fn has_position(tree: Tree) -> Bool { tree.east is not none and tree.north is not none }
+
 // Each species once, the commonest first.
 pub fn species_in(trees: [Tree]) -> List<Species> {
   var counts = Map<Species, Int>()

@@ -1,5 +1,5 @@
 // Places a plot's trees on a map, to scale and with north at the top.
-import ../../share/tree { Tree }
+import ../../share/tree { Tree, has_position }
 
 // The map's longer side, and the room that's left around the outermost trunks.
 const side = 400.0
@@ -7,8 +7,6 @@ const margin = 24.0
 
 pub data Spot { tree: Tree, x: F64, y: F64, radius: F64 }
 pub data MapLayout { width: F64, height: F64, spots: List<Spot> }
-
-pub fn has_position(tree: Tree) -> Bool { tree.east is not none and tree.north is not none }
 
 // This leaves out any tree that has no position.
 pub fn lay_out(stand: [Tree]) -> MapLayout {

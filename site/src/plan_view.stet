@@ -4,10 +4,10 @@ import widgets/dialog
 import widgets/tabs
 import ../../share/target { Target }
 import ../../share/thinning { Thinning }
-import ../../share/tree { Tree, TreeNumber }
+import ../../share/tree { Tree, TreeNumber, has_position }
 import ../../src/exercises { Exercise }
 import ../../src/plans { Plan }
-import ./map_layout { has_position }
+import ./crop_list { CropList }
 import ./marks { Tick }
 import ./plot_map { TickMap }
 import ./scorecard { Scorecard, VerdictBadge }
@@ -121,6 +121,7 @@ view Outcome(exercise: Exercise, stand: List<Tree>, plan: Plan) {
 
   <BeforeAndAfter stand={stand} cut={plan.cut}/>
   <Scorecard thinning={@outcome} targets={exercise.targets} plot={exercise.details}/>
+  <CropList stand={stand} plan={plan} plot={exercise.details}/>
   <SizeChart thinning={@outcome} plot={exercise.details}/>
   <Totals thinning={@outcome} plot={exercise.details}/>
 }

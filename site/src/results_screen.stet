@@ -1,11 +1,11 @@
 // What the class talks over once the exercise has closed.
+import ../../share/tree { has_position }
 import ../../src/exercises
 import ../../src/plans
 import ../../src/results { Results }
 import ./class_charts { ClassMap, TargetsMet, TradeOff }
 import ./divided_trees { Choices, DividedTrees, SplitTable }
 import ./exercise_layout { ExerciseLayout }
-import ./map_layout { has_position }
 
 view ResultsScreen(id: Text) at "/exercises/{id}/results" in ExerciseLayout {
   live exercise = await Server.exercises.one(id)

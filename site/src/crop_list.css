@@ -1,0 +1,8 @@
+.crop-trees { --gap: 0.625rem }
+h2, p { margin: 0 }
+h2 { font-size: 1.1rem }
+ul { display: grid; gap: 0.75rem; margin: 0; padding: 0; list-style: none }
+li { display: flex; align-items: start; gap: 0.75rem }
+.tag { background: var(--crop); color: var(--background) }
+.facts { flex: 1; min-width: 0; overflow-wrap: anywhere }
+.release { max-width: 25%; font-variant-numeric: tabular-nums; text-align: end }

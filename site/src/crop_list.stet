@@ -1,0 +1,70 @@
+// A plan's crop trees, each with its competitors and how far it's released.
+import locale
+import extra/data_table
+import ../../share/crop { CropTree }
+import ../../share/plot { Details }
+import ../../share/thinning { Thinning }
+import ../../share/tree { Tenths, Tree, has_position }
+import ../../src/plans { Plan }
+import ./figures
+import ./tree_table { ProtectedBadge, tree_columns }
+
+pub view CropList(stand: List<Tree>, plan: Plan, plot: Details) {
+  live outcome = Thinning(stand, plan.cut)
+  live starred = stand.filter(tree => plan.starred.has(tree.number))
+  live unplaced = stand.count(tree => not has_position(tree))
+  live columns = tree_columns()
+  live table = data_table.table(@starred, tree => "{tree.number}", @columns)
+
+  if @starred.is_empty() { return }
+  <div class="stack crop-trees">
+    <h2>{@starred.size.with_noun("crop tree", "crop trees")}</h2>
+    if @unplaced > 0 {
+      <p class="muted">
+        "Competitors and releases need every tree's position, and {@unplaced.with_noun("tree has", "trees have")} none."
+      </p>
+    }
+    <ul>
+      for row in @table.page key row.id {
+        <CropRow
+          crop={CropTree(row.record, @outcome, plot.units)}
+          has_figures={@unplaced == 0}
+          plot={plot}
+        />
+      }
+    </ul>
+    if @table.page_count > 1 { <data_table.Footer table={@table}/> }
+  </div>
+}
+
+view CropRow(crop: CropTree, has_figures: Bool, plot: Details) {
+  live tree = crop.tree
+
+  <li>
+    <span class="tree-number tag">"{@tree.number}"</span>
+    <div class="facts">
+      <div>
+        <strong>"{@tree.species} "</strong>
+        if @tree.is_protected { <ProtectedBadge/> }
+        <span class="muted">
+          " {figures.diameter(@tree.diameter, plot)} · {figures.money(@tree.timber_value, plot)}"
+        </span>
+      </div>
+      if has_figures and not crop.is_free() {
+        <div class="competitors">
+          "Competitors: {numbers(crop.competitors())}. Cut: {numbers(crop.cut)}."
+        </div>
+      }
+    </div>
+    if has_figures { <strong class="release">{release_words(crop)}</strong> }
+  </li>
+}
+
+fn numbers(trees: [Tree]) -> Text {
+  if trees.is_empty() { "none" } else { trees.map(tree => Text("{tree.number}")).join(", ") }
+}
+
+fn release_words(crop: CropTree) -> Text {
+  tenths = crop.release() else return "Already free"
+  "{locale.number(Tenths.units(tenths), decimals: 1)}% released"
+}

@@ -1,0 +1,68 @@
+// These read back what a plan shows of its crop trees. Most are on the sample plot.
+import test_tabs { BrowserTab, css }
+import server/scenarios { TestClient }
+import ./classroom { cut, forester, opened, opened_sample, star, trainee, trainee_id }
+import ./main { play }
+
+with scenarios, test_tabs
+
+fn in_crop_list(tab: BrowserTab, selector: Str) -> List<Text> {
+  tab.texts(css(".crop-trees {selector}"))
+}
+
+// Returns Fran, Ann and the id of their exercise. Ann's plan is just short of releasing tree 27.
+fn anns_class() -> (TestClient, TestClient, Text) {
+  fran = forester()
+  id = opened_sample(fran)
+  ann = trainee("ann", fran, id)
+  star(ann, id, [27, 5, 17, 12])
+  cut(ann, id, [4, 8, 11, 13, 18, 24, 28, 31, 49, 62])
+  (fran, ann, id)
+}
+
+test "a plan lists its crop trees by number, for its author and for the forester" {
+  play(() => {
+    (fran, ann, id) = anns_class()
+    tab = if each(true, false) {
+      ann.open_tab("/exercises/{id}/plan")
+    } else {
+      fran.open_tab("/exercises/{id}/plans/{trainee_id("ann", fran, id)}")
+    }
+
+    expect in_crop_list(tab, ".tag") == ["5", "12", "17", "27"]
+    expect in_crop_list(tab, ".competitors") == [
+      "Competitors: 4, 7. Cut: 4.",
+      "Competitors: 11, 14. Cut: 11.",
+      "Competitors: 13, 15, 18. Cut: 13, 18.",
+      "Competitors: 3, 28, 29. Cut: 28.",
+    ]
+    expect in_crop_list(tab, ".release")
+      == ["75.0% released", "71.6% released", "80.4% released", "49.7% released"]
+  })
+}
+
+test "protected trees compete, and a tree with no competitors is already free" {
+  play(() => {
+    fran = forester()
+    id = opened_sample(fran)
+    tab = trainee("cy", fran, id).open_tab("/exercises/{id}/plan")
+    tab.resize(360, 740)
+    for control in ["Star tree 46", "Star tree 1", "Cut tree 44", "Outcome"] { tab.click(control) }
+    expect in_crop_list(tab, ".competitors") == ["Competitors: 44, 45, 48. Cut: 44."]
+    expect in_crop_list(tab, ".release") == ["Already free", "11.4% released"]
+    expect not tab.overflows_horizontally(css("dialog"))
+  })
+}
+
+test "with no positions, a plan lists its crop trees and says why they have no figures" {
+  play(() => {
+    fran = forester()
+    tab = fran.open_tab("/exercises/{opened(fran)}/plan")
+    expect tab.count(css(".crop-trees")) == 0
+    tab.click("Star tree 1")
+    expect in_crop_list(tab, "li") == ["1 Oak 50 cm · $500"]
+    expect tab.is_visible(
+      "Competitors and releases need every tree's position, and 5 trees have none."
+    )
+  })
+}
