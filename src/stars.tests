@@ -127,6 +127,9 @@ test "a trainee stars trees in the list on a phone, and they're locked at closin
     expect tab.bounding_box("Star tree 1").width >= 44.0
       and not tab.overflows_horizontally(css("html"))
 
+    (tag, box) = (tab.bounding_box(css(".tile:first-child .tag")), tab.bounding_box("Cut tree 1"))
+    expect box.x > tag.x + tag.width and box.y < tag.y + tag.height  // They're side by side.
+
     fran.send(Server.stages.close(id))
     wait(2s)
     expect tab.is_disabled("Star tree 1") and tab.is_disabled("Star tree 4")

@@ -48,9 +48,16 @@
 
 /* On a phone the word goes above its box, which leaves the measurements room beside the star. */
 @media (max-width: 30rem) {
-  .tile label { display: grid; grid-template-columns: auto minmax(0, 1fr) 2.25rem; gap: 0 0.5rem; padding-inline: 0.5rem 0.25rem }
-  .tile .tag, .facts { grid-row: span 2 }
-  .choice, .tile input { justify-self: center }
-  .choice { align-self: end; font-size: 0.8rem }
-  .tile input { align-self: start }
+  .tile label {
+    display: grid;
+    grid-template-columns: auto minmax(0, 1fr) 2.25rem;
+    gap: 0 0.5rem;
+    padding-inline: 0.5rem 0.25rem;
+  }
+
+  .tile .tag { grid-area: 1 / 1 / 3 }
+  .tile .facts { grid-area: 1 / 2 / 3 }
+  .tile .facts .muted { font-size: 0.8rem }
+  .tile .choice { grid-area: 1 / 3; place-self: end center; font-size: 0.8rem }
+  .tile input { grid-area: 2 / 3; place-self: start center }
 }
