@@ -1,7 +1,9 @@
 // These read back what a plan shows of its crop trees. Most are on the sample plot.
-import test_tabs { BrowserTab, css }
+import test_tabs { BrowserTab, css, wait }
 import server/scenarios { TestClient }
-import ./classroom { cut, forester, opened, opened_sample, star, trainee, trainee_id }
+import ./classroom {
+  cut, cut_by, forester, opened, opened_sample, star, starred_by, trainee, trainee_id,
+}
 import ./main { play }
 
 with scenarios, test_tabs
@@ -64,5 +66,44 @@ test "with no positions, a plan lists its crop trees and says why they have no f
     expect tab.is_visible(
       "Competitors and releases need every tree's position, and 5 trees have none."
     )
+  })
+}
+
+test "a tap on the map stars a tree or ticks it, as the person chooses" {
+  play(() => {
+    fran = forester()
+    id = opened_sample(fran)
+    cut(fran, id, [5])
+    tab = fran.open_tab("/exercises/{id}/plan")
+    tab.resize(360, 740)
+    for control in ["Map", "Star trees"] { tab.click(control) }
+    for number in [5, 12, 17, 12] {
+      tab.tap("Star tree {number}")
+      wait(1s)
+    }
+
+    expect starred_by(fran, id) == [5, 17] and cut_by(fran, id).is_empty()
+    expect tab.is_checked("Star tree 5") and not tab.is_checked("Star tree 12")
+    tab.click("Cut trees")
+    tab.press_in("Cut tree 17", "space")
+    expect tab.texts(css("svg .crop")) == ["5"] and tab.texts(css("svg .cut")) == ["17"]
+    expect starred_by(fran, id) == [5] and cut_by(fran, id) == [17]
+  })
+}
+
+test "the map joins each crop tree to its competitors, and the woodland marks it" {
+  play(() => {
+    (fran, _, id) = anns_class()
+    tab = fran.open_tab("/exercises/{id}/plans/{trainee_id("ann", fran, id)}")
+    tab.click("Map")
+    expect tab.count(css(".links")) == 4 and not tab.is_visible("Star trees")
+    for (number, competitors) in [(5, 2), (12, 2), (17, 3), (27, 3)] {
+      lines = tab.attribute(css(".links[data-tree='{number}']"), "d") else ""
+      expect lines.bytes.count(byte => byte == 'L') == competitors
+      expect tab.count(css(".woodland .star[data-tree='{number}']")) == 1
+    }
+
+    expect tab.count(css(".woodland .star")) == 4
+    expect tab.name_of(css(".woodland")) == "A woodland of 52 trees, with 4 crop trees"
   })
 }

@@ -31,4 +31,14 @@ pub fn lay_out(stand: [Tree]) -> MapLayout {
   }
 }
 
+// A piece of an SVG path. It stops short of each spot's middle, where the tree's number is.
+pub fn line_between(from: Spot, to: Spot) -> Text {
+  (across, down) = (to.x - from.x, to.y - from.y)
+  length = max(from.radius + to.radius, (across * across + down * down).sqrt())
+  (start, end) = (0.6 * from.radius / length, 1.0 - 0.6 * to.radius / length)
+  "M{point(from.x + start * across, from.y + start * down)}L{point(from.x + end * across, from.y + end * down)}"
+}
+
+fn point(x: F64, y: F64) -> Text { "{x.to_fixed(1)} {y.to_fixed(1)}" }
+
 fn edges(distances: [Int]) -> (Int, Int) { (distances.min() else 0, distances.max() else 0) }

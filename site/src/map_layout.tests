@@ -19,3 +19,9 @@ test "every tree that has a position is wholly on the map" (stand: List<Tree>) {
     expect spot.radius <= spot.y <= layout.height - spot.radius
   }
 }
+
+test "a line stops short of both trees' numbers, even if they're in one place" {
+  oak = Spot { tree: measured(1, "Oak", 20, 0, 0), x: 10.0, y: 10.0, radius: 10.0 }
+  expect line_between(oak, Spot { ..oak, x: 40.0, y: 50.0, radius: 5.0 }) == "M13.6 14.8L38.2 47.6"
+  expect line_between(oak, oak) == "M10.0 10.0L10.0 10.0"
+}

@@ -48,7 +48,13 @@ pub view PlanView(
       children()
       <ListOrMap has_map={stand.any(has_position)}>
         view map() {
-          <TickMap stand={stand} cut={plan.cut} is_locked={is_locked} on.tick={on.tick(value)}/>
+          <TickMap
+            stand={stand}
+            plan={plan}
+            units={exercise.details.units}
+            is_locked={is_locked}
+            on.tick={on.tick(value)}
+          />
         }
         <TickList
           stand={stand}
@@ -119,7 +125,7 @@ view Summary(stand: List<Tree>, plan: Plan, targets: List<Target>) {
 view Outcome(exercise: Exercise, stand: List<Tree>, plan: Plan) {
   live outcome = Thinning(stand, plan.cut)
 
-  <BeforeAndAfter stand={stand} cut={plan.cut}/>
+  <BeforeAndAfter stand={stand} cut={plan.cut} starred={plan.starred}/>
   <Scorecard thinning={@outcome} targets={exercise.targets} plot={exercise.details}/>
   <CropList stand={stand} plan={plan} plot={exercise.details}/>
   <SizeChart thinning={@outcome} plot={exercise.details}/>

@@ -1,14 +1,23 @@
 // The plot from above. Each screen draws its own marker for a tree, and its own legend.
+import icons { Icon }
 import extra/zoomable { Zoomable }
-import ../../share/tree { Tree, TreeNumber, species_in }
+import ../../share/crop { competes }
+import ../../share/plot { Units }
+import ../../share/tree { Tree, TreeNumber, has_position, species_in }
+import ../../src/plans { Plan }
 import ./map_layout { Spot }
-import ./marks { Tick }
-import ./scenery { color_of }
+import ./marks { Mark, Tick, mark_on }
+import ./scenery { color_of, star_outline }
 
 // The zoom buttons sit in a strip below the trees.
 const strip = 46.0
 
-pub view PlotMap(stand: List<Tree>, marker: view(Spot), children: view()) {
+pub view PlotMap(
+  stand: List<Tree>,
+  marker: view(Spot),
+  children: view(),
+  overlay: view(List<Spot>) = view(_spots) {},
+) {
   live layout = map_layout.lay_out(stand)
   live missing = stand.size - @layout.spots.size
 
@@ -19,6 +28,7 @@ pub view PlotMap(stand: List<Tree>, marker: view(Spot), children: view()) {
         for spot in @layout.spots key spot.tree.number {
           <g transform="translate({spot.x} {spot.y})">marker(spot)</g>
         }
+        overlay(@layout.spots)
       </svg>
     </Zoomable>
     <figcaption>
@@ -32,41 +42,75 @@ pub view PlotMap(stand: List<Tree>, marker: view(Spot), children: view()) {
 }
 
 // A tree's circle and number. It takes its color from `--swatch`.
-pub view Marker(spot: Spot, ...g) {
+pub view Marker(spot: Spot, is_starred: Bool = false, ...g) {
   <g ...>
     if spot.tree.is_protected { <circle class="ring" r="{spot.radius}"/> }
     <circle
       class="disc"
       r="{if spot.tree.is_protected { spot.radius * 0.85 } else { spot.radius }}"
     />
+    if is_starred {
+      <path
+        class="star"
+        d={star_outline}
+        transform="scale({spot.radius / 20.0}) translate(14 -14)"
+      />
+    }
     <text font-size="{min(12.0, spot.radius * if spot.tree.number < 100 { 1.1 } else { 0.8 })}">
       "{spot.tree.number}"
     </text>
   </g>
 }
 
-// A tree is ticked by tapping it.
-pub view TickMap(stand: List<Tree>, cut: Set<Int>, is_locked: Bool, on.tick: Tick) {
+// What a tap on the map does.
+table Tool | verb: Str | mark: Mark {
+  cut      | "Cut"     | :cut
+  star     | "Star"    | :crop
+}
+
+// A tree is ticked or starred by tapping it.
+pub view TickMap(stand: List<Tree>, plan: Plan, units: Units, is_locked: Bool, on.tick: Tick) {
+  var tool = Tool.cut
   live all_species = species_in(stand)
+  live has_stars = not plan.starred.is_empty()
+  live has_links = @has_stars and stand.all(has_position)
 
   fn flip(number: TreeNumber) {
-    if not is_locked {
-      on.tick(Tick { number, mark: if cut.has(number) { :kept } else { :cut } })
-    }
+    if is_locked { return }
+    on.tick(Tick { number, mark: mark_on(plan, number).after_pressing(@tool.mark) })
   }
 
+  if not is_locked {
+    <div class="segmented map-tools" role="group" aria-label="What a tap does">
+      for choice in Tool.all {
+        <button aria-pressed={choice == @tool} on.click={@tool = choice}>
+          <Icon name={if choice is :star { icons.star } else { icons.axe }}/>
+          "{choice.verb} trees"
+        </button>
+      }
+    </div>
+  }
   <PlotMap stand={stand}>
+    view overlay(spots) {
+      if @has_links {
+        for spot in spots key spot.tree.number {
+          if plan.starred.has(spot.tree.number) { <Links crop={spot} spots={spots} units={units}/> }
+        }
+      }
+    }
     view marker(spot) {
-      (number, is_cut) = (spot.tree.number, cut.has(spot.tree.number))
+      (number, mark) = (spot.tree.number, mark_on(plan, spot.tree.number))
       <Marker
         spot={spot}
+        is_starred={mark is :crop}
         class="species-{color_of(spot.tree.species, @all_species)}"
-        class.cut={is_cut}
+        class.cut={mark is :cut}
+        class.crop={mark is :crop}
         class.tickable={not is_locked}
         role="checkbox"
         tabindex="0"
-        aria-label="Cut tree {number}"
-        aria-checked={is_cut}
+        aria-label="{@tool.verb} tree {number}"
+        aria-checked={mark == @tool.mark}
         aria-disabled={is_locked}
         on.click={flip(number)}
         on.keydown.space.prevent={flip(number)}
@@ -76,5 +120,16 @@ pub view TickMap(stand: List<Tree>, cut: Set<Int>, is_locked: Bool, on.tick: Tic
       <span class="key species-{color_of(species, @all_species)}">{species}</span>
     }
     <span class="key cut">"Cut"</span>
+    if @has_stars { <span class="key crop">"Crop tree"</span> }
+    if @has_links { <span class="key joined">"Its competitor"</span> }
   </PlotMap>
+}
+
+// A line from a crop tree to each of its competitors.
+view Links(crop: Spot, spots: List<Spot>, units: Units) {
+  live lines = spots
+    .filter(other => competes(other.tree, crop.tree, units))
+    .map(other => map_layout.line_between(crop, other))
+
+  <path class="links" data-tree="{crop.tree.number}" d={@lines.join("")}/>
 }

@@ -6,6 +6,10 @@ import ../../share/tree { Species, Tree, species_in }
 pub const width = 600.0
 pub const height = 170.0
 
+// What marks a crop tree, here and on the map. Its points are 10 from its middle.
+pub const star_outline =
+  "M0-10L2.9-4L9.5-3.1L4.8 1.5L5.9 8.1L0 5L-5.9 8.1L-4.8 1.5L-9.5-3.1L-2.9-4Z"
+
 // `x` and `y` are the foot of the trunk. At a scale of 1, a tree is 100 high.
 pub data Figure { key number: Int, x: F64, y: F64, scale: F64, is_conifer: Bool, color: Int }
 

@@ -19,6 +19,7 @@
 .trunk { fill: light-dark(#66503a, #937a5e) }
 .crown { fill: var(--swatch); stroke: rgb(0 0 0 / 0.18); stroke-width: 0.6 }
 .shade { fill: rgb(0 0 0 / 0.13) }
+.star { fill: var(--star); stroke: #4d3c00; stroke-linejoin: round }
 
 .standing { transition: opacity 0.5s ease-in, rotate 0.5s ease-in }
 .felled .standing { opacity: 0; rotate: 70deg }

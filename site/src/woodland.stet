@@ -1,12 +1,13 @@
-// A picture of the woodland that a plan leaves behind, in which each cut tree is a stump.
+// A picture of the woodland that a plan leaves behind, in which each cut tree is a stump and each
+// crop tree has a star.
 import ../../share/tree { Tree }
-import ./scenery { Figure }
+import ./scenery { Figure, star_outline }
 
-pub view BeforeAndAfter(stand: List<Tree>, cut: Set<Int>) {
+pub view BeforeAndAfter(stand: List<Tree>, cut: Set<Int>, starred: Set<Int>) {
   var is_after = true
 
   <div class="framed">
-    <Woodland stand={stand} cut={if @is_after { cut } else { Set<Int>() }}/>
+    <Woodland stand={stand} cut={if @is_after { cut } else { Set<Int>() }} starred={starred}/>
     <div class="segmented" role="group" aria-label="The woodland">
       <button class="small" aria-pressed={not @is_after} on.click={@is_after = false}>
         "Before"
@@ -16,20 +17,35 @@ pub view BeforeAndAfter(stand: List<Tree>, cut: Set<Int>) {
   </div>
 }
 
-pub view Woodland(stand: List<Tree>, cut: Set<Int> = Set()) {
+pub view Woodland(stand: List<Tree>, cut: Set<Int> = Set(), starred: Set<Int> = Set()) {
   live figures = scenery.arrange(stand)
   live standing = stand.count(tree => not cut.has(tree.number))
+  live crop: Text = if starred.is_empty() {
+    ""
+  } else {
+    ", with {starred.size.with_noun("crop tree", "crop trees")}"
+  }
 
   <svg
     class="woodland"
     viewBox="0 0 {scenery.width} {scenery.height}"
     role="img"
-    aria-label="A woodland of {@standing.with_noun("tree", "trees")}"
+    aria-label="A woodland of {@standing.with_noun("tree", "trees")}{@crop}"
   >
     <path class="hills" d="M0 78Q90 44 200 72T400 62T600 70V170H0Z"/>
     <path class="ground" d="M0 {(@figures.first()?.y else 124.0) - 4.0}q150-8 300-3t300-2V170H0Z"/>
     for figure in @figures {
       <TreeFigure figure={figure} is_cut={cut.has(figure.number)}/>
+    }
+
+    // These come last, so that a nearer tree doesn't hide one.
+    for figure in @figures if starred.has(figure.number) {
+      <path
+        class="star"
+        data-tree="{figure.number}"
+        d={star_outline}
+        transform="translate({figure.x} {figure.y}) scale({figure.scale}) translate(0 -72)"
+      />
     }
   </svg>
 }
