@@ -38,15 +38,15 @@ pub fn competes(other: Tree, crop: Tree, units: Units) -> Bool {
 // `cut` and `kept` are its competitors. They only mean anything if every tree has a position.
 pub data CropTree { tree: Tree, cut: List<Tree>, kept: List<Tree> }
 
-pub fn CropTree.new(tree: Tree, thinning: Thinning, units: Units) -> CropTree {
+pub fn CropTree.new(tree: Tree, thinning: Thinning) -> CropTree {
   claim result.tree == tree
-  claim result.cut == thinning.cut.filter(other => is_competitor(other, tree, units))
-  claim result.kept == thinning.kept.filter(other => is_competitor(other, tree, units))
+  claim result.cut == thinning.cut.filter(other => is_competitor(other, tree, thinning.units))
+  claim result.kept == thinning.kept.filter(other => is_competitor(other, tree, thinning.units))
 
   CropTree {
     tree,
-    cut: thinning.cut.filter(other => competes(other, tree, units)),
-    kept: thinning.kept.filter(other => competes(other, tree, units)),
+    cut: thinning.cut.filter(other => competes(other, tree, thinning.units)),
+    kept: thinning.kept.filter(other => competes(other, tree, thinning.units)),
   }
 }
 

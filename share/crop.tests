@@ -1,4 +1,4 @@
-import ./oak_bank { placed }
+import ./oak_bank { marking, placed }
 
 // Trees 2 and 5 are just near enough to tree 1. Tree 3 is just too far, and tree 4 just too thin.
 fn near_misses() -> List<Tree> {
@@ -12,7 +12,7 @@ fn near_misses() -> List<Tree> {
 }
 
 fn crop_tree(number: Int, cut: [Int]) -> CropTree {
-  CropTree(near_misses()[number - 1], Thinning(near_misses(), Set.of(cut)), :metric)
+  CropTree(near_misses()[number - 1], Thinning(near_misses(), marking(cut), :metric))
 }
 
 fn competitors_of(number: Int) -> List<Int> {

@@ -1,4 +1,5 @@
 // How a class divided over each tree.
+import ./thinning { Marking }
 import ./tree { Tree }
 
 // How many of the class's plans cut a tree, and how many kept it.
@@ -7,19 +8,18 @@ pub data Split { tree: Tree, cut: Size, kept: Size }
 // The larger the losing side, the more the tree divided the class.
 pub fn Split.minority(self) -> Size { min(@cut, @kept) }
 
-fn Split.new(tree: Tree, plans: [Set<Int>]) -> Split {
-  cut = plans.count(plan => plan.has(tree.number))
+fn Split.new(tree: Tree, plans: [Marking]) -> Split {
+  cut = plans.count(plan => plan.cut.has(tree.number))
   Split { tree, cut, kept: plans.size - cut }
 }
 
-// Each plan is the numbers of the trees that it cuts.
-pub fn most_divided_first(stand: [Tree], plans: [Set<Int>]) -> List<Split> {
+pub fn most_divided_first(stand: [Tree], plans: [Marking]) -> List<Split> {
   claim is_permutation(result, stand.map(tree => Split(tree, plans)))
   claim is_permutation(result.map(split => split.tree), stand)
 
   // For every tree, each plan is counted once, as cutting it or as keeping it.
   claim every split in result {
-    split.cut == plans.count(plan => plan.has(split.tree.number))
+    split.cut == plans.count(plan => plan.cut.has(split.tree.number))
       and split.cut + split.kept == plans.size
   }
 

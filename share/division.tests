@@ -1,7 +1,7 @@
-import ./oak_bank
+import ./oak_bank { marking }
 
 test "an even split comes first, and a tree that everyone cut ties with one that everyone kept" {
-  plans = [Set.of([1, 2, 4]), Set.of([1, 2, 4]), Set.of([1, 2]), Set.of([1, 7])]
+  plans = [marking([1, 2, 4]), marking([1, 2, 4]), marking([1, 2]), marking([1, 7])]
   expect most_divided_first(oak_bank.stand(), plans)
       .map(it => Text("{it.tree.number}: {it.cut}-{it.kept}"))
     == ["4: 2-2", "2: 3-1", "7: 1-3", "1: 4-0", "3: 0-4"]
@@ -12,6 +12,6 @@ test "with no plans, no tree is divided" {
 }
 
 test "trees that tie go by number, whatever order they came in" {
-  splits = most_divided_first(oak_bank.stand().reversed(), [Set.of([3, 7]), Set.of([2])])
+  splits = most_divided_first(oak_bank.stand().reversed(), [marking([3, 7]), marking([2])])
   expect splits.map(it => Int(it.tree.number)) == [2, 3, 7, 1, 4]
 }

@@ -1,6 +1,7 @@
 // A plot that's small enough to work out by hand, for all the tests.
 import ./plot { Details }
 import ./target { Span, Target }
+import ./thinning { Marking }
 import ./tree { Diameter, Distance, Species, TimberValue, Tree, TreeNumber, WildlifeWorth }
 
 pub fn details() -> Details {
@@ -19,6 +20,10 @@ pub fn measured(
 
 pub fn placed(number: TreeNumber, diameter: Diameter, east: Distance, north: Distance) -> Tree {
   Tree { ..measured(number, "Ash", diameter, 0, 0), east, north }
+}
+
+pub fn marking(cut: [Int], starred: [Int] = []) -> Marking {
+  Marking { cut: Set.of(cut), starred: Set.of(starred) }
 }
 
 // The squares of the diameters add up to 10,000, so these have 25%, 16%, 9%, 1% and 49% of the

@@ -1,20 +1,25 @@
 // What a plan does to a plot, and how it's judged. The page and the server both use this, so a
 // trainee's screen agrees with their forester's.
-import ./plot { Hundredths }
+import ./plot { Hundredths, Units }
 import ./target { Span, Target }
 import ./tree { Diameter, Tree }
 
-pub data Thinning { cut: List<Tree>, kept: List<Tree> }
+// The numbers of the trees that a plan cuts, and of its crop trees.
+pub data Marking { cut: Set<Int>, starred: Set<Int> }
 
-pub fn Thinning.new(stand: [Tree], ticked: Set<Int>) -> Thinning {
+pub data Thinning { cut: List<Tree>, kept: List<Tree>, starred: Set<Int>, units: Units }
+
+pub fn Thinning.new(stand: [Tree], marking: Marking, units: Units) -> Thinning {
   // Every tree counts as either cut or kept, and none as both.
   claim result.cut.size + result.kept.size == stand.size
-  claim every tree in stand { result.cut.has(tree) == ticked.has(tree.number) }
+  claim every tree in stand { result.cut.has(tree) == marking.cut.has(tree.number) }
   claim every tree in stand { result.cut.has(tree) != result.kept.has(tree) }
 
   Thinning {
-    cut: stand.filter(tree => ticked.has(tree.number)),
-    kept: stand.filter(tree => not ticked.has(tree.number)),
+    cut: stand.filter(tree => marking.cut.has(tree.number)),
+    kept: stand.filter(tree => not marking.cut.has(tree.number)),
+    starred: marking.starred,
+    units,
   }
 }
 
@@ -94,18 +99,18 @@ fn is_at_least(percent: Int, part: Int, rest: Int) -> Bool { 100 * part >= perce
 
 pub type Verdict = meets_targets | misses_targets | cuts_protected
 
-pub fn verdict(stand: [Tree], ticked: Set<Int>, targets: [Target]) -> Verdict {
-  spec cut = stand.filter(tree => ticked.has(tree.number))
-  spec kept = stand.filter(tree => not ticked.has(tree.number))
+pub fn verdict(stand: [Tree], marking: Marking, targets: [Target], units: Units) -> Verdict {
+  spec cut = stand.filter(tree => marking.cut.has(tree.number))
+  spec kept = stand.filter(tree => not marking.cut.has(tree.number))
 
   // Cutting a protected tree fails the plan, whatever else it achieves.
   claim (result is :cuts_protected)
-    == any tree in stand { tree.is_protected and ticked.has(tree.number) }
+    == any tree in stand { tree.is_protected and marking.cut.has(tree.number) }
 
   // A plan that passes leaves every protected tree standing.
   claim if result is :meets_targets {
     every tree in stand {
-      if tree.is_protected { Thinning(stand, ticked).kept.has(tree) }
+      if tree.is_protected { Thinning(stand, marking, units).kept.has(tree) }
     }
   }
 
@@ -114,19 +119,24 @@ pub fn verdict(stand: [Tree], ticked: Set<Int>, targets: [Target]) -> Verdict {
     (result is :meets_targets) == every target in targets { is_met(target, cut, kept) }
   }
 
-  thinning = Thinning(stand, ticked)
+  thinning = Thinning(stand, marking, units)
   if thinning.cut.any(tree => tree.is_protected) { return :cuts_protected }
   if targets.all(target => thinning.meets(target)) { :meets_targets } else { :misses_targets }
 }
 
 // This is false if the plot hasn't enough of what the target asks for. If it's true, the target may
 // still be too narrow to hit, or clash with another.
-pub fn is_within_reach(stand: [Tree], target: Target) -> Bool {
-  unprotected = stand.filter(tree => not tree.is_protected)
-  heaviest = Thinning(stand, Set.of(unprotected.map(tree => Int(tree.number))))
+pub fn is_within_reach(stand: [Tree], target: Target, units: Units) -> Bool {
+  heaviest = heaviest_thinning(stand, units)
   match target {
     :cut_basal_area(span) => heaviest.meets(:cut_basal_area(Span { ..span, most: 100 }))
     :earn(_) => heaviest.meets(target)
-    else => Thinning(stand, Set()).meets(target)
+    else => Thinning(stand, Marking { cut: Set(), starred: Set() }, units).meets(target)
   }
+}
+
+// Cuts every tree that isn't protected.
+fn heaviest_thinning(stand: [Tree], units: Units) -> Thinning {
+  unprotected = stand.filter(tree => not tree.is_protected).map(tree => Int(tree.number))
+  Thinning(stand, Marking { cut: Set.of(unprotected), starred: Set() }, units)
 }

@@ -1,8 +1,8 @@
-import ./oak_bank
+import ./oak_bank { marking }
 import ./target { LargeTrees, SpeciesTrees }
 import ./tree { TimberValue }
 
-fn cutting(numbers: [Int]) -> Thinning { Thinning(oak_bank.stand(), Set.of(numbers)) }
+fn cutting(numbers: [Int]) -> Thinning { Thinning(oak_bank.stand(), marking(numbers), :metric) }
 
 test "a tree that isn't ticked is kept, and a tick that has no tree is ignored" {
   thinning = cutting([3, 1, 99])
@@ -39,47 +39,54 @@ test "a species is kept while enough of its trees are" {
 }
 
 test "a plan passes only if it meets every target" {
-  expect verdict(oak_bank.stand(), Set.of([2, 3]), oak_bank.targets()) is :meets_targets
-  expect verdict(oak_bank.stand(), Set.of([1]), oak_bank.targets()) is :misses_targets
+  expect verdict(oak_bank.stand(), marking([2, 3]), oak_bank.targets(), :metric) is :meets_targets
+  expect verdict(oak_bank.stand(), marking([1]), oak_bank.targets(), :metric) is :misses_targets
 }
 
 test "cutting a protected tree fails a plan that meets every target" {
   expect cutting([7]).meets(:earn(100))
-  expect verdict(oak_bank.stand(), Set.of([7]), [:earn(100)]) is :cuts_protected
+  expect verdict(oak_bank.stand(), marking([7]), [:earn(100)], :metric) is :cuts_protected
 }
 
 test "nothing is lost from a plot that had no wildlife worth" {
-  expect Thinning([oak_bank.measured(1, "Ash", 20, 0, 0)], Set.of([1])).meets(:keep_wildlife(100))
+  expect Thinning([oak_bank.measured(1, "Ash", 20, 0, 0)], marking([1]), :metric)
+    .meets(:keep_wildlife(100))
 }
 
+fn reaches(target: Target) -> Bool { is_within_reach(oak_bank.stand(), target, :metric) }
+
 test "a target is out of reach if it needs protected trees, or trees that aren't there" {
-  stand = oak_bank.stand()
-  expect is_within_reach(stand, :earn(850)) and not is_within_reach(stand, :earn(850.01))
-  expect is_within_reach(stand, :cut_basal_area(Span { least: 51, most: 60 }))
-  expect not is_within_reach(stand, :cut_basal_area(Span { least: 52, most: 60 }))
-  expect not is_within_reach(stand, :keep_species(SpeciesTrees { count: 1, species: "Ash" }))
+  expect reaches(:earn(850)) and not reaches(:earn(850.01))
+  expect reaches(:cut_basal_area(Span { least: 51, most: 60 }))
+  expect not reaches(:cut_basal_area(Span { least: 52, most: 60 }))
+  expect not reaches(:keep_species(SpeciesTrees { count: 1, species: "Ash" }))
 }
 
 test "a share that's exactly at its limit meets it, and one that's a cent short doesn't" {
   (ash, elm) = (oak_bank.measured(1, "Ash", 20, 500_000, 0), oak_bank.measured(2, "Elm", 20, 0, 0))
   kept_value: TimberValue = each(500_000, 499_999.99)
-  thinning = Thinning([ash, Tree { ..elm, timber_value: kept_value }], Set.of([1]))
+  thinning = Thinning([ash, Tree { ..elm, timber_value: kept_value }], marking([1]), :metric)
   expect thinning.meets(:keep_value(50)) == (kept_value == 500_000)
 }
 
 type SmallPlot = List<Tree> where it.size <= 5
 
 // A forester is harmed if they can't open an exercise that a trainee could have passed.
-test "a target is only out of reach if no plan could pass it" (drawn: SmallPlot, target: Target) {
+test "a target is only out of reach if no plan could pass it" (
+  drawn: SmallPlot,
+  target: Target,
+  units: Units,
+) {
   stand = List.filled_by(drawn.size, i => Tree { ..drawn[i], number: i + 1 })
   plans = List.filled_by(1 << stand.size, bits => {
-    Set.of(stand.map(tree => Int(tree.number)).filter(number => (bits >> (number - 1)) % 2 == 1))
+    marking(stand.map(tree => Int(tree.number)).filter(number => (bits >> (number - 1)) % 2 == 1))
   })
 
-  can_pass = plans.any(ticked => verdict(stand, ticked, [target]) is :meets_targets)
+  can_pass = plans.any(plan => verdict(stand, plan, [target], units) is :meets_targets)
   if target is :cut_basal_area(_) {
-    expect is_within_reach(stand, target) or not can_pass  // A span can be too narrow to hit.
+    // A span can be too narrow to hit.
+    expect is_within_reach(stand, target, units) or not can_pass
   } else {
-    expect is_within_reach(stand, target) == can_pass
+    expect is_within_reach(stand, target, units) == can_pass
   }
 }

@@ -4,6 +4,7 @@ import calls
 import server/backend { User }
 import server/private_rows { Private }
 import ../share/stage { Stage }
+import ../share/thinning { Marking }
 import ../share/tree { Tree, TreeNumber }
 import ./state { Exercise, Plan, State }
 
@@ -136,9 +137,9 @@ pub fn plan(db: State, viewer: Viewer, author_id: Str) -> Plan {
   stored.read(private_rows.read_as(author_id)) else fail calls.not_found(no_such_plan)
 }
 
-// The trees that each trainee would cut, with no names or notes. It leaves out those who never
-// started.
-pub fn class_choices(db: State, viewer: Viewer) -> List<Set<Int>> {
+// The trees that each trainee would cut or has starred, with no names or notes. It leaves out those
+// who never started.
+pub fn class_choices(db: State, viewer: Viewer) -> List<Marking> {
   claim succeeds == (viewer.exercise.stage is :closed)
   claim if succeeds { identical(result, db.counted_choices(viewer.exercise_id)) }
 
@@ -149,6 +150,6 @@ pub fn class_choices(db: State, viewer: Viewer) -> List<Set<Int>> {
   db.trainee_ids(viewer.exercise_id).filter_map(trainee_id => {
     stored = try db.plans.get((viewer.exercise_id, trainee_id))
     found = try stored.read(private_rows.read_as(trainee_id))
-    if found.is_started() { some(copy found.cut) } else { none }
+    if found.is_started() { some(found.marking()) } else { none }
   })
 }

@@ -1,9 +1,9 @@
 // What a whole class did, with no names. Everyone in it sees this once the exercise has closed.
 import server/backend { User }
 import ../share/division { Split }
-import ../share/plot { Hundredths }
+import ../share/plot { Hundredths, Units }
 import ../share/target { Target }
-import ../share/thinning { Thinning, Verdict, timber_value, wildlife_worth }
+import ../share/thinning { Marking, Thinning, Verdict, timber_value, wildlife_worth }
 import ../share/tree { Tree }
 import ./access
 import ./state { State }
@@ -20,7 +20,7 @@ export query of_class(user: User, db: State, id: Text) -> Results {
   claim if succeeds and db.is_valid() { db.is_stand_of(id, result.splits.map(split => split.tree)) }
   claim if succeeds {
     every split in result.splits {
-      split.cut == counted.count(ticked => ticked.has(split.tree.number))
+      split.cut == counted.count(marking => marking.cut.has(split.tree.number))
         and split.cut + split.kept == counted.size
     }
   }
@@ -31,28 +31,29 @@ export query of_class(user: User, db: State, id: Text) -> Results {
 
   // As many plans get each verdict, and meet each target, as it says.
   spec asked = db.exercises.row(id)?.targets else []
+  spec units = db.exercises.row(id)?.details.units else Units.metric
   claim if succeeds {
     every verdict: Verdict {
       result.plans.count(plan => plan.verdict == verdict)
-        == counted.count(ticked => thinning.verdict(plot, ticked, asked) == verdict)
+        == counted.count(marking => thinning.verdict(plot, marking, asked, units) == verdict)
     }
   }
 
   claim if succeeds {
     result.targets.map(count => count.target) == asked and every count in result.targets {
-      count.met_by == counted.count(ticked => Thinning(plot, ticked).meets(count.target))
+      count.met_by == counted.count(marking => Thinning(plot, marking, units).meets(count.target))
     }
   }
 
   viewer = access.viewer(db, user, id, :see)
   class = access.class_choices(db, viewer)
-  summed_up(access.trees(db, viewer), viewer.exercise.targets, class)
+  summed_up(access.trees(db, viewer), viewer.exercise.targets, viewer.exercise.details.units, class)
 }
 
-fn summed_up(stand: [Tree], targets: [Target], class: [Set<Int>]) -> Results {
+fn summed_up(stand: [Tree], targets: [Target], units: Units, class: [Marking]) -> Results {
   claim every verdict: Verdict {
     result.plans.count(plan => plan.verdict == verdict)
-      == class.count(ticked => thinning.verdict(stand, ticked, targets) == verdict)
+      == class.count(marking => thinning.verdict(stand, marking, targets, units) == verdict)
   }
 
   var results = Results {
@@ -61,24 +62,25 @@ fn summed_up(stand: [Tree], targets: [Target], class: [Set<Int>]) -> Results {
     targets: targets.map(target => TargetCount { target, met_by: 0 }),
   }
 
-  for done, ticked in class {
+  for done, marking in class {
     invariant every verdict: Verdict {
-      results.plans.count(plan => plan.verdict == verdict)
-        == class[..done].count(earlier => thinning.verdict(stand, earlier, targets) == verdict)
+      results.plans.count(plan => plan.verdict == verdict) == class[..done].count(
+        earlier => thinning.verdict(stand, earlier, targets, units) == verdict
+      )
     }
 
     invariant results.targets.size == targets.size
     invariant every i, count in results.targets {
       count.target == targets[i]
         and count.met_by
-          == class[..done].count(earlier => Thinning(stand, earlier).meets(targets[i]))
+          == class[..done].count(earlier => Thinning(stand, earlier, units).meets(targets[i]))
     }
 
-    outcome = Thinning(stand, ticked)
+    outcome = Thinning(stand, marking, units)
     results.plans.push(PlanTotals {
       income: timber_value(outcome.cut),
       wildlife_kept: wildlife_worth(outcome.kept),
-      verdict: thinning.verdict(stand, ticked, targets),
+      verdict: thinning.verdict(stand, marking, targets, units),
     })
 
     for edit count in results.targets {

@@ -81,8 +81,9 @@ test "the results are the same in whatever order the class signed up" {
     Tree { ..ash, number: 3, wildlife: 6 },
     Tree { ..ash, number: 4, is_protected: true },
   ]
-  class = [Set.of([1]), Set.of([each(2, 3, 4)])]
-  expect summed_up(stand, [:earn(1)], class) == summed_up(stand, [:earn(1)], class.reversed())
+  class = [oak_bank.marking([1]), oak_bank.marking([each(2, 3, 4)])]
+  expect summed_up(stand, [:earn(1)], :metric, class)
+    == summed_up(stand, [:earn(1)], :metric, class.reversed())
 }
 
 test "a plan with only a note, or whose ticks were all taken back, doesn't count" {

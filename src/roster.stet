@@ -3,8 +3,8 @@ import calls
 import fields
 import server/backend { After, Request, Tx, User }
 import server/members { Members }
-import ../share/plot { Hundredths }
-import ../share/thinning { Thinning, Verdict, timber_value, wildlife_worth }
+import ../share/plot { Hundredths, Units }
+import ../share/thinning { Marking, Thinning, Verdict, timber_value, wildlife_worth }
 import ./access
 import ./account
 import ./class_code
@@ -40,11 +40,17 @@ pub fn trainees(user: User, db: State, accounts: Members, id: Text) -> List<Trai
   // It lists each trainee, with the verdict on their own plan.
   spec plot = db.trees.all().under(id).values()
   spec asked = db.exercises.row(id)?.targets else []
+  spec units = db.exercises.row(id)?.details.units else Units.metric
   claim if succeeds { result.map(trainee => trainee.id) == db.trainee_ids(id) }
   claim if succeeds {
     every trainee in result {
       db.saved_plan(id, trainee.id) is some(saved)
-        and trainee.verdict == thinning.verdict(plot, saved.cut, asked)
+        and trainee.verdict == thinning.verdict(
+          plot,
+          Marking { cut: saved.cut, starred: saved.starred },
+          asked,
+          units,
+        )
     }
   }
 
@@ -54,10 +60,11 @@ pub fn trainees(user: User, db: State, accounts: Members, id: Text) -> List<Trai
   }
 
   forester = access.viewer(db, user, id, :see_class)
-  (stand, targets) = (access.trees(db, forester), forester.exercise.targets)
+  stand = access.trees(db, forester)
+  Exercise { targets, details, .. } = forester.exercise
   db.trainee_ids(id).map(trainee_id => {
     plan = access.plan(db, forester, trainee_id)
-    outcome = Thinning(stand, plan.cut)
+    outcome = Thinning(stand, plan.marking(), details.units)
     Trainee {
       id: trainee_id,
       name: account.name_of(db, trainee_id),
@@ -67,7 +74,7 @@ pub fn trainees(user: User, db: State, accounts: Members, id: Text) -> List<Trai
       income: timber_value(outcome.cut),
       wildlife_kept: wildlife_worth(outcome.kept),
       targets_met: targets.count(target => outcome.meets(target)),
-      verdict: thinning.verdict(stand, plan.cut, targets),
+      verdict: thinning.verdict(stand, plan.marking(), targets, details.units),
     }
   })
 }

@@ -20,7 +20,7 @@ Opening is backend.Change {
     (exercise, stand) = (forester.exercise, access.trees(db, forester))
     if stand.is_empty() { fail calls.invalid("Add the plot's trees first.") }
     if exercise.targets.is_empty() { fail calls.invalid("Set at least one target first.") }
-    if not exercise.targets.all(target => is_within_reach(stand, target)) {
+    if not exercise.targets.all(target => is_within_reach(stand, target, exercise.details.units)) {
       fail calls.invalid("One of the targets is out of any plan's reach. Change it first.")
     }
 

@@ -9,6 +9,7 @@ import server/store
 import ../share/plot { Details }
 import ../share/stage { Stage }
 import ../share/target { Target }
+import ../share/thinning { Marking }
 import ../share/tree { Tree }
 import ./roles { Role }
 
@@ -47,6 +48,8 @@ pub data Plan {
 pub fn Plan.is_started(self) -> Bool {
   @is_finished or not @cut.is_empty() or not @starred.is_empty()
 }
+
+pub fn Plan.marking(self) -> Marking { Marking { cut: @cut, starred: @starred } }
 
 pub spec fn Plan.marks(self, number: Int) -> Bool {
   @cut.has(number) or @starred.has(number) or @notes.has(number)
@@ -118,13 +121,14 @@ pub fn State.trainee_ids(self, id: Str) -> List<Text> {
   author_ids.filter(author_id => author_id != forester_id)
 }
 
-// The ticks of each plan that counts in the results, which is a trainee's that's finished, or cuts
-// or stars a tree. This doesn't call `is_started`, so that a slip there can't change the rule.
-pub spec fn State.counted_choices(self, id: Text) -> [Set<Int>] {
+// The ticks and stars of each plan that counts in the results, which is a trainee's that's
+// finished, or cuts or stars a tree. This doesn't call `is_started` or `marking`, so that a slip
+// there can't change the rule.
+pub spec fn State.counted_choices(self, id: Text) -> [Marking] {
   @trainee_ids(id).filter_map(trainee_id => {
     plan = try @saved_plan(id, trainee_id)
     if plan.is_finished or plan.cut.size > 0 or plan.starred.size > 0 {
-      some(plan.cut)
+      some(Marking { cut: plan.cut, starred: plan.starred })
     } else {
       none
     }

@@ -1,13 +1,14 @@
 // Drawings of a whole class's results.
 import markup
 import ../../share/division { Split }
-import ../../share/plot { Details, Hundredths }
+import ../../share/plot { Details, Hundredths, Units }
 import ../../share/thinning { Thinning, Verdict, timber_value, wildlife_worth }
 import ../../share/tree { Tree }
 import ../../src/plans { Plan }
 import ../../src/results { Results }
 import ./divided_trees { Choices }
 import ./figures
+import ./marks { marking_of }
 import ./plot_map { Marker, PlotMap }
 import ./target_words { describe }
 
@@ -43,12 +44,12 @@ table kind_of(verdict: Verdict) -> DotKind {
 
 data Dot { kind: DotKind, income: Hundredths, wildlife: Int }
 
-fn Dot.new(kind: DotKind, stand: [Tree], plan: Plan) -> Dot {
-  outcome = Thinning(stand, plan.cut)
+fn Dot.new(kind: DotKind, stand: [Tree], plan: Plan, units: Units) -> Dot {
+  outcome = Thinning(stand, marking_of(plan), units)
   Dot { kind, income: timber_value(outcome.cut), wildlife: wildlife_worth(outcome.kept) }
 }
 
-fn dots_for(class_results: Results, choices: Choices) -> List<Dot> {
+fn dots_for(class_results: Results, choices: Choices, units: Units) -> List<Dot> {
   stand = class_results.splits.map(split => split.tree)
   var dots = class_results.plans.map(plan => Dot {
     kind: kind_of(plan.verdict),
@@ -56,13 +57,13 @@ fn dots_for(class_results: Results, choices: Choices) -> List<Dot> {
     wildlife: plan.wildlife_kept,
   })
 
-  dots.push(Dot(:forester, stand, choices.forester))
-  if choices.own is some(own) { dots.push(Dot(:own, stand, own)) }
+  dots.push(Dot(:forester, stand, choices.forester, units))
+  if choices.own is some(own) { dots.push(Dot(:own, stand, own, units)) }
   dots
 }
 
 pub view TradeOff(class_results: Results, choices: Choices, plot: Details) {
-  live dots = dots_for(class_results, choices)
+  live dots = dots_for(class_results, choices, plot.units)
   live most_income = @dots.map(dot => dot.income.units).max() else 0
   live least_wildlife = @dots.map(dot => dot.wildlife).min() else 0
   live most_wildlife = @dots.map(dot => dot.wildlife).max() else 0

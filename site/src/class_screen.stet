@@ -11,6 +11,7 @@ import ../../src/roster
 import ../../src/stages
 import ../../src/trees
 import ./exercise_layout { ExerciseLayout }
+import ./marks { marking_of }
 import ./roster_table { RosterTable }
 import ./ticking { UnsavedTicks }
 
@@ -21,7 +22,8 @@ view ClassScreen(id: Text) at "/exercises/{id}/class" in ExerciseLayout {
   live plan = await Server.plans.mine(id)
   live has_passing_plan = not @stand.is_empty()
     and not @exercise.targets.is_empty()
-    and thinning.verdict(@stand, @plan.cut, @exercise.targets) is :meets_targets
+    and thinning.verdict(@stand, marking_of(@plan), @exercise.targets, @exercise.details.units)
+      is :meets_targets
   live has_unsaved = ticking.with_unsaved(@plan, @exercise) != @plan
   live finished = @trainees.count(trainee => trainee.status is :finished)
 

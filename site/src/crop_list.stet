@@ -5,14 +5,12 @@ import ../../share/crop { CropTree }
 import ../../share/plot { Details }
 import ../../share/thinning { Thinning }
 import ../../share/tree { Tenths, Tree, has_position }
-import ../../src/plans { Plan }
 import ./figures
 import ./tree_table { ProtectedBadge, tree_columns }
 
-pub view CropList(stand: List<Tree>, plan: Plan, plot: Details) {
-  live outcome = Thinning(stand, plan.cut)
-  live starred = stand.filter(tree => plan.starred.has(tree.number))
-  live unplaced = stand.count(tree => not has_position(tree))
+pub view CropList(thinning: Thinning, plot: Details) {
+  live starred = thinning.kept.filter(tree => thinning.starred.has(tree.number))
+  live unplaced = (thinning.cut + thinning.kept).count(tree => not has_position(tree))
   live columns = tree_columns()
   live table = data_table.table(@starred, tree => "{tree.number}", @columns)
 
@@ -26,11 +24,7 @@ pub view CropList(stand: List<Tree>, plan: Plan, plot: Details) {
     }
     <ul>
       for row in @table.page key row.id {
-        <CropRow
-          crop={CropTree(row.record, @outcome, plot.units)}
-          has_figures={@unplaced == 0}
-          plot={plot}
-        />
+        <CropRow crop={CropTree(row.record, thinning)} has_figures={@unplaced == 0} plot={plot}/>
       }
     </ul>
     if @table.page_count > 1 { <data_table.Footer table={@table}/> }

@@ -1,4 +1,5 @@
 // What a plan does with each tree.
+import ../../share/thinning { Marking }
 import ../../share/tree { TreeNumber }
 import ../../src/plans { Plan }
 
@@ -20,3 +21,5 @@ pub data Tick { number: TreeNumber, mark: Mark }
 pub fn mark_on(plan: Plan, number: Int) -> Mark {
   if plan.cut.has(number) { :cut } else if plan.starred.has(number) { :crop } else { :kept }
 }
+
+pub fn marking_of(plan: Plan) -> Marking { Marking { cut: plan.cut, starred: plan.starred } }

@@ -2,13 +2,12 @@
 import icons { Icon }
 import widgets/dialog
 import widgets/tabs
-import ../../share/target { Target }
 import ../../share/thinning { Thinning }
 import ../../share/tree { Tree, TreeNumber, has_position }
 import ../../src/exercises { Exercise }
 import ../../src/plans { Plan }
 import ./crop_list { CropList }
-import ./marks { Tick }
+import ./marks { Tick, marking_of }
 import ./plot_map { TickMap }
 import ./scorecard { Scorecard, VerdictBadge }
 import ./size_chart { SizeChart, Totals }
@@ -67,11 +66,11 @@ pub view PlanView(
       </ListOrMap>
     </div>
     <aside class="card stack outcome" aria-label="Outcome">
-      <Summary stand={stand} plan={plan} targets={exercise.targets}/>
+      <Summary exercise={exercise} stand={stand} plan={plan}/>
       <Outcome exercise={exercise} stand={stand} plan={plan}/>
     </aside>
     <div class="outcome-bar">
-      <Summary stand={stand} plan={plan} targets={exercise.targets}/>
+      <Summary exercise={exercise} stand={stand} plan={plan}/>
       <button on.click={@is_sheet_open = true}><Icon name={icons.trees}/>"Outcome"</button>
     </div>
   </div>
@@ -79,7 +78,7 @@ pub view PlanView(
     <dialog.Sheet side={:bottom} aria-label="Outcome" on.close={@is_sheet_open = false}>
       <div class="stack">
         <div class="sheet-top">
-          <Summary stand={stand} plan={plan} targets={exercise.targets}/>
+          <Summary exercise={exercise} stand={stand} plan={plan}/>
           <button class="icon ghost" aria-label="Close" on.click={@is_sheet_open = false}>
             <Icon name={icons.x}/>
           </button>
@@ -111,23 +110,23 @@ view ListOrMap(has_map: Bool, map: view(), children: view()) {
   }
 }
 
-view Summary(stand: List<Tree>, plan: Plan, targets: List<Target>) {
-  live outcome = Thinning(stand, plan.cut)
-  live verdict = thinning.verdict(stand, plan.cut, targets)
-  live met = targets.count(target => @outcome.meets(target))
+view Summary(exercise: Exercise, stand: List<Tree>, plan: Plan) {
+  live outcome = Thinning(stand, marking_of(plan), exercise.details.units)
+  live verdict = thinning.verdict(stand, marking_of(plan), exercise.targets, exercise.details.units)
+  live met = exercise.targets.count(target => @outcome.meets(target))
 
   <div class="summary" role="status">
     <strong>"{@outcome.cut.size} cut, {@outcome.kept.size} kept"</strong>
-    <VerdictBadge verdict={@verdict} met={@met} target_count={targets.size}/>
+    <VerdictBadge verdict={@verdict} met={@met} target_count={exercise.targets.size}/>
   </div>
 }
 
 view Outcome(exercise: Exercise, stand: List<Tree>, plan: Plan) {
-  live outcome = Thinning(stand, plan.cut)
+  live outcome = Thinning(stand, marking_of(plan), exercise.details.units)
 
   <BeforeAndAfter stand={stand} cut={plan.cut} starred={plan.starred}/>
   <Scorecard thinning={@outcome} targets={exercise.targets} plot={exercise.details}/>
-  <CropList stand={stand} plan={plan} plot={exercise.details}/>
+  <CropList thinning={@outcome} plot={exercise.details}/>
   <SizeChart thinning={@outcome} plot={exercise.details}/>
   <Totals thinning={@outcome} plot={exercise.details}/>
 }

@@ -12,7 +12,7 @@ import ./figures
 pub data Progress { words: Text, reached: F64, least: F64, most: F64 = 100.0 }
 
 pub fn toward(target: Target, thinning: Thinning, plot: Details) -> Progress {
-  Thinning { cut, kept } = thinning
+  Thinning { cut, kept, .. } = thinning
   stand = cut + kept
   match target {
     :cut_basal_area(span) =>

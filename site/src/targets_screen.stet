@@ -55,7 +55,7 @@ view TargetRow(id: Text, target: Target, stand: List<Tree>, plot: Details, is_dr
     <Icon name={icons.target}/>
     <div>
       {@sentence}
-      if not is_within_reach(stand, target) {
+      if not is_within_reach(stand, target, plot.units) {
         <small class="danger">"No plan can meet this in this plot."</small>
       }
     </div>
