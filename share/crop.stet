@@ -1,7 +1,8 @@
 // Which trees crowd a crop tree, and how much room a plan gives it.
 import ./plot { Units }
-import ./thinning { Thinning, squared_diameters }
-import ./tree { Tree }
+import ./target { CropTrees }
+import ./thinning { Thinning, heaviest_thinning, squared_diameters }
+import ./tree { Tree, has_position }
 
 // Another tree competes if its diameter is at least half the crop tree's, and they're no further
 // apart than ten times the sum of their diameters. Lengths here are in hundredths of a centimeter
@@ -59,4 +60,118 @@ pub fn CropTree.release(self) -> Int? {
   if @is_free() { return none }
   area_cut = squared_diameters(@cut)
   1_000 * area_cut / (area_cut + squared_diameters(@kept))
+}
+
+// ## The target
+
+// What the target asks of one tree in a plot where every tree has a position, with its limits
+// included and nothing rounded. Like `is_competitor`, this uses none of the code that it checks.
+pub spec fn qualifies(
+  tree: Tree,
+  wanted: CropTrees,
+  cut: [Tree],
+  kept: [Tree],
+  starred: Set<Int>,
+  units: Units,
+) -> Bool {
+  felled = cut.filter(other => is_competitor(other, tree, units))
+  standing = kept.filter(other => is_competitor(other, tree, units))
+  area_cut = felled.sum(other => other.diameter.units * other.diameter.units)
+  area = area_cut + standing.sum(other => other.diameter.units * other.diameter.units)
+  (wanted.species is none or wanted.species == tree.species)
+    and tree.timber_value >= wanted.least_value
+    and felled.size + standing.size > 0
+    and 100 * area_cut >= wanted.release * area
+    and every other in standing { not starred.has(other.number) }
+}
+
+pub spec fn qualifying_count(
+  wanted: CropTrees,
+  cut: [Tree],
+  kept: [Tree],
+  starred: Set<Int>,
+  units: Units,
+) -> Int {
+  is_mapped = every tree in cut { tree.east is not none and tree.north is not none }
+    and every tree in kept { tree.east is not none and tree.north is not none }
+  if not is_mapped { return 0 }
+  kept.count(
+    tree => starred.has(tree.number) and qualifies(tree, wanted, cut, kept, starred, units)
+  )
+}
+
+// Why a crop tree doesn't count.
+pub type Shortfall = species | value | no_figures | no_competitors | release | starred_competitor
+
+pub fn CropTree.shortfalls(
+  self,
+  wanted: CropTrees,
+  starred: Set<Int>,
+  has_figures: Bool,
+) -> List<Shortfall> {
+  spec area_cut = @cut.sum(other => other.diameter.units * other.diameter.units)
+  spec area = area_cut + @kept.sum(other => other.diameter.units * other.diameter.units)
+
+  // It gives every reason that applies, and no other.
+  claim result.has(:species) == (wanted.species is not none and wanted.species != @tree.species)
+  claim result.has(:value) == (@tree.timber_value < wanted.least_value)
+  claim result.has(:no_figures) == not has_figures
+  claim result.has(:no_competitors) == (has_figures and @cut.size + @kept.size == 0)
+  claim result.has(:release) == (has_figures and 100 * area_cut < wanted.release * area)
+  claim result.has(:starred_competitor)
+    == (has_figures and any other in @kept { starred.has(other.number) })
+
+  var found = List<Shortfall>()
+  if wanted.species is some(species) and species != @tree.species { found.push(:species) }
+  if @tree.timber_value < wanted.least_value { found.push(:value) }
+  if not has_figures {
+    found.push(:no_figures)
+  } else if @release() is some(tenths) {
+    // The target is a whole percentage, so rounding down to a tenth can't take a release past it.
+    if tenths < 10 * wanted.release { found.push(:release) }
+    if @kept.any(other => starred.has(other.number)) { found.push(:starred_competitor) }
+  } else {
+    found.push(:no_competitors)
+  }
+
+  found
+}
+
+fn counts(tree: Tree, thinning: Thinning, wanted: CropTrees) -> Bool {
+  claim result
+    == qualifies(tree, wanted, thinning.cut, thinning.kept, thinning.starred, thinning.units)
+
+  CropTree(tree, thinning).shortfalls(wanted, thinning.starred, has_figures: true).is_empty()
+}
+
+// How many of a plan's crop trees count toward the target.
+pub fn count_released(thinning: Thinning, wanted: CropTrees) -> Int {
+  claim result
+    == qualifying_count(wanted, thinning.cut, thinning.kept, thinning.starred, thinning.units)
+
+  // Only starred trees count, and nothing is released unless something is cut.
+  claim result <= thinning.kept.count(tree => thinning.starred.has(tree.number))
+  claim if thinning.cut.is_empty() { result == 0 }
+
+  if not (thinning.cut.all(has_position) and thinning.kept.all(has_position)) { return 0 }
+  thinning.kept.count(tree => thinning.starred.has(tree.number) and counts(tree, thinning, wanted))
+}
+
+// Each tree is judged alone, with all of its unprotected competitors cut.
+pub fn why_out_of_reach(stand: [Tree], wanted: CropTrees, units: Units) -> Text? {
+  spec unprotected = stand.filter(tree => not tree.is_protected)
+  spec protected = stand.filter(tree => tree.is_protected)
+  claim (result is none)
+    == (every tree in stand { tree.east is not none and tree.north is not none }
+      and stand.count(tree => qualifies(tree, wanted, unprotected, protected, Set(), units))
+        >= wanted.count)
+
+  if stand.first_where(tree => not has_position(tree)) is some(unplaced) {
+    return "Tree {unplaced.number} has no position, and the crop tree target needs every tree's."
+  }
+
+  heaviest = heaviest_thinning(stand, units)
+  possible = stand.count(tree => counts(tree, heaviest, wanted))
+  if possible >= wanted.count { return none }
+  "Too few trees could count as crop trees: {possible} of the {wanted.count} that the target asks for."
 }

@@ -1,10 +1,11 @@
 // What a forester asks of a thinning. Each limit includes the number that it names.
 import ./plot { Hundredths }
-import ./tree { Diameter, Species, max_trees }
+import ./tree { Diameter, Species, TimberValue, max_trees }
 
 pub const max_targets = 20
 
 pub type Percent = Int where 0 <= it <= 100, "Enter a whole percentage, from 0 to 100."
+pub type Release = Int where 1 <= it <= 100, "Enter a whole percentage, from 1 to 100."
 pub type TreeCount = Int where 1 <= it <= max_trees, "Enter from 1 to 1,000 trees."
 
 pub type Income = Hundredths
@@ -16,6 +17,14 @@ pub data Span { least: Percent, most: Percent }
 pub data LargeTrees { count: TreeCount, diameter: Diameter }
 pub data SpeciesTrees { count: TreeCount, species: Species }
 
+// With no species, any will do.
+pub data CropTrees {
+  count: TreeCount,
+  species: Species?,
+  least_value: TimberValue,
+  release: Release,
+}
+
 pub type Target =
   | cut_basal_area(Span)
   | earn(Income)
@@ -24,6 +33,7 @@ pub type Target =
   | keep_large(LargeTrees)
   | keep_species(SpeciesTrees)
   | keep_every_species
+  | release_crop(CropTrees)
 
 // A plot has one target on each subject.
 pub fn Target.subject(self) -> Text {
@@ -35,5 +45,6 @@ pub fn Target.subject(self) -> Text {
     :keep_large(large) => "diameter {large.diameter}"
     :keep_species(wanted) => "species {wanted.species}"
     :keep_every_species => "every species"
+    :release_crop(_) => "crop trees"
   }
 }

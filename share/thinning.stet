@@ -1,5 +1,6 @@
 // What a plan does to a plot, and how it's judged. The page and the server both use this, so a
 // trainee's screen agrees with their forester's.
+import ./crop
 import ./plot { Hundredths, Units }
 import ./target { Span, Target }
 import ./tree { Diameter, Tree }
@@ -49,7 +50,13 @@ pub fn count_species(trees: [Tree], species: Str) -> Int {
 
 // What each target asks, with its limits included and nothing rounded. This uses none of the
 // functions above, so that a slip in one of them can't change what a target means.
-pub spec fn is_met(target: Target, cut: [Tree], kept: [Tree]) -> Bool {
+pub spec fn is_met(
+  target: Target,
+  cut: [Tree],
+  kept: [Tree],
+  starred: Set<Int>,
+  units: Units,
+) -> Bool {
   match target {
     :cut_basal_area(span) => {
       area_cut = cut.sum(tree => tree.diameter.units * tree.diameter.units)
@@ -70,11 +77,13 @@ pub spec fn is_met(target: Target, cut: [Tree], kept: [Tree]) -> Bool {
     :keep_every_species => every felled in cut {
       any tree in kept { tree.species == felled.species }
     }
+    :release_crop(wanted) =>
+      crop.qualifying_count(wanted, cut, kept, starred, units) >= wanted.count
   }
 }
 
 pub fn Thinning.meets(self, target: Target) -> Bool {
-  claim result == is_met(target, @cut, @kept)
+  claim result == is_met(target, @cut, @kept, @starred, @units)
 
   match target {
     :cut_basal_area(span) => {
@@ -91,7 +100,21 @@ pub fn Thinning.meets(self, target: Target) -> Bool {
       remaining = Set.of(@kept.map(tree => tree.species))
       @cut.all(tree => remaining.has(tree.species))
     }
+    :release_crop(wanted) => crop.count_released(self, wanted) >= wanted.count
   }
+}
+
+// Whichever trees are starred, a plan does as well on every target but the one for crop trees.
+pub proof fn stars_change_no_other_target(
+  stand: [Tree],
+  plan: Marking,
+  other_stars: Set<Int>,
+  target: Target,
+  units: Units,
+) {
+  require target is not :release_crop(_)
+  claim Thinning(stand, plan, units).meets(target)
+    == Thinning(stand, Marking { ..plan, starred: other_stars }, units).meets(target)
 }
 
 // Whether `part` is at least that percentage of itself and the rest together.
@@ -116,7 +139,8 @@ pub fn verdict(stand: [Tree], marking: Marking, targets: [Target], units: Units)
 
   // Any other plan passes just if it meets each target.
   claim if result is not :cuts_protected {
-    (result is :meets_targets) == every target in targets { is_met(target, cut, kept) }
+    (result is :meets_targets)
+      == every target in targets { is_met(target, cut, kept, marking.starred, units) }
   }
 
   thinning = Thinning(stand, marking, units)
@@ -131,12 +155,17 @@ pub fn is_within_reach(stand: [Tree], target: Target, units: Units) -> Bool {
   match target {
     :cut_basal_area(span) => heaviest.meets(:cut_basal_area(Span { ..span, most: 100 }))
     :earn(_) => heaviest.meets(target)
+    :release_crop(wanted) => crop.why_out_of_reach(stand, wanted, units) is none
     else => Thinning(stand, Marking { cut: Set(), starred: Set() }, units).meets(target)
   }
 }
 
 // Cuts every tree that isn't protected.
-fn heaviest_thinning(stand: [Tree], units: Units) -> Thinning {
-  unprotected = stand.filter(tree => not tree.is_protected).map(tree => Int(tree.number))
-  Thinning(stand, Marking { cut: Set.of(unprotected), starred: Set() }, units)
+pub fn heaviest_thinning(stand: [Tree], units: Units) -> Thinning {
+  Thinning {
+    cut: stand.filter(tree => not tree.is_protected),
+    kept: stand.filter(tree => tree.is_protected),
+    starred: Set(),
+    units,
+  }
 }

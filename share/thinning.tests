@@ -78,13 +78,20 @@ test "a target is only out of reach if no plan could pass it" (
   units: Units,
 ) {
   stand = List.filled_by(drawn.size, i => Tree { ..drawn[i], number: i + 1 })
-  plans = List.filled_by(1 << stand.size, bits => {
-    marking(stand.map(tree => Int(tree.number)).filter(number => (bits >> (number - 1)) % 2 == 1))
-  })
+  numbers = stand.map(tree => Int(tree.number))
+
+  // In base 3, each tree has a digit that says whether it's left alone, cut or starred.
+  plans = List.filled_by(
+    Int(3).pow(stand.size),
+    digits => marking(
+      numbers.filter(number => digits / Int(3).pow(number - 1) % 3 == 1),
+      starred: numbers.filter(number => digits / Int(3).pow(number - 1) % 3 == 2),
+    ),
+  )
 
   can_pass = plans.any(plan => verdict(stand, plan, [target], units) is :meets_targets)
-  if target is :cut_basal_area(_) {
-    // A span can be too narrow to hit.
+  if target is :cut_basal_area(_) or (target is :release_crop(wanted) and wanted.count > 1) {
+    // A span can be too narrow to hit, and crop trees can compete with each other.
     expect is_within_reach(stand, target, units) or not can_pass
   } else {
     expect is_within_reach(stand, target, units) == can_pass

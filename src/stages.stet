@@ -2,6 +2,7 @@
 import calls
 import server/backend { After, Tx, User }
 import server/private_rows { Private }
+import ../share/crop
 import ../share/thinning { is_within_reach }
 import ./access
 import ./class_code
@@ -20,7 +21,13 @@ Opening is backend.Change {
     (exercise, stand) = (forester.exercise, access.trees(db, forester))
     if stand.is_empty() { fail calls.invalid("Add the plot's trees first.") }
     if exercise.targets.is_empty() { fail calls.invalid("Set at least one target first.") }
-    if not exercise.targets.all(target => is_within_reach(stand, target, exercise.details.units)) {
+    units = exercise.details.units
+    for target in exercise.targets {
+      :release_crop(wanted) = target else continue
+      if crop.why_out_of_reach(stand, wanted, units) is some(reason) { fail calls.invalid(reason) }
+    }
+
+    if not exercise.targets.all(target => is_within_reach(stand, target, units)) {
       fail calls.invalid("One of the targets is out of any plan's reach. Change it first.")
     }
 

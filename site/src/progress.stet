@@ -1,5 +1,6 @@
 // How far a plan has got toward a target, in words and as places on a gauge.
 import locale
+import ../../share/crop { count_released }
 import ../../share/plot { Details }
 import ../../share/target { Target }
 import ../../share/thinning {
@@ -29,6 +30,13 @@ pub fn toward(target: Target, thinning: Thinning, plot: Details) -> Progress {
       amount(count_species(kept, it.species), count_species(stand, it.species), it.count)
     :keep_every_species =>
       amount(species_in(kept).size, species_in(stand).size, species_in(stand).size)
+    :release_crop(wanted) => {
+      counted = count_released(thinning, wanted)
+      Progress {
+        ..amount(counted, thinning.starred.size, wanted.count),
+        words: counted.with_noun("counts", "count"),
+      }
+    }
   }
 }
 

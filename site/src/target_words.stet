@@ -1,6 +1,6 @@
 // A target, as a sentence.
 import ../../share/plot { Details }
-import ../../share/target { Target }
+import ../../share/target { CropTrees, Target }
 import ./figures
 
 pub fn describe(target: Target, plot: Details) -> Text {
@@ -15,5 +15,17 @@ pub fn describe(target: Target, plot: Details) -> Text {
     }
     :keep_species(wanted) => "Keep at least {wanted.count} {wanted.species}"
     :keep_every_species => "Keep some of every species"
+    :release_crop(wanted) => describe_crop(wanted, plot)
   }
+}
+
+fn describe_crop(wanted: CropTrees, plot: Details) -> Text {
+  var words: Text = "Release at least {wanted.count}"
+  if wanted.species is some(species) { words.add(" {species}") }
+  words.add(if wanted.count == 1 { " crop tree" } else { " crop trees" })
+  if wanted.least_value > 0 {
+    words.add(" worth {figures.money(wanted.least_value, plot)} or more")
+  }
+
+  "{words}{if wanted.count == 1 { "" } else { ", each" }} by {wanted.release}%"
 }
