@@ -66,6 +66,16 @@ pub fn starred_by(user: TestClient, id: Str) -> List<Int> {
   user.send(Server.plans.mine(id)).starred.keys().sorted()
 }
 
+// Returns Fran, Ann and the id of their sample plot. Ann's plan is just short of releasing tree 27.
+pub fn anns_class() -> (TestClient, TestClient, Text) {
+  fran = forester()
+  id = opened_sample(fran)
+  ann = trainee("ann", fran, id)
+  star(ann, id, [27, 5, 17, 12])
+  cut(ann, id, [4, 8, 11, 13, 18, 24, 28, 31, 49, 62])
+  (fran, ann, id)
+}
+
 // Returns what the user is told when their call is refused.
 pub fn refusal<T: Owned>(user: TestClient, call: ExportCall<T>) -> Text {
   _ = user.send(call) catch e { return e.message }

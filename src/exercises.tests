@@ -150,7 +150,7 @@ test "a forester is asked each time whether to bring their ticks and notes" with
     expect tab.is_visible("Whichever class closes first will see them.")
     tab.click("Copy")
     newest = copy fran.send(Server.exercises.list())[0].exercise
-    expect newest.stage is :draft and newest.tree_count == 62 and newest.targets.size == 6
+    expect newest.stage is :draft and newest.tree_count == 62 and newest.targets.size == 7
     tab.click("My plan")
     expect tab.texts(css(".outcome .summary strong")) == ["0 cut, 62 kept"]
     expect tab.count(css(".note")) == 0

@@ -3,7 +3,7 @@ import calls { Seen }
 import test_tabs { BrowserTab, css, role, wait }
 import server/scenarios
 import ../share/oak_bank
-import ../share/target { LargeTrees, Span, SpeciesTrees, Target }
+import ../share/target { CropTrees, LargeTrees, Span, SpeciesTrees, Target }
 import ./classroom { cut_by, drafted, forester, trainee }
 import ./main { play }
 import ./targets
@@ -187,6 +187,7 @@ const one_of_each_kind: List<Target> = [
   :keep_large(LargeTrees { count: 1, diameter: 40 }),
   :keep_species(SpeciesTrees { count: 1, species: "Oak" }),
   :keep_every_species,
+  :release_crop(CropTrees { count: 1, species: none, least_value: 0, release: 50 }),
 ]
 
 test "no screen judges a plan for a plot that has no trees, whatever its target" {

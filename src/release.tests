@@ -1,8 +1,8 @@
 // These read back what a plan shows of its crop trees. Most are on the sample plot.
 import test_tabs { BrowserTab, css, wait }
-import server/scenarios { TestClient }
+import server/scenarios
 import ./classroom {
-  cut, cut_by, forester, opened, opened_sample, star, starred_by, trainee, trainee_id,
+  anns_class, cut, cut_by, forester, opened, opened_sample, starred_by, trainee, trainee_id,
 }
 import ./main { play }
 
@@ -10,16 +10,6 @@ with scenarios, test_tabs
 
 fn in_crop_list(tab: BrowserTab, selector: Str) -> List<Text> {
   tab.texts(css(".crop-trees {selector}"))
-}
-
-// Returns Fran, Ann and the id of their exercise. Ann's plan is just short of releasing tree 27.
-fn anns_class() -> (TestClient, TestClient, Text) {
-  fran = forester()
-  id = opened_sample(fran)
-  ann = trainee("ann", fran, id)
-  star(ann, id, [27, 5, 17, 12])
-  cut(ann, id, [4, 8, 11, 13, 18, 24, 28, 31, 49, 62])
-  (fran, ann, id)
 }
 
 test "a plan lists its crop trees by number, for its author and for the forester" {

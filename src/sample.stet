@@ -1,7 +1,7 @@
 // A made-up plot, for a forester who wants to try the app before measuring a real one.
 import ../share/plot { Details }
 import ../share/tally_sheet
-import ../share/target { LargeTrees, Span, SpeciesTrees, Target }
+import ../share/target { CropTrees, LargeTrees, Span, SpeciesTrees, Target }
 import ../share/tree { Tree }
 
 pub const details: Details = Details {
@@ -19,6 +19,7 @@ pub const targets: List<Target> = [
   :keep_species(SpeciesTrees { count: 12, species: "Oak" }),
   :keep_large(LargeTrees { count: 8, diameter: 45 }),
   :keep_every_species,
+  :release_crop(CropTrees { count: 4, species: "Oak", least_value: 150, release: 50 }),
 ]
 
 const sheet: Str = embed "sample_plot.csv"

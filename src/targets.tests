@@ -58,6 +58,33 @@ test "a forester sets each kind of target, and one on the same subject is replac
   })
 }
 
+fn set_crop_target(tab: BrowserTab, count: Str, species: Str, value: Str, release: Str) {
+  set_by_form(tab, "Crop trees to release", [
+    ("Crop trees", count),
+    ("Species", species),
+    ("Least value (USD)", value),
+    ("Release each by (%)", release),
+  ])
+}
+
+test "an exercise has one crop tree target, of one species or any" with test_tabs {
+  play(() => {
+    fran = forester()
+    id = fran.send(Server.exercises.add_sample())
+    tab = fran.open_tab("/exercises/{id}/targets")
+    set_crop_target(tab, "2", "Oak (15)", "99.50", "0")
+    expect tab.has_text(css("form"), "Enter a whole percentage, from 1 to 100.")
+    set_crop_target(tab, "2", "Oak (15)", "99.50", "100")
+    expect tab.texts(css(".targets li"))[7..]
+      == ["Release at least 2 Oak crop trees worth $99.50 or more, each by 100%"]
+
+    tab.type("Subject", "Crop trees to release")
+    tab.type("Species", "Oak (15)")
+    set_crop_target(tab, "1", "Any", "0", "1")
+    expect tab.texts(css(".targets li"))[7..] == ["Release at least 1 crop tree by 1%"]
+  })
+}
+
 test "a range that's backward is refused, and a target can be removed" with test_tabs {
   play(() => {
     fran = forester()

@@ -1,16 +1,20 @@
-// A plan's crop trees, each with its competitors and how far it's released.
+// A plan's crop trees, each with its competitors and how far it's released, and whether it counts.
 import locale
 import extra/data_table
-import ../../share/crop { CropTree }
+import ../../share/crop { CropTree, Shortfall }
 import ../../share/plot { Details }
+import ../../share/target { CropTrees, Target }
 import ../../share/thinning { Thinning }
 import ../../share/tree { Tenths, Tree, has_position }
 import ./figures
 import ./tree_table { ProtectedBadge, tree_columns }
 
-pub view CropList(thinning: Thinning, plot: Details) {
+pub view CropList(thinning: Thinning, targets: List<Target>, plot: Details) {
   live starred = thinning.kept.filter(tree => thinning.starred.has(tree.number))
   live unplaced = (thinning.cut + thinning.kept).count(tree => not has_position(tree))
+  live wanted = targets
+    .filter_map(target => if target is :release_crop(it) { some(copy it) } else { none })
+    .first()
   live columns = tree_columns()
   live table = data_table.table(@starred, tree => "{tree.number}", @columns)
 
@@ -24,14 +28,26 @@ pub view CropList(thinning: Thinning, plot: Details) {
     }
     <ul>
       for row in @table.page key row.id {
-        <CropRow crop={CropTree(row.record, thinning)} has_figures={@unplaced == 0} plot={plot}/>
+        <CropRow
+          crop={CropTree(row.record, thinning)}
+          starred={thinning.starred}
+          wanted={@wanted}
+          has_figures={@unplaced == 0}
+          plot={plot}
+        />
       }
     </ul>
     if @table.page_count > 1 { <data_table.Footer table={@table}/> }
   </div>
 }
 
-view CropRow(crop: CropTree, has_figures: Bool, plot: Details) {
+view CropRow(
+  crop: CropTree,
+  starred: Set<Int>,
+  wanted: CropTrees?,
+  has_figures: Bool,
+  plot: Details,
+) {
   live tree = crop.tree
 
   <li>
@@ -49,9 +65,38 @@ view CropRow(crop: CropTree, has_figures: Bool, plot: Details) {
           "Competitors: {numbers(crop.competitors())}. Cut: {numbers(crop.cut)}."
         </div>
       }
+      if wanted is some(asked) {
+        reasons = crop.shortfalls(asked, starred, has_figures)
+          .map(shortfall => reason(shortfall, crop, asked, starred, plot))
+        if reasons.is_empty() {
+          <div class="counting success">"Counts toward the target."</div>
+        } else {
+          <div class="counting warning">"Doesn't count: it {locale.list(reasons)}."</div>
+        }
+      }
     </div>
     if has_figures { <strong class="release">{release_words(crop)}</strong> }
   </li>
+}
+
+fn reason(
+  shortfall: Shortfall,
+  crop: CropTree,
+  wanted: CropTrees,
+  starred: Set<Int>,
+  plot: Details,
+) -> Text {
+  match shortfall {
+    :species => "isn't {wanted.species else "that species"}"
+    :value => "is worth under {figures.money(wanted.least_value, plot)}"
+    :no_figures => "has no release until every tree has a position"
+    :no_competitors => "has no competitors"
+    :release => "is released by less than {wanted.release}%"
+    :starred_competitor => {
+      rivals = crop.kept.filter(other => starred.has(other.number))
+      "has {if rivals.size == 1 { "a starred competitor" } else { "starred competitors" }} ({numbers(rivals)})"
+    }
+  }
 }
 
 fn numbers(trees: [Tree]) -> Text {

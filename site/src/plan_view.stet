@@ -126,7 +126,7 @@ view Outcome(exercise: Exercise, stand: List<Tree>, plan: Plan) {
 
   <BeforeAndAfter stand={stand} cut={plan.cut} starred={plan.starred}/>
   <Scorecard thinning={@outcome} targets={exercise.targets} plot={exercise.details}/>
-  <CropList thinning={@outcome} plot={exercise.details}/>
+  <CropList thinning={@outcome} targets={exercise.targets} plot={exercise.details}/>
   <SizeChart thinning={@outcome} plot={exercise.details}/>
   <Totals thinning={@outcome} plot={exercise.details}/>
 }

@@ -1,7 +1,7 @@
 // The form that sets one target. It says what the plot has now, to help in choosing a number.
 import editing { Draft }
 import ../../share/plot { Details }
-import ../../share/target { Span, Target }
+import ../../share/target { CropTrees, Span, Target }
 import ../../share/thinning { count_large, count_species, timber_value, wildlife_worth }
 import ../../share/tree { Tree, species_in }
 import ../../src/targets
@@ -32,6 +32,7 @@ pub view TargetForm(id: Text, stand: List<Tree>, plot: Details) {
         <option value="keep_large">"Large trees"</option>
         <option value="keep_species">"A species to favor"</option>
         <option value="keep_every_species">"The mix of species"</option>
+        <option value="release_crop">"Crop trees to release"</option>
       </select>
     </label>
     <TargetFields target={edit @draft} stand={stand} plot={plot}/>
@@ -91,7 +92,33 @@ view TargetFields(edit target: Draft<Target>, stand: List<Tree>, plot: Details) 
         </select>
       </label>
     </div>
+  } else if @target.release_crop.is_on() {
+    <CropFields wanted={edit @target.release_crop} stand={stand} plot={plot}/>
   } else {
     <p class="muted">"A plan has to keep at least one tree of each species."</p>
   }
+}
+
+view CropFields(edit wanted: Draft<CropTrees>, stand: List<Tree>, plot: Details) {
+  <div class="field-pair">
+    <Field label="Crop trees" inputmode="numeric" value={edit @wanted.count}/>
+    <label>
+      "Species"
+      <select value={edit @wanted.species}>
+        <option value="">"Any"</option>
+        for species in species_in(stand) {
+          <option value={species}>"{species} ({count_species(stand, species)})"</option>
+        }
+      </select>
+    </label>
+    <Field
+      label="Least value ({plot.currency.code})"
+      inputmode="decimal"
+      value={edit @wanted.least_value}
+    />
+    <Field label="Release each by (%)" inputmode="numeric" value={edit @wanted.release}/>
+  </div>
+  <p class="muted">
+    "A release is the share of its competitors' basal area that's cut. Enter a value of 0 for any."
+  </p>
 }

@@ -1,6 +1,7 @@
 // Where a forester says what a good thinning has to achieve.
 import calls
 import icons { Icon }
+import ../../share/crop
 import ../../share/plot { Details }
 import ../../share/target { Target }
 import ../../share/thinning { is_within_reach }
@@ -57,6 +58,10 @@ view TargetRow(id: Text, target: Target, stand: List<Tree>, plot: Details, is_dr
       {@sentence}
       if not is_within_reach(stand, target, plot.units) {
         <small class="danger">"No plan can meet this in this plot."</small>
+        if target is :release_crop(wanted)
+            and crop.why_out_of_reach(stand, wanted, plot.units) is some(reason) {
+          <small class="danger">{reason}</small>
+        }
       }
     </div>
     if is_draft {
