@@ -15,3 +15,11 @@ test "trees that tie go by number, whatever order they came in" {
   splits = most_divided_first(oak_bank.stand().reversed(), [marking([3, 7]), marking([2])])
   expect splits.map(it => Int(it.tree.number)) == [2, 3, 7, 1, 4]
 }
+
+test "the most starred come first, then ties by number, and then the forester's alone" {
+  plans = [marking([4], starred: [7, 3]), marking([], starred: [7, 2]), marking([3])]
+  splits = most_divided_first(oak_bank.stand(), plans)
+  expect most_starred_first(splits, Set.of([1, 3]))
+      .map(it => Text("{it.tree.number}: {it.starred}"))
+    == ["7: 2", "2: 1", "3: 1", "1: 0"]
+}

@@ -22,6 +22,7 @@ export query of_class(user: User, db: State, id: Text) -> Results {
     every split in result.splits {
       split.cut == counted.count(marking => marking.cut.has(split.tree.number))
         and split.cut + split.kept == counted.size
+        and split.starred == counted.count(marking => marking.starred.has(split.tree.number))
     }
   }
 

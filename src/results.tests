@@ -3,7 +3,7 @@ import test_tabs { css }
 import server/scenarios { TestClient, wait }
 import ../share/oak_bank
 import ./account { joined }
-import ./classroom { cut, forester, opened, refusal, trainee }
+import ./classroom { cut, forester, opened, refusal, star, trainee }
 import ./main { play }
 import ./plans
 import ./stages
@@ -203,6 +203,44 @@ test "the counts can be downloaded" with test_tabs {
     class = closed_class()
     tab = class.fran.open_tab("/exercises/{class.id}/results")
     tab.click("Download")
-    expect tab.downloads()[0].body.utf8_lossy().lines()[1] == "1,Oak,50.0,500.00,4,no,,,1,4,cut"
+    expect tab.downloads()[0].body.utf8_lossy().lines()[1]
+      == "1,Oak,50.0,500.00,4,no,,,1,4,cut,0,no"
+  })
+}
+
+test "the results list each tree that a counted plan or the forester starred" with test_tabs {
+  play(() => {
+    fran = forester()
+    id = opened(fran)
+    (ann, bo, cy) = (trainee("ann", fran, id), trainee("bo", fran, id), trainee("cy", fran, id))
+    _ = trainee("di", fran, id)
+    star(ann, id, [1])
+    cut(ann, id, [2, 3])
+    star(bo, id, [1, 7])
+    star(cy, id, [2])
+    cut(cy, id, [1])
+    star(fran, id, [3, 7])
+    fran.send(Server.stages.close(id))
+
+    tab = ann.open_tab("/exercises/{id}/results")
+    expect tab.texts(css(".stats > div"))[0] == "Plans 3"
+    expect tab.texts(css(".starred-trees tbody tr"))
+      == ["1 Oak 2 1 No", "2 Beech 1 1 No", "7 Oak Protected 1 0 Yes", "3 Beech 0 1 Yes"]
+    tab.click("Download")
+    lines = tab.downloads()[0].body.utf8_lossy().lines().map(line => Text(line))
+    expect lines[0].ends_with(",class cut,class kept,forester,class crop,forester crop")
+    expect lines[5] == "7,Oak,70.0,150.00,10,yes,,,0,3,kept,1,yes"
+    tab.click("Forester's plan")
+    expect tab.texts(css(".crop-trees .tag")) == ["3", "7"] and tab.is_disabled("Star tree 3")
+  })
+}
+
+test "the forester's crop trees are listed even if no trainee made a plan" with test_tabs {
+  play(() => {
+    fran = forester()
+    id = opened(fran)
+    star(fran, id, [1])
+    fran.send(Server.stages.close(id))
+    expect fran.open_tab("/exercises/{id}/results").texts(css("tbody tr")) == ["1 Oak 0 0 Yes"]
   })
 }

@@ -1,7 +1,7 @@
 import ../../share/oak_bank
 
 fn level(cut: Size, kept: Size) -> Agreement {
-  agreement(Split { tree: oak_bank.stand()[0], cut, kept })
+  agreement(Split { tree: oak_bank.stand()[0], cut, kept, starred: 0 })
 }
 
 test "a tree is divided once exactly a third of the plans are on the smaller side" {

@@ -8,6 +8,7 @@ import ../../share/plot { Details }
 import ../../share/tree { Tree }
 import ../../src/plans { Plan }
 import ./figures
+import ./marks { marking_of }
 import ./results_sheet
 import ./tree_table { ProtectedBadge, TreeCell, tree_columns }
 
@@ -93,7 +94,7 @@ pub view SplitTable(splits: List<Split>, choices: Choices, plot: Details) {
     view buttons() {
       <button
         on.click={Files.download(
-          File([results_sheet.write(splits, choices.forester.cut)], "results.csv")
+          File([results_sheet.write(splits, marking_of(choices.forester))], "results.csv")
         )}
       >
         <Icon name={icons.download}/>

@@ -6,6 +6,7 @@ import ../../src/results { Results }
 import ./class_charts { ClassMap, TargetsMet, TradeOff }
 import ./divided_trees { Choices, DividedTrees, SplitTable }
 import ./exercise_layout { ExerciseLayout }
+import ./starred_trees { StarredTrees }
 
 view ResultsScreen(id: Text) at "/exercises/{id}/results" in ExerciseLayout {
   live exercise = await Server.exercises.one(id)
@@ -19,12 +20,22 @@ view ResultsScreen(id: Text) at "/exercises/{id}/results" in ExerciseLayout {
 
   if @class.plans.is_empty() {
     <p class="empty">"No trainee made a plan, so there's nothing to compare."</p>
+    <StarredTrees
+      splits={@class.splits}
+      starred_by_forester={@foresters_plan.starred}
+      plot={@exercise.details}
+    />
   } else {
     <Headlines of={@class}/>
     <section>
       <h2>"The trees that divided the class most"</h2>
       <DividedTrees splits={@class.splits} choices={@choices} plot={@exercise.details}/>
     </section>
+    <StarredTrees
+      splits={@class.splits}
+      starred_by_forester={@foresters_plan.starred}
+      plot={@exercise.details}
+    />
     <div class="columns">
       if @class.splits.any(split => has_position(split.tree)) {
         <section>

@@ -1,14 +1,15 @@
 // The class's counts as a CSV file. Its first columns are those that an import reads.
 import csv
 import ../../share/division { Split }
+import ../../share/thinning { Marking }
 import ../../share/tree { Distance }
 
 const headings: List<Text> = [
   "number", "species", "diameter", "value", "wildlife", "protected", "east", "north",
-  "class cut", "class kept", "forester",
+  "class cut", "class kept", "forester", "class crop", "forester crop",
 ]
 
-pub fn write(splits: [Split], cut_by_forester: Set<Int>) -> Text {
+pub fn write(splits: [Split], forester: Marking) -> Text {
   var sheet = csv.Writer.for_people(',', [:general, :words])
   sheet.write_row(headings)
   for split in splits.sorted_by(it => it.tree.number) {
@@ -24,7 +25,9 @@ pub fn write(splits: [Split], cut_by_forester: Set<Int>) -> Text {
       distance_cell(tree.north),
       "{split.cut}",
       "{split.kept}",
-      if cut_by_forester.has(tree.number) { "cut" } else { "kept" },
+      if forester.cut.has(tree.number) { "cut" } else { "kept" },
+      "{split.starred}",
+      if forester.starred.has(tree.number) { "yes" } else { "no" },
     ])
   }
 
