@@ -5,4 +5,4 @@ ul { display: grid; gap: 0.75rem; margin: 0; padding: 0; list-style: none }
 li { display: flex; align-items: start; gap: 0.75rem }
 .tag { background: var(--crop); color: var(--background) }
 .facts { flex: 1; min-width: 0; overflow-wrap: anywhere }
-.release { max-width: 25%; font-variant-numeric: tabular-nums; text-align: end }
+.release { float: right; margin-left: 0.5rem; font-variant-numeric: tabular-nums }

@@ -53,6 +53,7 @@ view CropRow(
   <li>
     <span class="tree-number tag">"{@tree.number}"</span>
     <div class="facts">
+      if has_figures { <strong class="release">{release_words(crop)}</strong> }
       <div>
         <strong>"{@tree.species} "</strong>
         if @tree.is_protected { <ProtectedBadge/> }
@@ -75,7 +76,6 @@ view CropRow(
         }
       }
     </div>
-    if has_figures { <strong class="release">{release_words(crop)}</strong> }
   </li>
 }
 

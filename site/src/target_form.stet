@@ -119,6 +119,6 @@ view CropFields(edit wanted: Draft<CropTrees>, stand: List<Tree>, plot: Details)
     <Field label="Release each by (%)" inputmode="numeric" value={edit @wanted.release}/>
   </div>
   <p class="muted">
-    "A release is the share of its competitors' basal area that's cut. Enter a value of 0 for any."
+    "A tree's release is how much of its competitors' basal area is cut. For any value, enter 0."
   </p>
 }
