@@ -57,6 +57,11 @@ pub fn CropTree.competitors(self) -> List<Tree> { (@cut + @kept).sorted_by(other
 
 // The share of its competitors' basal area that's cut, in tenths of a percent and rounded down.
 pub fn CropTree.release(self) -> Int? {
+  spec felled = @cut.sum(other => other.diameter.units * other.diameter.units)
+  spec area = felled + @kept.sum(other => other.diameter.units * other.diameter.units)
+  claim (result is none) == (@cut.size + @kept.size == 0)
+  claim if result is some(tenths) { tenths * area <= 1_000 * felled < (tenths + 1) * area }
+
   if @is_free() { return none }
   area_cut = squared_diameters(@cut)
   1_000 * area_cut / (area_cut + squared_diameters(@kept))

@@ -204,6 +204,13 @@ export mutation resume(user: User, edit db: State, id: Text) {
   change_own(edit db, viewer, plan => { plan.is_finished = false })
 }
 
+spec fn is_moved(before: Set<Int>, after: Set<Int>, from: Int, to: TreeNumber?) -> Bool {
+  every number: Int {
+    after.has(number)
+      == ((number != from and before.has(number)) or (number == to and before.has(from)))
+  }
+}
+
 // A forester may mark a draft, and then renumber one of its trees, or delete it, which is `none`.
 pub fn follow_tree(
   edit db: State,
@@ -219,6 +226,14 @@ pub fn follow_tree(
         number == new_number
           or after.marks(number) == (number != old_number and before.marks(number))
       }
+  }
+
+  // A tick or a star moves as what it was, so the new number can't end up with both.
+  claim if succeeds {
+    (old db).saved_plan(forester.exercise_id, forester.user_id) is some(before)
+      and db.saved_plan(forester.exercise_id, forester.user_id) is some(after)
+      and is_moved(before.cut, after.cut, old_number, new_number)
+      and is_moved(before.starred, after.starred, old_number, new_number)
   }
 
   change_own(edit db, forester, plan => {
