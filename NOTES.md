@@ -1,7 +1,7 @@
 # Notes
 
 ## Open questions
-There are none.
+- **Should unstarring a tree undo a tick that the device hasn't heard of?** The ticket says that whichever is saved last wins, and only gives a star against a tick. For now each press saves all that its screen shows of that tree, so it does. Likewise, unticking undoes such a star.
 
 ## Rules that always hold
 1. Every tree counts as either cut or kept. A tree that isn't ticked is kept.
@@ -53,15 +53,15 @@ There are none.
 - Saying that a plan is finished doesn't lock it, and is refused unless the saved ticks and stars are those on the screen. Removing a trainee deletes their plan and changes the class's code.
 - On the class's map, a tree is shown as divided if at least a third of the plans are on each side.
 - With no signal, an open page still takes ticks, and keeps them on the device. It then asks the person to save them or discard them, and they only count if they're saved before closing. A forester can't press Close on a device that has unsaved ticks of their own. Notes need a signal.
-- The notice about unsaved ticks names their trees in order of number, each with whether it would be cut, kept or a crop tree. Past ten trees it counts the rest. Discard forgets all the ticks that the notice counts and no others, needs no signal, and shows the saved plan. After closing, it's the only button, and just clears the notice.
+- The notice about unsaved ticks names their trees in order of number, each with whether it would be cut, kept or a crop tree, and whether a kept one would lose its star. Past ten trees it counts the rest. Discard forgets all the ticks that the notice counts and no others, needs no signal, and shows the saved plan. After closing, it's the only button, and just clears the notice.
 
 ### Crop trees
-- Anyone can star any tree in their own plan as a crop tree, in the list or on the map. Starring a cut tree unticks it, and ticking a crop tree takes its star away.
-- Each press saves the tree as that screen then shows it: cut, starred, or kept with no star. Whichever is saved last wins. So unstarring also undoes a tick that the device hadn't heard of, and unticking undoes such a star.
+- Anyone can star any tree in their own plan as a crop tree, in the list or on the map, where a tap cuts until "Star trees" is chosen. Starring a cut tree unticks it, and ticking a crop tree takes its star away.
+- Each press saves the tree as that screen then shows it: cut, starred, or kept with no star. Whichever is saved last wins.
 - What's said above of unsaved ticks holds for stars too. A forester's stars follow a renumbered tree, and go with a deleted one.
 - Another tree, protected or not, competes with a crop tree if its diameter is at least half the crop tree's, and the distance between them is at most ten times the sum of their diameters.
 - A crop tree's release is the percentage of its competitors' basal area that the plan cuts, and is shown rounded down. One with no competitors is "already free", and has no release.
-- Every view of a plan lists its crop trees by number, each with its competitors, which of those are cut, and its release. The map joins each to its competitors, and the picture of the woodland marks them.
+- Every view of a plan lists its crop trees by number, each with its competitors, which of those are cut, and its release. There are 25 to a page. The map joins each to its competitors, and the picture of the woodland marks them.
 - Unless every tree has a position, stars still work, but there are no competitors or releases and no crop tree counts. The plan says why.
 - An exercise has at most one crop tree target, with a count from 1 to 1,000, one species or any, a least timber value, and a whole percentage from 1 to 100. A crop tree counts if it has that species and value, its release is at least that percentage, and none of its competitors is starred. One that doesn't count is shown with every reason, and does the plan no other harm. A new sample plot has this target as its seventh.
 - An exercise with that target can't open, and says why, if a tree has no position or too few trees could count. Each tree is judged alone for that, with all of its unprotected competitors cut.
