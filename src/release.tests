@@ -2,7 +2,7 @@
 import test_tabs { BrowserTab, css, wait }
 import server/scenarios
 import ./classroom {
-  anns_class, cut, cut_by, forester, opened, opened_sample, starred_by, trainee, trainee_id,
+  anns_class, cut, cut_by, forester, opened, opened_sample, star, starred_by, trainee, trainee_id,
 }
 import ./main { play }
 
@@ -95,5 +95,18 @@ test "the map joins each crop tree to its competitors, and the woodland marks it
 
     expect tab.count(css(".woodland .star")) == 4
     expect tab.name_of(css(".woodland")) == "A woodland of 52 trees, with 4 crop trees"
+  })
+}
+
+test "more than 25 crop trees are listed in pages, which close up when one is unstarred" {
+  play(() => {
+    fran = forester()
+    id = opened_sample(fran)
+    for number in 1..=26 { star(fran, id, [number]) }
+    tab = fran.open_tab("/exercises/{id}/plan")
+    tab.click("Page 2")
+    expect in_crop_list(tab, ".tag") == ["26"]
+    tab.click("Star tree 1")
+    expect in_crop_list(tab, ".tag") == List.filled_by(25, i => Text("{i + 2}"))
   })
 }
