@@ -1,7 +1,7 @@
 # Notes
 
 ## Open questions
-- **Should unstarring a tree undo a tick that the device hasn't heard of?** The ticket says that whichever is saved last wins, and only gives a star against a tick. For now each press saves all that its screen shows of that tree, so it does. Likewise, unticking undoes such a star.
+- **Should a trainee see "Compared with the forester" before closing?** The ticket gives it to every trainee's plan, but it would tell them the forester's choices, against the brief and rule 3. For now the forester sees it at any time, and the trainee only after closing. Until then they aren't even told that the forester hasn't marked any trees.
 
 ## Rules that always hold
 1. Every tree counts as either cut or kept. A tree that isn't ticked is kept.
@@ -18,13 +18,15 @@
 12. An exercise never tells a trainee a classmate's name or email address.
 13. No plan ever has a tree both starred and cut.
 14. Only starred trees count toward the crop tree target, and stars change no other target.
+15. A comparison lists a tree just if the two plans mark it differently, and its count is the number listed.
+16. Comparing changes no plan, verdict or result.
 
 ### Who may see and do what
 | Who | May see | May do |
 |-|-|-|
 | A visitor | Nothing | Create a trainee's account, and sign in |
 | Anyone with an account | The exercises that they run or have joined, and no others | Join an open exercise with its code, and change their own name |
-| A trainee in an exercise | Its trees, its targets and their own plan. After closing, also the forester's plan and notes, and the class's counts | Tick and star trees, write notes and say that they've finished, until it closes |
+| A trainee in an exercise | Its trees, its targets and their own plan. After closing, also the forester's plan and notes, where their own differs from it, and the class's counts | Tick and star trees, write notes and say that they've finished, until it closes |
 | The forester of an exercise | All of that, its code, and each trainee's name, email address, plan and notes | Enter the trees, set the targets, mark a plan of their own, open it, remove a trainee, close it and copy it |
 | Any forester | Everyone's name and email address | Start exercises, and invite or disable trainees |
 | An admin | What a forester does, and nothing more of other people's exercises | What a forester does, and give out roles |
@@ -57,12 +59,20 @@
 
 ### Crop trees
 - Anyone can star any tree in their own plan as a crop tree, in the list or on the map, where a tap cuts until "Star trees" is chosen. Starring a cut tree unticks it, and ticking a crop tree takes its star away.
-- Each press saves the tree as that screen then shows it: cut, starred, or kept with no star. Whichever is saved last wins.
+- Each press saves the tree as that screen then shows it: cut, starred, or kept with no star. Whichever is saved last wins, so unstarring undoes a tick that the device hadn't heard of, and unticking undoes such a star.
+- In the list, the word by a tree's box is always "Cut", however the tree is marked.
 - What's said above of unsaved ticks holds for stars too. A forester's stars follow a renumbered tree, and go with a deleted one.
 - Another tree, protected or not, competes with a crop tree if its diameter is at least half the crop tree's, and the distance between them is at most ten times the sum of their diameters.
 - A crop tree's release is the percentage of its competitors' basal area that the plan cuts, and is shown rounded down. One with no competitors is "already free", and has no release.
 - Every view of a plan lists its crop trees by number, each with its competitors, which of those are cut, and its release. There are 25 to a page. The map joins each to its competitors, and the picture of the woodland marks them.
+- In that picture each star is on its own tree, in view. So crop trees are drawn in front of the rest, and one whose star another would hide moves aside. If there's no room for that, all the trees are drawn smaller.
 - Unless every tree has a position, stars still work, but there are no competitors or releases and no crop tree counts. The plan says why.
 - An exercise has at most one crop tree target, with a count from 1 to 1,000, one species or any, a least timber value, and a whole percentage from 1 to 100. A crop tree counts if it has that species and value, its release is at least that percentage, and none of its competitors is starred. One that doesn't count is shown with every reason, and does the plan no other harm. A new sample plot has this target as its seventh.
 - An exercise with that target can't open, and says why, if a tree has no position or too few trees could count. Each tree is judged alone for that, with all of its unprotected competitors cut.
 - The results list every tree that a counted plan or the forester starred, even if no plan counts. Each has how many counted plans starred it, how many cut it, and whether the forester starred it. The most starred come first, and ties go by number. The spreadsheet's last two columns are "class crop" and "forester crop".
+
+### Comparing with the forester
+- A plan marks each tree as cut, a crop tree, or kept with no star. Two plans differ on a tree if its marks aren't the same. Notes don't matter, and nor do ticks or stars that aren't saved yet.
+- The Outcome of a trainee's plan has "Compared with the forester", even if they haven't started. It says "Differs on 5 of 62 trees" or "Differs on no trees", and lists them by number, 25 to a page, each with its species, its diameter and both marks. It keeps up as either plan changes. The forester's own plan has none.
+- The list of trainees has that count under "Differences", and can be sorted by it. It's blank for someone who hasn't started. One who has finished with nothing marked has started.
+- If the forester's plan cuts and stars nothing, the section only says "The forester hasn't marked any trees", and the column is blank for everyone.
