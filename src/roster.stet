@@ -3,6 +3,7 @@ import calls
 import fields
 import server/backend { After, Request, Tx, User }
 import server/members { Members }
+import ../share/comparison
 import ../share/plot { Hundredths, Units }
 import ../share/thinning { Marking, Thinning, Verdict, timber_value, wildlife_worth }
 import ./access
@@ -22,6 +23,7 @@ pub data Trainee {
   wildlife_kept: Int,
   targets_met: Int,
   verdict: Verdict,
+  differences: Int?,  // How many trees they and the forester marked differently.
 }
 
 pub Trainee is fields.Fields
@@ -62,6 +64,7 @@ pub fn trainees(user: User, db: State, accounts: Members, id: Text) -> List<Trai
   forester = access.viewer(db, user, id, :see_class)
   stand = access.trees(db, forester)
   Exercise { targets, details, .. } = forester.exercise
+  foresters_marking = access.plan(db, forester, user.id).marking()
   db.trainee_ids(id).map(trainee_id => {
     plan = access.plan(db, forester, trainee_id)
     outcome = Thinning(stand, plan.marking(), details.units)
@@ -75,6 +78,11 @@ pub fn trainees(user: User, db: State, accounts: Members, id: Text) -> List<Trai
       wildlife_kept: wildlife_worth(outcome.kept),
       targets_met: targets.count(target => outcome.meets(target)),
       verdict: thinning.verdict(stand, plan.marking(), targets, details.units),
+      differences: if plan.is_started() {
+        comparison.differences(stand, plan.marking(), foresters_marking)?.size
+      } else {
+        none
+      },
     }
   })
 }

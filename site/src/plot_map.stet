@@ -2,11 +2,12 @@
 import icons { Icon }
 import extra/zoomable { Zoomable }
 import ../../share/crop { competes }
+import ../../share/mark { Mark }
 import ../../share/plot { Units }
 import ../../share/tree { Tree, TreeNumber, has_position, species_in }
 import ../../src/plans { Plan }
 import ./map_layout { Spot }
-import ./marks { Mark, Tick, mark_on }
+import ./marks { Tick, mark_on }
 import ./scenery { color_of, star_outline }
 
 // The zoom buttons sit in a strip below the trees.

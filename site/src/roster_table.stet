@@ -15,6 +15,7 @@ pub view RosterTable(exercise: Exercise, trainees: List<Trainee>) {
     data_table.column("cut_count", "Trees cut"),
     data_table.column("income", "Harvest"),
     data_table.column("wildlife_kept", "Wildlife kept"),
+    data_table.column("differences", "Differences"),
     data_table.column("verdict", "Verdict"),
     data_table.actions_column("Remove"),
   ]
@@ -36,6 +37,7 @@ view TraineeCell(exercise: Exercise, trainee: Trainee, field: Str) {
     "cut_count" => "{trainee.cut_count}"
     "income" => "{figures.money(trainee.income, exercise.details)}"
     "wildlife_kept" => "{trainee.wildlife_kept}"
+    "differences" => if trainee.differences is some(count) { "{count}" }
     "verdict" if trainee.status is not :not_started => {
       <VerdictBadge
         verdict={trainee.verdict}

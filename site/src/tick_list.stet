@@ -1,11 +1,12 @@
 // The plot's trees as tiles, which are large enough to tick with a cold thumb.
 import icons { Icon }
 import extra/data_table { Query }
+import ../../share/mark { Mark }
 import ../../share/plot { Details }
 import ../../share/tree { Tree, TreeNumber }
 import ../../src/plans { Plan }
 import ./figures
-import ./marks { Mark, Tick, mark_on }
+import ./marks { Tick, mark_on }
 import ./tree_table { ProtectedBadge, tree_columns }
 
 pub view TickList(

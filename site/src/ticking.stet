@@ -5,10 +5,11 @@ import calls { CallError }
 import json { Json }
 import storage
 import tab
+import ../../share/mark { Mark }
 import ../../share/tree { TreeNumber }
 import ../../src/exercises { Exercise }
 import ../../src/plans { Plan }
-import ./marks { Mark, mark_on }
+import ./marks { mark_on }
 
 // `serial` tells a tick from a later one on the same tree.
 data UnsavedTick {
