@@ -20,6 +20,7 @@ view OwnPlanScreen(id: Text) at "/exercises/{id}/plan" in ExerciseLayout {
     exercise={@exercise}
     stand={@stand}
     plan={@plan}
+    is_trainees={not @exercise.is_mine}
     is_locked={@exercise.stage is :closed}
     on.tick={ticking.set_mark(id, value.number, value.mark)}
     on.note={@noted = value}
@@ -49,7 +50,7 @@ view OtherPlanScreen(
   live stand = await Server.trees.list(id)
   live plan = await Server.plans.by_author(id, author_id)
 
-  <PlanView exercise={@exercise} stand={@stand} plan={@plan} is_locked={true}>
+  <PlanView exercise={@exercise} stand={@stand} plan={@plan} is_trainees={author_id != @exercise.forester_id} is_locked={true}>
     <h2>"{@plan.author}'s plan"</h2>
   </PlanView>
 }

@@ -7,6 +7,7 @@ import ../../share/tree { Tree, TreeNumber, has_position }
 import ../../src/exercises { Exercise }
 import ../../src/plans { Plan }
 import ./crop_list { CropList }
+import ./difference_list { Comparison }
 import ./marks { Tick, marking_of }
 import ./plot_map { TickMap }
 import ./scorecard { Scorecard, VerdictBadge }
@@ -23,6 +24,7 @@ pub view PlanView(
   exercise: Exercise,
   stand: List<Tree>,
   plan: Plan,
+  is_trainees: Bool,
   is_locked: Bool,
   on.tick: Tick,
   on.note: TreeNumber,
@@ -67,7 +69,7 @@ pub view PlanView(
     </div>
     <aside class="card stack outcome" aria-label="Outcome">
       <Summary exercise={exercise} stand={stand} plan={plan}/>
-      <Outcome exercise={exercise} stand={stand} plan={plan}/>
+      <Outcome exercise={exercise} stand={stand} plan={plan} is_trainees={is_trainees}/>
     </aside>
     <div class="outcome-bar">
       <Summary exercise={exercise} stand={stand} plan={plan}/>
@@ -83,7 +85,7 @@ pub view PlanView(
             <Icon name={icons.x}/>
           </button>
         </div>
-        <Outcome exercise={exercise} stand={stand} plan={plan}/>
+        <Outcome exercise={exercise} stand={stand} plan={plan} is_trainees={is_trainees}/>
       </div>
     </dialog.Sheet>
   }
@@ -121,12 +123,17 @@ view Summary(exercise: Exercise, stand: List<Tree>, plan: Plan) {
   </div>
 }
 
-view Outcome(exercise: Exercise, stand: List<Tree>, plan: Plan) {
+view Outcome(exercise: Exercise, stand: List<Tree>, plan: Plan, is_trainees: Bool) {
   live outcome = Thinning(stand, marking_of(plan), exercise.details.units)
 
   <BeforeAndAfter stand={stand} cut={plan.cut} starred={plan.starred}/>
   <Scorecard thinning={@outcome} targets={exercise.targets} plot={exercise.details}/>
   <CropList thinning={@outcome} targets={exercise.targets} plot={exercise.details}/>
+
+  // Until closing, the server refuses a trainee the forester's plan.
+  if is_trainees and (exercise.is_mine or exercise.stage is :closed) {
+    <Comparison exercise={exercise} stand={stand} plan={plan}/>
+  }
   <SizeChart thinning={@outcome} plot={exercise.details}/>
   <Totals thinning={@outcome} plot={exercise.details}/>
 }
