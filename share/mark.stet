@@ -1,11 +1,7 @@
 // What a plan does with one tree.
 
 // A crop tree is kept too.
-pub table Mark | label: Str {
-  kept         | "Keep"
-  cut          | "Cut"
-  crop         | "Crop"
-}
+pub type Mark = kept | cut | crop
 
 pub fn Mark.new(number: Int, cut: Set<Int>, starred: Set<Int>) -> Mark {
   if cut.has(number) { :cut } else if starred.has(number) { :crop } else { :kept }

@@ -102,7 +102,20 @@ fn class_of_one() -> (TestClient, TestClient, Text) {
   (fran, ann, id)
 }
 
-fn choices_on(tab: BrowserTab) -> Text { tab.texts(css(".tile .choice")).join(" ") }
+// What each of Oak Bank's trees shows, by its box and its star.
+fn choices_on(tab: BrowserTab) -> Text {
+  [1, 2, 3, 4, 7]
+    .map(number => {
+      is_starred = tab.attribute("Star tree {number}", "aria-pressed") == "true"
+      match (tab.is_checked("Cut tree {number}"), is_starred) {
+        (false, false) => Text("Keep")
+        (true, false) => "Cut"
+        (false, true) => "Crop"
+        (true, true) => "Both"
+      }
+    })
+    .join(" ")
+}
 
 // The page gives up on each press, and then the signal returns.
 fn press_with_no_signal(tab: BrowserTab, controls: [Str]) {
@@ -133,6 +146,21 @@ test "a trainee stars trees in the list on a phone, and they're locked at closin
     fran.send(Server.stages.close(id))
     wait(2s)
     expect tab.is_disabled("Star tree 1") and tab.is_disabled("Star tree 4")
+  })
+}
+
+test "the word by a box is Cut, whether its tree is starred, kept or cut" with test_tabs {
+  play(() => {
+    fran = forester()
+    id = opened_sample(fran)
+    tab = trainee("ann", fran, id).open_tab("/exercises/{id}/plan")
+    tab.resize(each(360, 1280), 740)
+    tab.click("Star tree 46")
+    expect tab.texts(css(".tile:is(:nth-child(46), :nth-child(47))"))
+      == ["46 Oak 55.5 cm · $406 · wildlife 2 Cut", "47 Birch 19.5 cm · $7 · wildlife 1 Cut"]
+    expect not tab.is_checked("Cut tree 46") and not tab.is_checked("Cut tree 47")
+    tab.click(css(".tile:nth-child(47) .box-label"))
+    expect tab.is_checked("Cut tree 47") and tab.texts(css(".tile.cut .box-label")) == ["Cut"]
   })
 }
 

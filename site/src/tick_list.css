@@ -33,15 +33,14 @@
 .tile .star :global(svg) { width: 1.5rem; height: 1.5rem }
 .tile .note { grid-column: 1 / -1; padding: 0 0.75rem 0.5rem 4rem }
 .facts { flex: 1; min-width: 0; overflow-wrap: anywhere }
-.choice { color: var(--muted-foreground); font-weight: 500 }
+.box-label { color: var(--muted-foreground); font-weight: 500 }
 
 .tile.cut { border-color: var(--cut); background: var(--cut-soft) }
-.tile.cut .choice { color: var(--cut); font-weight: 700 }
+.tile.cut .box-label { color: var(--cut); font-weight: 700 }
 .tile.cut .tag { background: var(--cut); color: var(--background) }
 .tile.forbidden { --cut: var(--destructive); --cut-soft: var(--destructive-soft) }
 
 .tile.crop { border-color: var(--crop); background: var(--crop-soft) }
-.tile.crop .choice { color: var(--crop); font-weight: 700 }
 .tile.crop .tag { background: var(--crop); color: var(--background) }
 .tile.crop .star { background: none; color: var(--crop); opacity: 1 }
 .tile.crop .star :global(svg) { fill: var(--star) }
@@ -58,6 +57,6 @@
   .tile .tag { grid-area: 1 / 1 / 3 }
   .tile .facts { grid-area: 1 / 2 / 3 }
   .tile .facts .muted { font-size: 0.8rem }
-  .tile .choice { grid-area: 1 / 3; place-self: end center; font-size: 0.8rem }
+  .tile .box-label { grid-area: 1 / 3; place-self: end center; font-size: 0.8rem }
   .tile input { grid-area: 2 / 3; place-self: start center }
 }

@@ -79,7 +79,7 @@ view Tile(
         </div>
         <div class="muted">{figures.measurements(tree, plot)}</div>
       </div>
-      <span class="choice">{mark.label}</span>
+      <span class="box-label">"Cut"</span>
       <input
         type="checkbox"
         aria-label="Cut tree {tree.number}"
