@@ -65,7 +65,7 @@
 - Another tree, protected or not, competes with a crop tree if its diameter is at least half the crop tree's, and the distance between them is at most ten times the sum of their diameters.
 - A crop tree's release is the percentage of its competitors' basal area that the plan cuts, and is shown rounded down. One with no competitors is "already free", and has no release.
 - Every view of a plan lists its crop trees by number, each with its competitors, which of those are cut, and its release. There are 25 to a page. The map joins each to its competitors, and the picture of the woodland marks them.
-- In that picture each star is on its own tree, in view. So crop trees are drawn in front of the rest, and one whose star another would hide moves aside. If there's no room for that, all the trees are drawn smaller.
+- In that picture each star is on its own tree, in view. So crop trees are outlined and drawn in front of the rest, and one whose star another would hide moves aside. If there's no room for that, all the trees are drawn smaller.
 - Unless every tree has a position, stars still work, but there are no competitors or releases and no crop tree counts. The plan says why.
 - An exercise has at most one crop tree target, with a count from 1 to 1,000, one species or any, a least timber value, and a whole percentage from 1 to 100. A crop tree counts if it has that species and value, its release is at least that percentage, and none of its competitors is starred. One that doesn't count is shown with every reason, and does the plan no other harm. A new sample plot has this target as its seventh.
 - An exercise with that target can't open, and says why, if a tree has no position or too few trees could count. Each tree is judged alone for that, with all of its unprotected competitors cut.

@@ -98,6 +98,30 @@ test "the map joins each crop tree to its competitors, and the woodland marks it
   })
 }
 
+test "oak 46's star is on that oak, which beech 45 doesn't hide, even if that's starred too" {
+  play(() => {
+    fran = forester()
+    id = opened_sample(fran)
+    tab = trainee("ann", fran, id).open_tab("/exercises/{id}/plan")
+    tab.click("Star tree 46")
+    if each(false, true) { tab.click("Star tree 45") }
+    if each(false, true) {
+      tab.resize(360, 740)
+      tab.click("Outcome")
+      wait(1s)
+    }
+
+    its_star = tab.bounding_box(css(".woodland .star[data-tree='46']"))
+    crown = tab.bounding_box(css(".woodland g[data-tree='46'] .crown"))
+    expect crown.x < its_star.x and its_star.x + its_star.width < crown.x + crown.width
+    expect crown.y < its_star.y and its_star.y + its_star.height < crown.y + crown.height
+    oak_and_nearer = css(".woodland :is(g[data-tree='46'], g[data-tree='46'] ~ g) .crown")
+    expect tab.bounding_boxes(oak_and_nearer).filter(it => it.overlaps(its_star)) == [crown]
+    expect not tab.bounding_box(css(".framed .segmented"))
+      .overlaps(tab.bounding_box(css(".woodland")))
+  })
+}
+
 test "more than 25 crop trees are listed in pages, which close up when one is unstarred" {
   play(() => {
     fran = forester()

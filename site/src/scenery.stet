@@ -5,12 +5,16 @@ import ../../share/tree { Species, Tree, species_in }
 
 pub const width = 600.0
 pub const height = 170.0
+const margin = 26.0  // No trunk is nearer than this to either side.
 
 // What marks a crop tree, here and on the map. Its points are 10 from its middle.
 pub const star_outline =
   "M0-10L2.9-4L9.5-3.1L4.8 1.5L5.9 8.1L0 5L-5.9 8.1L-4.8 1.5L-9.5-3.1L-2.9-4Z"
 
-// `x` and `y` are the foot of the trunk. At a scale of 1, a tree is 100 high.
+// How far up its tree a star's middle is, at a scale of 1.
+pub const star_height = 72.0
+
+// `x` and `y` are the foot of the trunk. At a scale of 1, a tree is 100 high and up to 50 wide.
 pub data Figure { key number: Int, x: F64, y: F64, scale: F64, is_conifer: Bool, color: Int }
 
 // The farthest come first, so that nearer ones are drawn over them.
@@ -25,7 +29,7 @@ pub fn arrange(stand: [Tree]) -> List<Figure> {
   depth = height - 14.0 - 118.0 * nearness
   figures = List.filled_by(stand.size, i => Figure {
     number: stand[i].number,
-    x: 26.0 + across[i] * (width - 52.0),
+    x: margin + across[i] * (width - 2.0 * margin),
     y: height - 8.0 - back[i] * depth,
     scale: 1.18 * nearness * (F64(stand[i].diameter.units) / largest).sqrt(),
     is_conifer: is_conifer(stand[i].species),
@@ -45,6 +49,58 @@ fn spread(measured: [Int], count: Int, stride: Int) -> List<F64> {
 
   measured.map(distance => F64(distance - least) / F64(most - least))
 }
+
+// ## Crop trees
+
+// Puts the crop trees in front of the rest, and far enough apart that none hides another's star.
+// If there's no room for that, the whole woodland is drawn smaller.
+pub fn with_stars_in_view(take figures: List<Figure>, starred: Set<Int>) -> List<Figure> {
+  loop {
+    if spaced_out(figures.filter(figure => starred.has(figure.number))) is some(crop) {
+      return figures.filter(figure => not starred.has(figure.number)) + crop
+    }
+
+    for edit figure in figures { figure.scale *= 0.8 }
+  }
+}
+
+// The nearest tree stays where it is, and each of the others steps clear of those in front of it.
+fn spaced_out(crop: [Figure]) -> List<Figure>? {
+  var placed = List<Figure>()
+  for figure in reverse crop {
+    x = try nearest_clear_place(figure, placed)
+    placed.push(Figure { ..figure, x })
+  }
+
+  placed.reversed()
+}
+
+// The trunk can't stand between these two places without some of its star being hidden.
+data Shadow { west: F64, east: F64 }
+
+fn nearest_clear_place(figure: Figure, in_front: [Figure]) -> F64? {
+  star_bottom = figure.y - (star_height - 10.0) * figure.scale
+  var shadows = in_front.filter(other => other.y - 100.0 * other.scale < star_bottom).map(other => {
+    reach = 25.0 * other.scale + 10.0 * figure.scale
+    Shadow { west: other.x - reach, east: other.x + reach }
+  })
+
+  var west = figure.x, east = figure.x
+  shadows.sort_with((a, b) => a.west < b.west)
+  for shadow in shadows {
+    if shadow.west < east < shadow.east { east = shadow.east }
+  }
+
+  shadows.sort_with((a, b) => a.east > b.east)
+  for shadow in shadows {
+    if shadow.west < west < shadow.east { west = shadow.west }
+  }
+
+  nearest_first = if figure.x - west < east - figure.x { [west, east] } else { [east, west] }
+  nearest_first.first_where(x => margin <= x <= width - margin)
+}
+
+// ## Species
 
 // style.css has a class for each of these, from species-0 to species-7.
 pub fn color_of(species: Species, all_species: [Species]) -> Int {

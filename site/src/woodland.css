@@ -6,7 +6,8 @@
   background: var(--sky);
 }
 
-.framed .segmented { z-index: 1; order: -1; margin: 0.375rem 0.375rem -1rem }
+/* These stay above the picture, where they can't cover a star. */
+.framed .segmented { order: -1; margin: 0.375rem 0.375rem 0 }
 
 .woodland {
   display: block;
@@ -18,6 +19,7 @@
 .ground { fill: light-dark(#cdd29a, #353f27) }
 .trunk { fill: light-dark(#66503a, #937a5e) }
 .crown { fill: var(--swatch); stroke: rgb(0 0 0 / 0.18); stroke-width: 0.6 }
+.outlined .crown { stroke: #fffbe6; stroke-width: 2; stroke-linejoin: round }
 .shade { fill: rgb(0 0 0 / 0.13) }
 .star { fill: var(--star); stroke: #4d3c00; stroke-linejoin: round }
 

@@ -1,7 +1,7 @@
 // A picture of the woodland that a plan leaves behind, in which each cut tree is a stump and each
 // crop tree has a star.
 import ../../share/tree { Tree }
-import ./scenery { Figure, star_outline }
+import ./scenery { Figure, star_height, star_outline }
 
 pub view BeforeAndAfter(stand: List<Tree>, cut: Set<Int>, starred: Set<Int>) {
   var is_after = true
@@ -18,7 +18,8 @@ pub view BeforeAndAfter(stand: List<Tree>, cut: Set<Int>, starred: Set<Int>) {
 }
 
 pub view Woodland(stand: List<Tree>, cut: Set<Int> = Set(), starred: Set<Int> = Set()) {
-  live figures = scenery.arrange(stand)
+  live arranged = scenery.arrange(stand)
+  live figures = scenery.with_stars_in_view(@arranged, starred)
   live standing = stand.count(tree => not cut.has(tree.number))
   live crop: Text = if starred.is_empty() {
     ""
@@ -33,27 +34,26 @@ pub view Woodland(stand: List<Tree>, cut: Set<Int> = Set(), starred: Set<Int> = 
     aria-label="A woodland of {@standing.with_noun("tree", "trees")}{@crop}"
   >
     <path class="hills" d="M0 78Q90 44 200 72T400 62T600 70V170H0Z"/>
-    <path class="ground" d="M0 {(@figures.first()?.y else 124.0) - 4.0}q150-8 300-3t300-2V170H0Z"/>
+    <path class="ground" d="M0 {(@arranged.first()?.y else 124.0) - 4.0}q150-8 300-3t300-2V170H0Z"/>
     for figure in @figures {
-      <TreeFigure figure={figure} is_cut={cut.has(figure.number)}/>
+      <TreeFigure figure={figure} is_cut={cut.has(figure.number)} is_crop={starred.has(figure.number)}/>
     }
-
-    // These come last, so that a nearer tree doesn't hide one.
     for figure in @figures if starred.has(figure.number) {
       <path
         class="star"
         data-tree="{figure.number}"
         d={star_outline}
-        transform="translate({figure.x} {figure.y}) scale({figure.scale}) translate(0 -72)"
+        transform="translate({figure.x} {figure.y}) scale({figure.scale}) translate(0 -{star_height})"
       />
     }
   </svg>
 }
 
-view TreeFigure(figure: Figure, is_cut: Bool) {
+view TreeFigure(figure: Figure, is_cut: Bool, is_crop: Bool) {
   <g
     class="species-{figure.color}"
     class.felled={is_cut}
+    class.outlined={is_crop}
     data-tree="{figure.number}"
     transform="translate({figure.x} {figure.y}) scale({figure.scale})"
   >
