@@ -14,13 +14,16 @@ pub view Comparison(exercise: Exercise, stand: List<Tree>, plan: Plan) {
 
   foresters = @answer else return
   found = comparison.differences(stand, marking_of(plan), marking_of(foresters))
+
   <div class="stack comparison">
     <h2>"Compared with the forester"</h2>
     if found is some(differences) {
       if differences.is_empty() {
         <p>"Differs on no trees"</p>
       } else {
-        <p>"Differs on {differences.size.with_commas()} of {stand.size.with_noun("tree", "trees")}"</p>
+        <p>
+          "Differs on {differences.size.with_commas()} of {stand.size.with_noun("tree", "trees")}"
+        </p>
         <DifferenceTable differences={differences} plot={exercise.details}/>
       }
     } else {
@@ -52,7 +55,9 @@ view DifferenceTable(differences: List<Difference>, plot: Details) {
       }
     }
   </data_table.Table>
-  if @table.page_count > 1 { <data_table.Footer table={@table} label="Pages of differences"/> }
+  if @table.page_count > 1 {
+    <data_table.Footer table={@table} label="Pages of differences"/>
+  }
 }
 
 view MarkWords(mark: Mark) {

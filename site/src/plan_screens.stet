@@ -50,7 +50,13 @@ view OtherPlanScreen(
   live stand = await Server.trees.list(id)
   live plan = await Server.plans.by_author(id, author_id)
 
-  <PlanView exercise={@exercise} stand={@stand} plan={@plan} is_trainees={author_id != @exercise.forester_id} is_locked={true}>
+  <PlanView
+    exercise={@exercise}
+    stand={@stand}
+    plan={@plan}
+    is_trainees={author_id != @exercise.forester_id}
+    is_locked={true}
+  >
     <h2>"{@plan.author}'s plan"</h2>
   </PlanView>
 }

@@ -36,7 +36,11 @@ pub view Woodland(stand: List<Tree>, cut: Set<Int> = Set(), starred: Set<Int> = 
     <path class="hills" d="M0 78Q90 44 200 72T400 62T600 70V170H0Z"/>
     <path class="ground" d="M0 {(@arranged.first()?.y else 124.0) - 4.0}q150-8 300-3t300-2V170H0Z"/>
     for figure in @figures {
-      <TreeFigure figure={figure} is_cut={cut.has(figure.number)} is_crop={starred.has(figure.number)}/>
+      <TreeFigure
+        figure={figure}
+        is_cut={cut.has(figure.number)}
+        is_crop={starred.has(figure.number)}
+      />
     }
     for figure in @figures if starred.has(figure.number) {
       <path
