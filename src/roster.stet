@@ -6,6 +6,7 @@ import server/members { Members }
 import ../share/comparison
 import ../share/plot { Hundredths, Units }
 import ../share/thinning { Marking, Thinning, Verdict, timber_value, wildlife_worth }
+import ../share/tree { Tree }
 import ./access
 import ./account
 import ./class_code
@@ -56,6 +57,16 @@ pub fn trainees(user: User, db: State, accounts: Members, id: Text) -> List<Trai
     }
   }
 
+  // Each has the number of trees on which their plan differs from the forester's. It's blank just
+  // if they haven't started, or the forester hasn't marked any.
+  claim if succeeds {
+    every trainee in result {
+      db.saved_plan(id, trainee.id) is some(saved)
+        and db.saved_plan(id, user.id) is some(foresters)
+        and is_count_of_differences(trainee.differences, plot, saved, foresters)
+    }
+  }
+
   // Each has their own email address, by which the forester chooses whom to remove.
   claim if succeeds {
     every trainee in result { accounts.get(trainee.id)?.name == trainee.email }
@@ -85,6 +96,14 @@ pub fn trainees(user: User, db: State, accounts: Members, id: Text) -> List<Trai
       },
     }
   })
+}
+
+spec fn is_count_of_differences(count: Int?, plot: [Tree], saved: Plan, foresters: Plan) -> Bool {
+  own = Marking { cut: saved.cut, starred: saved.starred }
+  other = Marking { cut: foresters.cut, starred: foresters.starred }
+  has_started = saved.is_finished or own.cut.size + own.starred.size > 0
+  if not has_started or other.cut.size + other.starred.size == 0 { return count is none }
+  count == plot.count(tree => comparison.differ_on(own, other, tree.number))
 }
 
 fn email_of(accounts: Members, trainee_id: Str) -> Text {
