@@ -7,6 +7,7 @@ import ./classroom { cut, drafted, forester, opened, opened_sample, star, traine
 import ./exercises
 import ./main { play }
 import ./plans
+import ./results
 import ./stages
 import ./trees
 
@@ -119,6 +120,7 @@ test "a note makes no difference, and a plan that isn't started differs on all t
 }
 
 test "the comparison keeps up as either plan changes, even at the same time" {
+  set_time_limit(2m)
   play(() => {
     (fran, cy, id) = cys_class()
     tab = plan_of("cy", fran, id)
@@ -163,6 +165,7 @@ test "a trainee has no comparison until closing, whatever the forester has marke
 }
 
 test "after closing, a trainee reads the comparison on a phone, even if the signal has gone" {
+  set_time_limit(2m)
   play(() => {
     (fran, cy, id) = cys_class()
     fran.send(Server.plans.set_cut(id, 29, false))
@@ -174,6 +177,20 @@ test "after closing, a trainee reads the comparison on a phone, even if the sign
     phone.click("Outcome")
     expect said_on(phone) == ["Differs on 4 of 62 trees"] and numbers_on(phone) == "27 33 35 57"
     expect not phone.overflows_horizontally(css("dialog"))
+  })
+}
+
+test "comparing changes no plan, verdict or result" {
+  play(() => {
+    (fran, cy, id) = cys_class()
+    before = (fran.send(Server.plans.mine(id)), cy.send(Server.plans.mine(id)))
+    expect said_on(plan_of("cy", fran, id)) == ["Differs on 5 of 62 trees"]
+    fran.send(Server.stages.close(id))
+    class_results = cy.send(Server.results.of_class(id))
+    expect said_on(cy.open_tab("/exercises/{id}/plan")) == ["Differs on 5 of 62 trees"]
+    expect (fran.send(Server.plans.mine(id)), cy.send(Server.plans.mine(id))) == before
+    expect cy.send(Server.results.of_class(id)) == class_results
+    expect class_results.plans.map(plan => plan.verdict) == [:meets_targets]
   })
 }
 

@@ -132,6 +132,9 @@ def run_class(port, log):
     failed = {row["name"] for row in roster if row["verdict"] == "cuts_protected"}
     assert failed == {f"trainee{n}" for n, plan in enumerate(plans) if 1 in plan}
     assert all(row["email"] == f"{row['name']}@example.com" for row in roster)
+    differences = {f"trainee{n}": len((plan ^ {TREES}) | (crop ^ {1}))
+                   for n, (plan, crop) in enumerate(zip(plans, crops))}
+    assert {row["name"]: row["differences"] for row in roster} == differences
 
     for brings_plan, cut, starred in (False, [], []), (True, [TREES], [1]):
         copy = forester.call("exercises/add_copy", id=exercise, brings_plan=brings_plan)
