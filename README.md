@@ -1,6 +1,6 @@
 # Mark the Practice Stand
 
-A web app for teaching how to thin a woodland, written in Stet. A forester enters or imports a plot's numbered trees, sets targets, and gives the class a code. Trainees walk the plot with their phones, star their crop trees and tick the trees that they would cut, in a list or on a map. Each sees the woodland that they'd leave behind, its tree sizes before and after, how far each crop tree is released, and the targets that they meet. Once the forester closes the exercise, everyone sees which trees divided the class most, which were chosen as crop trees, and what the forester would have done.
+A web app for teaching how to thin a woodland, written in Stet. A forester enters or imports a plot's numbered trees, sets targets, and gives the class a code. Trainees walk the plot with their phones, star their crop trees and tick the trees that they would cut, in a list or on a map. Each sees the woodland that they'd leave behind, its tree sizes before and after, how far each crop tree is released, and the targets that they meet. Once the forester closes the exercise, everyone sees which trees divided the class most, which were chosen as crop trees, and what the forester would have done. Each trainee then sees where their plan differs from the forester's, which the forester can see all along.
 
 ## Starting it
 
@@ -12,6 +12,7 @@ Anyone can create a trainee's account, with a code that's mailed to them, and `s
 
 ## Limits
 - **Which trees compete is a rule of thumb for crowns that touch.** Crowns aren't measured. Another tree competes with a crop tree if its diameter is at least half the crop tree's, and they're at most ten times the sum of their diameters apart. That's 6 m for 40 cm and 20 cm, or 20 ft for 16 in and 8 in. It needs every tree's position.
+- **The picture of the woodland bends positions to keep each star in view.** A crop tree is drawn in front of nearer trees, and moves aside if another crop tree would hide its star. With very many stars, all the trees are drawn smaller. The map has the true positions.
 - **An exercise may open before any plan is known to pass.** Each target is only checked by itself, so targets can clash, or leave a range that no plan hits without cutting a protected tree. Each possible crop tree is judged by itself too, though some may compete with each other. The forester is warned while their own plan doesn't pass.
 - **Only its forester closes an exercise, and by hand.** There's no closing time, and an admin can't do it for them. If they were disabled, they must be enabled again to do so.
 - **Even a class of two gets its counts.** Classmates are never named, but in so small a class the results tell each trainee what the other did.
@@ -26,7 +27,7 @@ Anyone can create a trainee's account, with a code that's mailed to them, and `s
 |-|-|
 | A plan divides the plot so that each tree is either cut or kept | The totals, charts and pictures that are made from that |
 | A plan that cuts a protected tree fails. Any other passes just if it meets every target. Each kind of target is measured exactly, with its limits included | The gauges, showing no verdict while a plot has no trees, and refusing to open an exercise whose target is out of reach |
-| Which trees compete with a crop tree is just as the rule above says, in either system of units. Its release is the share of their basal area that's cut, rounded down, and it has none if it has no competitors | The list of crop trees, the lines on the map and the stars in the woodland |
+| Which trees compete with a crop tree is just as the rule above says, in either system of units. Its release is the share of their basal area that's cut, rounded down, and it has none if it has no competitors | The list of crop trees, the lines on the map, and that each star in the woodland is on its own tree and in view |
 | A tree counts toward the crop tree target just if it's starred and kept, has the species, value and release, and has no starred competitor. None counts unless every tree has a position, or if nothing is cut. Every reason why one doesn't count is found, and no other. Stars change no other target | The words for those reasons |
 | The check on that target passes just if every tree has a position, and enough trees could each count with all their unprotected competitors cut | That opening is refused when it fails, and the reason that's given |
 | No saved plan has a tree both starred and cut | The same for a plan on a phone that has unsaved changes |
@@ -43,6 +44,8 @@ Anyone can create a trainee's account, with a code that's mailed to them, and `s
 | The results are given to everyone in the exercise after closing, and to nobody else. They count each trainee's plan that's finished, or cuts or stars a tree, once, and not the forester's | Each plan's income and wildlife points in the results |
 | The results list every tree with how many of those plans cut it, kept it and starred it, nearest an even split first and then by number. Their counts of each verdict and of each target's passes are right | The spreadsheet |
 | The crop trees that are picked from the results are just those that a counted plan or the forester starred, the most starred first and then by number | That the page picks them with the forester's stars, and what it shows for each |
+| A comparison lists just the trees that the two plans mark differently, once each, in the plot's order and with the mark that each plan gave. There's none just if the forester's plan cuts and stars nothing | That the page compares the right two plans, keeps up with them, goes by number, and shows the count and the pages. That the forester's own plan has no comparison, and that looking at one changes nothing |
+| The list of trainees has the number of those trees for each. It's blank just if they haven't started, or the forester has marked none | The column that shows it, and sorting by it |
 | Writing a note never takes a plan's notes past 100,000 bytes | That a note which fits is accepted, and how much of the disk one trainee can take |
 | A plan only marks trees that are in its plot | That a forester's marks follow a tree that's renumbered |
 
@@ -51,13 +54,14 @@ Where the proofs stop:
 - **They cover this build's changes.** It's proved that a new server's rows are valid, and that every change keeps them so: no draft has a trainee, each plan belongs to an exercise and marks only its trees, none of them both starred and cut, each exercise has its forester's plan, and each tree is under its own number. Rows that another release saved are only checked, when the server starts.
 - **Two rules are only checked at run time,** at every save: that each tree belongs to an exercise, and that only a forester sets someone else's name. The proved rules in src/state_rules.stet are checked then too.
 - **The compiler checks that only two functions can look inside a saved plan,** besides those checks. It doesn't follow a copy that they return. It also checks that the function which forgets unsaved ticks never calls the server. That Discard does nothing more is only tested.
+- **A comparison has no call of its own.** The page makes it from the two plans, so a trainee can't have one until they may read the forester's. That and the list of trainees are queries, which can't change what's saved.
 - **Nothing about what the page draws is proved,** so page tests read it back and compare it with answers that were worked out by hand.
 
 With `--thorough`, each of seven races runs for 128 seeds, which is a sample of its orders. A script runs a class of 30 through a plot of 1,000 trees on the built server, and another has one trainee write as much as they can.
 
 ## Reading the code
 
-- share/ has what both sides use. Start with thinning.stet, which judges a plan, crop.stet, which measures a release, and division.stet.
+- share/ has what both sides use. Start with thinning.stet, which judges a plan, crop.stet, which measures a release, comparison.stet and division.stet.
 - src/ is the server. state.stet is what's saved, state_rules.stet is how that may change, access.stet says who may see and do what, and privacy.stet proves that choices and names stay hidden. Most of its .tests files open the real page against the real server.
 - site/ is the page, which starts in site/src/app.stet.
 - package.stet limits what the server and the page can access.
