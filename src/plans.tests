@@ -20,12 +20,13 @@ test "a trainee ticks trees, unticks one, and finds them again" with test_tabs {
     for number in [1, 3, 7, 1] { tab.click("Cut tree {number}") }
     tab.reload()
     expect tab.texts(css(".tile label")) == [
-      "1 Oak 50 cm · $500 · wildlife 4 Keep",
-      "2 Beech 40 cm · $240 · wildlife 2 Keep",
+      "1 Oak 50 cm · $500 · wildlife 4 Cut",
+      "2 Beech 40 cm · $240 · wildlife 2 Cut",
       "3 Beech 30 cm · $99.50 · wildlife 1 Cut",
-      "4 Birch 10 cm · $10.50 · wildlife 3 Keep",
+      "4 Birch 10 cm · $10.50 · wildlife 3 Cut",
       "7 Oak Protected 70 cm · $150 · wildlife 10 Cut",
     ]
+    expect [1, 2, 3, 4, 7].filter(number => tab.is_checked("Cut tree {number}")) == [3, 7]
 
     tab.type("Order", "By value")
     expect tab.texts(css(".tile .tag")) == ["1", "2", "7", "3", "4"]
