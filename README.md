@@ -23,39 +23,68 @@ Anyone can create a trainee's account, with a code that's mailed to them, and `s
     stet prove --thorough
     stet test --thorough --scripts    # the scripts need Python 3 and Chromium
 
+The proofs are about the rules, and about what the server saves and sends. **What a screen shows is only tested,** against answers that were worked out by hand. That goes for every gauge, chart, map, list and message, and for the spreadsheet. So is whether the page sends the server just what was chosen.
+
+### Judging a plan
+These take the plot's numbers as they were saved. **That an edit or an import saves the right numbers is only tested.**
+
 | Proved | Only tested |
 |-|-|
-| A plan divides the plot so that each tree is either cut or kept | The totals, charts and pictures that are made from that |
-| A plan that cuts a protected tree fails. Any other passes just if it meets every target. Each kind of target is measured exactly, with its limits included | The gauges, showing no verdict while a plot has no trees, and refusing to open an exercise whose target is out of reach |
-| Which trees compete with a crop tree is just as the rule above says, in either system of units. Its release is the share of their basal area that's cut, rounded down, and it has none if it has no competitors | The list of crop trees, the lines on the map, and that each star in the woodland is on its own tree and in view |
-| A tree counts toward the crop tree target just if it's starred and kept, has the species, value and release, and has no starred competitor. None counts unless every tree has a position, or if nothing is cut. Every reason why one doesn't count is found, and no other. Stars change no other target | The words for those reasons |
-| The check on that target passes just if every tree has a position, and enough trees could each count with all their unprotected competitors cut | That opening is refused when it fails, and the reason that's given |
-| No saved plan has a tree both starred and cut | The same for a plan on a phone that has unsaved changes |
-| Until closing, a tick or a star on any of the plot's trees is accepted, and changes only that tree in one's plan. Each takes the other away. A note or "I've finished" changes neither, and finishing is refused unless the saved ticks and stars are the ones that it names | That a tick or a star is saved through races, lost replies, restarts and a lost signal, and that the page names the ticks that it shows. Which trees the notice of unsaved ticks names, and which ticks Discard forgets |
-| Its forester can always close an open exercise. No call can then change it, its trees or its plans, or reopen it | Closing during a crash |
-| Trees and targets only change in a draft, and a draft never has a trainee. Joining takes the code, and a newcomer only gets in while the exercise is open | That the right code is accepted, how a typed one is tidied, and that an old one stops working |
-| Only a forester can start an exercise, and only they can change it. Only its author can change a plan, and only the forester can remove one. Removing a trainee deletes their plan and no other, and joining again or going back to a draft changes none | That a forester's edits and imports save what was asked for. Accounts, roles and invitations |
-| A copy has none of its forester's ticks, stars or notes unless the call asks for them, and then has them all. Copying adds or changes no other plan | That the box starts off and is what's sent, and that the copy has the same details, trees and targets |
-| Changing a name changes nobody else's, and no exercise, tree or plan | That the name which was typed is accepted within the limits, and shows wherever the old one did |
-| The check on who may see, mark, prepare, lead or copy an exercise lets in just those who may, at that stage. Only its forester can read its code or its list of trainees, which gives each their own email address and the verdict on their own plan | That outsiders can't list an exercise's trees or copy it. The other figures in the list of trainees |
-| Asking for a plan gives that author's plan, and is refused only if it's hidden or isn't there. A trainee never gets a classmate's, and gets the forester's only after closing | That after closing, no reply tells whose plan is whose |
-| Until closing, replacing anyone else's plan changes no reply or refusal that a trainee gets when they read exercises, trees, plans, results or the list of trainees, or when they join, tick, star, write a note or finish | The same for every other route, and for any that's added later |
-| Before closing or after, no classmate's name makes any difference to what a trainee is sent when they read an exercise, its trees, a plan or the results | The same for every other route, and that none tells them a classmate's email address |
-| The results are given to everyone in the exercise after closing, and to nobody else. They count each trainee's plan that's finished, or cuts or stars a tree, once, and not the forester's | Each plan's income and wildlife points in the results |
-| The results list every tree with how many of those plans cut it, kept it and starred it, nearest an even split first and then by number. Their counts of each verdict and of each target's passes are right | The spreadsheet |
-| The crop trees that are picked from the results are just those that a counted plan or the forester starred, the most starred first and then by number | That the page picks them with the forester's stars, and what it shows for each |
-| A comparison lists just the trees that the two plans mark differently, once each, in the plot's order and with the mark that each plan gave. There's none just if the forester's plan cuts and stars nothing | That the page compares the right two plans, keeps up with them, goes by number, and shows the count and the pages. That the forester's own plan has no comparison, and that looking at one changes nothing |
-| The list of trainees has the number of those trees for each. It's blank just if they haven't started, or the forester has marked none | The column that shows it, and sorting by it |
-| Writing a note never takes a plan's notes past 100,000 bytes | That a note which fits is accepted, and how much of the disk one trainee can take |
-| A plan only marks trees that are in its plot | That a forester's marks follow a tree that's renumbered |
+| Every tree is either cut or kept | The totals before and after a thinning |
+| A plan that cuts a protected tree fails. Any other plan passes just if it meets every target. Targets are measured exactly, with their limits included | A plot with no trees gets no verdict |
+| Trees compete just as the rule under Limits says, in either system of units. A crop tree's release is the share of its competitors' basal area that's cut, rounded down. With no competitors, it has no release | |
+| A tree counts toward the crop tree target just if it's starred and kept, has the species, value and release that are asked for, and has no starred competitor. None counts if any tree lacks a position, or if nothing is cut. For one that doesn't count, every reason is found, and no false one | |
+| Stars change no other target | |
+| The crop tree target is found to be within reach just if every tree has a position, and enough trees could each count with all their unprotected competitors cut | Whether other targets are within reach. An exercise can't open with one that isn't |
 
-Where the proofs stop:
-- **They're about calls that return,** and not about panics or how long a reply takes. They take Stet's store and sign-in on trust, and leave out the limit on calls, which can make one wait.
-- **They cover this build's changes.** It's proved that a new server's rows are valid, and that every change keeps them so: no draft has a trainee, each plan belongs to an exercise and marks only its trees, none of them both starred and cut, each exercise has its forester's plan, and each tree is under its own number. Rows that another release saved are only checked, when the server starts.
-- **Two rules are only checked at run time,** at every save: that each tree belongs to an exercise, and that only a forester sets someone else's name. The proved rules in src/state_rules.stet are checked then too.
-- **The compiler checks that only two functions can look inside a saved plan,** besides those checks. It doesn't follow a copy that they return. It also checks that the function which forgets unsaved ticks never calls the server. That Discard does nothing more is only tested.
-- **A comparison has no call of its own.** The page makes it from the two plans, so a trainee can't have one until they may read the forester's. That and the list of trainees are queries, which can't change what's saved.
-- **Nothing about what the page draws is proved,** so page tests read it back and compare it with answers that were worked out by hand.
+### Marking trees
+| Proved | Only tested |
+|-|-|
+| Until closing, the server accepts a tick or a star on any of the plot's trees, and the rest of that plan stays as it was. A tick takes away that tree's star, and a star its tick | Ticks and stars survive races, lost replies, restarts and a lost signal. The notice names the unsaved ones, and Discard forgets just those |
+| No saved plan has a tree both starred and cut | The same for a phone's unsaved changes |
+| A saved plan only marks trees that are in its plot | A forester's marks follow a tree that's renumbered |
+| Writing a note or finishing changes no tick or star. Finishing is refused unless the ticks and stars that are sent with it match the saved ones | |
+| Writing a note never takes a plan's notes past 100,000 bytes | A note that fits is accepted. How much of the disk one trainee can take |
+
+### Who can change what
+| Proved | Only tested |
+|-|-|
+| Only a forester can start an exercise, and only that forester can change it | Accounts, roles and invitations |
+| Trees and targets only change in a draft, and a draft never has a trainee | |
+| Joining takes the exercise's code, and a newcomer only gets in while it's open | The right code is accepted, however it's spaced or capitalized, and an old one stops working |
+| Only its author can change a plan, and only the exercise's forester can remove one. Removing a trainee deletes their plan and no other. Joining again, or going back to a draft, changes no plan | |
+| The server always lets a signed-in forester close their own open exercise. After that, nobody can reopen it, or change it, its trees or its plans | Closing during a crash |
+| A copy has all of its forester's ticks, stars and notes if they ask for them, and otherwise none. Copying adds or changes no other plan | The box that asks starts off. The copy has the same details, trees and targets |
+| Changing your name changes nobody else's, and no exercise, tree or plan | The name that was typed is saved, and replaces the old one everywhere |
+
+### Who can see what
+These cover the requests that they name. **That no other request gives away a plan or a name is only tested.**
+
+| Proved | Only tested |
+|-|-|
+| The check on who may see, mark, prepare, lead or copy an exercise lets in just the people who may at that stage | Outsiders can't list an exercise's trees, or copy it |
+| Only an exercise's forester is sent its code with it, or its list of trainees. That list has each trainee's own email address and verdict | The list's progress, trees cut, harvest, wildlife and number of targets met |
+| Asking for someone's plan gives their plan, unless it's hidden or isn't there. A trainee never gets a classmate's, and gets the forester's only after closing | After closing, nothing that a trainee is sent says which classmate made which choices |
+| Until an exercise closes, other people's choices in it make no difference to what a trainee is sent, even in a refusal. That covers asking for exercises, trees, plans, results or the list of trainees, and joining, ticking, starring, writing a note and finishing | |
+| Classmates' names make no difference to what a trainee is sent of an exercise, its trees, a plan or the results, even after closing | A trainee is never sent a classmate's email address |
+
+### Results and comparisons
+| Proved | Only tested |
+|-|-|
+| After closing, everyone in the exercise gets the results, and nobody else does. A trainee's plan counts once if it's finished, or cuts or stars a tree. The forester's doesn't count | Each plan's income and wildlife points |
+| The results have every tree, with how many counted plans cut it, kept it and starred it. Those nearest an even split come first, and ties go by number. The counts of each verdict, and of the plans that met each target, are right | |
+| The results' crop trees are just those that a counted plan or the forester starred. The most starred come first, and ties go by number | The page takes the forester's stars from the right plan |
+| A comparison lists just the trees that two plans mark differently, once each and with both marks. There's no comparison just if the forester cuts and stars nothing | The page compares the right two plans, lists the trees by number, and keeps up with changes. The forester's own plan has no comparison, and looking at one changes nothing |
+| In the list of trainees, "Differences" is the number of those trees. It's blank just if the trainee hasn't started, or the forester has marked no tree | Sorting by it |
+
+### Where the proofs stop
+- **They say nothing of crashes, or of how long a reply takes.** They take Stet's store and sign-in on trust, and leave out the limit on calls, which can make one wait.
+- **They cover what this release saves.** A new server's data follows these rules, and every change keeps it so. Data that another release saved is only checked, when the server starts.
+- **Two rules aren't proved, but are checked at every save:** each tree belongs to an exercise, and only a forester sets someone else's name. The proved rules in src/state_rules.stet are checked then too.
+- **They don't hide a plan that a forester brings to a copy.** Whichever class closes first sees it.
+- **The compiler checks that only two functions can read a saved plan,** besides the checks at each save. It doesn't follow what their callers do with it.
+- **The compiler checks that forgetting unsaved ticks never calls the server.** That Discard does nothing more is only tested.
+- **The page makes each comparison itself,** from the two plans. So a trainee can't have one until they may read the forester's plan. Reading a plan, or the list of trainees, can't change what's saved.
 
 With `--thorough`, each of seven races runs for 128 seeds, which is a sample of its orders. A script runs a class of 30 through a plot of 1,000 trees on the built server, and another has one trainee write as much as they can.
 
