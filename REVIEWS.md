@@ -42,3 +42,47 @@ I saw each of these. None breaks a rule, but each could hurt someone.
 - **Import doesn't say which columns it left out.** "Easting", "Northing" and "Do not cut" are dropped, so those trees have no positions and aren't protected. The only sign is "with 0 protected".
 - **Stars are specks on a large plot.** With 400 trees of 15 to 45 cm, one of 120 cm and 60 stars, stars in a phone's woodland are as little as 2 pixels wide.
 - **Two settled gaps are as described.** Targets that clash, such as "Harvest at least $300" and "Leave at least 100% of the timber value", can be opened. And a trainee who is in an open exercise and in its closed copy can read the plan that the forester brought to the copy.
+
+## 2027-01-08, a second review, at 844f247
+
+I looked where the first review didn't, and found two more bugs. Neither changes a trainee's verdict. The code is the same, so the two in Import still stand.
+
+### What I tried
+All of it was on the built server, with the page in Chromium.
+- **Forms:** ten ways to write a number in each of four locales, entering trees by keyboard on a slow line, and editing a tree or a note on two devices. No number was misread.
+- **Maps:** taps, double taps and pinches, on the sample and on plots of 6 to 400 trees.
+- **Lists and pictures:** sorting, searching and paging, long words on a phone, and a star on each of the sample's trees in turn, which Before and After never covered.
+- **Accounts:** inviting an address that's taken or that outranks the forester, joining while invited, and Back after signing out. A trainee also had unsaved ticks when her session ended, and when she was removed. Nothing leaked, and her ticks waited for her.
+- **An upgrade** from d8283f9, which has no stars, with an old page open and holding unsaved ticks. Plans, notes, results and those ticks all came through.
+- **Not tried:** backing up and restoring, since `stet deploy docker` needs a tool that wasn't installed.
+
+### Bugs, worst first
+**1. The maps hide a tree behind a close neighbor, and don't say so.** Import this, in which 5 and 6 are two stems of one lime, and 4 stands 70 cm from 3. Set any target, and open it.
+
+    No,Species,DBH,Value,Wildlife,Protected,East,North
+    1,Ash,30,40,1,no,0,0
+    2,Ash,30,40,1,no,40,40
+    3,Oak,60,300,9,yes,10,10
+    4,Beech,55,90,1,no,10.7,10
+    5,Lime,25,20,1,no,25,25
+    6,Lime,25,20,1,no,25,25
+
+Ann cuts 4 and 5 and Bo cuts 4, and then the forester closes it.
+
+- **Right answer:** all six trees can be found on each map, or else it says which can't. NOTES.md says "The map shows the trees that have both an east and a north".
+- **What it did:** tree 5 is wholly under 6, so it can't be seen or tapped, and Ann's map doesn't show that she cut it. It's the only tree that divided the class, yet "Where the class disagreed" has no divided tree, and shows "All kept it" at that spot. Oak 3 is a sliver with no number, and its "Protected" ring seems to belong to beech 4. Zooming in as far as it goes parts neither pair.
+- **Likewise:** on a random plot of 60 trees in a 50 m square, with none closer than 1 m, four had the middle of their number under another tree. The sample has no such pair.
+
+**2. A forester's unsaved star or tick moves to another tree when trees are renumbered.** In a draft of the sample, star oak 5 with no signal, and wait for "1 change couldn't be saved". With the signal back, go to Plot, which has no such notice. Renumber 5 as 105, and beech 4 as 5. Go back to My plan, and press "Save now".
+
+- **Right answer:** oak 105 is starred, or the renumbering waits until the star is saved or discarded, as closing does. NOTES.md says "A forester's stars follow a renumbered tree", and a saved star did.
+- **What it did:** it said "Tree 5 would be a crop tree", and saved the star on the beech. The oak has none.
+- **Likewise:** an unsaved tick passed to a protected tree that took its number, and the plan showed "Fails: cuts a protected tree".
+
+### For the owner to decide
+I saw each of these.
+- **A double tap zooms the map, and also cuts the tree under the finger.** In the forester's plan from the ticket's case 1, a double tap on oak 27 cuts it and takes its star, and the plan stops passing. The other way round, a tap on a nearby tree within 0.3 s of the last is dropped: quick taps on 1 to 6 cut only 1, 2, 4 and 6.
+- **Results says "The class agreed on every tree" when their crop trees differ.** Ann and Bo both cut 4, and she stars 5 while he stars 12. "Trees all agreed on" is "62 of 62", just above the list that shows the two stars.
+- **Saving a note with no signal holds up marking for about half a minute.** Until it gives up, neither Cancel nor Escape closes the dialog. The text isn't lost.
+- **A long word in a title widens the exercise's screens on a phone.** With "Badger_Copse_Compartment_14b_Spring_2027", the bar with the verdict starts below the screen, and a note's dialog is cut off. The title can't be changed once a trainee has joined. A long word in a species likewise pushes its target's figure out of the Outcome.
+- **An area has only two decimals,** so a plot of 0.025 ha is refused. Entering 0.03 instead would make the basal area per hectare a sixth too low. No verdict depends on it.
