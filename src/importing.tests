@@ -1,0 +1,76 @@
+// What Import makes of a sheet's headings. share/tally_sheet.tests has many more of them.
+import test_tabs { BrowserTab, css }
+import server/scenarios { TestClient }
+import ../share/oak_bank
+import ../share/plot { Currency, Details, Units }
+import ./classroom { forester }
+import ./exercises
+import ./main { play }
+import ./trees
+
+with scenarios, test_tabs
+
+// Returns the id of a new, empty draft, and a tab that has its Import open.
+fn importing(fran: TestClient, units: Units, currency: Currency) -> (Text, BrowserTab) {
+  id = fran.send(Server.exercises.add(Details { ..oak_bank.details(), units, currency }))
+  tab = fran.open_tab("/exercises/{id}/plot")
+  tab.click("Import")
+  (id, tab)
+}
+
+// Pastes the sheet in place of any other, and returns what Import says of it.
+fn answer_to(tab: BrowserTab, sheet: Str) -> Text {
+  tab.type("Rows to import", "")
+  tab.paste("Rows to import", sheet)
+  tab.texts(css("dialog .alert")).join("")
+}
+
+fn add_and_mark(tab: BrowserTab) {
+  for control in ["Add these trees", "My plan", "Star tree 1", "Cut tree 2"] { tab.click(control) }
+}
+
+test "an exercise in centimeters and dollars refuses a sheet in other units" {
+  set_time_limit(2m)
+  play(() => {
+    fran = forester()
+    (id, tab) = importing(fran, :metric, :usd)
+    sheet =
+      "No,Species,DBH (cm),Value,Wildlife,X (m),Y (m)\n1,Oak,40,90,3,0,0\n2,Beech,30,50,1,15,0"
+    expect answer_to(tab, sheet.replace("(m)", "(ft)"))
+      == "This exercise uses meters, but “X (ft)” doesn't. Import converts nothing."
+    expect tab.is_disabled("Add these trees") and fran.send(Server.trees.list(id)).is_empty()
+
+    for (right, wrong, unit) in [
+      ("DBH (cm)", "DBH (in)", "centimeters"), ("X (m)", "X (cm)", "meters"),
+      ("Value", "Value (EUR)", "dollars"), ("Value", "Value (€)", "dollars"),
+    ] {
+      expect answer_to(tab, sheet.replace(right, wrong))
+        == "This exercise uses {unit}, but “{wrong}” doesn't. Import converts nothing."
+    }
+
+    expect answer_to(tab, sheet) == "Found 2 trees, with 0 protected."
+    tab.click("Add these trees")
+    expect fran.send(Server.trees.list(id))[1].east == 15
+  })
+}
+
+test "an exercise in inches and euros takes a sheet in those, and no other" {
+  set_time_limit(2m)
+  play(() => {
+    (_, tab) = importing(forester(), :us, :eur)
+    sheet = "No,Species,DBH (in),Timber value (€),Wildlife,X (ft),Y (ft)\n1,Oak,16,90,3,0,0\n2,Beech,8,50,1,15,0"
+    for (right, wrong, unit) in [
+      ("DBH (in)", "DBH (cm)", "inches"),
+      ("X (ft)", "X (m)", "feet"),
+      ("Timber value (€)", "Timber $", "euros"),
+    ] {
+      expect answer_to(tab, sheet.replace(right, wrong))
+        == "This exercise uses {unit}, but “{wrong}” doesn't. Import converts nothing."
+    }
+
+    expect answer_to(tab, sheet) == "Found 2 trees, with 0 protected."
+    add_and_mark(tab)
+    expect tab.texts(css(".crop-trees .release")) == ["100.0% released"]
+    expect tab.texts(css(".crop-trees .competitors")) == ["Competitors: 2. Cut: 2."]
+  })
+}
