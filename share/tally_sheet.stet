@@ -1,6 +1,6 @@
 // Reads a plot's trees from a CSV file, or from cells that were copied out of a spreadsheet.
 import csv
-import ./plot { Hundredths }
+import ./plot { Details, Hundredths }
 import ./tree { Diameter, Distance, Species, Tenths, TimberValue, Tree, TreeNumber, WildlifeWorth }
 
 pub data Unreadable { reason: Text }
@@ -32,7 +32,7 @@ table Column.may_add(self, word: Str) -> Bool {
 type Row { line: Int, cells: Map<Column, Text> }
 
 // Returns every tree or none, so that a mistake can't leave a plot short of trees unnoticed.
-pub fn read_trees(text: Str) -> List<Tree> fails Unreadable {
+pub fn read_trees(text: Str, _plot: Details) -> List<Tree> fails Unreadable {
   rows = read_rows(text) catch csv.ParseError(e) {
     fail Unreadable { reason: "Line {e.line} can't be read: {e.kind.message()}." }
   }

@@ -1,22 +1,26 @@
 import ./oak_bank { measured }
+import ./plot { Currency, Units }
 
 const headings = "number,species,diameter,value,wildlife,protected"
 
-fn refusal(text: Str) -> Text {
-  _ = read_trees(text) catch e { return e.reason }
+// Oak Bank is in centimeters and dollars.
+fn trees_in(text: Str) -> List<Tree> { read_trees(text, oak_bank.details()) }
+
+fn refusal(text: Str, plot: Details = oak_bank.details()) -> Text {
+  _ = read_trees(text, plot) catch e { return e.reason }
   "none"
 }
 
 test "columns are found by their headings, in any order, and others are ignored" {
   pasted = "Tree species\tHeight\tTree no.\tDBH (cm)\tHabitat\tTimber $\tX\tY\r\nOak\t20\t12\t41.5\t3\t90\t-2.25\t7\r\n\t\t\r\n"
-  expect read_trees(pasted) == [Tree { ..measured(12, "Oak", 41.5, 90, 3), east: -2.25, north: 7 }]
+  expect trees_in(pasted) == [Tree { ..measured(12, "Oak", 41.5, 90, 3), east: -2.25, north: 7 }]
 }
 
 // Headings from foresters' sheets, each with the position in `headings` of the one that it's like.
 const synonyms: [(Str, Int)] = [
   ("Tree", 0), ("Tree #", 0), ("Tag number", 0), ("tree_id", 0), ("Tree species", 1),
-  ("tree_species", 1), ("Species name", 1), ("DBH (in)", 2), ("Diameter at breast height, cm", 2),
-  ("Timber value (€)", 3), ("Value, USD", 3), ("Wildlife value", 4), ("Habitat points (0-20)", 4),
+  ("tree_species", 1), ("Species name", 1), ("DBH (cm)", 2), ("Diameter at breast height, cm", 2),
+  ("Timber value ($)", 3), ("Value, USD", 3), ("Wildlife value", 4), ("Habitat points (0-20)", 4),
   ("Protected? (y/n)", 5),
 ]
 
@@ -37,19 +41,76 @@ fn with_heading(heading: Str, position: Int) -> Text {
 
 test "a column is read under its usual names" {
   (heading, position) = synonyms[each(0..synonyms.size)]
-  expect read_trees(with_heading(heading, position)) == [oak]
+  expect trees_in(with_heading(heading, position)) == [oak]
 }
 
 test "a column that holds something else is left out, and never stands in for a missing one" {
   (heading, position) = lookalikes[each(0..lookalikes.size)]
   expect refusal(with_heading(heading, position)).starts_with("The first row needs a heading")
-  expect read_trees("{heading},{headings}\n2,{oak_row}") == [oak]
+  expect trees_in("{heading},{headings}\n2,{oak_row}") == [oak]
+}
+
+// How foresters write each unit, after the name that Import gives it. No exercise uses the last.
+const lengths: [(Str, [Str])] = [
+  ("inches", ["in", "in.", "inch", "Inches", "\"", "\u{2033}"]),
+  ("centimeters", ["cm", "CM", "centimetres"]),
+  ("meters", ["m", "meters", "Metres"]),
+  ("feet", ["ft", "feet", "'", "′"]),
+  ("", ["mm", "dm", "km", "yd", "yards", "chains", "°", "degrees"]),
+]
+
+const currencies: [(Str, [Str])] = [
+  ("dollars", ["$", "USD", "US$", "dollars"]),
+  ("euros", ["€", "eur", "Euro"]),
+  ("pounds", ["£", "GBP", "pounds"]),
+  ("Swiss francs", ["CHF", "Fr.", "Swiss francs"]),
+  ("", ["¥", "₹", "CAD", "C$", "kr", "zł", "руб", "cents", "%", "$000", "1000 €", "£/m³"]),
+]
+
+const ways_to_state: [Str] = ["@ (?)", "@ [?]", "@ ?", "@, ?", "@_?", "@ in ?", "Tree @ (in ?)"]
+
+// A sheet of one tree, in which `heading` takes the place of the one called `replaced`.
+fn sheet_with(heading: Str, replaced: Str) -> Text {
+  quoted: Text = "\"{heading.replace("\"", "\"\"")}\""
+  "{"{headings},east,north".replace(replaced, quoted)}\n{oak_row},15,-2"
+}
+
+test "a column is read if its unit is the exercise's, and any other has the sheet refused" {
+  plot = Details { ..oak_bank.details(), units: each(Units.all), currency: each(Currency.all) }
+  (diameter, distance) = if plot.units is :metric {
+    ("centimeters", "meters")
+  } else {
+    ("inches", "feet")
+  }
+
+  money = ["dollars", "euros", "pounds", "Swiss francs"][Int(plot.currency)]
+  (column, name, used, units) = each(
+    ("diameter", "DBH", diameter, lengths),
+    ("value", "Value", money, currencies),
+    ("east", "X", distance, lengths),
+    ("north", "North", distance, lengths),
+  )
+
+  for (unit, spellings) in units {
+    for spelling in spellings {
+      for way in ways_to_state {
+        heading = way.replace("@", name).replace("?", spelling)
+        sheet = sheet_with(heading, column)
+        if unit == used {
+          expect read_trees(sheet, plot) == [Tree { ..oak, east: 15, north: -2 }]
+        } else {
+          expect refusal(sheet, plot).contains("“{heading}”")
+          expect refusal(sheet, plot).contains("exercise uses {used}")
+        }
+      }
+    }
+  }
 }
 
 test "a heading that speaks of protection is only left out if another says which trees have it" {
   heading = each("Is protected", "Protect", "PROTECTION", "Legally protected", "Unprotected")
   expect refusal(with_heading(heading, 5)).starts_with("If “{heading}” says which")
-  expect read_trees("{heading},{headings}\nno,{oak_row}") == [oak]
+  expect trees_in("{heading},{headings}\nno,{oak_row}") == [oak]
 }
 
 test "a volume isn't imported as a value" {
@@ -64,7 +125,7 @@ test "a column of protected trees isn't passed over" {
 
 test "a European sheet has semicolons and decimal commas" {
   sheet = "\u{feff}Nr;Species;Diameter;Value;Wildlife;Protected\n1;Chêne;41,5;90,25;3;X"
-  expect read_trees(sheet) == [Tree { ..measured(1, "Chêne", 41.5, 90.25, 3), is_protected: true }]
+  expect trees_in(sheet) == [Tree { ..measured(1, "Chêne", 41.5, 90.25, 3), is_protected: true }]
 }
 
 test "a number that could be read two ways is refused" {
@@ -81,7 +142,7 @@ test "ditto marks don't make a tree disappear" {
 
 test "a remark may have several lines" {
   sheet = "{headings},remarks\n1,Oak,40,90,3,,\"Forked, low down.\nLeans, a little.\""
-  expect read_trees(sheet) == [measured(1, "Oak", 40, 90, 3)]
+  expect trees_in(sheet) == [measured(1, "Oak", 40, 90, 3)]
 }
 
 test "each mistake is explained, with its line" {
@@ -103,7 +164,7 @@ test "any measurements read back" (
   wildlife: WildlifeWorth,
 ) {
   sheet = "{headings}\n{number},Oak,{diameter},{value},{wildlife},no"
-  expect read_trees(sheet) == [measured(number, "Oak", diameter, value, wildlife)]
+  expect trees_in(sheet) == [measured(number, "Oak", diameter, value, wildlife)]
 }
 
 table Remark | text: Str {
@@ -127,7 +188,7 @@ test "whatever is written beside the trees, a sheet gives all of them or none" (
     stand.push(measured(number, "Oak", 40, Hundredths.units(100 * number), 3))
   }
 
-  found = read_trees(lines.join("\n").replace(",", separator)) catch _ {
+  found = trees_in(lines.join("\n").replace(",", separator)) catch _ {
     expect remarks.is_empty() or remarks.any(remark => remark.text.starts_with("\""))
     return
   }

@@ -25,5 +25,5 @@ pub const targets: List<Target> = [
 const sheet: Str = embed "sample_plot.csv"
 
 pub fn trees() -> List<Tree> {
-  tally_sheet.read_trees(sheet) catch _ { panic("the sample's sheet is well formed") }
+  tally_sheet.read_trees(sheet, details) catch _ { panic("the sample's sheet is well formed") }
 }

@@ -3,15 +3,16 @@ import calls
 import icons { Icon }
 import uploads
 import widgets/dialog
+import ../../share/plot { Details }
 import ../../share/tally_sheet
 import ../../share/tree { Tree }
 import ../../src/trees
 
 type Reading = blank | found(List<Tree>) | refused(reason: Text)
 
-fn read_sheet(text: Str) -> Reading {
+fn read_sheet(text: Str, plot: Details) -> Reading {
   if text.is_blank() { return :blank }
-  :found(tally_sheet.read_trees(text) catch e { return :refused(e.reason) })
+  :found(tally_sheet.read_trees(text, plot) catch e { return :refused(e.reason) })
 }
 
 const example = """
@@ -20,9 +21,9 @@ const example = """
   2,Beech,88,35,18,yes,9,21.5
   """
 
-pub view ImportDialog(id: Text, on.close) {
+pub view ImportDialog(id: Text, plot: Details, on.close) {
   var sheet = ""
-  live reading = read_sheet(@sheet)
+  live reading = read_sheet(@sheet, plot)
 
   fn open_file(files: [File]) {
     file = files.first() else return

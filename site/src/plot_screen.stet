@@ -33,7 +33,9 @@ view PlotScreen(id: Text) at "/exercises/{id}/plot" in ExerciseLayout {
   } else {
     <TreeTable id={id} stand={@stand} plot={@exercise.details} is_draft={@is_draft}/>
   }
-  if @is_importing { <ImportDialog id={id} on.close={@is_importing = false}/> }
+  if @is_importing {
+    <ImportDialog id={id} plot={@exercise.details} on.close={@is_importing = false}/>
+  }
   if @is_adding {
     <NewTreeDialog id={id} plot={@exercise.details} stand={@stand} on.close={@is_adding = false}/>
   }
