@@ -1,6 +1,7 @@
 // Reads a plot's trees from a CSV file, or from cells that were copied out of a spreadsheet.
 import csv
-import ./plot { Details, Hundredths }
+import unicode
+import ./plot { Currency, Details, Hundredths, Units }
 import ./tree { Diameter, Distance, Species, Tenths, TimberValue, Tree, TreeNumber, WildlifeWorth }
 
 pub data Unreadable { reason: Text }
@@ -19,21 +20,56 @@ table Column | headings: Str              | expected: Str {
 
 const required: [Column] = [:number, :species, :diameter, :value, :wildlife]
 
-// What else a required column's heading may say. "Timber volume" and "DBH (mm)" are other things.
+// What else a required column's heading may say, besides a unit. "Timber volume" is another thing.
 table Column.may_add(self, word: Str) -> Bool {
   :number   | "number" or "no" or "nr" or "tag" or "id" => true
   :species  | "name" or "code"                          => true
-  :diameter | "at" or "breast" or "height" or "dbh" or "cm" or "in" or "inches" => true
-  :value    | "value" or "worth" or "in" or "usd" or "eur" or "gbp" or "chf" => true
-  :wildlife | "value" or "worth" or "points" or "score" or "habitat" or "wildlife" => true
+  :diameter | "at" or "breast" or "height" or "dbh"     => true
+  :value    | "value" or "worth" or "in" or "us" or "swiss" => true
+  :wildlife | "value" or "worth" or "points" or "score" or "habitat" or "wildlife" or "%" => true
   _         | _                                         => false
 }
+
+table Unit     | label: Str     | words: Str {
+  centimeters  | "centimeters"  | "cm centimeter centimeters centimetre centimetres"
+  inches       | "inches"       | "in inch inches \" ” \u{2033}"
+  meters       | "meters"       | "m meter meters metre metres"
+  feet         | "feet"         | "ft foot feet ' ’ ′"
+  other_length | "other units"  | "mm millimeters millimetres dm km yd yard yards chains ° degrees"
+  dollars      | "dollars"      | "usd $ dollar dollars"
+  euros        | "euros"        | "eur € euro euros"
+  pounds       | "pounds"       | "gbp £ pound pounds"
+  francs       | "Swiss francs" | "chf fr sfr franc francs"
+}
+
+// With any other unit, a heading is unknown, as "Timber (m)" is.
+table Column.may_state(self, unit: Unit) -> Bool {
+  :diameter       | :centimeters or :inches                  => true
+  :value          | :dollars or :euros or :pounds or :francs => true
+  :east or :north | :centimeters or :inches or :meters or :feet or :other_length => true
+  _               | _                                        => false
+}
+
+table Column.unit_in(self, units: Units, currency: Currency) -> Unit? {
+  :diameter       | :metric | _    => :centimeters
+  :diameter       | :us     | _    => :inches
+  :east or :north | :metric | _    => :meters
+  :east or :north | :us     | _    => :feet
+  :value          | _       | :usd => :dollars
+  :value          | _       | :eur => :euros
+  :value          | _       | :gbp => :pounds
+  :value          | _       | :chf => :francs
+  _               | _       | _    => none
+}
+
+// It's known if each word is its column's name, a unit, or something that the column may add.
+type Heading { column: Column, units: List<Unit> = [], is_known: Bool = true }
 
 type Row { line: Int, cells: Map<Column, Text> }
 
 // Returns every tree or none, so that a mistake can't leave a plot short of trees unnoticed.
-pub fn read_trees(text: Str, _plot: Details) -> List<Tree> fails Unreadable {
-  rows = read_rows(text) catch csv.ParseError(e) {
+pub fn read_trees(text: Str, plot: Details) -> List<Tree> fails Unreadable {
+  rows = read_rows(text, plot) catch csv.ParseError(e) {
     fail Unreadable { reason: "Line {e.line} can't be read: {e.kind.message()}." }
   }
 
@@ -54,13 +90,13 @@ pub fn read_trees(text: Str, _plot: Details) -> List<Tree> fails Unreadable {
   trees
 }
 
-fn read_rows(text: Str) -> List<Row> {
+fn read_rows(text: Str, plot: Details) -> List<Row> {
   separator = csv.guess_separator(text)
   repaired = csv.repair(text, separator, csv.Leniency { quotes: :allow_bare })
   var reader = csv.reader(repaired, separator), rows = List<Row>()
   _ = reader.next()
   check_is_one_row(reader.row, reader.line, separator)
-  (positions, heading_count) = (find_columns(reader.row), reader.row.size)
+  (positions, heading_count) = (find_columns(reader.row, plot), reader.row.size)
   while reader.next() {
     if reader.row.all(cell => cell.is_blank()) { continue }
 
@@ -91,10 +127,17 @@ fn check_is_one_row(cells: [Text], line: Int, separator: u8) {
   }
 }
 
-fn find_columns(headings: [Text]) -> Map<Column, Int> {
+fn find_columns(headings: [Text], plot: Details) -> Map<Column, Int> {
   var positions = Map<Column, Int>()
   for position, heading in headings {
-    column = column_headed(heading) else continue
+    Heading { column, units, is_known } = read_heading(heading) else continue
+    if not is_known and required.has(column) { continue }
+    if column.unit_in(plot.units, plot.currency) is some(used) and units.any(it => it != used) {
+      fail Unreadable {
+        reason: "This exercise uses {used.label}, but “{heading}” doesn't. Import converts nothing.",
+      }
+    }
+
     if positions.has(column) {
       fail Unreadable { reason: "Two columns could be “{column.name}”. Remove one of them." }
     }
@@ -103,7 +146,7 @@ fn find_columns(headings: [Text]) -> Map<Column, Int> {
   }
 
   if required.first_where(column => not positions.has(column)) is some(missing) {
-    fail Unreadable { reason: "The first row needs a heading called “{missing.name}”." }
+    fail Unreadable { reason: why_missing(missing, headings, plot) }
   }
 
   // Passing over this column would leave every tree free to be cut.
@@ -117,23 +160,71 @@ fn find_columns(headings: [Text]) -> Map<Column, Int> {
   positions
 }
 
-fn column_headed(heading: Str) -> Column? {
-  var words = words_in(heading)
-  if words.size > 1 and words[0] == "tree" { _ = words.remove(0) }
-  first = try words.first()
-  column = try Column.all.first_where(it => it.headings.split(' ').any(word => word == first))
-  is_understood = words[1..].all(word => column.may_add(word))
-  if is_understood or not required.has(column) { column } else { none }
+// A heading such as "Value (CAD)" may be the one that was meant, in a unit that isn't listed.
+fn why_missing(column: Column, headings: [Text], plot: Details) -> Text {
+  need: Text = "The first row needs a heading called “{column.name}”."
+  alike = headings.filter(heading => read_heading(heading)?.column == column)
+  if alike.is_empty() { return need }
+  unknown: Text = "{need} Import doesn't know “{alike.join("” or “")}”"
+  used = column.unit_in(plot.units, plot.currency) else return "{unknown}."
+  "{unknown}, and this exercise uses {used.label}."
 }
 
-// In lower case, with no digits or signs.
+// Returns none unless the heading begins with a column's name.
+fn read_heading(text: Str) -> Heading? {
+  var words = words_in(text)
+  var name = try take_name(edit words)
+  if name == "tree" { name = take_name(edit words) else "tree" }
+  column = try Column.all.first_where(it => is_among(name, it.headings))
+  var heading = Heading { column }
+  for i, word in words {
+    // In "Diameter in cm", that isn't inches.
+    if word == "in" and column.unit_called(words.get(i + 1) else "") is not none { continue }
+    if column.unit_called(word) is some(unit) {
+      heading.units.push(unit)
+    } else if not column.may_add(word) and not column.may_ignore(word) {
+      heading.is_known = false
+    }
+  }
+
+  some(heading)
+}
+
+// Signs may come before the name, as in "$ value".
+fn take_name(edit words: List<Text>) -> Text? {
+  some(words.remove(try words.find_where(word => word.chars.all(unicode.is_letter))))
+}
+
+fn is_among(word: Str, words: Str) -> Bool { words.split(' ').any(it => it == word) }
+
+fn Column.unit_called(self, word: Str) -> Unit? {
+  Unit.all.first_where(unit => @may_state(unit) and is_among(word, unit.words))
+}
+
+// A year or a range changes nothing, but a value in thousands does.
+fn Column.may_ignore(self, word: Str) -> Bool {
+  if self is :value and word is "000" | "1000" { return false }
+  word.to_int() is not none
+}
+
+// Each word, number and sign, in lower case. This leaves out punctuation that can't be a unit.
 fn words_in(heading: Str) -> List<Text> {
-  var spaced = ""
-  for byte in heading.lower_ascii().bytes {
-    spaced.push(if byte is 'a'..='z' { byte } else { ' ' })
+  var spaced = "", was_digit = false
+  for char in unicode.lower(heading).chars {
+    if char.is_digit() != was_digit { spaced.push(' ') }
+    was_digit = char.is_digit()
+    if unicode.is_letter(char) or char.is_digit() {
+      spaced.push_char(char)
+    } else {
+      spaced.add(if is_sign(char) { " {char} " } else { " " })
+    }
   }
 
   spaced.words().list().map(word => Text(word))
+}
+
+fn is_sign(char: Char) -> Bool {
+  unicode.category(char) is :currency_symbol or "%°²³'\"’”′\u{2033}".contains("{char}")
 }
 
 fn Row.tree(self) -> Tree {

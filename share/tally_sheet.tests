@@ -115,7 +115,18 @@ test "a heading that speaks of protection is only left out if another says which
 
 test "a volume isn't imported as a value" {
   expect refusal("No,Species,DBH,Timber volume (m3),Price,Wildlife\n1,Oak,40,1.5,90,3")
-    == "The first row needs a heading called “value”."
+    == "The first row needs a heading called “value”. Import doesn't know “Timber volume (m3)”, and this exercise uses dollars."
+}
+
+test "a unit is found wherever it stands, and only in a column that's read" {
+  for heading in ["€ value", "Value€", "Value in USD (€)"] {
+    expect refusal(with_heading(heading, 3)).starts_with("This exercise uses dollars")
+  }
+
+  expect refusal("{headings},DBH (in)\n{oak_row},16").starts_with("This exercise uses centimeters")
+  expect refusal(with_heading("Wildlife ($)", 4))
+    == "The first row needs a heading called “wildlife”. Import doesn't know “Wildlife ($)”."
+  expect trees_in("{headings},Height (ft),Price (€)\n{oak_row},60,80") == [oak]
 }
 
 test "a column of protected trees isn't passed over" {
