@@ -74,3 +74,24 @@ test "an exercise in inches and euros takes a sheet in those, and no other" {
     expect tab.texts(css(".crop-trees .competitors")) == ["Competitors: 2. Cut: 2."]
   })
 }
+
+test "crown radii aren't positions, and a fence against deer doesn't protect a tree" {
+  set_time_limit(2m)
+  play(() => {
+    (_, tab) = importing(forester(), :metric, :usd)
+    fenced = "No,Species,DBH,Value,Wildlife,Protected from deer"
+    expect answer_to(tab, "{fenced}\n1,Oak,40,90,3,yes")
+      .starts_with("If “Protected from deer” says which trees are protected")
+    expect answer_to(tab, "{fenced},Protected\n1,Oak,40,90,3,yes,no")
+      == "Found 1 tree, with 0 protected."
+
+    crowns = "No,Species,DBH,Value,Wildlife,North crown radius,East crown radius"
+    expect answer_to(tab, "{crowns}\n1,Oak,40,90,3,4.5,3.8\n2,Beech,30,50,1,3,2.5")
+      == "Found 2 trees, with 0 protected."
+    add_and_mark(tab)
+    expect tab.texts(css(".crop-trees li")) == ["1 Oak 40 cm · $90"]
+    expect tab.is_visible(
+      "Competitors and releases need every tree's position, and 2 trees have none."
+    )
+  })
+}
