@@ -32,6 +32,7 @@ const lookalikes: [(Str, Int)] = [
 
 const oak_row = "1,Oak,40,90,3,yes"
 const oak = Tree { ..measured(1, "Oak", 40, 90, 3), is_protected: true }
+const placed_oak = Tree { ..oak, east: 15, north: -2 }
 
 fn with_heading(heading: Str, position: Int) -> Text {
   var cells = headings.split(',').list().map(cell => Text(cell))
@@ -97,7 +98,7 @@ test "a column is read if its unit is the exercise's, and any other has the shee
         heading = way.replace("@", name).replace("?", spelling)
         sheet = sheet_with(heading, column)
         if unit == used {
-          expect read_trees(sheet, plot) == [Tree { ..oak, east: 15, north: -2 }]
+          expect read_trees(sheet, plot) == [placed_oak]
         } else {
           expect refusal(sheet, plot).contains("“{heading}”")
           expect refusal(sheet, plot).contains("exercise uses {used}")
@@ -105,6 +106,68 @@ test "a column is read if its unit is the exercise's, and any other has the shee
       }
     }
   }
+}
+
+// Each column's heading in `sheet_with`, and the names that another may begin with.
+const names: [(Str, [Str])] = [
+  ("number", ["No", "Tag", "Tree ID"]),
+  ("species", ["Species"]),
+  ("diameter", ["Diameter", "DBH"]),
+  ("value", ["Value", "Timber"]),
+  ("wildlife", ["Wildlife", "Habitat"]),
+  ("protected", ["Protected", "Tree protected"]),
+  ("east", ["East", "X"]),
+  ("north", ["North", "Tree Y"]),
+]
+
+const other_things: [Str] = [
+  "crown radius", "crown radius (ft)", "from deer", "lean", "slope (%)", "by fence", "of nest",
+  "(m²)", "west", "face moss", "кроны",
+]
+
+test "no column, required or not, is taken from a heading that names something else" (
+  letters: List<u8>,
+) {
+  var made_up = "q"
+  for letter in letters { made_up.push('a' + letter % 26) }
+  (column, beginnings) = names[each(0..names.size)]
+  for name in beginnings {
+    for thing in other_things.map(it => Text(it)) + [copy made_up] {
+      heading: Text = "{name} {thing}"
+      expect trees_in("{heading},{headings},east,north\n0,{oak_row},15,-2") == [placed_oak]
+      sheet = sheet_with(heading, column)
+      match column {
+        "east" => expect trees_in(sheet) == [Tree { ..placed_oak, east: none }]
+        "north" => expect trees_in(sheet) == [Tree { ..placed_oak, north: none }]
+        "protected" => expect refusal(sheet).starts_with("If “{heading}” says which")
+        else => expect refusal(sheet).starts_with("The first row needs a heading called “{column}”")
+      }
+    }
+  }
+}
+
+test "positions and protection are read under their usual names" {
+  (heading, column) = each(
+    ("X position", "east"),
+    ("East (x), in meters", "east"),
+    ("East of plot center (m)", "east"),
+    ("y_coord", "north"),
+    ("North offset from corner", "north"),
+    ("Protected tree", "protected"),
+    ("Protected (yes/no)", "protected"),
+    ("Protected (\"x\" if yes)", "protected"),
+    ("Protected (1/0)", "protected"),
+  )
+
+  expect trees_in(sheet_with(heading, column)) == [placed_oak]
+}
+
+test "a sheet may spell out what each heading means" {
+  spelled_out = "No,Species,Diameter in cm,Value in USD,Wildlife,Protected? (y/n),X coordinate (m),Y coordinate (m)"
+  expect trees_in("{spelled_out}\n1,Oak,40,90,3,y,0,0\n2,Beech,30,50,1,n,4.5,0") == [
+    Tree { ..oak, east: 0, north: 0 },
+    Tree { ..measured(2, "Beech", 30, 50, 1), east: 4.5, north: 0 },
+  ]
 }
 
 test "a heading that speaks of protection is only left out if another says which trees have it" {
