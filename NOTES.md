@@ -37,7 +37,7 @@
 - A plot has up to 1,000 trees, each with its own number. A species is spelled as it first was in that plot, whatever its capitals.
 - Worth to wildlife is from 0 to 100 points, on whatever scale the forester teaches. Being protected is separate from that. Trainees are told which trees are protected, and can still tick one.
 - Changing an exercise's units or currency doesn't convert its numbers.
-- An import adds all of its trees or none, and never replaces a tree. It leaves out a column whose heading it doesn't know, such as "Timber volume". But if that heading speaks of protection, and no other column says which trees are protected, the sheet is refused.
+- An import adds all of its trees or none, and never replaces a tree. It leaves out any column whose heading it doesn't know, such as "Timber volume" or "North crown radius". But if that heading speaks of protection, and no other column says which trees are protected, the sheet is refused.
 - If a column that Import would read states a unit or a currency that isn't the exercise's, by word or by sign, the sheet is refused, with that heading and what the exercise uses. Nothing is converted, and a heading with no unit means the exercise's own.
 - A plan passes if it meets every target. A target's limits are included, and are compared exactly, with no rounding.
 - A plot with no trees has no verdict and no gauges. My plan points to entering the trees, and "Mark a plan of your own that passes" isn't done until there's one.

@@ -10,6 +10,21 @@ Open http://127.0.0.1:8081, sign in as that admin, and press **Try a sample plot
 
 Anyone can create a trainee's account, with a code that's mailed to them, and `stet run` prints the mail. An admin is a forester too, and makes others foresters under People. Admins can demote or disable each other. The first is called "Admin", and anyone can change their own name under Your account. [NOTES.md](NOTES.md) says who may do what.
 
+## The headings that Import knows
+A heading has to begin with one of its column's names, which may follow "Tree", and every other word in it has to be in that column's row. **Any other heading is left out.** Capitals, punctuation and numbers don't matter, except that a value in thousands, such as "£000", isn't known.
+
+| Column | Names | Other words | Units |
+|-|-|-|-|
+| Number | number, no, nr, tree, tag, id | number, no, nr, tag, id | |
+| Species | species | name, code | |
+| Diameter | diameter, dbh | at, breast, height, dbh | cm, in, " |
+| Timber value | value, timber | value, worth, in, US, Swiss | USD, $, EUR, €, GBP, £, CHF, Fr, SFr |
+| Wildlife | wildlife, habitat | value, worth, points, score, habitat, wildlife, % | |
+| Protected, optional | protected | tree, trees, status, flag, yes, no, y, n, true, false, t, f, x, or, if, blank | |
+| East and north, optional | east, x, and north, y | its own names, easting or northing, coordinate, coordinates, coord, position, pos, location, offset, distance, axis, from, of, plot, corner, center, centre, origin | m, ft, ', and these, which are always refused: mm, cm, dm, km, in, ", yd, chains, ° |
+
+A unit may follow "in", and the usual ones may be spelled out, as in "Diameter in centimetres" or "Value (euros)". **One that isn't the exercise's has the sheet refused,** and nothing is converted. A heading with no unit means the exercise's own. With a unit that isn't in its row, such as "DBH (mm)" or "Value (¥)", a heading is left out like any other. The sheet is then refused if it's short of a required column, or if that heading speaks of protection and there's no Protected column.
+
 ## Limits
 - **Which trees compete is a rule of thumb for crowns that touch.** Crowns aren't measured. Another tree competes with a crop tree if its diameter is at least half the crop tree's, and they're at most ten times the sum of their diameters apart. That's 6 m for 40 cm and 20 cm, or 20 ft for 16 in and 8 in. It needs every tree's position.
 - **The picture of the woodland bends positions to keep each star in view.** A crop tree is drawn in front of nearer trees, and moves aside if another crop tree would hide its star. With very many stars, all the trees are drawn smaller. The map has the true positions.

@@ -20,15 +20,19 @@ table Column | headings: Str              | expected: Str {
 
 const required: [Column] = [:number, :species, :diameter, :value, :wildlife]
 
-// What else a required column's heading may say, besides a unit. "Timber volume" is another thing.
-table Column.may_add(self, word: Str) -> Bool {
-  :number   | "number" or "no" or "nr" or "tag" or "id" => true
-  :species  | "name" or "code"                          => true
-  :diameter | "at" or "breast" or "height" or "dbh"     => true
-  :value    | "value" or "worth" or "in" or "us" or "swiss" => true
-  :wildlife | "value" or "worth" or "points" or "score" or "habitat" or "wildlife" or "%" => true
-  _         | _                                         => false
+// What else a heading may say, besides a unit. "Timber volume" and "North crown" are other things.
+table Column.extra_words(self) -> Text {
+  :number    => "number no nr tag id"
+  :species   => "name code"
+  :diameter  => "at breast height dbh"
+  :value     => "value worth in us swiss"
+  :wildlife  => "value worth points score habitat wildlife %"
+  :protected => "tree trees status flag yes no y n true false t f x or if blank \" ' ” ’"
+  :east      => "east easting x {position_words}"
+  :north     => "north northing y {position_words}"
 }
+
+const position_words: Str = "coordinate coordinates coord position pos location offset distance axis from of plot corner center centre origin"
 
 table Unit     | label: Str     | words: Str {
   centimeters  | "centimeters"  | "cm centimeter centimeters centimetre centimetres"
@@ -131,7 +135,7 @@ fn find_columns(headings: [Text], plot: Details) -> Map<Column, Int> {
   var positions = Map<Column, Int>()
   for position, heading in headings {
     Heading { column, units, is_known } = read_heading(heading) else continue
-    if not is_known and required.has(column) { continue }
+    if not is_known { continue }
     if column.unit_in(plot.units, plot.currency) is some(used) and units.any(it => it != used) {
       fail Unreadable {
         reason: "This exercise uses {used.label}, but “{heading}” doesn't. Import converts nothing.",
@@ -182,7 +186,7 @@ fn read_heading(text: Str) -> Heading? {
     if word == "in" and column.unit_called(words.get(i + 1) else "") is not none { continue }
     if column.unit_called(word) is some(unit) {
       heading.units.push(unit)
-    } else if not column.may_add(word) and not column.may_ignore(word) {
+    } else if not column.may_add(word) {
       heading.is_known = false
     }
   }
@@ -201,10 +205,10 @@ fn Column.unit_called(self, word: Str) -> Unit? {
   Unit.all.first_where(unit => @may_state(unit) and is_among(word, unit.words))
 }
 
-// A year or a range changes nothing, but a value in thousands does.
-fn Column.may_ignore(self, word: Str) -> Bool {
-  if self is :value and word is "000" | "1000" { return false }
-  word.to_int() is not none
+fn Column.may_add(self, word: Str) -> Bool {
+  // A year or a range changes nothing, but a value in thousands does.
+  if word.to_int() is not none { return not (self is :value and word is "000" | "1000") }
+  is_among(word, @extra_words())
 }
 
 // Each word, number and sign, in lower case. This leaves out punctuation that can't be a unit.
