@@ -73,3 +73,101 @@ test "six trees that are tapped 0.2 seconds apart are all cut" {
     phone.settles_on(anns_cut + [1, 2, 3, 6, 7, 9], anns_stars)
   })
 }
+
+fn picture() -> Text { css(".plot-map svg:has(.disc)") }
+
+fn Phone.scale(self) -> F64 {
+  (@tab.bounding_box(picture()).width / @tab.bounding_box(css(".plot-map")).width).round()
+}
+
+test "no double tap or double click changes a mark, or even sends one, at any zoom" {
+  set_time_limit(5m)
+  play(() => {
+    phone = Phone()
+    verb = each("Cut", "Star")
+    phone.tab.click("{verb} trees")
+
+    // These are kept, cut and starred. The taps go on through the last zoom, and back out.
+    for number in [25, 24, 27] {
+      target: Text = "{verb} tree {number}"
+      for gap in [450ms, 0ms, 100ms, 280ms, 100ms, 100ms] {
+        phone.tap_each(verb, [number], gap: gap)
+        expect phone.saved() == (anns_cut, anns_stars)
+        phone.tab.tap(target)
+        phone.settles_on(anns_cut, anns_stars)
+      }
+
+      phone.tab.double_click(target)
+      phone.settles_on(anns_cut, anns_stars)
+      expect phone.scale() > 1.0
+      phone.zoom_out()
+    }
+  })
+}
+
+// This is bare ground, just below tree 27.
+fn Phone.tap_by_27(self) {
+  @tab.finger_down(picture(), 68.0, 245.0)
+  @tab.finger_up()
+}
+
+test "a double tap that's half on a tree zooms, and marks nothing" {
+  set_time_limit(2m)
+  play(() => {
+    phone = Phone()
+    for is_tree_first in [true, false] {
+      if is_tree_first { phone.tab.tap("Cut tree 27") } else { phone.tap_by_27() }
+      wait(100ms)
+      if is_tree_first { phone.tap_by_27() } else { phone.tab.tap("Cut tree 27") }
+      phone.settles_on(anns_cut, anns_stars)
+      expect phone.scale() == 2.0
+      phone.zoom_out()
+    }
+  })
+}
+
+// Trees 2, 3, 27 and 29 are close enough for two taps to look like a double tap.
+type Neighbor = Int where 0 <= it <= 3
+
+table Gap          | time: Duration | is_quick: Bool {
+  instant          | 0ms            | true
+  brief            | 200ms          | true
+  too_slow_to_zoom | 450ms          | true
+  long             | 550ms          | false
+}
+
+data Touch { neighbor: Neighbor, gap_after: Gap }
+type Touches = List<Touch> where it.size <= 12
+
+test "however taps follow each other, each counts unless it's half of a double tap on one tree" (
+  touches: Touches,
+) {
+  set_time_limit(10m)
+  play(() => {
+    phone = Phone()
+    var cut_trees = Set.of(anns_cut), stars = Set.of(anns_stars), is_second = false
+    for i, touch in touches {
+      number = [2, 3, 27, 29][touch.neighbor]
+      is_first = not is_second
+        and touches.get(i + 1)?.neighbor == touch.neighbor
+        and touch.gap_after.is_quick
+      if not is_first and not is_second {
+        if not cut_trees.swap_remove(number) { cut_trees.add(number) }
+        stars.swap_remove(number)
+      }
+
+      before = phone.scale()
+      phone.tab.tap("Cut tree {number}")
+      if is_second {
+        phone.tab.press_in("Map of the plot", "0")
+      } else {
+        expect phone.scale() == before
+      }
+
+      wait(touch.gap_after.time)
+      is_second = is_first
+    }
+
+    phone.settles_on(cut_trees.keys(), stars.keys())
+  })
+}
