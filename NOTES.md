@@ -20,6 +20,8 @@
 14. Only starred trees count toward the crop tree target, and stars change no other target.
 15. A comparison lists a tree just if the two plans mark it differently, and its count is the number listed.
 16. Comparing changes no plan, verdict or result.
+17. Import never saves a number under a unit or a meaning that its heading is known to contradict.
+18. Zooming a map never changes a plan.
 
 ### Who may see and do what
 | Who | May see | May do |
@@ -57,6 +59,10 @@
 - On the class's map, a tree is shown as divided if at least a third of the plans are on each side.
 - With no signal, an open page still takes ticks, and keeps them on the device. It then asks the person to save them or discard them, and they only count if they're saved before closing. A forester can't press Close on a device that has unsaved ticks of their own. Notes need a signal.
 - The notice about unsaved ticks names their trees in order of number, each with whether it would be cut, kept or a crop tree, and whether a kept one would lose its star. Past ten trees it counts the rest. Discard forgets all the ticks that the notice counts and no others, needs no signal, and shows the saved plan. After closing, it's the only button, and just clears the notice.
+
+### Maps
+- Two taps or clicks on one tree within half a second are a double tap, and so is whatever the computer calls a double click. It leaves every mark as it was, and may zoom. So does a double tap that's half on a tree and half on the ground beside it.
+- Taps on different trees all count, however quick, and don't zoom. A tap shows at once, and is sent when the taps have paused for half a second, or at "I've finished".
 
 ### Crop trees
 - Anyone can star any tree in their own plan as a crop tree, in the list or on the map, where a tap cuts until "Star trees" is chosen. Starring a cut tree unticks it, and ticking a crop tree takes its star away.

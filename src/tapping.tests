@@ -171,3 +171,42 @@ test "however taps follow each other, each counts unless it's half of a double t
     phone.settles_on(cut_trees.keys(), stars.keys())
   })
 }
+
+test "a tap shows at once, and isn't lost by finishing, leaving the map or reloading straight away" {
+  set_time_limit(2m)
+  play(() => {
+    phone = Phone()
+    phone.tab.tap("Cut tree 1")
+    expect phone.tab.is_checked("Cut tree 1") and phone.tab.count(css(".unsaved")) == 0
+    match each("finish", "leave", "reload") {
+      "finish" => {
+        phone.tab.click("I've finished")
+        expect phone.tab.is_visible("Marked as finished")
+      }
+      "leave" => phone.tab.click("Practice Stand")
+      else => {
+        phone.tab.reload()
+        phone.tab.click("Save now")
+      }
+    }
+
+    wait(1s)
+    expect cut_by(phone.ann, phone.id) == [1] + anns_cut
+  })
+}
+
+test "a double tap neither sends a tree's unsaved tick nor forgets it" {
+  set_time_limit(2m)
+  play(() => {
+    phone = Phone()
+    phone.tab.set_network(:offline)
+    phone.tab.tap("Cut tree 27")
+    wait(2m)
+    phone.tab.set_network(:ok)
+    wait(30s)
+    phone.tap_each("Cut", [27, 27])
+    wait(5s)
+    expect phone.tab.texts(css(".unsaved li")) == ["Tree 27 would be cut."]
+    expect phone.saved() == (anns_cut, anns_stars)
+  })
+}

@@ -23,6 +23,8 @@ view OwnPlanScreen(id: Text) at "/exercises/{id}/plan" in ExerciseLayout {
     is_trainees={not @exercise.is_mine}
     is_locked={@exercise.stage is :closed}
     on.tick={ticking.set_mark(id, value.number, value.mark)}
+    on.tap={ticking.hold_mark(id, value.number, value.mark)}
+    on.take_back={ticking.take_back(id, value.number, value.mark)}
     on.note={@noted = value}
   >
     <UnsavedTicks exercise={@exercise} saved={@saved}/>
@@ -67,6 +69,7 @@ view Finishing(id: Text, plan: Plan, has_unsaved: Bool) {
     if plan.is_finished {
       await Server.plans.resume(id)
     } else {
+      ticking.send_held()
       await Server.plans.finish(id, plan.cut, starred: plan.starred)
     }
   }

@@ -27,6 +27,8 @@ pub view PlanView(
   is_trainees: Bool,
   is_locked: Bool,
   on.tick: Tick,
+  on.tap: Tick,
+  on.take_back: Tick,
   on.note: TreeNumber,
   children: view(),
 ) {
@@ -55,6 +57,8 @@ pub view PlanView(
             units={exercise.details.units}
             is_locked={is_locked}
             on.tick={on.tick(value)}
+            on.tap={on.tap(value)}
+            on.take_back={on.take_back(value)}
           />
         }
         <TickList

@@ -16,6 +16,8 @@ text {
   user-select: none;
 }
 
+svg > text { pointer-events: none }
+
 .disc { fill: var(--swatch); stroke: rgb(0 0 0 / 0.25); stroke-width: 0.5 }
 .ring { fill: none; stroke: var(--protected); stroke-width: 2 }
 .tickable { cursor: pointer }

@@ -1,12 +1,13 @@
 // The plot from above. Each screen draws its own marker for a tree, and its own legend.
 import icons { Icon }
-import extra/zoomable { Zoomable }
+import extra/zoomable { Zoom, Zoomable }
 import ../../share/crop { competes }
 import ../../share/mark { Mark }
 import ../../share/plot { Units }
 import ../../share/tree { Tree, TreeNumber, has_position, species_in }
 import ../../src/plans { Plan }
 import ./map_layout { Spot }
+import ./map_taps { Tap }
 import ./marks { Tick, mark_on }
 import ./scenery { color_of, star_outline }
 
@@ -18,13 +19,15 @@ pub view PlotMap(
   marker: view(Spot),
   children: view(),
   overlay: view(List<Spot>) = view(_spots) {},
+  edit zoom: Zoom = Zoom.new(),
+  ...svg,
 ) {
   live layout = map_layout.lay_out(stand)
   live missing = stand.size - @layout.spots.size
 
   <figure class="plot-map">
-    <Zoomable label="Map of the plot">
-      <svg viewBox="0 0 {@layout.width} {@layout.height + strip}">
+    <Zoomable label="Map of the plot" zoom={edit @zoom}>
+      <svg viewBox="0 0 {@layout.width} {@layout.height + strip}" role="presentation" ...>
         <text x="26" y="{@layout.height + strip / 2.0}" font-size="12">"↑ N"</text>
         for spot in @layout.spots key spot.tree.number {
           <g transform="translate({spot.x} {spot.y})">marker(spot)</g>
@@ -69,29 +72,95 @@ table Tool | verb: Str | mark: Mark {
   star     | "Star"    | :crop
 }
 
-// A tree is ticked or starred by tapping it.
-pub view TickMap(stand: List<Tree>, plan: Plan, units: Units, is_locked: Bool, on.tick: Tick) {
+// The tree that a finger or the mouse went down on, if any, and the zoom at that time.
+data Press { number: TreeNumber?, zoom: Zoom, time: F64 }
+
+// A tree is ticked or starred by tapping it, or with the space bar, which gives `on.tick`. A double
+// tap gives `on.tap`, and then `on.take_back` with the mark that the tree had.
+pub view TickMap(
+  stand: List<Tree>,
+  plan: Plan,
+  units: Units,
+  is_locked: Bool,
+  on.tick: Tick,
+  on.tap: Tick,
+  on.take_back: Tick,
+) {
   var tool = Tool.cut
+  var zoom = Zoom.new()
+  var last_press: Press? = none
+  var last_tap: Tap? = none
   live all_species = species_in(stand)
   live has_stars = not plan.starred.is_empty()
   live has_links = @has_stars and stand.all(has_position)
 
-  fn flip(number: TreeNumber) {
+  fn flipped(number: TreeNumber) -> Tick {
+    Tick { number, mark: mark_on(plan, number).after_pressing(@tool.mark) }
+  }
+
+  fn press_space(number: TreeNumber) {
     if is_locked { return }
-    on.tick(Tick { number, mark: mark_on(plan, number).after_pressing(@tool.mark) })
+    @last_tap = none
+    on.tick(flipped(number))
+  }
+
+  fn press(number: TreeNumber?, event: PointerEvent) {
+    @last_press = Press { number, zoom: @zoom, time: event.time_stamp }
+  }
+
+  fn tap(clicked: TreeNumber?, event: PointerEvent) {
+    if is_locked { return }
+
+    // A click may come with no press of its own, as from a screen reader.
+    start = if @last_press is some(it) and map_taps.is_quick(it.time, event.time_stamp) {
+      copy it
+    } else {
+      Press { number: clicked, zoom: @zoom, time: event.time_stamp }
+    }
+
+    // The map zooms before the click comes, which may put another tree under it.
+    has_zoomed = @zoom != start.zoom
+    number = if has_zoomed { start.number } else { clicked }
+    this_tap = Tap {
+      tree: number.map(it => Tick { number: it, mark: mark_on(plan, it) }),
+      time: event.time_stamp,
+    }
+
+    if @last_tap is some(first)
+        and map_taps.is_double(first, this_tap, has_zoomed, event.click_count) {
+      if first.tree is some(tree) { on.take_back(tree) }
+      @last_tap = none
+      return
+    }
+
+    @last_tap = this_tap
+    tapped = number else return
+    if has_zoomed { @zoom = start.zoom }
+    on.tap(flipped(tapped))
   }
 
   if not is_locked {
     <div class="segmented map-tools" role="group" aria-label="What a tap does">
       for choice in Tool.all {
-        <button aria-pressed={choice == @tool} on.click={@tool = choice}>
+        <button
+          aria-pressed={choice == @tool}
+          on.click={
+            @tool = choice
+            @last_tap = none
+          }
+        >
           <Icon name={if choice is :star { icons.star } else { icons.axe }}/>
           "{choice.verb} trees"
         </button>
       }
     </div>
   }
-  <PlotMap stand={stand}>
+  <PlotMap
+    stand={stand}
+    zoom={edit @zoom}
+    on.pointerdown={if event.target_is_self { press(none, event) }}
+    on.click={if event.target_is_self { tap(none, event) }}
+  >
     view overlay(spots) {
       if @has_links {
         for spot in spots key spot.tree.number {
@@ -113,8 +182,9 @@ pub view TickMap(stand: List<Tree>, plan: Plan, units: Units, is_locked: Bool, o
         aria-label="{@tool.verb} tree {number}"
         aria-checked={mark == @tool.mark}
         aria-disabled={is_locked}
-        on.click={flip(number)}
-        on.keydown.space.prevent={flip(number)}
+        on.pointerdown={press(number, event)}
+        on.click={tap(number, event)}
+        on.keydown.space.prevent={press_space(number)}
       />
     }
     for species in @all_species {

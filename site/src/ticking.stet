@@ -9,6 +9,7 @@ import ../../share/mark { Mark }
 import ../../share/tree { TreeNumber }
 import ../../src/exercises { Exercise }
 import ../../src/plans { Plan }
+import ./map_taps { double_tap_time }
 import ./marks { mark_on }
 
 // `serial` tells a tick from a later one on the same tree.
@@ -30,14 +31,59 @@ fn UnsavedTick.mark(self) -> Mark {
 live unsaved = storage.slot("unsaved ticks", List<UnsavedTick>(), area: :unsent)
 
 pub fn set_mark(exercise_id: Text, number: TreeNumber, mark: Mark) {
+  tick = remember(exercise_id, number, mark)
+  send(tick.serial, tick)
+}
+
+fn UnsavedTick.is_on(self, exercise_id: Str, number: TreeNumber) -> Bool {
+  @exercise_id == exercise_id and @number == number
+}
+
+fn remember(exercise_id: Text, number: TreeNumber, mark: Mark) -> UnsavedTick {
   (is_cut, is_crop) = (mark is :cut, mark is :crop)
   tick = UnsavedTick { serial: Random.below(1 << 50), exercise_id, number, is_cut, is_crop }
   @unsaved.change(ticks => {
-    ticks.retain(other => other.exercise_id != exercise_id or other.number != number)
+    ticks.retain(other => not other.is_on(exercise_id, number))
     ticks.push(tick)
   })
 
-  send(tick.serial, tick)
+  tick
+}
+
+// A tap on the map shows at once, like any tick. But it may be the start of a double tap, so it
+// isn't sent until the taps pause.
+data HeldTick { tick: UnsavedTick, replaced: UnsavedTick? }
+
+var held: List<HeldTick> = []
+
+pub fn hold_mark(exercise_id: Text, number: TreeNumber, mark: Mark) {
+  replaced = copy @unsaved.value.first_where(other => other.is_on(exercise_id, number))
+  tick = remember(exercise_id, number, mark)
+  @held.push(HeldTick { tick, replaced })
+  send_after_pause()
+}
+
+action send_after_pause() {
+  restart if running
+
+  await sleep(double_tap_time)
+  send_held()
+}
+
+pub fn send_held() {
+  for HeldTick { tick, .. } in copy @held {
+    if @unsaved.value.has(tick) { send(tick.serial, tick) }
+  }
+
+  @held = []
+}
+
+// Undoes the last tap, before which the tree had `mark`.
+pub fn take_back(exercise_id: Text, number: TreeNumber, mark: Mark) {
+  // After a slow double click, or on a busy page, it has been sent already.
+  last = @held.pop() else return hold_mark(exercise_id, number, mark)
+  forget([last.tick])
+  if last.replaced is some(earlier) { @unsaved.change(ticks => ticks.push(earlier)) }
 }
 
 action send(serial: Int, tick: UnsavedTick) {
@@ -102,7 +148,9 @@ fn UnsavedTick.is_in(self, plan: Plan) -> Bool { @mark() == mark_on(plan, @numbe
 // The ticks that are no longer being sent, and that the server never answered.
 fn unanswered_ticks(exercise: Exercise) -> List<UnsavedTick> {
   @unsaved.value.filter(tick => {
-    tick.exercise_id == exercise.id and not send.running_for(tick.serial)
+    tick.exercise_id == exercise.id
+      and not send.running_for(tick.serial)
+      and not @held.any(it => it.tick.serial == tick.serial)
   })
 }
 
