@@ -1,12 +1,14 @@
 // Places a plot's trees on a map, to scale and with north at the top.
-import ../../share/tree { Tree, has_position }
+import ../../share/tree { Tree, TreeNumber, has_position }
 
 // The map's longer side, and the room that's left around the outermost trunks.
 const side = 400.0
 const margin = 24.0
 
 pub data Spot { tree: Tree, x: F64, y: F64, radius: F64 }
-pub data MapLayout { width: F64, height: F64, spots: List<Spot> }
+
+// `hidden` has the trees that there's no room for, in order of number.
+pub data MapLayout { width: F64, height: F64, spots: List<Spot>, hidden: List<TreeNumber> = [] }
 
 // This leaves out any tree that has no position.
 pub fn lay_out(stand: [Tree]) -> MapLayout {
