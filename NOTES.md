@@ -22,6 +22,7 @@
 16. Comparing changes no plan, verdict or result.
 17. Import never saves a number under a unit or a meaning that its heading is known to contradict.
 18. Zooming a map never changes a plan.
+19. A map shows every tree that has a position, or says that it hides it.
 
 ### Who may see and do what
 | Who | May see | May do |
@@ -61,6 +62,8 @@
 - The notice about unsaved ticks names their trees in order of number, each with whether it would be cut, kept or a crop tree, and whether a kept one would lose its star. Past ten trees it counts the rest. Discard forgets all the ticks that the notice counts and no others, needs no signal, and shows the saved plan. After closing, it's the only button, and just clears the notice.
 
 ### Maps
+- No marker covers another, so each shows its own number, mark and protection at some zoom. Where trees are close their markers shrink, and then the smaller tree's moves. Competitors and releases use the true positions, and the lines to competitors pass under the markers.
+- A map that's too crowded names the ten lowest numbers that it hides, and counts the rest. Larger trees get their places first.
 - Two taps or clicks on one tree within half a second are a double tap, and so is whatever the computer calls a double click. It leaves every mark as it was, and may zoom. So does a double tap that's half on a tree and half on the ground beside it.
 - Taps on different trees all count, however quick, and don't zoom. A tap shows at once, and is sent when the taps have paused for half a second, or at "I've finished".
 

@@ -27,7 +27,8 @@ A unit may follow "in", and the usual ones may be spelled out, as in "Diameter i
 
 ## Limits
 - **Which trees compete is a rule of thumb for crowns that touch.** Crowns aren't measured. Another tree competes with a crop tree if its diameter is at least half the crop tree's, and they're at most ten times the sum of their diameters apart. That's 6 m for 40 cm and 20 cm, or 20 ft for 16 in and 8 in. It needs every tree's position.
-- **The picture of the woodland bends positions to keep each star in view.** A crop tree is drawn in front of nearer trees, and moves aside if another crop tree would hide its star. With very many stars, all the trees are drawn smaller. The map has the true positions.
+- **The picture of the woodland bends positions to keep each star in view.** A crop tree is drawn in front of nearer trees, and moves aside if another crop tree would hide its star. With very many stars, all the trees are drawn smaller.
+- **A map moves a crowded tree's marker a little, and hides one that it has no room for.** A marker moves by under 4% of the plot's longer side, and shrinks no further than can be read on a phone at the largest zoom, which is 16 times. Up to 37 trees fit around one spot. A tree is never hidden unless at least eight others stand within a tenth of the longer side, and 1,000 that are spread over a square plot all fit. The map says which trees it hides, and they can still be marked in the list. Competitors and releases use the true positions.
 - **An exercise may open before any plan is known to pass.** Each target is only checked by itself, so targets can clash, or leave a range that no plan hits without cutting a protected tree. Each possible crop tree is judged by itself too, though some may compete with each other. The forester is warned while their own plan doesn't pass.
 - **Only its forester closes an exercise, and by hand.** There's no closing time, and an admin can't do it for them. If they were disabled, they must be enabled again to do so.
 - **Even a class of two gets its counts.** Classmates are never named, but in so small a class the results tell each trainee what the other did.

@@ -76,3 +76,49 @@ test "both maps show two stems at one spot, and a protected oak that's next to a
     expect tab.count(css(".plot-map small")) == 0
   })
 }
+
+// These all stand at one spot, and have the longest numbers.
+fn stems(count: Int) -> List<Tree> {
+  List.filled_by(count, i => oak_bank.placed(9_000 + i, 30, 0, 0))
+}
+
+test "a map names up to ten trees that it hides, and counts the rest" {
+  set_time_limit(5m)
+  play(() => {
+    ten = "trees 9037, 9038, 9039, 9040, 9041, 9042, 9043, 9044, 9045, 9046"
+    (count, hidden) =
+      each((38, Text("tree 9037")), (47, Text(ten)), (1_000, Text("{ten} and 953 more")))
+    fran = forester()
+    id = opened_with(fran, stems(count))
+    tab = fran.open_tab("/exercises/{id}/plan")
+    tab.click("Map")
+    expect tab.texts(css(".disc ~ text")) == List.filled_by(37, i => Text("{9_000 + i}"))
+    expect tab.texts(css(".plot-map small")) == ["Too crowded to show: {hidden}."]
+
+    cut(trainee("ann", fran, id), id, [9_000])
+    fran.send(Server.stages.close(id))
+    tab.visit("/exercises/{id}/results")
+    expect tab.texts(css(".plot-map small")) == ["Too crowded to show: {hidden}."]
+  })
+}
+
+test "the smallest marker can be read and tapped on a phone, at the largest zoom" {
+  set_time_limit(2m)
+  play(() => {
+    fran = forester()
+    corners: List<Tree> = [oak_bank.placed(1, 30, -20, -20), oak_bank.placed(2, 30, 20, 20)]
+    id = opened_with(fran, stems(37) + corners)
+    tab = phone_map(fran, id)
+    for _ in 0..4 {
+      tab.double_click("Cut tree 9000")
+      wait(1s)
+    }
+
+    number = tab.bounding_box(css("svg text", text: "9000"))
+    circle = tab.bounding_box(css("[aria-label='Cut tree 9000'] .disc"))
+    expect circle.width >= 44.0 and number.height >= 12.0 and number.width < circle.width
+    tab.tap("Cut tree 9000")
+    wait(1s)
+    expect cut_by(fran, id) == [9_000]
+  })
+}

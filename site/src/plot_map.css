@@ -32,6 +32,6 @@ svg > text { pointer-events: none }
 
 .crop .disc { stroke: var(--star); stroke-width: 2.5 }
 .star { fill: var(--star); stroke: #4d3c00; stroke-width: 1.2; stroke-linejoin: round }
-.links { stroke: var(--foreground); stroke-width: 1.5; stroke-linecap: round; pointer-events: none }
+.links { stroke: var(--foreground); stroke-linecap: round; pointer-events: none }
 .key.crop::before { content: "★"; width: auto; height: auto; color: var(--crop) }
 .key.joined::before { height: 2px; background: var(--foreground); vertical-align: middle }

@@ -18,21 +18,21 @@ pub view PlotMap(
   stand: List<Tree>,
   marker: view(Spot),
   children: view(),
-  overlay: view(List<Spot>) = view(_spots) {},
+  underlay: view(List<Spot>) = view(_spots) {},
   edit zoom: Zoom = Zoom.new(),
   ...svg,
 ) {
   live layout = map_layout.lay_out(stand)
-  live missing = stand.size - @layout.spots.size
+  live missing = stand.count(tree => not has_position(tree))
 
   <figure class="plot-map">
-    <Zoomable label="Map of the plot" zoom={edit @zoom}>
+    <Zoomable label="Map of the plot" zoom={edit @zoom} most={map_layout.most_zoom}>
       <svg viewBox="0 0 {@layout.width} {@layout.height + strip}" role="presentation" ...>
         <text x="26" y="{@layout.height + strip / 2.0}" font-size="12">"↑ N"</text>
+        underlay(@layout.spots)
         for spot in @layout.spots key spot.tree.number {
           <g transform="translate({spot.x} {spot.y})">marker(spot)</g>
         }
-        overlay(@layout.spots)
       </svg>
     </Zoomable>
     <figcaption>
@@ -41,29 +41,46 @@ pub view PlotMap(
       if @missing > 0 {
         <small>"Not shown: {@missing.with_noun("tree", "trees")} with no position."</small>
       }
+      if not @layout.hidden.is_empty() {
+        <small>"Too crowded to show: {named(@layout.hidden)}."</small>
+      }
     </figcaption>
   </figure>
 }
 
+const most_named = 10
+
+fn named(numbers: [TreeNumber]) -> Text {
+  first = numbers[..min(numbers.size, most_named)].map(number => Text("{number}")).join(", ")
+  if numbers.size == 1 { return "tree {first}" }
+  if numbers.size <= most_named { return "trees {first}" }
+  "trees {first} and {numbers.size - most_named} more"
+}
+
+// A marker that's smaller is drawn at this size and scaled down, so that its outlines shrink too.
+const outlined_radius = 10.0
+
 // A tree's circle and number. It takes its color from `--swatch`.
 pub view Marker(spot: Spot, is_starred: Bool = false, ...g) {
-  <g ...>
-    if spot.tree.is_protected { <circle class="ring" r="{spot.radius}"/> }
-    <circle
-      class="disc"
-      r="{if spot.tree.is_protected { spot.radius * 0.85 } else { spot.radius }}"
-    />
+  live radius = max(spot.radius, outlined_radius)
+
+  <g transform="scale({spot.radius / @radius})" ...>
+    if spot.tree.is_protected { <circle class="ring" r="{@radius}"/> }
+    <circle class="disc" r="{if spot.tree.is_protected { @radius * 0.85 } else { @radius }}"/>
     if is_starred {
-      <path
-        class="star"
-        d={star_outline}
-        transform="scale({spot.radius / 20.0}) translate(14 -14)"
-      />
+      <path class="star" d={star_outline} transform="scale({@radius / 25.0}) translate(15 -15)"/>
     }
-    <text font-size="{min(12.0, spot.radius * if spot.tree.number < 100 { 1.1 } else { 0.8 })}">
+    <text font-size="{min(12.0, @radius * digit_height(spot.tree.number))}">
       "{spot.tree.number}"
     </text>
   </g>
+}
+
+// As a share of the radius, so that the number stays inside its circle.
+table digit_height(number: TreeNumber) -> F64 {
+  1..=99    => 1.1
+  100..=999 => 0.8
+  else      => 0.6
 }
 
 // What a tap on the map does.
@@ -161,7 +178,7 @@ pub view TickMap(
     on.pointerdown={if event.target_is_self { press(none, event) }}
     on.click={if event.target_is_self { tap(none, event) }}
   >
-    view overlay(spots) {
+    view underlay(spots) {
       if @has_links {
         for spot in spots key spot.tree.number {
           if plan.starred.has(spot.tree.number) { <Links crop={spot} spots={spots} units={units}/> }
@@ -202,5 +219,10 @@ view Links(crop: Spot, spots: List<Spot>, units: Units) {
     .filter(other => competes(other.tree, crop.tree, units))
     .map(other => map_layout.line_between(crop, other))
 
-  <path class="links" data-tree="{crop.tree.number}" d={@lines.join("")}/>
+  <path
+    class="links"
+    data-tree="{crop.tree.number}"
+    stroke-width="{min(1.5, crop.radius / 4.0)}"
+    d={@lines.join("")}
+  />
 }
