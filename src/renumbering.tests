@@ -56,3 +56,81 @@ test "Plot names an unsaved star, and holds up renumbering until it's saved or d
     expect starred_by(fran, id) == if answer == "Save now" { [105] } else { [] }
   })
 }
+
+// The diameters of the trees that have these numbers, which tell Oak Bank's trees apart.
+fn diameters(fran: TestClient, id: Str, numbers: [Int]) -> List<Text> {
+  fran.send(Server.trees.list(id))
+    .filter(tree => numbers.has(tree.number))
+    .map(tree => Text("{tree.diameter}"))
+    .sorted()
+}
+
+// Each of these does as much as the page allows.
+fn try_renumbering(tab: BrowserTab, number: Int, new_number: Int) {
+  edit_tree(tab, number)
+  if tab.is_enabled("Number") { tab.type("Number", "{new_number}") }
+  save_or_cancel(tab)
+}
+
+fn save_or_cancel(tab: BrowserTab) {
+  tab.click("Save")
+  if tab.is_visible("Cancel") { tab.click("Cancel") }
+}
+
+fn try_deleting(tab: BrowserTab, number: Int) {
+  tab.click("Change tree {number}")
+  if tab.is_disabled("Delete this tree") { return tab.press("escape") }
+  for control in ["Delete this tree", "Delete"] { tab.click(control) }
+}
+
+// In the last two, another tab had begun the change before anything was pressed.
+type Change = renumber | delete | finish_renumbering | finish_deleting
+
+test "however a draft's trees are changed, an unsaved mark is only saved on the tree that got it" {
+  set_time_limit(10m)
+  play(() => {
+    fran = forester()
+    id = drafted(fran)
+    star(fran, id, [2])
+    plot = fran.open_tab("/exercises/{id}/plot")
+    change = each(Change.all)
+    if change is :finish_renumbering {
+      edit_tree(plot, 1)
+      plot.type("Number", "9")
+    } else if change is :finish_deleting {
+      for control in ["Change tree 1", "Delete this tree"] { plot.click(control) }
+    }
+
+    // Tree 1 is 50 cm, and tree 2 is 40 cm. Two presses leave a tick that seems to need no saving.
+    (control, presses) = each(("Star tree 1", 1), ("Cut tree 1", 1), ("Cut tree 1", 2))
+    plan = fran.open_tab("/exercises/{id}/plan")
+    press_with_no_signal(plan, List.filled(presses, control))
+    match change {
+      :renumber => try_renumbering(plot, 1, 9)
+      :delete => try_deleting(plot, 1)
+      :finish_renumbering => save_or_cancel(plot)
+      :finish_deleting => plot.click("Delete")
+    }
+
+    try_renumbering(plot, 2, 1)
+    wait(10s)
+    if plan.is_visible("Save now") { plan.click("Save now") }
+    is_starred = control == "Star tree 1"
+    expect diameters(fran, id, starred_by(fran, id))
+      == if is_starred { ["40.0", "50.0"] } else { ["40.0"] }
+    expect diameters(fran, id, cut_by(fran, id))
+      == if not is_starred and presses == 1 { ["50.0"] } else { [] }
+  })
+}
+
+test "an unsaved tick doesn't hold up another draft" {
+  play(() => {
+    fran = forester()
+    (id, other_id) = (drafted(fran), drafted(fran))
+    tab = fran.open_tab("/exercises/{id}/plan")
+    press_with_no_signal(tab, ["Cut tree 1"])
+    tab.visit("/exercises/{other_id}/plot")
+    renumber(tab, 1, 9)
+    expect fran.send(Server.trees.list(other_id))[4].number == 9
+  })
+}
