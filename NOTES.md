@@ -59,6 +59,7 @@
 - Saying that a plan is finished doesn't lock it, and is refused unless the saved ticks and stars are those on the screen. Removing a trainee deletes their plan and changes the class's code.
 - On the class's map, a tree is shown as divided if at least a third of the plans are on each side.
 - With no signal, an open page still takes ticks, and keeps them on the device. It then asks the person to save them or discard them, and they only count if they're saved before closing. A forester can't press Close on a device that has unsaved ticks of their own. Notes need a signal.
+- While a device has unsaved ticks in a draft, it can't renumber or delete that draft's trees, though it can add trees and correct their other details. Plot says why, and has the notice about them.
 - The notice about unsaved ticks names their trees in order of number, each with whether it would be cut, kept or a crop tree, and whether a kept one would lose its star. Past ten trees it counts the rest. Discard forgets all the ticks that the notice counts and no others, needs no signal, and shows the saved plan. After closing, it's the only button, and just clears the notice.
 
 ### Maps

@@ -33,6 +33,7 @@ A unit may follow "in", and the usual ones may be spelled out, as in "Diameter i
 - **Only its forester closes an exercise, and by hand.** There's no closing time, and an admin can't do it for them. If they were disabled, they must be enabled again to do so.
 - **Even a class of two gets its counts.** Classmates are never named, but in so small a class the results tell each trainee what the other did.
 - **A phone can't tell a tick that never arrived from one that was saved without its hearing, and then undone on another device.** It says of both that they couldn't be saved, names up to ten of their trees, and lets the person choose "Save now" or "Discard" for them all. Discard only forgets them on that phone, so it doesn't take back a tick that the server has. With no signal, it shows the saved plan as the phone last heard of it. All this holds for stars too.
+- **One device can't know what another hasn't saved.** An unsaved tick or star only knows its tree's number. So a device that has one in a draft can't renumber or delete that draft's trees, but another device can, and "Save now" then marks whichever tree has that number. A forester should save or discard on every device before renumbering.
 
 ## What's proved, and what's tested
 

@@ -104,7 +104,11 @@ test "however a draft's trees are changed, an unsaved mark is only saved on the 
     // Tree 1 is 50 cm, and tree 2 is 40 cm. Two presses leave a tick that seems to need no saving.
     (control, presses) = each(("Star tree 1", 1), ("Cut tree 1", 1), ("Cut tree 1", 2))
     plan = fran.open_tab("/exercises/{id}/plan")
-    press_with_no_signal(plan, List.filled(presses, control))
+    plan.set_network(:offline)
+    for _ in 0..presses { plan.click(control) }
+    plan.close()
+    plot.set_network(:ok)
+    wait(5s)
     match change {
       :renumber => try_renumbering(plot, 1, 9)
       :delete => try_deleting(plot, 1)
@@ -113,8 +117,9 @@ test "however a draft's trees are changed, an unsaved mark is only saved on the 
     }
 
     try_renumbering(plot, 2, 1)
-    wait(10s)
-    if plan.is_visible("Save now") { plan.click("Save now") }
+    plot.click("My plan")
+    if plot.is_visible("Save now") { plot.click("Save now") }
+    wait(1s)
     is_starred = control == "Star tree 1"
     expect diameters(fran, id, starred_by(fran, id))
       == if is_starred { ["40.0", "50.0"] } else { ["40.0"] }

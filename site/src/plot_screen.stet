@@ -7,19 +7,26 @@ import widgets/menus
 import ../../share/plot { Details }
 import ../../share/tree { Tree, TreeNumber }
 import ../../src/exercises
+import ../../src/plans
 import ../../src/trees
 import ./exercise_layout { ExerciseLayout }
 import ./import_dialog { ImportDialog }
-import ./tree_forms { NewTreeDialog, TreeDialog }
+import ./ticking { UnsavedTicks }
+import ./tree_forms { NewTreeDialog, TreeDialog, check_numbers_may_change, why_numbers_wait }
 import ./tree_table { TreeCell, tree_columns }
 
 view PlotScreen(id: Text) at "/exercises/{id}/plot" in ExerciseLayout {
   live exercise = await Server.exercises.one(id)
   live stand = await Server.trees.list(id)
+  live plan = await Server.plans.mine(id)
   live is_draft = @exercise.stage is :draft
   var is_adding = false
   var is_importing = false
 
+  if @is_draft {
+    <UnsavedTicks exercise={@exercise} saved={@plan}/>
+    if ticking.has_unsaved(id) { <p class="alert warning">{why_numbers_wait}</p> }
+  }
   <p class="brief">{@exercise.details.brief}</p>
   <header>
     <h2>{@stand.size.with_noun("tree", "trees")}</h2>
@@ -70,6 +77,7 @@ view TreeMenu(id: Text, tree: Tree, on.edit) {
 
   fn delete() {
     if await dialog.confirm("Delete tree {tree.number}?", accept: "Delete", is_destructive: true) {
+      check_numbers_may_change(id)
       await Server.trees.delete(id, @decision.seen)
     }
   }
@@ -77,6 +85,8 @@ view TreeMenu(id: Text, tree: Tree, on.edit) {
   <menus.Menu class="icon ghost small" aria-label="Change tree {tree.number}">
     view label() { <Icon name={icons.ellipsis}/> }
     <menus.MenuItem on.click={on.edit()}>"Edit this tree"</menus.MenuItem>
-    <menus.MenuItem on.click={await delete()}>"Delete this tree"</menus.MenuItem>
+    <menus.MenuItem disabled={ticking.has_unsaved(id)} on.click={await delete()}>
+      "Delete this tree"
+    </menus.MenuItem>
   </menus.Menu>
 }

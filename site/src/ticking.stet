@@ -127,6 +127,12 @@ fn forget(unwanted: [UnsavedTick]) {
   @unsaved.change(ticks => ticks.retain(tick => not serials.has(tick.serial)))
 }
 
+// This counts a tick that's still being sent, and one that matches the saved plan. Either would go
+// to whichever tree next had its number.
+pub fn has_unsaved(exercise_id: Str) -> Bool {
+  @unsaved.value.any(tick => tick.exercise_id == exercise_id)
+}
+
 // Once the exercise has closed, only what was saved counts.
 pub fn with_unsaved(take plan: Plan, exercise: Exercise) -> Plan {
   if exercise.stage is :closed { return plan }

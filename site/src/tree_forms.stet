@@ -1,4 +1,5 @@
 // The forms that add a tree and correct one.
+import calls
 import editing { Draft }
 import text_search
 import widgets/combobox
@@ -8,6 +9,15 @@ import ../../share/plot { Details }
 import ../../share/tree { Tree, TreeNumber, species_in }
 import ../../src/trees
 import ./layout { Field }
+import ./ticking
+
+pub const why_numbers_wait =
+  "Trees can't be renumbered or deleted while this device has unsaved ticks or stars."
+
+// Another tab may have made a tick since a dialog was opened.
+pub fn check_numbers_may_change(id: Str) {
+  if ticking.has_unsaved(id) { fail calls.invalid(why_numbers_wait) }
+}
 
 // This stays open and moves on to the next number, for a forester who is copying a tally sheet.
 pub view NewTreeDialog(id: Text, plot: Details, stand: List<Tree>, on.close) {
@@ -39,18 +49,21 @@ pub view NewTreeDialog(id: Text, plot: Details, stand: List<Tree>, on.close) {
 
 pub view TreeDialog(id: Text, plot: Details, stand: List<Tree>, tree: Tree, on.close) {
   var draft = Draft.of(tree)
+  live has_unsaved = ticking.has_unsaved(id)
 
   <dialog.AlertDialog aria-label="Tree {tree.number}" on.close={on.close()}>
     <form
       edits={edit @draft}
       key={tree.number}
       on.submit={
+        if @draft.number.value() != tree.number { check_numbers_may_change(id) }
         await Server.trees.update(id, tree.number, form)
         await on.close()
       }
     >
       <h2>"Tree {tree.number}"</h2>
-      <TreeFields tree={edit @draft} plot={plot} stand={stand}/>
+      if @has_unsaved { <p class="muted">{why_numbers_wait}</p> }
+      <TreeFields tree={edit @draft} plot={plot} stand={stand} is_number_fixed={@has_unsaved}/>
       <footer>
         <button type="button" on.click={on.close()}>"Cancel"</button>
         <button class="primary">"Save"</button>
@@ -59,12 +72,23 @@ pub view TreeDialog(id: Text, plot: Details, stand: List<Tree>, tree: Tree, on.c
   </dialog.AlertDialog>
 }
 
-view TreeFields(edit tree: Draft<Tree>, plot: Details, stand: List<Tree>) {
+view TreeFields(
+  edit tree: Draft<Tree>,
+  plot: Details,
+  stand: List<Tree>,
+  is_number_fixed: Bool = false,
+) {
   live typed = @tree.species.text()
   live matches = species_in(stand).filter(species => text_search.contains(species, @typed))
 
   <div class="field-pair">
-    <Field label="Number" inputmode="numeric" value={edit @tree.number} required/>
+    <Field
+      label="Number"
+      inputmode="numeric"
+      value={edit @tree.number}
+      disabled={is_number_fixed}
+      required
+    />
     <div>
       <label>
         "Species"
