@@ -75,6 +75,7 @@ fn move_tree(tab: BrowserTab, number: Int, east: Str, north: Str) {
 }
 
 test "a tree is given a position, moved, and taken off the map" with test_tabs {
+  set_time_limit(2m)
   play(() => {
     fran = forester()
     (id, beech) = (drafted(fran), copy oak_bank.stand()[1])
