@@ -1,7 +1,7 @@
 # Notes
 
 ## Open questions
-- **Should a trainee see "Compared with the forester" before closing?** The ticket gives it to every trainee's plan, but it would tell them the forester's choices, against the brief and rule 3. For now the forester sees it at any time, and the trainee only after closing. Until then they aren't even told that the forester hasn't marked any trees.
+None.
 
 ## Rules that always hold
 1. Every tree counts as either cut or kept. A tree that isn't ticked is kept.
@@ -51,7 +51,7 @@
 - Only its forester closes an exercise, and by hand. One who is demoted still runs the exercises that they started. One who is disabled has to be enabled again to do so.
 - A percentage is shown to one decimal. It's rounded down, or up if it's over a target's upper limit, so that a near miss never looks like a hit.
 - In the chart of sizes, a tree on the boundary between two classes is in the larger.
-- The map shows the trees that have both an east and a north. The picture of the woodland guesses heights from diameters, and scatters the trees unless they all have positions.
+- A tree has a position if it has both an east and a north. The picture of the woodland guesses heights from diameters, and scatters the trees unless they all have positions.
 - A trainee who does nothing isn't counted. A plan counts in the results if it cuts or stars a tree, or if its trainee says that it's finished.
 - Classmates are never named, and even a class of two gets its counts.
 - The tree that divided the class most is the one nearest an even split, and trees that tie go by number. The forester's plan isn't counted with the class's.
@@ -84,6 +84,7 @@
 
 ### Comparing with the forester
 - A plan marks each tree as cut, a crop tree, or kept with no star. Two plans differ on a tree if its marks aren't the same. Notes don't matter, and nor do ticks or stars that aren't saved yet.
+- The forester sees a comparison at any time, and its trainee only after closing. Until then they aren't even told that the forester hasn't marked any trees.
 - The Outcome of a trainee's plan has "Compared with the forester", even if they haven't started. It says "Differs on 5 of 62 trees" or "Differs on no trees", and lists them by number, 25 to a page, each with its species, its diameter and both marks. It keeps up as either plan changes. The forester's own plan has none.
 - The list of trainees has that count under "Differences", and can be sorted by it. It's blank for someone who hasn't started. One who has finished with nothing marked has started.
 - If the forester's plan cuts and stars nothing, the section only says "The forester hasn't marked any trees", and the column is blank for everyone.

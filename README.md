@@ -40,10 +40,10 @@ A unit may follow "in", and the usual ones may be spelled out, as in "Diameter i
     stet prove --thorough
     stet test --thorough --scripts    # the scripts need Python 3 and Chromium
 
-The proofs are about the rules, and about what the server saves and sends. **What a screen shows is only tested,** against answers that were worked out by hand. That goes for every gauge, chart, map, list and message, and for the spreadsheet. So is whether the page sends the server just what was chosen.
+The proofs are about the rules, and about what the server saves and sends. **What a screen shows is only tested,** against answers that were worked out by hand. That goes for every gauge, chart, map, list and message, and for the spreadsheet. So is whether the page sends the server just what was chosen. Generated plots also test that no marker covers another, and that each tree is either on the map or listed as hidden.
 
 ### Judging a plan
-These take the plot's numbers as they were saved. **That an edit or an import saves the right numbers is only tested.**
+These take the plot's numbers as they were saved. **That an edit or an import saves the right numbers is only tested,** and so is how Import reads headings and their units.
 
 | Proved | Only tested |
 |-|-|
@@ -60,6 +60,7 @@ These take the plot's numbers as they were saved. **That an edit or an import sa
 | Until closing, the server accepts a tick or a star on any of the plot's trees, and the rest of that plan stays as it was. A tick takes away that tree's star, and a star its tick | Ticks and stars survive races, lost replies, restarts and a lost signal. The notice names the unsaved ones, and Discard forgets just those |
 | No saved plan has a tree both starred and cut | The same for a phone's unsaved changes |
 | A saved plan only marks trees that are in its plot | A forester's marks follow a tree that's renumbered |
+| | A device's unsaved marks hold up renumbering and deleting. On the map, a double tap changes no mark, and taps on different trees all count |
 | Writing a note or finishing changes no tick or star. Finishing is refused unless the ticks and stars that are sent with it match the saved ones | |
 | Writing a note never takes a plan's notes past 100,000 bytes | A note that fits is accepted. How much of the disk one trainee can take |
 
