@@ -74,6 +74,17 @@ test "six trees that are tapped 0.2 seconds apart are all cut" {
   })
 }
 
+test "a tap counts at any pause after one on a close neighbor" {
+  set_time_limit(5m)
+  play(() => {
+    phone = Phone()
+    for ms in 0..=600 by 75 {
+      phone.tap_each("Cut", [3, 2], gap: Duration.from_ms(ms))
+      phone.settles_on(if ms % 150 == 0 { anns_cut + [2, 3] } else { anns_cut }, anns_stars)
+    }
+  })
+}
+
 fn picture() -> Text { css(".plot-map svg:has(.disc)") }
 
 fn Phone.scale(self) -> F64 {
@@ -129,11 +140,11 @@ test "a double tap that's half on a tree zooms, and marks nothing" {
 // Trees 2, 3, 27 and 29 are close enough for two taps to look like a double tap.
 type Neighbor = Int where 0 <= it <= 3
 
-table Gap          | time: Duration | is_quick: Bool {
-  instant          | 0ms            | true
-  brief            | 200ms          | true
-  too_slow_to_zoom | 450ms          | true
-  long             | 550ms          | false
+table Gap          | time: Duration {
+  instant          | 0ms
+  brief            | 200ms
+  too_slow_to_zoom | 450ms
+  long             | 550ms
 }
 
 data Touch { neighbor: Neighbor, gap_after: Gap }
@@ -145,27 +156,27 @@ test "however taps follow each other, each counts unless it's half of a double t
   set_time_limit(10m)
   play(() => {
     phone = Phone()
-    var cut_trees = Set.of(anns_cut), stars = Set.of(anns_stars), is_second = false
-    for i, touch in touches {
-      number = [2, 3, 27, 29][touch.neighbor]
-      is_first = not is_second
-        and touches.get(i + 1)?.neighbor == touch.neighbor
-        and touch.gap_after.is_quick
-      if not is_first and not is_second {
-        if not cut_trees.swap_remove(number) { cut_trees.add(number) }
-        stars.swap_remove(number)
-      }
+    var cut_trees = Set.of(anns_cut), stars = Set.of(anns_stars)
 
-      before = phone.scale()
+    // The last single tap's tree and time, and the marks before it.
+    var last: (Int, Moment, Set<Int>, Set<Int>)? = none
+    for touch in touches {
+      // A step that waits for the server lengthens its gap, so this goes by the clock. That may be
+      // a millisecond off the page's, so no gap is left right at the limit.
+      if last is some(it) and 495ms < Clock.now() - it.1 < 505ms { wait(10ms) }
+      (number, now, scale) = ([2, 3, 27, 29][touch.neighbor], Clock.now(), phone.scale())
       phone.tab.tap("Cut tree {number}")
-      if is_second {
+      if last.take() is some(first) and first.0 == number and now - first.1 <= 500ms {
+        (cut_trees, stars) = (first.2, first.3)
         phone.tab.press_in("Map of the plot", "0")
       } else {
-        expect phone.scale() == before
+        last = (number, now, copy cut_trees, copy stars)
+        if not cut_trees.swap_remove(number) { cut_trees.add(number) }
+        stars.swap_remove(number)
+        expect phone.scale() == scale
       }
 
       wait(touch.gap_after.time)
-      is_second = is_first
     }
 
     phone.settles_on(cut_trees.keys(), stars.keys())

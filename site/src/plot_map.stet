@@ -125,6 +125,7 @@ pub view TickMap(
     @last_press = Press { number, zoom: @zoom, time: event.time_stamp }
   }
 
+  // This has to hear every click, so the page is told not to drop any as a double press.
   fn tap(clicked: TreeNumber?, event: PointerEvent) {
     if is_locked { return }
 
@@ -175,6 +176,7 @@ pub view TickMap(
   <PlotMap
     stand={stand}
     zoom={edit @zoom}
+    data-allow-double-press=""
     on.pointerdown={if event.target_is_self { press(none, event) }}
     on.click={if event.target_is_self { tap(none, event) }}
   >
@@ -199,6 +201,7 @@ pub view TickMap(
         aria-label="{@tool.verb} tree {number}"
         aria-checked={mark == @tool.mark}
         aria-disabled={is_locked}
+        data-allow-double-press=""
         on.pointerdown={press(number, event)}
         on.click={tap(number, event)}
         on.keydown.space.prevent={press_space(number)}
