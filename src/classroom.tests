@@ -1,4 +1,5 @@
-// What the scenes share: Fran the forester, and her exercise at Oak Bank.
+// What the scenes share: Fran the forester, her exercises at Oak Bank and in the sample plot, and
+// her trainees. browsing.tests has what they do in a tab.
 import calls { Edit, ExportCall, Seen }
 import server/scenarios { TestClient }
 import ../share/oak_bank
@@ -50,31 +51,59 @@ pub fn trainee_id(name: Str, owner: TestClient, id: Str) -> Text {
     else panic("they haven't joined")
 }
 
-pub fn cut(user: TestClient, id: Str, numbers: [TreeNumber]) {
-  for number in numbers { user.send(Server.plans.set_cut(id, number, true)) }
+pub fn cut(user: TestClient, id: Str, numbers: [Int]) {
+  for number in numbers {
+    user.send(Server.plans.set_cut(id, TreeNumber(number), true))
+  }
 }
 
 pub fn cut_by(user: TestClient, id: Str) -> List<Int> {
   user.send(Server.plans.mine(id)).cut.keys().sorted()
 }
 
-pub fn star(user: TestClient, id: Str, numbers: [TreeNumber]) {
-  for number in numbers { user.send(Server.plans.star(id, number)) }
+pub fn star(user: TestClient, id: Str, numbers: [Int]) {
+  for number in numbers { user.send(Server.plans.star(id, TreeNumber(number))) }
 }
 
 pub fn starred_by(user: TestClient, id: Str) -> List<Int> {
   user.send(Server.plans.mine(id)).starred.keys().sorted()
 }
 
-// Returns Fran, Ann and the id of their sample plot. Ann's plan is just short of releasing tree 27.
-pub fn anns_class() -> (TestClient, TestClient, Text) {
+// Returns Fran, her trainee Ann, and the id of their exercise at Oak Bank. Nothing is marked yet.
+pub fn class_of_one() -> (TestClient, TestClient, Text) {
+  fran = forester()
+  id = opened(fran)
+  ann = trainee("ann", fran, id)
+  (fran, ann, id)
+}
+
+// The same, in the sample plot.
+pub fn class_in_sample() -> (TestClient, TestClient, Text) {
   fran = forester()
   id = opened_sample(fran)
   ann = trainee("ann", fran, id)
-  star(ann, id, [27, 5, 17, 12])
-  cut(ann, id, [4, 8, 11, 13, 18, 24, 28, 31, 49, 62])
   (fran, ann, id)
 }
+
+// This plan meets all of the sample's targets.
+pub const passing_cut: List<Int> = [4, 8, 11, 13, 18, 24, 28, 29, 31, 49, 62]
+pub const passing_stars: List<Int> = [5, 12, 17, 27]
+
+pub fn mark_passing_plan(user: TestClient, id: Str) {
+  cut(user, id, passing_cut)
+  star(user, id, passing_stars)
+}
+
+// Ann has the passing plan but for tree 29, so she's just short of releasing tree 27. Her stars are
+// out of order, to show that a list sorts them.
+pub fn anns_class() -> (TestClient, TestClient, Text) {
+  (fran, ann, id) = class_in_sample()
+  star(ann, id, [27, 5, 17, 12])
+  cut(ann, id, passing_cut.filter(number => number != 29))
+  (fran, ann, id)
+}
+
+pub const too_late = "This exercise has closed, so your plan can't be changed."
 
 // Returns what the user is told when their call is refused.
 pub fn refusal<T: Owned>(user: TestClient, call: ExportCall<T>) -> Text {

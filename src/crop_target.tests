@@ -6,8 +6,10 @@ import ../share/oak_bank { placed }
 import ../share/plot { Details }
 import ../share/target { CropTrees, Target, TreeCount }
 import ../share/tree { Tree }
+import ./browsing { press, summary }
 import ./classroom {
-  anns_class, cut, cut_by, forester, opened_sample, refusal, star, starred_by, trainee,
+  anns_class, cut, cut_by, forester, opened_sample, passing_cut, passing_stars, refusal, star,
+  starred_by, trainee,
 }
 import ./exercises
 import ./main { play }
@@ -19,7 +21,6 @@ import ./trees
 
 with scenarios, test_tabs
 
-fn summary(tab: BrowserTab) -> Text { tab.texts(css(".outcome .summary")).join("") }
 fn gauge(tab: BrowserTab) -> Text { tab.texts(css(".scorecard li:last-child")).join("") }
 fn counting(tab: BrowserTab) -> List<Text> { tab.texts(css(".crop-trees .counting")) }
 fn releases(tab: BrowserTab) -> List<Text> { tab.texts(css(".crop-trees .release")) }
@@ -45,7 +46,7 @@ test "a plan passes once four crop trees are released, but not with the same tic
     expect summary(tab) == "11 cut, 51 kept Meets every target"
 
     bo = trainee("bo", fran, id)
-    cut(bo, id, [4, 8, 11, 13, 18, 24, 28, 29, 31, 49, 62])
+    cut(bo, id, passing_cut)
     expect summary(bo.open_tab("/exercises/{id}/plan", browser: "bo"))
       == "11 cut, 51 kept Meets 6 of 7 targets"
     class = fran.send(Server.roster.list(id)).sorted_by(it => it.name[..])
@@ -140,13 +141,13 @@ test "with a position missing, the sample only opens without that target, and st
     expect refusal(fran, Server.stages.open(id))
       == "Tree 1 has no position, and the crop tree target needs every tree's."
     tab = fran.open_tab("/exercises/{id}/plan")
-    for control in ["Star tree 5", "Cut tree 4"] { tab.click(control) }
+    press(tab, ["Star tree 5", "Cut tree 4"])
     expect counting(tab) == ["Doesn't count: it has no release until every tree has a position."]
     expect gauge(tab) == "Not met: {sentence} 0 count"
 
     fran.send(Server.targets.remove(id, Seen.of(best_oaks(4))))
     fran.send(Server.stages.open(id))
-    for control in ["Star tree 12", "Map"] { tab.click(control) }
+    press(tab, ["Star tree 12", "Map"])
     expect tab.texts(css(".crop-trees li")) == ["5 Oak 53 cm · $258", "12 Oak 45 cm · $240"]
     expect tab.is_visible(
       "Competitors and releases need every tree's position, and 1 tree has none."
@@ -171,7 +172,7 @@ test "a plot in inches and feet is judged in those, by the page and by the serve
 
     fran.send(Server.stages.open(id))
     tab = trainee("ann", fran, id).open_tab("/exercises/{id}/plan")
-    for control in ["Star tree 1", "Cut tree 2", "Map"] { tab.click(control) }
+    press(tab, ["Star tree 1", "Cut tree 2", "Map"])
     expect tab.texts(css(".competitors")) == ["Competitors: 2. Cut: 2."]
     expect tab.attribute(css(".links"), "d")?.contains("L") == true
     expect summary(tab) == "1 cut, 2 kept Meets every target"
@@ -187,7 +188,7 @@ test "a sample that has only the six earlier targets is judged without stars" {
     id = fran.send(Server.exercises.add_sample())
     fran.send(Server.targets.remove(id, Seen.of(best_oaks(4))))
     fran.send(Server.stages.open(id))
-    cut(trainee("ann", fran, id), id, [4, 8, 11, 13, 18, 24, 28, 31, 49, 62])
+    cut(trainee("ann", fran, id), id, passing_cut.filter(number => number != 29))
     fran.send(Server.stages.close(id))
     closed = fran.send(Server.results.of_class(id))
     expect closed.targets.size == 6 and closed.plans.map(it => it.verdict) == [:meets_targets]
@@ -198,10 +199,10 @@ test "a forester's own plan needs its stars to pass" {
   play(() => {
     fran = forester()
     id = fran.send(Server.exercises.add_sample())
-    cut(fran, id, [4, 8, 11, 13, 18, 24, 28, 29, 31, 49, 62])
+    cut(fran, id, passing_cut)
     tab = fran.open_tab("/exercises/{id}/class")
     expect tab.texts(css(".preparations .badge")) == ["Done", "Done", "To do"]
-    star(fran, id, [5, 12, 17, 27])
+    star(fran, id, passing_stars)
     wait(2s)
     expect tab.texts(css(".preparations .badge")) == ["Done", "Done", "Done"]
   })

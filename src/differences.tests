@@ -3,7 +3,9 @@ import calls { Edit }
 import test_tabs { BrowserTab, css, role, wait }
 import server/scenarios { TestClient }
 import ../share/oak_bank
-import ./classroom { cut, drafted, forester, opened, opened_sample, star, trainee, trainee_id }
+import ./classroom {
+  cut, drafted, forester, mark_passing_plan, opened, opened_sample, star, trainee, trainee_id,
+}
 import ./exercises
 import ./main { play }
 import ./plans
@@ -13,16 +15,11 @@ import ./trees
 
 with scenarios, test_tabs
 
-fn mark_as_fran_does(author: TestClient, id: Str) {
-  cut(author, id, [4, 8, 11, 13, 18, 24, 28, 29, 31, 49, 62])
-  star(author, id, [5, 12, 17, 27])
-}
-
 // Returns Fran, Cy and the id of their sample plot. Both plans pass.
 fn cys_class() -> (TestClient, TestClient, Text) {
   fran = forester()
   id = opened_sample(fran)
-  mark_as_fran_does(fran, id)
+  mark_passing_plan(fran, id)
   cy = trainee("cy", fran, id)
   cut(cy, id, [4, 8, 11, 13, 18, 24, 28, 31, 33, 49, 57, 62])
   star(cy, id, [5, 12, 17, 35])
@@ -31,7 +28,7 @@ fn cys_class() -> (TestClient, TestClient, Text) {
 
 fn add_ann_bo_and_di(fran: TestClient, id: Str) {
   (ann, bo, _) = (trainee("ann", fran, id), trainee("bo", fran, id), trainee("di", fran, id))
-  mark_as_fran_does(ann, id)
+  mark_passing_plan(ann, id)
   _ = ann.send(Server.plans.set_note(id, 4, Edit.of("", "Forked")))
   cut(bo, id, [4, 5, 24, 33, 57])
   star(bo, id, [34, 35])

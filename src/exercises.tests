@@ -2,7 +2,10 @@ import test_tabs { BrowserTab, css }
 import server/scenarios { TestClient, anonymous }
 import ./account { joined, signed_in }
 import ../share/oak_bank
-import ./classroom { code_of, cut, cut_by, drafted, forester, opened, refusal, trainee }
+import ./browsing { ticked_on }
+import ./classroom {
+  code_of, cut, cut_by, drafted, forester, opened, opened_sample, refusal, trainee,
+}
 import ./main { play }
 import ./people { invited }
 import ./plans
@@ -117,10 +120,9 @@ test "a copy has the plot and the targets, with or without the plan, but not the
 
 // Returns the id of an open sample plot, in which the forester has three ticks and a note.
 fn marked_sample(fran: TestClient) -> Text {
-  id = fran.send(Server.exercises.add_sample())
+  id = opened_sample(fran)
   cut(fran, id, [1, 2, 4])
   _ = fran.send(Server.plans.set_note(id, 2, Edit.of("", "Forked")))
-  fran.send(Server.stages.open(id))
   id
 }
 
@@ -160,7 +162,7 @@ test "a forester is asked each time whether to bring their ticks and notes" with
     tab.click(bring_plan)
     tab.click("Copy")
     tab.click("My plan")
-    expect not tab.address().contains(id) and tab.texts(css(".tile.cut .tag")) == ["1", "2", "4"]
+    expect not tab.address().contains(id) and ticked_on(tab) == ["1", "2", "4"]
     expect tab.texts(css(".tile:nth-child(2) .note")) == ["Forked"]
 
     start_copy(tab)

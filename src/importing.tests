@@ -3,6 +3,7 @@ import test_tabs { BrowserTab, css }
 import server/scenarios { TestClient }
 import ../share/oak_bank
 import ../share/plot { Currency, Details, Units }
+import ./browsing { press }
 import ./classroom { forester }
 import ./exercises
 import ./main { play }
@@ -26,7 +27,7 @@ fn answer_to(tab: BrowserTab, sheet: Str) -> Text {
 }
 
 fn add_and_mark(tab: BrowserTab) {
-  for control in ["Add these trees", "My plan", "Star tree 1", "Cut tree 2"] { tab.click(control) }
+  press(tab, ["Add these trees", "My plan", "Star tree 1", "Cut tree 2"])
 }
 
 test "an exercise in centimeters and dollars refuses a sheet in other units" {

@@ -2,7 +2,10 @@
 import test_tabs { BrowserTab, css }
 import server/scenarios { TestClient, kill, start, wait }
 import ../share/tree { TreeNumber }
-import ./classroom { code_of, cut, cut_by, forester, opened, refusal, trainee }
+import ./browsing { named_in_notice, press, press_with_no_signal, tick, ticked_on }
+import ./classroom {
+  class_in_sample, class_of_one, code_of, cut, cut_by, opened, refusal, too_late,
+}
 import ./exercises
 import ./main { play }
 import ./plans
@@ -12,24 +15,14 @@ import ./account
 
 with scenarios
 
-const too_late = "This exercise has closed, so your plan can't be changed."
-
-// Returns Fran, her trainee Ann, and the id of their exercise.
-fn class_of_one() -> (TestClient, TestClient, Text) {
-  fran = forester()
-  id = opened(fran)
-  ann = trainee("ann", fran, id)
-  (fran, ann, id)
-}
-
 test "the last tick on a tree stands, whatever the network does to an earlier one" with test_tabs {
   play(() => {
     (_, ann, id) = class_of_one()
     tab = ann.open_tab("/exercises/{id}/plan")
     tab.set_network(each(:lost_request(1), :lost_reply(1), :late_request(5s), :repeat(5s)))
-    for number in [1, 1, 2] { tab.click("Cut tree {number}") }
+    tick(tab, [1, 1, 2])
     wait(45s)
-    expect cut_by(ann, id) == [2] and tab.texts(css(".tile.cut .tag")) == ["2"]
+    expect cut_by(ann, id) == [2] and ticked_on(tab) == ["2"]
     expect tab.count(css(".unsaved")) == 0
   })
 }
@@ -40,7 +33,7 @@ test "ticks made with no signal outlast a reload, and are saved when there is on
     cut(ann, id, [1])
     tab = ann.open_tab("/exercises/{id}/plan")
     tab.set_network(:offline)
-    for number in [1, 2, 3, 4, 4] { tab.click("Cut tree {number}") }
+    tick(tab, [1, 2, 3, 4, 4])
     wait(2m)
     expect tab.is_visible("Meets every target") and cut_by(ann, id) == [1]
 
@@ -82,11 +75,7 @@ test "a forester is asked to save their own ticks before closing" with test_tabs
     (fran, _, id) = class_of_one()
     tab = fran.open_tab("/exercises/{id}/plan")
     cut(fran, id, [2, 3])
-    tab.set_network(:offline)
-    tab.click("Cut tree 4")
-    wait(2m)
-    tab.set_network(:ok)
-    wait(30s)
+    press_with_no_signal(tab, ["Cut tree 4"])
     tab.click("Class")
     expect tab.is_disabled("Close the exercise")
 
@@ -101,11 +90,7 @@ test "a tick that was taken back with no signal doesn't hide a later one" with t
   play(() => {
     (_, ann, id) = class_of_one()
     phone = ann.open_tab("/exercises/{id}/plan")
-    phone.set_network(:offline)
-    for number in [4, 4] { phone.click("Cut tree {number}") }
-    wait(2m)
-    phone.set_network(:ok)
-    wait(30s)
+    press_with_no_signal(phone, ["Cut tree 4", "Cut tree 4"])
 
     cut(ann, id, [4])
     wait(5s)
@@ -152,7 +137,7 @@ test "a tab in the background doesn't forget a tick that another is sending" wit
 
     // The tick arrives late, and the signal has gone before it can be taken back.
     tab.set_network(:lost_request(100))
-    for number in [4, 4] { tab.click("Cut tree {number}") }
+    tick(tab, [4, 4])
     wait(1s)
     cut(ann, id, [4])
     tab.set_network(:offline)
@@ -165,21 +150,11 @@ test "a tab in the background doesn't forget a tick that another is sending" wit
   })
 }
 
-// Returns Ann and the id of her exercise, which is the sample plot.
-fn class_in_sample(fran: TestClient) -> (TestClient, Text) {
-  id = fran.send(Server.exercises.add_sample())
-  fran.send(Server.stages.open(id))
-  (trainee("ann", fran, id), id)
-}
-
-fn ticked_on(tab: BrowserTab) -> List<Text> { tab.texts(css(".tile.cut .tag")) }
-fn named_in_notice(tab: BrowserTab) -> List<Text> { tab.texts(css(".unsaved li")) }
-
 test "a trainee chooses between an old tick on their phone and a later one elsewhere"
     with test_tabs {
   set_time_limit(2m)
   play(() => {
-    (ann, id) = class_in_sample(forester())
+    (_, ann, id) = class_in_sample()
     earlier = ann.open_tab("/exercises/{id}/plan", browser: "phone")
     earlier.set_network(:lost_reply(1))
     earlier.click("Cut tree 5")
@@ -187,7 +162,7 @@ test "a trainee chooses between an old tick on their phone and a later one elsew
 
     laptop = ann.open_tab("/exercises/{id}/plan", browser: "laptop")
     expect ticked_on(laptop) == ["5"]
-    for number in [5, 8] { laptop.click("Cut tree {number}") }
+    tick(laptop, [5, 8])
 
     phone = ann.open_tab("/exercises/{id}/plan", browser: "phone")
     expect named_in_notice(phone) == ["Tree 5 would be cut."]
@@ -246,8 +221,7 @@ test "whatever became of its ticks, a phone names those in doubt and lets either
     with test_tabs {
   set_time_limit(5m)
   play(() => {
-    fran = forester()
-    (ann, id) = class_in_sample(fran)
+    (fran, ann, id) = class_in_sample()
     histories = every_history()
     for i, history in reverse histories { act_out(history, ann, id, i + 1) }
 
@@ -283,17 +257,13 @@ test "whatever became of its ticks, a phone names those in doubt and lets either
   })
 }
 
-fn press(tab: BrowserTab, controls: [Str]) {
-  for control in controls { tab.click(control) }
-}
-
 // Each of these has the phone show its old tick again, apart from the last.
 type Insisting = save | tick_afresh | tick_on_map | press_twice | save_then_take_back
 
 test "a reopened phone saves what it shows, though its last call was saved unheard" with test_tabs {
   set_time_limit(5m)
   play(() => {
-    (ann, id) = class_in_sample(forester())
+    (_, ann, id) = class_in_sample()
     was_cut = each(false, true)
     act_out(History { was_cut, tick: :saved_unheard, is_changed_later: true }, ann, id, 4)
     phone = ann.open_tab("/exercises/{id}/plan")
@@ -319,8 +289,7 @@ test "a reopened phone saves what it shows, though its last call was saved unhea
 test "the notice names ten trees, and discarding leaves another exercise's ticks" with test_tabs {
   set_time_limit(5m)
   play(() => {
-    fran = forester()
-    (ann, id) = class_in_sample(fran)
+    (fran, ann, id) = class_in_sample()
     other_id = ann.send(Server.stages.join(code_of(fran, opened(fran))))
     other = ann.open_tab("/exercises/{other_id}/plan")
     tab = ann.open_tab("/exercises/{id}/plan")
@@ -352,7 +321,7 @@ test "discarding leaves the ticks that the notice doesn't count" with test_tabs 
     cut(ann, id, [1])
 
     // The page hasn't heard that tree 1 is cut, so keeping it seems to need no saving.
-    for number in [1, 1, 2] { tab.click("Cut tree {number}") }
+    tick(tab, [1, 1, 2])
     wait(45s)
     tab.click("Cut tree 3")  // The page is still trying to send this one.
     expect named_in_notice(tab) == ["Tree 2 would be cut."]
@@ -372,11 +341,7 @@ test "a forester who discards their unsaved ticks can close" with test_tabs {
     (fran, _, id) = class_of_one()
     tab = fran.open_tab("/exercises/{id}/plan")
     cut(fran, id, [2, 3])
-    tab.set_network(:offline)
-    tab.click("Cut tree 4")
-    wait(2m)
-    tab.set_network(:ok)
-    wait(30s)
+    press_with_no_signal(tab, ["Cut tree 4"])
     tab.click("Class")
     tab.click("Discard")
     tab.click("Close the exercise")
@@ -413,11 +378,7 @@ test "an unsaved tick doesn't show in another exercise" with test_tabs {
     (fran, ann, id) = class_of_one()
     other_id = ann.send(Server.stages.join(code_of(fran, opened(fran))))
     tab = ann.open_tab("/exercises/{id}/plan")
-    tab.set_network(:offline)
-    tab.click("Cut tree 1")
-    wait(2m)
-    tab.set_network(:ok)
-    wait(30s)
+    press_with_no_signal(tab, ["Cut tree 1"])
     tab.visit("/exercises/{other_id}/plan")
     expect not tab.is_checked("Cut tree 1") and tab.count(css(".unsaved")) == 0
   })

@@ -4,6 +4,7 @@ import test_tabs { BrowserTab, css, role, wait }
 import server/scenarios
 import ../share/oak_bank
 import ../share/target { CropTrees, LargeTrees, Span, SpeciesTrees, Target }
+import ./browsing { summary, tick }
 import ./classroom { cut_by, drafted, forester, trainee }
 import ./main { play }
 import ./targets
@@ -21,12 +22,6 @@ fn marking(more_targets: [Target] = []) -> BrowserTab {
   fran.send(Server.stages.open(id))
   trainee("ann", fran, id).open_tab("/exercises/{id}/plan")
 }
-
-fn tick(tab: BrowserTab, numbers: [Int]) {
-  for number in numbers { tab.click("Cut tree {number}") }
-}
-
-fn summary(tab: BrowserTab) -> Text { tab.texts(css(".outcome .summary")).join("") }
 
 fn style_of(tab: BrowserTab, selector: Str) -> Text? { tab.attribute(css(selector), "style") }
 

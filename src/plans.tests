@@ -4,7 +4,8 @@ import server/scenarios { becomes_true, wait }
 import ../share/oak_bank
 import ../share/tree { Tree }
 import ./account { joined }
-import ./classroom { code_of, cut, cut_by, drafted, forester, opened, refusal, trainee }
+import ./browsing { tick }
+import ./classroom { code_of, cut, cut_by, drafted, forester, opened, refusal, too_late, trainee }
 import ./main { play }
 import ./stages
 import ./trees
@@ -17,7 +18,7 @@ test "a trainee ticks trees, unticks one, and finds them again" with test_tabs {
     fran = forester()
     id = opened(fran)
     tab = trainee("ann", fran, id).open_tab("/exercises/{id}/plan")
-    for number in [1, 3, 7, 1] { tab.click("Cut tree {number}") }
+    tick(tab, [1, 3, 7, 1])
     tab.reload()
     expect tab.texts(css(".tile label")) == [
       "1 Oak 50 cm · $500 · wildlife 4 Cut",
@@ -59,7 +60,6 @@ test "nobody revises a plan after closing, not even the forester" with test_tabs
     cut(author, id, [2])
     fran.send(Server.stages.close(id))
     expect author.open_tab("/exercises/{id}/plan").is_disabled("Cut tree 2")
-    too_late = "This exercise has closed, so your plan can't be changed."
     expect refusal(author, Server.plans.set_cut(id, 2, false)) == too_late
     expect refusal(author, Server.plans.set_cut(id, 3, true)) == too_late
     expect refusal(author, Server.plans.finish(id, Set.of([2]))) == too_late

@@ -1,6 +1,7 @@
 // These read back what a plan shows of its crop trees. Most are on the sample plot.
 import test_tabs { BrowserTab, css, wait }
 import server/scenarios
+import ./browsing { press }
 import ./classroom {
   anns_class, cut, cut_by, forester, opened, opened_sample, star, starred_by, trainee, trainee_id,
 }
@@ -39,7 +40,7 @@ test "protected trees compete, and a tree with no competitors is already free" {
     id = opened_sample(fran)
     tab = trainee("cy", fran, id).open_tab("/exercises/{id}/plan")
     tab.resize(360, 740)
-    for control in ["Star tree 46", "Star tree 1", "Cut tree 44", "Outcome"] { tab.click(control) }
+    press(tab, ["Star tree 46", "Star tree 1", "Cut tree 44", "Outcome"])
     expect in_crop_list(tab, ".competitors") == ["Competitors: 44, 45, 48. Cut: 44."]
     expect in_crop_list(tab, ".release") == ["Already free", "11.4% released"]
     expect not tab.overflows_horizontally(css("dialog"))
@@ -66,7 +67,7 @@ test "a tap on the map stars a tree or ticks it, as the person chooses" {
     cut(fran, id, [5])
     tab = fran.open_tab("/exercises/{id}/plan")
     tab.resize(360, 740)
-    for control in ["Map", "Star trees"] { tab.click(control) }
+    press(tab, ["Map", "Star trees"])
     for number in [5, 12, 17, 12] {
       tab.tap("Star tree {number}")
       wait(1s)

@@ -1,20 +1,13 @@
 // An unsaved tick or star only knows its tree by number, so that number mustn't change under it.
 import test_tabs { BrowserTab, css }
 import server/scenarios { TestClient, wait }
+import ./browsing { named_in_notice, press, press_with_no_signal }
 import ./classroom { cut_by, drafted, forester, star, starred_by }
 import ./exercises
 import ./main { play }
 import ./trees
 
 with scenarios, test_tabs
-
-fn press_with_no_signal(tab: BrowserTab, controls: [Str]) {
-  tab.set_network(:offline)
-  for control in controls { tab.click(control) }
-  wait(2m)
-  tab.set_network(:ok)
-  wait(30s)
-}
 
 fn edit_tree(tab: BrowserTab, number: Int) {
   tab.click("Change tree {number}")
@@ -37,7 +30,7 @@ test "Plot names an unsaved star, and holds up renumbering until it's saved or d
     tab = fran.open_tab("/exercises/{id}/plan")
     press_with_no_signal(tab, ["Star tree 5"])
     tab.click("Plot")
-    expect tab.texts(css(".unsaved li")) == ["Tree 5 would be a crop tree."] and tab.is_visible(why)
+    expect named_in_notice(tab) == ["Tree 5 would be a crop tree."] and tab.is_visible(why)
     tab.click("Change tree 5")
     expect tab.is_disabled("Delete this tree")
     tab.click("Edit this tree")
@@ -80,7 +73,7 @@ fn save_or_cancel(tab: BrowserTab) {
 fn try_deleting(tab: BrowserTab, number: Int) {
   tab.click("Change tree {number}")
   if tab.is_disabled("Delete this tree") { return tab.press("escape") }
-  for control in ["Delete this tree", "Delete"] { tab.click(control) }
+  press(tab, ["Delete this tree", "Delete"])
 }
 
 // In the last two, another tab had begun the change before anything was pressed.
@@ -98,7 +91,7 @@ test "however a draft's trees are changed, an unsaved mark is only saved on the 
       edit_tree(plot, 1)
       plot.type("Number", "9")
     } else if change is :finish_deleting {
-      for control in ["Change tree 1", "Delete this tree"] { plot.click(control) }
+      press(plot, ["Change tree 1", "Delete this tree"])
     }
 
     // Tree 1 is 50 cm, and tree 2 is 40 cm. Two presses leave a tick that seems to need no saving.

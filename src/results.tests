@@ -3,11 +3,10 @@ import test_tabs { css }
 import server/scenarios { TestClient, wait }
 import ../share/oak_bank
 import ./account { joined }
-import ./classroom { cut, forester, opened, refusal, star, trainee }
+import ./classroom { cut, forester, opened, opened_sample, refusal, star, trainee }
 import ./main { play }
 import ./plans
 import ./stages
-import ./exercises
 
 with scenarios
 
@@ -182,8 +181,7 @@ test "a keyboard can reach every tooltip in an exercise" with test_tabs {
 test "the map colors each tree by how far the class agreed" with test_tabs {
   play(() => {
     fran = forester()
-    id = fran.send(Server.exercises.add_sample())
-    fran.send(Server.stages.open(id))
+    id = opened_sample(fran)
     cut(trainee("ann", fran, id), id, [1, 2, 3, 4])
     cut(trainee("bo", fran, id), id, [1, 2, 3])
     cut(trainee("cy", fran, id), id, [1, 2])

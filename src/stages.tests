@@ -3,12 +3,13 @@ import test_tabs { css }
 import server/scenarios { TestClient, becomes_true, wait }
 import ../share/oak_bank
 import ./account { joined, signed_in }
-import ./classroom { code_of, cut, drafted, forester, opened, refusal, trainee }
+import ./classroom { code_of, cut, cut_by, drafted, forester, opened, refusal, trainee }
 import ./main { play }
 import ./people { invited }
 import ./exercises
 import ./trees
 import ./targets
+import ./plans
 
 with scenarios
 
@@ -22,6 +23,18 @@ test "an exercise can't open without trees and a target that's within reach" {
     fran.send(Server.targets.set(id, :earn(900)))
     expect refusal(fran, Server.stages.open(id)).starts_with("One of the targets is out of")
     expect refusal(fran, Server.stages.close(id)) == "This exercise isn't open yet."
+  })
+}
+
+test "opening keeps the plan that the forester made in the draft" {
+  play(() => {
+    fran = forester()
+    id = drafted(fran)
+    cut(fran, id, [1, 2, 4])
+    _ = fran.send(Server.plans.set_note(id, 2, Edit.of("", "Forked")))
+    fran.send(Server.stages.open(id))
+    expect cut_by(fran, id) == [1, 2, 4]
+    expect fran.send(Server.plans.mine(id)).notes.get(2) == "Forked"
   })
 }
 

@@ -4,8 +4,10 @@ import test_tabs { BrowserTab, css }
 import server/scenarios { TestClient, wait }
 import ../share/tree { Tree }
 import ./account { joined }
+import ./browsing { named_in_notice, press, press_with_no_signal, ticked_on }
 import ./classroom {
-  cut, cut_by, forester, opened, opened_sample, refusal, star, starred_by, trainee,
+  class_in_sample, class_of_one, cut, cut_by, forester, opened, opened_sample, refusal, star,
+  starred_by, too_late, trainee,
 }
 import ./exercises
 import ./main { play }
@@ -19,9 +21,7 @@ with scenarios
 
 test "starring a cut tree unticks it, and ticking a crop tree takes its star away" {
   play(() => {
-    fran = forester()
-    id = opened(fran)
-    ann = trainee("ann", fran, id)
+    (fran, ann, id) = class_of_one()
     cut(ann, id, [2, 3])
     star(ann, id, [1, 2, 7, 7])
     expect cut_by(ann, id) == [3] and starred_by(ann, id) == [1, 2, 7]
@@ -36,9 +36,7 @@ test "starring a cut tree unticks it, and ticking a crop tree takes its star awa
 
 test "finishing is refused unless the saved stars are those on the screen" {
   play(() => {
-    fran = forester()
-    id = opened(fran)
-    ann = trainee("ann", fran, id)
+    (_, ann, id) = class_of_one()
     star(ann, id, [1])
     for shown in [Set<Int>(), Set.of([2]), Set.of([1, 2])] {
       expect refusal(ann, Server.plans.finish(id, Set(), starred: shown))
@@ -62,7 +60,6 @@ test "a star starts a plan and makes it count, unless it's taken back before clo
 
     fran.send(Server.stages.close(id))
     expect ann.send(Server.results.of_class(id)).plans.size == 1
-    too_late = "This exercise has closed, so your plan can't be changed."
     for member in [copy ann, copy fran] {
       expect refusal(member, Server.plans.star(id, 2)) == too_late
       expect refusal(member, Server.plans.set_cut(id, 1, false)) == too_late
@@ -93,15 +90,6 @@ test "stars follow a renumbered tree, go with a deleted one, and are only copied
   })
 }
 
-// Returns Fran, her trainee Ann, and the id of their exercise. Ann's saved plan cuts tree 2.
-fn class_of_one() -> (TestClient, TestClient, Text) {
-  fran = forester()
-  id = opened(fran)
-  ann = trainee("ann", fran, id)
-  cut(ann, id, [2])
-  (fran, ann, id)
-}
-
 // What each of Oak Bank's trees shows, by its box and its star.
 fn choices_on(tab: BrowserTab) -> Text {
   [1, 2, 3, 4, 7]
@@ -117,18 +105,10 @@ fn choices_on(tab: BrowserTab) -> Text {
     .join(" ")
 }
 
-// The page gives up on each press, and then the signal returns.
-fn press_with_no_signal(tab: BrowserTab, controls: [Str]) {
-  tab.set_network(:offline)
-  for control in controls { tab.click(control) }
-  wait(2m)
-  tab.set_network(:ok)
-  wait(30s)
-}
-
 test "a trainee stars trees in the list on a phone, and they're locked at closing" with test_tabs {
   play(() => {
     (fran, ann, id) = class_of_one()
+    cut(ann, id, [2])
     tab = ann.open_tab("/exercises/{id}/plan")
     tab.resize(360, 740)
     for number in [1, 2, 3, 4, 7, 4] { tab.click("Star tree {number}") }
@@ -167,19 +147,16 @@ test "the word by a box is Cut, whether its tree is starred, kept or cut" with t
 test "stars wait on a phone with no signal, until they're saved or discarded" with test_tabs {
   set_time_limit(2m)
   play(() => {
-    fran = forester()
-    id = opened_sample(fran)
-    ann = trainee("ann", fran, id)
+    (_, ann, id) = class_in_sample()
     cut(ann, id, [2])
     tab = ann.open_tab("/exercises/{id}/plan")
     press_with_no_signal(tab, ["Star tree 5", "Star tree 2"])
     tab.reload()
-    expect tab.texts(css(".unsaved li"))
-      == ["Tree 2 would be a crop tree.", "Tree 5 would be a crop tree."]
+    expect named_in_notice(tab) == ["Tree 2 would be a crop tree.", "Tree 5 would be a crop tree."]
     expect tab.is_disabled("I've finished") and tab.texts(css(".tile.crop .tag")) == ["2", "5"]
     if each(true, false) {
       tab.click("Discard")
-      expect tab.texts(css(".tile.cut .tag")) == ["2"] and tab.count(css(".tile.crop")) == 0
+      expect ticked_on(tab) == ["2"] and tab.count(css(".tile.crop")) == 0
       expect cut_by(ann, id) == [2] and starred_by(ann, id).is_empty()
     } else {
       tab.click("Save now")
@@ -195,11 +172,11 @@ test "a cut tree that's starred and unstarred with no signal is kept, with no st
   set_time_limit(2m)
   play(() => {
     (_, ann, id) = class_of_one()
+    cut(ann, id, [2])
     star(ann, id, [1])
     tab = ann.open_tab("/exercises/{id}/plan")
     press_with_no_signal(tab, ["Star tree 2", "Star tree 2", "Star tree 1"])
-    expect tab.texts(css(".unsaved li"))
-      == ["Tree 1 would be kept, with no star.", "Tree 2 would be kept."]
+    expect named_in_notice(tab) == ["Tree 1 would be kept, with no star.", "Tree 2 would be kept."]
     tab.click("Save now")
     expect cut_by(ann, id).is_empty() and starred_by(ann, id).is_empty()
   })
@@ -210,6 +187,7 @@ test "the last star or tick on a tree stands, whatever the network does to an ea
   set_time_limit(5m)
   play(() => {
     (_, ann, id) = class_of_one()
+    cut(ann, id, [2])
     tab = ann.open_tab("/exercises/{id}/plan")
     tab.set_network(each(:lost_request(1), :lost_reply(1), :late_request(5s), :repeat(5s)))
     ends_starred = each(true, false)
@@ -226,6 +204,7 @@ test "the last star or tick on a tree stands, whatever the network does to an ea
 test "a reopened phone saves its star, though it was saved unheard and then undone" with test_tabs {
   play(() => {
     (_, ann, id) = class_of_one()
+    cut(ann, id, [2])
     earlier = ann.open_tab("/exercises/{id}/plan")
     earlier.set_network(:lost_reply(1))
     earlier.click("Star tree 1")
@@ -242,14 +221,15 @@ test "a forester's unsaved star holds up closing, and a trainee's is left out by
   set_time_limit(2m)
   play(() => {
     (fran, ann, id) = class_of_one()
+    cut(ann, id, [2])
     laptop = fran.open_tab("/exercises/{id}/plan", browser: "laptop")
     phone = ann.open_tab("/exercises/{id}/plan", browser: "phone")
     for tab in [laptop, phone] { press_with_no_signal(tab, ["Star tree 1"]) }
     laptop.click("Class")
     expect laptop.is_disabled("Close the exercise")
-    for control in ["Save now", "Close the exercise", "Close it"] { laptop.click(control) }
+    press(laptop, ["Save now", "Close the exercise", "Close it"])
     wait(2s)
     expect starred_by(fran, id) == [1] and choices_on(phone) == "Keep Cut Keep Keep Keep"
-    expect phone.texts(css(".unsaved li")) == ["Tree 1 would have been a crop tree."]
+    expect named_in_notice(phone) == ["Tree 1 would have been a crop tree."]
   })
 }

@@ -1,20 +1,20 @@
 // Taps on the map of the sample plot: single, double, and one after another.
 import test_tabs { BrowserTab, css, wait }
 import server/scenarios { TestClient }
-import ./classroom { anns_class, cut, cut_by, starred_by }
+import ./browsing { named_in_notice }
+import ./classroom {
+  class_in_sample, cut_by, mark_passing_plan, passing_cut, passing_stars, starred_by,
+}
 import ./main { play }
 
 with scenarios, test_tabs
-
-const anns_cut: List<Int> = [4, 8, 11, 13, 18, 24, 28, 29, 31, 49, 62]
-const anns_stars: List<Int> = [5, 12, 17, 27]
 
 // Ann's phone shows the map of her plan, which meets every target.
 type Phone { ann: TestClient, id: Text, tab: BrowserTab }
 
 fn Phone.new() -> Phone {
-  (_, ann, id) = anns_class()
-  cut(ann, id, [29])
+  (_, ann, id) = class_in_sample()
+  mark_passing_plan(ann, id)
   tab = ann.open_tab("/exercises/{id}/plan")
   tab.resize(360, 740)
   tab.click("Map")
@@ -53,14 +53,14 @@ test "a double tap or a double click on a tree leaves a passing plan as it was" 
   play(() => {
     phone = Phone()
     phone.tap_each("Cut", [27, 27])
-    phone.settles_on(anns_cut, anns_stars)
+    phone.settles_on(passing_cut, passing_stars)
     phone.tab.double_click("Cut tree 27")
-    phone.settles_on(anns_cut, anns_stars)
+    phone.settles_on(passing_cut, passing_stars)
 
     phone.zoom_out()
     phone.tab.click("Star trees")
     phone.tap_each("Star", [4, 4])
-    phone.settles_on(anns_cut, anns_stars)
+    phone.settles_on(passing_cut, passing_stars)
     expect phone.tab.has_text(css(".outcome-bar"), "Meets every target")
   })
 }
@@ -70,7 +70,7 @@ test "six trees that are tapped 0.2 seconds apart are all cut" {
   play(() => {
     phone = Phone()
     phone.tap_each("Cut", [1, 2, 3, 6, 7, 9])
-    phone.settles_on(anns_cut + [1, 2, 3, 6, 7, 9], anns_stars)
+    phone.settles_on(passing_cut + [1, 2, 3, 6, 7, 9], passing_stars)
   })
 }
 
@@ -80,7 +80,10 @@ test "a tap counts at any pause after one on a close neighbor" {
     phone = Phone()
     for ms in 0..=600 by 75 {
       phone.tap_each("Cut", [3, 2], gap: Duration.from_ms(ms))
-      phone.settles_on(if ms % 150 == 0 { anns_cut + [2, 3] } else { anns_cut }, anns_stars)
+      phone.settles_on(
+        if ms % 150 == 0 { passing_cut + [2, 3] } else { passing_cut },
+        passing_stars,
+      )
     }
   })
 }
@@ -103,13 +106,13 @@ test "no double tap or double click changes a mark, or even sends one, at any zo
       target: Text = "{verb} tree {number}"
       for gap in [450ms, 0ms, 100ms, 280ms, 100ms, 100ms] {
         phone.tap_each(verb, [number], gap: gap)
-        expect phone.saved() == (anns_cut, anns_stars)
+        expect phone.saved() == (passing_cut, passing_stars)
         phone.tab.tap(target)
-        phone.settles_on(anns_cut, anns_stars)
+        phone.settles_on(passing_cut, passing_stars)
       }
 
       phone.tab.double_click(target)
-      phone.settles_on(anns_cut, anns_stars)
+      phone.settles_on(passing_cut, passing_stars)
       expect phone.scale() > 1.0
       phone.zoom_out()
     }
@@ -130,7 +133,7 @@ test "a double tap that's half on a tree zooms, and marks nothing" {
       if is_tree_first { phone.tab.tap("Cut tree 27") } else { phone.tap_by_27() }
       wait(100ms)
       if is_tree_first { phone.tap_by_27() } else { phone.tab.tap("Cut tree 27") }
-      phone.settles_on(anns_cut, anns_stars)
+      phone.settles_on(passing_cut, passing_stars)
       expect phone.scale() == 2.0
       phone.zoom_out()
     }
@@ -156,7 +159,7 @@ test "however taps follow each other, each counts unless it's half of a double t
   set_time_limit(10m)
   play(() => {
     phone = Phone()
-    var cut_trees = Set.of(anns_cut), stars = Set.of(anns_stars)
+    var cut_trees = Set.of(passing_cut), stars = Set.of(passing_stars)
 
     // The last single tap's tree and time, and the marks before it.
     var last: (Int, Moment, Set<Int>, Set<Int>)? = none
@@ -202,7 +205,7 @@ test "a tap shows at once, and isn't lost by finishing, leaving the map or reloa
     }
 
     wait(1s)
-    expect cut_by(phone.ann, phone.id) == [1] + anns_cut
+    expect cut_by(phone.ann, phone.id) == [1] + passing_cut
   })
 }
 
@@ -217,7 +220,7 @@ test "a double tap neither sends a tree's unsaved tick nor forgets it" {
     wait(30s)
     phone.tap_each("Cut", [27, 27])
     wait(5s)
-    expect phone.tab.texts(css(".unsaved li")) == ["Tree 27 would be cut."]
-    expect phone.saved() == (anns_cut, anns_stars)
+    expect named_in_notice(phone.tab) == ["Tree 27 would be cut."]
+    expect phone.saved() == (passing_cut, passing_stars)
   })
 }
