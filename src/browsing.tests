@@ -21,6 +21,21 @@ pub fn tick(tab: BrowserTab, numbers: [Int]) {
 
 pub fn ticked_on(tab: BrowserTab) -> List<Text> { tab.texts(css(".tile.cut .tag")) }
 
+// What each of Oak Bank's trees shows, by its box and its star.
+pub fn choices_on(tab: BrowserTab) -> Text {
+  [1, 2, 3, 4, 7]
+    .map(number => {
+      is_starred = tab.attribute("Star tree {number}", "aria-pressed") == "true"
+      match (tab.is_checked("Cut tree {number}"), is_starred) {
+        (false, false) => Text("Keep")
+        (true, false) => "Cut"
+        (false, true) => "Crop"
+        (true, true) => "Both"
+      }
+    })
+    .join(" ")
+}
+
 pub fn summary(tab: BrowserTab) -> Text { tab.texts(css(".outcome .summary")).join("") }
 
 // The lines of the notice about unsaved marks.

@@ -1,10 +1,10 @@
-// What Import makes of a sheet's headings. share/tally_sheet.tests has many more of them.
+// Import's dialog, and what it says of a sheet. share/tally_sheet.tests has many more sheets.
 import test_tabs { BrowserTab, css }
 import server/scenarios { TestClient }
 import ../share/oak_bank
 import ../share/plot { Currency, Details, Units }
 import ./browsing { press }
-import ./classroom { forester }
+import ./classroom { drafted, forester }
 import ./exercises
 import ./main { play }
 import ./trees
@@ -28,6 +28,30 @@ fn answer_to(tab: BrowserTab, sheet: Str) -> Text {
 
 fn add_and_mark(tab: BrowserTab) {
   press(tab, ["Add these trees", "My plan", "Star tree 1", "Cut tree 2"])
+}
+
+test "a sheet is checked as it's pasted, and a file is imported" {
+  play(() => {
+    fran = forester()
+    tab = fran.open_tab("/exercises/{drafted(fran)}/plot")
+    headings = "number,species,diameter,value,wildlife,protected"
+    tab.click("Import")
+    tab.paste("Rows to import", "{headings}\n8,Ash,30,20,lots,")
+    expect tab.has_text(css("dialog"), "Line 2 has “lots” for wildlife")
+    expect tab.is_disabled("Add these trees")
+
+    sheet = "{headings}\n8,Ash,30,20,1,\n5,ASH,25,10,0,\n9,oak,90,0,20,yes"
+    tab.add_file("plot.csv", "text/csv", sheet.bytes)
+    tab.drop_files(css(".drop-zone"), ["plot.csv"])
+    expect tab.is_visible("Found 3 trees, with 1 protected.")
+    tab.click("Add these trees")
+    expect tab.texts(css("tbody tr"))[4..] == [
+      "5 Ash 25 cm $10 0",
+      "7 Oak Protected 70 cm $150 10",
+      "8 Ash 30 cm $20 1",
+      "9 Oak Protected 90 cm $0 20",
+    ]
+  })
 }
 
 test "an exercise in centimeters and dollars refuses a sheet in other units" {

@@ -1,13 +1,13 @@
 // Starring crop trees, which is treated as ticking is.
 import calls { Edit, Seen }
-import test_tabs { BrowserTab, css }
-import server/scenarios { TestClient, wait }
+import test_tabs { css }
+import server/scenarios { wait }
 import ../share/tree { Tree }
 import ./account { joined }
-import ./browsing { named_in_notice, press, press_with_no_signal, ticked_on }
+import ./browsing { choices_on }
 import ./classroom {
-  class_in_sample, class_of_one, cut, cut_by, forester, opened, opened_sample, refusal, star,
-  starred_by, too_late, trainee,
+  class_of_one, cut, cut_by, forester, opened, opened_sample, refusal, star, starred_by, too_late,
+  trainee,
 }
 import ./exercises
 import ./main { play }
@@ -90,21 +90,6 @@ test "stars follow a renumbered tree, go with a deleted one, and are only copied
   })
 }
 
-// What each of Oak Bank's trees shows, by its box and its star.
-fn choices_on(tab: BrowserTab) -> Text {
-  [1, 2, 3, 4, 7]
-    .map(number => {
-      is_starred = tab.attribute("Star tree {number}", "aria-pressed") == "true"
-      match (tab.is_checked("Cut tree {number}"), is_starred) {
-        (false, false) => Text("Keep")
-        (true, false) => "Cut"
-        (false, true) => "Crop"
-        (true, true) => "Both"
-      }
-    })
-    .join(" ")
-}
-
 test "a trainee stars trees in the list on a phone, and they're locked at closing" with test_tabs {
   play(() => {
     (fran, ann, id) = class_of_one()
@@ -141,95 +126,5 @@ test "the word by a box is Cut, whether its tree is starred, kept or cut" with t
     expect not tab.is_checked("Cut tree 46") and not tab.is_checked("Cut tree 47")
     tab.click(css(".tile:nth-child(47) .box-label"))
     expect tab.is_checked("Cut tree 47") and tab.texts(css(".tile.cut .box-label")) == ["Cut"]
-  })
-}
-
-test "stars wait on a phone with no signal, until they're saved or discarded" with test_tabs {
-  set_time_limit(2m)
-  play(() => {
-    (_, ann, id) = class_in_sample()
-    cut(ann, id, [2])
-    tab = ann.open_tab("/exercises/{id}/plan")
-    press_with_no_signal(tab, ["Star tree 5", "Star tree 2"])
-    tab.reload()
-    expect named_in_notice(tab) == ["Tree 2 would be a crop tree.", "Tree 5 would be a crop tree."]
-    expect tab.is_disabled("I've finished") and tab.texts(css(".tile.crop .tag")) == ["2", "5"]
-    if each(true, false) {
-      tab.click("Discard")
-      expect ticked_on(tab) == ["2"] and tab.count(css(".tile.crop")) == 0
-      expect cut_by(ann, id) == [2] and starred_by(ann, id).is_empty()
-    } else {
-      tab.click("Save now")
-      expect tab.texts(css(".tile.crop .tag")) == ["2", "5"] and tab.count(css(".tile.cut")) == 0
-      expect cut_by(ann, id).is_empty() and starred_by(ann, id) == [2, 5]
-    }
-
-    expect tab.is_enabled("I've finished") and tab.count(css(".unsaved")) == 0
-  })
-}
-
-test "a cut tree that's starred and unstarred with no signal is kept, with no star" with test_tabs {
-  set_time_limit(2m)
-  play(() => {
-    (_, ann, id) = class_of_one()
-    cut(ann, id, [2])
-    star(ann, id, [1])
-    tab = ann.open_tab("/exercises/{id}/plan")
-    press_with_no_signal(tab, ["Star tree 2", "Star tree 2", "Star tree 1"])
-    expect named_in_notice(tab) == ["Tree 1 would be kept, with no star.", "Tree 2 would be kept."]
-    tab.click("Save now")
-    expect cut_by(ann, id).is_empty() and starred_by(ann, id).is_empty()
-  })
-}
-
-test "the last star or tick on a tree stands, whatever the network does to an earlier one"
-    with test_tabs {
-  set_time_limit(5m)
-  play(() => {
-    (_, ann, id) = class_of_one()
-    cut(ann, id, [2])
-    tab = ann.open_tab("/exercises/{id}/plan")
-    tab.set_network(each(:lost_request(1), :lost_reply(1), :late_request(5s), :repeat(5s)))
-    ends_starred = each(true, false)
-    for verb in if ends_starred { ["Cut", "Star"] } else { ["Star", "Cut"] } {
-      tab.click("{verb} tree 1")
-    }
-
-    wait(45s)
-    expect starred_by(ann, id).has(1) == ends_starred and cut_by(ann, id).has(1) != ends_starred
-    expect tab.is_checked("Cut tree 1") != ends_starred and tab.count(css(".unsaved")) == 0
-  })
-}
-
-test "a reopened phone saves its star, though it was saved unheard and then undone" with test_tabs {
-  play(() => {
-    (_, ann, id) = class_of_one()
-    cut(ann, id, [2])
-    earlier = ann.open_tab("/exercises/{id}/plan")
-    earlier.set_network(:lost_reply(1))
-    earlier.click("Star tree 1")
-    earlier.close()
-    cut(ann, id, [1])
-    ann.open_tab("/exercises/{id}/plan").click("Save now")
-    wait(5s)
-    expect starred_by(ann, id) == [1] and cut_by(ann, id) == [2]
-  })
-}
-
-test "a forester's unsaved star holds up closing, and a trainee's is left out by it"
-    with test_tabs {
-  set_time_limit(2m)
-  play(() => {
-    (fran, ann, id) = class_of_one()
-    cut(ann, id, [2])
-    laptop = fran.open_tab("/exercises/{id}/plan", browser: "laptop")
-    phone = ann.open_tab("/exercises/{id}/plan", browser: "phone")
-    for tab in [laptop, phone] { press_with_no_signal(tab, ["Star tree 1"]) }
-    laptop.click("Class")
-    expect laptop.is_disabled("Close the exercise")
-    press(laptop, ["Save now", "Close the exercise", "Close it"])
-    wait(2s)
-    expect starred_by(fran, id) == [1] and choices_on(phone) == "Keep Cut Keep Keep Keep"
-    expect named_in_notice(phone) == ["Tree 1 would have been a crop tree."]
   })
 }

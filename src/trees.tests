@@ -1,4 +1,4 @@
-import test_tabs { BrowserTab, css, role }
+import test_tabs { BrowserTab, css }
 import server/scenarios { wait }
 import ../share/oak_bank { measured }
 import ./classroom { drafted, forester }
@@ -114,30 +114,6 @@ test "a screen that's out of date can't overwrite a tree or delete it" {
       and e.code == "changed_elsewhere"
     expect fran.send(Server.trees.add(id, birch)) fails e
       and e.message == "The plot already has a tree 4."
-  })
-}
-
-test "a sheet is checked as it's pasted, and a file is imported" with test_tabs {
-  play(() => {
-    fran = forester()
-    tab = fran.open_tab("/exercises/{drafted(fran)}/plot")
-    headings = "number,species,diameter,value,wildlife,protected"
-    tab.click("Import")
-    tab.paste("Rows to import", "{headings}\n8,Ash,30,20,lots,")
-    expect tab.has_text(css("dialog"), "Line 2 has “lots” for wildlife")
-    expect tab.is_disabled("Add these trees")
-
-    sheet = "{headings}\n8,Ash,30,20,1,\n5,ASH,25,10,0,\n9,oak,90,0,20,yes"
-    tab.add_file("plot.csv", "text/csv", sheet.bytes)
-    tab.drop_files(css(".drop-zone"), ["plot.csv"])
-    expect tab.is_visible("Found 3 trees, with 1 protected.")
-    tab.click("Add these trees")
-    expect tab.texts(css("tbody tr"))[4..] == [
-      "5 Ash 25 cm $10 0",
-      "7 Oak Protected 70 cm $150 10",
-      "8 Ash 30 cm $20 1",
-      "9 Oak Protected 90 cm $0 20",
-    ]
   })
 }
 
