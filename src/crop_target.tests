@@ -8,8 +8,8 @@ import ../share/target { CropTrees, Target, TreeCount }
 import ../share/tree { Tree }
 import ./browsing { press, summary }
 import ./classroom {
-  anns_class, cut, cut_by, forester, opened_sample, passing_cut, passing_stars, refusal, star,
-  starred_by, trainee,
+  anns_class, cut, cut_by, drafted, forester, opened_sample, passing_cut, passing_stars, refusal,
+  star, starred_by, trainee,
 }
 import ./exercises
 import ./main { play }
@@ -205,5 +205,21 @@ test "a forester's own plan needs its stars to pass" {
     star(fran, id, passing_stars)
     wait(2s)
     expect tab.texts(css(".preparations .badge")) == ["Done", "Done", "Done"]
+  })
+}
+
+test "of two targets that are out of reach, opening gives the reason of the one that has one" {
+  play(() => {
+    fran = forester()
+    id = drafted(fran)
+    fran.send(Server.targets.set(id, :earn(900)))
+    wanted = CropTrees { count: 1, species: none, least_value: 0, release: 50 }
+    fran.send(Server.targets.set(id, :release_crop(wanted)))
+    no_plan = "No plan can meet this in this plot."
+    reason = "Tree 1 has no position, and the crop tree target needs every tree's."
+    tab = fran.open_tab("/exercises/{id}/targets")
+    expect tab.texts(css(".targets li:nth-child(3) .danger")) == [no_plan]
+    expect tab.texts(css(".targets .danger")) == [no_plan, no_plan, reason]
+    expect refusal(fran, Server.stages.open(id)) == reason
   })
 }

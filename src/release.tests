@@ -1,11 +1,14 @@
 // These read back what a plan shows of its crop trees. Most are on the sample plot.
 import test_tabs { BrowserTab, css, wait }
 import server/scenarios
+import ../share/oak_bank { placed }
 import ./browsing { press }
 import ./classroom {
-  anns_class, cut, cut_by, forester, opened, opened_sample, star, starred_by, trainee, trainee_id,
+  anns_class, cut, cut_by, drafted, forester, opened, opened_sample, star, starred_by, trainee,
+  trainee_id,
 }
 import ./main { play }
+import ./trees
 
 with scenarios, test_tabs
 
@@ -133,5 +136,17 @@ test "more than 25 crop trees are listed in pages, which close up when one is un
     expect in_crop_list(tab, ".tag") == ["26"]
     tab.click("Star tree 1")
     expect in_crop_list(tab, ".tag") == List.filled_by(25, i => Text("{i + 2}"))
+  })
+}
+
+test "a map of the few trees that have positions joins none to a competitor" {
+  play(() => {
+    fran = forester()
+    id = drafted(fran)
+    fran.send(Server.trees.add_all(id, [placed(8, 30, 0, 0), placed(9, 30, 5, 5)]))
+    tab = fran.open_tab("/exercises/{id}/plan")
+    press(tab, ["Star tree 8", "Map"])
+    expect tab.texts(css(".disc ~ text")) == ["8", "9"] and tab.count(css(".links")) == 0
+    expect tab.is_visible("Not shown: 5 trees with no position.")
   })
 }

@@ -3,7 +3,9 @@ import test_tabs { css }
 import server/scenarios { TestClient, wait }
 import ../share/oak_bank
 import ./account { joined }
-import ./classroom { cut, forester, opened, opened_sample, refusal, star, trainee }
+import ./classroom {
+  class_in_sample, class_of_one, cut, forester, opened, opened_sample, refusal, star, trainee,
+}
 import ./main { play }
 import ./plans
 import ./stages
@@ -240,5 +242,34 @@ test "the forester's crop trees are listed even if no trainee made a plan" with 
     star(fran, id, [1])
     fran.send(Server.stages.close(id))
     expect fran.open_tab("/exercises/{id}/results").texts(css("tbody tr")) == ["1 Oak 0 0 Yes"]
+  })
+}
+
+test "a starred tree counts as kept on its card, in its row and in the download" with test_tabs {
+  play(() => {
+    (fran, ann, id) = class_of_one()
+    for member in [copy fran, copy ann] { star(member, id, [2]) }
+    cut(trainee("bo", fran, id), id, [2])
+    fran.send(Server.stages.close(id))
+    tab = ann.open_tab("/exercises/{id}/results")
+    expect tab.texts(css(".divided li > *"))[1..]
+      == ["1 cut 1 kept", "The forester kept it.", "You kept it."]
+    expect tab.texts(css("tbody tr:has(.split-bar)"))[0]
+      == "2 Beech 40 cm $240 2 1 cut 1 kept Kept Kept"
+    tab.click("Download")
+    expect tab.downloads()[0].body.utf8_lossy().lines()[2]
+      == "2,Beech,40.0,240.00,2,no,,,1,1,kept,1,yes"
+  })
+}
+
+test "only six of the trees that divided the class get a card" with test_tabs {
+  play(() => {
+    (fran, ann, id) = class_in_sample()
+    cut(ann, id, [1, 2, 3, 4, 5, 6, 7, 8])
+    cut(trainee("bo", fran, id), id, [1])
+    fran.send(Server.stages.close(id))
+    tab = ann.open_tab("/exercises/{id}/results")
+    expect tab.texts(css(".stats > div")).last() == "Trees all agreed on 55 of 62"
+    expect tab.texts(css(".divided .tag")) == ["2", "3", "4", "5", "6", "7"]
   })
 }

@@ -1,11 +1,12 @@
 // Taps on the map of the sample plot: single, double, and one after another.
 import test_tabs { BrowserTab, css, wait }
 import server/scenarios { TestClient }
-import ./browsing { named_in_notice }
+import ./browsing { named_in_notice, press }
 import ./classroom {
-  class_in_sample, cut_by, mark_passing_plan, passing_cut, passing_stars, starred_by,
+  class_in_sample, cut_by, mark_passing_plan, passing_cut, passing_stars, starred_by, too_late,
 }
 import ./main { play }
+import ./stages
 
 with scenarios, test_tabs
 
@@ -222,5 +223,38 @@ test "a double tap neither sends a tree's unsaved tick nor forgets it" {
     wait(5s)
     expect named_in_notice(phone.tab) == ["Tree 27 would be cut."]
     expect phone.saved() == (passing_cut, passing_stars)
+  })
+}
+
+// Returns a tab in which Ann tapped tree 1 a tenth of a second ago, so that it hasn't been sent.
+fn just_tapped(ann: TestClient, id: Str) -> BrowserTab {
+  tab = ann.open_tab("/exercises/{id}/plan")
+  tab.click("Map")
+  tab.tap("Cut tree 1")
+  wait(100ms)
+  tab
+}
+
+test "a star in the list takes the place of a tap that hasn't been sent" {
+  set_time_limit(2m)
+  play(() => {
+    (_, ann, id) = class_in_sample()
+    tab = just_tapped(ann, id)
+    press(tab, ["List", "Star tree 1"])
+    wait(2s)
+    expect starred_by(ann, id) == [1] and cut_by(ann, id).is_empty()
+    expect tab.count(css(".unsaved")) == 0 and tab.stored(:unsent, "unsaved ticks") == "[]"
+  })
+}
+
+test "a tap that closing overtakes is refused, and goes back" {
+  set_time_limit(2m)
+  play(() => {
+    (fran, ann, id) = class_in_sample()
+    tab = just_tapped(ann, id)
+    fran.send(Server.stages.close(id))
+    wait(2s)
+    expect tab.has_text(css("body"), too_late) and not tab.is_checked("Cut tree 1")
+    expect tab.count(css("svg .cut")) == 0 and cut_by(ann, id).is_empty()
   })
 }

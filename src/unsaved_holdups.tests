@@ -1,9 +1,9 @@
 // Finishing and closing wait for a device's unsaved marks. So does renumbering, which is in
 // renumbering.tests.
-import test_tabs { wait }
+import test_tabs { css, wait }
 import server/scenarios
-import ./browsing { choices_on, named_in_notice, press, press_with_no_signal }
-import ./classroom { class_of_one, cut, cut_by, starred_by }
+import ./browsing { choices_on, named_in_notice, press, press_with_no_signal, tick }
+import ./classroom { class_of_one, cut, cut_by, drafted, forester, opened, starred_by }
 import ./exercises
 import ./main { play }
 import ./plans
@@ -77,5 +77,52 @@ test "a forester's unsaved star holds up closing, and a trainee's is left out by
     wait(2s)
     expect starred_by(fran, id) == [1] and choices_on(phone) == "Keep Cut Keep Keep Keep"
     expect named_in_notice(phone) == ["Tree 1 would have been a crop tree."]
+  })
+}
+
+// ## Each control waits for something different
+
+test "closing waits just while the forester's device shows a plan that isn't the saved one" {
+  play(() => {
+    fran = forester()
+    id = opened(fran)
+    (plan, class) = (fran.open_tab("/exercises/{id}/plan"), fran.open_tab("/exercises/{id}/class"))
+    plan.set_network(:offline)
+    tick(plan, [1])
+    wait(1s)
+    expect class.is_disabled("Close the exercise")
+    tick(plan, [1])
+    wait(1s)
+    expect class.is_enabled("Close the exercise")
+  })
+}
+
+test "renumbering waits for any mark on the device, even one that matches the saved plan" {
+  set_time_limit(2m)
+  play(() => {
+    fran = forester()
+    id = drafted(fran)
+    (plan, plot) = (fran.open_tab("/exercises/{id}/plan"), fran.open_tab("/exercises/{id}/plot"))
+    plan.set_network(:offline)
+    tick(plan, [1, 1])
+    wait(2m)
+    why = "Trees can't be renumbered or deleted while this device has unsaved ticks or stars."
+    expect plot.count(css(".unsaved")) == 0 and plot.is_visible(why)
+    plan.set_network(:ok)
+    wait(40s)
+    expect not plot.is_visible(why)
+  })
+}
+
+test "finishing only waits for a mark that the page has given up sending" {
+  play(() => {
+    (_, ann, id) = class_of_one()
+    tab = ann.open_tab("/exercises/{id}/plan")
+    tab.set_network(:offline)
+    tick(tab, [1])
+    wait(2s)
+    expect tab.is_enabled("I've finished")
+    wait(45s)
+    expect tab.is_disabled("I've finished")
   })
 }

@@ -208,3 +208,20 @@ test "a trainee who had no signal at closing is shown the plan that counted" {
     )
   })
 }
+
+// Phones have this from earlier releases, so don't change it to suit the code.
+const stored_marks = `[{"serial":11,"exercise_id":"ID","number":1,"is_cut":false,"is_crop":true},{"serial":12,"exercise_id":"ID","number":2,"is_cut":true,"is_crop":false},{"serial":13,"exercise_id":"ID","number":3,"is_cut":false,"is_crop":false}]`
+
+test "marks that an earlier release left on a phone are named and saved" {
+  play(() => {
+    (_, ann, id) = class_of_one()
+    cut(ann, id, [3])
+    tab = ann.open_tab("/exercises/{id}/plan")
+    tab.store(:unsent, "unsaved ticks", stored_marks.replace("ID", id))
+    tab.reload()
+    expect named_in_notice(tab)
+      == ["Tree 1 would be a crop tree.", "Tree 2 would be cut.", "Tree 3 would be kept."]
+    tab.click("Save now")
+    expect starred_by(ann, id) == [1] and cut_by(ann, id) == [2]
+  })
+}
