@@ -13,7 +13,8 @@ import ../../src/trees
 import ./exercise_layout { ExerciseLayout }
 import ./marks { marking_of }
 import ./roster_table { RosterTable }
-import ./ticking { UnsavedTicks }
+import ./unsaved_marks
+import ./unsaved_notice { UnsavedNotice }
 
 view ClassScreen(id: Text) at "/exercises/{id}/class" in ExerciseLayout {
   live exercise = await Server.exercises.one(id)
@@ -24,13 +25,17 @@ view ClassScreen(id: Text) at "/exercises/{id}/class" in ExerciseLayout {
     and not @exercise.targets.is_empty()
     and thinning.verdict(@stand, marking_of(@plan), @exercise.targets, @exercise.details.units)
       is :meets_targets
-  live has_unsaved = ticking.with_unsaved(@plan, @exercise) != @plan
+  live would_lose_marks = unsaved_marks.would_change(@plan, @exercise)
   live finished = @trainees.count(trainee => trainee.status is :finished)
 
-  <UnsavedTicks exercise={@exercise} saved={@plan}/>
+  <UnsavedNotice exercise={@exercise} saved={@plan}/>
   match @exercise.stage {
     :draft => <Preparations exercise={@exercise} has_passing_plan={@has_passing_plan}/>
-    :open => <Invitation exercise={@exercise} finished={@finished} has_unsaved={@has_unsaved}/>
+    :open => <Invitation
+      exercise={@exercise}
+      finished={@finished}
+      would_lose_marks={@would_lose_marks}
+    />
     :closed => {}
   }
   if @exercise.stage is :open and not @has_passing_plan {
@@ -83,8 +88,8 @@ view Step(is_done: Bool, children: view(), ...a) {
   </li>
 }
 
-// Closing would lose any of the forester's own ticks that aren't saved.
-view Invitation(exercise: Exercise, finished: Int, has_unsaved: Bool) {
+// Closing would lose any of the forester's own marks that aren't saved.
+view Invitation(exercise: Exercise, finished: Int, would_lose_marks: Bool) {
   live code = exercise.code else ""
 
   fn copy_code() {
@@ -114,7 +119,7 @@ view Invitation(exercise: Exercise, finished: Int, has_unsaved: Bool) {
       if exercise.trainee_count == 0 {
         <button on.click={await Server.stages.return_to_draft(exercise.id)}>"Back to draft"</button>
       }
-      <button class="primary" disabled={has_unsaved} on.click={await close()}>
+      <button class="primary" disabled={would_lose_marks} on.click={await close()}>
         "Close the exercise"
       </button>
     </div>

@@ -5,15 +5,18 @@ import ../../src/exercises
 import ../../src/plans { Plan }
 import ../../src/trees
 import ./exercise_layout { ExerciseLayout }
+import ./map_taps
 import ./note_dialog { NoteDialog }
 import ./plan_view { PlanView }
-import ./ticking { UnsavedTicks }
+import ./sending
+import ./unsaved_marks
+import ./unsaved_notice { UnsavedNotice }
 
 view OwnPlanScreen(id: Text) at "/exercises/{id}/plan" in ExerciseLayout {
   live exercise = await Server.exercises.one(id)
   live stand = await Server.trees.list(id)
   live saved = await Server.plans.mine(id)
-  live plan = ticking.with_unsaved(@saved, @exercise)
+  live plan = unsaved_marks.applied_to(@saved, @exercise)
   var noted: TreeNumber? = none
 
   <PlanView
@@ -22,16 +25,20 @@ view OwnPlanScreen(id: Text) at "/exercises/{id}/plan" in ExerciseLayout {
     plan={@plan}
     is_trainees={not @exercise.is_mine}
     is_locked={@exercise.stage is :closed}
-    on.tick={ticking.set_mark(id, value.number, value.mark)}
-    on.tap={ticking.hold_mark(id, value.number, value.mark)}
-    on.take_back={ticking.take_back(id, value.number, value.mark)}
+    on.tick={sending.set_mark(id, value.number, value.mark)}
+    on.tap={map_taps.hold(id, value.number, value.mark)}
+    on.take_back={map_taps.take_back(id, value.number, value.mark)}
     on.note={@noted = value}
   >
-    <UnsavedTicks exercise={@exercise} saved={@saved}/>
+    <UnsavedNotice exercise={@exercise} saved={@saved}/>
     <p class="brief">{@exercise.details.brief}</p>
     <p class="muted">{advice(@exercise.stage, @exercise.is_mine)}</p>
     if @exercise.stage is :open and not @exercise.is_mine {
-      <Finishing id={id} plan={@plan} has_unsaved={ticking.is_stuck(@exercise, @saved)}/>
+      <Finishing
+        id={id}
+        plan={@plan}
+        has_stuck_marks={unsaved_notice.has_stuck_marks(@exercise, @saved)}
+      />
     }
   </PlanView>
   if @noted is some(number) {
@@ -63,13 +70,14 @@ view OtherPlanScreen(
   </PlanView>
 }
 
-// A forester closes once everyone has finished, which would lose any ticks that aren't saved.
-view Finishing(id: Text, plan: Plan, has_unsaved: Bool) {
+// A forester closes once everyone has finished, which would lose any marks that are stuck. One
+// that's still being sent needn't hold this up, since the server refuses to finish without it.
+view Finishing(id: Text, plan: Plan, has_stuck_marks: Bool) {
   fn switch() {
     if plan.is_finished {
       await Server.plans.resume(id)
     } else {
-      ticking.send_held()
+      map_taps.send_held()
       await Server.plans.finish(id, plan.cut, starred: plan.starred)
     }
   }
@@ -77,7 +85,7 @@ view Finishing(id: Text, plan: Plan, has_unsaved: Bool) {
   <div class="row">
     <button
       class.primary={not plan.is_finished}
-      disabled={has_unsaved and not plan.is_finished}
+      disabled={has_stuck_marks and not plan.is_finished}
       on.click={await switch()}
     >
       if plan.is_finished { "I need more time" } else { "I've finished" }

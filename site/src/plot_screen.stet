@@ -11,9 +11,10 @@ import ../../src/plans
 import ../../src/trees
 import ./exercise_layout { ExerciseLayout }
 import ./import_dialog { ImportDialog }
-import ./ticking { UnsavedTicks }
 import ./tree_forms { NewTreeDialog, TreeDialog, check_numbers_may_change, why_numbers_wait }
 import ./tree_table { TreeCell, tree_columns }
+import ./unsaved_marks
+import ./unsaved_notice { UnsavedNotice }
 
 view PlotScreen(id: Text) at "/exercises/{id}/plot" in ExerciseLayout {
   live exercise = await Server.exercises.one(id)
@@ -24,8 +25,8 @@ view PlotScreen(id: Text) at "/exercises/{id}/plot" in ExerciseLayout {
   var is_importing = false
 
   if @is_draft {
-    <UnsavedTicks exercise={@exercise} saved={@plan}/>
-    if ticking.has_unsaved(id) { <p class="alert warning">{why_numbers_wait}</p> }
+    <UnsavedNotice exercise={@exercise} saved={@plan}/>
+    if unsaved_marks.has_any(id) { <p class="alert warning">{why_numbers_wait}</p> }
   }
   <p class="brief">{@exercise.details.brief}</p>
   <header>
@@ -85,7 +86,7 @@ view TreeMenu(id: Text, tree: Tree, on.edit) {
   <menus.Menu class="icon ghost small" aria-label="Change tree {tree.number}">
     view label() { <Icon name={icons.ellipsis}/> }
     <menus.MenuItem on.click={on.edit()}>"Edit this tree"</menus.MenuItem>
-    <menus.MenuItem disabled={ticking.has_unsaved(id)} on.click={await delete()}>
+    <menus.MenuItem disabled={unsaved_marks.has_any(id)} on.click={await delete()}>
       "Delete this tree"
     </menus.MenuItem>
   </menus.Menu>

@@ -9,14 +9,14 @@ import ../../share/plot { Details }
 import ../../share/tree { Tree, TreeNumber, species_in }
 import ../../src/trees
 import ./layout { Field }
-import ./ticking
+import ./unsaved_marks
 
 pub const why_numbers_wait =
   "Trees can't be renumbered or deleted while this device has unsaved ticks or stars."
 
-// Another tab may have made a tick since a dialog was opened.
+// Another tab may have marked a tree since a dialog was opened.
 pub fn check_numbers_may_change(id: Str) {
-  if ticking.has_unsaved(id) { fail calls.invalid(why_numbers_wait) }
+  if unsaved_marks.has_any(id) { fail calls.invalid(why_numbers_wait) }
 }
 
 // This stays open and moves on to the next number, for a forester who is copying a tally sheet.
@@ -49,7 +49,7 @@ pub view NewTreeDialog(id: Text, plot: Details, stand: List<Tree>, on.close) {
 
 pub view TreeDialog(id: Text, plot: Details, stand: List<Tree>, tree: Tree, on.close) {
   var draft = Draft.of(tree)
-  live has_unsaved = ticking.has_unsaved(id)
+  live is_number_fixed = unsaved_marks.has_any(id)
 
   <dialog.AlertDialog aria-label="Tree {tree.number}" on.close={on.close()}>
     <form
@@ -62,8 +62,8 @@ pub view TreeDialog(id: Text, plot: Details, stand: List<Tree>, tree: Tree, on.c
       }
     >
       <h2>"Tree {tree.number}"</h2>
-      if @has_unsaved { <p class="muted">{why_numbers_wait}</p> }
-      <TreeFields tree={edit @draft} plot={plot} stand={stand} is_number_fixed={@has_unsaved}/>
+      if @is_number_fixed { <p class="muted">{why_numbers_wait}</p> }
+      <TreeFields tree={edit @draft} plot={plot} stand={stand} is_number_fixed={@is_number_fixed}/>
       <footer>
         <button type="button" on.click={on.close()}>"Cancel"</button>
         <button class="primary">"Save"</button>
