@@ -8,8 +8,8 @@ import ../../src/exercises { Exercise }
 import ../../src/plans { Plan }
 import ./crop_list { CropList }
 import ./difference_list { Comparison }
+import ./marking_map { MarkingMap }
 import ./marks { Tick, marking_of }
-import ./plot_map { TickMap }
 import ./scorecard { Scorecard, VerdictBadge }
 import ./size_chart { SizeChart, Totals }
 import ./tick_list { TickList }
@@ -51,7 +51,7 @@ pub view PlanView(
       children()
       <ListOrMap has_map={stand.any(has_position)}>
         view map() {
-          <TickMap
+          <MarkingMap
             stand={stand}
             plan={plan}
             units={exercise.details.units}
