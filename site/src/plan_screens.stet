@@ -8,7 +8,6 @@ import ./exercise_layout { ExerciseLayout }
 import ./map_taps
 import ./note_dialog { NoteDialog }
 import ./plan_view { PlanView }
-import ./sending
 import ./unsaved_marks
 import ./unsaved_notice { UnsavedNotice }
 
@@ -25,9 +24,6 @@ view OwnPlanScreen(id: Text) at "/exercises/{id}/plan" in ExerciseLayout {
     plan={@plan}
     is_trainees={not @exercise.is_mine}
     is_locked={@exercise.stage is :closed}
-    on.tick={sending.set_mark(id, value.number, value.mark)}
-    on.tap={map_taps.hold(id, value.number, value.mark)}
-    on.take_back={map_taps.take_back(id, value.number, value.mark)}
     on.note={@noted = value}
   >
     <UnsavedNotice exercise={@exercise} saved={@saved}/>

@@ -8,11 +8,11 @@ import ../../src/exercises { Exercise }
 import ../../src/plans { Plan }
 import ./crop_list { CropList }
 import ./difference_list { Comparison }
+import ./marking_list { MarkingList }
 import ./marking_map { MarkingMap }
-import ./marks { Tick, marking_of }
+import ./marks { marking_of }
 import ./scorecard { Scorecard, VerdictBadge }
 import ./size_chart { SizeChart, Totals }
-import ./tick_list { TickList }
 import ./woodland { BeforeAndAfter }
 
 table Display | label: Str {
@@ -20,15 +20,14 @@ table Display | label: Str {
   map         | "Map"
 }
 
+// Only the reader's own plan may be unlocked, since that's the one that the list and the map
+// change.
 pub view PlanView(
   exercise: Exercise,
   stand: List<Tree>,
   plan: Plan,
   is_trainees: Bool,
   is_locked: Bool,
-  on.tick: Tick,
-  on.tap: Tick,
-  on.take_back: Tick,
   on.note: TreeNumber,
   children: view(),
 ) {
@@ -51,22 +50,13 @@ pub view PlanView(
       children()
       <ListOrMap has_map={stand.any(has_position)}>
         view map() {
-          <MarkingMap
-            stand={stand}
-            plan={plan}
-            units={exercise.details.units}
-            is_locked={is_locked}
-            on.tick={on.tick(value)}
-            on.tap={on.tap(value)}
-            on.take_back={on.take_back(value)}
-          />
+          <MarkingMap exercise={exercise} stand={stand} plan={plan} is_locked={is_locked}/>
         }
-        <TickList
+        <MarkingList
+          exercise={exercise}
           stand={stand}
           plan={plan}
-          plot={exercise.details}
           is_locked={is_locked}
-          on.tick={on.tick(value)}
           on.note={on.note(value)}
         />
       </ListOrMap>

@@ -4,17 +4,19 @@ import extra/data_table { Query }
 import ../../share/mark { Mark }
 import ../../share/plot { Details }
 import ../../share/tree { Tree, TreeNumber }
+import ../../src/exercises { Exercise }
 import ../../src/plans { Plan }
 import ./figures
-import ./marks { Tick, mark_on }
+import ./marks { mark_on }
+import ./sending
 import ./tree_table { ProtectedBadge, tree_columns }
 
-pub view TickList(
+// Unless it's locked, `plan` is the reader's own.
+pub view MarkingList(
+  exercise: Exercise,
   stand: List<Tree>,
   plan: Plan,
-  plot: Details,
   is_locked: Bool,
-  on.tick: Tick,
   on.note: TreeNumber,
 ) {
   var query = Query { page_size: 100 }
@@ -40,11 +42,11 @@ pub view TickList(
       for row in @table.page key row.id {
         <Tile
           tree={row.record}
-          plot={plot}
+          plot={exercise.details}
           mark={mark_on(plan, row.record.number)}
           note={plan.notes.get(row.record.number) else ""}
           is_locked={is_locked}
-          on.tick={on.tick(value)}
+          on.mark={sending.set_mark(exercise.id, row.record.number, value)}
           on.note={on.note(value)}
         />
       }
@@ -59,7 +61,7 @@ view Tile(
   mark: Mark,
   note: Str,
   is_locked: Bool,
-  on.tick: Tick,
+  on.mark: Mark,
   on.note: TreeNumber,
 ) {
   live is_cut = mark is :cut
@@ -85,7 +87,7 @@ view Tile(
         aria-label="Cut tree {tree.number}"
         checked={@is_cut}
         disabled={is_locked}
-        on.change={on.tick(Tick { number: tree.number, mark: if checked { :cut } else { :kept } })}
+        on.change={on.mark(if checked { :cut } else { :kept })}
       />
     </label>
     <button
@@ -93,7 +95,7 @@ view Tile(
       aria-label="Star tree {tree.number}"
       aria-pressed={mark is :crop}
       disabled={is_locked}
-      on.click={on.tick(Tick { number: tree.number, mark: mark.after_pressing(:crop) })}
+      on.click={on.mark(mark.after_pressing(:crop))}
     >
       <Icon name={icons.star}/>
     </button>
