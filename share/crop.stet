@@ -106,13 +106,19 @@ pub spec fn qualifying_count(
 }
 
 // Why a crop tree doesn't count.
-pub type Shortfall = species | value | no_figures | no_competitors | release | starred_competitor
+pub type Shortfall =
+  | species
+  | value
+  | missing_positions
+  | no_competitors
+  | release
+  | starred_competitor
 
 pub fn CropTree.shortfalls(
   self,
   wanted: CropTrees,
   starred: Set<Int>,
-  has_figures: Bool,
+  has_all_positions: Bool,
 ) -> List<Shortfall> {
   spec area_cut = @cut.sum(other => other.diameter.units * other.diameter.units)
   spec area = area_cut + @kept.sum(other => other.diameter.units * other.diameter.units)
@@ -120,17 +126,17 @@ pub fn CropTree.shortfalls(
   // It gives every reason that applies, and no other.
   claim result.has(:species) == (wanted.species is not none and wanted.species != @tree.species)
   claim result.has(:value) == (@tree.timber_value < wanted.least_value)
-  claim result.has(:no_figures) == not has_figures
-  claim result.has(:no_competitors) == (has_figures and @cut.size + @kept.size == 0)
-  claim result.has(:release) == (has_figures and 100 * area_cut < wanted.release * area)
+  claim result.has(:missing_positions) == not has_all_positions
+  claim result.has(:no_competitors) == (has_all_positions and @cut.size + @kept.size == 0)
+  claim result.has(:release) == (has_all_positions and 100 * area_cut < wanted.release * area)
   claim result.has(:starred_competitor)
-    == (has_figures and any other in @kept { starred.has(other.number) })
+    == (has_all_positions and any other in @kept { starred.has(other.number) })
 
   var found = List<Shortfall>()
   if wanted.species is some(species) and species != @tree.species { found.push(:species) }
   if @tree.timber_value < wanted.least_value { found.push(:value) }
-  if not has_figures {
-    found.push(:no_figures)
+  if not has_all_positions {
+    found.push(:missing_positions)
   } else if @release() is some(tenths) {
     // The target is a whole percentage, so rounding down to a tenth can't take a release past it.
     if tenths < 10 * wanted.release { found.push(:release) }
@@ -142,11 +148,12 @@ pub fn CropTree.shortfalls(
   found
 }
 
+// This is for a plot in which every tree has a position.
 fn counts(tree: Tree, thinning: Thinning, wanted: CropTrees) -> Bool {
   claim result
     == qualifies(tree, wanted, thinning.cut, thinning.kept, thinning.starred, thinning.units)
 
-  CropTree(tree, thinning).shortfalls(wanted, thinning.starred, has_figures: true).is_empty()
+  CropTree(tree, thinning).shortfalls(wanted, thinning.starred, has_all_positions: true).is_empty()
 }
 
 // How many of a plan's crop trees count toward the target.
@@ -158,7 +165,7 @@ pub fn count_released(thinning: Thinning, wanted: CropTrees) -> Int {
   claim result <= thinning.kept.count(tree => thinning.starred.has(tree.number))
   claim if thinning.cut.is_empty() { result == 0 }
 
-  if not (thinning.cut.all(has_position) and thinning.kept.all(has_position)) { return 0 }
+  if not thinning.has_all_positions() { return 0 }
   thinning.kept.count(tree => thinning.starred.has(tree.number) and counts(tree, thinning, wanted))
 }
 

@@ -81,7 +81,8 @@ type Step = Int where 0 <= it <= 12
 data Drawn { size: Step, east: Step, north: Step, is_cut: Bool, is_starred: Bool }
 type SmallPlot = List<Drawn> where it.size <= 8
 
-// This works from the ticket's words, in centimeters or inches.
+// This follows README.md's rules, in centimeters or inches, and uses none of the code that it
+// checks.
 fn slow_count(plot: [Drawn], release: Release, units: Units) -> Int {
   var count = 0
   for i, crop in plot {

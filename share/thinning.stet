@@ -3,7 +3,7 @@
 import ./crop
 import ./plot { Hundredths, Units }
 import ./target { Span, Target }
-import ./tree { Diameter, Tree }
+import ./tree { Diameter, Tree, all_have_positions }
 
 // The numbers of the trees that a plan cuts, and of its crop trees.
 pub data Marking { cut: Set<Int>, starred: Set<Int> }
@@ -22,6 +22,10 @@ pub fn Thinning.new(stand: [Tree], marking: Marking, units: Units) -> Thinning {
     starred: marking.starred,
     units,
   }
+}
+
+pub fn Thinning.has_all_positions(self) -> Bool {
+  all_have_positions(@cut) and all_have_positions(@kept)
 }
 
 // ## Totals
@@ -148,16 +152,27 @@ pub fn verdict(stand: [Tree], marking: Marking, targets: [Target], units: Units)
   if targets.all(target => thinning.meets(target)) { :meets_targets } else { :misses_targets }
 }
 
-// This is false if the plot hasn't enough of what the target asks for. If it's true, the target may
-// still be too narrow to hit, or clash with another.
-pub fn is_within_reach(stand: [Tree], target: Target, units: Units) -> Bool {
-  heaviest = heaviest_thinning(stand, units)
-  match target {
-    :cut_basal_area(span) => heaviest.meets(:cut_basal_area(Span { ..span, most: 100 }))
-    :earn(_) => heaviest.meets(target)
-    :release_crop(wanted) => crop.why_out_of_reach(stand, wanted, units) is none
+// A target is beyond reach if the plot hasn't enough of what it asks for, and some kinds can say
+// what's short. One that's within reach may still be too narrow to hit, or clash with another.
+pub type Reach = within | beyond(reason: Text?)
+
+pub fn reach(stand: [Tree], target: Target, units: Units) -> Reach {
+  claim if target is :release_crop(wanted) {
+    (result is :within) == (crop.why_out_of_reach(stand, wanted, units) is none)
+  }
+
+  is_within = match target {
+    :cut_basal_area(span) =>
+      heaviest_thinning(stand, units).meets(:cut_basal_area(Span { ..span, most: 100 }))
+    :earn(_) => heaviest_thinning(stand, units).meets(target)
+    :release_crop(wanted) => {
+      reason = crop.why_out_of_reach(stand, wanted, units) else return :within
+      return :beyond(reason)
+    }
     else => Thinning(stand, Marking { cut: Set(), starred: Set() }, units).meets(target)
   }
+
+  if is_within { :within } else { :beyond(none) }
 }
 
 // Cuts every tree that isn't protected.

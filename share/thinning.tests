@@ -53,7 +53,7 @@ test "nothing is lost from a plot that had no wildlife worth" {
     .meets(:keep_wildlife(100))
 }
 
-fn reaches(target: Target) -> Bool { is_within_reach(oak_bank.stand(), target, :metric) }
+fn reaches(target: Target) -> Bool { reach(oak_bank.stand(), target, :metric) is :within }
 
 test "a target is out of reach if it needs protected trees, or trees that aren't there" {
   expect reaches(:earn(850)) and not reaches(:earn(850.01))
@@ -90,10 +90,11 @@ test "a target is only out of reach if no plan could pass it" (
   )
 
   can_pass = plans.any(plan => verdict(stand, plan, [target], units) is :meets_targets)
+  is_within_reach = reach(stand, target, units) is :within
   if target is :cut_basal_area(_) or (target is :release_crop(wanted) and wanted.count > 1) {
     // A span can be too narrow to hit, and crop trees can compete with each other.
-    expect is_within_reach(stand, target, units) or not can_pass
+    expect is_within_reach or not can_pass
   } else {
-    expect is_within_reach(stand, target, units) == can_pass
+    expect is_within_reach == can_pass
   }
 }

@@ -41,6 +41,12 @@ pub Tree is fields.Fields
 
 pub fn has_position(tree: Tree) -> Bool { tree.east is not none and tree.north is not none }
 
+// A tree with no position could be anyone's competitor, so there are only competitors and releases
+// if this holds of the whole plot.
+pub fn all_have_positions(trees: [Tree]) -> Bool { trees.all(has_position) }
+
+pub fn count_without_position(trees: [Tree]) -> Int { trees.count(tree => not has_position(tree)) }
+
 // Each species once, the commonest first.
 pub fn species_in(trees: [Tree]) -> List<Species> {
   var counts = Map<Species, Int>()

@@ -50,7 +50,7 @@ test "protected trees compete, and a tree with no competitors is already free" {
   })
 }
 
-test "with no positions, a plan lists its crop trees and says why they have no figures" {
+test "with no positions, a plan lists its crop trees and says why they have no releases" {
   play(() => {
     fran = forester()
     tab = fran.open_tab("/exercises/{opened(fran)}/plan")

@@ -2,8 +2,7 @@
 import calls
 import server/backend { After, Tx, User }
 import server/private_rows { Private }
-import ../share/crop
-import ../share/thinning { is_within_reach }
+import ../share/thinning { Reach }
 import ./access
 import ./class_code
 import ./state { Exercise, Plan, State }
@@ -21,17 +20,22 @@ Opening is backend.Change {
     (exercise, stand) = (forester.exercise, access.trees(db, forester))
     if stand.is_empty() { fail calls.invalid("Add the plot's trees first.") }
     if exercise.targets.is_empty() { fail calls.invalid("Set at least one target first.") }
-    units = exercise.details.units
-    for target in exercise.targets {
-      :release_crop(wanted) = target else continue
-      if crop.why_out_of_reach(stand, wanted, units) is some(reason) { fail calls.invalid(reason) }
-    }
-
-    if not exercise.targets.all(target => is_within_reach(stand, target, units)) {
-      fail calls.invalid("One of the targets is out of any plan's reach. Change it first.")
-    }
-
+    check_within_reach(
+      exercise.targets.map(target => thinning.reach(stand, target, exercise.details.units))
+    )
     db.exercises.put(@id, Exercise { ..exercise, stage: :open, code: @code })
+  }
+}
+
+// A reason is more help than none, so it's given even if its target isn't the first that's beyond
+// reach.
+fn check_within_reach(reaches: [Reach]) {
+  for reach in reaches {
+    if reach is :beyond(some(reason)) { fail calls.invalid(reason) }
+  }
+
+  if reaches.any(reach => reach is :beyond(_)) {
+    fail calls.invalid("One of the targets is out of any plan's reach. Change it first.")
   }
 }
 

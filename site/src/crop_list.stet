@@ -5,13 +5,13 @@ import ../../share/crop { CropTree, Shortfall }
 import ../../share/plot { Details }
 import ../../share/target { CropTrees, Target }
 import ../../share/thinning { Thinning }
-import ../../share/tree { Tenths, Tree, has_position }
+import ../../share/tree { Tenths, Tree, count_without_position }
 import ./figures
 import ./tree_table { ProtectedBadge, tree_columns }
 
 pub view CropList(thinning: Thinning, targets: List<Target>, plot: Details) {
   live starred = thinning.kept.filter(tree => thinning.starred.has(tree.number))
-  live unplaced = (thinning.cut + thinning.kept).count(tree => not has_position(tree))
+  live has_all_positions = thinning.has_all_positions()
   live wanted = targets
     .filter_map(target => if target is :release_crop(it) { some(copy it) } else { none })
     .first()
@@ -21,9 +21,10 @@ pub view CropList(thinning: Thinning, targets: List<Target>, plot: Details) {
   if @starred.is_empty() { return }
   <div class="stack crop-trees">
     <h2>{@starred.size.with_noun("crop tree", "crop trees")}</h2>
-    if @unplaced > 0 {
+    if not @has_all_positions {
+      unplaced = count_without_position(thinning.cut + thinning.kept)
       <p class="muted">
-        "Competitors and releases need every tree's position, and {@unplaced.with_noun("tree has", "trees have")} none."
+        "Competitors and releases need every tree's position, and {unplaced.with_noun("tree has", "trees have")} none."
       </p>
     }
     <ul>
@@ -32,7 +33,7 @@ pub view CropList(thinning: Thinning, targets: List<Target>, plot: Details) {
           crop={CropTree(row.record, thinning)}
           starred={thinning.starred}
           wanted={@wanted}
-          has_figures={@unplaced == 0}
+          has_all_positions={@has_all_positions}
           plot={plot}
         />
       }
@@ -45,7 +46,7 @@ view CropRow(
   crop: CropTree,
   starred: Set<Int>,
   wanted: CropTrees?,
-  has_figures: Bool,
+  has_all_positions: Bool,
   plot: Details,
 ) {
   live tree = crop.tree
@@ -53,7 +54,7 @@ view CropRow(
   <li>
     <span class="tree-number tag">"{@tree.number}"</span>
     <div class="facts">
-      if has_figures { <strong class="release">{release_words(crop)}</strong> }
+      if has_all_positions { <strong class="release">{release_words(crop)}</strong> }
       <div>
         <strong>"{@tree.species} "</strong>
         if @tree.is_protected { <ProtectedBadge/> }
@@ -61,13 +62,13 @@ view CropRow(
           " {figures.diameter(@tree.diameter, plot)} · {figures.money(@tree.timber_value, plot)}"
         </span>
       </div>
-      if has_figures and not crop.is_free() {
+      if has_all_positions and not crop.is_free() {
         <div class="competitors">
           "Competitors: {numbers(crop.competitors())}. Cut: {numbers(crop.cut)}."
         </div>
       }
       if wanted is some(asked) {
-        reasons = crop.shortfalls(asked, starred, has_figures)
+        reasons = crop.shortfalls(asked, starred, has_all_positions)
           .map(shortfall => reason(shortfall, crop, asked, starred, plot))
         if reasons.is_empty() {
           <div class="counting success">"Counts toward the target."</div>
@@ -89,7 +90,7 @@ fn reason(
   match shortfall {
     :species => "isn't {wanted.species else "that species"}"
     :value => "is worth under {figures.money(wanted.least_value, plot)}"
-    :no_figures => "has no release until every tree has a position"
+    :missing_positions => "has no release until every tree has a position"
     :no_competitors => "has no competitors"
     :release => "is released by less than {wanted.release}%"
     :starred_competitor => {

@@ -4,7 +4,7 @@ import extra/zoomable { Zoom }
 import ../../share/crop { competes }
 import ../../share/mark { Mark }
 import ../../share/plot { Units }
-import ../../share/tree { Tree, TreeNumber, has_position, species_in }
+import ../../share/tree { Tree, TreeNumber, all_have_positions, species_in }
 import ../../src/exercises { Exercise }
 import ../../src/plans { Plan }
 import ./map_layout { Spot }
@@ -28,7 +28,7 @@ pub view MarkingMap(exercise: Exercise, stand: List<Tree>, plan: Plan, is_locked
   live taps = map_taps.listener(exercise.id, plan, @tool.mark, on.restore_zoom: @zoom = value)
   live all_species = species_in(stand)
   live has_stars = not plan.starred.is_empty()
-  live has_links = @has_stars and stand.all(has_position)
+  live has_links = @has_stars and all_have_positions(stand)
 
   fn click(number: TreeNumber?, event: PointerEvent) {
     if not is_locked { @taps.click(number, event, @zoom) }

@@ -1,6 +1,6 @@
 // The plot from above. Each screen draws its own marker for a tree, and its own legend.
 import extra/zoomable { Zoom, Zoomable }
-import ../../share/tree { Tree, TreeNumber, has_position }
+import ../../share/tree { Tree, TreeNumber, count_without_position }
 import ./map_layout { Spot }
 import ./scenery { star_outline }
 
@@ -16,7 +16,7 @@ pub view PlotMap(
   ...svg,
 ) {
   live layout = map_layout.lay_out(stand)
-  live missing = stand.count(tree => not has_position(tree))
+  live missing = count_without_position(stand)
 
   <figure class="plot-map">
     <Zoomable label="Map of the plot" zoom={edit @zoom} most={map_layout.most_zoom}>

@@ -1,10 +1,9 @@
 // Where a forester says what a good thinning has to achieve.
 import calls
 import icons { Icon }
-import ../../share/crop
 import ../../share/plot { Details }
 import ../../share/target { Target }
-import ../../share/thinning { is_within_reach }
+import ../../share/thinning
 import ../../share/tree { Tree }
 import ../../src/exercises
 import ../../src/targets
@@ -56,12 +55,9 @@ view TargetRow(id: Text, target: Target, stand: List<Tree>, plot: Details, is_dr
     <Icon name={icons.target}/>
     <div>
       {@sentence}
-      if not is_within_reach(stand, target, plot.units) {
+      if thinning.reach(stand, target, plot.units) is :beyond(reason) {
         <small class="danger">"No plan can meet this in this plot."</small>
-        if target is :release_crop(wanted)
-            and crop.why_out_of_reach(stand, wanted, plot.units) is some(reason) {
-          <small class="danger">{reason}</small>
-        }
+        if reason is some(words) { <small class="danger">{words}</small> }
       }
     </div>
     if is_draft {
