@@ -139,7 +139,7 @@ pub fn plan(db: State, viewer: Viewer, author_id: Str) -> Plan {
 
 // The trees that each trainee would cut or has starred, with no names or notes. It leaves out those
 // who never started.
-pub fn class_choices(db: State, viewer: Viewer) -> List<Marking> {
+pub fn class_markings(db: State, viewer: Viewer) -> List<Marking> {
   claim succeeds == (viewer.exercise.stage is :closed)
   claim if succeeds { identical(result, db.counted_choices(viewer.exercise_id)) }
 

@@ -21,7 +21,7 @@ import ./state { database }
 // Nothing else can look inside a saved plan. This doesn't cover a copy that one of them returns.
 claim never uses private_rows.read_as except [
   access.plan,
-  access.class_choices,
+  access.class_markings,
   state.State.invariants,
 ]
 

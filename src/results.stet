@@ -47,7 +47,7 @@ export query of_class(user: User, db: State, id: Text) -> Results {
   }
 
   viewer = access.viewer(db, user, id, :see)
-  class = access.class_choices(db, viewer)
+  class = access.class_markings(db, viewer)
   summed_up(access.trees(db, viewer), viewer.exercise.targets, viewer.exercise.details.units, class)
 }
 

@@ -6,9 +6,9 @@ import ../../share/thinning { Thinning, Verdict, timber_value, wildlife_worth }
 import ../../share/tree { Tree }
 import ../../src/plans { Plan }
 import ../../src/results { Results }
-import ./divided_trees { Choices }
 import ./figures
 import ./marks { marking_of }
+import ./named_plans { NamedPlans }
 import ./plot_map { Marker, PlotMap }
 import ./target_words { describe }
 
@@ -49,7 +49,7 @@ fn Dot.new(kind: DotKind, stand: [Tree], plan: Plan, units: Units) -> Dot {
   Dot { kind, income: timber_value(outcome.cut), wildlife: wildlife_worth(outcome.kept) }
 }
 
-fn dots_for(class_results: Results, choices: Choices, units: Units) -> List<Dot> {
+fn dots_for(class_results: Results, named_plans: NamedPlans, units: Units) -> List<Dot> {
   stand = class_results.splits.map(split => split.tree)
   var dots = class_results.plans.map(plan => Dot {
     kind: kind_of(plan.verdict),
@@ -57,13 +57,13 @@ fn dots_for(class_results: Results, choices: Choices, units: Units) -> List<Dot>
     wildlife: plan.wildlife_kept,
   })
 
-  dots.push(Dot(:forester, stand, choices.forester, units))
-  if choices.own is some(own) { dots.push(Dot(:own, stand, own, units)) }
+  dots.push(Dot(:forester, stand, named_plans.forester, units))
+  if named_plans.own is some(own) { dots.push(Dot(:own, stand, own, units)) }
   dots
 }
 
-pub view TradeOff(class_results: Results, choices: Choices, plot: Details) {
-  live dots = dots_for(class_results, choices, plot.units)
+pub view TradeOff(class_results: Results, named_plans: NamedPlans, plot: Details) {
+  live dots = dots_for(class_results, named_plans, plot.units)
   live most_income = @dots.map(dot => dot.income.units).max() else 0
   live least_wildlife = @dots.map(dot => dot.wildlife).min() else 0
   live most_wildlife = @dots.map(dot => dot.wildlife).max() else 0

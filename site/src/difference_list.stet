@@ -47,11 +47,7 @@ view DifferenceTable(differences: List<Difference>, plot: Details) {
       match field {
         "trainee" => <MarkWords mark={difference.trainee}/>
         "forester" => <MarkWords mark={difference.forester}/>
-        else => <TreeCell
-          tree={difference.tree}
-          field={field.strip_prefix("tree.") else field}
-          plot={plot}
-        />
+        else => <TreeCell tree={difference.tree} field={field} plot={plot}/>
       }
     }
   </data_table.Table>

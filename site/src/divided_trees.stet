@@ -8,37 +8,37 @@ import ../../share/plot { Details }
 import ../../share/tree { Tree }
 import ../../src/plans { Plan }
 import ./figures
-import ./marks { marking_of }
+import ./marks { mark_on, marking_of }
+import ./named_plans { NamedPlans }
 import ./results_sheet
 import ./tree_table { ProtectedBadge, TreeCell, tree_columns }
 
-// `own` is none if the reader is the forester.
-pub data Choices { forester: Plan, own: Plan? }
-
-table Choice | label: Str {
-  cut        | "Cut"
-  kept       | "Kept"
+// The class divides over cutting, so unlike a `Mark`, this counts a crop tree as kept. Stars have
+// their own table, in starred_trees.stet.
+table CutOrKept | label: Str {
+  cut           | "Cut"
+  kept          | "Kept"
 }
 
-fn choice_in(plan: Plan, tree: Tree) -> Choice {
-  if plan.cut.has(tree.number) { :cut } else { :kept }
+fn CutOrKept.new(plan: Plan, tree: Tree) -> CutOrKept {
+  if mark_on(plan, tree.number) is :cut { :cut } else { :kept }
 }
 
 // About as many as a class has time to walk back to.
 const max_cards = 6
 
-pub view DividedTrees(splits: List<Split>, choices: Choices, plot: Details) {
+pub view DividedTrees(splits: List<Split>, named_plans: NamedPlans, plot: Details) {
   live divided = splits.filter(split => split.minority() > 0)
 
   if @divided.is_empty() { <p class="empty">"The class agreed on every tree."</p> }
   <ol class="divided">
     for split in @divided[..min(max_cards, @divided.size)] key split.tree.number {
-      <DividedTree split={split} choices={choices} plot={plot}/>
+      <DividedTree split={split} named_plans={named_plans} plot={plot}/>
     }
   </ol>
 }
 
-view DividedTree(split: Split, choices: Choices, plot: Details) {
+view DividedTree(split: Split, named_plans: NamedPlans, plot: Details) {
   live tree = split.tree
 
   <li class="card">
@@ -52,16 +52,16 @@ view DividedTree(split: Split, choices: Choices, plot: Details) {
       </div>
     </div>
     <SplitBar cut={split.cut} kept={split.kept}/>
-    <Opinion who="The forester" plan={choices.forester} tree={@tree}/>
-    if choices.own is some(own) { <Opinion who="You" plan={own} tree={@tree}/> }
+    <Opinion who="The forester" plan={named_plans.forester} tree={@tree}/>
+    if named_plans.own is some(own) { <Opinion who="You" plan={own} tree={@tree}/> }
   </li>
 }
 
 view Opinion(who: Str, plan: Plan, tree: Tree) {
-  live choice = choice_in(plan, tree)
+  live fate = CutOrKept(plan, tree)
 
   <p>
-    "{who} " <strong class="was-{@choice.name}">{@choice.name}</strong> " it. "
+    "{who} " <strong class="was-{@fate.name}">{@fate.name}</strong> " it. "
     if plan.notes.get(tree.number) is some(note) { <span class="note muted">"“{note}”"</span> }
   </p>
 }
@@ -74,27 +74,27 @@ view SplitBar(cut: Int, kept: Int) {
   </div>
 }
 
-data SplitRow { tree: Tree, cut: Int, kept: Int, forester: Choice, own: Choice? }
+data SplitRow { tree: Tree, cut: Int, kept: Int, forester: CutOrKept, own: CutOrKept? }
 
 SplitRow is fields.Fields
 
-pub view SplitTable(splits: List<Split>, choices: Choices, plot: Details) {
+pub view SplitTable(splits: List<Split>, named_plans: NamedPlans, plot: Details) {
   live rows = splits.map(split => SplitRow {
     tree: split.tree,
     cut: split.cut,
     kept: split.kept,
-    forester: choice_in(choices.forester, split.tree),
-    own: choices.own.map(own => choice_in(own, split.tree)),
+    forester: CutOrKept(named_plans.forester, split.tree),
+    own: named_plans.own.map(own => CutOrKept(own, split.tree)),
   })
 
-  live columns = split_columns(has_own: choices.own is not none)
+  live columns = split_columns(has_own: named_plans.own is not none)
   live table = data_table.table(@rows, row => "{row.tree.number}", @columns)
 
   <DataTable table={@table} label="Every tree">
     view buttons() {
       <button
         on.click={Files.download(
-          File([results_sheet.write(splits, marking_of(choices.forester))], "results.csv")
+          File([results_sheet.write(splits, marking_of(named_plans.forester))], "results.csv")
         )}
       >
         <Icon name={icons.download}/>
@@ -104,19 +104,15 @@ pub view SplitTable(splits: List<Split>, choices: Choices, plot: Details) {
     view cell(row, field) {
       match field {
         "cut" => <SplitBar cut={row.cut} kept={row.kept}/>
-        "forester" => <ChoiceWord choice={row.forester}/>
-        "own" => if row.own is some(own) { <ChoiceWord choice={own}/> }
-        else => <TreeCell
-          tree={row.tree}
-          field={field.strip_prefix("tree.") else field}
-          plot={plot}
-        />
+        "forester" => <FateWord fate={row.forester}/>
+        "own" => if row.own is some(own) { <FateWord fate={own}/> }
+        else => <TreeCell tree={row.tree} field={field} plot={plot}/>
       }
     }
   </DataTable>
 }
 
-view ChoiceWord(choice: Choice) { <span class="was-{choice.name}">{choice.label}</span> }
+view FateWord(fate: CutOrKept) { <span class="was-{fate.name}">{fate.label}</span> }
 
 fn split_columns(has_own: Bool) -> List<Column> {
   var columns = tree_columns().map(column => Column { ..column, field: "tree.{column.field}" })

@@ -4,8 +4,9 @@ import ../../src/exercises
 import ../../src/plans
 import ../../src/results { Results }
 import ./class_charts { ClassMap, TargetsMet, TradeOff }
-import ./divided_trees { Choices, DividedTrees, SplitTable }
+import ./divided_trees { DividedTrees, SplitTable }
 import ./exercise_layout { ExerciseLayout }
+import ./named_plans { NamedPlans }
 import ./starred_trees { StarredTrees }
 
 view ResultsScreen(id: Text) at "/exercises/{id}/results" in ExerciseLayout {
@@ -13,7 +14,7 @@ view ResultsScreen(id: Text) at "/exercises/{id}/results" in ExerciseLayout {
   live class = await Server.results.of_class(id)
   live own_plan = await Server.plans.mine(id)
   live foresters_plan = await Server.plans.foresters(id)
-  live choices = Choices {
+  live named_plans = NamedPlans {
     forester: @foresters_plan,
     own: if @exercise.is_mine { none } else { @own_plan },
   }
@@ -29,7 +30,7 @@ view ResultsScreen(id: Text) at "/exercises/{id}/results" in ExerciseLayout {
     <Headlines of={@class}/>
     <section>
       <h2>"The trees that divided the class most"</h2>
-      <DividedTrees splits={@class.splits} choices={@choices} plot={@exercise.details}/>
+      <DividedTrees splits={@class.splits} named_plans={@named_plans} plot={@exercise.details}/>
     </section>
     <StarredTrees
       splits={@class.splits}
@@ -45,7 +46,7 @@ view ResultsScreen(id: Text) at "/exercises/{id}/results" in ExerciseLayout {
       }
       <section>
         <h2>"Income against wildlife"</h2>
-        <TradeOff class_results={@class} choices={@choices} plot={@exercise.details}/>
+        <TradeOff class_results={@class} named_plans={@named_plans} plot={@exercise.details}/>
       </section>
     </div>
     <section>
@@ -54,7 +55,7 @@ view ResultsScreen(id: Text) at "/exercises/{id}/results" in ExerciseLayout {
     </section>
     <section>
       <h2>"Every tree"</h2>
-      <SplitTable splits={@class.splits} choices={@choices} plot={@exercise.details}/>
+      <SplitTable splits={@class.splits} named_plans={@named_plans} plot={@exercise.details}/>
     </section>
   }
 }

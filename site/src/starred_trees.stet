@@ -36,11 +36,7 @@ pub view StarredTrees(splits: List<Split>, starred_by_forester: Set<Int>, plot: 
           "starred" => "{row.starred}"
           "cut" => "{row.cut}"
           "is_foresters" => if row.is_foresters { "Yes" } else { "No" }
-          else => <TreeCell
-            tree={row.tree}
-            field={field.strip_prefix("tree.") else field}
-            plot={plot}
-          />
+          else => <TreeCell tree={row.tree} field={field} plot={plot}/>
         }
       }
     </data_table.Table>

@@ -16,16 +16,25 @@ pub fn tree_columns() -> List<Column> {
   ]
 }
 
+// The fields of a `Tree` that a table can show.
+type ShownField = number | species | diameter | timber_value | wildlife
+
+// A column's field is "diameter" if its rows are trees, and "tree.diameter" if each row holds one.
+fn ShownField.new(field: Str) -> ShownField {
+  ShownField.from_name(field.strip_prefix("tree.") else field)
+    else panic("a table draws its other columns itself")
+}
+
 pub view TreeCell(tree: Tree, field: Str, plot: Details) {
-  match field {
-    "number" => <span class="tree-number">"{tree.number}"</span>
-    "species" => {
+  match ShownField(field) {
+    :number => <span class="tree-number">"{tree.number}"</span>
+    :species => {
       "{tree.species} "
       if tree.is_protected { <ProtectedBadge/> }
     }
-    "diameter" => "{figures.diameter(tree.diameter, plot)}"
-    "timber_value" => "{figures.money(tree.timber_value, plot)}"
-    else => "{tree.wildlife}"
+    :diameter => "{figures.diameter(tree.diameter, plot)}"
+    :timber_value => "{figures.money(tree.timber_value, plot)}"
+    :wildlife => "{tree.wildlife}"
   }
 }
 

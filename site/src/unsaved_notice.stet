@@ -77,13 +77,13 @@ view NamedTrees(stuck: List<UnsavedMark>, saved: Plan, would: Str) {
 
   <ul>
     for it in @named key it.number {
-      <li>"Tree {it.number} {would} {fate(it.mark(), saved.starred.has(it.number))}."</li>
+      <li>"Tree {it.number} {would} {mark_words(it.mark(), saved.starred.has(it.number))}."</li>
     }
     if stuck.size > most_named { <li>"And {stuck.size - most_named} more."</li> }
   </ul>
 }
 
-table fate(mark: Mark, was_starred: Bool) -> Str {
+table mark_words(mark: Mark, was_starred: Bool) -> Str {
   :cut  | _     => "cut"
   :crop | _     => "a crop tree"
   :kept | true  => "kept, with no star"
