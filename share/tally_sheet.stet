@@ -1,73 +1,9 @@
 // Reads a plot's trees from a CSV file, or from cells that were copied out of a spreadsheet.
+// tally_headings.stet works out which column is which.
 import csv
-import unicode
-import ./plot { Currency, Details, Hundredths, Units }
+import ./plot { Details, Hundredths }
+import ./tally_headings { Column, Unreadable, find_columns }
 import ./tree { Diameter, Distance, Species, Tenths, TimberValue, Tree, TreeNumber, WildlifeWorth }
-
-pub data Unreadable { reason: Text }
-
-// A heading has to begin with one of its column's `headings`, as "DBH (cm)" does.
-table Column | headings: Str              | expected: Str {
-  number     | "number no nr tree tag id" | "a whole number from 1 to 9999"
-  species    | "species"                  | "a name of up to 40 characters"
-  diameter   | "diameter dbh"             | "from 1 to 999, with at most one decimal"
-  value      | "value timber"             | "from 0 to 1000000, with at most two decimals"
-  wildlife   | "wildlife habitat"         | "a whole number from 0 to 100"
-  protected  | "protected"                | "yes, no or blank"
-  east       | "east x"                   | "from -5000 to 5000, with at most two decimals"
-  north      | "north y"                  | "from -5000 to 5000, with at most two decimals"
-}
-
-const required: [Column] = [:number, :species, :diameter, :value, :wildlife]
-
-// What else a heading may say, besides a unit. "Timber volume" and "North crown" are other things.
-table Column.extra_words(self) -> Text {
-  :number    => "number no nr tag id"
-  :species   => "name code"
-  :diameter  => "at breast height dbh"
-  :value     => "value worth in us swiss"
-  :wildlife  => "value worth points score habitat wildlife %"
-  :protected => "tree trees status flag yes no y n true false t f x or if blank \" ' ” ’"
-  :east      => "east easting x {position_words}"
-  :north     => "north northing y {position_words}"
-}
-
-const position_words: Str = "coordinate coordinates coord position pos location offset distance axis from of plot corner center centre origin"
-
-table Unit     | label: Str     | words: Str {
-  centimeters  | "centimeters"  | "cm centimeter centimeters centimetre centimetres"
-  inches       | "inches"       | "in inch inches \" ” \u{2033}"
-  meters       | "meters"       | "m meter meters metre metres"
-  feet         | "feet"         | "ft foot feet ' ’ ′"
-  other_length | "other units"  | "mm millimeters millimetres dm km yd yard yards chains ° degrees"
-  dollars      | "dollars"      | "usd $ dollar dollars"
-  euros        | "euros"        | "eur € euro euros"
-  pounds       | "pounds"       | "gbp £ pound pounds"
-  francs       | "Swiss francs" | "chf fr sfr franc francs"
-}
-
-// With any other unit, a heading is unknown, as "Timber (m)" is.
-table Column.may_state(self, unit: Unit) -> Bool {
-  :diameter       | :centimeters or :inches                  => true
-  :value          | :dollars or :euros or :pounds or :francs => true
-  :east or :north | :centimeters or :inches or :meters or :feet or :other_length => true
-  _               | _                                        => false
-}
-
-table Column.unit_in(self, units: Units, currency: Currency) -> Unit? {
-  :diameter       | :metric | _    => :centimeters
-  :diameter       | :us     | _    => :inches
-  :east or :north | :metric | _    => :meters
-  :east or :north | :us     | _    => :feet
-  :value          | _       | :usd => :dollars
-  :value          | _       | :eur => :euros
-  :value          | _       | :gbp => :pounds
-  :value          | _       | :chf => :francs
-  _               | _       | _    => none
-}
-
-// It's known if each word is its column's name, a unit, or something that the column may add.
-type Heading { column: Column, units: List<Unit> = [], is_known: Bool = true }
 
 type Row { line: Int, cells: Map<Column, Text> }
 
@@ -131,106 +67,6 @@ fn check_is_one_row(cells: [Text], line: Int, separator: u8) {
   }
 }
 
-fn find_columns(headings: [Text], plot: Details) -> Map<Column, Int> {
-  var positions = Map<Column, Int>()
-  for position, heading in headings {
-    Heading { column, units, is_known } = read_heading(heading) else continue
-    if not is_known { continue }
-    if column.unit_in(plot.units, plot.currency) is some(used) and units.any(it => it != used) {
-      fail Unreadable {
-        reason: "This exercise uses {used.label}, but “{heading}” doesn't. Import converts nothing.",
-      }
-    }
-
-    if positions.has(column) {
-      fail Unreadable { reason: "Two columns could be “{column.name}”. Remove one of them." }
-    }
-
-    positions[column] = position
-  }
-
-  if required.first_where(column => not positions.has(column)) is some(missing) {
-    fail Unreadable { reason: why_missing(missing, headings, plot) }
-  }
-
-  // Passing over this column would leave every tree free to be cut.
-  if not positions.has(:protected)
-      and headings.first_where(it => it.lower_ascii().contains("protect")) is some(heading) {
-    fail Unreadable {
-      reason: "If “{heading}” says which trees are protected, call it “protected”. If not, remove it.",
-    }
-  }
-
-  positions
-}
-
-// A heading such as "Value (CAD)" may be the one that was meant, in a unit that isn't listed.
-fn why_missing(column: Column, headings: [Text], plot: Details) -> Text {
-  need: Text = "The first row needs a heading called “{column.name}”."
-  alike = headings.filter(heading => read_heading(heading)?.column == column)
-  if alike.is_empty() { return need }
-  unknown: Text = "{need} Import doesn't know “{alike.join("” or “")}”"
-  used = column.unit_in(plot.units, plot.currency) else return "{unknown}."
-  "{unknown}, and this exercise uses {used.label}."
-}
-
-// Returns none unless the heading begins with a column's name.
-fn read_heading(text: Str) -> Heading? {
-  var words = words_in(text)
-  var name = try take_name(edit words)
-  if name == "tree" { name = take_name(edit words) else "tree" }
-  column = try Column.all.first_where(it => is_among(name, it.headings))
-  var heading = Heading { column }
-  for i, word in words {
-    // In "Diameter in cm", that isn't inches.
-    if word == "in" and column.unit_called(words.get(i + 1) else "") is not none { continue }
-    if column.unit_called(word) is some(unit) {
-      heading.units.push(unit)
-    } else if not column.may_add(word) {
-      heading.is_known = false
-    }
-  }
-
-  some(heading)
-}
-
-// Signs may come before the name, as in "$ value".
-fn take_name(edit words: List<Text>) -> Text? {
-  some(words.remove(try words.find_where(word => word.chars.all(unicode.is_letter))))
-}
-
-fn is_among(word: Str, words: Str) -> Bool { words.split(' ').any(it => it == word) }
-
-fn Column.unit_called(self, word: Str) -> Unit? {
-  Unit.all.first_where(unit => @may_state(unit) and is_among(word, unit.words))
-}
-
-fn Column.may_add(self, word: Str) -> Bool {
-  // A year or a range changes nothing, but a value in thousands does.
-  if word.to_int() is not none { return not (self is :value and word is "000" | "1000") }
-  is_among(word, @extra_words())
-}
-
-// Each word, number and sign, in lower case. This leaves out punctuation that can't be a unit.
-fn words_in(heading: Str) -> List<Text> {
-  var spaced = "", was_digit = false
-  for char in unicode.lower(heading).chars {
-    if char.is_digit() != was_digit { spaced.push(' ') }
-    was_digit = char.is_digit()
-    if unicode.is_letter(char) or char.is_digit() {
-      spaced.push_char(char)
-    } else {
-      spaced.add(if is_sign(char) { " {char} " } else { " " })
-    }
-  }
-
-  spaced.words().list().map(word => Text(word))
-}
-
-fn is_sign(char: Char) -> Bool {
-  unicode.category(char) is :currency_symbol or "%°²³'\"’”′\u{2033}".contains("{char}")
-}
-
 fn Row.tree(self) -> Tree {
   Tree {
     number: @cell(:number, text => TreeNumber.of(try text.to_int())),
@@ -252,8 +88,18 @@ fn Row.distance(self, column: Column) -> Distance? {
 fn Row.cell<T: Owned>(self, column: Column, parse: fn(Str) -> T?) -> T {
   text = @cells.get(column) else ""
   parse(text) else fail Unreadable {
-    reason: "Line {@line} has “{text}” for {column.name}, which should be {column.expected}.",
+    reason: "Line {@line} has “{text}” for {column.name}, which should be {expected_in(column)}.",
   }
+}
+
+table expected_in(column: Column) -> Str {
+  :number         => "a whole number from 1 to 9999"
+  :species        => "a name of up to 40 characters"
+  :diameter       => "from 1 to 999, with at most one decimal"
+  :value          => "from 0 to 1000000, with at most two decimals"
+  :wildlife       => "a whole number from 0 to 100"
+  :protected      => "yes, no or blank"
+  :east or :north => "from -5000 to 5000, with at most two decimals"
 }
 
 // Accepts a decimal comma. "1,200" and "1.200" are refused, since each could be either number.

@@ -1,4 +1,4 @@
-// Import's dialog, and what it says of a sheet. share/tally_sheet.tests has many more sheets.
+// Import's dialog, and what it says of a sheet. The tests in share/ have many more sheets.
 import test_tabs { BrowserTab, css }
 import server/scenarios { TestClient }
 import ../share/oak_bank
