@@ -48,10 +48,6 @@ pub fn viewer(db: State, user: User, id: Str, action: Action) -> Viewer {
       and db.exercises.row(id) == result.exercise
   }
 
-  claim if succeeds {
-    result.exercise.forester_id == user.id or db.plans.row((id, user.id)) is not none
-  }
-
   // Who may do each thing, and when. Whoever may is never refused.
   claim succeeds == match action {
     :see => db.is_part_of(id, user.id)
