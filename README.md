@@ -1,14 +1,63 @@
 # Mark the Practice Stand
 
-A web app for teaching how to thin a woodland, written in Stet. A forester enters or imports a plot's numbered trees, sets targets, and gives the class a code. Trainees walk the plot with their phones, star their crop trees and tick the trees that they would cut, in a list or on a map. Each sees the woodland that they'd leave behind, its tree sizes before and after, how far each crop tree is released, and the targets that they meet. Once the forester closes the exercise, everyone sees which trees divided the class most, which were chosen as crop trees, and what the forester would have done. Each trainee then sees where their plan differs from the forester's, which the forester can see all along.
+This web app teaches forestry trainees how to thin a woodland, which means cutting some trees to benefit the rest. It's written in Stet.
 
-## Starting it
+A forester enters a real plot's numbered trees and sets targets for the thinning. Trainees then walk the plot with their phones. They tick the trees that they would cut, and star their crop trees, which are the ones that they want to give room to. Each sees the woodland that they'd leave behind, and the targets that they meet. When the forester closes the exercise, everyone sees which trees divided the class most, and what the forester would have done.
+
+## Running a class
+
+You need Stet, and Node 22.15 or later. Start the app from this folder:
 
     ADMIN_EMAIL=you@example.com ADMIN_PASSWORD='a long password' stet run --watch
 
-Open http://127.0.0.1:8081, sign in as that admin, and press **Try a sample plot**. That needs Node 22.15 or later.
+The first build takes a minute or two. You'll play both the forester and a trainee.
 
-Anyone can create a trainee's account, with a code that's mailed to them, and `stet run` prints the mail. An admin is a forester too, and makes others foresters under People. Admins can demote or disable each other. The first is called "Admin", and anyone can change their own name under Your account. [NOTES.md](NOTES.md) says who may do what.
+1. Open http://127.0.0.1:8081, and sign in with that address and password. You're an admin, which makes you a forester too.
+2. Press **Try a sample plot**. That makes a draft with 62 trees and seven targets.
+3. Go to **My plan**. Star trees 5, 12, 17 and 27, and tick 4, 8, 11, 13, 18, 24, 28, 29, 31, 49 and 62. It says "11 cut, 51 kept" and "Meets every target".
+4. Tick 48 too, which is protected. It says "12 cut, 50 kept" and "Fails: cuts a protected tree". Untick it again.
+5. Go to **Class**, and press **Open the exercise**. It shows the class's code.
+6. Open the same address in a private window, and press **Create an account**. Enter ann@example.com, the name Ann and a long password, and press **Join**. The terminal prints a mail called "Your code to join". Enter the code that's in it, and press **Join** again.
+7. As Ann, enter the class's code under "Join a class", and press **Join**. Star tree 5, and tick 4 and 8. It says "2 cut, 60 kept" and "Meets 4 of 7 targets". Press **I've finished**.
+8. The forester's window now says "1 of 1 finished". Press **Close the exercise**, and then **Close it**.
+9. The forester is taken to **Results**, which counts one plan and lists trees 5, 12, 17 and 27 as crop trees. Ann's plan is now locked, and says that it "Differs on 12 of 62 trees" from the forester's. She has Results too. It says "The class agreed on every tree", since it takes two trainees to divide a class.
+
+For a plot of your own, press **New exercise**. Add or import its trees under **Plot**, and set its targets under **Targets**. Anyone can create a trainee's account, and an admin makes others foresters under **People**. Admins can demote or disable each other. The first is called "Admin", and anyone can change their own name under **Your account**. [NOTES.md](NOTES.md) says who may do what, and has the finer rules.
+
+## What's proved, and what's only tested
+
+A proved rule holds for every input, and a tested one for the cases that were tried. These commands check both, in about 20 minutes:
+
+    stet prove --thorough
+    stet test --thorough --scripts    # the scripts need Python 3 and Chromium
+
+### The brief's rules
+All four of [SPEC.md](SPEC.md)'s rules are proved.
+1. **Every tree counts as either cut or kept.**
+2. **Cutting a protected tree fails the plan,** whatever else it achieves. Any other plan passes just if it meets every target.
+3. **Trainees can't see the forester's choices or the class counts until the exercise closes.** Until then, other people's choices make no difference to what a trainee is sent, even in a refusal. The proof covers asking for exercises, trees, plans, results or the list of trainees, and joining, ticking, starring, writing a note and finishing. That no other request gives away a plan or a name is only tested.
+4. **Nobody can revise after closing.** Nobody can reopen the exercise either, or change it or its trees. Closing during a crash is only tested.
+
+**What a screen shows is only tested,** against answers that were worked out by hand. That goes for every chart, map, list and message, and for the spreadsheet. So is what the page sends, including all that it does with taps and unsaved marks.
+
+### What else is proved
+- **Targets** are measured exactly, with their limits included. Stars change no target but the one for crop trees.
+- **Crop trees** have just the competitors that the rule under Limits gives. A release is the share of those competitors' basal area that's cut, rounded down. A tree counts toward the target just if it's starred and kept, has the species, value and release that are asked for, and has no starred competitor. None counts if any tree lacks a position. For one that doesn't count, every reason is found. The target is within reach just if every tree has a position, and enough trees could each count with all their unprotected competitors cut.
+- **A tick or a star** on any of the plot's trees is accepted until closing. Each takes away the other on that tree, and changes nothing else. Finishing is refused unless the marks that are sent with it match the saved ones. A plan's notes never grow past 100,000 bytes.
+- **An exercise** can only be started by a forester, and changed by that forester. Its trees and targets only change in a draft, which never has a trainee. A newcomer needs its code, and only gets in while it's open. A copy has the forester's marks and notes just if they ask for them.
+- **A plan** can only be changed by its author, or removed by the exercise's forester. A trainee who asks for a classmate's is refused. Only the forester is sent the list of trainees, and classmates' names make no difference to what a trainee is sent of an exercise, its trees, a plan or the results.
+- **The results** go to everyone in a closed exercise, and to nobody else. A trainee's plan counts once if it's finished, or cuts or stars a tree, and the forester's doesn't count. The counts for each tree, verdict and target are right, and the trees nearest an even split come first. The results' crop trees are those that a counted plan or the forester starred, with the most starred first. Ties go by number.
+- **A comparison** lists just the trees that two plans mark differently. There's none just if the forester has marked no tree. "Differences", in the list of trainees, is the number of those trees, and is also blank for a trainee who hasn't started.
+
+### What else is only tested
+- An edit or an import saves the right numbers. The proofs take them as they were saved.
+- Totals, such as a plan's income and wildlife points, are right, and the page compares the right two plans.
+- An exercise can't open with a target that's out of reach. Finding that out is only proved for crop trees.
+- Marks survive races, lost replies, restarts and a lost signal, and follow a renumbered tree. A note that fits is accepted.
+- Accounts, roles, invitations and class codes work, and a copy has the same plot and targets.
+- Outsiders can't list an exercise's trees. A trainee is never sent a classmate's email address, or anything that says which classmate chose what.
+
+The proofs say nothing of crashes or speed, and take Stet's store and sign-in on trust. They cover what this release saves, and data from another release is only checked when the server starts. They don't hide a plan that a forester brings to a copy. Two rules are only checked at every save: each tree belongs to an exercise, and only a forester sets someone else's name.
 
 ## The headings that Import knows
 A heading has to begin with one of its column's names, which may follow "Tree", and every other word in it has to be in that column's row. **Any other heading is left out.** Capitals, punctuation and numbers don't matter, except that a value in thousands, such as "£000", isn't known.
@@ -23,7 +72,7 @@ A heading has to begin with one of its column's names, which may follow "Tree", 
 | Protected, optional | protected | tree, trees, status, flag, yes, no, y, n, true, false, t, f, x, or, if, blank | |
 | East and north, optional | east, x, and north, y | its own names, easting or northing, coordinate, coordinates, coord, position, pos, location, offset, distance, axis, from, of, plot, corner, center, centre, origin | m, ft, ', and these, which are always refused: mm, cm, dm, km, in, ", yd, chains, ° |
 
-A unit may follow "in", and the usual ones may be spelled out, as in "Diameter in centimetres" or "Value (euros)". **One that isn't the exercise's has the sheet refused,** and nothing is converted. A heading with no unit means the exercise's own. With a unit that isn't in its row, such as "DBH (mm)" or "Value (¥)", a heading is left out like any other. The sheet is then refused if it's short of a required column, or if that heading speaks of protection and there's no Protected column.
+A unit may follow "in", and the usual ones may be spelled out, as in "Diameter in centimetres" or "Value (euros)". **One that isn't the exercise's has the sheet refused,** with that heading and the unit that the exercise uses. Nothing is converted. A heading with no unit means the exercise's own. With a unit that isn't in its row, such as "DBH (mm)" or "Value (¥)", a heading is left out like any other. A sheet is refused if it's short of a required column, or if a heading that's left out speaks of protection and there's no Protected column.
 
 ## Limits
 - **Which trees compete is a rule of thumb for crowns that touch.** Crowns aren't measured. Another tree competes with a crop tree if its diameter is at least half the crop tree's, and they're at most ten times the sum of their diameters apart. That's 6 m for 40 cm and 20 cm, or 20 ft for 16 in and 8 in. It needs every tree's position.
@@ -32,85 +81,16 @@ A unit may follow "in", and the usual ones may be spelled out, as in "Diameter i
 - **An exercise may open before any plan is known to pass.** Each target is only checked by itself, so targets can clash, or leave a range that no plan hits without cutting a protected tree. Each possible crop tree is judged by itself too, though some may compete with each other. The forester is warned while their own plan doesn't pass.
 - **Only its forester closes an exercise, and by hand.** There's no closing time, and an admin can't do it for them. If they were disabled, they must be enabled again to do so.
 - **Even a class of two gets its counts.** Classmates are never named, but in so small a class the results tell each trainee what the other did.
+- **A page can't be loaded with no signal.** One that's already open still takes ticks and stars. But a trainee who reloads it can't mark any more trees until the signal returns.
+- **Results doesn't mention marks that missed the closing.** It shows the plan that was saved, so it may say "You kept it" of a tree that was ticked with no signal. Only that device's My plan tells the trainee, and the forester isn't told.
 - **A phone can't tell a tick that never arrived from one that was saved without its hearing, and then undone on another device.** It says of both that they couldn't be saved, names up to ten of their trees, and lets the person choose "Save now" or "Discard" for them all. Discard only forgets them on that phone, so it doesn't take back a tick that the server has. With no signal, it shows the saved plan as the phone last heard of it. All this holds for stars too.
 - **One device can't know what another hasn't saved.** An unsaved tick or star only knows its tree's number. So a device that has one in a draft can't renumber or delete that draft's trees, but another device can, and "Save now" then marks whichever tree has that number. A forester should save or discard on every device before renumbering.
 
-## What's proved, and what's tested
-
-    stet prove --thorough
-    stet test --thorough --scripts    # the scripts need Python 3 and Chromium
-
-The proofs are about the rules, and about what the server saves and sends. **What a screen shows is only tested,** against answers that were worked out by hand. That goes for every gauge, chart, map, list and message, and for the spreadsheet. So is whether the page sends the server just what was chosen. Generated plots also test that no marker covers another, and that each tree is either on the map or listed as hidden.
-
-### Judging a plan
-These take the plot's numbers as they were saved. **That an edit or an import saves the right numbers is only tested,** and so is how Import reads headings and their units.
-
-| Proved | Only tested |
-|-|-|
-| Every tree is either cut or kept | The totals before and after a thinning |
-| A plan that cuts a protected tree fails. Any other plan passes just if it meets every target. Targets are measured exactly, with their limits included | A plot with no trees gets no verdict |
-| Trees compete just as the rule under Limits says, in either system of units. A crop tree's release is the share of its competitors' basal area that's cut, rounded down. With no competitors, it has no release | |
-| A tree counts toward the crop tree target just if it's starred and kept, has the species, value and release that are asked for, and has no starred competitor. None counts if any tree lacks a position, or if nothing is cut. For one that doesn't count, every reason is found, and no false one | |
-| Stars change no other target | |
-| The crop tree target is found to be within reach just if every tree has a position, and enough trees could each count with all their unprotected competitors cut | Whether other targets are within reach. An exercise can't open with one that isn't |
-
-### Marking trees
-| Proved | Only tested |
-|-|-|
-| Until closing, the server accepts a tick or a star on any of the plot's trees, and the rest of that plan stays as it was. A tick takes away that tree's star, and a star its tick | Ticks and stars survive races, lost replies, restarts and a lost signal. The notice names the unsaved ones, and Discard forgets just those |
-| No saved plan has a tree both starred and cut | The same for a phone's unsaved changes |
-| A saved plan only marks trees that are in its plot | A forester's marks follow a tree that's renumbered |
-| | A device's unsaved marks hold up renumbering and deleting. On the map, a double tap changes no mark, and taps on different trees all count |
-| Writing a note or finishing changes no tick or star. Finishing is refused unless the ticks and stars that are sent with it match the saved ones | |
-| Writing a note never takes a plan's notes past 100,000 bytes | A note that fits is accepted. How much of the disk one trainee can take |
-
-### Who can change what
-| Proved | Only tested |
-|-|-|
-| Only a forester can start an exercise, and only that forester can change it | Accounts, roles and invitations |
-| Trees and targets only change in a draft, and a draft never has a trainee | |
-| Joining takes the exercise's code, and a newcomer only gets in while it's open | The right code is accepted, however it's spaced or capitalized, and an old one stops working |
-| Only its author can change a plan, and only the exercise's forester can remove one. Removing a trainee deletes their plan and no other. Joining again, or going back to a draft, changes no plan | |
-| The server always lets a signed-in forester close their own open exercise. After that, nobody can reopen it, or change it, its trees or its plans | Closing during a crash |
-| A copy has all of its forester's ticks, stars and notes if they ask for them, and otherwise none. Copying adds or changes no other plan | The box that asks starts off. The copy has the same details, trees and targets |
-| Changing your name changes nobody else's, and no exercise, tree or plan | The name that was typed is saved, and replaces the old one everywhere |
-
-### Who can see what
-These cover the requests that they name. **That no other request gives away a plan or a name is only tested.**
-
-| Proved | Only tested |
-|-|-|
-| The check on who may see, mark, prepare, lead or copy an exercise lets in just the people who may at that stage | Outsiders can't list an exercise's trees, or copy it |
-| Only an exercise's forester is sent its code with it, or its list of trainees. That list has each trainee's own email address and verdict | The list's progress, trees cut, harvest, wildlife and number of targets met |
-| Asking for someone's plan gives their plan, unless it's hidden or isn't there. A trainee never gets a classmate's, and gets the forester's only after closing | After closing, nothing that a trainee is sent says which classmate made which choices |
-| Until an exercise closes, other people's choices in it make no difference to what a trainee is sent, even in a refusal. That covers asking for exercises, trees, plans, results or the list of trainees, and joining, ticking, starring, writing a note and finishing | |
-| Classmates' names make no difference to what a trainee is sent of an exercise, its trees, a plan or the results, even after closing | A trainee is never sent a classmate's email address |
-
-### Results and comparisons
-| Proved | Only tested |
-|-|-|
-| After closing, everyone in the exercise gets the results, and nobody else does. A trainee's plan counts once if it's finished, or cuts or stars a tree. The forester's doesn't count | Each plan's income and wildlife points |
-| The results have every tree, with how many counted plans cut it, kept it and starred it. Those nearest an even split come first, and ties go by number. The counts of each verdict, and of the plans that met each target, are right | |
-| The results' crop trees are just those that a counted plan or the forester starred. The most starred come first, and ties go by number | The page takes the forester's stars from the right plan |
-| A comparison lists just the trees that two plans mark differently, once each and with both marks. There's no comparison just if the forester cuts and stars nothing | The page compares the right two plans, lists the trees by number, and keeps up with changes. The forester's own plan has no comparison, and looking at one changes nothing |
-| In the list of trainees, "Differences" is the number of those trees. It's blank just if the trainee hasn't started, or the forester has marked no tree | Sorting by it |
-
-### Where the proofs stop
-- **They say nothing of crashes, or of how long a reply takes.** They take Stet's store and sign-in on trust, and leave out the limit on calls, which can make one wait.
-- **They cover what this release saves.** A new server's data follows these rules, and every change keeps it so. Data that another release saved is only checked, when the server starts.
-- **Two rules aren't proved, but are checked at every save:** each tree belongs to an exercise, and only a forester sets someone else's name. The proved rules in src/state_rules.stet are checked then too.
-- **They don't hide a plan that a forester brings to a copy.** Whichever class closes first sees it.
-- **The compiler checks that only two functions can read a saved plan,** besides the checks at each save. It doesn't follow what their callers do with it.
-- **The compiler checks that forgetting unsaved ticks never calls the server.** That Discard does nothing more is only tested.
-- **The page makes each comparison itself,** from the two plans. So a trainee can't have one until they may read the forester's plan. Reading a plan, or the list of trainees, can't change what's saved.
-
-With `--thorough`, each of seven races runs for 128 seeds, which is a sample of its orders. A script runs a class of 30 through a plot of 1,000 trees on the built server, and another has one trainee write as much as they can.
-
 ## Reading the code
 
-- share/ has what both sides use. Start with thinning.stet, which judges a plan, crop.stet, which measures a release, comparison.stet and division.stet.
+- share/ has what both sides use. Start with thinning.stet, which judges a plan, and crop.stet, which measures a release.
 - src/ is the server. state.stet is what's saved, state_rules.stet is how that may change, access.stet says who may see and do what, and privacy.stet proves that choices and names stay hidden. Most of its .tests files open the real page against the real server.
-- site/ is the page, which starts in site/src/app.stet.
+- site/ is the page, which starts in site/src/app.stet. A mark waits in unsaved_marks.stet until sending.stet has had it saved, and map_taps.stet tells a tap from a double tap.
 - package.stet limits what the server and the page can access.
 
 The page uses Stet's look, data_table, zoomable, uploads, icons, dialog, toasts, tabs, menus, tooltips and combobox. It leaves these:
